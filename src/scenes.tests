@@ -1,0 +1,40 @@
+// Helpers for scenes, which run the real server beside an empty database. The clock starts on
+// 2027-03-01.
+import json
+import keys { FakeKeys }
+import server/db { Schema }
+import server/scenarios { TestClient, as_user }
+import server/test_db
+import ./database
+import ./main
+
+pub const admin_token: Str = "the admin's token for tests"
+
+pub data Crew { brewer: TestClient, dispatcher: TestClient, accountant: TestClient }
+
+fn with_token(name: Str, token: Str) -> TestClient {
+  as_user(name).with_header("authorization", "Bearer {token}")
+}
+
+pub fn admin() -> TestClient { with_token("admin", admin_token) }
+
+pub fn hire(role: Str) -> TestClient {
+  body = json.object().text("name", role).text("role", role).finish()
+  id = admin().post("/accounts", body).int_at("id")
+  with_token(role, admin().post("/accounts/{id}/token", "").text_at("token"))
+}
+
+// The test database accepts any client, so its password is empty.
+pub fn test_keys() -> FakeKeys {
+  FakeKeys.with_keys([("DATABASE_URL", "".bytes), ("ADMIN_TOKEN", admin_token.bytes)])
+}
+
+pub fn with_crew(scene: fn(Crew)) {
+  test_db.run(main.main, database.Migrations.steps, () => {
+    scene(Crew {
+      brewer: hire("brewer"),
+      dispatcher: hire("dispatcher"),
+      accountant: hire("accountant"),
+    })
+  })
+}
