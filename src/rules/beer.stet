@@ -1,0 +1,66 @@
+// Beer in bulk. It's kept as a volume and the alcohol in it, and not as a rounded strength, so
+// that many small additions of strong beer can't leave a tank as weak on paper as it began.
+import error
+import ./units { Liters, Percent, Percentage, PositiveLiters }
+
+// A volume in milliliters, times its strength in hundredths of a percent.
+pub type Alcohol = Int where 0 <= it <= 10_000_000_000_000
+
+// `alcohol` is none if any of the beer is untested.
+pub data Beer { liters: Liters, alcohol: Alcohol? } where (alcohol else 0) <= liters.units * 10_000
+
+pub fn of_strength(liters: Liters, abv: Percent?) -> Beer {
+  claim result.liters == liters
+  claim if liters > 0 { result.abv() == abv }
+
+  strength = abv else return Beer { liters, alcohol: none }
+  Beer { liters, alcohol: liters.units * strength.units }
+}
+
+// The strength to the nearest hundredth of a percent, or none if there's no beer or it's untested.
+pub fn Beer.abv(self) -> Percent? {
+  alcohol = try @alcohol
+  if @liters == 0 { return none }
+  Percentage.units((2 * alcohol + @liters.units) / (2 * @liters.units))
+}
+
+// Takes some of the beer, with its share of the alcohol.
+pub fn Beer.draw(edit self, liters: PositiveLiters) -> Beer {
+  claim fails == (liters > old @liters)
+  claim if succeeds { result.liters == liters and @liters + liters == old @liters }
+  claim if succeeds and old @alcohol is some(before) {
+    @alcohol is some(left) and result.alcohol is some(drawn) and left + drawn == before
+  }
+
+  if liters > @liters {
+    fail error.conflict("The tank doesn't hold that much.", code: "not_enough_beer")
+  }
+
+  total = @alcohol else {
+    @liters -= liters
+    return Beer { liters, alcohol: none }
+  }
+
+  share = Int(i128(total) * liters.units / @liters.units)
+  self = Beer { liters: @liters - liters, alcohol: total - share }
+  Beer { liters, alcohol: share }
+}
+
+pub fn Beer.mix_in(edit self, added: Beer) {
+  claim fails == (old @liters + added.liters > 1_000_000)
+  claim if succeeds { @liters == old @liters + added.liters }
+  claim if succeeds and old @alcohol is some(before) and added.alcohol is some(more) {
+    @alcohol is some(after) and after == before + more
+  }
+
+  liters = Liters.of(@liters + added.liters)
+    else fail error.conflict("A tank holds at most a million liters.", code: "tank_full")
+
+  if @liters == 0 {
+    self = added
+  } else if @alcohol is some(before) and added.alcohol is some(more) {
+    self = Beer { liters, alcohol: before + more }
+  } else {
+    self = Beer { liters, alcohol: none }
+  }
+}
