@@ -2,12 +2,15 @@
 // A statement takes each table from a function here, and one that writes has to show a caller of
 // the right role.
 
+import error
 import json { Json }
 import keys
 import sql { Row }
 import server/auth
 import server/http { SignedIn, Staff }
+import server/row_ids
 import server/tables
+import server/verbs { NoDatabase }
 
 // ## Callers
 
@@ -37,6 +40,23 @@ pub fn sign_in(request: http.SignInRequest, admin_token: keys.Key) -> auth.SignI
   })
 }
 
+// Roles aren't ranks, so nobody does another's job, not even the admin.
+fn account_with(role: Role, caller: SignedIn<Text>) -> Int {
+  claim if succeeds { caller.role == Int(role) }
+
+  if caller.role != Int(role) { fail error.forbidden("Only the {role} role may do that.") }
+  caller.id.to_int() else panic("sign_in gives each caller their account's number")
+}
+
+pub check Brewer { pub id: Int }
+
+pub Brewer is verbs.Caller<Text> {
+  checks = ["brewer"]
+  fn admit(take by: SignedIn<Text>, _: (), edit _: NoDatabase) -> Brewer {
+    Brewer { id: account_with(:brewer, by) }
+  }
+}
+
 // ## Tables
 
 pub type Writable<T> = sql.Writable<T, sql.Everyone>
@@ -49,3 +69,31 @@ Accounts is tables.OfMember {
 }
 
 pub fn accounts_for(admin: Staff<Text>) -> Writable<Accounts> { Accounts.whole().for_staff(admin) }
+
+pub type Batches {}
+Batches is tables.Shared { name = "batch" }
+
+pub Batches is row_ids.Table {
+  Key = Int
+  fn column() -> row_ids.Column { Batches.whole().ids_in("id") }
+}
+
+pub fn batches() -> sql.Rows<Batches> { Batches.rows().read_only() }
+pub fn batches_for(_: Brewer) -> Writable<Batches> { Batches.rows() }
+
+pub type Tanks {}
+Tanks is tables.Shared { name = "tank" }
+
+pub Tanks is row_ids.Table {
+  Key = Int
+  fn column() -> row_ids.Column { Tanks.whole().ids_in("id") }
+}
+
+pub fn tanks() -> sql.Rows<Tanks> { Tanks.rows().read_only() }
+pub fn tanks_for(_: Brewer) -> Writable<Tanks> { Tanks.rows() }
+
+pub type TankLog {}
+TankLog is tables.Shared { name = "tank_log" }
+
+pub fn tank_log() -> sql.Rows<TankLog> { TankLog.rows().read_only() }
+pub fn tank_log_for(_: Brewer) -> Writable<TankLog> { TankLog.rows() }

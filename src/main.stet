@@ -6,15 +6,21 @@ import cores
 import keys
 import settings
 import system
+import tzdata
+import zone { Zone }
 import server/config
 import server/db { Db, Tx }
 import server/http
 import ./access { Role }
 import ./accounts
+import ./cellar
 import ./database
+import ./tanks
 
 fn add_routes(edit router: http.Router<Text>) {
   accounts.add_routes(edit router)
+  tanks.add_routes(edit router)
+  cellar.add_routes(edit router)
   router.health("/healthz", () => true)
 }
 
@@ -28,6 +34,9 @@ pub fn main() {
     fail config.invalid("ADMIN_TOKEN", "it's under 16 bytes, so it could be guessed")
   }
 
+  time_zone =
+    settings.parsed("TIME_ZONE", tzdata.load, "a name such as Europe/London") else Zone.new_utc()
+  given_zone = settings.give(time_zone)
   http_config = http.Config { max_body: 65_536, staff_role: Int(Role.admin) }
 
   // Check the settings first, since a migration can't be undone.
@@ -39,7 +48,7 @@ pub fn main() {
   opened.migrate<database.Migrations>()
 
   cores.each(config.core_count(port), _ => {
-    with Db = opened {
+    with Db = opened, settings.Given = given_zone {
       http.serve(
         host,
         port,

@@ -3,10 +3,11 @@
 import json
 import keys { FakeKeys }
 import server/db { Schema }
-import server/scenarios { TestClient, as_user }
+import server/scenarios { Reply, TestClient, as_user }
 import server/test_db
 import ./database
 import ./main
+import ./rules/units { Liters, Percent }
 
 pub const admin_token: Str = "the admin's token for tests"
 
@@ -29,12 +30,31 @@ pub fn test_keys() -> FakeKeys {
   FakeKeys.with_keys([("DATABASE_URL", "".bytes), ("ADMIN_TOKEN", admin_token.bytes)])
 }
 
-pub fn with_crew(scene: fn(Crew)) {
-  test_db.run(main.main, database.Migrations.steps, () => {
+pub fn with_crew(settings: [Str] = [], scene: fn(Crew)) {
+  test_db.run(main.main, database.Migrations.steps, settings: settings, () => {
     scene(Crew {
       brewer: hire("brewer"),
       dispatcher: hire("dispatcher"),
       accountant: hire("accountant"),
     })
   })
+}
+
+pub fn created(take reply: Reply) -> Reply {
+  expect reply.status() == 201
+  reply
+}
+
+// The code of a reply, which has to be a 409.
+pub fn refusal(reply: Reply) -> Text {
+  expect reply.status() == 409
+  reply.text_at("code")
+}
+
+// Adds a tank with a batch of the same name, brewed on January 1, and returns the tank's id.
+pub fn fill_tank(crew: Crew, name: Str, liters: Liters, abv: Percent) -> Int {
+  id = crew.brewer.post("/tanks", json.object().put("name", name).finish()).int_at("id")
+  brew = json.object().put("batch", name).put("liters", liters).put("abv", abv)
+  _ = created(crew.brewer.post("/tanks/{id}/brews", brew.put("day", "2027-01-01").finish()))
+  id
 }
