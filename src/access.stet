@@ -57,6 +57,15 @@ pub Brewer is verbs.Caller<Text> {
   }
 }
 
+pub check Accountant { pub id: Int }
+
+pub Accountant is verbs.Caller<Text> {
+  checks = ["accountant"]
+  fn admit(take by: SignedIn<Text>, _: (), edit _: NoDatabase) -> Accountant {
+    Accountant { id: account_with(:accountant, by) }
+  }
+}
+
 // ## Tables
 
 pub type Writable<T> = sql.Writable<T, sql.Everyone>
@@ -97,3 +106,20 @@ TankLog is tables.Shared { name = "tank_log" }
 
 pub fn tank_log() -> sql.Rows<TankLog> { TankLog.rows().read_only() }
 pub fn tank_log_for(_: Brewer) -> Writable<TankLog> { TankLog.rows() }
+
+pub type Policy {}
+Policy is tables.Shared { name = "policy" }
+
+pub fn policy() -> sql.Rows<Policy> { Policy.rows().read_only() }
+pub fn policy_for(_: Accountant) -> Writable<Policy> { Policy.rows() }
+
+pub type Losses {}
+Losses is tables.Shared { name = "loss" }
+
+pub Losses is row_ids.Table {
+  Key = Int
+  fn column() -> row_ids.Column { Losses.whole().ids_in("id") }
+}
+
+pub fn losses() -> sql.Rows<Losses> { Losses.rows().read_only() }
+pub fn losses_for(_: Brewer) -> Writable<Losses> { Losses.rows() }

@@ -46,5 +46,29 @@ pub Migrations is db.Schema {
         create index tank_log_by_tank on tank_log (tank_id, id)
         """,
     ),
+    db.step(
+      "create_loss",
+      """
+        create table policy (
+          is_only_row boolean primary key default true check (is_only_row),
+          transfer_allowance numeric(5, 2) not null default 2,
+          packaging_allowance numeric(5, 2) not null default 3);
+        insert into policy default values;
+        create table loss (
+          id bigserial primary key,
+          day date not null,
+          batch_id bigint not null references batch,
+          stage text not null,
+          handled numeric(10, 3) not null,
+          lost numeric(10, 3) not null check (lost > 0 and lost <= handled),
+          allowance numeric(5, 2) not null,
+          is_excessive boolean not null check (is_excessive = (lost * 100 > handled * allowance)),
+          explanation text,
+          explained_by bigint references account,
+          recorded_by bigint not null references account,
+          recorded_at timestamptz not null default now());
+        create index excessive_loss_by_day on loss (day, id) where is_excessive
+        """,
+    ),
   ]
 }

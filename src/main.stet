@@ -15,12 +15,16 @@ import ./access { Role }
 import ./accounts
 import ./cellar
 import ./database
+import ./losses
+import ./policy
 import ./tanks
 
 fn add_routes(edit router: http.Router<Text>) {
   accounts.add_routes(edit router)
   tanks.add_routes(edit router)
   cellar.add_routes(edit router)
+  losses.add_routes(edit router)
+  policy.add_routes(edit router)
   router.health("/healthz", () => true)
 }
 

@@ -1,0 +1,76 @@
+// Beer that was lost on the premises, and the brewers' explanations.
+import error
+import format { Flat }
+import json { Json }
+import sql { Row }
+import time { Date }
+import unicode
+import server/db { Page, Tx }
+import server/http { SignedIn }
+import server/row_ids { Id }
+import server/verbs { Verbs }
+import ./access { Batches, Brewer, Losses }
+import ./inputs { Paging }
+import ./policy
+import ./rules/loss { Loss, Stage }
+import ./rules/units { Liters }
+
+pub fn add_routes(edit router: http.Router<Text>) {
+  router.read("GET /losses", list_losses)
+  router.change("PUT /losses/:id/explanation", explain)
+}
+
+pub data RecordedLoss {
+  id: Id<Losses>,
+  day: Date,
+  batch_id: Id<Batches>,
+  loss: Flat<Loss>,
+  explanation: Text?,
+}
+
+pub RecordedLoss is Json
+pub RecordedLoss is Row
+
+// Returns none, and saves nothing, if no beer was lost.
+pub fn record(
+  edit tx: Tx,
+  brewer: Brewer,
+  batch_id: Id<Batches>,
+  stage: Stage,
+  handled: Liters,
+  lost: Liters,
+  day: Date,
+) -> RecordedLoss? {
+  if lost == 0 { return none }
+  judged = policy.allowances(edit tx).judge(stage, handled, lost)
+  tx.execute_one<RecordedLoss>("""
+    insert into {access.losses_for(brewer)}
+      (day, batch_id, stage, handled, lost, allowance, is_excessive, recorded_by)
+    values ({day}, {batch_id}, {judged.stage}, {judged.handled}, {judged.lost}, {judged.allowance},
+      {judged.is_excessive}, {brewer.id})
+    returning *
+    """)
+}
+
+data Filter is http.Query { is_excessive: Bool?, is_explained: Bool? }
+
+fn list_losses(_: SignedIn<Text>, filter: Filter, paging: Paging) -> Page<RecordedLoss> {
+  var rows = access.losses()
+  if filter.is_excessive is some(wanted) { rows = rows.where("is_excessive = {wanted}") }
+  if filter.is_explained is some(wanted) {
+    rows = rows.where("(explanation is not null) = {wanted}")
+  }
+
+  db.page<RecordedLoss>(rows, "id", paging.page())
+}
+
+type Reason = Text where not unicode.trim(it).is_empty() and it.char_count() <= 2000
+data Explanation is Json { text: Reason }
+
+fn explain(brewer: Brewer, edit tx: Tx, id: Id<Losses>, explanation: Explanation) {
+  found = error.found(tx.find<RecordedLoss>(access.losses(), id))
+  tx.must_change("""
+    update {access.losses_for(brewer)}
+    set explanation = {explanation.text}, explained_by = {brewer.id} where id = {found.id}
+    """)
+}
