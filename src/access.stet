@@ -123,3 +123,9 @@ pub Losses is row_ids.Table {
 
 pub fn losses() -> sql.Rows<Losses> { Losses.rows().read_only() }
 pub fn losses_for(_: Brewer) -> Writable<Losses> { Losses.rows() }
+
+pub type BlendParts {}
+BlendParts is tables.Shared { name = "blend_part" }
+
+pub fn blend_parts() -> sql.Rows<BlendParts> { BlendParts.rows().read_only() }
+pub fn blend_parts_for(_: Brewer) -> Writable<BlendParts> { BlendParts.rows() }

@@ -7,18 +7,19 @@ import server/http { Created }
 import server/row_ids { Id }
 import server/verbs { Verbs }
 import ./access { Brewer, Tanks }
-import ./batches
+import ./batches { Part }
 import ./calendar
 import ./inputs { Name }
 import ./losses { RecordedLoss }
 import ./rules/beer
-import ./rules/units { Percent, PositiveLiters }
+import ./rules/units { Liters, Percent, PositiveLiters }
 import ./tanks { TankView }
 
 pub fn add_routes(edit router: http.Router<Text>) {
   router.change("POST /tanks/:id/brews", brew)
   router.change("POST /tanks/:id/tests", record_test)
   router.change("POST /tanks/:id/write-offs", write_off)
+  router.change("POST /tanks/:id/transfers", transfer)
 }
 
 data Brew is Json { batch: Name, liters: PositiveLiters, abv: Percent?, day: Date? }
@@ -61,4 +62,46 @@ fn write_off(brewer: Brewer, edit tx: Tx, id: Id<Tanks>, new: WriteOff) -> Creat
   tanks.record(edit tx, brewer, tank, :write_off, dumped, day)
   loss = losses.record(edit tx, brewer, batch_id, :write_off, new.liters, new.liters, day)
   Created(WrittenOff { tank: tank.view(), loss })
+}
+
+// `liters` leave the first tank, and all but `lost` of them reach the second.
+data Transfer is Json {
+  to_tank_id: Id<Tanks>,
+  liters: PositiveLiters,
+  lost: Liters = 0,
+  day: Date?,
+}
+
+data Transferred is Json { from: TankView, to: TankView, loss: RecordedLoss? }
+
+fn transfer(brewer: Brewer, edit tx: Tx, id: Id<Tanks>, new: Transfer) -> Created<Transferred> {
+  if new.to_tank_id == id {
+    fail error.bad_request("A transfer needs two different tanks.")
+  }
+
+  if new.lost >= new.liters { fail error.bad_request("Some of the beer has to arrive.") }
+
+  day = calendar.open_day(new.day)
+  var source = tanks.find(edit tx, id), target = tanks.find(edit tx, new.to_tank_id)
+  batch_id = source.required_batch()
+
+  var moving = source.beer.draw(new.liters)
+  tanks.record(edit tx, brewer, source, :transfer_out, moving, day)
+
+  arriving = moving.draw(new.liters - new.lost)
+  if target.batch() is some(resident) and resident != batch_id {
+    parts = [
+      Part { batch_id: resident, liters: target.beer.liters },
+      Part { batch_id, liters: arriving.liters },
+    ]
+    target.batch_id = batches.add_blend(edit tx, brewer, parts, day)
+  } else {
+    target.batch_id = batch_id
+  }
+
+  target.beer.mix_in(arriving)
+  tanks.record(edit tx, brewer, target, :transfer_in, arriving, day)
+
+  loss = losses.record(edit tx, brewer, batch_id, :transfer, new.liters, new.lost, day)
+  Created(Transferred { from: source.view(), to: target.view(), loss })
 }

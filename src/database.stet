@@ -70,5 +70,15 @@ pub Migrations is db.Schema {
         create index excessive_loss_by_day on loss (day, id) where is_excessive
         """,
     ),
+    db.step(
+      "create_blend_part",
+      """
+        create table blend_part (
+          blend_id bigint not null references batch,
+          batch_id bigint not null references batch check (batch_id < blend_id),
+          liters numeric(10, 3) not null check (liters > 0),
+          primary key (blend_id, batch_id))
+        """,
+    ),
   ]
 }

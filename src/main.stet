@@ -13,6 +13,7 @@ import server/db { Db, Tx }
 import server/http
 import ./access { Role }
 import ./accounts
+import ./batches
 import ./cellar
 import ./database
 import ./losses
@@ -25,6 +26,7 @@ fn add_routes(edit router: http.Router<Text>) {
   cellar.add_routes(edit router)
   losses.add_routes(edit router)
   policy.add_routes(edit router)
+  batches.add_routes(edit router)
   router.health("/healthz", () => true)
 }
 
