@@ -129,3 +129,14 @@ BlendParts is tables.Shared { name = "blend_part" }
 
 pub fn blend_parts() -> sql.Rows<BlendParts> { BlendParts.rows().read_only() }
 pub fn blend_parts_for(_: Brewer) -> Writable<BlendParts> { BlendParts.rows() }
+
+pub type Lots {}
+Lots is tables.Shared { name = "lot" }
+
+pub Lots is row_ids.Table {
+  Key = Int
+  fn column() -> row_ids.Column { Lots.whole().ids_in("id") }
+}
+
+pub fn lots() -> sql.Rows<Lots> { Lots.rows().read_only() }
+pub fn lots_for(_: Brewer) -> Writable<Lots> { Lots.rows() }

@@ -80,5 +80,25 @@ pub Migrations is db.Schema {
           primary key (blend_id, batch_id))
         """,
     ),
+    db.step(
+      "create_lot",
+      """
+        create table lot (
+          id bigserial primary key,
+          batch_id bigint not null references batch,
+          abv numeric(5, 2) not null,
+          keg text,
+          case_liters numeric(10, 3),
+          filled numeric(10, 3) not null,
+          on_site numeric(10, 3) not null check (on_site >= 0),
+          written_off numeric(10, 3) not null default 0 check (written_off >= 0),
+          is_out boolean not null default false,
+          since date not null,
+          constraint keg_or_cases check ((keg is null) <> (case_liters is null)));
+        create index lot_by_keg on lot (keg, id);
+        create index lot_by_batch on lot (batch_id, id);
+        create unique index keg_holds_one_lot on lot (keg) where on_site > 0 or is_out
+        """,
+    ),
   ]
 }

@@ -17,6 +17,8 @@ import ./batches
 import ./cellar
 import ./database
 import ./losses
+import ./lots
+import ./packaging
 import ./policy
 import ./tanks
 
@@ -27,6 +29,8 @@ fn add_routes(edit router: http.Router<Text>) {
   losses.add_routes(edit router)
   policy.add_routes(edit router)
   batches.add_routes(edit router)
+  packaging.add_routes(edit router)
+  lots.add_routes(edit router)
   router.health("/healthz", () => true)
 }
 

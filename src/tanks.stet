@@ -48,7 +48,7 @@ pub fn Tank.view(self) -> TankView {
 
 pub fn find(edit tx: Tx, id: Id<Tanks>) -> Tank { error.found(tx.find<Tank>(access.tanks(), id)) }
 
-pub type Work = brew | strength_test | write_off | transfer_out | transfer_in
+pub type Work = brew | strength_test | write_off | transfer_out | transfer_in | packaging
 pub Work is Json
 pub Work is Row
 

@@ -1,0 +1,51 @@
+// Where the beer of one lot is. A lot is one filling of a keg, or a run of cases of one size.
+import error
+import json { Json }
+import sql { Row }
+import time { Date }
+import ./days
+import ./units { Liters, PositiveLiters }
+
+pub data Stock {
+  filled: PositiveLiters,
+  case_liters: PositiveLiters?,  // none for a keg
+  on_site: Liters,
+  written_off: Liters = 0,
+  is_out: Bool = false,  // The keg is with a customer.
+  since: Date,           // No later record may be dated before this.
+} where on_site + written_off <= filled
+
+pub Stock is Json
+pub Stock is Row
+
+pub fn Stock.is_keg(self) -> Bool { @case_liters is none }
+
+// Cases never come back, so their records may be entered in any order.
+fn Stock.withdraw(edit self, liters: PositiveLiters, day: Date) {
+  days.check_order(day, @since)
+  if liters > @on_site { fail not_in_stock() }
+  @on_site -= liters
+  if @is_keg() { @since = day }
+}
+
+fn not_in_stock() -> error.Error {
+  error.conflict("That much beer isn't in stock.", code: "not_in_stock")
+}
+
+pub fn Stock.write_off(edit self, liters: PositiveLiters, day: Date) {
+  claim if succeeds {
+    @on_site == old @on_site - liters and @written_off == old @written_off + liters
+  }
+
+  @withdraw(liters, day)
+  @written_off += liters
+}
+
+// Fails unless the keg that held this lot may be filled again.
+pub fn Stock.check_refill(self, day: Date) {
+  if @is_out or @on_site > 0 {
+    fail error.conflict("A keg has to be here and empty to be filled.", code: "keg_in_use")
+  }
+
+  days.check_order(day, @since)
+}
