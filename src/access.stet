@@ -140,3 +140,9 @@ pub Lots is row_ids.Table {
 
 pub fn lots() -> sql.Rows<Lots> { Lots.rows().read_only() }
 pub fn lots_for(_: Brewer) -> Writable<Lots> { Lots.rows() }
+
+pub type RateBands {}
+RateBands is tables.Shared { name = "rate_band" }
+
+pub fn rate_bands() -> sql.Rows<RateBands> { RateBands.rows().read_only() }
+pub fn rate_bands_for(_: Accountant) -> Writable<RateBands> { RateBands.rows() }

@@ -100,5 +100,16 @@ pub Migrations is db.Schema {
         create unique index keg_holds_one_lot on lot (keg) where on_site > 0 or is_out
         """,
     ),
+    db.step(
+      "create_rate_band",
+      """
+        create table rate_band (
+          starts_on date not null,
+          from_abv numeric(5, 2) not null,
+          price numeric(12, 6) not null,
+          per text not null,
+          primary key (starts_on, from_abv))
+        """,
+    ),
   ]
 }

@@ -20,6 +20,7 @@ import ./losses
 import ./lots
 import ./packaging
 import ./policy
+import ./rate_tables
 import ./tanks
 
 fn add_routes(edit router: http.Router<Text>) {
@@ -31,6 +32,7 @@ fn add_routes(edit router: http.Router<Text>) {
   batches.add_routes(edit router)
   packaging.add_routes(edit router)
   lots.add_routes(edit router)
+  rate_tables.add_routes(edit router)
   router.health("/healthz", () => true)
 }
 

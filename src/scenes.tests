@@ -7,6 +7,7 @@ import server/scenarios { Reply, TestClient, as_user }
 import server/test_db
 import ./database
 import ./main
+import ./rules/rates { Band, Price }
 import ./rules/units { Liters, Percent }
 
 pub const admin_token: Str = "the admin's token for tests"
@@ -57,4 +58,13 @@ pub fn fill_tank(crew: Crew, name: Str, liters: Liters, abv: Percent) -> Int {
   brew = json.object().put("batch", name).put("liters", liters).put("abv", abv)
   _ = created(crew.brewer.post("/tanks/{id}/brews", brew.put("day", "2027-01-01").finish()))
   id
+}
+
+// Enters a table in which beer up to 1.2% is free, and the rest costs `price` a liter of alcohol.
+pub fn set_rate(crew: Crew, starts_on: Str, price: Price) -> Reply {
+  bands: List<Band> = [
+    Band { from_abv: 0, price: 0, per: :liter_of_beer },
+    Band { from_abv: 1.21, price, per: :liter_of_alcohol },
+  ]
+  crew.accountant.put("/rate-tables/{starts_on}", json.object().put("bands", bands).finish())
 }

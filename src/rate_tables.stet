@@ -1,0 +1,49 @@
+// The accountant's rate tables. Each is in force from its first day until the next table's.
+import error
+import json { Json }
+import sql { Row }
+import time { Date }
+import server/db { Page, Tx }
+import server/http { SignedIn }
+import server/verbs { Verbs }
+import ./access { Accountant }
+import ./inputs { Paging }
+import ./rules/rates { Band, Bands }
+
+pub fn add_routes(edit router: http.Router<Text>) {
+  router.read("GET /rate-tables", list_tables)
+  router.query("GET /rate-tables/:day", show_table)
+  router.change("PUT /rate-tables/:day", set_table)
+}
+
+pub data RateTable is Json { starts_on: Date, bands: Bands }
+data DatedBand is Row { starts_on: Date, band: Band }
+
+fn find_in_force(edit tx: Tx, day: Date) -> RateTable? {
+  rows = tx.all<DatedBand>("""
+    select * from {access.rate_bands()}
+    where starts_on = (select max(starts_on) from {access.rate_bands()} where starts_on <= {day})
+    order by from_abv
+    """)
+  first = try rows.first()
+  RateTable { starts_on: first.starts_on, bands: rows.map(found => found.band) }
+}
+
+data Start is Json, Row { starts_on: Date }
+
+fn list_tables(_: SignedIn<Text>, paging: Paging) -> Page<Start> {
+  starts: sql.Rows<Start> = "select distinct starts_on from {access.rate_bands()}"
+  db.page<Start>(starts, "starts_on", paging.page())
+}
+
+fn show_table(_: SignedIn<Text>, edit tx: Tx, day: Date) -> RateTable {
+  error.found(find_in_force(edit tx, day))
+}
+
+data NewTable is Json { bands: Bands }
+
+fn set_table(accountant: Accountant, edit tx: Tx, day: Date, new: NewTable) {
+  bands = access.rate_bands_for(accountant)
+  tx.execute("delete from {bands} where starts_on = {day}")
+  _ = tx.insert_all(bands, new.bands.map(band => DatedBand { starts_on: day, band }))
+}
