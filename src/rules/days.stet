@@ -16,3 +16,11 @@ pub fn check_order(day: Date, previous: Date?) {
     fail error.conflict("This beer already has a record on a later day.", code: "out_of_order")
   }
 }
+
+pub type DayCount = Int where 0 <= it <= 36_500
+
+pub fn after(day: Date, count: DayCount) -> Date {
+  claim time.days_between(day, result) == count
+
+  day.plus_days(count) else panic("no record is dated near the year 9999")
+}

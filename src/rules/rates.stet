@@ -56,3 +56,10 @@ pub fn band_for(bands: Bands, abv: Percent) -> Band {
   bands.filter(band => band.from_abv <= abv).max_by(band => band.from_abv)
     else panic("the first band starts at 0")
 }
+
+pub proof fn splitting_costs_no_more(rate: Rate, whole: Liters, part: Liters, abv: Percent) {
+  require part <= whole
+  claim rate.duty_on(part, abv) + rate.duty_on(whole - part, abv) <= rate.duty_on(whole, abv)
+  prove exact_duty(rate, part, abv) + exact_duty(rate, whole - part, abv)
+    == exact_duty(rate, whole, abv)
+}
