@@ -57,6 +57,15 @@ pub Brewer is verbs.Caller<Text> {
   }
 }
 
+pub check Dispatcher { pub id: Int }
+
+pub Dispatcher is verbs.Caller<Text> {
+  checks = ["dispatcher"]
+  fn admit(take by: SignedIn<Text>, _: (), edit _: NoDatabase) -> Dispatcher {
+    Dispatcher { id: account_with(:dispatcher, by) }
+  }
+}
+
 pub check Accountant { pub id: Int }
 
 pub Accountant is verbs.Caller<Text> {
@@ -146,3 +155,39 @@ RateBands is tables.Shared { name = "rate_band" }
 
 pub fn rate_bands() -> sql.Rows<RateBands> { RateBands.rows().read_only() }
 pub fn rate_bands_for(_: Accountant) -> Writable<RateBands> { RateBands.rows() }
+pub fn lots_to_dispatch(_: Dispatcher) -> Writable<Lots> { Lots.rows() }
+
+pub type Shipments {}
+Shipments is tables.Shared { name = "shipment" }
+
+pub Shipments is row_ids.Table {
+  Key = Int
+  fn column() -> row_ids.Column { Shipments.whole().ids_in("id") }
+}
+
+pub fn shipments() -> sql.Rows<Shipments> { Shipments.rows().read_only() }
+pub fn shipments_for(_: Dispatcher) -> Writable<Shipments> { Shipments.rows() }
+
+pub type Removals {}
+Removals is tables.Shared { name = "removal" }
+
+pub Removals is row_ids.Table {
+  Key = Int
+  fn column() -> row_ids.Column { Removals.whole().ids_in("id") }
+}
+
+pub fn removals() -> sql.Rows<Removals> { Removals.rows().read_only() }
+
+pub type Entries {}
+Entries is tables.Shared { name = "duty_entry" }
+
+pub fn entries() -> sql.Rows<Entries> { Entries.rows().read_only() }
+
+// A removal and its entries change together.
+pub data Ledger { removals: Writable<Removals>, entries: Writable<Entries> }
+
+fn ledger() -> Ledger {
+  Ledger { removals: Removals.rows(), entries: Entries.rows() }
+}
+
+pub fn ledger_for(_: Dispatcher) -> Ledger { ledger() }

@@ -1,5 +1,6 @@
 // The tables, and the rules that the database enforces on every write.
 import server/db
+import server/db_rules
 import server/idempotency_sql
 
 pub type Migrations {}
@@ -109,6 +110,62 @@ pub Migrations is db.Schema {
           price numeric(12, 6) not null,
           per text not null,
           primary key (starts_on, from_abv))
+        """,
+    ),
+    db.step(
+      "create_removal",
+      """
+        create table shipment (
+          id bigserial primary key,
+          reference text not null unique,
+          customer text not null,
+          day date not null,
+          recorded_by bigint not null references account,
+          recorded_at timestamptz not null default now());
+        create table removal (
+          id bigserial primary key,
+          shipment_id bigint not null references shipment,
+          lot_id bigint not null references lot,
+          liters numeric(10, 3) not null check (liters > 0),
+          abv numeric(5, 2) not null,
+          price numeric(12, 6) not null,
+          per text not null,
+          shipped_on date not null,
+          proof_due date,
+          proved_on date check (proved_on <= proof_due),
+          returned_on date,
+          returned numeric(10, 3) not null default 0 check (returned between 0 and liters));
+        create index removal_by_shipment on removal (shipment_id, id);
+        create index removal_by_lot on removal (lot_id, id);
+        create index removal_by_day on removal (shipped_on);
+        create table duty_entry (
+          removal_id bigint not null references removal,
+          kind text not null,
+          day date not null,
+          liters numeric(10, 3) not null check (liters > 0),
+          price numeric(12, 6) not null,
+          per text not null,
+          amount numeric(14, 2) not null check (amount >= 0),
+          primary key (removal_id, kind));
+        create unique index charged_once on duty_entry (removal_id) where kind <> 'credit';
+        create index duty_entry_by_day on duty_entry (day, removal_id, kind)
+        """,
+    ),
+    db_rules.always(
+      "lot_adds_up",
+      "lot",
+      """
+        filled = on_site + written_off
+          + (select coalesce(sum(liters - returned), 0) from removal where lot_id = lot.id)
+        """,
+    ),
+    db_rules.always(
+      "only_beer_that_stays_out_is_taxed",
+      "removal",
+      """
+        (select coalesce(sum(case when kind = 'credit' then -liters else liters end), 0)
+          from duty_entry where removal_id = removal.id)
+        = case when proved_on is null then liters - returned else 0 end
         """,
     ),
   ]

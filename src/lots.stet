@@ -31,6 +31,11 @@ pub fn latest_in_keg(edit tx: Tx, keg: Str) -> Lot? {
   tx.one<Lot>("select * from {access.lots()} where keg = {keg} order by id desc limit 1")
 }
 
+pub fn in_known_keg(edit tx: Tx, keg: Str) -> Lot {
+  latest_in_keg(edit tx, keg)
+    else fail error.new(404, "That keg has never been filled.", code: "unknown_keg")
+}
+
 // Saves what `change` does to the lot's stock, and returns its result.
 pub fn update<T: Owned>(
   edit tx: Tx,

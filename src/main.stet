@@ -21,6 +21,8 @@ import ./lots
 import ./packaging
 import ./policy
 import ./rate_tables
+import ./removals
+import ./shipments
 import ./tanks
 
 fn add_routes(edit router: http.Router<Text>) {
@@ -33,6 +35,8 @@ fn add_routes(edit router: http.Router<Text>) {
   packaging.add_routes(edit router)
   lots.add_routes(edit router)
   rate_tables.add_routes(edit router)
+  shipments.add_routes(edit router)
+  removals.add_routes(edit router)
   router.health("/healthz", () => true)
 }
 

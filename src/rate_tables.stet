@@ -29,6 +29,12 @@ fn find_in_force(edit tx: Tx, day: Date) -> RateTable? {
   RateTable { starts_on: first.starts_on, bands: rows.map(found => found.band) }
 }
 
+pub fn in_force(edit tx: Tx, day: Date) -> Bands {
+  found = find_in_force(edit tx, day)
+    else fail error.conflict("Beer can't leave on a day with no rate table.", code: "no_rate_table")
+  found.bands
+}
+
 data Start is Json, Row { starts_on: Date }
 
 fn list_tables(_: SignedIn<Text>, paging: Paging) -> Page<Start> {

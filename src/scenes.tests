@@ -68,3 +68,19 @@ pub fn set_rate(crew: Crew, starts_on: Str, price: Price) -> Reply {
   ]
   crew.accountant.put("/rate-tables/{starts_on}", json.object().put("bands", bands).finish())
 }
+
+// Packages 5% beer on January 2: kegs K1 and K2 of 50 liters, and lot 3, of ten 10-liter cases.
+// The duty on it comes to 1.00 a liter.
+pub fn stock_up(crew: Crew) {
+  expect set_rate(crew, "2027-01-01", 20).status() == 204
+  kegs = `"kegs":[{"keg":"K1","liters":50},{"keg":"K2","liters":50}]`
+  cases = `"cases":[{"liters_each":10,"count":10}]`
+  run = `{"day":"2027-01-02","liters":200,` + "{kegs},{cases}}"
+  _ = created(crew.brewer.post("/tanks/{fill_tank(crew, "Pale", 1000, 5)}/packagings", run))
+}
+
+// `path` is /sales or /exports.
+pub fn ship_keg(crew: Crew, path: Str, keg: Str, day: Str) -> Reply {
+  body = json.object().put("reference", "{keg} on {day}").put("customer", "The Crown")
+  crew.dispatcher.post(path, body.put("kegs", [keg]).put("day", day).finish())
+}

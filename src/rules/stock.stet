@@ -4,7 +4,9 @@ import json { Json }
 import sql { Row }
 import time { Date }
 import ./days
-import ./units { Liters, PositiveLiters }
+import ./duty { Deadline, Removal }
+import ./rates { Bands }
+import ./units { CaseCount, Liters, Percent, PositiveLiters }
 
 pub data Stock {
   filled: PositiveLiters,
@@ -48,4 +50,35 @@ pub fn Stock.check_refill(self, day: Date) {
   }
 
   days.check_order(day, @since)
+}
+
+// When a shipment leaves, the rates in force on that day, and an export's deadline for proof.
+pub data Terms { day: Date, bands: Bands, proof_due: Deadline? } where (proof_due else day) >= day
+
+// Ships that many cases, or with no count, all that's left, as of a keg.
+pub fn Stock.ship(edit self, cases: CaseCount?, abv: Percent, terms: Terms) -> Removal {
+  claim if succeeds {
+    @on_site + result.liters == old @on_site and @written_off == old @written_off
+  }
+
+  claim if succeeds {
+    result.rate == rates.band_for(terms.bands, abv).rate() and result.abv == abv
+  }
+
+  claim if succeeds {
+    result.shipped_on == terms.day and result.proof_due == terms.proof_due
+  }
+
+  liters = PositiveLiters.of(@volume_of(cases)) else fail not_in_stock()
+  @withdraw(liters, terms.day)
+  @is_out = @is_keg()
+
+  rate = rates.band_for(terms.bands, abv).rate()
+  Removal { liters, abv, rate, shipped_on: terms.day, proof_due: terms.proof_due }
+}
+
+fn Stock.volume_of(self, cases: CaseCount?) -> units.Volume {
+  count = cases else return @on_site
+  size = @case_liters else fail error.conflict("That lot is a keg.", code: "not_cases")
+  size * count
 }

@@ -1,0 +1,93 @@
+// Removals, with their charges and credits. All of those are written here, so that a removal's
+// entries are always the ones that rules/duty derives from it.
+import error
+import format { Flat }
+import json { Json }
+import sql { Row }
+import time { Date }
+import server/db { Page, Tx }
+import server/http { SignedIn }
+import server/row
+import server/row_ids { Id }
+import server/verbs { Verbs }
+import ./access { Ledger, Lots, Removals, Shipments }
+import ./batches { Lineage }
+import ./calendar
+import ./lots
+import ./rules/duty { Entry, Removal, Status }
+
+pub fn add_routes(edit router: http.Router<Text>) { router.query("GET /removals/:id", show_trace) }
+
+pub data Stored is Row {
+  id: Id<Removals>,
+  shipment_id: Id<Shipments>,
+  lot_id: Id<Lots>,
+  removal: Removal,
+}
+
+pub data RemovalView is Json {
+  id: Id<Removals>,
+  shipment_id: Id<Shipments>,
+  lot_id: Id<Lots>,
+  removal: Flat<Removal>,
+  status: Status,
+  charge: Entry?,
+  credit: Entry?,
+}
+
+pub fn Stored.view(self, today: Date) -> RemovalView {
+  RemovalView {
+    id: @id,
+    shipment_id: @shipment_id,
+    lot_id: @lot_id,
+    removal: Flat(@removal),
+    status: @removal.status(today),
+    charge: @removal.charge(),
+    credit: @removal.credit(),
+  }
+}
+
+pub fn in_shipment(edit tx: Tx, id: Id<Shipments>) -> List<Stored> {
+  tx.all<Stored>("select * from {access.removals()} where shipment_id = {id} order by id")
+}
+
+pub fn add(
+  edit tx: Tx,
+  ledger: Ledger,
+  shipment_id: Id<Shipments>,
+  lot_id: Id<Lots>,
+  new: Removal,
+) {
+  require new.proved_on is none and new.returned_on is none
+
+  id = row.required(tx.execute_one<Id<Removals>>("""
+    insert into {ledger.removals} (shipment_id, lot_id, liters, abv, price, per, shipped_on, proof_due)
+    values ({shipment_id}, {lot_id}, {new.liters}, {new.abv}, {new.rate.price}, {new.rate.per},
+      {new.shipped_on}, {new.proof_due})
+    returning id
+    """))
+  replace_entry(edit tx, ledger, id, none, new.charge())
+}
+
+pub data PostedEntry is Json, Row { removal_id: Id<Removals>, entry: Flat<Entry> }
+
+// An entry that hasn't changed is left alone, since it may be on a filed return.
+fn replace_entry(edit tx: Tx, ledger: Ledger, id: Id<Removals>, before: Entry?, after: Entry?) {
+  if before == after { return }
+  if before is some(entry) {
+    tx.must_change("delete from {ledger.entries} where removal_id = {id} and kind = {entry.kind}")
+  }
+
+  if after is some(entry) {
+    tx.insert(ledger.entries, PostedEntry { removal_id: id, entry: Flat(entry) })
+  }
+}
+
+data Trace is Json { removal: Flat<RemovalView>, keg: Text?, batch: Lineage }
+
+fn show_trace(_: SignedIn<Text>, edit tx: Tx, id: Id<Removals>) -> Trace {
+  stored = error.found(tx.find<Stored>(access.removals(), id))
+  lot = lots.find(edit tx, stored.lot_id)
+  batch = batches.lineage(edit tx, lot.batch_id)
+  Trace { removal: Flat(stored.view(calendar.today())), keg: lot.keg, batch }
+}

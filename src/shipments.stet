@@ -1,0 +1,117 @@
+// Beer leaving the premises. Each keg and each line of cases in a shipment is one removal.
+import error
+import format { Flat }
+import json { Json }
+import sql { Row }
+import time { Date }
+import server/db { Page, Tx }
+import server/http { Created, SignedIn }
+import server/row_ids { Id }
+import server/verbs { Verbs }
+import ./access { Dispatcher, Lots, Shipments }
+import ./calendar
+import ./inputs { Lines, Name, Paging }
+import ./lots { Lot }
+import ./rate_tables
+import ./removals { RemovalView }
+import ./rules/stock { Terms }
+import ./rules/units { CaseCount }
+
+pub fn add_routes(edit router: http.Router<Text>) {
+  router.change("POST /sales", add_sale)
+  router.read("GET /shipments", list_shipments)
+  router.query("GET /shipments/:id", show_shipment)
+}
+
+data Shipment is Json, Row {
+  id: Id<Shipments>,
+  reference: Text,
+  customer: Text,
+  day: Date,
+  recorded_by: Int,
+}
+
+data ShipmentView is Json { shipment: Flat<Shipment>, removals: List<RemovalView> }
+
+fn find(edit tx: Tx, id: Id<Shipments>) -> Shipment {
+  error.found(tx.find<Shipment>(access.shipments(), id))
+}
+
+fn view(edit tx: Tx, id: Id<Shipments>) -> ShipmentView {
+  today = calendar.today()
+  shipment = Flat(find(edit tx, id))
+  ShipmentView {
+    shipment,
+    removals: removals.in_shipment(edit tx, id).map(stored => stored.view(today)),
+  }
+}
+
+data CaseLine { lot_id: Id<Lots>, count: CaseCount }
+
+// The reference is unique, so a delivery note that's entered twice isn't taxed twice.
+data NewShipment is Json {
+  reference: Name,
+  customer: Name,
+  kegs: Lines<Name> = [],
+  cases: Lines<CaseLine> = [],
+  day: Date?,
+}
+
+fn add_sale(dispatcher: Dispatcher, edit tx: Tx, new: NewShipment) -> Created<ShipmentView> {
+  day = calendar.open_day(new.day)
+  terms = Terms { day, bands: rate_tables.in_force(edit tx, day), proof_due: none }
+  Created(add_shipment(edit tx, dispatcher, new, terms))
+}
+
+fn add_shipment(
+  edit tx: Tx,
+  dispatcher: Dispatcher,
+  new: NewShipment,
+  terms: Terms,
+) -> ShipmentView {
+  if new.kegs.is_empty() and new.cases.is_empty() {
+    fail error.bad_request("A shipment needs kegs or cases.")
+  }
+
+  id = tx.execute_one<Id<Shipments>>("""
+    insert into {access.shipments_for(dispatcher)} (reference, customer, day, recorded_by)
+    values ({new.reference}, {new.customer}, {terms.day}, {dispatcher.id})
+    on conflict (reference) do nothing returning id
+    """)
+    else fail error.conflict("Another shipment has that reference.", code: "reference_taken")
+
+  for keg in new.kegs {
+    ship(edit tx, dispatcher, id, lots.in_known_keg(edit tx, keg), none, terms)
+  }
+
+  for line in new.cases {
+    ship(edit tx, dispatcher, id, lots.find(edit tx, line.lot_id), line.count, terms)
+  }
+
+  view(edit tx, id)
+}
+
+fn ship(
+  edit tx: Tx,
+  dispatcher: Dispatcher,
+  id: Id<Shipments>,
+  lot: Lot,
+  cases: CaseCount?,
+  terms: Terms,
+) {
+  rows = access.lots_to_dispatch(dispatcher)
+  removal = lots.update(edit tx, rows, lot, stock => stock.ship(cases, lot.abv, terms))
+  removals.add(edit tx, access.ledger_for(dispatcher), id, lot.id, removal)
+}
+
+data Filter is http.Query { reference: Text? }
+
+fn list_shipments(_: SignedIn<Text>, filter: Filter, paging: Paging) -> Page<Shipment> {
+  var rows = access.shipments()
+  if filter.reference is some(reference) { rows = rows.where("reference = {reference}") }
+  db.page<Shipment>(rows, "id", paging.page())
+}
+
+fn show_shipment(_: SignedIn<Text>, edit tx: Tx, id: Id<Shipments>) -> ShipmentView {
+  view(edit tx, id)
+}

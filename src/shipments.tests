@@ -1,0 +1,76 @@
+import keys
+import tasks
+import server/scenarios
+import server/test_db
+import ./scenes {
+  Crew, created, fill_tank, refusal, set_rate, ship_keg, stock_up, test_keys, with_crew,
+}
+
+with scenarios
+with Keys, keys.KeyChecks = test_keys()
+
+const six_cases: Str = `{"reference":"D9","customer":"Shop","cases":[{"lot_id":3,"count":6}]}`
+
+test "a sale is taxed at its day's rate, and traces to its batch" {
+  with_crew(crew => {
+    stock_up(crew)
+    _ = set_rate(crew, "2027-02-01", 30)
+    expect ship_keg(crew, "/sales", "K1", "2027-01-31").json_at("removals.0.charge.amount")
+      == "50.00"
+
+    id = ship_keg(crew, "/sales", "K2", "2027-02-01").int_at("removals.0.id")
+    removal = crew.accountant.get("/removals/{id}")
+    expect removal.text_at("status") == "taxable" and removal.json_at("charge.amount") == "75.00"
+    expect removal.text_at("keg") == "K2" and removal.text_at("batch.brews.0.name") == "Pale"
+  })
+}
+
+test "nothing leaves without a rate, or before it's packaged" {
+  with_crew(crew => {
+    expect refusal(ship_keg(crew, "/sales", "K1", "2027-01-05")) == "no_rate_table"
+    stock_up(crew)
+    expect refusal(ship_keg(crew, "/sales", "K1", "2027-01-01")) == "out_of_order"
+    expect ship_keg(crew, "/sales", "K9", "2027-01-05").status() == 404
+  })
+}
+
+test "cases are sold by count, and a delivery note only once" {
+  with_crew(crew => {
+    stock_up(crew)
+    expect crew.dispatcher.post("/sales", six_cases).json_at("removals.0.charge.amount") == "60.00"
+    expect refusal(crew.dispatcher.post("/sales", six_cases)) == "reference_taken"
+
+    another = six_cases.replace("D9", "D10")
+    expect refusal(crew.dispatcher.post("/sales", another)) == "not_in_stock"
+    expect refusal(crew.dispatcher.post("/sales", another.replace(":3", ":1"))) == "not_cases"
+  })
+}
+
+test "a shipment with one bad line saves nothing" {
+  with_crew(crew => {
+    stock_up(crew)
+    twice = `{"reference":"D1","customer":"Pub","kegs":["K1","K1"]}`
+    expect refusal(crew.dispatcher.post("/sales", twice)) == "not_in_stock"
+    expect crew.dispatcher.get("/shipments").int_at("items.size") == 0
+    expect crew.dispatcher.get("/lots?keg=K1").json_at("items.0.on_site") == "50.000"
+  })
+}
+
+test "when several sales of one keg arrive at once, only one is taxed" {
+  with_crew(crew => {
+    stock_up(crew)
+    statuses = tasks.map_index(3, i => ship_keg(crew, "/sales", "K1", "2027-01-1{i}").status())
+    expect statuses.sorted() == [201, 409, 409]
+  })
+}
+
+test "a retry isn't taxed twice, even if a reply is lost" {
+  set_time_limit(120s)
+  with_crew(crew => {
+    stock_up(crew)
+    client = crew.dispatcher.with_header("idempotency-key", "k")
+    _ = simulate(only: [:lost_reply], () => client.post("/sales", six_cases))
+    expect client.post("/sales", six_cases).status() == 201
+    expect test_db.rows("select amount from duty_entry") == [["60.00"]]
+  })
+}
