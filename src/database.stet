@@ -168,5 +168,13 @@ pub Migrations is db.Schema {
         = case when proved_on is null then liters - returned else 0 end
         """,
     ),
+    db.step(
+      "add_export_proof",
+      """
+        alter table policy add proof_days integer not null default 90;
+        alter table shipment add proof text, add proof_recorded_by bigint references account,
+          add proof_recorded_at timestamptz
+        """,
+    ),
   ]
 }

@@ -13,10 +13,14 @@ import server/verbs { Verbs }
 import ./access { Ledger, Lots, Removals, Shipments }
 import ./batches { Lineage }
 import ./calendar
+import ./inputs { Paging }
 import ./lots
 import ./rules/duty { Entry, Removal, Status }
 
-pub fn add_routes(edit router: http.Router<Text>) { router.query("GET /removals/:id", show_trace) }
+pub fn add_routes(edit router: http.Router<Text>) {
+  router.read("GET /removals", list_removals)
+  router.query("GET /removals/:id", show_trace)
+}
 
 pub data Stored is Row {
   id: Id<Removals>,
@@ -69,6 +73,12 @@ pub fn add(
   replace_entry(edit tx, ledger, id, none, new.charge())
 }
 
+pub fn save(edit tx: Tx, ledger: Ledger, stored: Stored, changed: Removal) {
+  tx.save(ledger.removals, stored, Stored { ..stored, removal: changed })
+  replace_entry(edit tx, ledger, stored.id, stored.removal.charge(), changed.charge())
+  replace_entry(edit tx, ledger, stored.id, stored.removal.credit(), changed.credit())
+}
+
 pub data PostedEntry is Json, Row { removal_id: Id<Removals>, entry: Flat<Entry> }
 
 // An entry that hasn't changed is left alone, since it may be on a filed return.
@@ -81,6 +91,33 @@ fn replace_entry(edit tx: Tx, ledger: Ledger, id: Id<Removals>, before: Entry?, 
   if after is some(entry) {
     tx.insert(ledger.entries, PostedEntry { removal_id: id, entry: Flat(entry) })
   }
+}
+
+// Picks out the rows that `Removal.status` gives this status.
+fn with_status(status: Status, today: Date) -> sql.Rows<Removals> {
+  is_charged = status != :exempt
+  rows = access.removals()
+    .where("exists (select 1 from {access.entries()} where removal_id = removal.id) = {is_charged}")
+  match status {
+    :exempt => rows
+    :awaiting_proof => rows.where("proof_due >= {today}")
+    :taxable => rows.where("proof_due is null or proof_due < {today}")
+  }
+}
+
+data Filter is http.Query { status: Status?, lot_id: Int? }
+
+fn list_removals(_: SignedIn<Text>, filter: Filter, paging: Paging) -> Page<RemovalView> {
+  today = calendar.today()
+  var rows = if filter.status is some(status) {
+    with_status(status, today)
+  } else {
+    access.removals()
+  }
+
+  if filter.lot_id is some(id) { rows = rows.where("lot_id = {id}") }
+  page = db.page<Stored>(rows, "id", paging.page())
+  Page { items: page.items.map(stored => stored.view(today)), next: page.next }
 }
 
 data Trace is Json { removal: Flat<RemovalView>, keg: Text?, batch: Lineage }

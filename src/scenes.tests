@@ -84,3 +84,13 @@ pub fn ship_keg(crew: Crew, path: Str, keg: Str, day: Str) -> Reply {
   body = json.object().put("reference", "{keg} on {day}").put("customer", "The Crown")
   crew.dispatcher.post(path, body.put("kegs", [keg]).put("day", day).finish())
 }
+
+pub fn set_proof_days(crew: Crew, days: Int) {
+  body = json.object().put("proof_days", days).finish()
+  expect crew.accountant.put("/policy/exports", body).status() == 204
+}
+
+pub fn send_proof(crew: Crew, shipment_id: Int, day: Str) -> Reply {
+  body = json.object().put("document", "MRN 27GB1").put("day", day)
+  crew.dispatcher.post("/shipments/{shipment_id}/proof", body.finish())
+}

@@ -12,13 +12,17 @@ import ./access { Dispatcher, Lots, Shipments }
 import ./calendar
 import ./inputs { Lines, Name, Paging }
 import ./lots { Lot }
+import ./policy
 import ./rate_tables
 import ./removals { RemovalView }
+import ./rules/days
 import ./rules/stock { Terms }
 import ./rules/units { CaseCount }
 
 pub fn add_routes(edit router: http.Router<Text>) {
   router.change("POST /sales", add_sale)
+  router.change("POST /exports", add_export)
+  router.change("POST /shipments/:id/proof", add_proof)
   router.read("GET /shipments", list_shipments)
   router.query("GET /shipments/:id", show_shipment)
 }
@@ -29,6 +33,7 @@ data Shipment is Json, Row {
   customer: Text,
   day: Date,
   recorded_by: Int,
+  proof: Text?,
 }
 
 data ShipmentView is Json { shipment: Flat<Shipment>, removals: List<RemovalView> }
@@ -60,6 +65,13 @@ data NewShipment is Json {
 fn add_sale(dispatcher: Dispatcher, edit tx: Tx, new: NewShipment) -> Created<ShipmentView> {
   day = calendar.open_day(new.day)
   terms = Terms { day, bands: rate_tables.in_force(edit tx, day), proof_due: none }
+  Created(add_shipment(edit tx, dispatcher, new, terms))
+}
+
+fn add_export(dispatcher: Dispatcher, edit tx: Tx, new: NewShipment) -> Created<ShipmentView> {
+  day = calendar.open_day(new.day)
+  proof_due = days.after(day, policy.proof_days(edit tx))
+  terms = Terms { day, bands: rate_tables.in_force(edit tx, day), proof_due }
   Created(add_shipment(edit tx, dispatcher, new, terms))
 }
 
@@ -102,6 +114,30 @@ fn ship(
   rows = access.lots_to_dispatch(dispatcher)
   removal = lots.update(edit tx, rows, lot, stock => stock.ship(cases, lot.abv, terms))
   removals.add(edit tx, access.ledger_for(dispatcher), id, lot.id, removal)
+}
+
+// `document` names the evidence, such as a customs declaration, and `day` is when it arrived.
+data Proof is Json { document: Name, day: Date? }
+
+fn add_proof(
+  dispatcher: Dispatcher,
+  edit tx: Tx,
+  id: Id<Shipments>,
+  new: Proof,
+) -> Created<ShipmentView> {
+  day = calendar.open_day(new.day)
+  for stored in removals.in_shipment(edit tx, id) {
+    var proved = copy stored.removal
+    proved.accept_proof(day)
+    removals.save(edit tx, access.ledger_for(dispatcher), stored, proved)
+  }
+
+  tx.must_change("""
+    update {access.shipments_for(dispatcher)}
+    set proof = {new.document}, proof_recorded_by = {dispatcher.id}, proof_recorded_at = now()
+    where id = {id}
+    """)
+  Created(view(edit tx, id))
 }
 
 data Filter is http.Query { reference: Text? }

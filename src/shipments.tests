@@ -3,7 +3,8 @@ import tasks
 import server/scenarios
 import server/test_db
 import ./scenes {
-  Crew, created, fill_tank, refusal, set_rate, ship_keg, stock_up, test_keys, with_crew,
+  Crew, created, fill_tank, refusal, send_proof, set_proof_days, set_rate, ship_keg, stock_up,
+  test_keys, with_crew,
 }
 
 with scenarios
@@ -72,5 +73,42 @@ test "a retry isn't taxed twice, even if a reply is lost" {
     _ = simulate(only: [:lost_reply], () => client.post("/sales", six_cases))
     expect client.post("/sales", six_cases).status() == 201
     expect test_db.rows("select amount from duty_entry") == [["60.00"]]
+  })
+}
+
+fn count_with(crew: Crew, status: Str) -> Int {
+  crew.accountant.get("/removals?status={status}").int_at("items.size")
+}
+
+test "proof is taken through the deadline, and makes an export exempt" {
+  with_crew(crew => {
+    stock_up(crew)
+    set_proof_days(crew, 10)
+    id = ship_keg(crew, "/exports", "K1", "2027-01-10").int_at("id")
+    set_proof_days(crew, 100)
+
+    expect refusal(send_proof(crew, id, "2027-01-09")) == "out_of_order"
+    expect refusal(send_proof(crew, id, "2027-01-21")) == "proof_too_late"
+    expect send_proof(crew, id, "2027-01-20").text_at("removals.0.status") == "exempt"
+    expect refusal(send_proof(crew, id, "2027-01-20")) == "already_proved"
+    expect count_with(crew, "exempt") == 1 and count_with(crew, "taxable") == 0
+
+    sale = ship_keg(crew, "/sales", "K2", "2027-01-10").int_at("id")
+    expect refusal(send_proof(crew, sale, "2027-01-11")) == "not_an_export"
+    expect send_proof(crew, 99, "2027-01-11").status() == 404
+  })
+}
+
+test "an export turns taxable when its deadline passes, with nobody's help" {
+  with_crew(crew => {
+    stock_up(crew)
+    set_proof_days(crew, 1)
+    export = ship_keg(crew, "/exports", "K1", "2027-02-28")
+    expect export.text_at("removals.0.status") == "awaiting_proof"
+    expect count_with(crew, "awaiting_proof") == 1 and count_with(crew, "taxable") == 0
+
+    scenarios.move_clock(24h)
+    expect crew.accountant.get("/removals/1").text_at("status") == "taxable"
+    expect count_with(crew, "awaiting_proof") == 0 and count_with(crew, "taxable") == 1
   })
 }
