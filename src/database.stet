@@ -176,5 +176,23 @@ pub Migrations is db.Schema {
           add proof_recorded_at timestamptz
         """,
     ),
+    db.step(
+      "add_keg_return",
+      """
+        alter table removal add return_recorded_by bigint references account,
+          add return_recorded_at timestamptz
+        """,
+    ),
+    db_rules.always(
+      "credit_is_within_its_charge",
+      "duty_entry",
+      """
+        kind <> 'credit' or exists (
+          select 1 from duty_entry charge
+          where charge.removal_id = duty_entry.removal_id and charge.kind <> 'credit'
+            and charge.price = duty_entry.price and charge.per = duty_entry.per
+            and charge.amount >= duty_entry.amount and charge.day <= duty_entry.day)
+        """,
+    ),
   ]
 }

@@ -16,6 +16,7 @@ import ./accounts
 import ./batches
 import ./cellar
 import ./database
+import ./keg_returns
 import ./losses
 import ./lots
 import ./packaging
@@ -37,6 +38,7 @@ fn add_routes(edit router: http.Router<Text>) {
   rate_tables.add_routes(edit router)
   shipments.add_routes(edit router)
   removals.add_routes(edit router)
+  keg_returns.add_routes(edit router)
   router.health("/healthz", () => true)
 }
 

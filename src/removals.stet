@@ -55,6 +55,10 @@ pub fn in_shipment(edit tx: Tx, id: Id<Shipments>) -> List<Stored> {
   tx.all<Stored>("select * from {access.removals()} where shipment_id = {id} order by id")
 }
 
+pub fn latest_of(edit tx: Tx, id: Id<Lots>) -> Stored? {
+  tx.one<Stored>("select * from {access.removals()} where lot_id = {id} order by id desc limit 1")
+}
+
 pub fn add(
   edit tx: Tx,
   ledger: Ledger,

@@ -94,3 +94,8 @@ pub fn send_proof(crew: Crew, shipment_id: Int, day: Str) -> Reply {
   body = json.object().put("document", "MRN 27GB1").put("day", day)
   crew.dispatcher.post("/shipments/{shipment_id}/proof", body.finish())
 }
+
+pub fn return_keg(crew: Crew, keg: Str, liters: Liters, day: Str) -> Reply {
+  body = json.object().put("keg", keg).put("liters", liters).put("day", day)
+  crew.dispatcher.post("/keg-returns", body.finish())
+}

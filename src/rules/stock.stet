@@ -82,3 +82,34 @@ fn Stock.volume_of(self, cases: CaseCount?) -> units.Volume {
   size = @case_liters else fail error.conflict("That lot is a keg.", code: "not_cases")
   size * count
 }
+
+// `removal` is the one that the keg last left in.
+pub fn Stock.take_back(edit self, edit removal: Removal, liters: Liters, day: Date) {
+  // Beer is back in stock, and so can be charged again, only as it stops counting as out.
+  claim if succeeds {
+    @on_site - old @on_site == removal.returned - (old removal).returned
+      and removal.liters == (old removal).liters
+      and @written_off == old @written_off
+  }
+
+  removal.come_back(liters, day)
+  self = Stock { ..self, on_site: @on_site + liters, is_out: false, since: day }
+}
+
+// However often its beer goes out and comes back, duty never rests on more than a lot was filled
+// with, or on any that's still here. The database checks this `require` at every commit.
+pub proof fn no_liter_is_taxed_twice(stock: Stock, removals: [Removal]) {
+  require removals.sum(removal => removal.liters.units - removal.returned.units) == stock.out()
+  claim removals.sum(
+    removal => duty.milliliters(removal.charge()) - duty.milliliters(removal.credit())
+  ) <= stock.out()
+  prove every removal in removals {
+    duty.milliliters(removal.charge()) - duty.milliliters(removal.credit())
+      <= removal.liters.units - removal.returned.units
+  } by {
+    duty.only_beer_that_stays_out_is_taxed(removal)
+  }
+}
+
+// In milliliters.
+pub spec fn Stock.out(self) -> Int { @filled.units - @on_site.units - @written_off.units }
