@@ -191,3 +191,14 @@ fn ledger() -> Ledger {
 }
 
 pub fn ledger_for(_: Dispatcher) -> Ledger { ledger() }
+
+pub type DutyReturns {}
+DutyReturns is tables.Shared { name = "duty_return" }
+
+pub DutyReturns is row_ids.Table {
+  Key = Int
+  fn column() -> row_ids.Column { DutyReturns.whole().ids_in("id") }
+}
+
+pub fn duty_returns() -> sql.Rows<DutyReturns> { DutyReturns.rows().read_only() }
+pub fn duty_returns_for(_: Accountant) -> Writable<DutyReturns> { DutyReturns.rows() }

@@ -1,15 +1,29 @@
-// The brewery's own days, in the time zone that main provides.
+// The brewery's own days, in the time zone that main provides, and which of them are still open.
 import settings
 import time { Date }
 import zone { Zone }
+import server/db { Tx }
+import ./access
 import ./rules/days
 
 pub fn today() -> Date { settings.Given<Zone>.get().to_local(Clock.now()).date }
 
-// The day for a new record, which is today unless the request gives another.
-pub fn open_day(wanted: Date?) -> Date {
+// Today, or an earlier day if the request gives one.
+pub fn day_so_far(wanted: Date?) -> Date {
   now = today()
   day = wanted else now
-  days.check_open(day, now)
+  days.check_has_come(day, now)
+  day
+}
+
+// The last day of the latest filed return.
+pub fn filed_through(edit tx: Tx) -> Date? {
+  tx.one<Date>("select last_day from {access.duty_returns()} order by last_day desc limit 1")
+}
+
+// The day for a new record, which has to be one that no filed return covers.
+pub fn open_day(edit tx: Tx, wanted: Date?) -> Date {
+  day = day_so_far(wanted)
+  days.check_unfiled(day, filed_through(edit tx))
   day
 }

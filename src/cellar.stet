@@ -25,7 +25,7 @@ pub fn add_routes(edit router: http.Router<Text>) {
 data Brew is Json { batch: Name, liters: PositiveLiters, abv: Percent?, day: Date? }
 
 fn brew(brewer: Brewer, edit tx: Tx, id: Id<Tanks>, new: Brew) -> Created<TankView> {
-  day = calendar.open_day(new.day)
+  day = calendar.open_day(edit tx, new.day)
   var tank = tanks.find(edit tx, id)
   if tank.beer.liters > 0 {
     fail error.conflict("The tank isn't empty.", code: "tank_in_use")
@@ -41,7 +41,7 @@ data StrengthTest is Json { abv: Percent, day: Date? }
 
 // A test replaces the strength of what's in the tank, and not of beer that has already left it.
 fn record_test(brewer: Brewer, edit tx: Tx, id: Id<Tanks>, new: StrengthTest) -> Created<TankView> {
-  day = calendar.open_day(new.day)
+  day = calendar.open_day(edit tx, new.day)
   var tank = tanks.find(edit tx, id)
   _ = tank.required_batch()
 
@@ -54,7 +54,7 @@ data WriteOff is Json { liters: PositiveLiters, day: Date? }
 data WrittenOff is Json { tank: TankView, loss: RecordedLoss? }
 
 fn write_off(brewer: Brewer, edit tx: Tx, id: Id<Tanks>, new: WriteOff) -> Created<WrittenOff> {
-  day = calendar.open_day(new.day)
+  day = calendar.open_day(edit tx, new.day)
   var tank = tanks.find(edit tx, id)
   batch_id = tank.required_batch()
 
@@ -81,7 +81,7 @@ fn transfer(brewer: Brewer, edit tx: Tx, id: Id<Tanks>, new: Transfer) -> Create
 
   if new.lost >= new.liters { fail error.bad_request("Some of the beer has to arrive.") }
 
-  day = calendar.open_day(new.day)
+  day = calendar.open_day(edit tx, new.day)
   var source = tanks.find(edit tx, id), target = tanks.find(edit tx, new.to_tank_id)
   batch_id = source.required_batch()
 

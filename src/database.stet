@@ -3,6 +3,10 @@ import server/db
 import server/db_rules
 import server/idempotency_sql
 
+const new_is_unfiled: Literal = "new.day > all (select last_day from duty_return)"
+const old_is_unfiled: Literal = "old.day > all (select last_day from duty_return)"
+const both_are_unfiled: Literal = "least(old.day, new.day) > all (select last_day from duty_return)"
+
 pub type Migrations {}
 
 // At startup the server runs any of these that it hasn't run before. To change a table, add a step
@@ -194,5 +198,25 @@ pub Migrations is db.Schema {
             and charge.amount >= duty_entry.amount and charge.day <= duty_entry.day)
         """,
     ),
+    // Each period starts the day after another ends, except for the first.
+    db.step(
+      "create_duty_return",
+      """
+        create table duty_return (
+          id bigserial primary key,
+          first_day date unique,
+          last_day date not null unique check (last_day >= first_day),
+          follows date generated always as (first_day - 1) stored references duty_return (last_day),
+          filed_by bigint not null references account,
+          filed_at timestamptz not null default now());
+        create unique index one_first_period on duty_return ((true)) where first_day is null
+        """,
+    ),
+    db_rules.on_insert("filed_entry_not_added", "duty_entry", new_is_unfiled),
+    db_rules.on_update("filed_entry_not_changed", "duty_entry", both_are_unfiled),
+    db_rules.on_delete("filed_entry_not_deleted", "duty_entry", old_is_unfiled),
+    db_rules.on_insert("filed_loss_not_added", "loss", new_is_unfiled),
+    db_rules.on_update("filed_loss_not_changed", "loss", both_are_unfiled),
+    db_rules.on_delete("filed_loss_not_deleted", "loss", old_is_unfiled),
   ]
 }

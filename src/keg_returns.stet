@@ -18,7 +18,7 @@ pub fn add_routes(edit router: http.Router<Text>) { router.change("POST /keg-ret
 data KegReturn is Json { keg: Name, liters: Liters, day: Date? }
 
 fn take_back(dispatcher: Dispatcher, edit tx: Tx, new: KegReturn) -> Created<RemovalView> {
-  day = calendar.open_day(new.day)
+  day = calendar.open_day(edit tx, new.day)
   lot = lots.in_known_keg(edit tx, new.keg)
   stored = removals.latest_of(edit tx, lot.id) else fail duty.keg_not_out()
 

@@ -10,8 +10,10 @@ import server/http { SignedIn }
 import server/row_ids { Id }
 import server/verbs { Verbs }
 import ./access { Batches, Brewer, Losses }
+import ./calendar
 import ./inputs { Paging }
 import ./policy
+import ./rules/days { Period }
 import ./rules/loss { Loss, Stage }
 import ./rules/units { Liters }
 
@@ -52,6 +54,12 @@ pub fn record(
     """)
 }
 
+pub fn excessive_in(edit tx: Tx, period: Period) -> List<RecordedLoss> {
+  var rows = access.losses().where("is_excessive and day <= {period.last_day}")
+  if period.first_day is some(first) { rows = rows.where("day >= {first}") }
+  tx.all<RecordedLoss>("select * from {rows} order by day, id")
+}
+
 data Filter is http.Query { is_excessive: Bool?, is_explained: Bool? }
 
 fn list_losses(_: SignedIn<Text>, filter: Filter, paging: Paging) -> Page<RecordedLoss> {
@@ -69,6 +77,7 @@ data Explanation is Json { text: Reason }
 
 fn explain(brewer: Brewer, edit tx: Tx, id: Id<Losses>, explanation: Explanation) {
   found = error.found(tx.find<RecordedLoss>(access.losses(), id))
+  days.check_unfiled(found.day, calendar.filed_through(edit tx))
   tx.must_change("""
     update {access.losses_for(brewer)}
     set explanation = {explanation.text}, explained_by = {brewer.id} where id = {found.id}

@@ -62,7 +62,7 @@ fn list_lots(_: SignedIn<Text>, filter: Filter, paging: Paging) -> Page<Lot> {
 data WriteOff is Json { liters: PositiveLiters, day: Date? }
 
 fn write_off(brewer: Brewer, edit tx: Tx, id: Id<Lots>, new: WriteOff) -> Created<RecordedLoss> {
-  day = calendar.open_day(new.day)
+  day = calendar.open_day(edit tx, new.day)
   lot = find(edit tx, id)
   update(edit tx, access.lots_for(brewer), lot, stock => stock.write_off(new.liters, day))
   loss = losses.record(edit tx, brewer, lot.batch_id, :write_off, new.liters, new.liters, day)

@@ -16,6 +16,7 @@ import ./accounts
 import ./batches
 import ./cellar
 import ./database
+import ./duty_returns
 import ./keg_returns
 import ./losses
 import ./lots
@@ -39,6 +40,7 @@ fn add_routes(edit router: http.Router<Text>) {
   shipments.add_routes(edit router)
   removals.add_routes(edit router)
   keg_returns.add_routes(edit router)
+  duty_returns.add_routes(edit router)
   router.health("/healthz", () => true)
 }
 

@@ -41,7 +41,7 @@ fn package(brewer: Brewer, edit tx: Tx, id: Id<Tanks>, new: Packaging) -> Create
     fail error.bad_request("More beer was packed than left the tank.")
   }
 
-  day = calendar.open_day(new.day)
+  day = calendar.open_day(edit tx, new.day)
   var tank = tanks.find(edit tx, id)
   batch_id = tank.required_batch()
   abv = tank.beer.abv()

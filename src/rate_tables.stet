@@ -7,7 +7,9 @@ import server/db { Page, Tx }
 import server/http { SignedIn }
 import server/verbs { Verbs }
 import ./access { Accountant }
+import ./calendar
 import ./inputs { Paging }
+import ./rules/days
 import ./rules/rates { Band, Bands }
 
 pub fn add_routes(edit router: http.Router<Text>) {
@@ -49,6 +51,7 @@ fn show_table(_: SignedIn<Text>, edit tx: Tx, day: Date) -> RateTable {
 data NewTable is Json { bands: Bands }
 
 fn set_table(accountant: Accountant, edit tx: Tx, day: Date, new: NewTable) {
+  days.check_unfiled(day, calendar.filed_through(edit tx))
   bands = access.rate_bands_for(accountant)
   tx.execute("delete from {bands} where starts_on = {day}")
   _ = tx.insert_all(bands, new.bands.map(band => DatedBand { starts_on: day, band }))

@@ -99,3 +99,7 @@ pub fn return_keg(crew: Crew, keg: Str, liters: Liters, day: Str) -> Reply {
   body = json.object().put("keg", keg).put("liters", liters).put("day", day)
   crew.dispatcher.post("/keg-returns", body.finish())
 }
+
+pub fn file_through(crew: Crew, last_day: Str) -> Reply {
+  crew.accountant.post("/duty-returns", json.object().put("last_day", last_day).finish())
+}

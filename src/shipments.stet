@@ -63,13 +63,13 @@ data NewShipment is Json {
 }
 
 fn add_sale(dispatcher: Dispatcher, edit tx: Tx, new: NewShipment) -> Created<ShipmentView> {
-  day = calendar.open_day(new.day)
+  day = calendar.open_day(edit tx, new.day)
   terms = Terms { day, bands: rate_tables.in_force(edit tx, day), proof_due: none }
   Created(add_shipment(edit tx, dispatcher, new, terms))
 }
 
 fn add_export(dispatcher: Dispatcher, edit tx: Tx, new: NewShipment) -> Created<ShipmentView> {
-  day = calendar.open_day(new.day)
+  day = calendar.open_day(edit tx, new.day)
   proof_due = days.after(day, policy.proof_days(edit tx))
   terms = Terms { day, bands: rate_tables.in_force(edit tx, day), proof_due }
   Created(add_shipment(edit tx, dispatcher, new, terms))
@@ -125,10 +125,13 @@ fn add_proof(
   id: Id<Shipments>,
   new: Proof,
 ) -> Created<ShipmentView> {
-  day = calendar.open_day(new.day)
+  // Proof that arrived during a filed period still counts, until the charge itself is filed.
+  day = calendar.day_so_far(new.day)
+  filed_through = calendar.filed_through(edit tx)
   for stored in removals.in_shipment(edit tx, id) {
     var proved = copy stored.removal
     proved.accept_proof(day)
+    if stored.removal.charge() is some(charge) { days.check_unfiled(charge.day, filed_through) }
     removals.save(edit tx, access.ledger_for(dispatcher), stored, proved)
   }
 

@@ -1,0 +1,121 @@
+// The return for each period. A period runs from the day after the last filed one through a day
+// that the accountant chooses, so periods can't overlap or leave a gap.
+import error
+import format { Flat }
+import json { Json }
+import sql { Row }
+import time { Date }
+import server/db { Page, Tx }
+import server/http { Created, SignedIn }
+import server/row
+import server/row_ids { Id }
+import server/verbs { Verbs }
+import ./access { Accountant, DutyReturns, Entries }
+import ./calendar
+import ./inputs { Paging }
+import ./losses { RecordedLoss }
+import ./removals { PostedEntry }
+import ./rules/days { Period }
+import ./rules/duty { EntryKind }
+import ./rules/rates { Rate }
+import ./rules/units { Money, Volume }
+
+pub fn add_routes(edit router: http.Router<Text>) {
+  router.query("GET /duty-returns/draft", show_draft)
+  router.change("POST /duty-returns", file)
+  router.read("GET /duty-returns", list_filed)
+  router.query("GET /duty-returns/:id", show_filed)
+  router.read("GET /duty-entries", list_entries)
+}
+
+type AlcoholVolume = Decimal(7)
+
+// The total of a period's entries that have one kind and one rate.
+data Line is Json, Row {
+  kind: EntryKind,
+  rate: Rate,
+  liters: Volume,
+  liters_of_alcohol: AlcoholVolume,
+  amount: Money,
+}
+
+// `due` is negative if the brewery is owed money.
+data Statement is Json {
+  charged: Money,
+  credited: Money,
+  due: Money,
+  lines: List<Line>,
+  excessive_losses: List<RecordedLoss>,
+}
+
+fn entries_in(period: Period) -> sql.Rows<Entries> {
+  rows = access.entries().where("day <= {period.last_day}")
+  if period.first_day is some(first) { rows.where("day >= {first}") } else { rows }
+}
+
+fn prepare(edit tx: Tx, period: Period) -> Statement {
+  lines = tx.all<Line>("""
+    select kind, duty_entry.price, duty_entry.per, sum(duty_entry.liters) as liters,
+      sum(duty_entry.liters * abv * 0.01) as liters_of_alcohol, sum(amount) as amount
+    from {entries_in(period)} join {access.removals()} on removal.id = removal_id
+    group by 1, 2, 3 order by kind = 'credit', 1, 2, 3
+    """)
+  charged = lines.filter(line => line.kind != :credit).sum(line => line.amount)
+  credited = lines.filter(line => line.kind == :credit).sum(line => line.amount)
+  excessive_losses = losses.excessive_in(edit tx, period)
+  Statement { charged, credited, due: charged - credited, lines, excessive_losses }
+}
+
+data DraftRequest is http.Query { last_day: Date? }
+data Draft is Json { period: Flat<Period>, statement: Flat<Statement> }
+
+// A draft can't reach past today, where it would count exports that may yet be proved.
+fn show_draft(_: SignedIn<Text>, edit tx: Tx, wanted: DraftRequest) -> Draft {
+  period = days.next_period(calendar.filed_through(edit tx), calendar.day_so_far(wanted.last_day))
+  Draft { period: Flat(period), statement: Flat(prepare(edit tx, period)) }
+}
+
+data Filing is Json, Row {
+  id: Id<DutyReturns>,
+  period: Flat<Period>,
+  filed_by: Int,
+  filed_at: Moment,
+}
+
+data FiledReturn is Json { filing: Flat<Filing>, statement: Flat<Statement> }
+data NewFiling is Json { last_day: Date }
+
+fn file(accountant: Accountant, edit tx: Tx, new: NewFiling) -> Created<FiledReturn> {
+  if new.last_day >= calendar.today() {
+    fail error.conflict("That period isn't over yet.", code: "period_not_over")
+  }
+
+  period = days.next_period(calendar.filed_through(edit tx), new.last_day)
+  statement = prepare(edit tx, period)
+  if statement.excessive_losses.any(loss => loss.explanation is none) {
+    fail error.conflict("An excessive loss has no explanation yet.", code: "unexplained_loss")
+  }
+
+  filing = row.required(tx.execute_one<Filing>("""
+    insert into {access.duty_returns_for(accountant)} (first_day, last_day, filed_by)
+    values ({period.first_day}, {period.last_day}, {accountant.id}) returning *
+    """))
+  Created(FiledReturn { filing: Flat(filing), statement: Flat(statement) })
+}
+
+fn list_filed(_: SignedIn<Text>, paging: Paging) -> Page<Filing> {
+  db.page<Filing>(access.duty_returns(), "id", paging.page())
+}
+
+// The database freezes a filed period's entries and losses, so this gives what was filed.
+fn show_filed(_: SignedIn<Text>, edit tx: Tx, id: Id<DutyReturns>) -> FiledReturn {
+  filing = error.found(tx.find<Filing>(access.duty_returns(), id))
+  FiledReturn { filing: Flat(filing), statement: Flat(prepare(edit tx, filing.period.value)) }
+}
+
+data Range is http.Query { first_day: Date?, last_day: Date? }
+
+fn list_entries(_: SignedIn<Text>, range: Range, paging: Paging) -> Page<PostedEntry> {
+  period = Period { first_day: range.first_day, last_day: calendar.day_so_far(range.last_day) }
+  db.page<PostedEntry>(entries_in(period), "day, removal_id, kind", paging.page())
+}

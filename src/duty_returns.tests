@@ -1,0 +1,109 @@
+import keys
+import tasks
+import server/scenarios
+import ./scenes {
+  created, file_through, refusal, return_keg, send_proof, set_proof_days, set_rate, ship_keg,
+  stock_up, test_keys, with_crew,
+}
+
+with scenarios
+with Keys, keys.KeyChecks = test_keys()
+
+test "a return totals its own period, and a later credit goes on the next" {
+  with_crew(crew => {
+    stock_up(crew)
+    _ = created(ship_keg(crew, "/sales", "K1", "2027-01-31"))
+    _ = created(ship_keg(crew, "/sales", "K2", "2027-01-31"))
+    january = created(file_through(crew, "2027-01-31"))
+    expect january.json_at("due") == "100.00" and january.int_at("lines.size") == 1
+    expect january.json_at("lines.0.liters_of_alcohol") == "5.0000000"
+
+    _ = created(return_keg(crew, "K1", 20, "2027-02-01"))
+    draft = crew.accountant.get("/duty-returns/draft")
+    expect draft.text_at("first_day") == "2027-02-01" and draft.json_at("due") == "-20.00"
+    expect crew.accountant.get("/duty-returns/1").body == january.body
+    expect crew.accountant.get("/duty-entries?first_day=2027-02-01").int_at("items.size") == 1
+  })
+}
+
+test "an unproved export is on exactly one return" {
+  with_crew(crew => {
+    stock_up(crew)
+    set_proof_days(crew, 21)
+    id = ship_keg(crew, "/exports", "K1", "2027-01-10").int_at("id")
+    expect file_through(crew, "2027-01-31").json_at("due") == "0.00"
+    expect file_through(crew, "2027-02-01").json_at("due") == "50.00"
+    expect refusal(send_proof(crew, id, "2027-01-31")) == "period_filed"
+    expect file_through(crew, "2027-02-28").json_at("due") == "0.00"
+  })
+}
+
+test "proof that came in time can be entered until the charge is filed" {
+  with_crew(crew => {
+    stock_up(crew)
+    set_proof_days(crew, 21)
+    id = ship_keg(crew, "/exports", "K1", "2027-01-10").int_at("id")
+    _ = created(file_through(crew, "2027-01-31"))
+    _ = created(send_proof(crew, id, "2027-01-31"))
+    expect file_through(crew, "2027-02-28").json_at("due") == "0.00"
+  })
+}
+
+test "a period is filed once it's over, and then takes no more records" {
+  with_crew(crew => {
+    stock_up(crew)
+    _ = created(ship_keg(crew, "/sales", "K1", "2027-01-10"))
+    expect refusal(file_through(crew, "2027-03-01")) == "period_not_over"
+    expect refusal(crew.accountant.get("/duty-returns/draft?last_day=9999-12-31"))
+      == "day_in_future"
+    _ = created(file_through(crew, "2027-01-31"))
+
+    write_off = `{"liters":1,"day":"2027-01-31"}`
+    expect refusal(crew.brewer.post("/tanks/1/write-offs", write_off)) == "period_filed"
+    expect refusal(file_through(crew, "2027-01-31")) == "period_filed"
+    expect refusal(ship_keg(crew, "/sales", "K2", "2027-01-31")) == "period_filed"
+    expect refusal(return_keg(crew, "K1", 1, "2027-01-31")) == "period_filed"
+    expect refusal(set_rate(crew, "2027-01-31", 5)) == "period_filed"
+  })
+}
+
+test "a return lists its excessive losses, and waits for their explanations" {
+  with_crew(crew => {
+    stock_up(crew)
+    small = `{"day":"2027-02-01","liters":51,"kegs":[{"keg":"K3","liters":50}]}`
+    _ = created(crew.brewer.post("/tanks/1/packagings", small))
+    large = crew.brewer.post("/tanks/1/packagings", small.replace("51", "60").replace("K3", "K4"))
+    expect file_through(crew, "2027-01-31").int_at("excessive_losses.size") == 0
+    expect refusal(file_through(crew, "2027-02-01")) == "unexplained_loss"
+
+    explanation = "/losses/{large.int_at("loss.id")}/explanation"
+    expect crew.brewer.put(explanation, `{"text":"It foamed."}`).status() == 204
+    filed = file_through(crew, "2027-02-01")
+    expect filed.int_at("excessive_losses.size") == 1
+    expect filed.text_at("excessive_losses.0.explanation") == "It foamed."
+    expect refusal(crew.brewer.put(explanation, `{"text":"It leaked."}`)) == "period_filed"
+    expect file_through(crew, "2027-02-28").int_at("excessive_losses.size") == 0
+  })
+}
+
+test "a sale that races a filing is on the return, or is refused" {
+  set_time_limit(120s)
+  with_crew(crew => {
+    stock_up(crew)
+    delay = each(0ms, 1ms, 5ms)
+    seller = each(0, 1)
+    replies = tasks.map_index(2, i => {
+      if i == 1 { scenarios.wait(delay) }
+      if i == seller {
+        ship_keg(crew, "/sales", "K1", "2027-01-31")
+      } else {
+        file_through(crew, "2027-01-31")
+      }
+    })
+
+    (sale, filed) = (replies[seller], replies[1 - seller])
+    if sale.status() != 201 { expect refusal(sale) == "period_filed" }
+    expect filed.json_at("due") == if sale.status() == 201 { "50.00" } else { "0.00" }
+    expect crew.accountant.get("/duty-returns/{filed.int_at("id")}").body == filed.body
+  })
+}
