@@ -191,6 +191,7 @@ fn ledger() -> Ledger {
 }
 
 pub fn ledger_for(_: Dispatcher) -> Ledger { ledger() }
+pub fn ledger_to_reprice(_: Accountant) -> Ledger { ledger() }
 
 pub type DutyReturns {}
 DutyReturns is tables.Shared { name = "duty_return" }

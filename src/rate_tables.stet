@@ -9,13 +9,20 @@ import server/verbs { Verbs }
 import ./access { Accountant }
 import ./calendar
 import ./inputs { Paging }
+import ./removals
 import ./rules/days
+import ./rules/duty { Removal }
 import ./rules/rates { Band, Bands }
 
 pub fn add_routes(edit router: http.Router<Text>) {
   router.read("GET /rate-tables", list_tables)
   router.query("GET /rate-tables/:day", show_table)
-  router.change("PUT /rate-tables/:day", set_table)
+
+  // These may have a whole period's removals to price again.
+  router.with(http.Options { time_limit: 10m }, group => {
+    group.change("PUT /rate-tables/:day", set_table)
+    group.change("DELETE /rate-tables/:day", delete_table)
+  })
 }
 
 pub data RateTable is Json { starts_on: Date, bands: Bands }
@@ -55,4 +62,25 @@ fn set_table(accountant: Accountant, edit tx: Tx, day: Date, new: NewTable) {
   bands = access.rate_bands_for(accountant)
   tx.execute("delete from {bands} where starts_on = {day}")
   _ = tx.insert_all(bands, new.bands.map(band => DatedBand { starts_on: day, band }))
+  reprice_from(edit tx, accountant, day)
+}
+
+fn delete_table(accountant: Accountant, edit tx: Tx, day: Date) {
+  days.check_unfiled(day, calendar.filed_through(edit tx))
+  tx.must_change("delete from {access.rate_bands_for(accountant)} where starts_on = {day}")
+  reprice_from(edit tx, accountant, day)
+}
+
+// Nothing has been paid for a day that's unfiled, so its removals follow a corrected table.
+fn reprice_from(edit tx: Tx, accountant: Accountant, first_day: Date) {
+  for day in removals.days_from(edit tx, first_day) {
+    bands = in_force(edit tx, day)
+    for stored in removals.shipped_on(edit tx, day) {
+      rate = rates.band_for(bands, stored.removal.abv).rate()
+      removals.save(edit tx, access.ledger_to_reprice(accountant), stored, Removal {
+        ..stored.removal,
+        rate,
+      })
+    }
+  }
 }

@@ -59,6 +59,17 @@ pub fn latest_of(edit tx: Tx, id: Id<Lots>) -> Stored? {
   tx.one<Stored>("select * from {access.removals()} where lot_id = {id} order by id desc limit 1")
 }
 
+// The days on which beer left, from `first_day` on.
+pub fn days_from(edit tx: Tx, first_day: Date) -> List<Date> {
+  tx.all<Date>(
+    "select distinct shipped_on from {access.removals()} where shipped_on >= {first_day} order by 1"
+  )
+}
+
+pub fn shipped_on(edit tx: Tx, day: Date) -> List<Stored> {
+  tx.all<Stored>("select * from {access.removals()} where shipped_on = {day} order by id")
+}
+
 pub fn add(
   edit tx: Tx,
   ledger: Ledger,
