@@ -218,5 +218,14 @@ pub Migrations is db.Schema {
     db_rules.on_insert("filed_loss_not_added", "loss", new_is_unfiled),
     db_rules.on_update("filed_loss_not_changed", "loss", both_are_unfiled),
     db_rules.on_delete("filed_loss_not_deleted", "loss", old_is_unfiled),
+    db.step(
+      "add_cancellation",
+      """
+        alter table shipment add canceled_by bigint references account, add canceled_at timestamptz,
+          drop constraint shipment_reference_key;
+        create unique index shipment_reference_key on shipment (reference) where canceled_by is null;
+        create index shipment_by_reference on shipment (reference, id)
+        """,
+    ),
   ]
 }

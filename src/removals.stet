@@ -94,6 +94,11 @@ pub fn save(edit tx: Tx, ledger: Ledger, stored: Stored, changed: Removal) {
   replace_entry(edit tx, ledger, stored.id, stored.removal.credit(), changed.credit())
 }
 
+pub fn delete(edit tx: Tx, ledger: Ledger, stored: Stored) {
+  tx.execute("delete from {ledger.entries} where removal_id = {stored.id}")
+  tx.delete(ledger.removals, stored)
+}
+
 pub data PostedEntry is Json, Row { removal_id: Id<Removals>, entry: Flat<Entry> }
 
 // An entry that hasn't changed is left alone, since it may be on a filed return.

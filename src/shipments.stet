@@ -23,6 +23,7 @@ pub fn add_routes(edit router: http.Router<Text>) {
   router.change("POST /sales", add_sale)
   router.change("POST /exports", add_export)
   router.change("POST /shipments/:id/proof", add_proof)
+  router.change("POST /shipments/:id/cancellation", cancel)
   router.read("GET /shipments", list_shipments)
   router.query("GET /shipments/:id", show_shipment)
 }
@@ -34,12 +35,22 @@ data Shipment is Json, Row {
   day: Date,
   recorded_by: Int,
   proof: Text?,
+  canceled_by: Int?,
 }
 
 data ShipmentView is Json { shipment: Flat<Shipment>, removals: List<RemovalView> }
 
 fn find(edit tx: Tx, id: Id<Shipments>) -> Shipment {
   error.found(tx.find<Shipment>(access.shipments(), id))
+}
+
+fn find_uncanceled(edit tx: Tx, id: Id<Shipments>) -> Shipment {
+  shipment = find(edit tx, id)
+  if shipment.canceled_by is not none {
+    fail error.conflict("That shipment was canceled.", code: "shipment_canceled")
+  }
+
+  shipment
 }
 
 fn view(edit tx: Tx, id: Id<Shipments>) -> ShipmentView {
@@ -88,7 +99,7 @@ fn add_shipment(
   id = tx.execute_one<Id<Shipments>>("""
     insert into {access.shipments_for(dispatcher)} (reference, customer, day, recorded_by)
     values ({new.reference}, {new.customer}, {terms.day}, {dispatcher.id})
-    on conflict (reference) do nothing returning id
+    on conflict (reference) where canceled_by is null do nothing returning id
     """)
     else fail error.conflict("Another shipment has that reference.", code: "reference_taken")
 
@@ -125,6 +136,8 @@ fn add_proof(
   id: Id<Shipments>,
   new: Proof,
 ) -> Created<ShipmentView> {
+  _ = find_uncanceled(edit tx, id)
+
   // Proof that arrived during a filed period still counts, until the charge itself is filed.
   day = calendar.day_so_far(new.day)
   filed_through = calendar.filed_through(edit tx)
@@ -141,6 +154,23 @@ fn add_proof(
     where id = {id}
     """)
   Created(view(edit tx, id))
+}
+
+// For a shipment that was entered by mistake. Its own row stays, to show who canceled it.
+fn cancel(dispatcher: Dispatcher, edit tx: Tx, id: Id<Shipments>) {
+  shipment = find_uncanceled(edit tx, id)
+  days.check_unfiled(shipment.day, calendar.filed_through(edit tx))
+  for stored in removals.in_shipment(edit tx, id) {
+    lot = lots.find(edit tx, stored.lot_id)
+    rows = access.lots_to_dispatch(dispatcher)
+    lots.update(edit tx, rows, lot, stock => stock.cancel(stored.removal))
+    removals.delete(edit tx, access.ledger_for(dispatcher), stored)
+  }
+
+  tx.must_change("""
+    update {access.shipments_for(dispatcher)}
+    set canceled_by = {dispatcher.id}, canceled_at = now() where id = {id}
+    """)
 }
 
 data Filter is http.Query { reference: Text? }

@@ -3,8 +3,8 @@ import tasks
 import server/scenarios
 import server/test_db
 import ./scenes {
-  Crew, created, fill_tank, refusal, send_proof, set_proof_days, set_rate, ship_keg, stock_up,
-  test_keys, with_crew,
+  Crew, created, fill_tank, file_through, refusal, return_keg, send_proof, set_proof_days, set_rate,
+  ship_keg, stock_up, test_keys, with_crew,
 }
 
 with scenarios
@@ -110,5 +110,31 @@ test "an export turns taxable when its deadline passes, with nobody's help" {
     scenarios.move_clock(24h)
     expect crew.accountant.get("/removals/1").text_at("status") == "taxable"
     expect count_with(crew, "awaiting_proof") == 0 and count_with(crew, "taxable") == 1
+  })
+}
+
+test "a canceled shipment owes nothing, and can be entered again" {
+  with_crew(crew => {
+    stock_up(crew)
+    note = `{"reference":"D1","customer":"Pub","kegs":["K1"],"day":"2027-01-20"}`
+    id = crew.dispatcher.post(each("/sales", "/exports"), note).int_at("id")
+    expect crew.dispatcher.post("/shipments/{id}/cancellation", "").status() == 204
+    expect refusal(crew.dispatcher.post("/shipments/{id}/cancellation", "")) == "shipment_canceled"
+    expect refusal(send_proof(crew, id, "2027-01-20")) == "shipment_canceled"
+
+    _ = created(crew.dispatcher.post("/sales", note.replace("01-20", "01-19")))
+    expect file_through(crew, "2027-01-31").json_at("due") == "50.00"
+  })
+}
+
+test "a shipment can't be canceled once it's filed, or a keg of it is back" {
+  with_crew(crew => {
+    stock_up(crew)
+    _ = created(ship_keg(crew, "/sales", "K1", "2027-01-31"))
+    _ = created(ship_keg(crew, "/sales", "K2", "2027-02-01"))
+    _ = created(file_through(crew, "2027-01-31"))
+    _ = created(return_keg(crew, "K2", 0, "2027-02-02"))
+    expect refusal(crew.dispatcher.post("/shipments/1/cancellation", "")) == "period_filed"
+    expect refusal(crew.dispatcher.post("/shipments/2/cancellation", "")) == "keg_returned"
   })
 }

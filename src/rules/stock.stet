@@ -22,12 +22,10 @@ pub Stock is Row
 
 pub fn Stock.is_keg(self) -> Bool { @case_liters is none }
 
-// Cases never come back, so their records may be entered in any order.
 fn Stock.withdraw(edit self, liters: PositiveLiters, day: Date) {
   days.check_order(day, @since)
   if liters > @on_site { fail not_in_stock() }
   @on_site -= liters
-  if @is_keg() { @since = day }
 }
 
 fn not_in_stock() -> error.Error {
@@ -41,6 +39,9 @@ pub fn Stock.write_off(edit self, liters: PositiveLiters, day: Date) {
 
   @withdraw(liters, day)
   @written_off += liters
+
+  // Cases never come back, so their records may be entered in any order.
+  if @is_keg() { @since = day }
 }
 
 // Fails unless the keg that held this lot may be filled again.
@@ -94,6 +95,17 @@ pub fn Stock.take_back(edit self, edit removal: Removal, liters: Liters, day: Da
 
   removal.come_back(liters, day)
   self = Stock { ..self, on_site: @on_site + liters, is_out: false, since: day }
+}
+
+// Undoes a removal that was entered by mistake.
+pub fn Stock.cancel(edit self, removal: Removal) {
+  claim if succeeds { @on_site == old @on_site + removal.liters - removal.returned }
+
+  if removal.returned_on is not none {
+    fail error.conflict("One of its kegs has come back, so it did leave.", code: "keg_returned")
+  }
+
+  self = Stock { ..self, on_site: @on_site + removal.liters, is_out: false }
 }
 
 // However often its beer goes out and comes back, duty never rests on more than a lot was filled
