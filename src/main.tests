@@ -1,0 +1,117 @@
+// Compares the server with a plain model, written from SPEC.md. The server derives duty from each
+// removal's history. The model lives through the days instead, and keeps one running total.
+import json
+import server/scenarios
+import ./rules/rates { FinePrice }
+import ./rules/units { Money, Volume }
+import ./scenes {
+  Crew, created, file_through, return_keg, send_proof, set_proof_days, set_rate, stock_up,
+  test_keys, with_crew,
+}
+
+with scenarios
+with Keys, KeyChecks = test_keys()
+
+// In whole liters. An export's `deadline` counts days from the start.
+data Trip { shipment_id: Int, liters: Int, price_cents: Int, is_taxed: Bool, deadline: Int? }
+data Keg { liters: Int = 50, is_out: Bool = false, trips: List<Trip> = [] }
+data Model { day: Int = 0, price_cents: Int = 2000, due_cents: Int = 0, kegs: List<Keg> }
+
+type KegIndex = Int where 0 <= it <= 1
+
+// A keg that's out comes back with this much drunk. One that's here is sold or exported.
+data Move { keg: KegIndex, is_export: Bool, drunk: Drunk }
+
+table Drunk | liters: Int {
+  untouched | 0
+  tasted    | 3
+  tapped    | 17
+}
+
+type Action = move(Move) | prove_export(KegIndex) | next_day | new_rate(u16) | file
+type Actions = List<Action> where it.size <= 25
+
+fn Model.date(self) -> Text { "2027-02-{(1 + @day).zero_pad(2)}" }
+
+// The beer is 5% alcohol.
+fn cents_for(liters: Int, price_cents: Int) -> Int { liters * price_cents * 5 / 100 }
+
+fn Model.end_day(edit self) {
+  for edit keg in @kegs {
+    for edit trip in keg.trips {
+      if trip.deadline != @day { continue }
+      trip.deadline = none
+      trip.is_taxed = true
+      @due_cents += cents_for(trip.liters, trip.price_cents)
+    }
+  }
+
+  @day += 1
+}
+
+fn Model.ship(edit self, crew: Crew, move: Move) {
+  body = json.object().put("customer", "Pub").put("kegs", ["K{move.keg + 1}"]).put("day", @date())
+  edit keg = @kegs[move.keg]
+  note = body.put("reference", "{move.keg}/{keg.trips.size}").finish()
+  reply = crew.dispatcher.post(if move.is_export { "/exports" } else { "/sales" }, note)
+  expect reply.status() == if keg.liters > 0 { 201 } else { 409 }
+  if keg.liters == 0 { return }
+
+  if not move.is_export { @due_cents += cents_for(keg.liters, @price_cents) }
+  keg.is_out = true
+  keg.trips.push(Trip {
+    shipment_id: reply.int_at("id"),
+    liters: keg.liters,
+    price_cents: @price_cents,
+    is_taxed: not move.is_export,
+    deadline: if move.is_export { @day + 1 } else { none },
+  })
+}
+
+fn Model.take_back(edit self, crew: Crew, move: Move) {
+  left = max(@kegs[move.keg].liters - move.drunk.liters, 0)
+  _ = created(return_keg(crew, "K{move.keg + 1}", Volume(left), @date()))
+
+  edit keg = @kegs[move.keg]
+  keg.is_out = false
+  keg.liters = left
+  edit trip = keg.trips[keg.trips.size - 1]
+  trip.liters -= left
+  if trip.is_taxed { @due_cents -= cents_for(left, trip.price_cents) }
+}
+
+fn Model.act(edit self, crew: Crew, action: Action) {
+  today = @date()
+  match action {
+    :move(move) => if @kegs[move.keg].is_out { @take_back(crew, move) } else { @ship(crew, move) }
+    :prove_export(index) => for edit trip in @kegs[index].trips {
+      status = send_proof(crew, trip.shipment_id, today).status()
+      expect status == if trip.deadline is none { 409 } else { 201 }
+      trip.deadline = none
+    }
+    :next_day => @end_day()
+    :new_rate(cents) => {
+      @end_day()
+      @price_cents = cents
+      expect set_rate(crew, @date(), FinePrice.units(@price_cents * 10_000)).status() == 204
+    }
+    :file => {
+      expect file_through(crew, today).json_at("due") == "{Money.units(@due_cents)}"
+      @due_cents = 0
+      @end_day()
+    }
+  }
+}
+
+test "every return agrees with a running total" (actions: Actions) {
+  set_time_limit(5m)
+  with_crew(crew => {
+    stock_up(crew)
+    set_proof_days(crew, 1)
+    var model = Model { kegs: [Keg {}, Keg {}] }
+    for action in actions { model.act(crew, action) }
+
+    // By the last of these, every deadline has passed.
+    for _ in 0..3 { model.act(crew, :file) }
+  })
+}
