@@ -227,5 +227,7 @@ pub Migrations is db.Schema {
         create index shipment_by_reference on shipment (reference, id)
         """,
     ),
+    db_rules.on_update("filing_not_changed", "duty_return", "false"),
+    db_rules.on_delete("filing_not_deleted", "duty_return", "false"),
   ]
 }

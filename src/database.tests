@@ -1,0 +1,46 @@
+import keys
+import sql
+import server/scenarios
+import server/test_db
+import ./scenes { created, file_through, return_keg, ship_keg, stock_up, test_keys, with_crew }
+
+with scenarios
+with Keys, keys.KeyChecks = test_keys()
+
+// Writes that no route makes, each after some words from the database's refusal.
+fn bad_writes() -> List<(Str, Sql)> {
+  [
+    ("already exists", "insert into duty_entry values (1, 'unproved_export', now(), 1, 1, '', 1)"),
+    ("only_beer_that_stays_out", "update duty_entry set liters = 21 where kind = 'credit'"),
+    ("credit_is_within", "update duty_entry set amount = 50.01 where kind = 'credit'"),
+    ("credit_is_within", "update duty_entry set price = 21 where kind = 'credit'"),
+    ("lot_adds_up", "update lot set on_site = 21 where keg = 'K1'"),
+    ("filed_entry_not_changed", "update duty_entry set amount = 49 where kind = 'sale'"),
+    ("filed_entry_not_changed", "update duty_entry set day = '2027-01-31' where kind = 'credit'"),
+    ("filed_loss_not_deleted", "delete from loss"),
+    ("a link", "insert into duty_return values (2, '2027-01-31', '2027-02-28', default, 1)"),
+    ("a link", "insert into duty_return values (2, '2027-02-02', '2027-02-28', default, 1)"),
+    ("already exists", "insert into duty_return values (2, null, '2027-02-28', default, 1)"),
+    ("filing_not_changed", "update duty_return set last_day = '2027-01-01'"),
+    ("filing_not_deleted", "delete from duty_return"),
+  ]
+}
+
+test "the database refuses each write that would break a rule" {
+  with_crew(crew => {
+    stock_up(crew)
+    _ = created(crew.brewer.post("/tanks/1/write-offs", `{"liters":1,"day":"2027-01-05"}`))
+    _ = crew.brewer.put("/losses/1/explanation", `{"text":"A sample."}`)
+    _ = created(ship_keg(crew, "/sales", "K1", "2027-01-10"))
+    _ = created(file_through(crew, "2027-01-31"))
+    _ = created(return_keg(crew, "K1", 20, "2027-02-01"))
+
+    with db.Pool = db.new_pool(), db.Db = test_db.of_scene() {
+      for (words, statement) in bad_writes() {
+        var reason = ""
+        db.transaction(tx => tx.execute(db.unchecked(statement))) catch e { reason = "{e}" }
+        expect reason.contains(words)
+      }
+    }
+  })
+}
