@@ -8,3 +8,6 @@ limits src/main.stet
   // One file says which rows a statement can reach.
   only src/access may use server/tables
   nobody may use db.unchecked
+
+  // Every route needs a token.
+  nobody may use http.Anyone.admit, http.IfSignedIn.admit, http.Visitor.admit
