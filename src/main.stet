@@ -57,7 +57,7 @@ pub fn main() {
   time_zone =
     settings.parsed("TIME_ZONE", tzdata.load, "a name such as Europe/London") else Zone.new_utc()
   given_zone = settings.give(time_zone)
-  http_config = http.Config { max_body: 65_536, staff_role: Int(Role.admin) }
+  http_config = http.Config { max_body: 256 << 10, staff_role: Int(Role.admin) }
 
   // Check the settings first, since a migration can't be undone.
   http_config.validate(host)

@@ -1,0 +1,101 @@
+#!/usr/bin/env python3
+"""Sends the built server its largest requests, and then has several dispatchers work at once."""
+import json
+import os
+import subprocess
+import time
+import urllib.error
+import urllib.request
+from concurrent.futures import ThreadPoolExecutor
+from decimal import Decimal
+
+ADMIN = "the-admin-token-for-this-script"
+KEGS = [f"K{n}" for n in range(1000)]
+
+
+def call(token, method, path, **body):
+    request = urllib.request.Request(
+        os.environ["URL"] + path,
+        data=json.dumps(body).encode() if body else None,
+        method=method,
+        headers={"Authorization": f"Bearer {token}", "Content-Type": "application/json"},
+    )
+    started = time.monotonic()
+    try:
+        with urllib.request.urlopen(request, timeout=120) as reply:
+            text = reply.read()
+    except urllib.error.HTTPError as error:
+        raise AssertionError(f"{method} {path}: {error.code} {error.read()}") from None
+    if (seconds := time.monotonic() - started) > 1:
+        print(f"{method} {path} took {seconds:.1f} s")
+    return json.loads(text, parse_float=Decimal) if text else None
+
+
+def wait_until_up():
+    for _ in range(300):
+        try:
+            return call(ADMIN, "GET", "/tanks")
+        except OSError:
+            time.sleep(0.1)
+    raise AssertionError("the server didn't start")
+
+
+def hire(role):
+    account = call(ADMIN, "POST", "/accounts", name=role, role=role)
+    return call(ADMIN, "POST", f"/accounts/{account['id']}/token")["token"]
+
+
+def set_rate(accountant, price):
+    bands = [{"from_abv": n / 100, "price": price, "per": "liter_of_beer"} for n in range(1000)]
+    call(accountant, "PUT", "/rate-tables/2020-01-01", bands=bands)
+
+
+def run():
+    brewer, dispatcher, accountant = hire("brewer"), hire("dispatcher"), hire("accountant")
+    set_rate(accountant, 100_000)
+    call(brewer, "POST", "/tanks", name="FV1")
+    call(brewer, "POST", "/tanks/1/brews", batch="A", liters=1_000_000, abv=100, day="2020-01-01")
+    lots = call(
+        brewer, "POST", "/tanks/1/packagings", liters=1_000_000, day="2020-01-01",
+        kegs=[{"keg": keg, "liters": 50} for keg in KEGS],
+        cases=[{"liters_each": 1, "count": 950}] * 1000,
+    )["lots"]
+
+    def ship(path, reference, **lines):
+        return call(dispatcher, "POST", path, reference=reference, customer="C", day="2020-01-02", **lines)
+
+    cases = [{"lot_id": lot["id"], "count": 1} for lot in lots[1000:]]
+    sale = ship("/sales", "sale", kegs=KEGS, cases=cases)
+    assert len(call(accountant, "GET", f"/shipments/{sale['id']}")["removals"]) == 2000
+    export = ship("/exports", "export", cases=cases)
+    call(dispatcher, "POST", f"/shipments/{export['id']}/proof", document="P", day="2020-01-03")
+    mistake = ship("/sales", "mistake", cases=cases[1:3] * 500)
+    call(dispatcher, "POST", f"/shipments/{mistake['id']}/cancellation")
+    assert call(accountant, "GET", "/duty-returns/draft")["due"] == 51_000 * 100_000
+    set_rate(accountant, 2)
+
+    def sell_and_take_back(n):
+        ship("/sales", f"small {n}", cases=cases[:1])
+        call(dispatcher, "POST", "/keg-returns", keg=KEGS[n], liters=10, day="2020-01-04")
+
+    with ThreadPoolExecutor(8) as pool:
+        list(pool.map(sell_and_take_back, range(200)))
+
+    filed = call(accountant, "POST", "/duty-returns", last_day="2020-01-31")
+    assert (filed["charged"], filed["credited"]) == (51_200 * 2, 2000 * 2), filed
+
+    total, after = 0, ""
+    while after is not None:
+        page = call(accountant, "GET", f"/duty-entries?after={after}")
+        total += sum(e["amount"] * (-1 if e["kind"] == "credit" else 1) for e in page["items"])
+        after = page.get("next")
+    assert total == filed["due"], total
+
+
+server = subprocess.Popen([os.environ["PROGRAM"]], env={**os.environ, "ADMIN_TOKEN": ADMIN})
+try:
+    wait_until_up()
+    run()
+finally:
+    server.terminate()
+    server.wait()
