@@ -136,6 +136,9 @@ pub fn Removal.come_back(edit self, liters: Liters, day: Date) {
   claim succeeds == (old @returned_on is none and liters <= old @liters and day >= old @shipped_on)
   claim if succeeds { same_before(day, @charge(), (old self).charge()) }
   claim if succeeds { same_before(day, @credit(), (old self).credit()) }
+  claim if succeeds {
+    @returned == liters and @returned_on == day and @rate == old @rate
+  }
 
   if @returned_on is not none { fail keg_not_out() }
   if liters > @liters {

@@ -41,7 +41,11 @@ pub data Band { from_abv: Percent, price: Price, per: Basis }
 pub Band is Json
 pub Band is Row
 
-pub fn Band.rate(self) -> Rate { Rate { price: @price, per: @per } }
+pub fn Band.rate(self) -> Rate {
+  claim result.price == @price and result.per == @per
+
+  Rate { price: @price, per: @per }
+}
 
 pub type Bands = List<Band>
   where it.size > 0

@@ -70,6 +70,8 @@ pub fn Stock.ship(edit self, cases: CaseCount?, abv: Percent, terms: Terms) -> R
     result.shipped_on == terms.day and result.proof_due == terms.proof_due
   }
 
+  claim if succeeds { result.returned_on is none and result.proved_on is none }
+
   liters = PositiveLiters.of(@volume_of(cases)) else fail not_in_stock()
   @withdraw(liters, terms.day)
   @is_out = @is_keg()
