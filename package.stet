@@ -9,5 +9,5 @@ limits src/main.stet
   only src/access may use server/tables
   nobody may use db.unchecked
 
-  // Every route needs a token.
+  // Every route but the health check needs a token.
   nobody may use http.Anyone.admit, http.IfSignedIn.admit, http.Visitor.admit
