@@ -28,7 +28,7 @@ SPEC.md names no country, so each of these is a guess that the accountant should
 - Changing a rate table reprices the removals that it covers, and their credits. A table can't be added, changed or deleted on a filed day. Beer can't leave on a day with no table.
 - Changing the allowances or the days for proof affects only what's recorded afterward.
 - A write-off has no allowance, so each one needs an explanation.
-- A brew needs an empty tank. A transfer onto another batch makes a new batch, whose strength is the average by volume until it's tested.
+- A brew needs an empty tank. A transfer onto another batch makes a new batch, whose strength is the average by volume until it's tested. That's rounded to the nearest 0.01%, with half going up, and the rounded strength picks the band.
 - Beer can't be packaged while any of it is untested. A later test doesn't change what's already packaged.
 - A keg leaves with all that's in it, and has to be back and empty to be filled again. Its name is matched exactly.
 - Returned beer can be shipped again or written off, but not put back in a tank. Cases can't be returned.

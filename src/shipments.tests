@@ -26,6 +26,19 @@ test "a sale is taxed at its day's rate, and traces to its batch" {
   })
 }
 
+test "a blend at a band's edge is taxed by its strength to the nearest hundredth" {
+  with_crew(crew => {
+    _ = set_rate(crew, "2027-01-01", 20)
+    (added, duty) = each(("49.999", "0.00"), ("50", "12.10"))
+    (weak, strong) = (fill_tank(crew, "Weak", 50, 1.2), fill_tank(crew, "Strong", 50, 1.21))
+    transfer = "\{\"to_tank_id\":{weak},\"liters\":{added}}"
+    _ = created(crew.brewer.post("/tanks/{strong}/transfers", transfer))
+    one_keg = `{"liters":50,"kegs":[{"keg":"K1","liters":50}]}`
+    _ = created(crew.brewer.post("/tanks/{weak}/packagings", one_keg))
+    expect ship_keg(crew, "/sales", "K1", "2027-03-01").json_at("removals.0.charge.amount") == duty
+  })
+}
+
 test "nothing leaves without a rate, or before it's packaged" {
   with_crew(crew => {
     expect refusal(ship_keg(crew, "/sales", "K1", "2027-01-05")) == "no_rate_table"

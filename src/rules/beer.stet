@@ -12,6 +12,7 @@ pub data Beer { liters: Liters, alcohol: Alcohol? } where (alcohol else 0) <= li
 pub fn of_strength(liters: Liters, abv: Percent?) -> Beer {
   claim result.liters == liters
   claim if liters > 0 { result.abv() == abv }
+  claim if abv is some(tested) { result.alcohol == liters.units * tested.units }
 
   strength = abv else return Beer { liters, alcohol: none }
   Beer { liters, alcohol: liters.units * strength.units }
@@ -19,6 +20,13 @@ pub fn of_strength(liters: Liters, abv: Percent?) -> Beer {
 
 // The strength to the nearest hundredth of a percent, or none if there's no beer or it's untested.
 pub fn Beer.abv(self) -> Percent? {
+  claim (result is none) == (@alcohol is none or @liters == 0)
+
+  // It's within half a hundredth of the truth, and exactly half rounds up.
+  claim if result is some(abv) and @alcohol is some(alcohol) {
+    -@liters.units <= 2 * (alcohol - abv.units * @liters.units) < @liters.units
+  }
+
   alcohol = try @alcohol
   if @liters == 0 { return none }
   Percentage.units((2 * alcohol + @liters.units) / (2 * @liters.units))
@@ -31,6 +39,13 @@ pub fn Beer.draw(edit self, liters: PositiveLiters) -> Beer {
   claim if succeeds and old @alcohol is some(before) {
     @alcohol is some(left) and result.alcohol is some(drawn) and left + drawn == before
   }
+
+  // What's drawn is as strong as the whole was, to the smallest unit of alcohol.
+  claim if succeeds and old @alcohol is some(before) and result.alcohol is some(drawn) {
+    0 <= before * liters.units - drawn * (old @liters).units < (old @liters).units
+  }
+
+  claim if succeeds and old @alcohol is none { @alcohol is none and result.alcohol is none }
 
   if liters > @liters {
     fail error.conflict("The tank doesn't hold that much.", code: "not_enough_beer")
@@ -51,6 +66,17 @@ pub fn Beer.mix_in(edit self, added: Beer) {
   claim if succeeds { @liters == old @liters + added.liters }
   claim if succeeds and old @alcohol is some(before) and added.alcohol is some(more) {
     @alcohol is some(after) and after == before + more
+  }
+
+  // Untested beer never passes for tested, and an empty tank's past doesn't count.
+  claim if succeeds and added.alcohol is none { @alcohol is none }
+  claim if succeeds and old @alcohol is none {
+    @alcohol == if old @liters == 0 { added.alcohol } else { none }
+  }
+
+  // So a blend of two beers in one band is in that band too.
+  claim if succeeds and (old self).abv() is some(one) and added.abv() is some(other) {
+    @abv() is some(blend) and min(one, other) <= blend <= max(one, other)
   }
 
   liters = Liters.of(@liters + added.liters)

@@ -4,6 +4,13 @@ test "a blend's strength is weighted by volume" {
   expect tank.liters == 400 and tank.abv() == 5
 }
 
+test "a blend's strength is rounded to the nearest hundredth, and half goes up" {
+  (stronger, expected): (Liters, Percent) = each((49.999, 1.2), (50, 1.21), (99.999, 1.21))
+  var tank = of_strength(100 - stronger, 1.2)
+  tank.mix_in(of_strength(stronger, 1.21))
+  expect tank.abv() == expected
+}
+
 test "strong beer counts even if it's added a drop at a time" {
   var tank = of_strength(1000, 4)
   for _ in 0..2000 { tank.mix_in(of_strength(0.5, 10)) }
