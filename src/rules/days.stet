@@ -14,6 +14,8 @@ pub fn check_has_come(day: Date, today: Date) {
 
 // The records of one tank or keg go forward in time, so beer never leaves before it's there.
 pub fn check_order(day: Date, previous: Date?) {
+  claim fails == (previous is some(earlier) and day < earlier)
+
   if previous is some(earlier) and day < earlier {
     fail error.conflict("This beer already has a record on a later day.", code: "out_of_order")
   }
@@ -41,12 +43,34 @@ pub Period is Json
 pub Period is Row
 
 pub fn next_period(filed_through: Date?, last_day: Date) -> Period {
-  claim if succeeds and filed_through is some(last) {
-    result.first_day is some(first)
-      and time.days_between(last, first) == 1
-      and first <= result.last_day
+  claim fails == (filed_through is some(last) and last_day <= last)
+  claim if succeeds {
+    result.last_day == last_day and follows(filed_through, result)
   }
 
   check_unfiled(last_day, filed_through)
   Period { first_day: filed_through.map(last => after(last, 1)), last_day }
+}
+
+spec fn follows(filed_through: Date?, period: Period) -> Bool {
+  last = filed_through else return period.first_day is none
+  period.first_day is some(first)
+    and time.days_between(last, first) == 1
+    and first <= period.last_day
+}
+
+spec fn holds(period: Period, day: Date) -> Bool {
+  (period.first_day else day) <= day <= period.last_day
+}
+
+// `periods` are the returns in the order that they were filed. No day up to the latest is missed
+// or counted twice, so each charge and credit is on exactly one of them.
+pub proof fn a_day_is_in_one_period(periods: [Period], day: Date) {
+  require periods.size > 0, follows(none, periods[0])
+  require every i in 1..periods.size { follows(periods[i - 1].last_day, periods[i]) }
+
+  claim periods.count(period => holds(period, day))
+    == if day <= periods[periods.size - 1].last_day { 1 } else { 0 }
+
+  if periods.size > 1 { a_day_is_in_one_period(periods[..periods.size - 1], day) }
 }

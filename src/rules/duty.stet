@@ -69,6 +69,12 @@ pub fn Removal.charge(self) -> Entry? {
     }
   }
 
+  // Beer that's back by the deadline is never charged. What's back later is, and earns a credit.
+  claim if @proof_due is some(due) and result is some(charge) {
+    charge.liters
+      == if @returned_on is some(day) and day <= due { @liters - @returned } else { @liters }
+  }
+
   due = @proof_due else return @entry(:sale, @shipped_on, @liters)
   if @proved_on is not none { return none }
 
@@ -88,6 +94,11 @@ pub fn Removal.credit(self) -> Entry? {
       and 0 <= credit.amount <= charge.amount
   }
 
+  // It's on the day that the keg came back, for all the beer that did.
+  claim if result is some(credit) {
+    credit.kind is :credit and credit.day == @returned_on and credit.liters == @returned
+  }
+
   charge = try @charge()
   day = try @returned_on
   if day < charge.day or @returned == 0 { return none }
@@ -98,6 +109,13 @@ pub type Status = taxable | exempt | awaiting_proof
 pub Status is Json
 
 pub fn Removal.status(self, today: Date) -> Status {
+  claim (result is :exempt) == (@charge() is none)
+
+  // A removal that has left shows as taxable just when its charge's day has come.
+  claim if today >= @shipped_on {
+    (result is :taxable) == (@charge() is some(charge) and charge.day <= today)
+  }
+
   if @charge() is none { return :exempt }
   if @proof_due is some(due) and today <= due { :awaiting_proof } else { :taxable }
 }
@@ -115,6 +133,7 @@ spec fn same_before(day: Date, a: Entry?, b: Entry?) -> Bool {
 pub fn Removal.accept_proof(edit self, day: Date) {
   claim succeeds
     == (old @proved_on is none and old @proof_due is some(due) and old @shipped_on <= day <= due)
+  claim if succeeds { self == Removal { ..old self, proved_on: day } }
   claim if succeeds { @charge() is none and @credit() is none }
   claim if succeeds { same_before(day, @charge(), (old self).charge()) }
   claim if succeeds { same_before(day, @credit(), (old self).credit()) }
@@ -137,7 +156,7 @@ pub fn Removal.come_back(edit self, liters: Liters, day: Date) {
   claim if succeeds { same_before(day, @charge(), (old self).charge()) }
   claim if succeeds { same_before(day, @credit(), (old self).credit()) }
   claim if succeeds {
-    @returned == liters and @returned_on == day and @rate == old @rate
+    self == Removal { ..old self, returned_on: day, returned: liters }
   }
 
   if @returned_on is not none { fail keg_not_out() }

@@ -24,12 +24,15 @@ pub Loss is Json
 pub Loss is Row
 
 pub fn Allowances.judge(self, stage: Stage, handled: Liters, lost: Liters) -> Loss {
-  claim result.lost == lost and result.handled == handled
+  claim result.lost == lost and result.handled == handled and result.stage == stage
   claim result.is_excessive == match stage {
     :transfer => lost.units * 10_000 > handled.units * @transfer_allowance.units
     :packaging => lost.units * 10_000 > handled.units * @packaging_allowance.units
     :write_off => lost > 0
   }
+
+  // The allowance that's shown is the one that it was judged by.
+  claim result.is_excessive == (lost.units * 10_000 > handled.units * result.allowance.units)
 
   allowance: Percent = match stage {
     :transfer => @transfer_allowance

@@ -33,8 +33,13 @@ fn not_in_stock() -> error.Error {
 }
 
 pub fn Stock.write_off(edit self, liters: PositiveLiters, day: Date) {
+  claim succeeds == (liters <= old @on_site and day >= old @since)
   claim if succeeds {
     @on_site == old @on_site - liters and @written_off == old @written_off + liters
+  }
+
+  claim if succeeds {
+    @since == if @case_liters is none { day } else { old @since }
   }
 
   @withdraw(liters, day)
@@ -46,6 +51,8 @@ pub fn Stock.write_off(edit self, liters: PositiveLiters, day: Date) {
 
 // Fails unless the keg that held this lot may be filled again.
 pub fn Stock.check_refill(self, day: Date) {
+  claim succeeds == (not @is_out and @on_site == 0 and day >= @since)
+
   if @is_out or @on_site > 0 {
     fail error.conflict("A keg has to be here and empty to be filled.", code: "keg_in_use")
   }
@@ -58,6 +65,10 @@ pub data Terms { day: Date, bands: Bands, proof_due: Deadline? } where (proof_du
 
 // Ships that many cases, or with no count, all that's left, as of a keg.
 pub fn Stock.ship(edit self, cases: CaseCount?, abv: Percent, terms: Terms) -> Removal {
+  claim succeeds
+    == (terms.day >= old @since and 0 < (old self).ordered(cases) <= (old @on_site).units)
+  claim if succeeds { result.liters.units == (old self).ordered(cases) }
+  claim if succeeds { @is_out == (@case_liters is none) and @since == old @since }
   claim if succeeds {
     @on_site + result.liters == old @on_site and @written_off == old @written_off
   }
@@ -80,6 +91,12 @@ pub fn Stock.ship(edit self, cases: CaseCount?, abv: Percent, terms: Terms) -> R
   Removal { liters, abv, rate, shipped_on: terms.day, proof_due: terms.proof_due }
 }
 
+// In milliliters. A keg has no cases.
+spec fn Stock.ordered(self, cases: CaseCount?) -> Int {
+  count = cases else return @on_site.units
+  if @case_liters is some(size) { count * size.units } else { 0 }
+}
+
 fn Stock.volume_of(self, cases: CaseCount?) -> units.Volume {
   count = cases else return @on_site
   size = @case_liters else fail error.conflict("That lot is a keg.", code: "not_cases")
@@ -95,13 +112,20 @@ pub fn Stock.take_back(edit self, edit removal: Removal, liters: Liters, day: Da
       and @written_off == old @written_off
   }
 
+  claim if succeeds { removal.returned == liters and removal.returned_on == day }
+  claim if succeeds { not @is_out and @since == day }
+
   removal.come_back(liters, day)
   self = Stock { ..self, on_site: @on_site + liters, is_out: false, since: day }
 }
 
 // Undoes a removal that was entered by mistake.
 pub fn Stock.cancel(edit self, removal: Removal) {
+  claim succeeds == (removal.returned_on is none)
   claim if succeeds { @on_site == old @on_site + removal.liters - removal.returned }
+  claim if succeeds {
+    not @is_out and @since == old @since and @written_off == old @written_off
+  }
 
   if removal.returned_on is not none {
     fail error.conflict("One of its kegs has come back, so it did leave.", code: "keg_returned")
