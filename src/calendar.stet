@@ -10,6 +10,10 @@ pub fn today() -> Date { settings.Given<Zone>.get().to_local(Clock.now()).date }
 
 // Today, or an earlier day if the request gives one.
 pub fn day_so_far(wanted: Date?) -> Date {
+  claim if succeeds {
+    any today() returned now { result == (wanted else now) and result <= now }
+  }
+
   now = today()
   day = wanted else now
   days.check_has_come(day, now)
@@ -23,6 +27,16 @@ pub fn filed_through(edit tx: Tx) -> Date? {
 
 // The day for a new record, which has to be one that no filed return covers.
 pub fn open_day(edit tx: Tx, wanted: Date?) -> Date {
+  claim if succeeds {
+    any today() returned now { result == (wanted else now) and result <= now }
+  }
+
+  claim if succeeds {
+    any filed_through(_) returned filed {
+      if filed is some(last) { result > last }
+    }
+  }
+
   day = day_so_far(wanted)
   days.check_unfiled(day, filed_through(edit tx))
   day

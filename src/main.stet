@@ -14,6 +14,7 @@ import server/http
 import ./access { Role }
 import ./accounts
 import ./batches
+import ./calendar
 import ./cellar
 import ./database
 import ./duty_returns
@@ -24,8 +25,56 @@ import ./packaging
 import ./policy
 import ./rate_tables
 import ./removals
+import ./rules/duty { Removal }
+import ./rules/stock { Stock }
 import ./shipments
 import ./tanks
+
+// Whichever route makes a record, its day was found to be open in the same transaction.
+claim before tanks.record(_, _, _, _, _, day) inside db.change {
+  any calendar.open_day(_, _) returned open { open == day }
+}
+
+claim before losses.record(_, _, _, _, _, _, day) inside db.change {
+  any calendar.open_day(_, _) returned open { open == day }
+}
+
+claim before packaging.add_lot(_, _, source, _, _, _) inside db.change {
+  any calendar.open_day(_, _) returned open { open == source.day }
+}
+
+claim before Stock.write_off(_, _, day) inside db.change {
+  any calendar.open_day(_, _) returned open { open == day }
+}
+
+claim before Stock.ship(_, _, _, terms) inside db.change {
+  any calendar.open_day(_, _) returned open { open == terms.day }
+}
+
+claim before Stock.take_back(_, _, _, day) inside db.change {
+  any calendar.open_day(_, _) returned open { open == day }
+}
+
+// Proof may have arrived in a filed period, but not in the future.
+claim before Removal.accept_proof(_, day) inside db.change {
+  any calendar.today() returned today { day <= today }
+}
+
+// `record` refuses a day before the tank's last work, and is told of that work as it was stored.
+claim before tanks.record(_, _, tank, _, _, _) inside db.change {
+  any tanks.find(_, _) returned found {
+    found.id == tank.id and found.changed_on == tank.changed_on
+  }
+}
+
+// A keg is only filled if its last lot is back and empty by that day.
+claim before packaging.add_lot(_, _, source, _, keg, _) inside db.change {
+  if keg is some(name) {
+    any lots.latest_in_keg(_, asked) returned found {
+      asked == name and if found is some(lot) { lot.stock.value.is_free_on(source.day) }
+    }
+  }
+}
 
 fn add_routes(edit router: http.Router<Text>) {
   accounts.add_routes(edit router)

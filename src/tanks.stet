@@ -54,6 +54,8 @@ pub Work is Row
 
 // Saves the tank as the work left it, and logs the beer that was added, tested or taken.
 pub fn record(edit tx: Tx, brewer: Brewer, tank: Tank, work: Work, handled: Beer, day: Date) {
+  claim if succeeds and tank.changed_on is some(last) { day >= last }
+
   days.check_order(day, tank.changed_on)
   tx.must_change("""
     update {access.tanks_for(brewer)}

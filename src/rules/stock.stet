@@ -49,9 +49,13 @@ pub fn Stock.write_off(edit self, liters: PositiveLiters, day: Date) {
   if @is_keg() { @since = day }
 }
 
+pub spec fn Stock.is_free_on(self, day: Date) -> Bool {
+  not @is_out and @on_site == 0 and day >= @since
+}
+
 // Fails unless the keg that held this lot may be filled again.
 pub fn Stock.check_refill(self, day: Date) {
-  claim succeeds == (not @is_out and @on_site == 0 and day >= @since)
+  claim succeeds == @is_free_on(day)
 
   if @is_out or @on_site > 0 {
     fail error.conflict("A keg has to be here and empty to be filled.", code: "keg_in_use")
