@@ -229,5 +229,17 @@ pub Migrations is db.Schema {
     ),
     db_rules.on_update("filing_not_changed", "duty_return", "false"),
     db_rules.on_delete("filing_not_deleted", "duty_return", "false"),
+
+    // Every table starts at 0, so the latest band that the beer reaches is in the table in force.
+    db_rules.always(
+      "removal_has_its_days_rate",
+      "removal",
+      """
+        (price, per) = (
+          select price, per from rate_band
+          where starts_on <= removal.shipped_on and from_abv <= removal.abv
+          order by starts_on desc, from_abv desc limit 1)
+        """,
+    ),
   ]
 }

@@ -21,6 +21,16 @@ fn bad_writes() -> List<(Str, Sql)> {
     ("a link", "insert into duty_return values (2, '2027-01-31', '2027-02-28', default, 1)"),
     ("a link", "insert into duty_return values (2, '2027-02-02', '2027-02-28', default, 1)"),
     ("already exists", "insert into duty_return values (2, null, '2027-02-28', default, 1)"),
+    ("removal_has_its_days_rate", "update rate_band set price = 21 where from_abv > 0"),
+    (
+      "removal_has_its_days_rate",
+      "insert into rate_band values ('2027-01-01', 5, 21, 'liter_of_alcohol')",
+    ),
+    (
+      "removal_has_its_days_rate",
+      "insert into rate_band values ('2027-01-10', 0, 20, 'liter_of_beer')",
+    ),
+    ("removal_has_its_days_rate", "delete from rate_band"),
     ("filing_not_changed", "update duty_return set last_day = '2027-01-01'"),
     ("filing_not_deleted", "delete from duty_return"),
   ]

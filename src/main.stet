@@ -26,6 +26,7 @@ import ./policy
 import ./rate_tables
 import ./removals
 import ./rules/duty { Removal }
+import ./rules/rates
 import ./rules/stock { Stock }
 import ./shipments
 import ./tanks
@@ -73,6 +74,13 @@ claim before packaging.add_lot(_, _, source, _, keg, _) inside db.change {
     any lots.latest_in_keg(_, asked) returned found {
       asked == name and if found is some(lot) { lot.stock.value.is_free_on(source.day) }
     }
+  }
+}
+
+// A new removal has the rate for its strength, in the table that was looked up for the day it left.
+claim before removals.add(_, _, _, _, new) inside db.change {
+  any rate_tables.in_force(_, day) returned bands {
+    day == new.shipped_on and rates.is_rate_for(bands, new.abv, new.rate)
   }
 }
 

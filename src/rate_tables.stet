@@ -11,7 +11,6 @@ import ./calendar
 import ./inputs { Paging }
 import ./removals
 import ./rules/days
-import ./rules/duty { Removal }
 import ./rules/rates { Band, Bands }
 
 pub fn add_routes(edit router: http.Router<Text>) {
@@ -76,11 +75,12 @@ fn reprice_from(edit tx: Tx, accountant: Accountant, first_day: Date) {
   for day in removals.days_from(edit tx, first_day) {
     bands = in_force(edit tx, day)
     for stored in removals.shipped_on(edit tx, day) {
-      rate = rates.band_for(bands, stored.removal.abv).rate()
-      removals.save(edit tx, access.ledger_to_reprice(accountant), stored, Removal {
-        ..stored.removal,
-        rate,
-      })
+      removals.save(
+        edit tx,
+        access.ledger_to_reprice(accountant),
+        stored,
+        stored.removal.repriced(bands),
+      )
     }
   }
 }

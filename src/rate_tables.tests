@@ -1,7 +1,11 @@
+import json
 import keys
+import tasks
 import server/scenarios
+import ./rules/units { Percent }
 import ./scenes {
-  created, file_through, refusal, return_keg, set_rate, ship_keg, stock_up, test_keys, with_crew,
+  Crew, created, file_through, fill_tank, refusal, return_keg, set_rate, ship_keg, stock_up,
+  test_keys, with_crew,
 }
 
 with scenarios
@@ -50,5 +54,71 @@ test "a removal can't be left with no table" {
     stock_up(crew)
     _ = created(ship_keg(crew, "/sales", "K1", "2027-01-31"))
     expect refusal(crew.accountant.delete("/rate-tables/2027-01-01")) == "no_rate_table"
+  })
+}
+
+// What each removal is charged, in the order that they were entered.
+fn charges(crew: Crew) -> List<Text> {
+  listed = crew.accountant.get("/removals")
+  List.filled_by(listed.int_at("items.size"), at => listed.json_at("items.{at}.charge.amount"))
+}
+
+test "a corrected table gives each removal the band for its own strength" {
+  with_crew(crew => {
+    _ = set_rate(crew, "2027-01-01", 20)
+    strengths: List<Percent> = [3.49, 3.5, 8.49, 8.5]
+    for abv in strengths {
+      keg = "K{abv}"
+      run = `{"liters":10,"kegs":[{"keg":"K","liters":10}]}`.replace("K", keg)
+      _ = created(crew.brewer.post("/tanks/{fill_tank(crew, keg, 10, abv)}/packagings", run))
+      _ = created(ship_keg(crew, "/sales", keg, "2027-03-01"))
+    }
+
+    bands: List<Band> = [
+      Band { from_abv: 0, price: 1, per: :liter_of_beer },
+      Band { from_abv: 3.5, price: 2, per: :liter_of_beer },
+      Band { from_abv: 8.5, price: 100, per: :liter_of_alcohol },
+    ]
+    corrected = json.object().put("bands", bands).finish()
+    expect crew.accountant.put("/rate-tables/2027-01-01", corrected).status() == 204
+    expect charges(crew) == ["10.00", "20.00", "20.00", "85.00"]
+  })
+}
+
+test "a corrected table covers its own days, and not a later table's" {
+  with_crew(crew => {
+    stock_up(crew)
+    _ = set_rate(crew, "2027-02-01", 30)
+    path = each("/sales", "/exports")
+    _ = created(ship_keg(crew, path, "K1", "2027-01-31"))
+    _ = created(ship_keg(crew, path, "K2", "2027-02-01"))
+    expect charges(crew) == ["50.00", "75.00"]
+
+    expect set_rate(crew, "2027-01-01", 10).status() == 204
+    expect charges(crew) == ["25.00", "75.00"]
+    expect set_rate(crew, "2027-01-31", 40).status() == 204
+    expect charges(crew) == ["100.00", "75.00"]
+    expect crew.accountant.delete("/rate-tables/2027-01-31").status() == 204
+    expect charges(crew) == ["25.00", "75.00"]
+  })
+}
+
+test "a sale that races a corrected table ends up at the corrected rate" {
+  set_time_limit(120s)
+  with_crew(crew => {
+    stock_up(crew)
+    delay = each(0ms, 1ms, 5ms)
+    seller = each(0, 1)
+    statuses = tasks.map_index(2, i => {
+      if i == 1 { scenarios.wait(delay) }
+      if i == seller {
+        ship_keg(crew, "/sales", "K1", "2027-01-31").status()
+      } else {
+        set_rate(crew, "2027-01-01", 40).status()
+      }
+    })
+
+    expect statuses[seller] == 201 and statuses[1 - seller] == 204
+    expect charges(crew) == ["100.00"]
   })
 }

@@ -6,7 +6,7 @@ import json { Json }
 import sql { Row }
 import time { Date }
 import ./days
-import ./rates { Rate }
+import ./rates { Bands, Rate }
 import ./units { Liters, Money, Percent, PositiveLiters }
 
 // There has to be a day after it.
@@ -166,6 +166,14 @@ pub fn Removal.come_back(edit self, liters: Liters, day: Date) {
 
   days.check_order(day, @shipped_on)
   self = Removal { ..self, returned_on: day, returned: liters }
+}
+
+// `bands` is the corrected table for the day that it left.
+pub fn Removal.repriced(self, bands: Bands) -> Removal {
+  claim result == Removal { ..self, rate: result.rate }
+  claim rates.is_rate_for(bands, @abv, result.rate)
+
+  Removal { ..self, rate: rates.band_for(bands, @abv).rate() }
 }
 
 pub fn keg_not_out() -> error.Error { error.conflict("That keg isn't out.", code: "keg_not_out") }

@@ -61,6 +61,16 @@ pub fn band_for(bands: Bands, abv: Percent) -> Band {
     else panic("the first band starts at 0")
 }
 
+// The rate is that of the strongest band that the beer reaches.
+pub spec fn is_rate_for(bands: [Band], abv: Percent, rate: Rate) -> Bool {
+  any band in bands {
+    band.price == rate.price
+      and band.per == rate.per
+      and band.from_abv <= abv
+      and every other in bands { other.from_abv <= band.from_abv or other.from_abv > abv }
+  }
+}
+
 pub proof fn splitting_costs_no_more(rate: Rate, whole: Liters, part: Liters, abv: Percent) {
   require part <= whole
   claim rate.duty_on(part, abv) + rate.duty_on(whole - part, abv) <= rate.duty_on(whole, abv)
