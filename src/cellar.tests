@@ -65,6 +65,10 @@ test "mixing two batches makes a blend that traces to every brew in it" {
     expect blend.json_at("from.liters") == "398.000"
     expect blend.json_at("to") == `{"id":1,"name":"Pale","batch_id":4,"liters":400.000,"abv":5.00}`
 
+    // What was lost on the way is no part of it.
+    expect crew.accountant.get("/batches/4").json_at("parts")
+      == `[{"batch_id":1,"liters":300.000},{"batch_id":2,"liters":100.000}]`
+
     batch = crew.accountant.get("/batches/{pump(crew, pale, sour, 50).int_at("to.batch_id")}")
     expect batch.json_at("parts")
       == `[{"batch_id":3,"liters":100.000},{"batch_id":4,"liters":50.000}]`

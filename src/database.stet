@@ -241,5 +241,36 @@ pub Migrations is db.Schema {
           order by starts_on desc, from_abv desc limit 1)
         """,
     ),
+    db.step(
+      "index_beer_by_batch",
+      """
+        create index brew_by_batch on tank_log (batch_id) where work = 'brew';
+        create index tank_by_batch on tank (batch_id);
+        create index loss_by_batch on loss (batch_id);
+        create index blend_part_by_batch on blend_part (batch_id)
+        """,
+    ),
+
+    // All that was brewed or blended is in a tank, in a later blend, in a lot, or recorded as lost.
+    // `lot_adds_up` follows a lot's beer from there.
+    db_rules.always(
+      "batch_adds_up",
+      "batch",
+      """
+        (select coalesce(sum(liters), 0) from tank_log where batch_id = batch.id and work = 'brew')
+          + (select coalesce(sum(liters), 0) from blend_part where blend_id = batch.id)
+        = (select coalesce(sum(liters), 0) from tank where batch_id = batch.id)
+          + (select coalesce(sum(liters), 0) from blend_part where batch_id = batch.id)
+          + (select coalesce(sum(filled - written_off), 0) from lot where batch_id = batch.id)
+          + (select coalesce(sum(lost), 0) from loss where batch_id = batch.id)
+        """,
+    ),
+    db.step(
+      "check_write_offs",
+      """
+        alter table loss add constraint write_off_has_no_allowance
+          check (stage <> 'write_off' or allowance = 0)
+        """,
+    ),
   ]
 }

@@ -2,7 +2,9 @@ import keys
 import sql
 import server/scenarios
 import server/test_db
-import ./scenes { created, file_through, return_keg, ship_keg, stock_up, test_keys, with_crew }
+import ./scenes {
+  created, file_through, fill_tank, return_keg, ship_keg, stock_up, test_keys, with_crew,
+}
 
 with scenarios
 with Keys, keys.KeyChecks = test_keys()
@@ -17,7 +19,7 @@ fn bad_writes() -> List<(Str, Sql)> {
     ("lot_adds_up", "update lot set on_site = 21 where keg = 'K1'"),
     ("filed_entry_not_changed", "update duty_entry set amount = 49 where kind = 'sale'"),
     ("filed_entry_not_changed", "update duty_entry set day = '2027-01-31' where kind = 'credit'"),
-    ("filed_loss_not_deleted", "delete from loss"),
+    ("filed_loss_not_deleted", "delete from loss where stage = 'write_off'"),
     ("a link", "insert into duty_return values (2, '2027-01-31', '2027-02-28', default, 1)"),
     ("a link", "insert into duty_return values (2, '2027-02-02', '2027-02-28', default, 1)"),
     ("already exists", "insert into duty_return values (2, null, '2027-02-28', default, 1)"),
@@ -31,6 +33,14 @@ fn bad_writes() -> List<(Str, Sql)> {
       "insert into rate_band values ('2027-01-10', 0, 20, 'liter_of_beer')",
     ),
     ("removal_has_its_days_rate", "delete from rate_band"),
+    ("batch_adds_up", "update tank set liters = liters - 0.001"),
+    ("batch_adds_up", "update tank set liters = liters + 0.001"),
+    ("batch_adds_up", "update lot set on_site = 49, written_off = 1 where keg = 'K2'"),
+    ("batch_adds_up", "delete from lot where keg = 'K2'"),
+    ("batch_adds_up", "delete from tank_log where work = 'brew'"),
+    ("batch_adds_up", "update loss set lost = 2 where stage = 'transfer'"),
+    ("batch_adds_up", "update blend_part set liters = 100 where batch_id = 1"),
+    ("a value is invalid", "update loss set allowance = 100, is_excessive = false"),
     ("filing_not_changed", "update duty_return set last_day = '2027-01-01'"),
     ("filing_not_deleted", "delete from duty_return"),
   ]
@@ -39,11 +49,14 @@ fn bad_writes() -> List<(Str, Sql)> {
 test "the database refuses each write that would break a rule" {
   with_crew(crew => {
     stock_up(crew)
+    stout = fill_tank(crew, "Stout", 100, 8)
     _ = created(crew.brewer.post("/tanks/1/write-offs", `{"liters":1,"day":"2027-01-05"}`))
     _ = crew.brewer.put("/losses/1/explanation", `{"text":"A sample."}`)
     _ = created(ship_keg(crew, "/sales", "K1", "2027-01-10"))
     _ = created(file_through(crew, "2027-01-31"))
     _ = created(return_keg(crew, "K1", 20, "2027-02-01"))
+    transfer = "\{\"to_tank_id\":{stout},\"liters\":100,\"lost\":1}"
+    _ = created(crew.brewer.post("/tanks/1/transfers", transfer))
 
     with db.Pool = db.new_pool(), db.Db = test_db.of_scene() {
       for (words, statement) in bad_writes() {

@@ -1,6 +1,6 @@
 import keys
 import server/scenarios
-import ./scenes { created, fill_tank, refusal, test_keys, with_crew }
+import ./scenes { created, file_through, fill_tank, refusal, stock_up, test_keys, with_crew }
 
 with scenarios
 with Keys, keys.KeyChecks = test_keys()
@@ -20,6 +20,19 @@ test "a write-off is listed until a brewer explains it" {
     expect crew.brewer.put(explanation, `{"text":"A valve leaked."}`).status() == 204
     expect crew.accountant.get(unexplained).int_at("items.size") == 0
     expect crew.accountant.get("/losses").text_at("items.0.explanation") == "A valve leaked."
+  })
+}
+
+test "the smallest write-off is on the return, and needs an explanation" {
+  with_crew(crew => {
+    stock_up(crew)
+    path = each("/tanks/1/write-offs", "/lots/1/write-offs", "/lots/3/write-offs")
+    _ = created(crew.brewer.post(path, `{"liters":0.001,"day":"2027-01-31"}`))
+
+    listed = `{"id":1,"day":"2027-01-31","batch_id":1,"stage":"write_off",`
+      + `"handled":0.001,"lost":0.001,"allowance":0.00,"is_excessive":true}`
+    expect crew.accountant.get("/duty-returns/draft").json_at("excessive_losses") == "[{listed}]"
+    expect refusal(file_through(crew, "2027-01-31")) == "unexplained_loss"
   })
 }
 
