@@ -272,5 +272,16 @@ pub Migrations is db.Schema {
           check (stage <> 'write_off' or allowance = 0)
         """,
     ),
+
+    // A filed return reads each entry's strength from its removal.
+    db_rules.on_update(
+      "what_left_is_not_changed",
+      "removal",
+      """
+        (new.shipment_id, new.lot_id, new.liters, new.abv, new.shipped_on, new.proof_due)
+          is not distinct from
+          (old.shipment_id, old.lot_id, old.liters, old.abv, old.shipped_on, old.proof_due)
+        """,
+    ),
   ]
 }

@@ -41,6 +41,8 @@ fn bad_writes() -> List<(Str, Sql)> {
     ("batch_adds_up", "update loss set lost = 2 where stage = 'transfer'"),
     ("batch_adds_up", "update blend_part set liters = 100 where batch_id = 1"),
     ("a value is invalid", "update loss set allowance = 100, is_excessive = false"),
+    ("what_left_is_not_changed", "update removal set abv = 6 where id = 1"),
+    ("what_left_is_not_changed", "update removal set proof_due = proof_due + 1"),
     ("filing_not_changed", "update duty_return set last_day = '2027-01-01'"),
     ("filing_not_deleted", "delete from duty_return"),
   ]
@@ -53,6 +55,8 @@ test "the database refuses each write that would break a rule" {
     _ = created(crew.brewer.post("/tanks/1/write-offs", `{"liters":1,"day":"2027-01-05"}`))
     _ = crew.brewer.put("/losses/1/explanation", `{"text":"A sample."}`)
     _ = created(ship_keg(crew, "/sales", "K1", "2027-01-10"))
+    export = `{"reference":"E","customer":"Bar","cases":[{"lot_id":3,"count":1}]}`
+    _ = created(crew.dispatcher.post("/exports", export))
     _ = created(file_through(crew, "2027-01-31"))
     _ = created(return_keg(crew, "K1", 20, "2027-02-01"))
     transfer = "\{\"to_tank_id\":{stout},\"liters\":100,\"lost\":1}"

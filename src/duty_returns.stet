@@ -107,7 +107,8 @@ fn list_filed(_: SignedIn<Text>, paging: Paging) -> Page<Filing> {
   db.page<Filing>(access.duty_returns(), "id", paging.page())
 }
 
-// The database freezes a filed period's entries and losses, so this gives what was filed.
+// The database freezes a filed period's entries, their strengths and its losses, so this gives what
+// was filed. A change to `prepare` would still alter old returns, so a test pins one in full.
 fn show_filed(_: SignedIn<Text>, edit tx: Tx, id: Id<DutyReturns>) -> FiledReturn {
   filing = error.found(tx.find<Filing>(access.duty_returns(), id))
   FiledReturn { filing: Flat(filing), statement: Flat(prepare(edit tx, filing.period.value)) }

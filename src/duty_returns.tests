@@ -26,6 +26,48 @@ test "a return totals its own period, and a later credit goes on the next" {
   })
 }
 
+// A return is worked out when it's read. If this has to change, so would those that are filed.
+const january_as_filed: [Str] = [
+  `{"id":1,"last_day":"2027-01-31","filed_by":4,"filed_at":"",`,
+  `"charged":126.83,"credited":20.55,"due":106.28,"lines":[`,
+  `{"kind":"sale","rate":{"price":20.000000,"per":"liter_of_alcohol"},`,
+  `"liters":50.000,"liters_of_alcohol":2.5000000,"amount":50.00},`,
+  `{"kind":"sale","rate":{"price":21.780000,"per":"liter_of_alcohol"},`,
+  `"liters":20.555,"liters_of_alcohol":1.0277500,"amount":22.38},`,
+  `{"kind":"unproved_export","rate":{"price":21.780000,"per":"liter_of_alcohol"},`,
+  `"liters":50.000,"liters_of_alcohol":2.5000000,"amount":54.45},`,
+  `{"kind":"credit","rate":{"price":20.000000,"per":"liter_of_alcohol"},`,
+  `"liters":20.555,"liters_of_alcohol":1.0277500,"amount":20.55}],`,
+  `"excessive_losses":[{"id":1,"day":"2027-01-05","batch_id":1,"stage":"write_off",`,
+  `"handled":1.000,"lost":1.000,"allowance":0.00,"is_excessive":true,"explanation":"A sample."}]}`,
+]
+
+test "a filed return reads the same, whatever is recorded later" {
+  with_crew(crew => {
+    stock_up(crew)
+    set_proof_days(crew, 5)
+    _ = created(ship_keg(crew, "/sales", "K1", "2027-01-10"))
+    _ = created(return_keg(crew, "K1", 20.555, "2027-01-11"))
+    _ = set_rate(crew, "2027-01-12", 21.78)
+    _ = created(ship_keg(crew, "/sales", "K1", "2027-01-12"))
+    _ = created(ship_keg(crew, "/exports", "K2", "2027-01-12"))
+    _ = created(crew.brewer.post("/tanks/1/write-offs", `{"liters":1,"day":"2027-01-05"}`))
+    _ = crew.brewer.put("/losses/1/explanation", `{"text":"A sample."}`)
+    filed = created(file_through(crew, "2027-01-31"))
+    expect filed.body.replace(filed.text_at("filed_at"), "") == january_as_filed.join("")
+
+    _ = created(crew.brewer.post("/tanks/1/tests", `{"abv":9}`))
+    for keg in ["K1", "K2"] { _ = created(return_keg(crew, keg, 10, "2027-02-01")) }
+    _ = created(crew.brewer.post("/lots/1/write-offs", `{"liters":10}`))
+    expect set_rate(crew, "2027-02-01", 99).status() == 204
+    allowances = `{"transfer_allowance":100,"packaging_allowance":100}`
+    expect crew.accountant.put("/policy/losses", allowances).status() == 204
+    set_proof_days(crew, 100)
+    _ = created(file_through(crew, "2027-02-28"))
+    expect crew.accountant.get("/duty-returns/1").body == filed.body
+  })
+}
+
 test "an unproved export is on exactly one return" {
   with_crew(crew => {
     stock_up(crew)

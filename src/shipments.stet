@@ -122,6 +122,8 @@ fn ship(
   cases: CaseCount?,
   terms: Terms,
 ) {
+  claim before removals.add(_, _, _, lot_id, new) { lot_id == lot.id and new.abv == lot.abv }
+
   rows = access.lots_to_dispatch(dispatcher)
   removal = lots.update(edit tx, rows, lot, stock => stock.ship(cases, lot.abv, terms))
   removals.add(edit tx, access.ledger_for(dispatcher), id, lot.id, removal)
