@@ -1,5 +1,6 @@
+import server/access_test { Customer }
 import server/scenarios { anonymous }
-import ./scenes { admin, test_keys, with_crew }
+import ./scenes { admin, hire_crew, test_keys, use_every_write, with_crew, with_server }
 
 with scenarios
 with Keys, KeyChecks = test_keys()
@@ -57,6 +58,28 @@ test "each write is open to one role" {
       }
     }
   })
+}
+
+// Every write but these, so a new one is refused to everyone until it's given to a role here.
+fn writes_except(paths: Str) -> Text { "POST PUT PATCH DELETE /* except {paths}" }
+
+fn set_up_roles(name: Str) -> Customer {
+  crew = hire_crew()
+  use_every_write(crew, name)
+  Customer {
+    people: [crew.brewer, crew.dispatcher, crew.accountant, admin()],
+    refused: [
+      (crew.brewer, writes_except("/tanks/* /lots/:id/write-offs /losses/:id/explanation")),
+      (crew.dispatcher, writes_except("/sales /exports /shipments/* /keg-returns")),
+      (crew.accountant, writes_except("/rate-tables/:day /policy/* /duty-returns")),
+      (admin(), writes_except("/accounts/*")),
+    ],
+  }
+}
+
+test "no route lets one role do another's work" {
+  set_time_limit(5m)
+  access_test.run(with_server, set_up_roles, [:shared("/*")])
 }
 
 test "the books are closed to strangers" {

@@ -1,7 +1,8 @@
 // Helpers for scenes, which run the real server beside an empty database. The clock starts on
 // 2027-03-01.
-import json
+import json { Json }
 import keys { FakeKeys }
+import server/access_test
 import server/db { Schema }
 import server/scenarios { Reply, TestClient, as_user }
 import server/test_db
@@ -13,6 +14,11 @@ import ./rules/units { Liters, Percent }
 pub const admin_token: Str = "the admin's token for tests"
 
 pub data Crew { brewer: TestClient, dispatcher: TestClient, accountant: TestClient }
+
+// The lines of a packaging and of a shipment, as a client sends them.
+pub data KegFill is Json { keg: Text, liters: Liters }
+pub data CaseRun is Json { liters_each: Liters, count: Int }
+pub data CaseLine is Json { lot_id: Int, count: Int }
 
 fn with_token(name: Str, token: Str) -> TestClient {
   as_user(name).with_header("authorization", "Bearer {token}")
@@ -31,14 +37,14 @@ pub fn test_keys() -> FakeKeys {
   FakeKeys.with_keys([("DATABASE_URL", "".bytes), ("ADMIN_TOKEN", admin_token.bytes)])
 }
 
+pub fn hire_crew() -> Crew {
+  Crew { brewer: hire("brewer"), dispatcher: hire("dispatcher"), accountant: hire("accountant") }
+}
+
+pub fn with_server(scene: fn()) { test_db.run(main.main, database.Migrations.steps, scene) }
+
 pub fn with_crew(settings: [Str] = [], scene: fn(Crew)) {
-  test_db.run(main.main, database.Migrations.steps, settings: settings, () => {
-    scene(Crew {
-      brewer: hire("brewer"),
-      dispatcher: hire("dispatcher"),
-      accountant: hire("accountant"),
-    })
-  })
+  test_db.run(main.main, database.Migrations.steps, settings: settings, () => scene(hire_crew()))
 }
 
 pub fn created(take reply: Reply) -> Reply {
@@ -80,9 +86,13 @@ pub fn stock_up(crew: Crew) {
 }
 
 // `path` is /sales or /exports.
+pub fn ship_kegs(crew: Crew, path: Str, kegs: List<Text>, day: Str) -> Reply {
+  body = json.object().put("reference", "{kegs.join(", ")} on {day}").put("customer", "The Crown")
+  crew.dispatcher.post(path, body.put("kegs", kegs).put("day", day).finish())
+}
+
 pub fn ship_keg(crew: Crew, path: Str, keg: Str, day: Str) -> Reply {
-  body = json.object().put("reference", "{keg} on {day}").put("customer", "The Crown")
-  crew.dispatcher.post(path, body.put("kegs", [keg]).put("day", day).finish())
+  ship_kegs(crew, path, [keg], day)
 }
 
 pub fn set_proof_days(crew: Crew, days: Int) {
@@ -102,4 +112,45 @@ pub fn return_keg(crew: Crew, keg: Str, liters: Liters, day: Str) -> Reply {
 
 pub fn file_through(crew: Crew, last_day: Str) -> Reply {
   crew.accountant.post("/duty-returns", json.object().put("last_day", last_day).finish())
+}
+
+// Sends each write a request that works, for the searches to copy. It can run twice on one server,
+// with two names.
+pub fn use_every_write(crew: Crew, name: Str) {
+  expect set_rate(crew, "2027-03-01", 20).status() == 204
+  expect set_rate(crew, "2027-04-01", 30).status() == 204
+  expect crew.accountant.delete("/rate-tables/2027-04-01").status() == 204
+  allowances = `{"transfer_allowance":2,"packaging_allowance":3}`
+  expect crew.accountant.put("/policy/losses", allowances).status() == 204
+  set_proof_days(crew, 1)
+  _ = created(
+    file_through(crew, if name == access_test.names[0] { "2026-11-30" } else { "2026-12-31" })
+  )
+
+  (from, to) = (fill_tank(crew, "{name} pale", 100, 4), fill_tank(crew, "{name} stout", 100, 8))
+  _ = created(crew.brewer.post("/tanks/{from}/tests", `{"abv":5}`))
+  _ = created(crew.brewer.post("/tanks/{from}/write-offs", `{"liters":1}`))
+  transfer = json.object().put("to_tank_id", to).put("liters", 10).put("lost", 1)
+  _ = created(crew.brewer.post("/tanks/{from}/transfers", transfer.finish()))
+
+  kegs = List.filled_by(5, n => KegFill { keg: "{name} {n}", liters: 10 })
+  run = json.object()
+    .put("liters", 55)
+    .put("kegs", kegs)
+    .put("cases", [CaseRun { liters_each: 1, count: 4 }])
+  cases = created(crew.brewer.post("/tanks/{to}/packagings", run.finish())).int_at("lots.5.id")
+  loss = created(crew.brewer.post("/lots/{cases}/write-offs", `{"liters":1}`)).int_at("id")
+  expect crew.brewer.put("/losses/{loss}/explanation", `{"text":"It broke."}`).status() == 204
+
+  mistake = json.object()
+    .put("reference", "D1")
+    .put("customer", "Shop")
+    .put("cases", [CaseLine { lot_id: cases, count: 1 }])
+  sale = created(crew.dispatcher.post("/sales", mistake.finish())).int_at("id")
+  expect crew.dispatcher.post("/shipments/{sale}/cancellation", "").status() == 204
+  _ = created(ship_kegs(crew, "/sales", [kegs[0].keg, kegs[1].keg], "2027-03-01"))
+  _ = created(return_keg(crew, kegs[0].keg, 5, "2027-03-01"))
+  export = created(ship_kegs(crew, "/exports", [kegs[2].keg, kegs[3].keg], "2027-03-01"))
+  _ = created(send_proof(crew, export.int_at("id"), "2027-03-01"))
+  _ = created(ship_keg(crew, "/exports", kegs[4].keg, "2027-03-01"))
 }
