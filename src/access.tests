@@ -1,4 +1,5 @@
 import server/access_test { Customer }
+import server/request_search
 import server/scenarios { anonymous }
 import ./scenes { admin, hire_crew, test_keys, use_every_write, with_crew, with_server }
 
@@ -80,6 +81,11 @@ fn set_up_roles(name: Str) -> Customer {
 test "no route lets one role do another's work" {
   set_time_limit(5m)
   access_test.run(with_server, set_up_roles, [:shared("/*")])
+}
+
+test "no request breaks a rule of the database's, or gets a 500" (seed: request_search.Seed) {
+  set_time_limit(5m)
+  request_search.run(with_server, seed, set_up_roles, requests: 200)
 }
 
 test "the books are closed to strangers" {
