@@ -1,0 +1,366 @@
+// A plain model of shipments, rate tables and returns, on top of the cellar's. The server derives
+// a removal's duty from its history. The model lives through the days, and notes each amount as
+// it falls due.
+import json { Json }
+import keys
+import random
+import sim
+import server/scenarios
+import ../rules/units { Money, Percentage, Volume }
+import ../scenes {
+  CaseLine, Crew, file_through, return_keg, send_proof, set_proof_days, test_keys, with_crew,
+}
+import ./cellar { Cellar, Loss }
+import ./diary { Diary, Objection, date, list, today }
+
+with scenarios
+with Keys, keys.KeyChecks = test_keys()
+
+data Band is Json { from_abv: Percentage, price: Money, per: Text }
+
+// `lot` is a position in the cellar's lots.
+data Trip { id: Int, lot: Int, liters: Volume, back_on: Int? = none, back: Volume = 0 }
+
+// A canceled shipment has no trips.
+data Shipment { id: Int, day: Int, deadline: Int?, is_proved: Bool = false, trips: List<Trip> }
+
+data Entry is Json { removal_id: Int, kind: Text, day: Text, liters: Volume, amount: Money }
+
+type Brewery {
+  diary: Diary,
+  cellar: Cellar,
+  tables: Map<Int, List<Band>> = Map(),
+  proof_days: Int = 2,
+  shipments: List<Shipment> = [],
+  filed: Map<Int, Text> = Map(),  // each return's body, by its id
+}
+
+// ## What's owed
+
+fn Brewery.table_on(self, day: Int) -> List<Band>? {
+  for start in reverse 0..=day {
+    if @tables.get(start) is some(bands) { return bands }
+  }
+
+  none
+}
+
+fn Brewery.duty_on(self, liters: Volume, abv: Percentage, left_on: Int) -> Money {
+  bands = @table_on(left_on) else panic("no beer leaves without a table")
+  band = bands.last_where(each_band => each_band.from_abv <= abv) else panic("a table starts at 0")
+  share = if band.per == "liter_of_alcohol" { abv.units } else { 10_000 }
+  Money.units(band.price.units * liters.units * share / 10_000_000)
+}
+
+fn Brewery.entries_of(self, shipment: Shipment, trip: Trip) -> List<Entry> {
+  var entries = List<Entry>(), out = trip.liters, is_taxed = false
+  for day in shipment.day..=today {
+    var due = List<(Text, Volume)>()
+    if shipment.deadline is none and day == shipment.day { due.push(("sale", out)) }
+    if shipment.deadline == day - 1 and not shipment.is_proved {
+      due.push(("unproved_export", out))
+    }
+
+    is_taxed = is_taxed or not due.is_empty()
+
+    if trip.back_on == day {
+      out -= trip.back
+      if is_taxed { due.push(("credit", trip.back)) }
+    }
+
+    for (kind, liters) in due {
+      amount = @duty_on(liters, @cellar.lots[trip.lot].abv, shipment.day)
+      if liters > 0 {
+        entries.push(Entry { removal_id: trip.id, kind, day: date(day), liters, amount })
+      }
+    }
+  }
+
+  entries
+}
+
+fn Brewery.entries(self) -> List<Entry> {
+  @shipments
+    .flat_map(shipment => shipment.trips.flat_map(trip => @entries_of(shipment, trip)))
+    .sorted_by(entry => (entry.day[..], entry.removal_id, entry.kind[..]))
+}
+
+fn Brewery.status_of(self, shipment: Shipment, trip: Trip) -> Text {
+  if not @entries_of(shipment, trip).is_empty() { return "taxable" }
+  if shipment.is_proved or trip.back == trip.liters { "exempt" } else { "awaiting_proof" }
+}
+
+// ## Dispatchers
+
+// Ships one or two lots, which are usually in stock.
+fn Brewery.ship(edit self, crew: Crew) {
+  (day, is_export) = (@diary.pick_day(), @diary.one_in(2))
+  is_careless = @diary.one_in(6)
+  var choices = List.filled_by(@cellar.lots.size, at => at).filter(at => {
+    lot = @cellar.lots[at]
+    is_refilled = lot.keg is not none and @cellar.lots[at + 1..].any(later => later.keg == lot.keg)
+    not is_refilled and (is_careless or lot.on_site > 0)
+  })
+
+  if choices.is_empty() { return }
+  @diary.dice.shuffle(edit choices)
+  choices.truncate(@diary.pick([1, 2]))
+
+  var kegs = List<Text>(), cases = List<CaseLine>(), trips = List<Trip>()
+  var objections = @diary.against_day(day) + [(@table_on(day) is none, "no_rate_table")]
+  for at in choices.sorted_by(at => @cellar.lots[at].keg is none) {
+    lot = @cellar.lots[at]
+    count = @diary.pick([1, 2])
+    if lot.keg is some(keg) {
+      kegs.push(keg)
+    } else {
+      cases.push(CaseLine { lot_id: lot.id, count })
+    }
+
+    liters = if lot.case_liters is some(size) { size * count } else { lot.on_site }
+    objections += [
+      (date(day) < lot.since, "out_of_order"),
+      (liters == 0 or liters > lot.on_site, "not_in_stock"),
+    ]
+    trips.push(Trip { id: 0, lot: at, liters })
+  }
+
+  body = json.object()
+    .put("reference", "D{@shipments.size}")
+    .put("customer", "Pub")
+    .put("day", date(day))
+  path = if is_export { "/exports" } else { "/sales" }
+  reply = crew.dispatcher.post(path, body.put("kegs", kegs).put("cases", cases).finish())
+  if not @diary.is_accepted("shipment", reply, objections) { return }
+
+  for line, edit trip in trips {
+    trip.id = reply.int_at("removals.{line}.id")
+    edit lot = @cellar.lots[trip.lot]
+    lot.on_site -= trip.liters
+    lot.is_out = lot.keg is not none
+  }
+
+  deadline: Int? = if is_export { day + @proof_days } else { none }
+  @shipments.push(Shipment { id: reply.int_at("id"), day, deadline, trips })
+}
+
+// Takes back one of the kegs that are out.
+fn Brewery.take_back(edit self, crew: Crew) {
+  var out = List<(Int, Int)>()
+  for at, shipment in @shipments {
+    for line, trip in shipment.trips {
+      if trip.back_on is none and @cellar.lots[trip.lot].keg is not none { out.push((at, line)) }
+    }
+  }
+
+  if out.is_empty() { return }
+  (at, line) = @diary.pick(out)
+  left_on = @shipments[at].day
+  edit trip = @shipments[at].trips[line]
+  edit lot = @cellar.lots[trip.lot]
+  (day, liters) = (@diary.pick_day(), @diary.pick<Volume>([0, 0, 7.333, 12.5, trip.liters]))
+  reply = return_keg(crew, lot.keg else panic("only kegs come back"), liters, date(day))
+  objections = @diary.against_day(day)
+    + [(day < left_on, "out_of_order"), (liters > trip.liters, "more_than_shipped")]
+  if not @diary.is_accepted("keg return", reply, objections) { return }
+
+  trip.back_on = day
+  trip.back = liters
+  lot.on_site = liters
+  lot.is_out = false
+  lot.since = date(day)
+}
+
+fn Brewery.pick_recent_shipment(edit self) -> Int? {
+  Size.of(@shipments.size - 1 - @diary.dice.below(4))
+}
+
+fn Brewery.prove_export(edit self, crew: Crew) {
+  at = @pick_recent_shipment() else return
+  shipment = copy @shipments[at]
+  day = @diary.pick_day()
+  is_on_a_return = shipment.trips
+    .flat_map(trip => @entries_of(shipment, trip))
+    .any(entry => entry.day < date(@diary.filed_through + 1))
+  objections: List<Objection> = [
+    (shipment.trips.is_empty(), "shipment_canceled"),
+    (shipment.deadline is none, "not_an_export"),
+    (shipment.is_proved, "already_proved"),
+    (day > today, "day_in_future"),
+    (day < shipment.day, "out_of_order"),
+    (day > (shipment.deadline else day), "proof_too_late"),
+    (is_on_a_return, "period_filed"),
+  ]
+  if @diary.is_accepted("proof", send_proof(crew, shipment.id, date(day)), objections) {
+    @shipments[at].is_proved = true
+  }
+}
+
+fn Brewery.cancel(edit self, crew: Crew) {
+  at = @pick_recent_shipment() else return
+  edit shipment = @shipments[at]
+  objections: List<Objection> = [
+    (shipment.trips.is_empty(), "shipment_canceled"),
+    (shipment.day <= @diary.filed_through, "period_filed"),
+    (shipment.trips.any(trip => trip.back_on is not none), "keg_returned"),
+  ]
+  reply = crew.dispatcher.post("/shipments/{shipment.id}/cancellation", "")
+  if not @diary.is_accepted("cancellation", reply, objections) { return }
+
+  for trip in shipment.trips {
+    @cellar.lots[trip.lot].on_site += trip.liters
+    @cellar.lots[trip.lot].is_out = false
+  }
+
+  shipment.trips = []
+}
+
+// ## The accountant
+
+fn Brewery.set_table(edit self, crew: Crew, start: Int) {
+  edges: List<Percentage> = [0, 1.21, 3.5, 8.5]
+  var bands = List<Band>()
+  for from_abv in edges {
+    price = Money.units(if @diary.one_in(8) { 0 } else { @diary.dice.below(3000) })
+    bands.push(Band {
+      from_abv,
+      price,
+      per: @diary.pick<Text>(["liter_of_beer", "liter_of_alcohol"]),
+    })
+  }
+
+  reply =
+    crew.accountant.put("/rate-tables/{date(start)}", json.object().put("bands", bands).finish())
+  what = if @tables.has(start) { "corrected table" } else { "new table" }
+  if @diary.is_accepted(what, reply, [(start <= @diary.filed_through, "period_filed")]) {
+    @tables[start] = bands
+  }
+}
+
+// The first table is left alone.
+fn Brewery.delete_table(edit self, crew: Crew) {
+  start = @tables.keys().filter(day => day > 0).last() else return
+  reply = crew.accountant.delete("/rate-tables/{date(start)}")
+  if @diary.is_accepted("deleted table", reply, [(start <= @diary.filed_through, "period_filed")]) {
+    @tables.retain((day, _) => day != start)
+  }
+}
+
+data Statement is Json { charged: Money, credited: Money, due: Money, excessive_losses: List<Loss> }
+
+fn Brewery.statement_through(self, last_day: Int) -> Statement {
+  (first, last) = (date(@diary.filed_through + 1), date(last_day))
+  entries = @entries().filter(entry => first <= entry.day <= last)
+  credited = entries.filter(entry => entry.kind == "credit").sum(entry => entry.amount)
+  charged = entries.sum(entry => entry.amount) - credited
+  losses = @cellar.losses.filter(loss => loss.is_excessive and first <= loss.day <= last)
+  Statement {
+    charged,
+    credited,
+    due: charged - credited,
+    excessive_losses: losses.sorted_by(loss => loss.day[..]),
+  }
+}
+
+fn Brewery.file(edit self, crew: Crew, last_day: Int) {
+  if not @diary.one_in(4) {
+    for at, loss in copy @cellar.losses {
+      if loss.is_excessive and loss.explanation is none { @cellar.explain(crew, edit @diary, at) }
+    }
+  }
+
+  statement = @statement_through(last_day)
+  reply = file_through(crew, date(last_day))
+  objections: List<Objection> = [
+    (last_day <= @diary.filed_through, "period_filed"),
+    (statement.excessive_losses.any(loss => loss.explanation is none), "unexplained_loss"),
+  ]
+  if not @diary.is_accepted("filing", reply, objections) { return }
+
+  expect json.decode<Statement>(reply.body) == statement
+  @filed[reply.int_at("id")] = reply.body
+  @diary.filed_through = last_day
+}
+
+// ## Histories
+
+data ShownRemoval is Json { id: Int, status: Text, liters: Volume, returned: Volume }
+
+fn Brewery.compare(self, crew: Crew) {
+  removals = list<ShownRemoval>(crew.accountant, "/removals")
+  @cellar.compare(crew, out: removals.sum(removal => removal.liters - removal.returned))
+  expect removals == @shipments.flat_map(shipment => shipment.trips.map(trip => ShownRemoval {
+    id: trip.id,
+    status: @status_of(shipment, trip),
+    liters: trip.liters,
+    returned: trip.back,
+  }))
+
+  for status in ["taxable", "exempt", "awaiting_proof"] {
+    expect list<ShownRemoval>(crew.accountant, "/removals?status={status}")
+      == removals.filter(removal => removal.status == status)
+  }
+
+  expect list<Entry>(crew.accountant, "/duty-entries") == @entries()
+  expect json.decode<Statement>(crew.accountant.get("/duty-returns/draft").body)
+    == @statement_through(today)
+  for id, body in @filed {
+    expect crew.accountant.get("/duty-returns/{id}").body == body
+  }
+}
+
+fn Brewery.work(edit self, crew: Crew) {
+  match @diary.dice.below(24) {
+    0..=4 => @ship(crew)
+    5..=7 => @take_back(crew)
+    8..=10 => @prove_export(crew)
+    11 => @cancel(crew)
+    12 | 13 => @set_table(crew, max(@diary.now + 1 - @diary.dice.below(6), 0))
+    14 => if @diary.one_in(2) {
+      @delete_table(crew)
+    } else {
+      @proof_days = @diary.pick([0, 2, 5, 20])
+      set_proof_days(crew, @proof_days)
+    }
+    15 => @file(crew, max(@diary.now - 1 - @diary.dice.below(4), 0))
+    else => @cellar.work(crew, edit @diary)
+  }
+}
+
+// Runs a month, and returns the ways that its requests ended.
+fn run_month(crew: Crew, seed: Int) -> Set<Text> {
+  var brewery = Brewery { diary: Diary { dice: random.new(seed) }, cellar: Cellar.new(crew) }
+  brewery.set_table(crew, 0)
+  set_proof_days(crew, brewery.proof_days)
+  for _ in 0..10 { brewery.cellar.work(crew, edit brewery.diary) }
+  for day in 0..=today {
+    brewery.diary.now = day
+    for _ in 0..6 { brewery.work(crew) }
+    if day % 4 == 0 { brewery.compare(crew) }
+  }
+
+  brewery.diary.outcomes.union(Set.of(brewery.entries().map(entry => entry.kind)))
+}
+
+test "a month's books and returns agree with a plain model" (seed: sim.Seed) {
+  set_time_limit(5m)
+  with_crew(crew => { _ = run_month(crew, seed) })
+}
+
+test "the model's months reach every kind of record and refusal" {
+  set_time_limit(5m)
+  var missing = Set.of<Text>([
+    "brew", "test", "transfer", "blend", "fill", "refill", "tank write-off", "lot write-off",
+    "explanation", "shipment", "keg return", "proof", "cancellation", "new table",
+    "corrected table", "deleted table", "filing", "sale", "unproved_export", "credit",
+    "day_in_future", "period_filed", "out_of_order", "tank_in_use", "tank_empty", "not_enough_beer",
+    "untested", "keg_in_use", "not_in_stock", "more_than_shipped", "shipment_canceled",
+    "not_an_export", "already_proved", "proof_too_late", "keg_returned", "unexplained_loss",
+  ])
+  for seed in 0..20 {
+    if missing.is_empty() { break }
+    with_crew(crew => { missing = missing.difference(run_month(crew, seed)) })
+  }
+
+  expect missing.keys() == []
+}
