@@ -231,13 +231,14 @@ pub Migrations is db.Schema {
     db_rules.on_delete("filing_not_deleted", "duty_return", "false"),
 
     // Every table starts at 0, so the latest band that the beer reaches is in the table in force.
+    // Without the `+ 0`, a new table's removals are checked once for each of its bands.
     db_rules.always(
       "removal_has_its_days_rate",
       "removal",
       """
         (price, per) = (
           select price, per from rate_band
-          where starts_on <= removal.shipped_on and from_abv <= removal.abv
+          where starts_on <= removal.shipped_on and from_abv <= removal.abv + 0
           order by starts_on desc, from_abv desc limit 1)
         """,
     ),
