@@ -1,5 +1,5 @@
 #!/usr/bin/env python3
-"""Sends the built server its largest requests, and then has several dispatchers work at once."""
+"""Sends the built server its largest requests, and then has dispatchers and brewers work at once."""
 import json
 import os
 import subprocess
@@ -77,12 +77,17 @@ def run():
     def sell_and_take_back(n):
         ship("/sales", f"small {n}", cases=cases[:1])
         call(dispatcher, "POST", "/keg-returns", keg=KEGS[n], liters=10, day="2020-01-04")
+        # The database adds up this batch's lots, while other threads are changing them.
+        call(brewer, "POST", f"/lots/{lots[n]['id']}/write-offs", liters=10, day="2020-02-01")
 
     with ThreadPoolExecutor(8) as pool:
         list(pool.map(sell_and_take_back, range(200)))
 
     filed = call(accountant, "POST", "/duty-returns", last_day="2020-01-31")
     assert (filed["charged"], filed["credited"]) == (51_200 * 2, 2000 * 2), filed
+
+    losses = call(accountant, "GET", "/duty-returns/draft")["excessive_losses"]
+    assert sum(loss["lost"] for loss in losses) == 2000, losses
 
     total, after = 0, ""
     while after is not None:
