@@ -109,6 +109,11 @@ fn Stock.volume_of(self, cases: CaseCount?) -> units.Volume {
 
 // `removal` is the one that the keg last left in.
 pub fn Stock.take_back(edit self, edit removal: Removal, liters: Liters, day: Date) {
+  claim succeeds
+    == ((old removal).returned_on is none
+      and liters <= (old removal).liters
+      and day >= (old removal).shipped_on)
+
   // Beer is back in stock, and so can be charged again, only as it stops counting as out.
   claim if succeeds {
     @on_site - old @on_site == removal.returned - (old removal).returned
