@@ -52,6 +52,10 @@ claim before Stock.ship(_, _, _, terms) inside db.change {
   any calendar.open_day(_, _) returned open { open == terms.day }
 }
 
+claim before removals.add(_, _, _, _, new) inside db.change {
+  any calendar.open_day(_, _) returned open { open == new.shipped_on }
+}
+
 claim before Stock.take_back(_, _, _, day) inside db.change {
   any calendar.open_day(_, _) returned open { open == day }
 }
