@@ -39,6 +39,23 @@ test "a blend at a band's edge is taxed by its strength to the nearest hundredth
   })
 }
 
+test "a blend at a band's edge is still in that band after a transfer" {
+  with_crew(crew => {
+    _ = set_rate(crew, "2027-01-01", 20)
+    (weak, strong) = (fill_tank(crew, "Weak", 500, 1.16), fill_tank(crew, "Strong", 500, 1.25))
+    bright = crew.brewer.post("/tanks", `{"name":"Bright"}`).int_at("id")
+    blend = "\{\"to_tank_id\":{weak},\"liters\":500}"
+    expect crew.brewer.post("/tanks/{strong}/transfers", blend).json_at("to.abv") == "1.21"
+
+    part = "\{\"to_tank_id\":{bright},\"liters\":333.333}"
+    _ = created(crew.brewer.post("/tanks/{weak}/transfers", part))
+    one_keg = `{"liters":50,"kegs":[{"keg":"K1","liters":50}]}`
+    _ = created(crew.brewer.post("/tanks/{each(weak, bright)}/packagings", one_keg))
+    expect ship_keg(crew, "/sales", "K1", "2027-03-01").json_at("removals.0.charge.amount")
+      == "12.10"
+  })
+}
+
 test "nothing leaves without a rate, or before it's packaged" {
   with_crew(crew => {
     expect refusal(ship_keg(crew, "/sales", "K1", "2027-01-05")) == "no_rate_table"
