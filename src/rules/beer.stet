@@ -45,6 +45,11 @@ pub fn Beer.draw(edit self, liters: PositiveLiters) -> Beer {
     0 <= before * liters.units - drawn * (old @liters).units < (old @liters).units
   }
 
+  // Moving beer never lowers its duty. What's drawn shows the strength that the whole did, and
+  // what's left shows no less.
+  claim if succeeds { result.abv() == (old self).abv() }
+  claim if succeeds and (old self).abv() is some(whole) and @abv() is some(left) { left >= whole }
+
   claim if succeeds and old @alcohol is none { @alcohol is none and result.alcohol is none }
 
   if liters > @liters {

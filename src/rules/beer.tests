@@ -35,3 +35,18 @@ test "drawing changes neither part's strength" (drawn: PositiveLiters, held: Lit
   expect tank.draw(drawn).abv() == abv
   expect tank.abv() == if drawn == held { none } else { abv }
 }
+
+type Half = units.Volume where 0.001 <= it <= 500_000
+
+// Half of these blends are exactly between two hundredths.
+test "both parts of an even blend keep its strength" (
+  half: Half,
+  one: Percent,
+  other: Percent,
+  wanted: PositiveLiters,
+) {
+  var tank = of_strength(half, one)
+  tank.mix_in(of_strength(half, other))
+  whole = tank.abv()
+  expect tank.draw(min(wanted, tank.liters - 0.001)).abv() == whole and tank.abv() == whole
+}
