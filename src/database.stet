@@ -284,5 +284,17 @@ pub Migrations is db.Schema {
           (old.shipment_id, old.lot_id, old.liters, old.abv, old.shipped_on, old.proof_due)
         """,
     ),
+
+    // This doesn't alter the column's type, since that can't be done while another build is
+    // serving.
+    db.step(
+      "give_alcohol_a_decimal_place",
+      """
+        alter table tank rename alcohol to whole_alcohol;
+        alter table tank add alcohol numeric(15, 1);
+        update tank set alcohol = whole_alcohol;
+        alter table tank drop whole_alcohol
+        """,
+    ),
   ]
 }

@@ -2,8 +2,9 @@ import keys
 import sql
 import server/scenarios
 import server/test_db
+import ./main
 import ./scenes {
-  created, file_through, fill_tank, return_keg, ship_keg, stock_up, test_keys, with_crew,
+  admin, created, file_through, fill_tank, return_keg, ship_keg, stock_up, test_keys, with_crew,
 }
 
 with scenarios
@@ -69,5 +70,19 @@ test "the database refuses each write that would break a rule" {
         expect reason.contains(words)
       }
     }
+  })
+}
+
+test "a tank keeps its strength when its alcohol gains a decimal place" {
+  old_rows: List<Sql> = [
+    """
+      with pale as (insert into batch values (1, 'Pale', '2027-01-01')),
+        fv1 as (insert into tank values (1, 'FV1', 1, 1000, 349500000, '2027-01-01'))
+      insert into tank_log values (1, 1, 1, 'brew', 1000, 3.5, '2027-01-01', 1)
+      """,
+  ]
+  test_db.run(main.main, Migrations.steps[..29], inserts: old_rows, () => {
+    expect admin().get("/tanks/1").json_at("abv") == "3.50"
+    expect test_db.rows("select alcohol from tank") == [["349500000.0"]]
   })
 }

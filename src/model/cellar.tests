@@ -12,7 +12,7 @@ import ./diary { Diary, Objection, date, list }
 with scenarios
 with Keys, keys.KeyChecks = test_keys()
 
-// `alcohol` is milliliters times hundredths of a percent, and is none if any beer is untested.
+// `alcohol` is milliliters times thousandths of a percent, and is none if any beer is untested.
 data Tank { id: Int, batch_id: Int = 0, liters: Volume = 0, alcohol: Int? = 0, last_day: Int = 0 }
 
 data Part is Json { batch_id: Int, liters: Volume }
@@ -66,8 +66,8 @@ const strengths: [Percentage] = [1.2, 3.49, 3.5, 5.25, 8.49, 8.5, 11]
 fn Tank.abv(self) -> Percentage? {
   alcohol = try @alcohol
   if @liters == 0 { return none }
-  (whole, rest) = (alcohol / @liters.units, alcohol % @liters.units)
-  Percentage.units(if 2 * rest >= @liters.units { whole + 1 } else { whole })
+  thousandths = alcohol / @liters.units
+  Percentage.units(thousandths / 10 + if thousandths % 10 >= 5 { 1 } else { 0 })
 }
 
 // Returns the alcohol that left with the beer.
@@ -105,7 +105,7 @@ fn Cellar.brew(edit self, crew: Crew, edit diary: Diary, at: Int) {
     id: tank.id,
     batch_id,
     liters,
-    alcohol: abv.map(tested => tested.units * liters.units),
+    alcohol: abv.map(tested => 10 * tested.units * liters.units),
     last_day: day,
   }
 
@@ -118,7 +118,7 @@ fn Cellar.test_strength(edit self, crew: Crew, edit diary: Diary, at: Int) {
   edit tank = @tanks[at]
   reply = crew.brewer.post("/tanks/{tank.id}/tests", dated(day).put("abv", abv).finish())
   if not diary.is_accepted("test", reply, tank.against_drawing(diary, 0, day)) { return }
-  tank.alcohol = abv.units * tank.liters.units
+  tank.alcohol = 10 * abv.units * tank.liters.units
   tank.last_day = day
 }
 

@@ -3,19 +3,24 @@
 import error
 import ./units { Liters, Percent, Percentage, PositiveLiters }
 
-// A volume in milliliters, times its strength in hundredths of a percent.
-pub type Alcohol = Int where 0 <= it <= 10_000_000_000_000
+// A volume in milliliters, times its strength in hundredths of a percent. With the decimal place,
+// any volume can have a strength that's exactly between two hundredths.
+pub type FineAlcohol = Decimal(1)
+pub type Alcohol = FineAlcohol where 0 <= it <= 10_000_000_000_000
 
 // `alcohol` is none if any of the beer is untested.
-pub data Beer { liters: Liters, alcohol: Alcohol? } where (alcohol else 0) <= liters.units * 10_000
+pub data Beer { liters: Liters, alcohol: Alcohol? }
+  where (alcohol else 0) <= alcohol_in(liters, 100)
+
+fn alcohol_in(liters: Liters, abv: Percent) -> Alcohol { FineAlcohol(liters.units * abv.units) }
 
 pub fn of_strength(liters: Liters, abv: Percent?) -> Beer {
   claim result.liters == liters
   claim if liters > 0 { result.abv() == abv }
-  claim if abv is some(tested) { result.alcohol == liters.units * tested.units }
+  claim if abv is some(tested) { result.alcohol == FineAlcohol(liters.units * tested.units) }
 
   strength = abv else return Beer { liters, alcohol: none }
-  Beer { liters, alcohol: liters.units * strength.units }
+  Beer { liters, alcohol: alcohol_in(liters, strength) }
 }
 
 // The strength to the nearest hundredth of a percent, or none if there's no beer or it's untested.
@@ -24,12 +29,12 @@ pub fn Beer.abv(self) -> Percent? {
 
   // It's within half a hundredth of the truth, and exactly half rounds up.
   claim if result is some(abv) and @alcohol is some(alcohol) {
-    -@liters.units <= 2 * (alcohol - abv.units * @liters.units) < @liters.units
+    -5 * @liters.units <= alcohol.units - 10 * abv.units * @liters.units < 5 * @liters.units
   }
 
   alcohol = try @alcohol
   if @liters == 0 { return none }
-  Percentage.units((2 * alcohol + @liters.units) / (2 * @liters.units))
+  Percentage.units((alcohol.units + 5 * @liters.units) / (10 * @liters.units))
 }
 
 // Takes some of the beer, with its share of the alcohol.
@@ -42,7 +47,7 @@ pub fn Beer.draw(edit self, liters: PositiveLiters) -> Beer {
 
   // What's drawn is as strong as the whole was, to the smallest unit of alcohol.
   claim if succeeds and old @alcohol is some(before) and result.alcohol is some(drawn) {
-    0 <= before * liters.units - drawn * (old @liters).units < (old @liters).units
+    0 <= before.units * liters.units - drawn.units * (old @liters).units < (old @liters).units
   }
 
   // Moving beer never lowers its duty. What's drawn shows the strength that the whole did, and
@@ -61,9 +66,22 @@ pub fn Beer.draw(edit self, liters: PositiveLiters) -> Beer {
     return Beer { liters, alcohol: none }
   }
 
-  share = Int(i128(total) * liters.units / @liters.units)
+  share = FineAlcohol.units(Int(i128(total.units) * liters.units / @liters.units))
+  spec least = 10 * (@abv() else 0).units - 5
+  proof parts_keep_their_floor(total.units, @liters.units, liters.units, least)
   self = Beer { liters: @liters - liters, alcohol: total - share }
   Beer { liters, alcohol: share }
+}
+
+// Both parts hold at least `least` for each milliliter, if the whole did.
+proof fn parts_keep_their_floor(total: Int, volume: Int, part: Int, least: Int) {
+  require 0 < part <= volume, total >= 0, total >= least * volume
+
+  spec share = total * part / volume
+  claim share >= least * part and total - share >= least * (volume - part)
+
+  prove (total - share) * volume >= total * (volume - part)
+  prove total * (volume - part) >= least * volume * (volume - part)
 }
 
 pub fn Beer.mix_in(edit self, added: Beer) {
