@@ -4,24 +4,25 @@ import json
 import keys
 import tasks
 import server/scenarios { Reply }
-import ./scenes { CaseLine, Crew, created, fill_tank, set_rate, test_keys, with_crew }
+import ./scenes { CaseLine, Crew, KegFill, created, fill_tank, set_rate, test_keys, with_crew }
 
 with scenarios
 with Keys, keys.KeyChecks = test_keys()
 
-fn sell_cases(crew: Crew, reference: Str, day: Str, lines: Size) -> Reply {
+fn sell_cases(crew: Crew, reference: Str, day: Str, lot_id: Int = 1, lines: Size = 1) -> Reply {
   body = json.object().put("reference", reference).put("customer", "Shop").put("day", day)
-  cases = List.filled(lines, CaseLine { lot_id: 1, count: 1 })
+  cases = List.filled(lines, CaseLine { lot_id, count: 1 })
   crew.dispatcher.post("/sales", body.put("cases", cases).finish())
 }
 
-// Fills lot 1 with cases whose duty is 1.00 each, and sells one on each day of February.
+// Fills lots 1 and 2 with cases whose duty is 1.00 each, and sells one on each day of February.
 fn set_up(crew: Crew) {
   _ = set_rate(crew, "2027-01-01", 20)
-  run = `{"day":"2027-01-02","liters":1000,"cases":[{"liters_each":1,"count":1000}]}`
-  _ = created(crew.brewer.post("/tanks/{fill_tank(crew, "Pale", 2000, 5)}/packagings", run))
+  path = "/tanks/{fill_tank(crew, "Pale", 2000, 5)}/packagings"
+  run = `{"day":"2027-01-02","liters":500,"cases":[{"liters_each":1,"count":500}]}`
+  for _ in 0..2 { _ = created(crew.brewer.post(path, run)) }
   for day in 1..=28 {
-    _ = created(sell_cases(crew, "F{day}", "2027-02-{day.zero_pad(2)}", 1))
+    _ = created(sell_cases(crew, "F{day}", "2027-02-{day.zero_pad(2)}"))
   }
 }
 
@@ -31,7 +32,7 @@ fn while_selling(crew: Crew, write: fn() -> Reply) -> Reply {
   scenarios.set_peer("sql", :slow(50ms))
   (reply, _) = tasks.all(write, () => {
     for sale in 0..20 {
-      _ = created(sell_cases(crew, "M{sale}", "2027-03-01", 1))
+      _ = created(sell_cases(crew, "M{sale}", "2027-03-01"))
       scenarios.wait(1s)
     }
   })
@@ -45,5 +46,32 @@ test "a table can be corrected while a dispatcher keeps selling" {
     set_up(crew)
     expect while_selling(crew, () => set_rate(crew, "2027-01-01", 40)).status() == 204
     expect crew.accountant.get("/duty-returns/draft").json_at("due") == "96.00"
+  })
+}
+
+// The writes whose time grows with the rows that they touch.
+type LongWrite = new_table | deleted_table | shipment | cancellation | packaging
+
+test "every long write gets its turn while a dispatcher keeps selling" {
+  set_time_limit(120s)
+  with_crew(crew => {
+    set_up(crew)
+    _ = set_rate(crew, "2027-02-01", 30)
+    mistake = created(sell_cases(crew, "Mistake", "2027-03-01", lot_id: 2, lines: 60)).int_at("id")
+    kegs = List.filled_by(30, n => KegFill { keg: "K{n}", liters: 1 })
+
+    write = each(LongWrite.all)
+    reply = while_selling(crew, () => match write {
+      :new_table => set_rate(crew, "2027-02-02", 40)
+      :deleted_table => crew.accountant.delete("/rate-tables/2027-02-01")
+      :shipment => sell_cases(crew, "Large", "2027-03-01", lot_id: 2, lines: 30)
+      :cancellation => crew.dispatcher.post("/shipments/{mistake}/cancellation", "")
+      :packaging => crew.brewer.post(
+        "/tanks/1/packagings",
+        json.object().put("liters", 30).put("kegs", kegs).finish(),
+      )
+    })
+
+    expect reply.status() == if write is :shipment | :packaging { 201 } else { 204 }
   })
 }
