@@ -126,6 +126,10 @@ pub fn main() {
   // Transactions behave as if they ran one at a time, across all copies of the server. So what a
   // handler has checked is still true when it commits.
   var opened = db.open_from_settings(db.all_serializable())
+
+  // A write that keeps losing to others runs alone while they wait, if it takes less than this. The
+  // usual 2 s is too short to reprice a period. A write only waits for half of its 30 s.
+  opened.max_write_pause = 15s
   opened.migrate<database.Migrations>()
 
   cores.each(config.core_count(port), _ => {
