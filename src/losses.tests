@@ -36,6 +36,18 @@ test "the smallest write-off is on the return, and needs an explanation" {
   })
 }
 
+test "an explanation of only zero-width spaces doesn't let a return be filed" {
+  with_crew(crew => {
+    stock_up(crew)
+    _ = created(crew.brewer.post("/tanks/1/write-offs", `{"liters":800,"day":"2027-01-31"}`))
+    for body in [`{"text":"\u200b"}`, `{"text":"\ufeff"}`, `{"text":" \u2060\u0085\n"}`] {
+      expect crew.brewer.put("/losses/1/explanation", body).status() == 400
+    }
+
+    expect refusal(file_through(crew, "2027-01-31")) == "unexplained_loss"
+  })
+}
+
 test "the accountant sets the allowances" {
   with_crew(crew => {
     allowances = `{"transfer_allowance":1.50,"packaging_allowance":4.00}`
