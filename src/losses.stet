@@ -4,7 +4,6 @@ import format { Flat }
 import json { Json }
 import sql { Row }
 import time { Date }
-import unicode
 import server/db { Page, Tx }
 import server/http { SignedIn }
 import server/row_ids { Id }
@@ -72,7 +71,7 @@ fn list_losses(_: SignedIn<Text>, filter: Filter, paging: Paging) -> Page<Record
   db.page<RecordedLoss>(rows, "id", paging.page())
 }
 
-type Reason = Text where not unicode.trim(it).is_empty() and it.char_count() <= 2000
+type Reason = Text where not it.is_blank() and it.char_count() <= 2000
 data Explanation is Json { text: Reason }
 
 fn explain(brewer: Brewer, edit tx: Tx, id: Id<Losses>, explanation: Explanation) {
