@@ -86,3 +86,14 @@ test "a tank keeps its strength when its alcohol gains a decimal place" {
     expect test_db.rows("select alcohol from tank") == [["349500000.0"]]
   })
 }
+
+test "a write that breaks a check is the server's fault, and text with a NUL is the caller's" {
+  with_crew(crew => {
+    with db.Pool = db.new_pool(), db.Db = test_db.of_scene() {
+      db.transaction(tx => tx.execute(db.unchecked("alter table tank add check (name <> 'FV1')")))
+    }
+
+    expect crew.brewer.post("/tanks", `{"name":"FV1"}`).status() == 500
+    expect crew.brewer.post("/tanks", `{"name":"FV\u0000"}`).status() == 400
+  })
+}
