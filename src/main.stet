@@ -3,6 +3,7 @@
 // functions in rules/, and the modules beside this one load rows, ask those and save the answers.
 
 import cores
+import error
 import keys
 import settings
 import system
@@ -105,6 +106,11 @@ fn add_routes(edit router: http.Router<Text>) {
   router.health("/healthz", () => true)
 }
 
+// Bad input is refused before it reaches a check in the database, so only a bug can break one.
+fn show_error(request: http.Request, e: error.Error) -> http.Response {
+  http.json_errors(request, if e.cause is :constraint(_) { error.new(500) } else { e })
+}
+
 // HOSTS lists the names that the server answers to, and DATABASE_URL names the database.
 pub fn main() {
   system.private_file_modes()  // so that this machine's other users can't read what it saves
@@ -139,7 +145,7 @@ pub fn main() {
         port,
         http_config,
         request => access.sign_in(request, admin_token),
-        http.json_errors,
+        show_error,
         add_routes,
       )
     }
