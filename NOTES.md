@@ -1,7 +1,7 @@
 # Notes
 
 ## Open questions
-SPEC.md names no country, so each of these is a guess that the accountant should check.
+SPEC.md names no country and leaves these open, so each answer is a guess that the accountant should check.
 
 - **Is returned beer charged when it's shipped again?** Yes, at that day's rate. Its first charge was credited when it came back, so it bears duty once.
 - **Which rate and period does an unproved export get?** The rate of the day it left, and the period that holds the day after its deadline.
@@ -10,6 +10,10 @@ SPEC.md names no country, so each of these is a guess that the accountant should
 - **Does a credit need the beer to be destroyed, or to be back within some time?** No. Any beer that comes back in a keg earns it.
 - **How is a mistake in a filed period put right?** It can't be amended. A forgotten record has to be dated in the open period, and gets that day's rate.
 - **How is duty rounded?** Down to the cent, for each keg and each line of cases.
+- **Do small losses add up to one that needs explaining?** No, each is judged alone. So 35 transfers that each lose 2% lose half of a batch, and the return lists nothing. The alternative is an allowance for each batch too.
+- **Who says that proof arrived in time?** The dispatcher, whose date is taken on trust. Until the charge is filed, proof that's entered months late with an earlier date makes the export exempt. The alternative is to count the day that it's entered.
+- **Can a mistake in the open period be put right?** Only in a shipment, a rate table, an explanation, or the strength of beer that's still in its tank. A keg that's entered as empty loses its credit, and beer that's packaged at a mistyped strength is taxed at it. The alternative is to let those be canceled too.
+- **Are `D1`, `d1` and `D1 ` one delivery note?** No, a reference is matched exactly. So a note for cases that's entered again with a stray space is taken from stock and charged again, until it's canceled. The alternative is to ignore case and outer spaces.
 
 ## Rules that must always hold
 1. No liter is taxed twice, even if it's returned and shipped again.
