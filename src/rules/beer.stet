@@ -79,9 +79,6 @@ proof fn parts_keep_their_floor(total: Int, volume: Int, part: Int, least: Int) 
 
   spec share = total * part / volume
   claim share >= least * part and total - share >= least * (volume - part)
-
-  prove (total - share) * volume >= total * (volume - part)
-  prove total * (volume - part) >= least * volume * (volume - part)
 }
 
 pub fn Beer.mix_in(edit self, added: Beer) {
