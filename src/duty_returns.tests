@@ -1,9 +1,11 @@
+import json
 import keys
 import tasks
 import server/scenarios
+import ./rules/units { Percent }
 import ./scenes {
-  created, file_through, refusal, return_keg, send_proof, set_proof_days, set_rate, ship_keg,
-  stock_up, test_keys, with_crew,
+  Crew, KegFill, created, file_through, fill_tank, refusal, return_keg, send_proof, set_proof_days,
+  set_rate, ship_keg, stock_up, test_keys, with_crew,
 }
 
 with scenarios
@@ -23,6 +25,37 @@ test "a return totals its own period, and a later credit goes on the next" {
     expect draft.text_at("first_day") == "2027-02-01" and draft.json_at("due") == "-20.00"
     expect crew.accountant.get("/duty-returns/1").body == january.body
     expect crew.accountant.get("/duty-entries?first_day=2027-02-01").int_at("items.size") == 1
+  })
+}
+
+// Sells a keg of 50 liters at 0.5%, whose price is 0, and one at 5%.
+fn sell_weak_and_strong(crew: Crew) {
+  expect set_rate(crew, "2027-01-01", 20).status() == 204
+  kegs: List<(Text, Percent)> = [("Weak", 0.5), ("Strong", 5)]
+  for (keg, abv) in kegs {
+    fill = json.object().put("liters", 50).put("kegs", [KegFill { keg, liters: 50 }])
+    path = "/tanks/{fill_tank(crew, keg, 50, abv)}/packagings"
+    _ = created(crew.brewer.post(path, fill.put("day", "2027-01-02").finish()))
+    _ = created(ship_keg(crew, "/sales", keg, "2027-01-10"))
+  }
+}
+
+const weak_and_strong_lines: [Str] = [
+  `[{"kind":"sale","rate":{"price":0.000000,"per":"liter_of_beer"},`,
+  `"liters":50.000,"liters_of_alcohol":0.2500000,"amount":0.00},`,
+  `{"kind":"sale","rate":{"price":20.000000,"per":"liter_of_alcohol"},`,
+  `"liters":50.000,"liters_of_alcohol":2.5000000,"amount":50.00}]`,
+]
+
+test "a sale at a price of 0 is on the return" {
+  with_crew(crew => {
+    sell_weak_and_strong(crew)
+    draft = crew.accountant.get("/duty-returns/draft")
+    filed = created(file_through(crew, "2027-01-31"))
+    for reply in [draft, filed, crew.accountant.get("/duty-returns/1")] {
+      expect reply.json_at("lines") == weak_and_strong_lines.join("")
+      expect reply.json_at("due") == "50.00"
+    }
   })
 }
 

@@ -24,7 +24,17 @@ data Trip { id: Int, lot: Int, liters: Volume, back_on: Int? = none, back: Volum
 // A canceled shipment has no trips.
 data Shipment { id: Int, day: Int, deadline: Int?, is_proved: Bool = false, trips: List<Trip> }
 
-data Entry is Json { removal_id: Int, kind: Text, day: Text, liters: Volume, amount: Money }
+type Price = Decimal(6)
+data Rate is Json { price: Price, per: Text }
+
+data Entry is Json {
+  removal_id: Int,
+  kind: Text,
+  day: Text,
+  liters: Volume,
+  rate: Rate,
+  amount: Money,
+}
 
 type Brewery {
   diary: Diary,
@@ -45,14 +55,20 @@ fn Brewery.table_on(self, day: Int) -> List<Band>? {
   none
 }
 
-fn Brewery.duty_on(self, liters: Volume, abv: Percentage, left_on: Int) -> Money {
+fn Brewery.band_for(self, abv: Percentage, left_on: Int) -> Band {
   bands = @table_on(left_on) else panic("no beer leaves without a table")
-  band = bands.last_where(each_band => each_band.from_abv <= abv) else panic("a table starts at 0")
-  share = if band.per == "liter_of_alcohol" { abv.units } else { 10_000 }
-  Money.units(band.price.units * liters.units * share / 10_000_000)
+  bands.last_where(band => band.from_abv <= abv) else panic("a table starts at 0")
+}
+
+fn Band.duty_on(self, liters: Volume, abv: Percentage) -> Money {
+  share = if @per == "liter_of_alcohol" { abv.units } else { 10_000 }
+  Money.units(@price.units * liters.units * share / 10_000_000)
 }
 
 fn Brewery.entries_of(self, shipment: Shipment, trip: Trip) -> List<Entry> {
+  abv = @cellar.lots[trip.lot].abv
+  band = @band_for(abv, shipment.day)
+  rate = Rate { price: Price.units(band.price.units * 10_000), per: band.per }
   var entries = List<Entry>(), out = trip.liters, is_taxed = false
   for day in shipment.day..=today {
     var due = List<(Text, Volume)>()
@@ -69,9 +85,9 @@ fn Brewery.entries_of(self, shipment: Shipment, trip: Trip) -> List<Entry> {
     }
 
     for (kind, liters) in due {
-      amount = @duty_on(liters, @cellar.lots[trip.lot].abv, shipment.day)
+      amount = band.duty_on(liters, abv)
       if liters > 0 {
-        entries.push(Entry { removal_id: trip.id, kind, day: date(day), liters, amount })
+        entries.push(Entry { removal_id: trip.id, kind, day: date(day), liters, rate, amount })
       }
     }
   }
@@ -246,7 +262,40 @@ fn Brewery.delete_table(edit self, crew: Crew) {
   }
 }
 
-data Statement is Json { charged: Money, credited: Money, due: Money, excessive_losses: List<Loss> }
+type AlcoholVolume = Decimal(7)
+
+data Line is Json {
+  kind: Text,
+  rate: Rate,
+  liters: Volume = 0,
+  liters_of_alcohol: AlcoholVolume = 0,
+  amount: Money = 0,
+}
+
+// Every entry is in the line for its kind and its rate, even if it comes to nothing.
+fn Brewery.lines_of(self, entries: [Entry]) -> List<Line> {
+  trips = @shipments.flat_map(shipment => shipment.trips)
+  var lines = Map<(Text, Rate), Line>()
+  for Entry { removal_id, kind, rate, liters, amount, .. } in entries {
+    trip = trips.first_where(made => made.id == removal_id) else panic("an entry is a trip's")
+    edit line = lines.get_or_insert((kind, rate), Line { kind, rate })
+    line.liters += liters
+    line.liters_of_alcohol += AlcoholVolume.units(liters.units * @cellar.lots[trip.lot].abv.units)
+    line.amount += amount
+  }
+
+  lines.values().sorted_by(line => {
+    (line.kind == "credit", line.kind[..], line.rate.price, line.rate.per[..])
+  })
+}
+
+data Statement is Json {
+  charged: Money,
+  credited: Money,
+  due: Money,
+  lines: List<Line>,
+  excessive_losses: List<Loss>,
+}
 
 fn Brewery.statement_through(self, last_day: Int) -> Statement {
   (first, last) = (date(@diary.filed_through + 1), date(last_day))
@@ -258,6 +307,7 @@ fn Brewery.statement_through(self, last_day: Int) -> Statement {
     charged,
     credited,
     due: charged - credited,
+    lines: @lines_of(entries),
     excessive_losses: losses.sorted_by(loss => loss.day[..]),
   }
 }
@@ -339,7 +389,11 @@ fn run_month(crew: Crew, seed: Int) -> Set<Text> {
     if day % 4 == 0 { brewery.compare(crew) }
   }
 
-  brewery.diary.outcomes.union(Set.of(brewery.entries().map(entry => entry.kind)))
+  kinds = brewery.entries().map(entry => {
+    if entry.amount == 0 { "free {entry.kind}" } else { entry.kind }
+  })
+
+  brewery.diary.outcomes.union(Set.of(kinds))
 }
 
 test "a month's books and returns agree with a plain model" (seed: sim.Seed) {
@@ -357,6 +411,7 @@ test "the model's months reach every kind of record and refusal" {
     "untested", "keg_in_use", "not_in_stock", "more_than_shipped", "shipment_canceled",
     "not_an_export", "already_proved", "proof_too_late", "keg_returned", "unexplained_loss",
   ])
+  missing.extend(["free sale", "free unproved_export", "free credit"])
   for seed in 0..20 {
     if missing.is_empty() { break }
     with_crew(crew => { missing = missing.difference(run_month(crew, seed)) })
