@@ -1,8 +1,10 @@
 import json
 import keys
 import tasks
+import server/db
 import server/scenarios
-import ./rules/units { Percent }
+import server/test_db
+import ./rules/units { Liters, Percent }
 import ./scenes {
   Crew, KegFill, created, file_through, fill_tank, refusal, return_keg, send_proof, set_proof_days,
   set_rate, ship_keg, stock_up, test_keys, with_crew,
@@ -59,6 +61,24 @@ test "a sale at a price of 0 is on the return" {
   })
 }
 
+fn transfer(crew: Crew, from: Int, to: Int, liters: Liters, lost: Liters, day: Str) {
+  body = json.object().put("to_tank_id", to).put("liters", liters).put("lost", lost).put("day", day)
+  _ = created(crew.brewer.post("/tanks/{from}/transfers", body.finish()))
+}
+
+// Moves 1,000 liters three times in January, losing 2% each time, and then writes off 10.
+fn lose_in_transfers(crew: Crew) {
+  first = fill_tank(crew, "Mild", 1000, 3)
+  second = crew.brewer.post("/tanks", `{"name":"Spare"}`).int_at("id")
+  transfer(crew, first, second, 1000, lost: 20, day: "2027-01-02")
+  transfer(crew, second, first, 980, lost: 19.6, day: "2027-01-03")
+  transfer(crew, first, second, 960.4, lost: 19.208, day: "2027-01-31")
+
+  write_off = crew.brewer.post("/tanks/{second}/write-offs", `{"liters":10,"day":"2027-01-31"}`)
+  path = "/losses/{write_off.int_at("loss.id")}/explanation"
+  expect crew.brewer.put(path, `{"text":"A sample."}`).status() == 204
+}
+
 // A return is worked out when it's read. If this has to change, so would those that are filed.
 const january_as_filed: [Str] = [
   `{"id":1,"last_day":"2027-01-31","filed_by":4,"filed_at":"",`,
@@ -97,6 +117,28 @@ test "a filed return reads the same, whatever is recorded later" {
     expect crew.accountant.put("/policy/losses", allowances).status() == 204
     set_proof_days(crew, 100)
     _ = created(file_through(crew, "2027-02-28"))
+    expect crew.accountant.get("/duty-returns/1").body == filed.body
+  })
+}
+
+// This stands for any change that would have the period worked out differently, as one to
+// `prepare`.
+test "a filed return reads the same, even if the rows behind it are rewritten" {
+  with_crew(crew => {
+    sell_weak_and_strong(crew)
+    lose_in_transfers(crew)
+    filed = created(file_through(crew, "2027-01-31"))
+
+    rewrites: List<Sql> = [
+      "alter table duty_entry disable trigger user",
+      "alter table loss disable trigger user",
+      "update duty_entry set amount = amount + 1",
+      "update loss set lost = lost / 2, explanation = 'Rewritten.'",
+    ]
+    with db.Pool = db.new_pool(), db.Db = test_db.of_scene() {
+      for statement in rewrites { db.transaction(tx => tx.execute(db.unchecked(statement))) }
+    }
+
     expect crew.accountant.get("/duty-returns/1").body == filed.body
   })
 }
