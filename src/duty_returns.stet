@@ -110,6 +110,9 @@ fn list_filed(_: SignedIn<Text>, paging: Paging) -> Page<Filing> {
 // The database freezes a filed period's entries, their strengths and its losses, so this gives what
 // was filed. A change to `prepare` would still alter old returns, so a test pins one in full.
 fn show_filed(_: SignedIn<Text>, edit tx: Tx, id: Id<DutyReturns>) -> FiledReturn {
+  claim prepare never called
+  claim access.entries never called and access.losses never called
+
   filing = error.found(tx.find<Filing>(access.duty_returns(), id))
   FiledReturn { filing: Flat(filing), statement: Flat(prepare(edit tx, filing.period.value)) }
 }
