@@ -9,7 +9,7 @@
 2. A credit uses the rate originally paid, and never exceeds that payment.
 3. An export without proof by its deadline becomes taxable in exactly one period. One that's proved in time is never taxed.
 4. Every sale is taxed, at the rate for its strength on the day it left.
-5. A return that has been filed never changes.
+5. A filed return reads as it did when it was filed, whatever changes in the books or the program afterward.
 6. No beer goes missing from the books. Blending makes and loses no alcohol, and a loss over the allowance is always listed.
 7. Only brewers record cellar work, only dispatchers record removals, and only the accountant sets rates and files returns.
 

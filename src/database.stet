@@ -274,7 +274,7 @@ pub Migrations is db.Schema {
         """,
     ),
 
-    // A filed return reads each entry's strength from its removal.
+    // A return takes each entry's strength from its removal.
     db_rules.on_update(
       "what_left_is_not_changed",
       "removal",
@@ -296,5 +296,44 @@ pub Migrations is db.Schema {
         alter table tank drop whole_alcohol
         """,
     ),
+
+    // Gives each return that's already filed the statement that it was shown with until now. The
+    // rule that freezes a filing is lifted for that one step. `json` keeps its text exactly, and
+    // json_strip_nulls takes out the spaces. An older build would work the returns out again.
+    db_rules.drop("filing_not_changed"),
+    db.step(
+      "keep_statements",
+      """
+        alter table duty_return add statement json;
+        update duty_return filed set statement = (
+          with line as (
+            select kind, entry.price, entry.per, sum(entry.liters) as liters,
+              sum(entry.liters * abv * 0.01) as liters_of_alcohol, sum(amount) as amount
+            from duty_entry entry join removal on removal.id = removal_id
+            where day between coalesce(filed.first_day, '-infinity') and filed.last_day
+            group by 1, 2, 3
+          ), total as (
+            select coalesce(sum(amount) filter (where kind <> 'credit'), 0.00) as charged,
+              coalesce(sum(amount) filter (where kind = 'credit'), 0.00) as credited
+            from line
+          ), listed as (
+            select id, day, batch_id, stage, handled, lost, allowance, is_excessive, explanation
+            from loss
+            where is_excessive
+              and day between coalesce(filed.first_day, '-infinity') and filed.last_day
+          )
+          select json_strip_nulls(json_build_object(
+            'charged', charged, 'credited', credited, 'due', charged - credited,
+            'lines', array(
+              select json_build_object(
+                'kind', kind, 'rate', json_build_object('price', price, 'per', per),
+                'liters', liters, 'liters_of_alcohol', liters_of_alcohol, 'amount', amount)
+              from line order by kind = 'credit', kind, price, per),
+            'excessive_losses', array(select to_json(listed) from listed order by day, id)))
+          from total);
+        alter table duty_return alter statement set not null
+        """,
+    ).block_rollback(),
+    db_rules.on_update("filing_is_final", "duty_return", "false"),
   ]
 }

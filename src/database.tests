@@ -21,9 +21,18 @@ fn bad_writes() -> List<(Str, Sql)> {
     ("filed_entry_not_changed", "update duty_entry set amount = 49 where kind = 'sale'"),
     ("filed_entry_not_changed", "update duty_entry set day = '2027-01-31' where kind = 'credit'"),
     ("filed_loss_not_deleted", "delete from loss where stage = 'write_off'"),
-    ("a link", "insert into duty_return values (2, '2027-01-31', '2027-02-28', default, 1)"),
-    ("a link", "insert into duty_return values (2, '2027-02-02', '2027-02-28', default, 1)"),
-    ("already exists", "insert into duty_return values (2, null, '2027-02-28', default, 1)"),
+    (
+      "a link",
+      "insert into duty_return values (2, '2027-01-31', '2027-02-28', default, 1, now(), '0')",
+    ),
+    (
+      "a link",
+      "insert into duty_return values (2, '2027-02-02', '2027-02-28', default, 1, now(), '0')",
+    ),
+    (
+      "already exists",
+      "insert into duty_return values (2, null, '2027-02-28', default, 1, now(), '0')",
+    ),
     ("removal_has_its_days_rate", "update rate_band set price = 21 where from_abv > 0"),
     (
       "removal_has_its_days_rate",
@@ -44,7 +53,8 @@ fn bad_writes() -> List<(Str, Sql)> {
     ("a value is invalid", "update loss set allowance = 100, is_excessive = false"),
     ("what_left_is_not_changed", "update removal set abv = 6 where id = 1"),
     ("what_left_is_not_changed", "update removal set proof_due = proof_due + 1"),
-    ("filing_not_changed", "update duty_return set last_day = '2027-01-01'"),
+    ("filing_is_final", "update duty_return set last_day = '2027-01-01'"),
+    ("filing_is_final", "update duty_return set statement = '0'"),
     ("filing_not_deleted", "delete from duty_return"),
   ]
 }

@@ -82,7 +82,16 @@ data Filing is Json, Row {
   filed_at: Moment,
 }
 
-data FiledReturn is Json { filing: Flat<Filing>, statement: Flat<Statement> }
+// A statement's JSON as it was filed. It isn't read as a `Statement`, which may have changed since.
+type KeptStatement = Map<Text, json.RawJson>
+
+data Stored is Row { filing: Filing, statement: json.AsText<KeptStatement> }
+data FiledReturn is Json { filing: Flat<Filing>, statement: Flat<KeptStatement> }
+
+fn Stored.view(self) -> FiledReturn {
+  FiledReturn { filing: Flat(@filing), statement: Flat(@statement.value) }
+}
+
 data NewFiling is Json { last_day: Date }
 
 fn file(accountant: Accountant, edit tx: Tx, new: NewFiling) -> Created<FiledReturn> {
@@ -96,25 +105,23 @@ fn file(accountant: Accountant, edit tx: Tx, new: NewFiling) -> Created<FiledRet
     fail error.conflict("An excessive loss has no explanation yet.", code: "unexplained_loss")
   }
 
-  filing = row.required(tx.execute_one<Filing>("""
-    insert into {access.duty_returns_for(accountant)} (first_day, last_day, filed_by)
-    values ({period.first_day}, {period.last_day}, {accountant.id}) returning *
+  stored = row.required(tx.execute_one<Stored>("""
+    insert into {access.duty_returns_for(accountant)} (first_day, last_day, filed_by, statement)
+    values ({period.first_day}, {period.last_day}, {accountant.id}, {json.encode(statement)})
+    returning *
     """))
-  Created(FiledReturn { filing: Flat(filing), statement: Flat(statement) })
+  Created(stored.view())
 }
 
 fn list_filed(_: SignedIn<Text>, paging: Paging) -> Page<Filing> {
   db.page<Filing>(access.duty_returns(), "id", paging.page())
 }
 
-// The database freezes a filed period's entries, their strengths and its losses, so this gives what
-// was filed. A change to `prepare` would still alter old returns, so a test pins one in full.
 fn show_filed(_: SignedIn<Text>, edit tx: Tx, id: Id<DutyReturns>) -> FiledReturn {
   claim prepare never called
   claim access.entries never called and access.losses never called
 
-  filing = error.found(tx.find<Filing>(access.duty_returns(), id))
-  FiledReturn { filing: Flat(filing), statement: Flat(prepare(edit tx, filing.period.value)) }
+  error.found(tx.find<Stored>(access.duty_returns(), id)).view()
 }
 
 data Range is http.Query { first_day: Date?, last_day: Date? }

@@ -79,7 +79,6 @@ fn lose_in_transfers(crew: Crew) {
   expect crew.brewer.put(path, `{"text":"A sample."}`).status() == 204
 }
 
-// A return is worked out when it's read. If this has to change, so would those that are filed.
 const january_as_filed: [Str] = [
   `{"id":1,"last_day":"2027-01-31","filed_by":4,"filed_at":"",`,
   `"charged":126.83,"credited":20.55,"due":106.28,"lines":[`,
@@ -121,8 +120,7 @@ test "a filed return reads the same, whatever is recorded later" {
   })
 }
 
-// This stands for any change that would have the period worked out differently, as one to
-// `prepare`.
+// This stands for any change that would work the period out differently, as one to `prepare` would.
 test "a filed return reads the same, even if the rows behind it are rewritten" {
   with_crew(crew => {
     sell_weak_and_strong(crew)
@@ -140,6 +138,16 @@ test "a filed return reads the same, even if the rows behind it are rewritten" {
     }
 
     expect crew.accountant.get("/duty-returns/1").body == filed.body
+  })
+}
+
+test "a filing that's sent again gets the same return" {
+  with_crew(crew => {
+    sell_weak_and_strong(crew)
+    lose_in_transfers(crew)
+    client = crew.accountant.with_header("idempotency-key", "k")
+    filed = created(client.post("/duty-returns", `{"last_day":"2027-01-31"}`))
+    expect client.post("/duty-returns", `{"last_day":"2027-01-31"}`).body == filed.body
   })
 }
 

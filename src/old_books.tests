@@ -1,0 +1,137 @@
+// Opens books that an earlier build wrote, before statements were kept. Each return here is just
+// what that build replied with.
+import keys
+import sql
+import server/db { Schema }
+import server/scenarios { kill, start }
+import server/test_db
+import ./database { Migrations }
+import ./main
+import ./scenes { Crew, created, file_through, hire_crew, test_keys }
+
+with scenarios
+with Keys, keys.KeyChecks = test_keys()
+
+fn with_old_books(rows: [Sql], scene: fn(Crew)) {
+  test_db.run(main.main, Migrations.steps[..30], inserts: rows, () => scene(hire_crew()))
+}
+
+const rate_table: Sql = """
+  insert into rate_band values
+    ('2026-01-01', 0, 0, 'liter_of_beer'), ('2026-01-01', 1.21, 20, 'liter_of_alcohol')
+  """
+
+// Kegs of 0.5% and 5% were sold. A third batch lost 2% in each of three transfers, and then 10
+// liters were written off. The rules are checked after each statement, so this is one.
+const january: Sql = """
+  with batches as (
+    insert into batch (name, day)
+    values ('Weak', '2026-01-01'), ('Strong', '2026-01-01'), ('Mild', '2026-01-01')
+  ), tanks as (
+    insert into tank (name, batch_id, liters, alcohol, changed_on)
+    values ('FV1', 3, 0, 0, '2026-01-05'), ('FV2', 3, 931.192, 279357600, '2026-01-31')
+  ), brews as (
+    insert into tank_log (tank_id, batch_id, work, liters, abv, day, recorded_by)
+    values (1, 1, 'brew', 50, 0.5, '2026-01-01', 1), (1, 2, 'brew', 50, 5, '2026-01-01', 1),
+      (1, 3, 'brew', 1000, 3, '2026-01-01', 1)
+  ), losses as (
+    insert into loss
+      (day, batch_id, stage, handled, lost, allowance, is_excessive, explanation, recorded_by)
+    values ('2026-01-03', 3, 'transfer', 1000, 20, 2, false, null, 1),
+      ('2026-01-04', 3, 'transfer', 980, 19.6, 2, false, null, 1),
+      ('2026-01-05', 3, 'transfer', 960.4, 19.208, 2, false, null, 1),
+      ('2026-01-31', 3, 'write_off', 10, 10, 0, true, 'A "sample",\n1 \\ 2 à', 1)
+  ), lots as (
+    insert into lot (batch_id, abv, keg, filled, on_site, is_out, since)
+    values (1, 0.5, 'K1', 50, 0, true, '2026-01-01'), (2, 5, 'K2', 50, 0, true, '2026-01-01')
+  ), shipments as (
+    insert into shipment (reference, customer, day, recorded_by)
+    values ('D1', 'Pub', '2026-01-10', 1), ('D2', 'Pub', '2026-01-10', 1)
+  ), removals as (
+    insert into removal (shipment_id, lot_id, liters, abv, price, per, shipped_on)
+    values (1, 1, 50, 0.5, 0, 'liter_of_beer', '2026-01-10'),
+      (2, 2, 50, 5, 20, 'liter_of_alcohol', '2026-01-10')
+  )
+  insert into duty_entry values (1, 'sale', '2026-01-10', 50, 0, 'liter_of_beer', 0),
+    (2, 'sale', '2026-01-10', 50, 20, 'liter_of_alcohol', 50)
+  """
+
+// Both kegs came back, and the strong one was exported with no proof.
+const february_and_march: Sql = """
+  with kegs_back as (
+    update removal set returned = 20.555, returned_on = date '2026-03-01' - (id = 2)::int
+  ), in_stock as (
+    update lot set on_site = 20.555, is_out = false where id = 1
+  ), shipments as (
+    insert into shipment (reference, customer, day, recorded_by) values ('E1', 'Bar', '2026-02-28', 1)
+  ), removals as (
+    insert into removal (shipment_id, lot_id, liters, abv, price, per, shipped_on, proof_due)
+    values (3, 2, 20.555, 5, 20, 'liter_of_alcohol', '2026-02-28', '2026-03-30')
+  )
+  insert into duty_entry values (2, 'credit', '2026-02-28', 20.555, 20, 'liter_of_alcohol', 20.55),
+    (1, 'credit', '2026-03-01', 20.555, 0, 'liter_of_beer', 0),
+    (3, 'unproved_export', '2026-03-31', 20.555, 20, 'liter_of_alcohol', 20.55)
+  """
+
+const file_january: Sql = """
+  insert into duty_return (last_day, filed_by, filed_at) values ('2026-01-31', 1, '2026-02-01 Z')
+  """
+
+const file_through_april: Sql = """
+  insert into duty_return (first_day, last_day, filed_by, filed_at)
+  values ('2026-02-01', '2026-02-28', 1, '2026-05-01 Z'), ('2026-03-01', '2026-03-31', 1, '2026-05-01 Z'),
+    ('2026-04-01', '2026-04-30', 1, '2026-05-01 Z')
+  """
+
+const january_as_read: [Str] = [
+  `{"id":1,"last_day":"2026-01-31","filed_by":1,"filed_at":"2026-02-01T00:00:00.000Z",`,
+  `"charged":50.00,"credited":0.00,"due":50.00,"lines":[`,
+  `{"kind":"sale","rate":{"price":0.000000,"per":"liter_of_beer"},`,
+  `"liters":50.000,"liters_of_alcohol":0.2500000,"amount":0.00},`,
+  `{"kind":"sale","rate":{"price":20.000000,"per":"liter_of_alcohol"},`,
+  `"liters":50.000,"liters_of_alcohol":2.5000000,"amount":50.00}],`,
+  `"excessive_losses":[{"id":4,"day":"2026-01-31","batch_id":3,"stage":"write_off",`,
+  `"handled":10.000,"lost":10.000,"allowance":0.00,"is_excessive":true,`,
+  `"explanation":"A \"sample\",\n1 \\ 2 à"}]}`,
+]
+
+const february_to_april_as_read: [Str] = [
+  `{"id":2,"first_day":"2026-02-01","last_day":"2026-02-28","filed_by":1,`,
+  `"filed_at":"2026-05-01T00:00:00.000Z","charged":0.00,"credited":20.55,"due":-20.55,"lines":[`,
+  `{"kind":"credit","rate":{"price":20.000000,"per":"liter_of_alcohol"},`,
+  `"liters":20.555,"liters_of_alcohol":1.0277500,"amount":20.55}],"excessive_losses":[]}`,
+
+  `{"id":3,"first_day":"2026-03-01","last_day":"2026-03-31","filed_by":1,`,
+  `"filed_at":"2026-05-01T00:00:00.000Z","charged":20.55,"credited":0.00,"due":20.55,"lines":[`,
+  `{"kind":"unproved_export","rate":{"price":20.000000,"per":"liter_of_alcohol"},`,
+  `"liters":20.555,"liters_of_alcohol":1.0277500,"amount":20.55},`,
+  `{"kind":"credit","rate":{"price":0.000000,"per":"liter_of_beer"},`,
+  `"liters":20.555,"liters_of_alcohol":0.1027750,"amount":0.00}],"excessive_losses":[]}`,
+
+  `{"id":4,"first_day":"2026-04-01","last_day":"2026-04-30","filed_by":1,`,
+  `"filed_at":"2026-05-01T00:00:00.000Z","charged":0.00,"credited":0.00,"due":0.00,"lines":[],`,
+  `"excessive_losses":[]}`,
+]
+
+test "an old return reads as it did, beside a new one and after a restart" {
+  with_old_books([rate_table, january, file_january], crew => {
+    expect crew.accountant.get("/duty-returns/1").body == january_as_read.join("")
+
+    transfer = `{"to_tank_id":1,"liters":900,"lost":9,"day":"2026-02-01"}`
+    _ = created(crew.brewer.post("/tanks/2/transfers", transfer))
+    february = created(file_through(crew, "2026-02-28"))
+
+    kill()
+    start([])
+    expect crew.accountant.get("/duty-returns/1").body == january_as_read.join("")
+    expect crew.accountant.get("/duty-returns/2").body == february.body
+  })
+}
+
+test "each old return keeps its own period, even one with only a credit or with nothing" {
+  rows: List<Sql> = [rate_table, january, february_and_march, file_january, file_through_april]
+  with_old_books(rows, crew => {
+    returns = List.filled_by(4, at => crew.accountant.get("/duty-returns/{at + 1}").body)
+    expect returns.join("") == january_as_read.join("") + february_to_april_as_read.join("")
+  })
+}
