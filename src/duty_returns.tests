@@ -211,6 +211,26 @@ test "a return lists its excessive losses, and waits for their explanations" {
   })
 }
 
+test "a return gives the total of its period's losses that are within the allowance" {
+  with_crew(crew => {
+    lose_in_transfers(crew)
+    transfer(crew, 2, 1, 900, lost: 9, day: "2027-02-01")
+
+    draft = crew.accountant.get("/duty-returns/draft?last_day=2027-01-31")
+    filed = created(file_through(crew, "2027-01-31"))
+    for january in [draft, filed, crew.accountant.get("/duty-returns/1")] {
+      expect january.json_at("lost_within_allowance") == "58.808"
+      expect january.int_at("excessive_losses.size") == 1
+      expect january.text_at("excessive_losses.0.stage") == "write_off"
+      expect january.json_at("due") == "0.00"
+    }
+
+    expect crew.accountant.get("/duty-returns/draft").json_at("lost_within_allowance") == "9.000"
+    _ = created(file_through(crew, "2027-02-28"))
+    expect crew.accountant.get("/duty-returns/draft").json_at("lost_within_allowance") == "0.000"
+  })
+}
+
 test "a sale that races a filing is on the return, or is refused" {
   set_time_limit(120s)
   with_crew(crew => {
