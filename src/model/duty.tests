@@ -295,6 +295,11 @@ data Statement is Json {
   due: Money,
   lines: List<Line>,
   excessive_losses: List<Loss>,
+  lost_within_allowance: Volume = 0,
+}
+
+fn Statement.lost(self) -> Volume {
+  @excessive_losses.sum(loss => loss.lost) + @lost_within_allowance
 }
 
 fn Brewery.statement_through(self, last_day: Int) -> Statement {
@@ -302,13 +307,14 @@ fn Brewery.statement_through(self, last_day: Int) -> Statement {
   entries = @entries().filter(entry => first <= entry.day <= last)
   credited = entries.filter(entry => entry.kind == "credit").sum(entry => entry.amount)
   charged = entries.sum(entry => entry.amount) - credited
-  losses = @cellar.losses.filter(loss => loss.is_excessive and first <= loss.day <= last)
+  losses = @cellar.losses.filter(loss => first <= loss.day <= last)
   Statement {
     charged,
     credited,
     due: charged - credited,
     lines: @lines_of(entries),
-    excessive_losses: losses.sorted_by(loss => loss.day[..]),
+    excessive_losses: losses.filter(loss => loss.is_excessive).sorted_by(loss => loss.day[..]),
+    lost_within_allowance: losses.filter(loss => not loss.is_excessive).sum(loss => loss.lost),
   }
 }
 
@@ -352,8 +358,13 @@ fn Brewery.compare(self, crew: Crew) {
   }
 
   expect list<Entry>(crew.accountant, "/duty-entries") == @entries()
-  expect json.decode<Statement>(crew.accountant.get("/duty-returns/draft").body)
-    == @statement_through(today)
+  draft = json.decode<Statement>(crew.accountant.get("/duty-returns/draft").body)
+
+  // Every liter that's lost is on just one return or the draft, whether or not it was excessive.
+  expect draft.lost() + @filed.values().sum(body => json.decode<Statement>(body).lost())
+    == @cellar.losses.sum(loss => loss.lost)
+
+  expect draft == @statement_through(today)
   for id, body in @filed {
     expect crew.accountant.get("/duty-returns/{id}").body == body
   }
