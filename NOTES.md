@@ -1,7 +1,6 @@
 # Notes
 
 ## Open questions
-- **Do small losses add up to one that needs explaining?** No, each is judged alone. So 35 transfers that each lose 2% lose half of a batch, and the return lists nothing. The alternative is an allowance for each batch too.
 - **Are `D1`, `d1` and `D1 ` one delivery note?** No, a reference is matched exactly. So a note for cases that's entered again with a stray space is taken from stock and charged again, until it's canceled. The alternative is to ignore case and outer spaces.
 
 ## Rules that must always hold
@@ -10,7 +9,7 @@
 3. An export without proof by its deadline becomes taxable in exactly one period. One that's proved in time is never taxed.
 4. Every sale is taxed, at the rate for its strength on the day it left.
 5. A filed return reads as it did when it was filed, whatever changes in the books or the program afterward.
-6. No beer goes missing from the books. Blending makes and loses no alcohol, and a loss over the allowance is always listed.
+6. No beer goes missing from the books. Blending makes and loses no alcohol, and a loss over the allowance is always listed. Every liter lost in a period is on its return exactly once, in a listed loss or in `lost_within_allowance`, unless that return was filed before there was such a figure.
 7. Only brewers record cellar work, only dispatchers record removals, and only the accountant sets rates and files returns.
 
 ## Other rules
@@ -23,7 +22,7 @@
 - A sale in a band whose price is 0 is taxable, and is on the return at 0.
 - Changing a rate table reprices the removals that it covers, and their credits. A table can't be added, changed or deleted on a filed day. Beer can't leave on a day with no table.
 - Changing the allowances or the days for proof affects only what's recorded afterward.
-- A return can't be filed until its excessive losses are explained. No duty is charged on a loss.
+- Each loss is judged alone, so small ones never add up to an excessive one. A return can't be filed until its excessive losses are explained, and the others need no explanation. No duty is charged on a loss.
 - A write-off has no allowance, so each one needs an explanation.
 - A brew needs an empty tank. A transfer onto another batch makes a new batch, whose strength is the average by volume until it's tested. That's rounded to the nearest 0.01%, with half going up, and the rounded strength picks the band.
 - Beer can't be packaged while any of it is untested. A later test doesn't change what's already packaged.

@@ -335,5 +335,9 @@ pub Migrations is db.Schema {
         """,
     ).block_rollback(),
     db_rules.on_update("filing_is_final", "duty_return", "false"),
+    db.step(
+      "index_allowed_loss_by_day",
+      "create index allowed_loss_by_day on loss (day) where not is_excessive",
+    ),
   ]
 }

@@ -46,6 +46,7 @@ data Statement is Json {
   due: Money,
   lines: List<Line>,
   excessive_losses: List<RecordedLoss>,
+  lost_within_allowance: Volume,
 }
 
 fn entries_in(period: Period) -> sql.Rows<Entries> {
@@ -62,8 +63,14 @@ fn prepare(edit tx: Tx, period: Period) -> Statement {
     """)
   charged = lines.filter(line => line.kind != :credit).sum(line => line.amount)
   credited = lines.filter(line => line.kind == :credit).sum(line => line.amount)
-  excessive_losses = losses.excessive_in(edit tx, period)
-  Statement { charged, credited, due: charged - credited, lines, excessive_losses }
+  Statement {
+    charged,
+    credited,
+    due: charged - credited,
+    lines,
+    excessive_losses: losses.excessive_in(edit tx, period),
+    lost_within_allowance: losses.within_allowance_in(edit tx, period),
+  }
 }
 
 data DraftRequest is http.Query { last_day: Date? }

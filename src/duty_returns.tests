@@ -2,7 +2,7 @@ import json
 import keys
 import tasks
 import server/db
-import server/scenarios
+import server/scenarios { Reply }
 import server/test_db
 import ./rules/units { Liters, Percent }
 import ./scenes {
@@ -91,7 +91,8 @@ const january_as_filed: [Str] = [
   `{"kind":"credit","rate":{"price":20.000000,"per":"liter_of_alcohol"},`,
   `"liters":20.555,"liters_of_alcohol":1.0277500,"amount":20.55}],`,
   `"excessive_losses":[{"id":1,"day":"2027-01-05","batch_id":1,"stage":"write_off",`,
-  `"handled":1.000,"lost":1.000,"allowance":0.00,"is_excessive":true,"explanation":"A sample."}]}`,
+  `"handled":1.000,"lost":1.000,"allowance":0.00,"is_excessive":true,"explanation":"A sample."}],`,
+  `"lost_within_allowance":0.000}`,
 ]
 
 test "a filed return reads the same, whatever is recorded later" {
@@ -231,22 +232,49 @@ test "a return gives the total of its period's losses that are within the allowa
   })
 }
 
+test "the losses within the allowance can come to more than any tank holds" {
+  with_crew(crew => {
+    allowances = `{"transfer_allowance":100,"packaging_allowance":3}`
+    expect crew.accountant.put("/policy/losses", allowances).status() == 204
+    spare = fill_tank(crew, "Spare", 1, 5)
+    for name in ["A", "B"] {
+      from = fill_tank(crew, name, 1_000_000, 5)
+      transfer(crew, from, spare, 1_000_000, lost: 999_999, day: "2027-01-31")
+    }
+
+    expect file_through(crew, "2027-01-31").json_at("lost_within_allowance") == "1999998.000"
+  })
+}
+
+// Returns the replies to `write` and to January's filing, with each of them a little ahead.
+fn race_filing(crew: Crew, write: concurrent fn() -> Reply) -> (Reply, Reply) {
+  delay = each(0ms, 1ms, 5ms)
+  writer = each(0, 1)
+  replies = tasks.map_index(2, i => {
+    if i == 1 { scenarios.wait(delay) }
+    if i == writer { write() } else { file_through(crew, "2027-01-31") }
+  })
+
+  (replies[writer], replies[1 - writer])
+}
+
+test "a small loss that races a filing is on the return, or is refused" {
+  set_time_limit(120s)
+  with_crew(crew => {
+    stock_up(crew)
+    small = `{"day":"2027-01-31","liters":51,"kegs":[{"keg":"K3","liters":50}]}`
+    (run, filed) = race_filing(crew, () => crew.brewer.post("/tanks/1/packagings", small))
+    if run.status() != 201 { expect refusal(run) == "period_filed" }
+    expect filed.json_at("lost_within_allowance")
+      == if run.status() == 201 { "1.000" } else { "0.000" }
+  })
+}
+
 test "a sale that races a filing is on the return, or is refused" {
   set_time_limit(120s)
   with_crew(crew => {
     stock_up(crew)
-    delay = each(0ms, 1ms, 5ms)
-    seller = each(0, 1)
-    replies = tasks.map_index(2, i => {
-      if i == 1 { scenarios.wait(delay) }
-      if i == seller {
-        ship_keg(crew, "/sales", "K1", "2027-01-31")
-      } else {
-        file_through(crew, "2027-01-31")
-      }
-    })
-
-    (sale, filed) = (replies[seller], replies[1 - seller])
+    (sale, filed) = race_filing(crew, () => ship_keg(crew, "/sales", "K1", "2027-01-31"))
     if sale.status() != 201 { expect refusal(sale) == "period_filed" }
     expect filed.json_at("due") == if sale.status() == 201 { "50.00" } else { "0.00" }
     expect crew.accountant.get("/duty-returns/{filed.int_at("id")}").body == filed.body

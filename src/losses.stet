@@ -6,6 +6,7 @@ import sql { Row }
 import time { Date }
 import server/db { Page, Tx }
 import server/http { SignedIn }
+import server/row
 import server/row_ids { Id }
 import server/verbs { Verbs }
 import ./access { Batches, Brewer, Losses }
@@ -14,7 +15,7 @@ import ./inputs { Paging }
 import ./policy
 import ./rules/days { Period }
 import ./rules/loss { Loss, Stage }
-import ./rules/units { Liters }
+import ./rules/units { Liters, Volume }
 
 pub fn add_routes(edit router: http.Router<Text>) {
   router.read("GET /losses", list_losses)
@@ -53,10 +54,20 @@ pub fn record(
     """)
 }
 
+fn losses_in(period: Period) -> sql.Rows<Losses> {
+  rows = access.losses().where("day <= {period.last_day}")
+  if period.first_day is some(first) { rows.where("day >= {first}") } else { rows }
+}
+
 pub fn excessive_in(edit tx: Tx, period: Period) -> List<RecordedLoss> {
-  var rows = access.losses().where("is_excessive and day <= {period.last_day}")
-  if period.first_day is some(first) { rows = rows.where("day >= {first}") }
-  tx.all<RecordedLoss>("select * from {rows} order by day, id")
+  tx.all<RecordedLoss>("select * from {losses_in(period)} where is_excessive order by day, id")
+}
+
+// The total of the losses that `excessive_in` leaves out.
+pub fn within_allowance_in(edit tx: Tx, period: Period) -> Volume {
+  row.required(
+    tx.one<Volume>("select coalesce(sum(lost), 0) from {losses_in(period)} where not is_excessive")
+  )
 }
 
 data Filter is http.Query { is_excessive: Bool?, is_explained: Bool? }

@@ -120,6 +120,7 @@ test "an old return reads as it did, beside a new one and after a restart" {
     transfer = `{"to_tank_id":1,"liters":900,"lost":9,"day":"2026-02-01"}`
     _ = created(crew.brewer.post("/tanks/2/transfers", transfer))
     february = created(file_through(crew, "2026-02-28"))
+    expect february.json_at("lost_within_allowance") == "9.000"
 
     kill()
     start([])

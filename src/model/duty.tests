@@ -295,7 +295,7 @@ data Statement is Json {
   due: Money,
   lines: List<Line>,
   excessive_losses: List<Loss>,
-  lost_within_allowance: Volume = 0,
+  lost_within_allowance: Volume,
 }
 
 fn Statement.lost(self) -> Volume {
