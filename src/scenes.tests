@@ -95,6 +95,12 @@ pub fn ship_keg(crew: Crew, path: Str, keg: Str, day: Str) -> Reply {
   ship_kegs(crew, path, [keg], day)
 }
 
+// Ships ten cases of lot 1 on that delivery note.
+pub fn ship_note(crew: Crew, path: Str, reference: Str) -> Reply {
+  body = json.object().put("reference", reference).put("customer", "Shop")
+  crew.dispatcher.post(path, body.put("cases", [CaseLine { lot_id: 1, count: 10 }]).finish())
+}
+
 pub fn set_proof_days(crew: Crew, days: Int) {
   body = json.object().put("proof_days", days).finish()
   expect crew.accountant.put("/policy/exports", body).status() == 204

@@ -4,7 +4,7 @@ import server/scenarios
 import server/test_db
 import ./scenes {
   Crew, created, fill_tank, file_through, refusal, return_keg, send_proof, set_proof_days, set_rate,
-  ship_keg, stock_up, test_keys, with_crew,
+  ship_keg, ship_note, stock_up, test_keys, with_crew,
 }
 
 with scenarios
@@ -74,6 +74,44 @@ test "cases are sold by count, and a delivery note only once" {
     another = six_cases.replace("D9", "D10")
     expect refusal(crew.dispatcher.post("/sales", another)) == "not_in_stock"
     expect refusal(crew.dispatcher.post("/sales", another.replace(":3", ":1"))) == "not_cases"
+  })
+}
+
+// Packages lot 1, of 100 cases whose duty is 6.00 each.
+fn package_cases(crew: Crew) {
+  expect set_rate(crew, "2027-01-01", 20).status() == 204
+  run = `{"liters":600,"cases":[{"liters_each":6,"count":100}]}`
+  _ = created(crew.brewer.post("/tanks/{fill_tank(crew, "Pale", 600, 5)}/packagings", run))
+}
+
+test "a delivery note isn't charged again for its capitals or the spaces around it" {
+  with_crew(crew => {
+    package_cases(crew)
+    _ = created(ship_note(crew, "/sales", "D1"))
+    for reference in ["d1", "D1 ", "\tD1\n", "D1\u{a0}"] {
+      for path in ["/sales", "/exports"] {
+        expect refusal(ship_note(crew, path, reference)) == "reference_taken"
+      }
+    }
+
+    expect crew.dispatcher.get("/lots").json_at("items.0.on_site") == "540.000"
+    expect crew.accountant.get("/duty-returns/draft").json_at("charged") == "60.00"
+    for reference in ["D 1", "D01"] { _ = created(ship_note(crew, "/sales", reference)) }
+  })
+}
+
+test "a delivery note is found by any spelling, and is shown as it was typed" {
+  with_crew(crew => {
+    package_cases(crew)
+    for reference in ["D1", "D 1", "D01"] { _ = created(ship_note(crew, "/sales", reference)) }
+    found = crew.dispatcher.get("/shipments?reference=%20d1")
+    expect found.int_at("items.size") == 1 and found.text_at("items.0.reference") == "D1"
+
+    expect crew.dispatcher.post("/shipments/1/cancellation", "").status() == 204
+    expect created(ship_note(crew, "/sales", "d1 ")).text_at("reference") == "d1 "
+    both = crew.dispatcher.get("/shipments?reference=D1")
+    expect both.int_at("items.size") == 2 and both.int_at("items.0.canceled_by") == 3
+    expect both.text_at("items.0.reference") == "D1" and both.text_at("items.1.reference") == "d1 "
   })
 }
 
