@@ -95,6 +95,13 @@ pub fn ship_keg(crew: Crew, path: Str, keg: Str, day: Str) -> Reply {
   ship_kegs(crew, path, [keg], day)
 }
 
+// Packages lot 1, of 100 6-liter cases whose duty is 6.00 each.
+pub fn package_cases(crew: Crew) {
+  expect set_rate(crew, "2027-01-01", 20).status() == 204
+  run = `{"liters":600,"cases":[{"liters_each":6,"count":100}]}`
+  _ = created(crew.brewer.post("/tanks/{fill_tank(crew, "Pale", 600, 5)}/packagings", run))
+}
+
 // Ships ten cases of lot 1 on that delivery note.
 pub fn ship_note(crew: Crew, path: Str, reference: Str) -> Reply {
   body = json.object().put("reference", reference).put("customer", "Shop")

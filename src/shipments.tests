@@ -3,8 +3,8 @@ import tasks
 import server/scenarios
 import server/test_db
 import ./scenes {
-  Crew, created, fill_tank, file_through, refusal, return_keg, send_proof, set_proof_days, set_rate,
-  ship_keg, ship_note, stock_up, test_keys, with_crew,
+  Crew, created, fill_tank, file_through, package_cases, refusal, return_keg, send_proof,
+  set_proof_days, set_rate, ship_keg, ship_note, stock_up, test_keys, with_crew,
 }
 
 with scenarios
@@ -75,13 +75,6 @@ test "cases are sold by count, and a delivery note only once" {
     expect refusal(crew.dispatcher.post("/sales", another)) == "not_in_stock"
     expect refusal(crew.dispatcher.post("/sales", another.replace(":3", ":1"))) == "not_cases"
   })
-}
-
-// Packages lot 1, of 100 cases whose duty is 6.00 each.
-fn package_cases(crew: Crew) {
-  expect set_rate(crew, "2027-01-01", 20).status() == 204
-  run = `{"liters":600,"cases":[{"liters_each":6,"count":100}]}`
-  _ = created(crew.brewer.post("/tanks/{fill_tank(crew, "Pale", 600, 5)}/packagings", run))
 }
 
 test "a delivery note isn't charged again for its capitals or the spaces around it" {
