@@ -1,7 +1,7 @@
 # Notes
 
 ## Open questions
-- **Are `D1`, `d1` and `D1 ` one delivery note?** No, a reference is matched exactly. So a note for cases that's entered again with a stray space is taken from stock and charged again, until it's canceled. The alternative is to ignore case and outer spaces.
+- **Which no-break spaces and line ends are ignored around a reference?** U+00A0, carriage return and line feed. Rarer ones, such as the narrow no-break space U+202F or the line separator U+2028, still make it another reference.
 
 ## Rules that must always hold
 1. No liter is taxed twice, even if it's returned and shipped again.
@@ -11,6 +11,7 @@
 5. A filed return reads as it did when it was filed, whatever changes in the books or the program afterward.
 6. No beer goes missing from the books. Blending makes and loses no alcohol, and a loss over the allowance is always listed. Every liter lost in a period is on its return exactly once, in a listed loss or in `lost_within_allowance`, unless that return was filed before there was such a figure.
 7. Only brewers record cellar work, only dispatchers record removals, and only the accountant sets rates and files returns.
+8. A delivery note is never charged again because of its capitals or the spaces around it, even if two dispatchers enter it at once.
 
 ## Other rules
 - A record can be dated back, but not into a filed period, before its tank's last work, or before its lot was filled or its keg came back. None can be dated in the future.
@@ -29,6 +30,7 @@
 - A keg leaves with all that's in it, and has to be back and empty to be filled again. Its name is matched exactly.
 - Any beer that comes back in a keg earns its credit, however late, and needn't be destroyed.
 - Returned beer can be shipped again, at that day's rate, or written off, but not put back in a tank. Cases can't be returned.
+- If older books have several shipments on one delivery note, each stands until it's canceled, and the reference is taken until all of them are.
 - A shipment can be canceled until its day is filed or one of its kegs is back. That deletes its removals, restores the stock and frees its reference.
 - A period can be filed from the day after it ends. If its credits exceed its charges, `due` is negative, and isn't carried forward.
 - A filed period can't be amended. A forgotten record has to be dated in the open period, and gets that day's rate.

@@ -1,4 +1,5 @@
 // The tables, and the rules that the database enforces on every write.
+import sql
 import server/db
 import server/db_rules
 import server/idempotency_sql
@@ -6,6 +7,13 @@ import server/idempotency_sql
 const new_is_unfiled: Literal = "new.day > all (select last_day from duty_return)"
 const old_is_unfiled: Literal = "old.day > all (select last_day from duty_return)"
 const both_are_unfiled: Literal = "least(old.day, new.day) > all (select last_day from duty_return)"
+
+// Two shipments are on one delivery note if this is the same for both. It trims spaces, no-break
+// spaces, tabs and line ends. `lower` would change more letters than A to Z.
+pub const reference_key: Sql = """
+  translate(btrim(reference, ' ' || chr(160) || chr(9) || chr(10) || chr(13)),
+    'ABCDEFGHIJKLMNOPQRSTUVWXYZ', 'abcdefghijklmnopqrstuvwxyz')
+  """
 
 pub type Migrations {}
 
@@ -338,6 +346,23 @@ pub Migrations is db.Schema {
     db.step(
       "index_allowed_loss_by_day",
       "create index allowed_loss_by_day on loss (day) where not is_excessive",
+    ),
+
+    // Older books can have several shipments standing on one key. All but the first are marked as
+    // repeats, which the unique index leaves out. No new shipment is one.
+    db.step(
+      "index_reference_keys",
+      """
+        alter table shipment add is_repeat boolean not null default false;
+        update shipment set is_repeat = true where id in (
+          select unnest((array_agg(id order by id))[2:]) from shipment
+          where canceled_by is null group by {reference_key});
+        create unique index one_shipment_for_each_key on shipment ({reference_key})
+          where canceled_by is null and not is_repeat;
+        create index repeat_by_key on shipment ({reference_key}) where is_repeat;
+        create index shipment_by_key on shipment ({reference_key}, id);
+        drop index shipment_by_reference
+        """,
     ),
   ]
 }

@@ -14,6 +14,7 @@ with Keys, keys.KeyChecks = test_keys()
 fn bad_writes() -> List<(Str, Sql)> {
   [
     ("already exists", "insert into duty_entry values (1, 'unproved_export', now(), 1, 1, '', 1)"),
+    ("already exists", "update shipment set reference = ' e' where id = 1"),
     ("only_beer_that_stays_out", "update duty_entry set liters = 21 where kind = 'credit'"),
     ("credit_is_within", "update duty_entry set amount = 50.01 where kind = 'credit'"),
     ("credit_is_within", "update duty_entry set price = 21 where kind = 'credit'"),

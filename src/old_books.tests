@@ -1,5 +1,5 @@
-// Opens books that an earlier build wrote, before statements were kept. Each return here is just
-// what that build replied with.
+// Opens books from an earlier build, which kept no statements and compared references exactly. Each
+// return here is just what that build replied with.
 import keys
 import sql
 import server/db { Schema }
@@ -7,7 +7,7 @@ import server/scenarios { kill, start }
 import server/test_db
 import ./database { Migrations }
 import ./main
-import ./scenes { Crew, created, file_through, hire_crew, test_keys }
+import ./scenes { Crew, created, file_through, hire_crew, refusal, ship_note, test_keys }
 
 with scenarios
 with Keys, keys.KeyChecks = test_keys()
@@ -134,5 +134,45 @@ test "each old return keeps its own period, even one with only a credit or with 
   with_old_books(rows, crew => {
     returns = List.filled_by(4, at => crew.accountant.get("/duty-returns/{at + 1}").body)
     expect returns.join("") == january_as_read.join("") + february_to_april_as_read.join("")
+  })
+}
+
+// Ten cases were sold as D1, and again as d1.
+const note_charged_twice: Sql = """
+  with batches as (
+    insert into batch (name, day) values ('Pale', '2026-01-01')
+  ), tanks as (
+    insert into tank (name, batch_id, alcohol, changed_on) values ('FV1', 1, 0, '2026-01-02')
+  ), brews as (
+    insert into tank_log (tank_id, batch_id, work, liters, abv, day, recorded_by)
+    values (1, 1, 'brew', 600, 5, '2026-01-01', 1)
+  ), lots as (
+    insert into lot (batch_id, abv, case_liters, filled, on_site, since)
+    values (1, 5, 6, 600, 480, '2026-01-02')
+  ), shipments as (
+    insert into shipment (reference, customer, day, recorded_by)
+    values ('D1', 'Shop', '2026-01-10', 1), ('d1', 'Shop', '2026-01-10', 1)
+  ), removals as (
+    insert into removal (shipment_id, lot_id, liters, abv, price, per, shipped_on)
+    select id, 1, 60, 5, 20, 'liter_of_alcohol', '2026-01-10' from generate_series(1, 2) id
+  )
+  insert into duty_entry
+  select id, 'sale', '2026-01-10', 60, 20, 'liter_of_alcohol', 60 from generate_series(1, 2) id
+  """
+
+test "a note that was charged twice stays taken until both shipments are canceled" {
+  with_old_books([rate_table, note_charged_twice], crew => {
+    expect crew.accountant.get("/duty-returns/draft").json_at("charged") == "120.00"
+    expect crew.dispatcher.get("/shipments?reference=D1").int_at("items.size") == 2
+    for id in each([1, 2], [2, 1]) {
+      for reference in ["D1 ", "D1", "d1"] {
+        expect refusal(ship_note(crew, "/sales", reference)) == "reference_taken"
+      }
+
+      expect crew.dispatcher.post("/shipments/{id}/cancellation", "").status() == 204
+    }
+
+    _ = created(ship_note(crew, "/sales", "D1 "))
+    expect refusal(ship_note(crew, "/sales", "d1")) == "reference_taken"
   })
 }

@@ -10,6 +10,7 @@ import server/row_ids { Id }
 import server/verbs { Verbs }
 import ./access { Dispatcher, Lots, Shipments }
 import ./calendar
+import ./database { reference_key }
 import ./inputs { Lines, Name, Paging }
 import ./lots { Lot }
 import ./policy
@@ -42,6 +43,13 @@ data ShipmentView is Json { shipment: Flat<Shipment>, removals: List<RemovalView
 
 fn find(edit tx: Tx, id: Id<Shipments>) -> Shipment {
   error.found(tx.find<Shipment>(access.shipments(), id))
+}
+
+// Capitals, and spaces at either end, don't tell two references apart.
+fn with_reference(reference: Str) -> sql.Rows<Shipments> {
+  access.shipments().where(
+    "{reference_key} = (select {reference_key} from (select {reference}::text as reference) typed)"
+  )
 }
 
 fn find_uncanceled(edit tx: Tx, id: Id<Shipments>) -> Shipment {
@@ -96,10 +104,14 @@ fn add_shipment(
     fail error.bad_request("A shipment needs kegs or cases.")
   }
 
+  // The unique index leaves out the repeats in older books, so those are looked up. A lookup among
+  // all shipments would make sales with neighboring references conflict.
+  repeats = with_reference(new.reference).where("is_repeat and canceled_by is null")
   id = tx.execute_one<Id<Shipments>>("""
     insert into {access.shipments_for(dispatcher)} (reference, customer, day, recorded_by)
-    values ({new.reference}, {new.customer}, {terms.day}, {dispatcher.id})
-    on conflict (reference) where canceled_by is null do nothing returning id
+    select {new.reference}, {new.customer}, {terms.day}::date, {dispatcher.id}
+    where not exists (select 1 from {repeats})
+    on conflict do nothing returning id
     """)
     else fail error.conflict("Another shipment has that reference.", code: "reference_taken")
 
@@ -179,7 +191,7 @@ data Filter is http.Query { reference: Text? }
 
 fn list_shipments(_: SignedIn<Text>, filter: Filter, paging: Paging) -> Page<Shipment> {
   var rows = access.shipments()
-  if filter.reference is some(reference) { rows = rows.where("reference = {reference}") }
+  if filter.reference is some(reference) { rows = with_reference(reference) }
   db.page<Shipment>(rows, "id", paging.page())
 }
 

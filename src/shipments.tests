@@ -108,6 +108,15 @@ test "a delivery note is found by any spelling, and is shown as it was typed" {
   })
 }
 
+test "a keg's name is matched exactly" {
+  with_crew(crew => {
+    stock_up(crew)
+    for keg in ["k1", "K1 "] {
+      expect ship_keg(crew, "/sales", keg, "2027-01-05").status() == 404
+    }
+  })
+}
+
 test "a shipment with one bad line saves nothing" {
   with_crew(crew => {
     stock_up(crew)
