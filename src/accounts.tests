@@ -1,6 +1,9 @@
+import json { Json }
 import keys
-import server/scenarios { anonymous }
-import ./scenes { admin, created, test_keys, with_crew, with_server }
+import server/scenarios { TestClient, anonymous }
+import ./access { Role }
+import ./model/diary { list }
+import ./scenes { admin, created, test_keys, with_crew, with_server, with_token }
 
 with scenarios
 with Keys, keys.KeyChecks = test_keys()
@@ -40,5 +43,39 @@ test "only an admin lists the accounts" {
     for client in [crew.brewer, crew.dispatcher, crew.accountant] {
       expect client.get("/accounts").status() == 403
     }
+  })
+}
+
+data Listed is Json { id: Int, role: Role, has_token: Bool }
+
+fn issue_token(by: TestClient, id: Int) -> TestClient {
+  with_token("account {id}", created(by.post("/accounts/{id}/token", "")).text_at("token"))
+}
+
+// Each is a role, and whether the intruder issues the account's token.
+type Planted = List<(Role, Bool)> where it.size <= 6
+
+test "replacing the listed tokens locks out an intruder, whatever they added" (planted: Planted) {
+  set_time_limit(120s)
+  with_server(() => {
+    var intruder = issue_token(admin(), 1)
+    var stolen: List<TestClient> = [intruder]
+    for (role, has_token) in planted {
+      body = json.object().put("name", "admin").put("role", role).finish()
+      id = created(intruder.post("/accounts", body)).int_at("id")
+      if not has_token { continue }
+      stolen.push(issue_token(intruder, id))
+      if role == :admin { intruder = stolen[stolen.size - 1] }
+    }
+
+    accounts = list<Listed>(admin(), "/accounts?limit=2")
+    expect accounts.map(account => (account.role, account.has_token))
+      == [(Role.admin, true)] + planted
+    for client in stolen { expect client.get("/tanks").status() == 200 }
+    for account in accounts.filter(listed => listed.has_token) {
+      _ = issue_token(admin(), account.id)
+    }
+
+    for client in stolen { expect client.get("/tanks").status() == 401 }
   })
 }

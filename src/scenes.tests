@@ -20,7 +20,7 @@ pub data KegFill is Json { keg: Text, liters: Liters }
 pub data CaseRun is Json { liters_each: Liters, count: Int }
 pub data CaseLine is Json { lot_id: Int, count: Int }
 
-fn with_token(name: Str, token: Str) -> TestClient {
+pub fn with_token(name: Str, token: Str) -> TestClient {
   as_user(name).with_header("authorization", "Bearer {token}")
 }
 
