@@ -10,7 +10,7 @@
 4. Every sale is taxed, at the rate for its strength on the day it left.
 5. A filed return reads as it did when it was filed, whatever changes in the books or the program afterward.
 6. No beer goes missing from the books. Blending makes and loses no alcohol, and a loss over the allowance is always listed. Every liter lost in a period is on its return exactly once, in a listed loss or in `lost_within_allowance`, unless that return was filed before there was such a figure.
-7. Only brewers record cellar work, only dispatchers record removals, and only the accountant sets rates and files returns.
+7. Only brewers record cellar work, only dispatchers record removals, only the accountant sets rates and files returns, and only an admin lists accounts. That list never shows a token or its hash.
 8. A delivery note is never charged again because of its capitals or the spaces around it, even if two dispatchers enter it at once.
 
 ## Other rules

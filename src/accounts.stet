@@ -1,19 +1,28 @@
-// The admin adds accounts, and hands out their tokens.
+// The admin adds and lists accounts, and hands out their tokens.
 import json { Json }
 import sql { Row }
 import server/auth
-import server/db { Tx }
+import server/db { Page, Tx }
 import server/http { Created, Staff }
 import server/row
 import server/verbs { Verbs }
 import ./access { Role }
-import ./inputs { Name }
+import ./inputs { Name, Paging }
 
 pub fn add_routes(edit router: http.Router<Text>) {
+  router.read("GET /accounts", list_accounts)
   router.change("POST /accounts", add_account)
 
   // A token is never stored, so a retry can't be sent the same one. It gets a new one.
   router.change("POST /accounts/:id/token", replace_token, key: :ignored)
+}
+
+data Account is Json, Row { id: Int, name: Text, role: Role, has_token: Bool }
+
+fn list_accounts(admin: Staff<Text>, paging: Paging) -> Page<Account> {
+  rows: sql.Rows<Account> =
+    "select id, name, role, token_hash is not null as has_token from {access.accounts_for(admin)}"
+  db.page<Account>(rows, "id", paging.page())
 }
 
 data NewAccount is Json { name: Name, role: Role }
