@@ -85,6 +85,7 @@ def run():
 
     filed = call(accountant, "POST", "/duty-returns", last_day="2020-01-31")
     assert (filed["charged"], filed["credited"]) == (51_200 * 2, 2000 * 2), filed
+    assert call(accountant, "GET", f"/duty-returns/{filed['id']}") == filed
 
     losses = call(accountant, "GET", "/duty-returns/draft")["excessive_losses"]
     assert sum(loss["lost"] for loss in losses) == 2000, losses
