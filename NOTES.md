@@ -1,28 +1,31 @@
 # Notes
 
 ## Open questions
-- **Which no-break spaces and line ends are ignored around a reference?** U+00A0, carriage return and line feed. Rarer ones, such as the narrow no-break space U+202F or the line separator U+2028, still make it another reference.
+- **Do `first_day` and `last_day` still narrow `GET /duty-entries` when it has a `correction_id`?** Yes, by each entry's own day. Without them it lists all of the correction's entries.
+- **Should `GET /removals?status=canceled` list the canceled removals?** No, since they leave every list. It gets 400, as it did before there was such a status.
 
 ## Rules that must always hold
 1. No liter is taxed twice, even if it's returned and shipped again.
-2. A credit uses the rate originally paid, and never exceeds that payment.
+2. A credit uses the rate originally paid, and never exceeds that payment. Once a correction has repriced a removal, the corrected rate is the one paid.
 3. An export without proof by its deadline becomes taxable in exactly one period. One that's proved in time is never taxed.
-4. Every sale is taxed, at the rate for its strength on the day it left.
-5. A filed return reads as it did when it was filed, whatever changes in the books or the program afterward.
+4. Every sale that stands is taxed, at the rate for its strength on the day it left.
+5. A filed return reads as it did when it was filed, whatever changes in the books or the program afterward. No correction changes it, or the entries listed behind it.
 6. No beer goes missing from the books. Blending makes and loses no alcohol, and a loss over the allowance is always listed. Every liter lost in a period is on its return exactly once, in a listed loss or in `lost_within_allowance`, unless that return was filed before there was such a figure.
 7. Only brewers record cellar work, only dispatchers record removals, only the accountant sets rates and files returns, and only an admin lists accounts. That list never shows a token or its hash.
 8. A delivery note is never charged again because of its capitals or the spaces around it, even if two dispatchers enter it at once.
+9. Each correction is on exactly one return, even if it races with a filing. So the `due` of all filed returns and of today's draft add up, to the cent, to what the corrected removals owe so far.
+10. However often a removal is corrected, none of its beer is taxed twice, and no more is given back for it than was charged.
 
 ## Other rules
-- A record can be dated back, but not into a filed period, before its tank's last work, or before its lot was filled or its keg came back. None can be dated in the future.
+- A record can be dated back, but not before its tank's last work, or before its lot was filled or its keg came back. Only a shipment with a `correction` can be dated into a filed period. None can be dated in the future.
 - Every day that's entered is taken on trust, including the day that proof arrived.
-- Proof counts by the day it arrived, and is refused if that's after the deadline. It can be entered until the export's charge is on a filed return, and covers the whole shipment.
-- An unproved export gets the rate of the day it left, in the period that holds the day after its deadline.
+- Proof counts by the day it arrived, and is refused if that's after the deadline. It covers the whole shipment, and needs a `correction` once the day of the export's charge is filed.
+- An unproved export gets the rate of the day it left, in the period that holds the day after its deadline. If that day was filed before the export was entered, the charge is in its correction.
 - Exported beer that's back by the deadline is never charged. If all of it is, the removal shows as exempt.
 - Duty is rounded down to the cent, for each keg and each line of cases.
 - A sale in a band whose price is 0 is taxable, and is on the return at 0.
-- Changing a rate table reprices the removals that it covers, and their credits. A table can't be added, changed or deleted on a filed day. Beer can't leave on a day with no table.
-- Changing the allowances or the days for proof affects only what's recorded afterward.
+- Changing a rate table reprices the removals that it covers, and their credits. On a filed day, a table can be added or changed only with a `correction`, and can't be deleted. Beer can't leave on a day with no table.
+- Changing the allowances or the days for proof affects only what's recorded afterward, which includes an export that's entered late.
 - Each loss is judged alone, so small ones never add up to an excessive one. A return can't be filed until its excessive losses are explained, and the others need no explanation. No duty is charged on a loss.
 - A write-off has no allowance, so each one needs an explanation.
 - A brew needs an empty tank. A transfer onto another batch makes a new batch, whose strength is the average by volume until it's tested. That's rounded to the nearest 0.01%, with half going up, and the rounded strength picks the band.
@@ -30,8 +33,13 @@
 - A keg leaves with all that's in it, and has to be back and empty to be filled again. Its name is matched exactly.
 - Any beer that comes back in a keg earns its credit, however late, and needn't be destroyed.
 - Returned beer can be shipped again, at that day's rate, or written off, but not put back in a tank. Cases can't be returned.
+- Only U+0020, U+00A0, tab, carriage return and line feed are ignored around a reference. Rarer spaces and line ends, such as U+202F and U+2028, make another reference.
 - If older books have several shipments on one delivery note, each stands until it's canceled, and the reference is taken until all of them are.
-- A shipment can be canceled until its day is filed or one of its kegs is back. That deletes its removals, restores the stock and frees its reference.
+- A shipment can be canceled until one of its kegs is back. That restores the stock and frees its reference. On an open day its removals are deleted. On a filed day it needs a `correction`, and they're kept as `canceled`.
+- A cancellation's body has to be empty or a JSON object, and any field but `correction` is ignored.
 - A period can be filed from the day after it ends. If its credits exceed its charges, `due` is negative, and isn't carried forward.
-- A filed period can't be amended. A forgotten record has to be dated in the open period, and gets that day's rate.
+- A filed return is never amended. A mistake in a shipment, a proof or a rate table is put right by a correction on the next return. A forgotten keg return or piece of cellar work has to be dated in the open period.
+- A `correction` is checked even where it isn't needed, and is then not kept.
+- A correction's line is the net change for its kind and rate. It's listed even if that comes to nothing, as when two bands swap prices. A removal whose rate stays the same is in no line.
+- Where a correction replaces an entry, the one that's taken off is listed first. A `correction_id` that doesn't exist lists nothing.
 - In the open period, a mistake can be put right only in a shipment, a rate table, an explanation, or the strength of beer that's still in its tank.
