@@ -364,5 +364,128 @@ pub Migrations is db.Schema {
         drop index shipment_by_reference
         """,
     ),
+
+    // A correction `follows` the last day that was filed when it was made, and belongs to the
+    // return that starts the day after. Its entries say what it changed on filed days, so
+    // duty_entry keeps those days as they were filed. An older build would leave corrections off
+    // its returns.
+    db.step(
+      "create_correction",
+      """
+        create table correction (
+          id bigserial primary key,
+          follows date not null references duty_return (last_day),
+          reason text not null,
+          kind text not null,
+          shipment_id bigint references shipment,
+          starts_on date,
+          recorded_by bigint not null references account,
+          recorded_at timestamptz not null default now(),
+          constraint shipment_or_table check ((shipment_id is null) <> (starts_on is null)));
+        create index correction_by_return on correction (follows, id);
+        create table correction_entry (
+          correction_id bigint not null references correction,
+          removal_id bigint not null references removal,
+          kind text not null,
+          day date not null,
+          liters numeric(10, 3) not null check (liters <> 0),
+          price numeric(12, 6) not null,
+          per text not null,
+          amount numeric(14, 2) not null check (amount * liters >= 0),
+          primary key (correction_id, day, removal_id, kind, liters));
+        create index correction_entry_by_removal on correction_entry (removal_id)
+        """,
+    ).block_rollback(),
+    db.step(
+      "add_canceled_removal",
+      "alter table removal add is_canceled boolean not null default false",
+    ),
+    db_rules.on_insert(
+      "correction_is_for_the_next_return",
+      "correction",
+      "new.follows >= all (select last_day from duty_return)",
+    ),
+    db_rules.on_update("correction_not_changed", "correction", "false"),
+    db_rules.on_delete("correction_not_deleted", "correction", "false"),
+    db_rules.on_insert(
+      "correction_entry_is_for_the_next_return",
+      "correction_entry",
+      """
+        exists (
+          select 1 from correction
+          where id = new.correction_id and new.day <= follows
+            and follows >= all (select last_day from duty_return))
+        """,
+    ),
+    db_rules.on_update("correction_entry_not_changed", "correction_entry", "false"),
+    db_rules.on_delete("correction_entry_not_deleted", "correction_entry", "false"),
+
+    // This also stops an older build that's still serving from filing over a correction.
+    db_rules.on_insert(
+      "filing_lists_its_corrections",
+      "duty_return",
+      """
+        array(select id from correction where follows = new.first_day - 1 order by id)
+        = array(
+          select (listed ->> 'id')::bigint
+          from json_array_elements(new.statement -> 'corrections') listed)
+        """,
+    ),
+
+    // These three take the place of rules that knew nothing of corrections.
+    db_rules.always(
+      "lot_adds_up_as_corrected",
+      "lot",
+      """
+        filled = on_site + written_off + (
+          select coalesce(sum(liters - returned), 0) from removal
+          where lot_id = lot.id and not is_canceled)
+        """,
+    ),
+    db_rules.always(
+      "only_beer_that_stays_out_owes_duty",
+      "removal",
+      """
+        (select coalesce(sum(case when kind = 'credit' then -liters else liters end), 0)
+          from duty_entry where removal_id = removal.id)
+        + (select coalesce(sum(case when kind = 'credit' then -liters else liters end), 0)
+          from correction_entry where removal_id = removal.id)
+        = case when proved_on is null and not is_canceled then liters - returned else 0 end
+        """,
+    ),
+
+    // Whatever was charged or credited at a rate that the removal no longer has is taken off again,
+    // to the cent. At its own rate, it's charged for its beer at most once.
+    db_rules.always(
+      "credit_is_within_its_corrected_charge",
+      "removal",
+      """
+        not exists (
+          select 1 from (
+            select entry.price, entry.per,
+              coalesce(sum(entry.liters) filter (where entry.kind <> 'credit'), 0) as charged_liters,
+              coalesce(sum(entry.liters) filter (where entry.kind = 'credit'), 0) as credited_liters,
+              coalesce(sum(entry.amount) filter (where entry.kind <> 'credit'), 0) as charged,
+              coalesce(sum(entry.amount) filter (where entry.kind = 'credit'), 0) as credited,
+              max(entry.day) filter (where entry.kind <> 'credit') as charged_on,
+              min(entry.day) filter (where entry.kind = 'credit') as credited_on
+            from (
+              select kind, day, liters, price, per, amount from duty_entry
+              where removal_id = removal.id
+              union all
+              select kind, day, liters, price, per, amount from correction_entry
+              where removal_id = removal.id) entry
+            group by entry.price, entry.per) net
+          where net.credited not between 0 and net.charged
+            or net.credited_liters not between 0 and net.charged_liters
+            or net.credited_on < net.charged_on
+            or net.charged_liters = 0 and net.charged <> 0
+            or net.charged_liters > case
+              when (net.price, net.per) = (removal.price, removal.per) then removal.liters else 0 end)
+        """,
+    ),
+    db_rules.drop("lot_adds_up"),
+    db_rules.drop("only_beer_that_stays_out_is_taxed"),
+    db_rules.drop("credit_is_within_its_charge"),
   ]
 }

@@ -74,13 +74,91 @@ test "the database refuses each write that would break a rule" {
     transfer = "\{\"to_tank_id\":{stout},\"liters\":100,\"lost\":1}"
     _ = created(crew.brewer.post("/tanks/1/transfers", transfer))
 
-    with db.Pool = db.new_pool(), db.Db = test_db.of_scene() {
-      for (words, statement) in bad_writes() {
-        var reason = ""
-        db.transaction(tx => tx.execute(db.unchecked(statement))) catch e { reason = "{e}" }
-        expect reason.contains(words)
-      }
-    }
+    for (words, statement) in bad_writes() { expect refusal_of(statement).contains(words) }
+  })
+}
+
+// Why the database refused the statement, or "" if it didn't.
+fn refusal_of(statement: Sql) -> Text {
+  with db.Pool = db.new_pool(), db.Db = test_db.of_scene() {
+    db.transaction(tx => tx.execute(db.unchecked(statement))) catch e { return "{e}" }
+  }
+
+  ""
+}
+
+// Takes the sale of K2 off the books, as correction 1.
+const cancel_k2: Sql = """
+  with corrections as (
+    insert into correction values (1, '2027-01-31', 'It never left.', 'cancellation', 2, null, 1)
+  ), removals as (
+    update removal set is_canceled = true where id = 2
+  ), lots as (
+    update lot set on_site = 50, is_out = false where keg = 'K2'
+  )
+  insert into correction_entry values (1, 2, 'sale', '2027-01-10', -50, 20, 'liter_of_alcohol', -50)
+  """
+
+fn bad_corrections() -> List<(Str, Sql)> {
+  [
+    ("correction_not_changed", "update correction set reason = 'Another.'"),
+    ("correction_entry_not_changed", "update correction_entry set day = day - 1"),
+    ("correction_entry_not_deleted", "delete from correction_entry"),
+    (
+      "correction_is_for_the_next_return",
+      "insert into correction values (2, '2026-12-31', 'Why', 'proof', 1, null, 1)",
+    ),
+    (
+      "correction_entry_is_for_the_next_return",
+      """
+        insert into correction_entry
+        select 1, 1, 'sale', '2027-02-01', n, 20, 'liter_of_alcohol', n from unnest(array[-1, 1]) n
+        """,
+    ),
+    (
+      "filing_lists_its_corrections",
+      "insert into duty_return values (3, '2027-02-01', '2027-02-28', default, 1, now(), '0')",
+    ),
+    ("lot_adds_up", "update lot set on_site = 0 where keg = 'K2'"),
+
+    // K1 is charged again, and then it's given back more than it was charged.
+    (
+      "only_beer_that_stays_out",
+      "insert into correction_entry values (1, 1, 'sale', '2027-01-10', 1, 20, 'liter_of_alcohol', 1)",
+    ),
+    (
+      "credit_is_within",
+      """
+        insert into correction_entry values (1, 1, 'sale', '2027-01-10', -50, 20, 'liter_of_alcohol', -51),
+          (1, 1, 'sale', '2027-01-10', 50, 20, 'liter_of_alcohol', 0)
+        """,
+    ),
+
+    // K1 is charged at a rate that it doesn't have, and K2 for no beer.
+    (
+      "credit_is_within",
+      """
+        insert into correction_entry values (1, 1, 'sale', '2027-01-10', -50, 20, 'liter_of_alcohol', -50),
+          (1, 1, 'sale', '2027-01-10', 50, 21, 'liter_of_alcohol', 52.5)
+        """,
+    ),
+    (
+      "credit_is_within",
+      """
+        insert into correction_entry values (1, 2, 'sale', '2027-01-10', -1, 20, 'liter_of_alcohol', 0),
+          (1, 2, 'sale', '2027-01-10', 1, 20, 'liter_of_alcohol', 1)
+        """,
+    ),
+  ]
+}
+
+test "the database refuses each correction that would break a rule" {
+  with_crew(crew => {
+    stock_up(crew)
+    for keg in ["K1", "K2"] { _ = created(ship_keg(crew, "/sales", keg, "2027-01-10")) }
+    for last_day in ["2026-12-31", "2027-01-31"] { _ = created(file_through(crew, last_day)) }
+    expect refusal_of(cancel_k2) == ""
+    for (words, statement) in bad_corrections() { expect refusal_of(statement).contains(words) }
   })
 }
 
