@@ -183,11 +183,36 @@ Entries is tables.Shared { name = "duty_entry" }
 
 pub fn entries() -> sql.Rows<Entries> { Entries.rows().read_only() }
 
-// A removal and its entries change together.
-pub data Ledger { removals: Writable<Removals>, entries: Writable<Entries> }
+pub type Corrections {}
+Corrections is tables.Shared { name = "correction" }
+
+pub Corrections is row_ids.Table {
+  Key = Int
+  fn column() -> row_ids.Column { Corrections.whole().ids_in("id") }
+}
+
+pub fn corrections() -> sql.Rows<Corrections> { Corrections.rows().read_only() }
+
+pub type CorrectionEntries {}
+CorrectionEntries is tables.Shared { name = "correction_entry" }
+
+pub fn correction_entries() -> sql.Rows<CorrectionEntries> { CorrectionEntries.rows().read_only() }
+
+// A removal, its entries and any correction to them change together.
+pub data Ledger {
+  removals: Writable<Removals>,
+  entries: Writable<Entries>,
+  corrections: Writable<Corrections>,
+  correction_entries: Writable<CorrectionEntries>,
+}
 
 fn ledger() -> Ledger {
-  Ledger { removals: Removals.rows(), entries: Entries.rows() }
+  Ledger {
+    removals: Removals.rows(),
+    entries: Entries.rows(),
+    corrections: Corrections.rows(),
+    correction_entries: CorrectionEntries.rows(),
+  }
 }
 
 pub fn ledger_for(_: Dispatcher) -> Ledger { ledger() }

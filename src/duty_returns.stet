@@ -10,8 +10,9 @@ import server/http { Created, SignedIn }
 import server/row
 import server/row_ids { Id }
 import server/verbs { Verbs }
-import ./access { Accountant, DutyReturns, Entries }
+import ./access { Accountant, Corrections, DutyReturns, Entries }
 import ./calendar
+import ./corrections
 import ./inputs { Paging }
 import ./losses { RecordedLoss }
 import ./removals { PostedEntry }
@@ -30,7 +31,7 @@ pub fn add_routes(edit router: http.Router<Text>) {
 
 type AlcoholVolume = Decimal(7)
 
-// The total of a period's entries that have one kind and one rate.
+// The total of a period's entries, or a correction's, that have one kind and one rate.
 data Line is Json, Row {
   kind: EntryKind,
   rate: Rate,
@@ -39,12 +40,51 @@ data Line is Json, Row {
   amount: Money,
 }
 
+// The columns of a `Line`, from an `entry` that's joined to its removal.
+const line_columns: Sql = """
+  entry.kind, entry.price, entry.per, sum(entry.liters) as liters,
+    sum(entry.liters * abv * 0.01) as liters_of_alcohol, sum(amount) as amount
+  """
+
+fn charged_in(lines: [Line]) -> Money {
+  lines.filter(line => line.kind != :credit).sum(line => line.amount)
+}
+
+fn credited_in(lines: [Line]) -> Money {
+  lines.filter(line => line.kind == :credit).sum(line => line.amount)
+}
+
+data Adjustment is Json { correction: Flat<corrections.Recorded>, lines: List<Line>, amount: Money }
+data CorrectionLine is Row { correction_id: Id<Corrections>, line: Line }
+
+fn adjustments_for(edit tx: Tx, period: Period) -> List<Adjustment> {
+  rows = corrections.for_period(period)
+  lines_by_id = tx.all<CorrectionLine>("""
+    select {line_columns}, correction_id
+    from {access.correction_entries()} entry join {access.removals()} on removal.id = removal_id
+    where correction_id in (select id from {rows})
+    group by 1, 2, 3, correction_id order by entry.kind = 'credit', 1, 2, 3
+    """)
+    .group_by(found => found.correction_id)
+
+  tx.all<corrections.Recorded>("select * from {rows} order by id").map(correction => {
+    lines = (lines_by_id.get(correction.id) else []).map(found => found.line)
+    Adjustment {
+      correction: Flat(correction),
+      lines,
+      amount: charged_in(lines) - credited_in(lines),
+    }
+  })
+}
+
 // `due` is negative if the brewery is owed money.
 data Statement is Json {
   charged: Money,
   credited: Money,
+  adjusted: Money,
   due: Money,
   lines: List<Line>,
+  corrections: List<Adjustment>,
   excessive_losses: List<RecordedLoss>,
   lost_within_allowance: Volume,
 }
@@ -56,18 +96,20 @@ fn entries_in(period: Period) -> sql.Rows<Entries> {
 
 fn prepare(edit tx: Tx, period: Period) -> Statement {
   lines = tx.all<Line>("""
-    select kind, duty_entry.price, duty_entry.per, sum(duty_entry.liters) as liters,
-      sum(duty_entry.liters * abv * 0.01) as liters_of_alcohol, sum(amount) as amount
-    from {entries_in(period)} join {access.removals()} on removal.id = removal_id
+    select {line_columns}
+    from {entries_in(period)} entry join {access.removals()} on removal.id = removal_id
     group by 1, 2, 3 order by kind = 'credit', 1, 2, 3
     """)
-  charged = lines.filter(line => line.kind != :credit).sum(line => line.amount)
-  credited = lines.filter(line => line.kind == :credit).sum(line => line.amount)
+  (charged, credited) = (charged_in(lines), credited_in(lines))
+  adjustments = adjustments_for(edit tx, period)
+  adjusted = adjustments.sum(adjustment => adjustment.amount)
   Statement {
     charged,
     credited,
-    due: charged - credited,
+    adjusted,
+    due: charged - credited + adjusted,
     lines,
+    corrections: adjustments,
     excessive_losses: losses.excessive_in(edit tx, period),
     lost_within_allowance: losses.within_allowance_in(edit tx, period),
   }
@@ -127,6 +169,7 @@ fn list_filed(_: SignedIn<Text>, paging: Paging) -> Page<Filing> {
 fn show_filed(_: SignedIn<Text>, edit tx: Tx, id: Id<DutyReturns>) -> FiledReturn {
   claim prepare never called
   claim access.entries never called and access.losses never called
+  claim access.corrections never called and access.correction_entries never called
 
   error.found(tx.find<Stored>(access.duty_returns(), id)).view()
 }

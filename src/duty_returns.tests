@@ -81,7 +81,7 @@ fn lose_in_transfers(crew: Crew) {
 
 const january_as_filed: [Str] = [
   `{"id":1,"last_day":"2027-01-31","filed_by":4,"filed_at":"",`,
-  `"charged":126.83,"credited":20.55,"due":106.28,"lines":[`,
+  `"charged":126.83,"credited":20.55,"adjusted":0.00,"due":106.28,"lines":[`,
   `{"kind":"sale","rate":{"price":20.000000,"per":"liter_of_alcohol"},`,
   `"liters":50.000,"liters_of_alcohol":2.5000000,"amount":50.00},`,
   `{"kind":"sale","rate":{"price":21.780000,"per":"liter_of_alcohol"},`,
@@ -90,7 +90,7 @@ const january_as_filed: [Str] = [
   `"liters":50.000,"liters_of_alcohol":2.5000000,"amount":54.45},`,
   `{"kind":"credit","rate":{"price":20.000000,"per":"liter_of_alcohol"},`,
   `"liters":20.555,"liters_of_alcohol":1.0277500,"amount":20.55}],`,
-  `"excessive_losses":[{"id":1,"day":"2027-01-05","batch_id":1,"stage":"write_off",`,
+  `"corrections":[],"excessive_losses":[{"id":1,"day":"2027-01-05","batch_id":1,"stage":"write_off",`,
   `"handled":1.000,"lost":1.000,"allowance":0.00,"is_excessive":true,"explanation":"A sample."}],`,
   `"lost_within_allowance":0.000}`,
 ]

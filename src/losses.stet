@@ -11,7 +11,7 @@ import server/row_ids { Id }
 import server/verbs { Verbs }
 import ./access { Batches, Brewer, Losses }
 import ./calendar
-import ./inputs { Paging }
+import ./inputs { Paging, Reason }
 import ./policy
 import ./rules/days { Period }
 import ./rules/loss { Loss, Stage }
@@ -82,7 +82,6 @@ fn list_losses(_: SignedIn<Text>, filter: Filter, paging: Paging) -> Page<Record
   db.page<RecordedLoss>(rows, "id", paging.page())
 }
 
-type Reason = Text where not it.is_blank() and it.char_count() <= 2000
 data Explanation is Json { text: Reason }
 
 fn explain(brewer: Brewer, edit tx: Tx, id: Id<Losses>, explanation: Explanation) {

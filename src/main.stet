@@ -26,6 +26,7 @@ import ./packaging
 import ./policy
 import ./rate_tables
 import ./removals
+import ./rules/correction { is_filed }
 import ./rules/duty { Removal }
 import ./rules/rates
 import ./rules/stock { Stock }
@@ -49,16 +50,22 @@ claim before Stock.write_off(_, _, day) inside db.change {
   any calendar.open_day(_, _) returned open { open == day }
 }
 
-claim before Stock.ship(_, _, _, terms) inside db.change {
-  any calendar.open_day(_, _) returned open { open == terms.day }
-}
-
-claim before removals.add(_, _, _, _, new) inside db.change {
-  any calendar.open_day(_, _) returned open { open == new.shipped_on }
-}
-
 claim before Stock.take_back(_, _, _, day) inside db.change {
   any calendar.open_day(_, _) returned open { open == day }
+}
+
+// Beer never leaves in the future. It leaves on a filed day only as a correction that has a reason,
+// and that follows the latest return.
+claim before Stock.ship(_, _, _, terms) inside db.change {
+  (any calendar.today() returned today { terms.day <= today })
+    and any calendar.grounds_for(_, day, _) returned _ { day == terms.day }
+}
+
+claim before removals.add(_, _, _, _, new, correction) inside db.change {
+  (any calendar.today() returned today { new.shipped_on <= today })
+    and any calendar.filed_through(_) returned filed {
+      correction?.follows == if is_filed(new.shipped_on, filed) { filed } else { none }
+    }
 }
 
 // Proof may have arrived in a filed period, but not in the future.
@@ -83,7 +90,7 @@ claim before packaging.add_lot(_, _, source, _, keg, _) inside db.change {
 }
 
 // A new removal has the rate for its strength, in the table that was looked up for the day it left.
-claim before removals.add(_, _, _, _, new) inside db.change {
+claim before removals.add(_, _, _, _, new, _) inside db.change {
   any rate_tables.in_force(_, day) returned bands {
     day == new.shipped_on and rates.is_rate_for(bands, new.abv, new.rate)
   }

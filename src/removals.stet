@@ -1,5 +1,6 @@
 // Removals, with their charges and credits. All of those are written here, so that a removal's
-// entries are always the ones that rules/duty derives from it.
+// entries, with those of its corrections, always add up to the ones that rules/duty derives from
+// it.
 import error
 import format { Flat }
 import json { Json }
@@ -10,11 +11,13 @@ import server/http { SignedIn }
 import server/row
 import server/row_ids { Id }
 import server/verbs { Verbs }
-import ./access { Ledger, Lots, Removals, Shipments }
+import ./access { Corrections, Ledger, Lots, Removals, Shipments }
 import ./batches { Lineage }
 import ./calendar
+import ./corrections { Correction }
 import ./inputs { Paging }
 import ./lots
+import ./rules/correction { postings }
 import ./rules/duty { Entry, Removal, Status }
 
 pub fn add_routes(edit router: http.Router<Text>) {
@@ -76,6 +79,7 @@ pub fn add(
   shipment_id: Id<Shipments>,
   lot_id: Id<Lots>,
   new: Removal,
+  correction: Correction?,
 ) {
   require new.proved_on is none and new.returned_on is none
 
@@ -85,13 +89,19 @@ pub fn add(
       {new.shipped_on}, {new.proof_due})
     returning id
     """))
-  replace_entry(edit tx, ledger, id, none, new.charge())
+  replace_entry(edit tx, ledger, id, none, new.charge(), correction)
 }
 
-pub fn save(edit tx: Tx, ledger: Ledger, stored: Stored, changed: Removal) {
+pub fn save(
+  edit tx: Tx,
+  ledger: Ledger,
+  stored: Stored,
+  changed: Removal,
+  correction: Correction? = none,
+) {
   tx.save(ledger.removals, stored, Stored { ..stored, removal: changed })
-  replace_entry(edit tx, ledger, stored.id, stored.removal.charge(), changed.charge())
-  replace_entry(edit tx, ledger, stored.id, stored.removal.credit(), changed.credit())
+  replace_entry(edit tx, ledger, stored.id, stored.removal.charge(), changed.charge(), correction)
+  replace_entry(edit tx, ledger, stored.id, stored.removal.credit(), changed.credit(), correction)
 }
 
 pub fn delete(edit tx: Tx, ledger: Ledger, stored: Stored) {
@@ -101,23 +111,45 @@ pub fn delete(edit tx: Tx, ledger: Ledger, stored: Stored) {
 
 pub data PostedEntry is Json, Row { removal_id: Id<Removals>, entry: Flat<Entry> }
 
-// An entry that hasn't changed is left alone, since it may be on a filed return.
-fn replace_entry(edit tx: Tx, ledger: Ledger, id: Id<Removals>, before: Entry?, after: Entry?) {
-  if before == after { return }
-  if before is some(entry) {
-    tx.must_change("delete from {ledger.entries} where removal_id = {id} and kind = {entry.kind}")
-  }
+data CorrectionEntry is Row {
+  correction_id: Id<Corrections>,
+  removal_id: Id<Removals>,
+  entry: Entry,
+}
 
-  if after is some(entry) {
-    tx.insert(ledger.entries, PostedEntry { removal_id: id, entry: Flat(entry) })
+// With no correction, everything is posted in place, which the database refuses on a filed day.
+fn replace_entry(
+  edit tx: Tx,
+  ledger: Ledger,
+  id: Id<Removals>,
+  before: Entry?,
+  after: Entry?,
+  correction: Correction?,
+) {
+  for posting in postings(before, after, correction?.follows) {
+    match posting {
+      :delete(entry) => tx.must_change(
+        "delete from {ledger.entries} where removal_id = {id} and kind = {entry.kind}"
+      )
+      :add(entry) => tx.insert(ledger.entries, PostedEntry { removal_id: id, entry: Flat(entry) })
+      :correct(entry) => {
+        correction_id = correction?.id else panic("only a correction has filed days to post to")
+        tx.insert(ledger.correction_entries, CorrectionEntry {
+          correction_id,
+          removal_id: id,
+          entry,
+        })
+      }
+    }
   }
 }
 
 // Picks out the rows that `Removal.status` gives this status.
 fn with_status(status: Status, today: Date) -> sql.Rows<Removals> {
-  is_charged = status != :exempt
-  rows = access.removals()
-    .where("exists (select 1 from {access.entries()} where removal_id = removal.id) = {is_charged}")
+  is_exempt = status == :exempt
+  rows = access.removals().where("""
+    ((proved_on is not null or returned = liters and returned_on <= proof_due) is true) = {is_exempt}
+    """)
   match status {
     :exempt => rows
     :awaiting_proof => rows.where("proof_due >= {today}")

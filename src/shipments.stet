@@ -10,12 +10,14 @@ import server/row_ids { Id }
 import server/verbs { Verbs }
 import ./access { Dispatcher, Lots, Shipments }
 import ./calendar
+import ./corrections { Correction, Subject }
 import ./database { reference_key }
-import ./inputs { Lines, Name, Paging }
+import ./inputs { Lines, Name, Paging, Reason }
 import ./lots { Lot }
 import ./policy
 import ./rate_tables
 import ./removals { RemovalView }
+import ./rules/correction { Grounds }
 import ./rules/days
 import ./rules/stock { Terms }
 import ./rules/units { CaseCount }
@@ -79,19 +81,22 @@ data NewShipment is Json {
   kegs: Lines<Name> = [],
   cases: Lines<CaseLine> = [],
   day: Date?,
+  correction: Reason?,
 }
 
 fn add_sale(dispatcher: Dispatcher, edit tx: Tx, new: NewShipment) -> Created<ShipmentView> {
-  day = calendar.open_day(edit tx, new.day)
+  day = calendar.day_so_far(new.day)
+  grounds = calendar.grounds_for(edit tx, day, new.correction)
   terms = Terms { day, bands: rate_tables.in_force(edit tx, day), proof_due: none }
-  Created(add_shipment(edit tx, dispatcher, new, terms))
+  Created(add_shipment(edit tx, dispatcher, new, terms, grounds))
 }
 
 fn add_export(dispatcher: Dispatcher, edit tx: Tx, new: NewShipment) -> Created<ShipmentView> {
-  day = calendar.open_day(edit tx, new.day)
+  day = calendar.day_so_far(new.day)
+  grounds = calendar.grounds_for(edit tx, day, new.correction)
   proof_due = days.after(day, policy.proof_days(edit tx))
   terms = Terms { day, bands: rate_tables.in_force(edit tx, day), proof_due }
-  Created(add_shipment(edit tx, dispatcher, new, terms))
+  Created(add_shipment(edit tx, dispatcher, new, terms, grounds))
 }
 
 fn add_shipment(
@@ -99,6 +104,7 @@ fn add_shipment(
   dispatcher: Dispatcher,
   new: NewShipment,
   terms: Terms,
+  grounds: Grounds?,
 ) -> ShipmentView {
   if new.kegs.is_empty() and new.cases.is_empty() {
     fail error.bad_request("A shipment needs kegs or cases.")
@@ -115,12 +121,15 @@ fn add_shipment(
     """)
     else fail error.conflict("Another shipment has that reference.", code: "reference_taken")
 
+  subject = Subject { kind: :shipment, shipment_id: id }
+  correction =
+    corrections.record(edit tx, access.ledger_for(dispatcher), dispatcher.id, subject, grounds)
   for keg in new.kegs {
-    ship(edit tx, dispatcher, id, lots.in_known_keg(edit tx, keg), none, terms)
+    ship(edit tx, dispatcher, id, lots.in_known_keg(edit tx, keg), none, terms, correction)
   }
 
   for line in new.cases {
-    ship(edit tx, dispatcher, id, lots.find(edit tx, line.lot_id), line.count, terms)
+    ship(edit tx, dispatcher, id, lots.find(edit tx, line.lot_id), line.count, terms, correction)
   }
 
   view(edit tx, id)
@@ -133,12 +142,13 @@ fn ship(
   lot: Lot,
   cases: CaseCount?,
   terms: Terms,
+  correction: Correction?,
 ) {
-  claim before removals.add(_, _, _, lot_id, new) { lot_id == lot.id and new.abv == lot.abv }
+  claim before removals.add(_, _, _, lot_id, new, _) { lot_id == lot.id and new.abv == lot.abv }
 
   rows = access.lots_to_dispatch(dispatcher)
   removal = lots.update(edit tx, rows, lot, stock => stock.ship(cases, lot.abv, terms))
-  removals.add(edit tx, access.ledger_for(dispatcher), id, lot.id, removal)
+  removals.add(edit tx, access.ledger_for(dispatcher), id, lot.id, removal, correction)
 }
 
 // `document` names the evidence, such as a customs declaration, and `day` is when it arrived.

@@ -7,7 +7,7 @@ import sql { Row }
 import time { Date }
 import ./days
 import ./rates { Bands, Rate }
-import ./units { Liters, Money, Percent, PositiveLiters }
+import ./units { Liters, Money, Percent, PositiveLiters, Volume }
 
 // There has to be a day after it.
 pub type Deadline = Date where it.year < 9999
@@ -35,8 +35,9 @@ pub type EntryKind = sale | unproved_export | credit
 pub EntryKind is Json
 pub EntryKind is Row
 
-// A charge or a credit. It belongs to the period that holds its day.
-pub data Entry { kind: EntryKind, day: Date, liters: Liters, rate: Rate, amount: Money }
+// A charge or a credit. It belongs to the period that holds its day. Only one that a correction
+// takes off has negative liters and a negative amount.
+pub data Entry { kind: EntryKind, day: Date, liters: Volume, rate: Rate, amount: Money }
 pub Entry is Json
 pub Entry is Row
 

@@ -1,0 +1,70 @@
+import keys
+import server/scenarios
+import ./january { draft, export, lines, reason, sell, totals, with_january }
+import ./scenes { Crew, created, file_through, refusal, return_keg, test_keys }
+
+with scenarios
+with Keys, keys.KeyChecks = test_keys()
+
+test "a sale that's found late gets its own day's rate, and is on the next return alone" {
+  with_january(crew => {
+    expect refusal(sell(crew, "S3", :keg("K4"), "01-28", none)) == "period_filed"
+    expect sell(crew, "S3", :keg("K4"), "01-28", " ").status() == 400
+    sale = created(sell(crew, "S3", :keg("K4"), "01-28"))
+    expect sale.json_at("removals.0.charge.amount") == "50.00"
+    expect sale.json_at("removals.0.charge.rate.price") == "20.000000"
+    expect sale.text_at("removals.0.charge.day") == "2026-01-28"
+
+    listed: [Str] = [
+      `[{"id":1,"kind":"shipment","shipment_id":5,"reason":"Note found in the van","recorded_by":3,`,
+      `"lines":[{"kind":"sale","rate":{"price":20.000000,"per":"liter_of_alcohol"},`,
+      `"liters":50.000,"liters_of_alcohol":2.5000000,"amount":50.00}],"amount":50.00}]`,
+    ]
+    expect draft(crew).json_at("corrections") == listed.join("")
+    expect totals(draft(crew)) == "50.00 0.00 50.00 100.00"
+    expect totals(draft(crew, "02-01")) == "0.00 0.00 50.00 50.00"
+
+    _ = created(return_keg(crew, "K4", 10, "2026-02-10"))
+    february = created(file_through(crew, "2026-02-28"))
+    expect totals(february) == "50.00 10.00 50.00 90.00"
+    expect february.json_at("corrections") == listed.join("")
+    expect crew.accountant.get("/duty-returns/2").body == february.body
+    expect draft(crew, "03-31").json_at("corrections") == "[]"
+    expect totals(draft(crew, "03-31")) == "0.00 0.00 0.00 0.00"
+  })
+}
+
+test "a late export's charge is in its correction only if that day is filed too" {
+  with_january(crew => {
+    early = created(export(crew, "E3", :keg("K4"), "01-10"))
+    late = created(export(crew, "E4", :cases(5), "01-30"))
+    expect early.text_at("removals.0.charge.day") == "2026-01-21"
+    expect late.text_at("removals.0.charge.day") == "2026-02-10"
+    expect late.json_at("removals.0.charge.amount") == "30.00"
+
+    statement = draft(crew)
+    expect lines(statement, 0) == ["unproved_export 20 50 2.5 50.00"]
+    expect lines(statement, 1) == [] and statement.json_at("corrections.1.amount") == "0.00"
+    expect totals(statement) == "80.00 0.00 50.00 130.00"
+    expect crew.accountant.get("/removals?status=taxable").int_at("items.size") == 6
+  })
+}
+
+test "a late export's deadline is the present number of days after it left" {
+  with_january(crew => {
+    scenes.set_proof_days(crew, 3)
+    expect export(crew, "E3", :keg("K4"), "01-10").text_at("removals.0.proof_due") == "2026-01-13"
+  })
+}
+
+test "a reason is checked as an explanation is, whether or not it's needed" {
+  with_january(crew => {
+    day = each("01-31", "02-01")
+    for bad in ["", "\t\n", "é".repeat(2001), "a\u{0}"] {
+      expect sell(crew, "S3", :cases(1), day, bad).status() == 400
+    }
+
+    _ = created(sell(crew, "S3", :cases(1), day, "é".repeat(2000)))
+    expect draft(crew).int_at("corrections.size") == if day == "01-31" { 1 } else { 0 }
+  })
+}

@@ -1,0 +1,50 @@
+// Putting a filed day right. Its entries stay as they were filed, and a correction carries the
+// difference to the next return.
+import time { Date }
+import ./days
+import ./duty { Entry }
+
+// Why a write may change the days up to `filed_through`.
+pub data Grounds { reason: Text, filed_through: Date }
+
+pub spec fn is_filed(day: Date, filed_through: Date?) -> Bool {
+  filed_through is some(last) and day <= last
+}
+
+// For a write that reaches back to `day`. It's none if that's open, so the write is an ordinary
+// one.
+pub fn grounds_for(day: Date, filed_through: Date?, reason: Text?) -> Grounds? {
+  claim fails == (is_filed(day, filed_through) and reason is none)
+  claim if succeeds { (result is not none) == is_filed(day, filed_through) }
+  claim if succeeds and result is some(grounds) {
+    grounds.reason == reason and grounds.filed_through == filed_through
+  }
+
+  if reason is some(given) and filed_through is some(last) and day <= last {
+    return Grounds { reason: given, filed_through: last }
+  }
+
+  days.check_unfiled(day, filed_through)
+  none
+}
+
+// The open period's entries are deleted and added in place. A correction's are only ever added.
+pub type Posting = delete(Entry) | add(Entry) | correct(Entry)
+
+// What to write so that a removal's charge, or its credit, goes from `before` to `after`.
+pub fn postings(before: Entry?, after: Entry?, filed_through: Date?) -> List<Posting> {
+  var writes = List<Posting>()
+  if before == after { return writes }
+  if before is some(entry) {
+    was_filed = filed_through is some(last) and entry.day <= last
+    taken_off = Entry { ..entry, liters: -entry.liters, amount: -entry.amount }
+    writes.push(if was_filed { :correct(taken_off) } else { :delete(entry) })
+  }
+
+  if after is some(entry) {
+    is_late = filed_through is some(last) and entry.day <= last
+    writes.push(if is_late { :correct(entry) } else { :add(entry) })
+  }
+
+  writes
+}
