@@ -1,6 +1,6 @@
 import keys
 import server/scenarios
-import ./january { draft, export, lines, reason, sell, totals, with_january }
+import ./january { draft, entries, export, lines, reason, sell, totals, with_january }
 import ./scenes { Crew, created, file_through, refusal, return_keg, test_keys }
 
 with scenarios
@@ -66,5 +66,22 @@ test "a reason is checked as an explanation is, whether or not it's needed" {
 
     _ = created(sell(crew, "S3", :cases(1), day, "é".repeat(2000)))
     expect draft(crew).int_at("corrections.size") == if day == "01-31" { 1 } else { 0 }
+  })
+}
+
+test "a correction's entries are listed apart from the returns' own" {
+  with_january(crew => {
+    _ = created(sell(crew, "S3", :keg("K4"), "01-28"))
+    _ = created(export(crew, "E3", :cases(1), "01-10"))
+    _ = created(export(crew, "E4", :cases(2), "01-30"))
+    expect entries(crew, "correction_id=1") == ["01-28 #5 sale 50 50.00"]
+    expect entries(crew, "correction_id=2") == ["01-21 #6 unproved_export 6 6.00"]
+    expect entries(crew, "correction_id=3") == [] and entries(crew, "correction_id=4") == []
+    expect entries(crew, "first_day=2026-01-21")
+      == ["02-05 #4 unproved_export 50 50.00", "02-10 #7 unproved_export 12 12.00"]
+
+    expect entries(crew, "correction_id=1&first_day=2026-01-28&last_day=2026-01-28").size == 1
+    expect entries(crew, "correction_id=1&first_day=2026-01-29") == []
+    expect entries(crew, "correction_id=1&last_day=2026-01-27") == []
   })
 }

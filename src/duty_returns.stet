@@ -174,9 +174,15 @@ fn show_filed(_: SignedIn<Text>, edit tx: Tx, id: Id<DutyReturns>) -> FiledRetur
   error.found(tx.find<Stored>(access.duty_returns(), id)).view()
 }
 
-data Range is http.Query { first_day: Date?, last_day: Date? }
+data Filter is http.Query { first_day: Date?, last_day: Date?, correction_id: Int? }
 
-fn list_entries(_: SignedIn<Text>, range: Range, paging: Paging) -> Page<PostedEntry> {
-  period = Period { first_day: range.first_day, last_day: calendar.day_so_far(range.last_day) }
-  db.page<PostedEntry>(entries_in(period), "day, removal_id, kind", paging.page())
+fn list_entries(_: SignedIn<Text>, filter: Filter, paging: Paging) -> Page<PostedEntry> {
+  period = Period { first_day: filter.first_day, last_day: calendar.day_so_far(filter.last_day) }
+  id = filter.correction_id
+    else return db.page<PostedEntry>(entries_in(period), "day, removal_id, kind", paging.page())
+
+  // A correction may take an entry off and put another on, which only their signs tell apart.
+  var rows = access.correction_entries().where("correction_id = {id} and day <= {period.last_day}")
+  if period.first_day is some(first) { rows = rows.where("day >= {first}") }
+  db.page<PostedEntry>(rows, "day, removal_id, kind, liters", paging.page())
 }

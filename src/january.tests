@@ -2,6 +2,7 @@
 // 2026, and are written as "01-28".
 import json { Json }
 import server/scenarios { Reply }
+import ./model/diary
 import ./rules/rates { Band, FinePrice, Price }
 import ./rules/units { Money, Volume }
 import ./scenes {
@@ -92,6 +93,16 @@ fn Line.summary(self) -> Text {
 // Each line of one of a statement's corrections: its kind, price, liters, alcohol and amount.
 pub fn lines(statement: Reply, at: Int = 0) -> List<Text> {
   json.decode<List<Line>>(statement.json_at("corrections.{at}.lines")).map(line => line.summary())
+}
+
+data Entry is Json { removal_id: Int, kind: Text, day: Text, liters: Volume, amount: Money }
+
+// Each entry on every page of /duty-entries: its day, removal, kind, liters and amount.
+pub fn entries(crew: Crew, query: Str) -> List<Text> {
+  diary.list<Entry>(crew.accountant, "/duty-entries?{query}").map(entry => {
+    liters = entry.liters.text().without_trailing_zeros()
+    "{entry.day.trim_prefix("2026-")} #{entry.removal_id} {entry.kind} {liters} {entry.amount}"
+  })
 }
 
 // January's return, and the entries behind it.
