@@ -1,6 +1,8 @@
 import keys
 import server/scenarios
-import ./january { draft, entries, export, lines, reason, sell, totals, with_january }
+import ./january {
+  draft, e1, e2, entries, export, lines, reason, sell, show_proof, totals, with_january,
+}
 import ./scenes { Crew, created, file_through, refusal, return_keg, test_keys }
 
 with scenarios
@@ -83,5 +85,44 @@ test "a correction's entries are listed apart from the returns' own" {
     expect entries(crew, "correction_id=1&first_day=2026-01-28&last_day=2026-01-28").size == 1
     expect entries(crew, "correction_id=1&first_day=2026-01-29") == []
     expect entries(crew, "correction_id=1&last_day=2026-01-27") == []
+  })
+}
+
+test "proof that came in time takes a filed charge off, and its credit with it" {
+  with_january(crew => {
+    _ = created(return_keg(crew, "K2", 10, "2026-02-03"))
+    expect totals(draft(crew)) == "50.00 10.00 0.00 40.00"
+    expect refusal(show_proof(crew, e1, "01-19")) == "proof_too_late"
+    expect refusal(show_proof(crew, e1, "01-18", none)) == "period_filed"
+    expect created(show_proof(crew, e1, "01-18")).text_at("removals.0.status") == "exempt"
+    expect refusal(show_proof(crew, e1, "01-18")) == "already_proved"
+    expect crew.accountant.get("/removals?status=exempt").int_at("items.0.id") == e1
+    expect crew.accountant.get("/removals?status=taxable").int_at("items.size") == 3
+
+    statement = draft(crew)
+    expect statement.text_at("corrections.0.kind") == "proof"
+    expect statement.int_at("corrections.0.shipment_id") == e1
+    expect lines(statement) == ["unproved_export 20 -50 -2.5 -50.00"]
+    expect totals(statement) == "50.00 0.00 -50.00 0.00"
+
+    // This one's charge is in the open period.
+    _ = created(show_proof(crew, e2, "01-30"))
+    expect draft(crew).int_at("corrections.size") == 1
+    expect totals(draft(crew)) == "0.00 0.00 -50.00 -50.00"
+  })
+}
+
+test "proof of several kegs is one correction, which takes back a filed credit too" {
+  with_january(crew => {
+    note = `{"reference":"E3","customer":"Bar","kegs":["K4","K1"],"cases":[{"lot_id":5,"count":1}],`
+    id = created(crew.dispatcher.post("/exports", note + `"day":"2026-02-01"}`)).int_at("id")
+    _ = created(return_keg(crew, "K4", 50, "2026-02-11"))  // It's in time, so it has no charge.
+    _ = created(return_keg(crew, "K1", 5, "2026-02-12"))
+    _ = created(file_through(crew, "2026-02-28"))
+
+    _ = created(show_proof(crew, id, "02-11"))
+    march = draft(crew, "03-31")
+    expect march.int_at("corrections.size") == 1 and totals(march) == "0.00 0.00 -23.10 -23.10"
+    expect lines(march) == ["unproved_export 22 -26 -1.3 -28.60", "credit 22 -5 -0.25 -5.50"]
   })
 }

@@ -65,6 +65,11 @@ pub fn export(
   crew.dispatcher.post("/exports", note(reference, goods, day, correction))
 }
 
+pub fn show_proof(crew: Crew, id: Int, day: Str, correction: Str? = reason) -> Reply {
+  body = json.object().put("document", "MRN 26GB1").put("day", "2026-{day}")
+  crew.dispatcher.post("/shipments/{id}/proof", with_reason(body, correction))
+}
+
 pub fn draft(crew: Crew, last_day: Str = "02-28") -> Reply {
   crew.accountant.get("/duty-returns/draft?last_day=2026-{last_day}")
 }

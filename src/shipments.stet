@@ -17,7 +17,7 @@ import ./lots { Lot }
 import ./policy
 import ./rate_tables
 import ./removals { RemovalView }
-import ./rules/correction { Grounds }
+import ./rules/correction { Grounds, grounds_for }
 import ./rules/days
 import ./rules/stock { Terms }
 import ./rules/units { CaseCount }
@@ -152,7 +152,7 @@ fn ship(
 }
 
 // `document` names the evidence, such as a customs declaration, and `day` is when it arrived.
-data Proof is Json { document: Name, day: Date? }
+data Proof is Json { document: Name, day: Date?, correction: Reason? }
 
 fn add_proof(
   dispatcher: Dispatcher,
@@ -162,14 +162,22 @@ fn add_proof(
 ) -> Created<ShipmentView> {
   _ = find_uncanceled(edit tx, id)
 
-  // Proof that arrived during a filed period still counts, until the charge itself is filed.
+  // Proof that arrived during a filed period still counts. It's a correction only if the charge
+  // itself is filed.
   day = calendar.day_so_far(new.day)
   filed_through = calendar.filed_through(edit tx)
+  ledger = access.ledger_for(dispatcher)
+  var correction: Correction? = none
   for stored in removals.in_shipment(edit tx, id) {
     var proved = copy stored.removal
     proved.accept_proof(day)
-    if stored.removal.charge() is some(charge) { days.check_unfiled(charge.day, filed_through) }
-    removals.save(edit tx, access.ledger_for(dispatcher), stored, proved)
+    if correction is none and stored.removal.charge() is some(charge) {
+      grounds = grounds_for(charge.day, filed_through, new.correction)
+      subject = Subject { kind: :proof, shipment_id: id }
+      correction = corrections.record(edit tx, ledger, dispatcher.id, subject, grounds)
+    }
+
+    removals.save(edit tx, ledger, stored, proved, correction)
   }
 
   tx.must_change("""
