@@ -1,8 +1,10 @@
 import keys
 import server/scenarios
 import ./january {
-  draft, e1, e2, entries, export, lines, reason, sell, show_proof, totals, with_january,
+  correct_the_table_twice, draft, e1, e2, entries, export, lines, put_table, reason, sell,
+  show_proof, totals, with_january,
 }
+import ./rules/rates { Price }
 import ./scenes { Crew, created, file_through, refusal, return_keg, test_keys }
 
 with scenarios
@@ -124,5 +126,35 @@ test "proof of several kegs is one correction, which takes back a filed credit t
     march = draft(crew, "03-31")
     expect march.int_at("corrections.size") == 1 and totals(march) == "0.00 0.00 -23.10 -23.10"
     expect lines(march) == ["unproved_export 22 -26 -1.3 -28.60", "credit 22 -5 -0.25 -5.50"]
+  })
+}
+
+test "a filed table can be corrected again and again, and the returns add up to its last price" {
+  with_january(crew => {
+    expect refusal(put_table(crew, "01-01", 21, none)) == "period_filed"
+    correct_the_table_twice(crew, () => {})
+  })
+}
+
+test "a table that changes no duty is still a correction, and one that undoes another is too" {
+  with_january(crew => {
+    prices: List<Price> = [20, 30, 20]
+    for price in prices { expect put_table(crew, "01-01", price).status() == 204 }
+    expect put_table(crew, "02-01", 23).status() == 204
+
+    statement = draft(crew)
+    expect statement.int_at("corrections.size") == 3 and lines(statement, 0) == []
+    expect statement.json_at("corrections.1.amount") == "70.00"
+    expect statement.json_at("corrections.2.amount") == "-70.00"
+    expect totals(statement) == "50.00 0.00 0.00 50.00"
+  })
+}
+
+test "a keg that's back after its table was corrected is credited at the corrected rate" {
+  with_january(crew => {
+    _ = created(sell(crew, "S3", :cases(1), "02-01", none))
+    expect put_table(crew, "01-01", 10).status() == 204
+    expect return_keg(crew, "K2", 50, "2026-02-03").json_at("credit.amount") == "25.00"
+    expect totals(draft(crew)) == "31.60 25.00 -70.00 -63.40"
   })
 }

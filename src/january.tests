@@ -110,6 +110,59 @@ pub fn entries(crew: Crew, query: Str) -> List<Text> {
   })
 }
 
+// Changes January's table to 21, files February, and changes it to 19. `pause` follows each write.
+pub fn correct_the_table_twice(crew: Crew, pause: fn()) {
+  expect put_table(crew, "01-01", 21).status() == 204
+  pause()
+  statement = draft(crew)
+  expect statement.text_at("corrections.0.kind") == "rate_table"
+  expect statement.text_at("corrections.0.starts_on") == "2026-01-01"
+  expect not statement.contains("shipment_id")
+  expect statement.json_at("corrections.0.amount") == "7.00"
+  expect lines(statement) == [
+    "sale 20 -110 -5.5 -110.00",
+    "sale 21 110 5.5 115.50",
+    "unproved_export 20 -50 -2.5 -50.00",
+    "unproved_export 21 50 2.5 52.50",
+    "credit 20 -20 -1 -20.00",
+    "credit 21 20 1 21.00",
+  ]
+  for limit in [100, 3, 1] {
+    expect entries(crew, "correction_id=1&limit={limit}") == [
+      "01-05 #1 sale -50 -50.00",
+      "01-05 #1 sale 50 52.50",
+      "01-06 #2 sale -60 -60.00",
+      "01-06 #2 sale 60 63.00",
+      "01-19 #3 unproved_export -50 -50.00",
+      "01-19 #3 unproved_export 50 52.50",
+      "01-20 #1 credit -20 -20.00",
+      "01-20 #1 credit 20 21.00",
+    ]
+  }
+
+  february = created(file_through(crew, "2026-02-28"))
+  pause()
+  expect totals(february) == "52.50 0.00 7.00 59.50"
+
+  expect put_table(crew, "01-01", 19).status() == 204
+  pause()
+  march = draft(crew, "03-31")
+  expect march.int_at("corrections.size") == 1 and march.int_at("corrections.0.id") == 2
+  expect totals(march) == "0.00 0.00 -19.00 -19.00"
+  expect crew.accountant.get("/duty-returns/2").body == february.body
+  expect total_due(crew) == 180.50
+}
+
+data Due is Json { due: Money }
+
+// What all the filed returns and today's draft come to.
+pub fn total_due(crew: Crew) -> Money {
+  filed = crew.accountant.get("/duty-returns")
+  names =
+    List.filled_by(filed.int_at("items.size"), at => filed.json_at("items.{at}.id")) + ["draft"]
+  names.sum(name => json.decode<Due>(crew.accountant.get("/duty-returns/{name}").body).due)
+}
+
 // January's return, and the entries behind it.
 pub fn as_filed(crew: Crew) -> List<Text> {
   ["/duty-returns/1", "/duty-entries?last_day=2026-01-31"].map(

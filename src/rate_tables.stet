@@ -6,9 +6,10 @@ import time { Date }
 import server/db { Page, Tx }
 import server/http { SignedIn }
 import server/verbs { Verbs }
-import ./access { Accountant }
+import ./access { Accountant, Ledger }
 import ./calendar
-import ./inputs { Paging }
+import ./corrections { Correction, Subject }
+import ./inputs { Paging, Reason }
 import ./removals
 import ./rules/days
 import ./rules/rates { Band, Bands }
@@ -54,33 +55,35 @@ fn show_table(_: SignedIn<Text>, edit tx: Tx, day: Date) -> RateTable {
   error.found(find_in_force(edit tx, day))
 }
 
-data NewTable is Json { bands: Bands }
+data NewTable is Json { bands: Bands, correction: Reason? }
 
 fn set_table(accountant: Accountant, edit tx: Tx, day: Date, new: NewTable) {
-  days.check_unfiled(day, calendar.filed_through(edit tx))
+  grounds = calendar.grounds_for(edit tx, day, new.correction)
+  ledger = access.ledger_to_reprice(accountant)
+  subject = Subject { kind: :rate_table, starts_on: day }
+  correction = corrections.record(edit tx, ledger, accountant.id, subject, grounds)
+
   bands = access.rate_bands_for(accountant)
   tx.execute("delete from {bands} where starts_on = {day}")
   _ = tx.insert_all(bands, new.bands.map(band => DatedBand { starts_on: day, band }))
-  reprice_from(edit tx, accountant, day)
+  reprice_from(edit tx, ledger, day, correction)
 }
 
 fn delete_table(accountant: Accountant, edit tx: Tx, day: Date) {
   days.check_unfiled(day, calendar.filed_through(edit tx))
   tx.must_change("delete from {access.rate_bands_for(accountant)} where starts_on = {day}")
-  reprice_from(edit tx, accountant, day)
+  reprice_from(edit tx, access.ledger_to_reprice(accountant), day, none)
 }
 
-// Nothing has been paid for a day that's unfiled, so its removals follow a corrected table.
-fn reprice_from(edit tx: Tx, accountant: Accountant, first_day: Date) {
-  for day in removals.days_from(edit tx, first_day) {
+// Stops at the next table, since an old one may have years of removals after it.
+fn reprice_from(edit tx: Tx, ledger: Ledger, first_day: Date, correction: Correction?) {
+  next_start = tx.one<Date>(
+    "select starts_on from {access.rate_bands()} where starts_on > {first_day} order by 1 limit 1"
+  )
+  for day in removals.days_from(edit tx, first_day, next_start) {
     bands = in_force(edit tx, day)
     for stored in removals.shipped_on(edit tx, day) {
-      removals.save(
-        edit tx,
-        access.ledger_to_reprice(accountant),
-        stored,
-        stored.removal.repriced(bands),
-      )
+      removals.save(edit tx, ledger, stored, stored.removal.repriced(bands), correction)
     }
   }
 }

@@ -62,11 +62,11 @@ pub fn latest_of(edit tx: Tx, id: Id<Lots>) -> Stored? {
   tx.one<Stored>("select * from {access.removals()} where lot_id = {id} order by id desc limit 1")
 }
 
-// The days on which beer left, from `first_day` on.
-pub fn days_from(edit tx: Tx, first_day: Date) -> List<Date> {
-  tx.all<Date>(
-    "select distinct shipped_on from {access.removals()} where shipped_on >= {first_day} order by 1"
-  )
+// The days on which beer left, from `first_day` on, and before `end` if there is one.
+pub fn days_from(edit tx: Tx, first_day: Date, end: Date?) -> List<Date> {
+  var rows = access.removals().where("shipped_on >= {first_day}")
+  if end is some(day) { rows = rows.where("shipped_on < {day}") }
+  tx.all<Date>("select distinct shipped_on from {rows} order by 1")
 }
 
 pub fn shipped_on(edit tx: Tx, day: Date) -> List<Stored> {
