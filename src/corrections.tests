@@ -1,8 +1,8 @@
 import keys
 import server/scenarios
 import ./january {
-  correct_the_table_twice, draft, e1, e2, entries, export, lines, put_table, reason, sell,
-  show_proof, totals, with_january,
+  cancel, case_lot, correct_the_table_twice, draft, e1, e2, entries, export, lines, put_table, note,
+  reason, s1, s2, sell, table_body, show_proof, totals, with_january,
 }
 import ./rules/rates { Price }
 import ./scenes { Crew, created, file_through, refusal, return_keg, test_keys }
@@ -156,5 +156,115 @@ test "a keg that's back after its table was corrected is credited at the correct
     expect put_table(crew, "01-01", 10).status() == 204
     expect return_keg(crew, "K2", 50, "2026-02-03").json_at("credit.amount") == "25.00"
     expect totals(draft(crew)) == "31.60 25.00 -70.00 -63.40"
+  })
+}
+
+fn listed_ids(crew: Crew, query: Str) -> List<Int> {
+  page = crew.accountant.get("/removals?{query}")
+  List.filled_by(page.int_at("items.size"), at => page.int_at("items.{at}.id"))
+}
+
+test "a sale that never happened is taken off, can still be traced, and can be entered again" {
+  with_january(crew => {
+    expect refusal(cancel(crew, s2, none)) == "period_filed"
+    expect cancel(crew, s2, " ").status() == 400
+    expect cancel(crew, s2).status() == 204
+    expect refusal(cancel(crew, s2)) == "shipment_canceled"
+    expect crew.brewer.get("/lots").json_at("items.{case_lot - 1}.on_site") == "600.000"
+
+    expect draft(crew).text_at("corrections.0.kind") == "cancellation"
+    expect draft(crew).int_at("corrections.0.shipment_id") == s2
+    expect lines(draft(crew)) == ["sale 20 -60 -3 -60.00"]
+    expect totals(draft(crew)) == "50.00 0.00 -60.00 -10.00"
+    expect entries(crew, "correction_id=1") == ["01-06 #2 sale -60 -60.00"]
+
+    expect listed_ids(crew, "") == [s1, e1, e2]
+      and listed_ids(crew, "status=taxable") == [s1, e1, e2]
+    expect listed_ids(crew, "status=exempt") == [] and listed_ids(crew, "lot_id={case_lot}") == []
+    expect crew.accountant.get("/removals?status=canceled").status() == 400
+    expect crew.accountant.get("/shipments/{s2}").json_at("removals") == "[]"
+    traced = crew.accountant.get("/removals/{s2}")
+    expect traced.text_at("status") == "canceled" and traced.text_at("batch.name") == "Pale"
+    expect not traced.contains("charge") and not traced.contains("is_canceled")
+
+    _ = created(sell(crew, "S2", :cases(8), "01-06"))
+    expect draft(crew).json_at("corrections.0.amount") == "-60.00"
+    expect draft(crew).json_at("corrections.1.amount") == "48.00"
+    expect totals(draft(crew)) == "50.00 0.00 -12.00 38.00"
+  })
+}
+
+test "a table that's added on a filed day reprices from there, and a cancellation gives that back" {
+  with_january(crew => {
+    first_sale = crew.accountant.get("/removals/{s1}").body
+    expect put_table(crew, "01-06", 20.333).status() == 204
+    expect crew.accountant.get("/removals/{s1}").body == first_sale
+    expect [s2, e1, e2].map(id => crew.accountant.get("/removals/{id}").json_at("charge.amount"))
+      == ["60.99", "50.83", "50.83"]
+    expect totals(draft(crew)) == "50.83 0.00 1.82 52.65"
+    expect refusal(crew.accountant.delete("/rate-tables/2026-01-06")) == "period_filed"
+
+    expect cancel(crew, s2).status() == 204
+    expect lines(draft(crew), 1) == ["sale 20.333 -60 -3 -60.99"]
+    expect totals(draft(crew)) == "50.83 0.00 -59.17 -8.34"
+
+    // Nothing more is given back for the canceled sale.
+    expect put_table(crew, "01-06", 10).status() == 204
+    expect lines(draft(crew), 2)
+      == ["unproved_export 10 50 2.5 25.00", "unproved_export 20.333 -50 -2.5 -50.83"]
+  })
+}
+
+test "a canceled export loses its open charge in place, and its keg can't come back from it" {
+  with_january(crew => {
+    expect cancel(crew, e2).status() == 204
+    expect lines(draft(crew)) == [] and totals(draft(crew)) == "0.00 0.00 0.00 0.00"
+    expect crew.accountant.get("/removals/{e2}").text_at("status") == "canceled"
+    expect refusal(return_keg(crew, "K3", 0, "2026-02-01")) == "keg_not_out"
+    expect refusal(show_proof(crew, e2, "01-30")) == "shipment_canceled"
+
+    _ = created(sell(crew, "E2", :keg("K3"), "01-24"))
+    expect return_keg(crew, "K3", 5, "2026-02-01").json_at("credit.amount") == "5.00"
+  })
+}
+
+test "a cancellation in the open period is an ordinary one, whatever its body" {
+  with_january(crew => {
+    for body in ["", `{}`, `{"correction":null}`, `{"correction":"Why"}`, `{"by":"Dan"}`] {
+      sale = created(sell(crew, "S3", :keg("K4"), "02-01", none))
+      expect crew.dispatcher.post("/shipments/{sale.int_at("id")}/cancellation", body).status()
+        == 204
+      expect crew.accountant.get("/removals/{sale.int_at("removals.0.id")}").status() == 404
+    }
+
+    expect draft(crew).json_at("corrections") == "[]"
+  })
+}
+
+test "a reason lifts no other refusal, and a refused write records nothing" {
+  with_january(crew => {
+    expect crew.accountant.post("/sales", note("S3", :cases(1), "01-28")).status() == 403
+    expect crew.dispatcher.put("/rate-tables/2026-01-01", table_body(21)).status() == 403
+    expect refusal(sell(crew, "s1", :cases(1), "01-28")) == "reference_taken"
+    expect refusal(sell(crew, "S3", :cases(91), "01-28")) == "not_in_stock"
+    expect refusal(sell(crew, "S3", :cases(1), "01-01")) == "out_of_order"
+    expect refusal(cancel(crew, s1)) == "keg_returned"
+    expect refusal(show_proof(crew, s2, "01-10")) == "not_an_export"
+    for (year, code) in [("2025", "no_rate_table"), ("2028", "day_in_future")] {
+      body = note("S3", :cases(1), "01-28").replace("2026", year)
+      expect refusal(crew.dispatcher.post(each("/sales", "/exports"), body)) == code
+    }
+
+    _ = created(sell(crew, "S3", :cases(1), "02-02"))
+    expect draft(crew).json_at("corrections") == "[]"
+    expect totals(draft(crew)) == "56.60 0.00 0.00 56.60"
+  })
+}
+
+test "keg returns and cellar work take no correction" {
+  with_january(crew => {
+    rest = `"liters":1,"day":"2026-01-31","correction":"Why"}`
+    expect crew.dispatcher.post("/keg-returns", `{"keg":"K2",` + rest).status() == 400
+    expect crew.brewer.post("/lots/{case_lot}/write-offs", "\{" + rest).status() == 400
   })
 }

@@ -70,6 +70,10 @@ pub fn show_proof(crew: Crew, id: Int, day: Str, correction: Str? = reason) -> R
   crew.dispatcher.post("/shipments/{id}/proof", with_reason(body, correction))
 }
 
+pub fn cancel(crew: Crew, id: Int, correction: Str? = reason) -> Reply {
+  crew.dispatcher.post("/shipments/{id}/cancellation", with_reason(json.object(), correction))
+}
+
 pub fn draft(crew: Crew, last_day: Str = "02-28") -> Reply {
   crew.accountant.get("/duty-returns/draft?last_day=2026-{last_day}")
 }

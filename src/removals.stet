@@ -54,12 +54,15 @@ pub fn Stored.view(self, today: Date) -> RemovalView {
   }
 }
 
+// A canceled removal is only shown by its id.
+fn standing() -> sql.Rows<Removals> { access.removals().where("not is_canceled") }
+
 pub fn in_shipment(edit tx: Tx, id: Id<Shipments>) -> List<Stored> {
-  tx.all<Stored>("select * from {access.removals()} where shipment_id = {id} order by id")
+  tx.all<Stored>("select * from {standing()} where shipment_id = {id} order by id")
 }
 
 pub fn latest_of(edit tx: Tx, id: Id<Lots>) -> Stored? {
-  tx.one<Stored>("select * from {access.removals()} where lot_id = {id} order by id desc limit 1")
+  tx.one<Stored>("select * from {standing()} where lot_id = {id} order by id desc limit 1")
 }
 
 // The days on which beer left, from `first_day` on, and before `end` if there is one.
@@ -69,6 +72,7 @@ pub fn days_from(edit tx: Tx, first_day: Date, end: Date?) -> List<Date> {
   tx.all<Date>("select distinct shipped_on from {rows} order by 1")
 }
 
+// This has the canceled ones too, so that every removal shows its day's rate.
 pub fn shipped_on(edit tx: Tx, day: Date) -> List<Stored> {
   tx.all<Stored>("select * from {access.removals()} where shipped_on = {day} order by id")
 }
@@ -144,10 +148,13 @@ fn replace_entry(
   }
 }
 
+type ListedStatus = taxable | exempt | awaiting_proof
+ListedStatus is Json
+
 // Picks out the rows that `Removal.status` gives this status.
-fn with_status(status: Status, today: Date) -> sql.Rows<Removals> {
+fn with_status(status: ListedStatus, today: Date) -> sql.Rows<Removals> {
   is_exempt = status == :exempt
-  rows = access.removals().where("""
+  rows = standing().where("""
     ((proved_on is not null or returned = liters and returned_on <= proof_due) is true) = {is_exempt}
     """)
   match status {
@@ -157,15 +164,11 @@ fn with_status(status: Status, today: Date) -> sql.Rows<Removals> {
   }
 }
 
-data Filter is http.Query { status: Status?, lot_id: Int? }
+data Filter is http.Query { status: ListedStatus?, lot_id: Int? }
 
 fn list_removals(_: SignedIn<Text>, filter: Filter, paging: Paging) -> Page<RemovalView> {
   today = calendar.today()
-  var rows = if filter.status is some(status) {
-    with_status(status, today)
-  } else {
-    access.removals()
-  }
+  var rows = if filter.status is some(status) { with_status(status, today) } else { standing() }
 
   if filter.lot_id is some(id) { rows = rows.where("lot_id = {id}") }
   page = db.page<Stored>(rows, "id", paging.page())

@@ -26,9 +26,13 @@ pub fn add_routes(edit router: http.Router<Text>) {
   router.change("POST /sales", add_sale)
   router.change("POST /exports", add_export)
   router.change("POST /shipments/:id/proof", add_proof)
-  router.change("POST /shipments/:id/cancellation", cancel)
   router.read("GET /shipments", list_shipments)
   router.query("GET /shipments/:id", show_shipment)
+
+  // This once read no body, so clients may be sending fields of their own.
+  router.with(http.Options { ignores_unknown_names: true }, group => {
+    group.change("POST /shipments/:id/cancellation", cancel)
+  })
 }
 
 data Shipment is Json, Row {
@@ -188,15 +192,33 @@ fn add_proof(
   Created(view(edit tx, id))
 }
 
-// For a shipment that was entered by mistake. Its own row stays, to show who canceled it.
-fn cancel(dispatcher: Dispatcher, edit tx: Tx, id: Id<Shipments>) {
+data Cancellation is Json { correction: Reason? }
+
+// For a shipment that was entered by mistake. Its own row stays, to show who canceled it. So do its
+// removals if it's a correction, since filed entries may refer to them.
+fn cancel(
+  dispatcher: Dispatcher,
+  edit tx: Tx,
+  id: Id<Shipments>,
+  body: http.Body,
+  new: http.Later<Cancellation>,
+) {
+  reason: Reason? = if body.bytes.is_empty() { none } else { new.read().correction }
   shipment = find_uncanceled(edit tx, id)
-  days.check_unfiled(shipment.day, calendar.filed_through(edit tx))
+  grounds = calendar.grounds_for(edit tx, shipment.day, reason)
+  ledger = access.ledger_for(dispatcher)
+  subject = Subject { kind: :cancellation, shipment_id: id }
+  correction = corrections.record(edit tx, ledger, dispatcher.id, subject, grounds)
   for stored in removals.in_shipment(edit tx, id) {
+    var canceled = copy stored.removal
     lot = lots.find(edit tx, stored.lot_id)
     rows = access.lots_to_dispatch(dispatcher)
-    lots.update(edit tx, rows, lot, stock => stock.cancel(stored.removal))
-    removals.delete(edit tx, access.ledger_for(dispatcher), stored)
+    lots.update(edit tx, rows, lot, stock => stock.cancel(edit canceled))
+    if correction is none {
+      removals.delete(edit tx, ledger, stored)
+    } else {
+      removals.save(edit tx, ledger, stored, canceled, correction)
+    }
   }
 
   tx.must_change("""

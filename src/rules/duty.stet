@@ -22,13 +22,14 @@ pub data Removal {
   proved_on: Date? = none,
   returned_on: Date? = none,
   returned: Liters = 0,
+  is_canceled: Bool = false,  // A correction says that it never left.
 }
   where returned <= liters
     and (proof_due else shipped_on) >= shipped_on
     and (returned_on else shipped_on) >= shipped_on
     and (returned == 0 or returned_on is not none)
 
-pub Removal is Json
+pub Removal is Json { skip is_canceled }  // Its status shows that.
 pub Removal is Row
 
 pub type EntryKind = sale | unproved_export | credit
@@ -50,8 +51,10 @@ pub fn Removal.charge(self) -> Entry? {
     charge.rate == @rate and charge.amount == @rate.duty_on(charge.liters, @abv)
   }
 
+  claim if @is_canceled { result is none }
+
   // A sale is charged in full on the day that it leaves.
-  claim if @proof_due is none {
+  claim if not @is_canceled and @proof_due is none {
     result is some(charge)
       and charge.kind is :sale
       and charge.day == @shipped_on
@@ -60,7 +63,7 @@ pub fn Removal.charge(self) -> Entry? {
 
   // A proved export is never charged. Any other is charged on the day after its deadline, unless
   // all of it came back.
-  claim if @proof_due is some(due) {
+  claim if not @is_canceled and @proof_due is some(due) {
     if result is some(charge) {
       @proved_on is none
         and charge.kind is :unproved_export
@@ -76,6 +79,7 @@ pub fn Removal.charge(self) -> Entry? {
       == if @returned_on is some(day) and day <= due { @liters - @returned } else { @liters }
   }
 
+  if @is_canceled { return none }
   due = @proof_due else return @entry(:sale, @shipped_on, @liters)
   if @proved_on is not none { return none }
 
@@ -106,17 +110,19 @@ pub fn Removal.credit(self) -> Entry? {
   @entry(:credit, day, @returned)
 }
 
-pub type Status = taxable | exempt | awaiting_proof
+pub type Status = taxable | exempt | awaiting_proof | canceled
 pub Status is Json
 
 pub fn Removal.status(self, today: Date) -> Status {
-  claim (result is :exempt) == (@charge() is none)
+  claim (result is :canceled) == @is_canceled
+  claim (result is :exempt) == (@charge() is none and not @is_canceled)
 
   // A removal that has left shows as taxable just when its charge's day has come.
   claim if today >= @shipped_on {
     (result is :taxable) == (@charge() is some(charge) and charge.day <= today)
   }
 
+  if @is_canceled { return :canceled }
   if @charge() is none { return :exempt }
   if @proof_due is some(due) and today <= due { :awaiting_proof } else { :taxable }
 }
@@ -184,11 +190,15 @@ pub spec fn milliliters(entry: Entry?) -> Int {
 }
 
 // Once the credit is counted, duty rests on just the beer that stayed out, and on none of a proved
-// export.
+// export or a canceled removal.
 pub proof fn only_beer_that_stays_out_is_taxed(removal: Removal) {
   spec is_exempt = removal.proof_due is not none and removal.proved_on is not none
   claim milliliters(removal.charge()) - milliliters(removal.credit())
-    == if is_exempt { 0 } else { removal.liters.units - removal.returned.units }
+    == if is_exempt or removal.is_canceled {
+      0
+    } else {
+      removal.liters.units - removal.returned.units
+    }
 }
 
 spec fn cents(entry: Entry?) -> Int {

@@ -129,8 +129,12 @@ pub fn Stock.take_back(edit self, edit removal: Removal, liters: Liters, day: Da
 }
 
 // Undoes a removal that was entered by mistake.
-pub fn Stock.cancel(edit self, removal: Removal) {
-  claim succeeds == (removal.returned_on is none)
+pub fn Stock.cancel(edit self, edit removal: Removal) {
+  claim succeeds == ((old removal).returned_on is none)
+
+  // Its beer is back in stock, and so can be charged again, only as its own duty goes.
+  claim if succeeds { removal == Removal { ..old removal, is_canceled: true } }
+  claim if succeeds { removal.charge() is none and removal.credit() is none }
   claim if succeeds { @on_site == old @on_site + removal.liters - removal.returned }
   claim if succeeds {
     not @is_out and @since == old @since and @written_off == old @written_off
@@ -141,21 +145,26 @@ pub fn Stock.cancel(edit self, removal: Removal) {
   }
 
   self = Stock { ..self, on_site: @on_site + removal.liters, is_out: false }
+  removal.is_canceled = true
 }
 
 // However often its beer goes out and comes back, duty never rests on more than a lot was filled
 // with, or on any that's still here. The database checks this `require` at every commit.
 pub proof fn no_liter_is_taxed_twice(stock: Stock, removals: [Removal]) {
-  require removals.sum(removal => removal.liters.units - removal.returned.units) == stock.out()
+  require removals.sum(removal => still_out(removal)) == stock.out()
   claim removals.sum(
     removal => duty.milliliters(removal.charge()) - duty.milliliters(removal.credit())
   ) <= stock.out()
   prove every removal in removals {
-    duty.milliliters(removal.charge()) - duty.milliliters(removal.credit())
-      <= removal.liters.units - removal.returned.units
+    duty.milliliters(removal.charge()) - duty.milliliters(removal.credit()) <= still_out(removal)
   } by {
     duty.only_beer_that_stays_out_is_taxed(removal)
   }
+}
+
+// In milliliters.
+spec fn still_out(removal: Removal) -> Int {
+  if removal.is_canceled { 0 } else { removal.liters.units - removal.returned.units }
 }
 
 // In milliliters.
