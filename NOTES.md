@@ -36,7 +36,7 @@
 - Only U+0020, U+00A0, tab, carriage return and line feed are ignored around a reference. Rarer spaces and line ends, such as U+202F and U+2028, make another reference.
 - If older books have several shipments on one delivery note, each stands until it's canceled, and the reference is taken until all of them are.
 - A shipment can be canceled until one of its kegs is back. That restores the stock and frees its reference. On an open day its removals are deleted. On a filed day it needs a `correction`, and they're kept as `canceled`.
-- A cancellation's body has to be empty or a JSON object, and any field but `correction` is ignored.
+- A cancellation's body is only read if it begins as a JSON object does, and any field but `correction` is ignored.
 - A period can be filed from the day after it ends. If its credits exceed its charges, `due` is negative, and isn't carried forward.
 - A filed return is never amended. A mistake in a shipment, a proof or a rate table is put right by a correction on the next return. A forgotten keg return or piece of cellar work has to be dated in the open period.
 - A `correction` is checked even where it isn't needed, and is then not kept.

@@ -230,7 +230,15 @@ test "a canceled export loses its open charge in place, and its keg can't come b
 
 test "a cancellation in the open period is an ordinary one, whatever its body" {
   with_january(crew => {
-    for body in ["", `{}`, `{"correction":null}`, `{"correction":"Why"}`, `{"by":"Dan"}`] {
+    for body in [
+      "",
+      "null",
+      "x=1",
+      `{}`,
+      `{"correction":null}`,
+      `{"correction":"Why"}`,
+      `{"by":"Dan"}`,
+    ] {
       sale = created(sell(crew, "S3", :keg("K4"), "02-01", none))
       expect crew.dispatcher.post("/shipments/{sale.int_at("id")}/cancellation", body).status()
         == 204

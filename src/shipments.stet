@@ -29,7 +29,7 @@ pub fn add_routes(edit router: http.Router<Text>) {
   router.read("GET /shipments", list_shipments)
   router.query("GET /shipments/:id", show_shipment)
 
-  // This once read no body, so clients may be sending fields of their own.
+  // This once read no body, so all but a `correction` is still ignored.
   router.with(http.Options { ignores_unknown_names: true }, group => {
     group.change("POST /shipments/:id/cancellation", cancel)
   })
@@ -203,7 +203,8 @@ fn cancel(
   body: http.Body,
   new: http.Later<Cancellation>,
 ) {
-  reason: Reason? = if body.bytes.is_empty() { none } else { new.read().correction }
+  is_object = body.bytes.trim_start().starts_with("\{")
+  reason: Reason? = if is_object { new.read().correction } else { none }
   shipment = find_uncanceled(edit tx, id)
   grounds = calendar.grounds_for(edit tx, shipment.day, reason)
   ledger = access.ledger_for(dispatcher)
