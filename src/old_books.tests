@@ -1,11 +1,12 @@
-// Opens books from an earlier build, which kept no statements and compared references exactly. Each
-// return here is just what that build replied with.
+// Opens books from earlier builds. The first kept no statements and compared references exactly,
+// and the second had no corrections. Each return here is just what its build replied with.
 import keys
 import sql
 import server/db { Schema }
 import server/scenarios { kill, start }
 import server/test_db
 import ./database { Migrations }
+import ./january as corrected
 import ./main
 import ./scenes { Crew, created, file_through, hire_crew, refusal, ship_note, test_keys }
 
@@ -174,5 +175,84 @@ test "a note that was charged twice stays taken until both shipments are cancele
 
     _ = created(ship_note(crew, "/sales", "D1 "))
     expect refusal(ship_note(crew, "/sales", "d1")) == "reference_taken"
+  })
+}
+
+test "a note that was charged twice and filed can be given back once" {
+  with_old_books([rate_table, note_charged_twice, file_january], crew => {
+    expect corrected.cancel(crew, 2).status() == 204
+    expect corrected.totals(corrected.draft(crew)) == "0.00 0.00 -60.00 -60.00"
+    expect refusal(ship_note(crew, "/sales", "d1")) == "reference_taken"
+  })
+}
+
+// The books in january.tests, as the build before corrections wrote them.
+const january_before_corrections: Sql = """
+  with tables as (
+    insert into rate_band
+    values ('2026-01-01', 0, 20, 'liter_of_alcohol'), ('2026-02-01', 0, 22, 'liter_of_alcohol')
+  ), deadline as (
+    update policy set proof_days = 10
+  ), batches as (
+    insert into batch (name, day) values ('Pale', '2026-01-01')
+  ), tanks as (
+    insert into tank (name, batch_id, alcohol, changed_on) values ('FV1', 1, 0, '2026-01-02')
+  ), brews as (
+    insert into tank_log (tank_id, batch_id, work, liters, abv, day, recorded_by)
+    values (1, 1, 'brew', 800, 5, '2026-01-01', 1)
+  ), lots as (
+    insert into lot (batch_id, abv, keg, case_liters, filled, on_site, is_out, since)
+    values (1, 5, 'K1', null, 50, 20, false, '2026-01-20'), (1, 5, 'K2', null, 50, 0, true, '2026-01-02'),
+      (1, 5, 'K3', null, 50, 0, true, '2026-01-02'), (1, 5, 'K4', null, 50, 50, false, '2026-01-02'),
+      (1, 5, null, 6, 600, 540, false, '2026-01-02')
+  ), shipments as (
+    insert into shipment (reference, customer, day, recorded_by)
+    values ('S1', 'Pub', '2026-01-05', 1), ('S2', 'Pub', '2026-01-06', 1),
+      ('E1', 'Pub', '2026-01-08', 1), ('E2', 'Pub', '2026-01-25', 1)
+  ), removals as (
+    insert into removal
+      (shipment_id, lot_id, liters, abv, price, per, shipped_on, proof_due, returned_on, returned)
+    values (1, 1, 50, 5, 20, 'liter_of_alcohol', '2026-01-05', null, '2026-01-20', 20),
+      (2, 5, 60, 5, 20, 'liter_of_alcohol', '2026-01-06', null, null, 0),
+      (3, 2, 50, 5, 20, 'liter_of_alcohol', '2026-01-08', '2026-01-18', null, 0),
+      (4, 3, 50, 5, 20, 'liter_of_alcohol', '2026-01-25', '2026-02-04', null, 0)
+  )
+  insert into duty_entry values (1, 'sale', '2026-01-05', 50, 20, 'liter_of_alcohol', 50),
+    (1, 'credit', '2026-01-20', 20, 20, 'liter_of_alcohol', 20),
+    (2, 'sale', '2026-01-06', 60, 20, 'liter_of_alcohol', 60),
+    (3, 'unproved_export', '2026-01-19', 50, 20, 'liter_of_alcohol', 50),
+    (4, 'unproved_export', '2026-02-05', 50, 20, 'liter_of_alcohol', 50)
+  """
+
+const file_january_before_corrections: Sql = """
+  insert into duty_return (last_day, filed_by, filed_at, statement)
+  values ('2026-01-31', 1, '2026-02-01 Z', concat(
+    '\{"charged":160.00,"credited":20.00,"due":140.00,"lines":[',
+    '\{"kind":"sale","rate":\{"price":20.000000,"per":"liter_of_alcohol"},',
+    '"liters":110.000,"liters_of_alcohol":5.5000000,"amount":110.00},',
+    '\{"kind":"unproved_export","rate":\{"price":20.000000,"per":"liter_of_alcohol"},',
+    '"liters":50.000,"liters_of_alcohol":2.5000000,"amount":50.00},',
+    '\{"kind":"credit","rate":\{"price":20.000000,"per":"liter_of_alcohol"},',
+    '"liters":20.000,"liters_of_alcohol":1.0000000,"amount":20.00}],',
+    '"excessive_losses":[],"lost_within_allowance":0.000}')::json)
+  """
+
+test "books from before corrections can be corrected, with or without restarts" {
+  rows: List<Sql> = [january_before_corrections, file_january_before_corrections]
+  test_db.run(main.main, Migrations.steps[..35], inserts: rows, () => {
+    crew = hire_crew()
+    filed = crew.accountant.get("/duty-returns/1")
+    expect filed.json_at("due") == "140.00"
+    expect not filed.contains("corrections") and not filed.contains("adjusted")
+    expect corrected.entries(crew, "last_day=2026-01-31").size == 4
+    before = corrected.as_filed(crew)
+
+    restarts = each(false, true)
+    corrected.correct_the_table_twice(crew, () => if restarts {
+      kill()
+      start([])
+    })
+
+    expect corrected.as_filed(crew) == before
   })
 }
