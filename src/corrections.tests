@@ -1,10 +1,12 @@
 import keys
-import server/scenarios
+import tasks
+import server/scenarios { Reply }
 import ./january {
   cancel, case_lot, correct_the_table_twice, draft, e1, e2, entries, export, lines, put_table, note,
-  reason, s1, s2, sell, table_body, show_proof, totals, with_january,
+  reason, s1, s2, sell, table_body, total_due, show_proof, totals, with_january,
 }
 import ./rules/rates { Price }
+import ./rules/units { Money }
 import ./scenes { Crew, created, file_through, refusal, return_keg, test_keys }
 
 with scenarios
@@ -274,5 +276,108 @@ test "keg returns and cellar work take no correction" {
     rest = `"liters":1,"day":"2026-01-31","correction":"Why"}`
     expect crew.dispatcher.post("/keg-returns", `{"keg":"K2",` + rest).status() == 400
     expect crew.brewer.post("/lots/{case_lot}/write-offs", "\{" + rest).status() == 400
+  })
+}
+
+// `change` is what each does to the 190.00 that January's removals owe.
+table Write    | change: Money {
+  late_sale    | 50
+  cancellation | -60
+  proof        | -50
+  table_at_40  | 190
+}
+
+fn Write.send(self, crew: Crew) -> Reply {
+  match self {
+    :late_sale => sell(crew, "S3", :keg("K4"), "01-28")
+    :cancellation => cancel(crew, s2)
+    :proof => show_proof(crew, e1, "01-18")
+    :table_at_40 => put_table(crew, "01-01", 40)
+  }
+}
+
+// Returns both replies, with each request a little ahead.
+fn race(first: concurrent fn() -> Reply, second: concurrent fn() -> Reply) -> List<Reply> {
+  (delay, delayed) = each((0ms, 0), (1ms, 0), (1ms, 1), (5ms, 0), (5ms, 1))
+  tasks.map_index(2, i => {
+    if i == delayed { scenarios.wait(delay) }
+    if i == 0 { first() } else { second() }
+  })
+}
+
+test "a correction that races a filing is on just one return" {
+  set_time_limit(5m)
+  with_january(crew => {
+    write = each(Write.all)
+    replies = race(() => write.send(crew), () => file_through(crew, "2026-02-28"))
+    expect replies[0].status() is 201 | 204
+
+    february = created(replies[1])
+    expect february.int_at("corrections.size") + draft(crew, "03-31").int_at("corrections.size")
+      == 1
+    expect crew.accountant.get("/duty-returns/{february.int_at("id")}").body == february.body
+    expect total_due(crew) == 190 + write.change
+  })
+}
+
+test "a sale with a reason that races its own day's filing is on that return, or is a correction" {
+  set_time_limit(5m)
+  with_january(crew => {
+    replies =
+      race(() => sell(crew, "S3", :keg("K4"), "02-28"), () => file_through(crew, "2026-02-28"))
+    expect replies.all(reply => reply.status() == 201)
+    expect (replies[1].json_at("charged"), draft(crew, "03-31").json_at("adjusted")) is (
+      "105.00",
+      "0.00",
+    ) | ("50.00", "55.00")
+  })
+}
+
+test "corrections that race each other all count, at the corrected rate" {
+  set_time_limit(5m)
+  with_january(crew => {
+    write = each(Write.late_sale, :cancellation, :proof)
+    replies = race(() => write.send(crew), () => Write.table_at_40.send(crew))
+    expect replies.all(reply => reply.status() is 201 | 204)
+    expect draft(crew).int_at("corrections.size") == 2
+    expect total_due(crew) == (190 + write.change) * 2
+  })
+}
+
+test "a correction that two dispatchers make at once is made once" {
+  set_time_limit(5m)
+  with_january(crew => {
+    write = each(Write.late_sale, :cancellation, :proof)
+    replies = race(() => write.send(crew), () => write.send(crew))
+    expect replies.count(reply => reply.status() == 409) == 1
+    expect draft(crew).int_at("corrections.size") == 1
+    expect total_due(crew) == 190 + write.change
+  })
+}
+
+test "a keg that comes back as its export is canceled is credited or canceled, and not both" {
+  set_time_limit(5m)
+  with_january(crew => {
+    replies = race(() => cancel(crew, e1), () => return_keg(crew, "K2", 10, "2026-02-03"))
+    if replies[0].status() == 204 {
+      expect refusal(replies[1]) == "keg_not_out" and total_due(crew) == 140
+    } else {
+      expect refusal(replies[0]) == "keg_returned" and total_due(crew) == 180
+    }
+  })
+}
+
+test "a correction that's sent again with its key is recorded once" {
+  with_january(crew => {
+    keyed = Crew {
+      ..copy crew,
+      dispatcher: crew.dispatcher.with_header("idempotency-key", "k"),
+      accountant: crew.accountant.with_header("idempotency-key", "k"),
+    }
+
+    write = each(Write.all)
+    (first, again) = (write.send(keyed), write.send(keyed))
+    expect again.status() == first.status() and again.body == first.body
+    expect draft(crew).int_at("corrections.size") == 1
   })
 }

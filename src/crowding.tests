@@ -49,6 +49,19 @@ test "a table can be corrected while a dispatcher keeps selling" {
   })
 }
 
+test "a filed table can be corrected while a dispatcher keeps selling" {
+  set_time_limit(120s)
+  with_crew(crew => {
+    set_up(crew)
+    _ = created(scenes.file_through(crew, "2027-02-28"))
+    body = `{"bands":[{"from_abv":0,"price":40,"per":"liter_of_alcohol"}],"correction":"Mistyped"}`
+    expect while_selling(crew, () => crew.accountant.put("/rate-tables/2027-01-01", body)).status()
+      == 204
+    draft = crew.accountant.get("/duty-returns/draft")
+    expect draft.json_at("adjusted") == "28.00" and draft.json_at("due") == "68.00"
+  })
+}
+
 // The writes whose time grows with the rows that they touch.
 type LongWrite = new_table | deleted_table | shipment | cancellation | packaging
 
