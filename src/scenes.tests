@@ -140,6 +140,10 @@ pub fn use_every_write(crew: Crew, name: Str) {
     file_through(crew, if name == access_test.names[0] { "2026-11-30" } else { "2026-12-31" })
   )
 
+  table =
+    `{"bands":[{"from_abv":0,"price":1,"per":"liter_of_beer"}],"correction":"It was left out."}`
+  expect crew.accountant.put("/rate-tables/2026-01-01", table).status() == 204
+
   (from, to) = (fill_tank(crew, "{name} pale", 100, 4), fill_tank(crew, "{name} stout", 100, 8))
   _ = created(crew.brewer.post("/tanks/{from}/tests", `{"abv":5}`))
   _ = created(crew.brewer.post("/tanks/{from}/write-offs", `{"liters":1}`))
@@ -160,7 +164,8 @@ pub fn use_every_write(crew: Crew, name: Str) {
     .put("customer", "Shop")
     .put("cases", [CaseLine { lot_id: cases, count: 1 }])
   sale = created(crew.dispatcher.post("/sales", mistake.finish())).int_at("id")
-  expect crew.dispatcher.post("/shipments/{sale}/cancellation", "").status() == 204
+  expect crew.dispatcher.post("/shipments/{sale}/cancellation", `{"correction":"A slip."}`).status()
+    == 204
   _ = created(ship_kegs(crew, "/sales", [kegs[0].keg, kegs[1].keg], "2027-03-01"))
   _ = created(return_keg(crew, kegs[0].keg, 5, "2027-03-01"))
   export = created(ship_kegs(crew, "/exports", [kegs[2].keg, kegs[3].keg], "2027-03-01"))

@@ -1,15 +1,13 @@
 // A plain model of shipments, rate tables and returns, on top of the cellar's. The server derives
 // a removal's duty from its history. The model lives through the days, and notes each amount as
-// it falls due.
+// it falls due. It finds a correction by comparing all the filed days before a write and after it.
 import json { Json }
 import keys
 import random
 import sim
 import server/scenarios
 import ../rules/units { Money, Percentage, Volume }
-import ../scenes {
-  CaseLine, Crew, file_through, return_keg, send_proof, set_proof_days, test_keys, with_crew,
-}
+import ../scenes { CaseLine, Crew, file_through, return_keg, set_proof_days, test_keys, with_crew }
 import ./cellar { Cellar, Loss }
 import ./diary { Diary, Objection, date, list, today }
 
@@ -36,13 +34,19 @@ data Entry is Json {
   amount: Money,
 }
 
+// `entries` are what it took off the filed days, and put on them.
+data Correction { shown: Adjustment, entries: List<Entry>, is_filed: Bool = false }
+
 type Brewery {
   diary: Diary,
   cellar: Cellar,
   tables: Map<Int, List<Band>> = Map(),
   proof_days: Int = 2,
   shipments: List<Shipment> = [],
-  filed: Map<Int, Text> = Map(),  // each return's body, by its id
+  filed: Map<Int, Text> = Map(),    // each return's body, by its id
+  filed_entries: List<Entry> = [],  // as they were when they were filed
+  corrections: List<Correction> = [],
+  canceled: List<Trip> = [],  // by a correction
 }
 
 // ## What's owed
@@ -106,6 +110,65 @@ fn Brewery.status_of(self, shipment: Shipment, trip: Trip) -> Text {
   if shipment.is_proved or trip.back == trip.liters { "exempt" } else { "awaiting_proof" }
 }
 
+fn Brewery.entries_on_filed_days(self) -> List<Entry> {
+  @entries().filter(entry => entry.day < date(@diary.filed_through + 1))
+}
+
+fn net(entries: [Entry]) -> Money {
+  entries.sum(entry => if entry.kind == "credit" { -entry.amount } else { entry.amount })
+}
+
+// ## Corrections
+
+// A write that may have a reason. `before` is what the filed days held when it was sent.
+data Attempt { reason: Text?, meets_filed_day: Bool, before: List<Entry> }
+
+fn Brewery.attempt(edit self, meets_filed_day: Bool) -> Attempt {
+  reason: Text? = if @diary.one_in(3) { none } else { "Reason {@diary.dice.below(1000)}" }
+  Attempt { reason, meets_filed_day, before: @entries_on_filed_days() }
+}
+
+fn Attempt.objection(self) -> Objection { (@meets_filed_day and @reason is none, "period_filed") }
+
+fn Attempt.finish(self, take body: json.Writer) -> Text {
+  if @reason is some(text) { body.put("correction", text).finish() } else { body.finish() }
+}
+
+// Call this once the model has taken the write.
+fn Brewery.settle(
+  edit self,
+  attempt: Attempt,
+  kind: Text,
+  shipment_id: Int? = none,
+  starts_on: Text? = none,
+) {
+  after = @entries_on_filed_days()
+  if not attempt.meets_filed_day {
+    expect after == attempt.before
+    return
+  }
+
+  taken_off = attempt.before
+    .filter(entry => not after.has(entry))
+    .map(entry => Entry { ..entry, liters: -entry.liters, amount: -entry.amount })
+  entries = (taken_off + after.filter(entry => not attempt.before.has(entry))).sorted_by(
+    entry => (entry.day[..], entry.removal_id, entry.kind[..])
+  )
+  shown = Adjustment {
+    kind,
+    shipment_id,
+    starts_on,
+    reason: attempt.reason else panic("it's refused without one"),
+    recorded_by: if kind == "rate_table" { 4 } else { 3 },
+    lines: @lines_of(entries),
+    amount: net(after) - net(attempt.before),
+  }
+
+  @corrections.push(Correction { shown, entries })
+  @diary.outcomes.add("{kind} correction")
+  @diary.outcomes.extend(entries.map(entry => "corrected {entry.kind}"))
+}
+
 // ## Dispatchers
 
 // Ships one or two lots, which are usually in stock.
@@ -123,7 +186,12 @@ fn Brewery.ship(edit self, crew: Crew) {
   choices.truncate(@diary.pick([1, 2]))
 
   var kegs = List<Text>(), cases = List<CaseLine>(), trips = List<Trip>()
-  var objections = @diary.against_day(day) + [(@table_on(day) is none, "no_rate_table")]
+  attempt = @attempt(day <= @diary.filed_through)
+  var objections: List<Objection> = [
+    (day > today, "day_in_future"),
+    attempt.objection(),
+    (@table_on(day) is none, "no_rate_table"),
+  ]
   for at in choices.sorted_by(at => @cellar.lots[at].keg is none) {
     lot = @cellar.lots[at]
     count = @diary.pick([1, 2])
@@ -146,7 +214,7 @@ fn Brewery.ship(edit self, crew: Crew) {
     .put("customer", "Pub")
     .put("day", date(day))
   path = if is_export { "/exports" } else { "/sales" }
-  reply = crew.dispatcher.post(path, body.put("kegs", kegs).put("cases", cases).finish())
+  reply = crew.dispatcher.post(path, attempt.finish(body.put("kegs", kegs).put("cases", cases)))
   if not @diary.is_accepted("shipment", reply, objections) { return }
 
   for line, edit trip in trips {
@@ -158,6 +226,7 @@ fn Brewery.ship(edit self, crew: Crew) {
 
   deadline: Int? = if is_export { day + @proof_days } else { none }
   @shipments.push(Shipment { id: reply.int_at("id"), day, deadline, trips })
+  @settle(attempt, "shipment", reply.int_at("id"))
 }
 
 // Takes back one of the kegs that are out.
@@ -187,17 +256,19 @@ fn Brewery.take_back(edit self, crew: Crew) {
   lot.since = date(day)
 }
 
-fn Brewery.pick_recent_shipment(edit self) -> Int? {
-  Size.of(@shipments.size - 1 - @diary.dice.below(4))
+// It's usually a recent one.
+fn Brewery.pick_shipment(edit self) -> Int? {
+  Size.of(@shipments.size - 1 - @diary.dice.below(@diary.pick([4, 4, 12])))
 }
 
 fn Brewery.prove_export(edit self, crew: Crew) {
-  at = @pick_recent_shipment() else return
+  at = @pick_shipment() else return
   shipment = copy @shipments[at]
-  day = @diary.pick_day()
+  day = if @diary.one_in(4) { shipment.day } else { @diary.pick_day() }
   is_on_a_return = shipment.trips
     .flat_map(trip => @entries_of(shipment, trip))
     .any(entry => entry.day < date(@diary.filed_through + 1))
+  attempt = @attempt(is_on_a_return)
   objections: List<Objection> = [
     (shipment.trips.is_empty(), "shipment_canceled"),
     (shipment.deadline is none, "not_an_export"),
@@ -205,22 +276,27 @@ fn Brewery.prove_export(edit self, crew: Crew) {
     (day > today, "day_in_future"),
     (day < shipment.day, "out_of_order"),
     (day > (shipment.deadline else day), "proof_too_late"),
-    (is_on_a_return, "period_filed"),
+    attempt.objection(),
   ]
-  if @diary.is_accepted("proof", send_proof(crew, shipment.id, date(day)), objections) {
+  body = attempt.finish(json.object().put("document", "MRN 27GB1").put("day", date(day)))
+  reply = crew.dispatcher.post("/shipments/{shipment.id}/proof", body)
+  if @diary.is_accepted("proof", reply, objections) {
     @shipments[at].is_proved = true
+    @settle(attempt, "proof", shipment.id)
   }
 }
 
 fn Brewery.cancel(edit self, crew: Crew) {
-  at = @pick_recent_shipment() else return
-  edit shipment = @shipments[at]
+  at = @pick_shipment() else return
+  shipment = copy @shipments[at]
+  attempt = @attempt(shipment.day <= @diary.filed_through)
   objections: List<Objection> = [
     (shipment.trips.is_empty(), "shipment_canceled"),
-    (shipment.day <= @diary.filed_through, "period_filed"),
+    attempt.objection(),
     (shipment.trips.any(trip => trip.back_on is not none), "keg_returned"),
   ]
-  reply = crew.dispatcher.post("/shipments/{shipment.id}/cancellation", "")
+  body = if attempt.reason is none { "" } else { attempt.finish(json.object()) }
+  reply = crew.dispatcher.post("/shipments/{shipment.id}/cancellation", body)
   if not @diary.is_accepted("cancellation", reply, objections) { return }
 
   for trip in shipment.trips {
@@ -228,7 +304,9 @@ fn Brewery.cancel(edit self, crew: Crew) {
     @cellar.lots[trip.lot].is_out = false
   }
 
-  shipment.trips = []
+  if attempt.meets_filed_day { @canceled.extend(shipment.trips) }
+  @shipments[at].trips = []
+  @settle(attempt, "cancellation", shipment.id)
 }
 
 // ## The accountant
@@ -245,11 +323,13 @@ fn Brewery.set_table(edit self, crew: Crew, start: Int) {
     })
   }
 
-  reply =
-    crew.accountant.put("/rate-tables/{date(start)}", json.object().put("bands", bands).finish())
+  attempt = @attempt(start <= @diary.filed_through)
+  body = attempt.finish(json.object().put("bands", bands))
+  reply = crew.accountant.put("/rate-tables/{date(start)}", body)
   what = if @tables.has(start) { "corrected table" } else { "new table" }
-  if @diary.is_accepted(what, reply, [(start <= @diary.filed_through, "period_filed")]) {
+  if @diary.is_accepted(what, reply, [attempt.objection()]) {
     @tables[start] = bands
+    @settle(attempt, "rate_table", starts_on: date(start))
   }
 }
 
@@ -274,7 +354,7 @@ data Line is Json {
 
 // Every entry is in the line for its kind and its rate, even if it comes to nothing.
 fn Brewery.lines_of(self, entries: [Entry]) -> List<Line> {
-  trips = @shipments.flat_map(shipment => shipment.trips)
+  trips = @shipments.flat_map(shipment => shipment.trips) + @canceled
   var lines = Map<(Text, Rate), Line>()
   for Entry { removal_id, kind, rate, liters, amount, .. } in entries {
     trip = trips.first_where(made => made.id == removal_id) else panic("an entry is a trip's")
@@ -289,11 +369,23 @@ fn Brewery.lines_of(self, entries: [Entry]) -> List<Line> {
   })
 }
 
+data Adjustment is Json {
+  kind: Text,
+  shipment_id: Int?,
+  starts_on: Text?,
+  reason: Text,
+  recorded_by: Int,
+  lines: List<Line>,
+  amount: Money,
+}
+
 data Statement is Json {
   charged: Money,
   credited: Money,
+  adjusted: Money,
   due: Money,
   lines: List<Line>,
+  corrections: List<Adjustment>,
   excessive_losses: List<Loss>,
   lost_within_allowance: Volume,
 }
@@ -308,11 +400,15 @@ fn Brewery.statement_through(self, last_day: Int) -> Statement {
   credited = entries.filter(entry => entry.kind == "credit").sum(entry => entry.amount)
   charged = entries.sum(entry => entry.amount) - credited
   losses = @cellar.losses.filter(loss => first <= loss.day <= last)
+  corrections = @corrections.filter(made => not made.is_filed).map(made => made.shown)
+  adjusted = corrections.sum(correction => correction.amount)
   Statement {
     charged,
     credited,
-    due: charged - credited,
+    adjusted,
+    due: charged - credited + adjusted,
     lines: @lines_of(entries),
+    corrections,
     excessive_losses: losses.filter(loss => loss.is_excessive).sorted_by(loss => loss.day[..]),
     lost_within_allowance: losses.filter(loss => not loss.is_excessive).sum(loss => loss.lost),
   }
@@ -335,12 +431,41 @@ fn Brewery.file(edit self, crew: Crew, last_day: Int) {
 
   expect json.decode<Statement>(reply.body) == statement
   @filed[reply.int_at("id")] = reply.body
+  @filed_entries += @entries()
+    .filter(entry => date(@diary.filed_through + 1) <= entry.day <= date(last_day))
+  for edit correction in @corrections { correction.is_filed = true }
   @diary.filed_through = last_day
 }
 
 // ## Histories
 
 data ShownRemoval is Json { id: Int, status: Text, liters: Volume, returned: Volume }
+
+data Numbered is Json { id: Int }
+data Summary is Json { due: Money, corrections: List<Numbered> }
+
+// `bodies` are the filed returns and today's draft.
+fn Brewery.compare_trail(self, crew: Crew, bodies: [Text]) {
+  returns = bodies.map(body => json.decode<Summary>(body))
+  expect returns.sum(summary => summary.due) == net(@entries())
+
+  // Each correction is on just one of them.
+  listed = returns.flat_map(summary => summary.corrections)
+  expect listed.size == @corrections.size
+  var trail = list<Entry>(crew.accountant, "/duty-entries")
+  for at, correction in listed {
+    entries = list<Entry>(crew.accountant, "/duty-entries?correction_id={correction.id}")
+    expect entries == @corrections[at].entries
+    trail += entries
+  }
+
+  // No removal is taxed on more beer than it had, or is given back more than it was charged.
+  for trip in @shipments.flat_map(shipment => shipment.trips) + @canceled {
+    own = trail.filter(entry => entry.removal_id == trip.id)
+    expect own.filter(entry => entry.kind != "credit").sum(entry => entry.liters) <= trip.liters
+    expect net(own) >= 0
+  }
+}
 
 fn Brewery.compare(self, crew: Crew) {
   removals = list<ShownRemoval>(crew.accountant, "/removals")
@@ -357,8 +482,16 @@ fn Brewery.compare(self, crew: Crew) {
       == removals.filter(removal => removal.status == status)
   }
 
-  expect list<Entry>(crew.accountant, "/duty-entries") == @entries()
-  draft = json.decode<Statement>(crew.accountant.get("/duty-returns/draft").body)
+  for trip in @canceled {
+    expect crew.accountant.get("/removals/{trip.id}").text_at("status") == "canceled"
+  }
+
+  open_entries = @entries().filter(entry => entry.day >= date(@diary.filed_through + 1))
+  expect list<Entry>(crew.accountant, "/duty-entries") == @filed_entries + open_entries
+
+  draft_body = crew.accountant.get("/duty-returns/draft").body
+  draft = json.decode<Statement>(draft_body)
+  @compare_trail(crew, @filed.values() + [draft_body])
 
   // Every liter that's lost is on just one return or the draft, whether or not it was excessive.
   expect draft.lost() + @filed.values().sum(body => json.decode<Statement>(body).lost())
@@ -376,7 +509,10 @@ fn Brewery.work(edit self, crew: Crew) {
     5..=7 => @take_back(crew)
     8..=10 => @prove_export(crew)
     11 => @cancel(crew)
-    12 | 13 => @set_table(crew, max(@diary.now + 1 - @diary.dice.below(6), 0))
+    12 | 13 => {
+      reach = @diary.pick([6, 6, today])
+      @set_table(crew, max(@diary.now + 1 - @diary.dice.below(reach), 0))
+    }
     14 => if @diary.one_in(2) {
       @delete_table(crew)
     } else {
@@ -421,6 +557,15 @@ test "the model's months reach every kind of record and refusal" {
     "day_in_future", "period_filed", "out_of_order", "tank_in_use", "tank_empty", "not_enough_beer",
     "untested", "keg_in_use", "not_in_stock", "more_than_shipped", "shipment_canceled",
     "not_an_export", "already_proved", "proof_too_late", "keg_returned", "unexplained_loss",
+  ])
+  missing.extend([
+    "shipment correction",
+    "cancellation correction",
+    "proof correction",
+    "rate_table correction",
+    "corrected sale",
+    "corrected unproved_export",
+    "corrected credit",
   ])
   missing.extend(["free sale", "free unproved_export", "free credit"])
   for seed in 0..20 {
