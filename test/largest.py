@@ -1,5 +1,6 @@
 #!/usr/bin/env python3
-"""Sends the built server its largest requests, and then has dispatchers and brewers work at once."""
+"""Sends the built server its largest requests, has dispatchers and brewers work at once, and then
+makes the largest corrections."""
 import json
 import os
 import subprocess
@@ -11,6 +12,7 @@ from decimal import Decimal
 
 ADMIN = "the-admin-token-for-this-script"
 KEGS = [f"K{n}" for n in range(1000)]
+REASON = "\N{BEER MUG}" * 2000
 
 
 def call(token, method, path, **body):
@@ -45,9 +47,18 @@ def hire(role):
     return call(ADMIN, "POST", f"/accounts/{account['id']}/token")["token"]
 
 
-def set_rate(accountant, price):
+def set_rate(accountant, price, **rest):
     bands = [{"from_abv": n / 100, "price": price, "per": "liter_of_beer"} for n in range(1000)]
-    call(accountant, "PUT", "/rate-tables/2020-01-01", bands=bands)
+    call(accountant, "PUT", "/rate-tables/2020-01-01", bands=bands, **rest)
+
+
+def sum_entries(token, query):
+    total, after = 0, ""
+    while after is not None:
+        page = call(token, "GET", f"/duty-entries?{query}&after={after}")
+        total += sum(e["amount"] * (-1 if e["kind"] == "credit" else 1) for e in page["items"])
+        after = page.get("next")
+    return total
 
 
 def run():
@@ -90,12 +101,37 @@ def run():
     losses = call(accountant, "GET", "/duty-returns/draft")["excessive_losses"]
     assert sum(loss["lost"] for loss in losses) == 2000, losses
 
-    total, after = 0, ""
-    while after is not None:
-        page = call(accountant, "GET", f"/duty-entries?after={after}")
-        total += sum(e["amount"] * (-1 if e["kind"] == "credit" else 1) for e in page["items"])
-        after = page.get("next")
-    assert total == filed["due"], total
+    assert sum_entries(accountant, "") == filed["due"]
+
+    for loss in losses:
+        call(brewer, "PUT", f"/losses/{loss['id']}/explanation", text="It was flat.")
+
+    # A late export of 1,000 lines is charged on a filed day, repriced, proved and canceled.
+    call(accountant, "PUT", "/policy/exports", proof_days=1)
+    late = ship("/exports", "late", cases=cases, correction=REASON)
+    set_rate(accountant, 3, correction=REASON)
+    path = f"/shipments/{late['id']}"
+    call(dispatcher, "POST", f"{path}/proof", document="P", day="2020-01-03", correction=REASON)
+    call(dispatcher, "POST", f"{path}/cancellation", correction=REASON)
+
+    def sell_late_and_cancel(n):
+        sale = ship("/sales", f"late {n}", cases=[cases[n]], correction="Found")
+        call(dispatcher, "POST", f"/shipments/{sale['id']}/cancellation", correction="Lost")
+
+    with ThreadPoolExecutor(8) as pool:
+        work = pool.map(sell_late_and_cancel, range(100))
+        for day in range(1, 6):
+            call(accountant, "POST", "/duty-returns", last_day=f"2020-02-0{day}")
+        list(work)
+
+    names = [filing["id"] for filing in call(accountant, "GET", "/duty-returns")["items"]] + ["draft"]
+    returns = [call(accountant, "GET", f"/duty-returns/{name}") for name in names]
+    made = [correction for statement in returns for correction in statement["corrections"]]
+    assert len({correction["id"] for correction in made}) == len(made) == 204
+    assert [correction["amount"] for correction in made[:4]] == [2000, 50_200, -3000, 0]
+    assert sum(statement["due"] for statement in returns) == 49_200 * 3
+    assert sum_entries(accountant, f"correction_id={made[1]['id']}") == 50_200
+    assert returns[0] == filed and sum_entries(accountant, "") == filed["due"]
 
 
 server = subprocess.Popen([os.environ["PROGRAM"]], env={**os.environ, "ADMIN_TOKEN": ADMIN})
