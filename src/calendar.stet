@@ -45,5 +45,11 @@ pub fn open_day(edit tx: Tx, wanted: Date?) -> Date {
 
 // Fails if `day` is filed, unless there's a reason to correct it. For an open day it's none.
 pub fn grounds_for(edit tx: Tx, day: Date, reason: Text?) -> Grounds? {
+  claim if succeeds {
+    any filed_through(_) returned filed {
+      result?.filed_through == if correction.is_filed(day, filed) { filed } else { none }
+    }
+  }
+
   correction.grounds_for(day, filed_through(edit tx), reason)
 }

@@ -201,7 +201,7 @@ pub proof fn only_beer_that_stays_out_is_taxed(removal: Removal) {
     }
 }
 
-spec fn cents(entry: Entry?) -> Int {
+pub spec fn cents(entry: Entry?) -> Int {
   if entry is some(found) { found.amount.units } else { 0 }
 }
 
