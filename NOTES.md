@@ -1,8 +1,7 @@
 # Notes
 
 ## Open questions
-- **Do `first_day` and `last_day` still narrow `GET /duty-entries` when it has a `correction_id`?** Yes, by each entry's own day. Without them it lists all of the correction's entries.
-- **Should `GET /removals?status=canceled` list the canceled removals?** No, since they leave every list. It gets 400, as it did before there was such a status.
+- **Can a keg return be undone once the keg has been used again?** No. It gets 409 `keg_used_since` if the keg has since been refilled or has left in a shipment that stands, or if any of the beer that came back was written off. The same beer would otherwise be out twice, or both out and lost, or one keg would hold two lots, against rules 1 and 6. A later shipment can be canceled first. A refill or a write-off can't be taken back, so the keg return before it stays, with its credit.
 
 ## Rules that must always hold
 1. No liter is taxed twice, even if it's returned and shipped again.
@@ -11,10 +10,11 @@
 4. Every sale that stands is taxed, at the rate for its strength on the day it left.
 5. A filed return reads as it did when it was filed, whatever changes in the books or the program afterward. No correction changes it, or the entries listed behind it.
 6. No beer goes missing from the books. Blending makes and loses no alcohol, and a loss over the allowance is always listed. Every liter lost in a period is on its return exactly once, in a listed loss or in `lost_within_allowance`, unless that return was filed before there was such a figure.
-7. Only brewers record cellar work, only dispatchers record removals, only the accountant sets rates and files returns, and only an admin lists accounts. That list never shows a token or its hash.
+7. Only brewers record cellar work, only dispatchers record removals or undo keg returns, only the accountant sets rates and files returns, and only an admin lists accounts. That list never shows a token or its hash.
 8. A delivery note is never charged again because of its capitals or the spaces around it, even if two dispatchers enter it at once.
 9. Each correction is on exactly one return, even if it races with a filing. So the `due` of all filed returns and of today's draft add up, to the cent, to what the corrected removals owe so far.
 10. However often a removal is corrected, none of its beer is taxed twice, and no more is given back for it than was charged.
+11. A keg return that's undone earns no credit. Once it's entered again, the duty is as if it had been right the first time.
 
 ## Other rules
 - A record can be dated back, but not before its tank's last work, or before its lot was filled or its keg came back. Only a shipment with a `correction` can be dated into a filed period. None can be dated in the future.
@@ -33,13 +33,15 @@
 - A keg leaves with all that's in it, and has to be back and empty to be filled again. Its name is matched exactly.
 - Any beer that comes back in a keg earns its credit, however late, and needn't be destroyed.
 - Returned beer can be shipped again, at that day's rate, or written off, but not put back in a tank. Cases can't be returned.
+- A keg return can be undone until its day is filed, and that's never a correction. The keg is then out again, and its lot's `since` is the day it left. That stays if the shipment is then canceled, so the keg can't be shipped on an earlier day.
+- No record is kept of a keg return that was undone, or of who undid it.
 - Only U+0020, U+00A0, tab, carriage return and line feed are ignored around a reference. Rarer spaces and line ends, such as U+202F and U+2028, make another reference.
 - If older books have several shipments on one delivery note, each stands until it's canceled, and the reference is taken until all of them are.
-- A shipment can be canceled until one of its kegs is back. That restores the stock and frees its reference. On an open day its removals are deleted. On a filed day it needs a `correction`, and they're kept as `canceled`.
+- A shipment can be canceled unless one of its kegs is back. That restores the stock and frees its reference. On an open day its removals are deleted. On a filed day it needs a `correction`, and they're kept as `canceled`. `GET /removals?status=canceled` gets 400.
 - A cancellation's body is only read if it begins as a JSON object does, and any field but `correction` is ignored.
 - A period can be filed from the day after it ends. If its credits exceed its charges, `due` is negative, and isn't carried forward.
 - A filed return is never amended. A mistake in a shipment, a proof or a rate table is put right by a correction on the next return. A forgotten keg return or piece of cellar work has to be dated in the open period.
 - A `correction` is checked even where it isn't needed, and is then not kept.
 - A correction's line is the net change for its kind and rate. It's listed even if that comes to nothing, as when two bands swap prices. A removal whose rate stays the same is in no line.
-- Where a correction replaces an entry, the one that's taken off is listed first. A `correction_id` that doesn't exist lists nothing.
-- In the open period, a mistake can be put right only in a shipment, a rate table, an explanation, or the strength of beer that's still in its tank.
+- Where a correction replaces an entry, the one that's taken off is listed first. A `correction_id` that doesn't exist lists nothing. `first_day` and `last_day` narrow a correction's entries, by each entry's own day.
+- In the open period, a mistake can be put right only in a shipment, a keg return, a rate table, an explanation, or the strength of beer that's still in its tank.
