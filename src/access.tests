@@ -24,6 +24,7 @@ fn writes_of(role: Role) -> List<Str> {
       "POST /shipments/1/proof",
       "POST /shipments/1/cancellation",
       "POST /keg-returns",
+      "DELETE /removals/1/keg-return",
     ]
     :accountant => [
       "PUT /rate-tables/2027-01-01",
@@ -71,7 +72,10 @@ fn set_up_roles(name: Str) -> Customer {
     people: [crew.brewer, crew.dispatcher, crew.accountant, admin()],
     refused: [
       (crew.brewer, writes_except("/tanks/* /lots/:id/write-offs /losses/:id/explanation")),
-      (crew.dispatcher, writes_except("/sales /exports /shipments/* /keg-returns")),
+      (
+        crew.dispatcher,
+        writes_except("/sales /exports /shipments/* /keg-returns /removals/:id/keg-return"),
+      ),
       (crew.accountant, writes_except("/rate-tables/:day /policy/* /duty-returns")),
       (admin(), writes_except("/accounts/*")),
     ],

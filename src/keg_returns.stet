@@ -3,8 +3,9 @@ import json { Json }
 import time { Date }
 import server/db { Tx }
 import server/http { Created }
+import server/row_ids { Id }
 import server/verbs { Verbs }
-import ./access { Dispatcher }
+import ./access { Dispatcher, Removals }
 import ./calendar
 import ./inputs { Name }
 import ./lots
@@ -12,7 +13,10 @@ import ./removals { RemovalView, Stored }
 import ./rules/duty
 import ./rules/units { Liters }
 
-pub fn add_routes(edit router: http.Router<Text>) { router.change("POST /keg-returns", take_back) }
+pub fn add_routes(edit router: http.Router<Text>) {
+  router.change("POST /keg-returns", take_back)
+  router.change("DELETE /removals/:id/keg-return", undo)
+}
 
 // `liters` is the beer that's still in the keg, which is 0 for an empty.
 data KegReturn is Json { keg: Name, liters: Liters, day: Date? }
@@ -33,4 +37,27 @@ fn take_back(dispatcher: Dispatcher, edit tx: Tx, new: KegReturn) -> Created<Rem
     where id = {stored.id}
     """)
   Created(Stored { ..stored, removal }.view(calendar.today()))
+}
+
+// For a keg return that was entered by mistake.
+fn undo(dispatcher: Dispatcher, edit tx: Tx, id: Id<Removals>) {
+  stored = removals.find(edit tx, id)
+  lot = lots.find(edit tx, stored.lot_id)
+  is_last_trip = lot.keg is some(keg)
+    and lots.latest_in_keg(edit tx, keg)?.id == lot.id
+    and removals.latest_of(edit tx, lot.id)?.id == stored.id
+  filed_through = calendar.filed_through(edit tx)
+
+  var removal = copy stored.removal
+  rows = access.lots_to_dispatch(dispatcher)
+  lots.update(edit tx, rows, lot, stock => {
+    stock.undo_return(edit removal, is_last_trip, filed_through)
+  })
+
+  ledger = access.ledger_for(dispatcher)
+  removals.save(edit tx, ledger, stored, removal)
+  tx.must_change("""
+    update {ledger.removals} set return_recorded_by = null, return_recorded_at = null
+    where id = {stored.id}
+    """)
 }

@@ -57,6 +57,10 @@ pub fn Stored.view(self, today: Date) -> RemovalView {
 // A canceled removal is only shown by its id.
 fn standing() -> sql.Rows<Removals> { access.removals().where("not is_canceled") }
 
+pub fn find(edit tx: Tx, id: Id<Removals>) -> Stored {
+  error.found(tx.find<Stored>(access.removals(), id))
+}
+
 pub fn in_shipment(edit tx: Tx, id: Id<Shipments>) -> List<Stored> {
   tx.all<Stored>("select * from {standing()} where shipment_id = {id} order by id")
 }
@@ -178,7 +182,7 @@ fn list_removals(_: SignedIn<Text>, filter: Filter, paging: Paging) -> Page<Remo
 data Trace is Json { removal: Flat<RemovalView>, keg: Text?, batch: Lineage }
 
 fn show_trace(_: SignedIn<Text>, edit tx: Tx, id: Id<Removals>) -> Trace {
-  stored = error.found(tx.find<Stored>(access.removals(), id))
+  stored = find(edit tx, id)
   lot = lots.find(edit tx, stored.lot_id)
   batch = batches.lineage(edit tx, lot.batch_id)
   Trace { removal: Flat(stored.view(calendar.today())), keg: lot.keg, batch }

@@ -123,6 +123,10 @@ pub fn return_keg(crew: Crew, keg: Str, liters: Liters, day: Str) -> Reply {
   crew.dispatcher.post("/keg-returns", body.finish())
 }
 
+pub fn undo_return(crew: Crew, removal_id: Int) -> Reply {
+  crew.dispatcher.delete("/removals/{removal_id}/keg-return")
+}
+
 pub fn file_through(crew: Crew, last_day: Str) -> Reply {
   crew.accountant.post("/duty-returns", json.object().put("last_day", last_day).finish())
 }
@@ -167,6 +171,8 @@ pub fn use_every_write(crew: Crew, name: Str) {
   expect crew.dispatcher.post("/shipments/{sale}/cancellation", `{"correction":"A slip."}`).status()
     == 204
   _ = created(ship_kegs(crew, "/sales", [kegs[0].keg, kegs[1].keg], "2027-03-01"))
+  mistyped = created(return_keg(crew, kegs[0].keg, 9, "2027-03-01")).int_at("id")
+  expect undo_return(crew, mistyped).status() == 204
   _ = created(return_keg(crew, kegs[0].keg, 5, "2027-03-01"))
   export = created(ship_kegs(crew, "/exports", [kegs[2].keg, kegs[3].keg], "2027-03-01"))
   _ = created(send_proof(crew, export.int_at("id"), "2027-03-01"))

@@ -175,6 +175,14 @@ pub fn Removal.come_back(edit self, liters: Liters, day: Date) {
   self = Removal { ..self, returned_on: day, returned: liters }
 }
 
+// Forgets a keg return that was entered by mistake.
+pub fn Removal.undo_return(edit self, filed_through: Date?) {
+  day = @returned_on
+    else fail error.conflict("That removal has no keg return.", code: "not_returned")
+  days.check_unfiled(day, filed_through)
+  self = Removal { ..self, returned_on: none, returned: 0 }
+}
+
 // `bands` is the corrected table for the day that it left.
 pub fn Removal.repriced(self, bands: Bands) -> Removal {
   claim result == Removal { ..self, rate: result.rate }

@@ -128,6 +128,25 @@ pub fn Stock.take_back(edit self, edit removal: Removal, liters: Liters, day: Da
   self = Stock { ..self, on_site: @on_site + liters, is_out: false, since: day }
 }
 
+// `is_last_trip` says that the keg hasn't been shipped or filled since it came back from `removal`.
+pub fn Stock.undo_return(
+  edit self,
+  edit removal: Removal,
+  is_last_trip: Bool,
+  filed_through: Date?,
+) {
+  is_untouched = is_last_trip and @on_site == removal.returned
+  removal.undo_return(filed_through)
+  if not is_untouched {
+    fail error.conflict(
+      "Since it came back, that keg has been shipped or filled, or had beer written off.",
+      code: "keg_used_since",
+    )
+  }
+
+  self = Stock { ..self, on_site: 0, is_out: true, since: removal.shipped_on }
+}
+
 // Undoes a removal that was entered by mistake.
 pub fn Stock.cancel(edit self, edit removal: Removal) {
   claim succeeds == ((old removal).returned_on is none)

@@ -1,0 +1,225 @@
+// Undoing a keg return. Days are in 2026, and the duty comes to 1.00 a liter.
+import json
+import keys
+import server/scenarios { Reply }
+import server/test_db
+import ./january { cancel, draft, entries, export, put_table, sell, totals }
+import ./rules/units { Liters }
+import ./scenes {
+  CaseLine, CaseRun, Crew, KegFill, admin, created, file_through, refusal, return_keg,
+  set_proof_days, test_keys, undo_return, with_crew,
+}
+
+with scenarios
+with Keys, keys.KeyChecks = test_keys()
+
+// The shipment that sells K1, K2 and a case. K3 is exported, with no proof by January 18.
+const s1 = 1
+
+// The ids of the removals.
+pub const k1 = 1
+const k2 = 2
+const one_case = 3
+const k3 = 4
+
+fn with_kegs_out(scene: fn(Crew)) {
+  with_crew(crew => {
+    expect put_table(crew, "01-01", 20, none).status() == 204
+    set_proof_days(crew, 10)
+    _ = created(crew.brewer.post("/tanks", `{"name":"FV1"}`))
+    brew = `{"batch":"Pale","liters":1000,"abv":5,"day":"2026-01-02"}`
+    _ = created(crew.brewer.post("/tanks/1/brews", brew))
+    run = json.object()
+      .put("liters", 210)
+      .put("day", "2026-01-02")
+      .put("kegs", List.filled_by(3, at => KegFill { keg: "K{at + 1}", liters: 50 }))
+      .put("cases", [CaseRun { liters_each: 6, count: 10 }])
+    _ = created(crew.brewer.post("/tanks/1/packagings", run.finish()))
+
+    sale = json.object()
+      .put("reference", "S1")
+      .put("customer", "Pub")
+      .put("day", "2026-01-05")
+      .put("kegs", ["K1", "K2"])
+      .put("cases", [CaseLine { lot_id: 4, count: 1 }])
+    _ = created(crew.dispatcher.post("/sales", sale.finish()))
+    _ = created(export(crew, "E1", :keg("K3"), "01-08", none))
+    expect january_totals(crew) == "156.00 0.00 0.00 156.00"
+    scene(crew)
+  })
+}
+
+fn january_totals(crew: Crew) -> Text { totals(draft(crew, "01-31")) }
+
+fn january_due(crew: Crew) -> Text { draft(crew, "01-31").json_at("due") }
+
+fn come_back(crew: Crew, keg: Str, liters: Liters, day: Str) -> Reply {
+  created(return_keg(crew, keg, liters, "2026-{day}"))
+}
+
+fn fill(crew: Crew, keg: Str, day: Str) -> Reply {
+  run = json.object().put("liters", 50).put("kegs", [KegFill { keg, liters: 50 }])
+  crew.brewer.post("/tanks/1/packagings", run.put("day", "2026-{day}").finish())
+}
+
+// All that a refusal has to leave alone.
+fn books(crew: Crew) -> List<Text> {
+  ["/lots", "/removals", "/duty-entries", "/duty-returns/draft"].map(
+    path => crew.accountant.get(path).body
+  )
+}
+
+fn refusal_to_undo(crew: Crew, removal_id: Int) -> Text {
+  before = books(crew)
+  code = refusal(undo_return(crew, removal_id))
+  expect books(crew) == before
+  code
+}
+
+// K1 has to be back with 40 liters on January 20.
+pub fn put_k1_right(crew: Crew) {
+  expect january_due(crew) == "116.00"
+  expect undo_return(crew, k1).status() == 204
+
+  removal = crew.accountant.get("/removals/{k1}")
+  expect removal.json_at("returned") == "0.000"
+  expect not removal.contains("returned_on") and not removal.contains("credit")
+  lot = crew.accountant.get("/lots?keg=K1")
+  expect lot.json_at("items.0.on_site") == "0.000" and lot.json_at("items.0.is_out") == "true"
+  expect lot.text_at("items.0.since") == "2026-01-05"
+  expect january_due(crew) == "156.00"
+  expect not crew.accountant.get("/duty-entries").contains("credit")
+
+  _ = come_back(crew, "K1", 4, "01-18")
+  expect january_totals(crew) == "156.00 4.00 0.00 152.00"
+}
+
+test "a mistyped keg return is undone, and entered again on an earlier day" {
+  with_kegs_out(crew => {
+    _ = come_back(crew, "K1", 40, "01-20")
+    put_k1_right(crew)
+  })
+}
+
+test "an undone return leaves the removal's row as it was" {
+  with_kegs_out(crew => {
+    before = test_db.rows("select removal::text from removal order by id")
+    _ = come_back(crew, "K1", 40, "01-20")
+    expect undo_return(crew, k1).status() == 204
+    expect test_db.rows("select removal::text from removal order by id") == before
+  })
+}
+
+test "the wrong empty is out again, so it can't be filled or sold" {
+  with_kegs_out(crew => {
+    _ = come_back(crew, "K1", 0, "01-20")
+    expect january_due(crew) == "156.00"
+    expect undo_return(crew, k1).status() == 204
+    expect january_due(crew) == "156.00"
+    expect refusal(fill(crew, "K1", "01-21")) == "keg_in_use"
+    expect refusal(sell(crew, "S2", :keg("K1"), "01-21", none)) == "not_in_stock"
+
+    _ = come_back(crew, "K2", 0, "01-20")
+    _ = created(fill(crew, "K2", "01-21"))
+    expect january_due(crew) == "156.00"
+  })
+}
+
+test "an export whose return is undone is charged as if its keg had stayed out" {
+  with_kegs_out(crew => {
+    expect come_back(crew, "K3", 50, "01-15").text_at("status") == "exempt"
+    expect january_due(crew) == "106.00"
+    expect undo_return(crew, k3).status() == 204
+
+    removal = crew.accountant.get("/removals/{k3}")
+    expect removal.text_at("status") == "taxable" and removal.json_at("charge.amount") == "50.00"
+    expect removal.text_at("charge.day") == "2026-01-19"
+    expect january_due(crew) == "156.00"
+
+    again = come_back(crew, "K3", 20, "01-15")
+    expect again.json_at("charge.amount") == "30.00" and not again.contains("credit")
+    expect january_due(crew) == "136.00"
+  })
+}
+
+test "a shipment can be canceled once its keg's return is undone" {
+  with_kegs_out(crew => {
+    _ = come_back(crew, "K1", 20, "01-20")
+    expect refusal(cancel(crew, s1, none)) == "keg_returned"
+    expect undo_return(crew, k1).status() == 204
+    expect cancel(crew, s1, none).status() == 204
+    expect crew.accountant.get("/lots?keg=K1").json_at("items.0.on_site") == "50.000"
+    expect january_due(crew) == "50.00"
+  })
+}
+
+test "a filed return of a keg stays, and undoing an open one is no correction" {
+  with_kegs_out(crew => {
+    _ = come_back(crew, "K1", 20, "01-20")
+    expect created(file_through(crew, "2026-01-31")).json_at("due") == "136.00"
+    filed = january.as_filed(crew)
+    expect refusal_to_undo(crew, k1) == "period_filed"
+
+    _ = come_back(crew, "K2", 10, "02-03")
+    expect put_table(crew, "01-01", 21).status() == 204
+    before = draft(crew)
+    expect totals(before) == "0.00 10.50 6.80 -3.70" and before.int_at("corrections.size") == 1
+    expect undo_return(crew, k2).status() == 204
+    expect totals(draft(crew)) == "0.00 0.00 6.80 6.80"
+    expect draft(crew).json_at("corrections") == before.json_at("corrections")
+    expect january.as_filed(crew) == filed
+  })
+}
+
+test "only a dispatcher undoes a return, and only one that's there" {
+  with_kegs_out(crew => {
+    _ = come_back(crew, "K1", 20, "01-20")
+    for other in [crew.brewer, crew.accountant, admin()] {
+      expect other.delete("/removals/{k1}/keg-return").status() == 403
+    }
+
+    for id in [k2, one_case] { expect refusal_to_undo(crew, id) == "not_returned" }
+    expect undo_return(crew, 999).status() == 404
+    expect january_due(crew) == "136.00"
+    expect undo_return(crew, k1).status() == 204
+    expect refusal_to_undo(crew, k1) == "not_returned"
+  })
+}
+
+test "a return stays while its beer has left again, even if all of it is back" {
+  with_kegs_out(crew => {
+    _ = come_back(crew, "K1", 20, "01-20")
+    s2 = created(sell(crew, "S2", :keg("K1"), "01-20", none)).int_at("id")
+    expect refusal_to_undo(crew, k1) == "keg_used_since"
+    second_trip = come_back(crew, "K1", 20, "01-20").int_at("id")
+    expect refusal_to_undo(crew, k1) == "keg_used_since"
+
+    // The mistakes can be taken back from the last to the first.
+    expect undo_return(crew, second_trip).status() == 204
+    expect cancel(crew, s2, none).status() == 204
+    expect undo_return(crew, k1).status() == 204
+    expect january_totals(crew) == "156.00 0.00 0.00 156.00"
+  })
+}
+
+test "a return stays once any of its beer is written off" {
+  with_kegs_out(crew => {
+    _ = come_back(crew, "K1", 20, "01-20")
+    write_off = `{"liters":?,"day":"2026-01-20"}`.replace("?", each("0.001", "20"))
+    _ = created(crew.brewer.post("/lots/1/write-offs", write_off))
+    expect refusal_to_undo(crew, k1) == "keg_used_since"
+  })
+}
+
+test "a return stays once its keg is refilled, even if that's back and empty too" {
+  with_kegs_out(crew => {
+    _ = come_back(crew, "K1", 0, "01-20")
+    _ = created(fill(crew, "K1", "01-20"))
+    expect refusal_to_undo(crew, k1) == "keg_used_since"
+    _ = created(sell(crew, "S2", :keg("K1"), "01-20", none))
+    expect refusal_to_undo(crew, k1) == "keg_used_since"
+    second_trip = come_back(crew, "K1", 0, "01-20").int_at("id")
+    expect refusal_to_undo(crew, k1) == "keg_used_since"
+    expect undo_return(crew, second_trip).status() == 204
+  })
+}
