@@ -1,5 +1,6 @@
 // Opens books from earlier builds. The first kept no statements and compared references exactly,
-// and the second had no corrections. Each return here is just what its build replied with.
+// the second had no corrections, and the third couldn't undo a keg return. Each return here is just
+// what its build replied with.
 import keys
 import sql
 import server/db { Schema }
@@ -9,6 +10,7 @@ import ./database { Migrations }
 import ./january as corrected
 import ./main
 import ./scenes { Crew, created, file_through, hire_crew, refusal, ship_note, test_keys }
+import ./undone_returns
 
 with scenarios
 with Keys, keys.KeyChecks = test_keys()
@@ -254,5 +256,45 @@ test "books from before corrections can be corrected, with or without restarts" 
     })
 
     expect corrected.as_filed(crew) == before
+  })
+}
+
+// The books in undone_returns.tests, with K1 back with 40 liters.
+const mistyped_keg_return: Sql = """
+  with tables as (
+    insert into rate_band values ('2026-01-01', 0, 20, 'liter_of_alcohol')
+  ), batches as (
+    insert into batch (name, day) values ('Pale', '2026-01-02')
+  ), tanks as (
+    insert into tank (name, batch_id, liters, alcohol, changed_on)
+    values ('FV1', 1, 790, 395000000, '2026-01-02')
+  ), brews as (
+    insert into tank_log (tank_id, batch_id, work, liters, abv, day, recorded_by)
+    values (1, 1, 'brew', 1000, 5, '2026-01-02', 1)
+  ), lots as (
+    insert into lot (batch_id, abv, keg, case_liters, filled, on_site, is_out, since)
+    values (1, 5, 'K1', null, 50, 40, false, '2026-01-20'), (1, 5, 'K2', null, 50, 0, true, '2026-01-02'),
+      (1, 5, 'K3', null, 50, 0, true, '2026-01-02'), (1, 5, null, 6, 60, 54, false, '2026-01-02')
+  ), shipments as (
+    insert into shipment (reference, customer, day, recorded_by)
+    values ('S1', 'Pub', '2026-01-05', 1), ('E1', 'Pub', '2026-01-08', 1)
+  ), removals as (
+    insert into removal (shipment_id, lot_id, liters, abv, price, per, shipped_on, proof_due,
+      returned_on, returned, return_recorded_by, return_recorded_at)
+    values (1, 1, 50, 5, 20, 'liter_of_alcohol', '2026-01-05', null, '2026-01-20', 40, 1, now()),
+      (1, 2, 50, 5, 20, 'liter_of_alcohol', '2026-01-05', null, null, 0, null, null),
+      (1, 4, 6, 5, 20, 'liter_of_alcohol', '2026-01-05', null, null, 0, null, null),
+      (2, 3, 50, 5, 20, 'liter_of_alcohol', '2026-01-08', '2026-01-18', null, 0, null, null)
+  )
+  insert into duty_entry values (1, 'sale', '2026-01-05', 50, 20, 'liter_of_alcohol', 50),
+    (1, 'credit', '2026-01-20', 40, 20, 'liter_of_alcohol', 40),
+    (2, 'sale', '2026-01-05', 50, 20, 'liter_of_alcohol', 50),
+    (3, 'sale', '2026-01-05', 6, 20, 'liter_of_alcohol', 6),
+    (4, 'unproved_export', '2026-01-19', 50, 20, 'liter_of_alcohol', 50)
+  """
+
+test "a keg return that an earlier build took can be undone" {
+  test_db.run(main.main, Migrations.steps[..each(30, 50)], inserts: [mistyped_keg_return], () => {
+    undone_returns.put_k1_right(hire_crew())
   })
 }

@@ -17,7 +17,7 @@ with Keys, keys.KeyChecks = test_keys()
 const s1 = 1
 
 // The ids of the removals.
-pub const k1 = 1
+const k1 = 1
 const k2 = 2
 const one_case = 3
 const k3 = 4
@@ -221,5 +221,67 @@ test "a return stays once its keg is refilled, even if that's back and empty too
     second_trip = come_back(crew, "K1", 0, "01-20").int_at("id")
     expect refusal_to_undo(crew, k1) == "keg_used_since"
     expect undo_return(crew, second_trip).status() == 204
+  })
+}
+
+test "a return of a keg is filed with its own day, even if it earned nothing" {
+  with_kegs_out(crew => {
+    _ = come_back(crew, "K1", 0, "01-20")
+    _ = come_back(crew, "K2", 0, "01-21")
+    _ = created(file_through(crew, "2026-01-20"))
+    expect refusal_to_undo(crew, k1) == "period_filed"
+    with_reason =
+      crew.dispatcher.call("DELETE", "/removals/{k1}/keg-return", `{"correction":"Why"}`)
+    expect refusal(with_reason) == "period_filed"
+    expect undo_return(crew, k2).status() == 204
+
+    // That's the reason given even if the keg has been used since.
+    _ = created(fill(crew, "K1", "01-21"))
+    expect refusal_to_undo(crew, k1) == "period_filed"
+  })
+}
+
+test "an export's filed charge stays when its keg's late return is undone" {
+  with_kegs_out(crew => {
+    _ = created(file_through(crew, "2026-01-19"))
+    _ = come_back(crew, "K3", 50, "01-20")
+    expect january_totals(crew) == "0.00 50.00 0.00 -50.00"
+    expect undo_return(crew, k3).status() == 204
+    expect january_totals(crew) == "0.00 0.00 0.00 0.00"
+    expect entries(crew, "first_day=2026-01-08") == ["01-19 #4 unproved_export 50 50.00"]
+  })
+}
+
+test "an export that was proved while its keg was back stays exempt" {
+  with_kegs_out(crew => {
+    id = come_back(crew, "K3", each(20, 50), "01-15").int_at("shipment_id")
+    _ = created(january.show_proof(crew, id, "01-16", none))
+    expect undo_return(crew, k3).status() == 204
+    expect crew.accountant.get("/removals/{k3}").text_at("status") == "exempt"
+    expect january_due(crew) == "106.00"
+  })
+}
+
+test "a write-off from before the keg left is no obstacle" {
+  with_kegs_out(crew => {
+    _ = come_back(crew, "K1", 20, "01-20")
+    _ = created(crew.brewer.post("/lots/1/write-offs", `{"liters":5,"day":"2026-01-20"}`))
+    _ = created(sell(crew, "S2", :keg("K1"), "01-20", none))
+    expect undo_return(crew, come_back(crew, "K1", 10, "01-20").int_at("id")).status() == 204
+    expect january_totals(crew) == "171.00 20.00 0.00 151.00"
+  })
+}
+
+test "a late shipment's keg return is undone like any other, and its correction stays" {
+  with_kegs_out(crew => {
+    _ = created(fill(crew, "K4", "01-10"))
+    _ = created(file_through(crew, "2026-01-31"))
+    sale = created(sell(crew, "S2", :keg("K4"), "01-28"))
+    id = come_back(crew, "K4", 10, "02-03").int_at("id")
+    expect undo_return(crew, id).status() == 204
+    expect totals(draft(crew)) == "0.00 0.00 50.00 50.00"
+
+    expect cancel(crew, sale.int_at("id")).status() == 204
+    expect refusal_to_undo(crew, id) == "not_returned"
   })
 }
