@@ -1,5 +1,4 @@
 import keys
-import tasks
 import server/scenarios { Reply }
 import ./january {
   cancel, case_lot, correct_the_table_twice, draft, e1, e2, entries, export, lines, put_table, note,
@@ -7,7 +6,7 @@ import ./january {
 }
 import ./rules/rates { Price }
 import ./rules/units { Money }
-import ./scenes { Crew, created, file_through, refusal, return_keg, test_keys }
+import ./scenes { Crew, created, file_through, race, refusal, return_keg, test_keys }
 
 with scenarios
 with Keys, keys.KeyChecks = test_keys()
@@ -294,15 +293,6 @@ fn Write.send(self, crew: Crew) -> Reply {
     :proof => show_proof(crew, e1, "01-18")
     :table_at_40 => put_table(crew, "01-01", 40)
   }
-}
-
-// Returns both replies, with each request a little ahead.
-fn race(first: concurrent fn() -> Reply, second: concurrent fn() -> Reply) -> List<Reply> {
-  (delay, delayed) = each((0ms, 0), (1ms, 0), (1ms, 1), (5ms, 0), (5ms, 1))
-  tasks.map_index(2, i => {
-    if i == delayed { scenarios.wait(delay) }
-    if i == 0 { first() } else { second() }
-  })
 }
 
 test "a correction that races a filing is on just one return" {

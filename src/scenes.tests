@@ -2,6 +2,7 @@
 // 2027-03-01.
 import json { Json }
 import keys { FakeKeys }
+import tasks
 import server/access_test
 import server/db { Schema }
 import server/scenarios { Reply, TestClient, as_user }
@@ -56,6 +57,15 @@ pub fn created(take reply: Reply) -> Reply {
 pub fn refusal(reply: Reply) -> Text {
   expect reply.status() == 409
   reply.text_at("code")
+}
+
+// Returns both replies, with each request a little ahead.
+pub fn race(first: concurrent fn() -> Reply, second: concurrent fn() -> Reply) -> List<Reply> {
+  (delay, delayed) = each((0ms, 0), (1ms, 0), (1ms, 1), (5ms, 0), (5ms, 1), (20ms, 0), (20ms, 1))
+  tasks.map_index(2, i => {
+    if i == delayed { scenarios.wait(delay) }
+    if i == 0 { first() } else { second() }
+  })
 }
 
 // Adds a tank with a batch of the same name, brewed on January 1, and returns the tank's id.

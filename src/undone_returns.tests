@@ -6,7 +6,7 @@ import server/test_db
 import ./january { cancel, draft, entries, export, put_table, sell, totals }
 import ./rules/units { Liters }
 import ./scenes {
-  CaseLine, CaseRun, Crew, KegFill, admin, created, file_through, refusal, return_keg,
+  CaseLine, CaseRun, Crew, KegFill, admin, created, file_through, race, refusal, return_keg,
   set_proof_days, test_keys, undo_return, with_crew,
 }
 
@@ -283,5 +283,82 @@ test "a late shipment's keg return is undone like any other, and its correction 
 
     expect cancel(crew, sale.int_at("id")).status() == 204
     expect refusal_to_undo(crew, id) == "not_returned"
+  })
+}
+
+test "an undoing that races a filing takes the credit off that return, or is refused" {
+  set_time_limit(5m)
+  with_kegs_out(crew => {
+    _ = come_back(crew, "K1", 20, "01-20")
+    replies = race(() => undo_return(crew, k1), () => file_through(crew, "2026-01-31"))
+    filed = created(replies[1])
+    if replies[0].status() == 204 {
+      expect filed.json_at("due") == "156.00" and january.total_due(crew) == 156
+    } else {
+      expect refusal(replies[0]) == "period_filed"
+      expect filed.json_at("due") == "136.00" and january.total_due(crew) == 136
+    }
+  })
+}
+
+// `liters` came back in the keg. `refused` is the answer once it's out again, and `due` is the
+// draft's if it isn't.
+table Use   | liters: Liters | refused: Str   | due: Str {
+  sale      | 20             | "not_in_stock" | "156.00"
+  write_off | 20             | "not_in_stock" | "136.00"
+  refill    | 0              | "keg_in_use"   | "156.00"
+}
+
+fn Use.send(self, crew: Crew) -> Reply {
+  match self {
+    :sale => sell(crew, "S2", :keg("K1"), "01-21", none)
+    :write_off => crew.brewer.post("/lots/1/write-offs", `{"liters":1,"day":"2026-01-21"}`)
+    :refill => fill(crew, "K1", "01-21")
+  }
+}
+
+test "a keg that's used as its return is undone is used or out, and not both" {
+  set_time_limit(5m)
+  with_kegs_out(crew => {
+    use = each(Use.all)
+    _ = come_back(crew, "K1", use.liters, "01-20")
+    replies = race(() => undo_return(crew, k1), () => use.send(crew))
+    if replies[0].status() == 204 {
+      expect refusal(replies[1]) == use.refused and january_due(crew) == "156.00"
+    } else {
+      expect refusal(replies[0]) == "keg_used_since"
+      expect replies[1].status() == 201 and january_due(crew) == use.due
+    }
+  })
+}
+
+test "a return that's undone as its table changes leaves no credit at either rate" {
+  set_time_limit(5m)
+  with_kegs_out(crew => {
+    _ = come_back(crew, "K1", 20, "01-20")
+    replies = race(() => undo_return(crew, k1), () => put_table(crew, "01-01", 40, none))
+    expect replies.all(reply => reply.status() == 204)
+    expect january_totals(crew) == "312.00 0.00 0.00 312.00"
+  })
+}
+
+test "a return that two dispatchers undo at once is undone once" {
+  set_time_limit(5m)
+  with_kegs_out(crew => {
+    _ = come_back(crew, "K1", 20, "01-20")
+    replies = race(() => undo_return(crew, k1), () => undo_return(crew, k1))
+    expect replies.filter(reply => reply.status() != 204).map(refusal) == ["not_returned"]
+    expect january_due(crew) == "156.00"
+  })
+}
+
+test "an undoing that's sent again with its key leaves the right return alone" {
+  with_kegs_out(crew => {
+    keyed = Crew { ..copy crew, dispatcher: crew.dispatcher.with_header("idempotency-key", "k") }
+    _ = come_back(crew, "K1", 40, "01-20")
+    expect undo_return(keyed, k1).status() == 204
+    _ = come_back(crew, "K1", 4, "01-20")
+    expect undo_return(keyed, k1).status() == 204
+    expect january_due(crew) == "152.00"
   })
 }
