@@ -7,8 +7,10 @@ import random
 import sim
 import server/scenarios
 import ../rules/units { Money, Percentage, Volume }
-import ../scenes { CaseLine, Crew, file_through, return_keg, set_proof_days, test_keys, with_crew }
-import ./cellar { Cellar, Loss }
+import ../scenes {
+  CaseLine, Crew, file_through, return_keg, set_proof_days, test_keys, undo_return, with_crew,
+}
+import ./cellar { Cellar, Loss, Lot }
 import ./diary { Diary, Objection, date, list, today }
 
 with scenarios
@@ -16,8 +18,15 @@ with Keys, keys.KeyChecks = test_keys()
 
 data Band is Json { from_abv: Percentage, price: Money, per: Text }
 
-// `lot` is a position in the cellar's lots.
-data Trip { id: Int, lot: Int, liters: Volume, back_on: Int? = none, back: Volume = 0 }
+// `lot` is a position in the cellar's lots, and `written_off` is what that had lost when it left.
+data Trip {
+  id: Int,
+  lot: Int,
+  liters: Volume,
+  written_off: Volume,
+  back_on: Int? = none,
+  back: Volume = 0,
+}
 
 // A canceled shipment has no trips.
 data Shipment { id: Int, day: Int, deadline: Int?, is_proved: Bool = false, trips: List<Trip> }
@@ -206,7 +215,7 @@ fn Brewery.ship(edit self, crew: Crew) {
       (date(day) < lot.since, "out_of_order"),
       (liters == 0 or liters > lot.on_site, "not_in_stock"),
     ]
-    trips.push(Trip { id: 0, lot: at, liters })
+    trips.push(Trip { id: 0, lot: at, liters, written_off: lot.written_off })
   }
 
   body = json.object()
@@ -254,6 +263,42 @@ fn Brewery.take_back(edit self, crew: Crew) {
   lot.on_site = liters
   lot.is_out = false
   lot.since = date(day)
+}
+
+// Picks any trip, but usually one of the last whose kegs are back.
+fn Brewery.undo_keg_return(edit self, crew: Crew) {
+  is_careless = @diary.one_in(6)
+  var choices = List<(Int, Int)>()
+  for at, shipment in @shipments {
+    for line, trip in shipment.trips {
+      if is_careless or trip.back_on is not none { choices.push((at, line)) }
+    }
+  }
+
+  if choices.is_empty() { return }
+  reach = @diary.pick([1, 3, choices.size])
+  (at, line) = @diary.pick(choices.last_items(reach))
+  trip = copy @shipments[at].trips[line]
+  lot = copy @cellar.lots[trip.lot]
+  has_left_again = @shipments[at + 1..].any(later => later.trips.any(next => next.lot == trip.lot))
+  is_refilled = @cellar.lots[trip.lot + 1..].any(later => later.keg == lot.keg)
+  is_used = has_left_again or is_refilled or lot.written_off > trip.written_off
+  objections: List<Objection> = if trip.back_on is some(day) {
+    is_filed = day <= @diary.filed_through
+    [(is_filed, "period_filed"), (is_used and not is_filed, "keg_used_since")]
+  } else {
+    [(true, "not_returned")]
+  }
+
+  if not @diary.is_accepted("undone keg return", undo_return(crew, trip.id), objections) { return }
+
+  @shipments[at].trips[line] = Trip { ..trip, back_on: none, back: 0 }
+  @cellar.lots[trip.lot] = Lot {
+    ..lot,
+    on_site: lot.on_site - trip.back,
+    is_out: true,
+    since: date(@shipments[at].day),
+  }
 }
 
 // It's usually a recent one.
@@ -504,7 +549,7 @@ fn Brewery.compare(self, crew: Crew) {
 }
 
 fn Brewery.work(edit self, crew: Crew) {
-  match @diary.dice.below(24) {
+  match @diary.dice.below(26) {
     0..=4 => @ship(crew)
     5..=7 => @take_back(crew)
     8..=10 => @prove_export(crew)
@@ -520,6 +565,7 @@ fn Brewery.work(edit self, crew: Crew) {
       set_proof_days(crew, @proof_days)
     }
     15 => @file(crew, max(@diary.now - 1 - @diary.dice.below(4), 0))
+    16 | 17 => @undo_keg_return(crew)
     else => @cellar.work(crew, edit @diary)
   }
 }
@@ -567,6 +613,7 @@ test "the model's months reach every kind of record and refusal" {
     "corrected unproved_export",
     "corrected credit",
   ])
+  missing.extend(["undone keg return", "not_returned", "keg_used_since"])
   missing.extend(["free sale", "free unproved_export", "free credit"])
   for seed in 0..20 {
     if missing.is_empty() { break }
