@@ -44,8 +44,8 @@ fn undo(dispatcher: Dispatcher, edit tx: Tx, id: Id<Removals>) {
   stored = removals.find(edit tx, id)
   lot = lots.find(edit tx, stored.lot_id)
   is_last_trip = lot.keg is some(keg)
-    and lots.latest_in_keg(edit tx, keg)?.id == lot.id
-    and removals.latest_of(edit tx, lot.id)?.id == stored.id
+    and lots.latest_in_keg(edit tx, keg)?.id == stored.lot_id
+    and removals.latest_of(edit tx, stored.lot_id)?.id == stored.id
   filed_through = calendar.filed_through(edit tx)
 
   var removal = copy stored.removal

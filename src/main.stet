@@ -54,6 +54,24 @@ claim before Stock.take_back(_, _, _, day) inside db.change {
   any calendar.open_day(_, _) returned open { open == day }
 }
 
+// A keg return is only undone if its day was found to be open in the same transaction.
+claim before Stock.undo_return(_, _, _, filed_through) inside db.change {
+  any calendar.filed_through(_) returned filed { filed == filed_through }
+}
+
+// It also has to be from the latest removal of its keg's latest lot.
+claim before Stock.undo_return(_, removal, is_last_trip, _) inside db.change {
+  if is_last_trip {
+    any removals.find(_, _) returned stored {
+      stored.removal == removal
+        and (any lots.latest_in_keg(_, _) returned lot { lot?.id == stored.lot_id })
+        and any removals.latest_of(_, lot_id) returned latest {
+          lot_id == stored.lot_id and latest?.id == stored.id
+        }
+    }
+  }
+}
+
 // Beer never leaves in the future. It leaves on a filed day only as a correction that has a reason,
 // and that follows the latest return.
 claim before Stock.ship(_, _, _, terms) inside db.change {

@@ -87,6 +87,8 @@ def run():
 
     def sell_and_take_back(n):
         ship("/sales", f"small {n}", cases=cases[:1])
+        mistyped = call(dispatcher, "POST", "/keg-returns", keg=KEGS[n], liters=50, day="2020-01-05")
+        call(dispatcher, "DELETE", f"/removals/{mistyped['id']}/keg-return")
         call(dispatcher, "POST", "/keg-returns", keg=KEGS[n], liters=10, day="2020-01-04")
         # The database adds up this batch's lots, while other threads are changing them.
         call(brewer, "POST", f"/lots/{lots[n]['id']}/write-offs", liters=10, day="2020-02-01")

@@ -5,6 +5,7 @@ import error
 import json { Json }
 import sql { Row }
 import time { Date }
+import ./correction { is_filed }
 import ./days
 import ./rates { Bands, Rate }
 import ./units { Liters, Money, Percent, PositiveLiters, Volume }
@@ -175,8 +176,26 @@ pub fn Removal.come_back(edit self, liters: Liters, day: Date) {
   self = Removal { ..self, returned_on: day, returned: liters }
 }
 
+spec fn if_filed(entry: Entry?, filed_through: Date?) -> Entry? {
+  if entry is some(found) and is_filed(found.day, filed_through) { entry } else { none }
+}
+
 // Forgets a keg return that was entered by mistake.
 pub fn Removal.undo_return(edit self, filed_through: Date?) {
+  claim succeeds == (old @returned_on is some(day) and not is_filed(day, filed_through))
+  claim if succeeds {
+    self == Removal { ..old self, returned_on: none, returned: 0 }
+  }
+
+  claim if succeeds { @credit() is none }
+
+  // It's never a correction, since nothing on a filed day is taken off or put on.
+  claim if succeeds {
+    if_filed(@charge(), filed_through) == if_filed((old self).charge(), filed_through)
+  }
+
+  claim if succeeds { if_filed((old self).credit(), filed_through) is none }
+
   day = @returned_on
     else fail error.conflict("That removal has no keg return.", code: "not_returned")
   days.check_unfiled(day, filed_through)

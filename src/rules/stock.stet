@@ -3,6 +3,7 @@ import error
 import json { Json }
 import sql { Row }
 import time { Date }
+import ./correction { is_filed }
 import ./days
 import ./duty { Deadline, Removal }
 import ./rates { Bands }
@@ -135,6 +136,25 @@ pub fn Stock.undo_return(
   is_last_trip: Bool,
   filed_through: Date?,
 ) {
+  claim succeeds
+    == ((old removal).returned_on is some(day)
+      and not is_filed(day, filed_through)
+      and is_last_trip
+      and old @on_site == (old removal).returned)
+
+  claim if succeeds {
+    removal == Removal { ..old removal, returned_on: none, returned: 0 }
+  }
+
+  claim if succeeds { @is_out and @on_site == 0 and @since == removal.shipped_on }
+
+  // No beer goes missing, or is in two places. What the lot has out grows by just what the removal
+  // does.
+  claim if succeeds {
+    @out() - (old self).out() == (old removal).returned.units - removal.returned.units
+      and @written_off == old @written_off
+  }
+
   is_untouched = is_last_trip and @on_site == removal.returned
   removal.undo_return(filed_through)
   if not is_untouched {
@@ -145,6 +165,29 @@ pub fn Stock.undo_return(
   }
 
   self = Stock { ..self, on_site: 0, is_out: true, since: removal.shipped_on }
+}
+
+// Whatever was mistyped, a return that's undone and entered again leaves the keg and its duty as if
+// it had been right the first time.
+pub fn a_mistake_leaves_no_trace(
+  stock: Stock,
+  removal: Removal,
+  wrong: (Liters, Date),
+  right: (Liters, Date),
+) -> Bool {
+  require stock.on_site == 0, removal.returned_on is none
+  require wrong.0 <= removal.liters, wrong.1 >= removal.shipped_on
+  require right.0 <= removal.liters, right.1 >= removal.shipped_on
+  claim succeeds and result
+
+  var mended_stock = copy stock, mended = copy removal
+  mended_stock.take_back(edit mended, wrong.0, wrong.1)
+  mended_stock.undo_return(edit mended, is_last_trip: true, filed_through: none)
+  mended_stock.take_back(edit mended, right.0, right.1)
+
+  var direct_stock = copy stock, direct = copy removal
+  direct_stock.take_back(edit direct, right.0, right.1)
+  mended_stock == direct_stock and mended == direct
 }
 
 // Undoes a removal that was entered by mistake.
