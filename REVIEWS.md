@@ -1,5 +1,32 @@
 # Reviews
 
+## 2027-01-09, at d973549
+**One bug found,** in replacing tokens. None was found in the duty or the stock.
+
+### Bugs
+1. **A replaced token can get itself a new one, so an intruder can outlast README.md's steps after a leak.** It works for about 3 seconds. So it beats those steps when a script runs them, and step 3 should catch it when they're done by hand.
+   - **Input:** An intruder holds the token of Eve, an admin, and the server has been restarted with a new `ADMIN_TOKEN`. With Eve's token, he sends the headers of `POST /accounts/<Eve's id>/token`, with `Content-Length: 2`, and holds back the body. He opens a fresh one every 50 ms, and watches `GET /tanks`. The owner runs steps 2 to 4 from a script, which takes under 0.1 s. A second after `GET /tanks` gives him 401, he sends `{}` on a request that he opened before that.
+   - **Right answer:** 401, and no token. README.md says that a new token ends the account's last one, and that step 3 shows whether the intruder got in between the owner's calls.
+   - **What it did:** Both of step 3's checks passed, and then the intruder got 201 with a working admin token. With that he issued the accountant's token, and set a rate table to 0. It worked in all seven tries with a wait of 1 to 2.5 s, and got 503 from 2.9 s on. A `POST /accounts` that's held in the same way is taken too, and adds an admin.
+
+### What was tried
+This looked where the review below didn't. All of it was on the built server, with a real Postgres.
+- Four random histories of 4,000 steps in the cellar, against a model in exact fractions. They had brews, tests, blends, packagings, losses at the edge of changing allowances, and the sales and filings that follow. Every strength, trace, loss and return agreed.
+- Upgrades. Two of those histories began on the build of 0cdd2ad, and went through 7f56b24, 65e8194 and 80f09e3 to this one. Filed returns read the same, byte for byte, after each.
+- Lots, losses, removals and entries, filtered and in pages of 1 to 100. Also the years 0, 1 and 9999, six time zones, odd queries, and unknown or doubled fields.
+- Four callers who retried with an `Idempotency-Key`, while 466 database connections were cut, most readily at a commit. Each of 1,933 writes counted once. Those books were then dumped, restored, corrected and filed.
+- Old books: 144,000 removals over six years, 3,650 daily returns, and 10,000 kegs from one batch. The slowest request corrected a year's table, in 10 s.
+
+### For the owner to decide
+NOTES.md allows each of these, and none is in the list below. All were seen, with 1,000 L brewed at 5%, and a table of 20 per liter of alcohol. The worst is first.
+
+1. **A mistyped write-off or filling can't be put right, and the sale is then charged too little.** A brewer writes off 40 L of a 50 L keg, for 4. The sale is taken as 10 L, and is charged 10.00 where 46.00 is owed. A keg that's entered as filled with 5 L, for 50, can't be topped up either. Should cellar work have an undo while its day is open?
+2. **A sale can't be corrected into a filed period if its packaging was forgotten too.** A keg is filled on January 10 and sold on January 12, and January is filed without either. The packaging can't be dated before February 1, so the sale gets `out_of_order`, even with a `correction`. Entered on February 1, when the rate is 30, it's charged 75.00 where 50.00 is owed. Should a packaging take a `correction`?
+3. **Half a tank can go without an explanation.** Thirty-five transfers back and forth on one day, each losing 2%, lose 506.913 L. That's only in `lost_within_allowance`, and the return is filed. A test that takes the tank from 5% to 0.5% isn't on the return at all. Should a batch's total loss, or a large fall in strength, need explaining?
+4. **Cases that come back can't be entered.** Five of a lot's ten cases are sold, and the customer sends them back. They keep their charge of 30.00, and selling all ten gets `not_in_stock`. The only way round is to cancel a sale that did happen. Should cases be returnable?
+5. **One wrong day shuts a tank to all earlier work.** A brewer who is catching up leaves `day` out of a test, so it's dated today. Last week's packaging then gets `out_of_order`, so its sales can't be given their own days either. Should a tank's last record be correctable?
+6. **A table that was put on the wrong day stays for good once that day is filed.** One is entered on January 15 by mistake, and is corrected to January 1's price of 20, since it can't be deleted. When January 1's is later corrected to 21, a sale of January 20 stays at 20. Should a deletion take a `correction`?
+
 ## 2027-01-09, at 6abed91
 **No bug found.**
 
