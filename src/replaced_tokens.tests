@@ -2,6 +2,7 @@
 import keys
 import tasks
 import server/scenarios { Reply, TestClient, wait }
+import server/test_db
 import ./access { Role }
 import ./scenes { admin, created, hire, stock_up, test_keys, with_crew, with_token }
 
@@ -48,6 +49,11 @@ table Write | role: Role  | route: Str                    | shown_at: Str  | bod
   sale      | :dispatcher | "POST /sales"                 | "/shipments"   | `{"reference":"S","customer":"Pub","kegs":["K1"]}`
 }
 
+fn Write.send(self, client: TestClient) -> Reply {
+  [method, path] = @route.words().list() else panic("a route is a method and a path")
+  client.call(method, path, @body)
+}
+
 fn Write.hold(self, client: TestClient, meanwhile: fn()) -> Reply {
   [method, path] = @route.words().list() else panic("a route is a method and a path")
   hold(client, method, path, @body, meanwhile)
@@ -81,5 +87,86 @@ test "ADMIN_TOKEN isn't ended by replacing its account's own token" {
     reply =
       Write.account.hold(admin(), () => { _ = created(admin().post("/accounts/1/token", "")) })
     expect reply.status() == 201
+  })
+}
+
+// This asks the server for its routes, so it covers any that's added later.
+test "every write gets 401 if its token is replaced before its body ends" {
+  set_time_limit(120s)
+  with_crew(_ => {
+    role = each(Role.all)
+    var client = hire(role.name), tried = 0
+    for (method, pattern) in scenarios.served_routes() {
+      if method is "GET" | "HEAD" { continue }
+      path = pattern.replace(":id", "999").replace(":day", "2027-01-01")
+      if client.call(method, path, `{}`).status() == 403 { continue }
+
+      reply = hold(copy client, method, path, `{}`, () => client = replace_eves_token())
+      expect (method, pattern, reply.status()) == (method, pattern, 401)
+      tried += 1
+    }
+
+    expect tried > 0
+  })
+}
+
+// Counts the rows that any `Write` adds.
+fn saved_rows() -> List<List<Text?>> {
+  test_db.rows("""
+    select (select count(*) from account), (select count(*) from rate_band),
+      (select count(*) from tank), (select count(*) from shipment)
+    """)
+}
+
+// The database is slow, so the replacement meets each of the write's statements in turn.
+test "nothing is saved with a token once its replacement is answered" {
+  set_time_limit(5m)
+  with_crew(crew => {
+    stock_up(crew)
+    write = each(Write.all)
+    client = hire(write.role.name)
+    before = saved_rows()
+    scenarios.set_peer("sql", :slow(50ms))
+
+    head_start = each(-200ms, -100ms, -50ms, 0ms, 50ms, 100ms, 200ms)
+    (when_answered, reply) = tasks.all(
+      () => {
+        wait(200ms + head_start)
+        _ = replace_eves_token()
+        saved_rows()
+      },
+      () => {
+        wait(200ms)
+        write.send(client)
+      },
+    )
+
+    expect saved_rows() == when_answered
+    expect if when_answered == before { reply.status() == 401 } else { reply.status() is 201 | 204 }
+  })
+}
+
+test "a token that's always in use can still be replaced" {
+  set_time_limit(120s)
+  with_crew(_ => {
+    intruder = hire("brewer")
+    scenarios.set_peer("sql", :slow(50ms))
+    (_, last_statuses) = tasks.all(
+      () => {
+        wait(1s)
+        _ = replace_eves_token()
+      },
+      () => tasks.map_index(4, at => {
+        wait(70ms * at)
+        var status = 0
+        for count in 0..20 {
+          status = intruder.post("/tanks", "\{\"name\":\"{at} {count}\"}").status()
+        }
+
+        status
+      }),
+    )
+
+    expect last_statuses == [401, 401, 401, 401]
   })
 }
