@@ -15,8 +15,10 @@
 9. Each correction is on exactly one return, even if it races with a filing. So the `due` of all filed returns and of today's draft add up, to the cent, to what the corrected removals owe so far.
 10. However often a removal is corrected, none of its beer is taxed twice, and no more is given back for it than was charged.
 11. A keg return that's undone earns no credit. Once it's entered again, the duty is as if it had been right the first time.
+12. A replaced token changes nothing, however early its request began.
 
 ## Other rules
+- Replacing a token waits for that account's writes that have reached the database, which may include a long one. Those are taken.
 - A record can be dated back, but not before its tank's last work, or before its lot was filled or its keg came back. Only a shipment with a `correction` can be dated into a filed period. None can be dated in the future.
 - Every day that's entered is taken on trust, including the day that proof arrived.
 - Proof counts by the day it arrived, and is refused if that's after the deadline. It covers the whole shipment, and needs a `correction` once the day of the export's charge is filed.

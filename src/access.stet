@@ -7,10 +7,11 @@ import json { Json }
 import keys
 import sql { Row }
 import server/auth
+import server/db { Tx }
 import server/http { SignedIn, Staff }
 import server/row_ids
 import server/tables
-import server/verbs { NoDatabase }
+import server/verbs
 
 // ## Callers
 
@@ -20,58 +21,100 @@ pub Role is Json
 pub Role is Row
 
 // The first migration adds this account.
-const admin_id: Str = "1"
+const admin_id = 1
+
+// Who sent a request, and with which token. ADMIN_TOKEN isn't stored, so it has no hash.
+pub type Bearer { account_id: Int, token_hash: [u8; 32]? }
+
+// The library keeps idempotency keys under this.
+fn Bearer.name(self) -> Text { "{@account_id}" }
 
 data TokenOwner is Row { id: Int, role: Role }
 
 // The admin's token is a setting. Every other is stored, as its hash.
-pub fn sign_in(request: http.SignInRequest, admin_token: keys.Key) -> auth.SignIn<Text> {
+pub fn sign_in(request: http.SignInRequest, admin_token: keys.Key) -> auth.SignIn<Bearer> {
   proof = auth.verify_key("ADMIN_TOKEN", request.bearer(), admin_token) catch e {
     return auth.key_unavailable(e)
   }
 
   if proof is not none {
-    return auth.by_proof_lookup(proof, _ => :found(copy admin_id, Int(Role.admin)))
+    admin = Bearer { account_id: admin_id, token_hash: none }
+    return auth.by_proof_lookup_with_id(proof, _ => :found(admin, Int(Role.admin)), Bearer.name)
   }
 
-  auth.by_hash(request.bearer(), hash => {
+  auth.by_hash_with_id(request.bearer(), hash => {
     owner = Accounts.whole().find_by_token<TokenOwner>("token_hash", hash) else return :unknown
-    :found("{owner.id}", Int(owner.role))
-  })
+    :found(Bearer { account_id: owner.id, token_hash: hash }, Int(owner.role))
+  }, Bearer.name)
+}
+
+// Each account has one of these advisory locks. Its writes share that, and a replacement of its
+// token takes it alone. Its row's lock isn't enough, since Postgres lets new sharers of a row pass
+// a waiting update for as long as they keep coming.
+const token_locks: Sql = "current_schema() || ' token'"
+
+// `sign_in` only saw the request's headers. This fails if the token has since been replaced, and
+// otherwise makes a replacement wait for the commit.
+fn hold_token(edit tx: Tx, caller: SignedIn<Bearer>) {
+  hash = caller.id.token_hash else return
+  id = caller.id.account_id
+  _ = tx.one<Text>("select pg_advisory_xact_lock_shared(hashtextextended({token_locks}, {id}))")
+
+  // The snapshot is from before that wait, so a plain read would miss a replacement during it.
+  own_row = Accounts.writable(caller.owner())
+  if tx.one<Int>("select id from {own_row} where token_hash = {hash} for share") is none {
+    fail error.new(401, "That token has been replaced.")
+  }
+}
+
+// Waits for the account's writes that are under way, and holds up new ones until the commit.
+pub fn pause_writes(edit tx: Tx, id: Int) {
+  tx.execute("select pg_advisory_xact_lock(hashtextextended({token_locks}, {id}))")
 }
 
 // Roles aren't ranks, so nobody does another's job, not even the admin.
-fn account_with(role: Role, caller: SignedIn<Text>) -> Int {
+fn account_with(edit tx: Tx, role: Role, caller: SignedIn<Bearer>) -> Int {
   claim if succeeds { caller.role == Int(role) }
 
+  hold_token(edit tx, caller)
   if caller.role != Int(role) { fail error.forbidden("Only the {role} role may do that.") }
-  caller.id.to_int() else panic("sign_in gives each caller their account's number")
+  caller.id.account_id
 }
 
 pub check Brewer { pub id: Int }
 
-pub Brewer is verbs.Caller<Text> {
+pub Brewer is verbs.Caller<Bearer> {
   checks = ["brewer"]
-  fn admit(take by: SignedIn<Text>, _: (), edit _: NoDatabase) -> Brewer {
-    Brewer { id: account_with(:brewer, by) }
+  fn admit(take by: SignedIn<Bearer>, _: (), edit tx: Tx) -> Brewer {
+    Brewer { id: account_with(edit tx, :brewer, by) }
   }
 }
 
 pub check Dispatcher { pub id: Int }
 
-pub Dispatcher is verbs.Caller<Text> {
+pub Dispatcher is verbs.Caller<Bearer> {
   checks = ["dispatcher"]
-  fn admit(take by: SignedIn<Text>, _: (), edit _: NoDatabase) -> Dispatcher {
-    Dispatcher { id: account_with(:dispatcher, by) }
+  fn admit(take by: SignedIn<Bearer>, _: (), edit tx: Tx) -> Dispatcher {
+    Dispatcher { id: account_with(edit tx, :dispatcher, by) }
   }
 }
 
 pub check Accountant { pub id: Int }
 
-pub Accountant is verbs.Caller<Text> {
+pub Accountant is verbs.Caller<Bearer> {
   checks = ["accountant"]
-  fn admit(take by: SignedIn<Text>, _: (), edit _: NoDatabase) -> Accountant {
-    Accountant { id: account_with(:accountant, by) }
+  fn admit(take by: SignedIn<Bearer>, _: (), edit tx: Tx) -> Accountant {
+    Accountant { id: account_with(edit tx, :accountant, by) }
+  }
+}
+
+pub check Admin { staff: Staff<Bearer> }
+
+pub Admin is verbs.Caller<Bearer> {
+  checks = ["admin"]
+  fn admit(take by: Staff<Bearer>, _: (), edit tx: Tx) -> Admin {
+    _ = account_with(edit tx, :admin, http.caller_of_staff(by))
+    Admin { staff: by }
   }
 }
 
@@ -86,7 +129,11 @@ Accounts is tables.OfMember {
   member_column = "id"
 }
 
-pub fn accounts_for(admin: Staff<Text>) -> Writable<Accounts> { Accounts.whole().for_staff(admin) }
+pub fn accounts(staff: Staff<Bearer>) -> sql.Rows<Accounts> {
+  Accounts.whole().for_staff(staff).read_only()
+}
+
+pub fn accounts_for(admin: Admin) -> Writable<Accounts> { Accounts.whole().for_staff(admin.staff) }
 
 pub type Batches {}
 Batches is tables.Shared { name = "batch" }

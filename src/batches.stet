@@ -9,10 +9,10 @@ import server/http { SignedIn }
 import server/row
 import server/row_ids { Id }
 import server/verbs { Verbs }
-import ./access { Batches, Brewer }
+import ./access { Batches, Bearer, Brewer }
 import ./rules/units { Liters }
 
-pub fn add_routes(edit router: http.Router<Text>) { router.query("GET /batches/:id", show_batch) }
+pub fn add_routes(edit router: http.Router<Bearer>) { router.query("GET /batches/:id", show_batch) }
 
 pub fn add_brew(edit tx: Tx, brewer: Brewer, name: Str, day: Date) -> Id<Batches> {
   tx.execute_one<Id<Batches>>("""
@@ -66,4 +66,4 @@ pub fn lineage(edit tx: Tx, id: Id<Batches>) -> Lineage {
   Lineage { id, name: batch.name, day: batch.day, parts, brews }
 }
 
-fn show_batch(_: SignedIn<Text>, edit tx: Tx, id: Id<Batches>) -> Lineage { lineage(edit tx, id) }
+fn show_batch(_: SignedIn<Bearer>, edit tx: Tx, id: Id<Batches>) -> Lineage { lineage(edit tx, id) }

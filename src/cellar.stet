@@ -6,7 +6,7 @@ import server/db { Tx }
 import server/http { Created }
 import server/row_ids { Id }
 import server/verbs { Verbs }
-import ./access { Brewer, Tanks }
+import ./access { Bearer, Brewer, Tanks }
 import ./batches { Part }
 import ./calendar
 import ./inputs { Name }
@@ -15,7 +15,7 @@ import ./rules/beer
 import ./rules/units { Liters, Percent, PositiveLiters }
 import ./tanks { TankView }
 
-pub fn add_routes(edit router: http.Router<Text>) {
+pub fn add_routes(edit router: http.Router<Bearer>) {
   router.change("POST /tanks/:id/brews", brew)
   router.change("POST /tanks/:id/tests", record_test)
   router.change("POST /tanks/:id/write-offs", write_off)

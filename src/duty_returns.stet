@@ -10,7 +10,7 @@ import server/http { Created, SignedIn }
 import server/row
 import server/row_ids { Id }
 import server/verbs { Verbs }
-import ./access { Accountant, Corrections, DutyReturns, Entries }
+import ./access { Accountant, Bearer, Corrections, DutyReturns, Entries }
 import ./calendar
 import ./corrections
 import ./inputs { Paging }
@@ -21,7 +21,7 @@ import ./rules/duty { EntryKind }
 import ./rules/rates { Rate }
 import ./rules/units { Money, Volume }
 
-pub fn add_routes(edit router: http.Router<Text>) {
+pub fn add_routes(edit router: http.Router<Bearer>) {
   router.query("GET /duty-returns/draft", show_draft)
   router.change("POST /duty-returns", file)
   router.read("GET /duty-returns", list_filed)
@@ -119,7 +119,7 @@ data DraftRequest is http.Query { last_day: Date? }
 data Draft is Json { period: Flat<Period>, statement: Flat<Statement> }
 
 // A draft can't reach past today, where it would count exports that may yet be proved.
-fn show_draft(_: SignedIn<Text>, edit tx: Tx, wanted: DraftRequest) -> Draft {
+fn show_draft(_: SignedIn<Bearer>, edit tx: Tx, wanted: DraftRequest) -> Draft {
   period = days.next_period(calendar.filed_through(edit tx), calendar.day_so_far(wanted.last_day))
   Draft { period: Flat(period), statement: Flat(prepare(edit tx, period)) }
 }
@@ -162,11 +162,11 @@ fn file(accountant: Accountant, edit tx: Tx, new: NewFiling) -> Created<FiledRet
   Created(stored.view())
 }
 
-fn list_filed(_: SignedIn<Text>, paging: Paging) -> Page<Filing> {
+fn list_filed(_: SignedIn<Bearer>, paging: Paging) -> Page<Filing> {
   db.page<Filing>(access.duty_returns(), "id", paging.page())
 }
 
-fn show_filed(_: SignedIn<Text>, edit tx: Tx, id: Id<DutyReturns>) -> FiledReturn {
+fn show_filed(_: SignedIn<Bearer>, edit tx: Tx, id: Id<DutyReturns>) -> FiledReturn {
   claim prepare never called
   claim access.entries never called and access.losses never called
   claim access.corrections never called and access.correction_entries never called
@@ -176,7 +176,7 @@ fn show_filed(_: SignedIn<Text>, edit tx: Tx, id: Id<DutyReturns>) -> FiledRetur
 
 data Filter is http.Query { first_day: Date?, last_day: Date?, correction_id: Int? }
 
-fn list_entries(_: SignedIn<Text>, filter: Filter, paging: Paging) -> Page<PostedEntry> {
+fn list_entries(_: SignedIn<Bearer>, filter: Filter, paging: Paging) -> Page<PostedEntry> {
   period = Period { first_day: filter.first_day, last_day: calendar.day_so_far(filter.last_day) }
   id = filter.correction_id
     else return db.page<PostedEntry>(entries_in(period), "day, removal_id, kind", paging.page())

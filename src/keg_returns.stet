@@ -5,7 +5,7 @@ import server/db { Tx }
 import server/http { Created }
 import server/row_ids { Id }
 import server/verbs { Verbs }
-import ./access { Dispatcher, Removals }
+import ./access { Bearer, Dispatcher, Removals }
 import ./calendar
 import ./inputs { Name }
 import ./lots
@@ -13,7 +13,7 @@ import ./removals { RemovalView, Stored }
 import ./rules/duty
 import ./rules/units { Liters }
 
-pub fn add_routes(edit router: http.Router<Text>) {
+pub fn add_routes(edit router: http.Router<Bearer>) {
   router.change("POST /keg-returns", take_back)
   router.change("DELETE /removals/:id/keg-return", undo)
 }

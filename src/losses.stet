@@ -9,7 +9,7 @@ import server/http { SignedIn }
 import server/row
 import server/row_ids { Id }
 import server/verbs { Verbs }
-import ./access { Batches, Brewer, Losses }
+import ./access { Batches, Bearer, Brewer, Losses }
 import ./calendar
 import ./inputs { Paging, Reason }
 import ./policy
@@ -17,7 +17,7 @@ import ./rules/days { Period }
 import ./rules/loss { Loss, Stage }
 import ./rules/units { Liters, Volume }
 
-pub fn add_routes(edit router: http.Router<Text>) {
+pub fn add_routes(edit router: http.Router<Bearer>) {
   router.read("GET /losses", list_losses)
   router.change("PUT /losses/:id/explanation", explain)
 }
@@ -72,7 +72,7 @@ pub fn within_allowance_in(edit tx: Tx, period: Period) -> Volume {
 
 data Filter is http.Query { is_excessive: Bool?, is_explained: Bool? }
 
-fn list_losses(_: SignedIn<Text>, filter: Filter, paging: Paging) -> Page<RecordedLoss> {
+fn list_losses(_: SignedIn<Bearer>, filter: Filter, paging: Paging) -> Page<RecordedLoss> {
   var rows = access.losses()
   if filter.is_excessive is some(wanted) { rows = rows.where("is_excessive = {wanted}") }
   if filter.is_explained is some(wanted) {

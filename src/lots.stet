@@ -9,14 +9,14 @@ import server/http { Created, SignedIn }
 import server/row
 import server/row_ids { Id }
 import server/verbs { Verbs }
-import ./access { Batches, Brewer, Lots }
+import ./access { Batches, Bearer, Brewer, Lots }
 import ./calendar
 import ./inputs { Paging }
 import ./losses { RecordedLoss }
 import ./rules/stock { Stock }
 import ./rules/units { Percent, PositiveLiters }
 
-pub fn add_routes(edit router: http.Router<Text>) {
+pub fn add_routes(edit router: http.Router<Bearer>) {
   router.read("GET /lots", list_lots)
   router.change("POST /lots/:id/write-offs", write_off)
 }
@@ -51,7 +51,7 @@ pub fn update<T: Owned>(
 
 data Filter is http.Query { keg: Text?, batch_id: Int?, in_stock: Bool? }
 
-fn list_lots(_: SignedIn<Text>, filter: Filter, paging: Paging) -> Page<Lot> {
+fn list_lots(_: SignedIn<Bearer>, filter: Filter, paging: Paging) -> Page<Lot> {
   var rows = access.lots()
   if filter.keg is some(keg) { rows = rows.where("keg = {keg}") }
   if filter.batch_id is some(id) { rows = rows.where("batch_id = {id}") }

@@ -12,7 +12,7 @@ import zone { Zone }
 import server/config
 import server/db { Db, Tx }
 import server/http
-import ./access { Role }
+import ./access { Bearer, Role }
 import ./accounts
 import ./batches
 import ./calendar
@@ -114,7 +114,7 @@ claim before removals.add(_, _, _, _, new, _) inside db.change {
   }
 }
 
-fn add_routes(edit router: http.Router<Text>) {
+fn add_routes(edit router: http.Router<Bearer>) {
   accounts.add_routes(edit router)
   tanks.add_routes(edit router)
   cellar.add_routes(edit router)

@@ -7,7 +7,7 @@ import server/http { Created }
 import server/row
 import server/row_ids { Id }
 import server/verbs { Verbs }
-import ./access { Batches, Brewer, Tanks }
+import ./access { Batches, Bearer, Brewer, Tanks }
 import ./calendar
 import ./inputs { Lines, Name }
 import ./losses { RecordedLoss }
@@ -15,7 +15,7 @@ import ./lots { Lot }
 import ./rules/units { CaseCount, Percent, PositiveLiters }
 import ./tanks { TankView }
 
-pub fn add_routes(edit router: http.Router<Text>) {
+pub fn add_routes(edit router: http.Router<Bearer>) {
   router.change("POST /tanks/:id/packagings", package)
 }
 

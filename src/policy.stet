@@ -4,11 +4,11 @@ import server/db { Tx }
 import server/http { SignedIn }
 import server/row
 import server/verbs { Verbs }
-import ./access { Accountant }
+import ./access { Accountant, Bearer }
 import ./rules/days { DayCount }
 import ./rules/loss { Allowances }
 
-pub fn add_routes(edit router: http.Router<Text>) {
+pub fn add_routes(edit router: http.Router<Bearer>) {
   router.query("GET /policy/losses", show_allowances)
   router.change("PUT /policy/losses", set_allowances)
   router.query("GET /policy/exports", show_exports)
@@ -19,7 +19,7 @@ pub fn allowances(edit tx: Tx) -> Allowances {
   row.required(tx.one<Allowances>("select * from {access.policy()}"))
 }
 
-fn show_allowances(_: SignedIn<Text>, edit tx: Tx) -> Allowances { allowances(edit tx) }
+fn show_allowances(_: SignedIn<Bearer>, edit tx: Tx) -> Allowances { allowances(edit tx) }
 
 fn set_allowances(accountant: Accountant, edit tx: Tx, new: Allowances) {
   tx.must_change("""
@@ -36,7 +36,7 @@ pub fn proof_days(edit tx: Tx) -> DayCount {
 
 data ExportPolicy is Json { proof_days: DayCount }
 
-fn show_exports(_: SignedIn<Text>, edit tx: Tx) -> ExportPolicy {
+fn show_exports(_: SignedIn<Bearer>, edit tx: Tx) -> ExportPolicy {
   ExportPolicy { proof_days: proof_days(edit tx) }
 }
 

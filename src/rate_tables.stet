@@ -6,7 +6,7 @@ import time { Date }
 import server/db { Page, Tx }
 import server/http { SignedIn }
 import server/verbs { Verbs }
-import ./access { Accountant, Ledger }
+import ./access { Accountant, Bearer, Ledger }
 import ./calendar
 import ./corrections { Correction, Subject }
 import ./inputs { Paging, Reason }
@@ -14,7 +14,7 @@ import ./removals
 import ./rules/days
 import ./rules/rates { Band, Bands }
 
-pub fn add_routes(edit router: http.Router<Text>) {
+pub fn add_routes(edit router: http.Router<Bearer>) {
   router.read("GET /rate-tables", list_tables)
   router.query("GET /rate-tables/:day", show_table)
 
@@ -46,12 +46,12 @@ pub fn in_force(edit tx: Tx, day: Date) -> Bands {
 
 data Start is Json, Row { starts_on: Date }
 
-fn list_tables(_: SignedIn<Text>, paging: Paging) -> Page<Start> {
+fn list_tables(_: SignedIn<Bearer>, paging: Paging) -> Page<Start> {
   starts: sql.Rows<Start> = "select distinct starts_on from {access.rate_bands()}"
   db.page<Start>(starts, "starts_on", paging.page())
 }
 
-fn show_table(_: SignedIn<Text>, edit tx: Tx, day: Date) -> RateTable {
+fn show_table(_: SignedIn<Bearer>, edit tx: Tx, day: Date) -> RateTable {
   error.found(find_in_force(edit tx, day))
 }
 

@@ -11,7 +11,7 @@ import server/http { SignedIn }
 import server/row
 import server/row_ids { Id }
 import server/verbs { Verbs }
-import ./access { Corrections, Ledger, Lots, Removals, Shipments }
+import ./access { Bearer, Corrections, Ledger, Lots, Removals, Shipments }
 import ./batches { Lineage }
 import ./calendar
 import ./corrections { Correction }
@@ -20,7 +20,7 @@ import ./lots
 import ./rules/correction { postings }
 import ./rules/duty { Entry, Removal, Status }
 
-pub fn add_routes(edit router: http.Router<Text>) {
+pub fn add_routes(edit router: http.Router<Bearer>) {
   router.read("GET /removals", list_removals)
   router.query("GET /removals/:id", show_trace)
 }
@@ -170,7 +170,7 @@ fn with_status(status: ListedStatus, today: Date) -> sql.Rows<Removals> {
 
 data Filter is http.Query { status: ListedStatus?, lot_id: Int? }
 
-fn list_removals(_: SignedIn<Text>, filter: Filter, paging: Paging) -> Page<RemovalView> {
+fn list_removals(_: SignedIn<Bearer>, filter: Filter, paging: Paging) -> Page<RemovalView> {
   today = calendar.today()
   var rows = if filter.status is some(status) { with_status(status, today) } else { standing() }
 
@@ -181,7 +181,7 @@ fn list_removals(_: SignedIn<Text>, filter: Filter, paging: Paging) -> Page<Remo
 
 data Trace is Json { removal: Flat<RemovalView>, keg: Text?, batch: Lineage }
 
-fn show_trace(_: SignedIn<Text>, edit tx: Tx, id: Id<Removals>) -> Trace {
+fn show_trace(_: SignedIn<Bearer>, edit tx: Tx, id: Id<Removals>) -> Trace {
   stored = find(edit tx, id)
   lot = lots.find(edit tx, stored.lot_id)
   batch = batches.lineage(edit tx, lot.batch_id)

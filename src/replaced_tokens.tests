@@ -1,10 +1,13 @@
 // Writes that are under way when their token is replaced.
+import json
 import keys
 import tasks
 import server/scenarios { Reply, TestClient, wait }
 import server/test_db
 import ./access { Role }
-import ./scenes { admin, created, hire, stock_up, test_keys, with_crew, with_token }
+import ./scenes {
+  KegFill, admin, created, fill_tank, hire, stock_up, test_keys, with_crew, with_token,
+}
 
 with scenarios
 with Keys, keys.KeyChecks = test_keys()
@@ -168,5 +171,25 @@ test "a token that's always in use can still be replaced" {
     )
 
     expect last_statuses == [401, 401, 401, 401]
+  })
+}
+
+test "a replacement waits for a long write, and a write that waits for it in turn gets 401" {
+  with_crew(crew => {
+    path = "/tanks/{fill_tank(crew, "Pale", 30, 5)}/packagings"
+    kegs = List.filled_by(30, n => KegFill { keg: "K{n}", liters: 1 })
+    run = json.object().put("liters", 30).put("kegs", kegs).finish()
+    brewer = hire("brewer")
+    scenarios.set_peer("sql", :slow(50ms))
+    statuses = tasks.map_index(3, at => {
+      wait(1s * at)
+      match at {
+        0 => brewer.post(path, run).status()
+        1 => admin().post("/accounts/{eve}/token", "").status()
+        else => Write.tank.send(brewer).status()
+      }
+    })
+
+    expect statuses == [201, 201, 401]
   })
 }

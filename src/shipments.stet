@@ -8,7 +8,7 @@ import server/db { Page, Tx }
 import server/http { Created, SignedIn }
 import server/row_ids { Id }
 import server/verbs { Verbs }
-import ./access { Dispatcher, Lots, Shipments }
+import ./access { Bearer, Dispatcher, Lots, Shipments }
 import ./calendar
 import ./corrections { Correction, Subject }
 import ./database { reference_key }
@@ -22,7 +22,7 @@ import ./rules/days
 import ./rules/stock { Terms }
 import ./rules/units { CaseCount }
 
-pub fn add_routes(edit router: http.Router<Text>) {
+pub fn add_routes(edit router: http.Router<Bearer>) {
   router.change("POST /sales", add_sale)
   router.change("POST /exports", add_export)
   router.change("POST /shipments/:id/proof", add_proof)
@@ -230,12 +230,12 @@ fn cancel(
 
 data Filter is http.Query { reference: Text? }
 
-fn list_shipments(_: SignedIn<Text>, filter: Filter, paging: Paging) -> Page<Shipment> {
+fn list_shipments(_: SignedIn<Bearer>, filter: Filter, paging: Paging) -> Page<Shipment> {
   var rows = access.shipments()
   if filter.reference is some(reference) { rows = with_reference(reference) }
   db.page<Shipment>(rows, "id", paging.page())
 }
 
-fn show_shipment(_: SignedIn<Text>, edit tx: Tx, id: Id<Shipments>) -> ShipmentView {
+fn show_shipment(_: SignedIn<Bearer>, edit tx: Tx, id: Id<Shipments>) -> ShipmentView {
   view(edit tx, id)
 }

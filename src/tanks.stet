@@ -7,13 +7,13 @@ import server/db { Page, Tx }
 import server/http { Created, SignedIn }
 import server/row_ids { Id }
 import server/verbs { Verbs }
-import ./access { Batches, Brewer, Tanks }
+import ./access { Batches, Bearer, Brewer, Tanks }
 import ./inputs { Name, Paging }
 import ./rules/beer { Beer }
 import ./rules/days
 import ./rules/units { Liters, Percent }
 
-pub fn add_routes(edit router: http.Router<Text>) {
+pub fn add_routes(edit router: http.Router<Bearer>) {
   router.change("POST /tanks", add_tank)
   router.read("GET /tanks", list_tanks)
   router.query("GET /tanks/:id", show_tank)
@@ -80,12 +80,14 @@ fn add_tank(brewer: Brewer, edit tx: Tx, new: NewTank) -> Created<TankView> {
   Created(tank.view())
 }
 
-fn list_tanks(_: SignedIn<Text>, paging: Paging) -> Page<TankView> {
+fn list_tanks(_: SignedIn<Bearer>, paging: Paging) -> Page<TankView> {
   page = db.page<Tank>(access.tanks(), "id", paging.page())
   Page { items: page.items.map(tank => tank.view()), next: page.next }
 }
 
-fn show_tank(_: SignedIn<Text>, edit tx: Tx, id: Id<Tanks>) -> TankView { find(edit tx, id).view() }
+fn show_tank(_: SignedIn<Bearer>, edit tx: Tx, id: Id<Tanks>) -> TankView {
+  find(edit tx, id).view()
+}
 
 data Logged is Json, Row {
   id: Int,
@@ -97,7 +99,7 @@ data Logged is Json, Row {
   recorded_by: Int,
 }
 
-fn list_log(_: SignedIn<Text>, edit tx: Tx, id: Id<Tanks>, paging: Paging) -> Page<Logged> {
+fn list_log(_: SignedIn<Bearer>, edit tx: Tx, id: Id<Tanks>, paging: Paging) -> Page<Logged> {
   tank = find(edit tx, id)
   tx.page<Logged>(access.tank_log().where("tank_id = {tank.id}"), "id", paging.page())
 }
