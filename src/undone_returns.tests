@@ -4,10 +4,10 @@ import keys
 import server/scenarios { Reply }
 import server/test_db
 import ./january { cancel, draft, entries, export, put_table, sell, totals }
+import ./packaged { come_back, fill, refusal_to, with_packaged_beer }
 import ./rules/units { Liters }
 import ./scenes {
-  CaseLine, CaseRun, Crew, KegFill, admin, created, file_through, race, refusal, return_keg,
-  set_proof_days, test_keys, undo_return, with_crew,
+  CaseLine, Crew, admin, created, file_through, race, refusal, test_keys, undo_return,
 }
 
 with scenarios
@@ -23,19 +23,7 @@ const one_case = 3
 const k3 = 4
 
 fn with_kegs_out(scene: fn(Crew)) {
-  with_crew(crew => {
-    expect put_table(crew, "01-01", 20, none).status() == 204
-    set_proof_days(crew, 10)
-    _ = created(crew.brewer.post("/tanks", `{"name":"FV1"}`))
-    brew = `{"batch":"Pale","liters":1000,"abv":5,"day":"2026-01-02"}`
-    _ = created(crew.brewer.post("/tanks/1/brews", brew))
-    run = json.object()
-      .put("liters", 210)
-      .put("day", "2026-01-02")
-      .put("kegs", List.filled_by(3, at => KegFill { keg: "K{at + 1}", liters: 50 }))
-      .put("cases", [CaseRun { liters_each: 6, count: 10 }])
-    _ = created(crew.brewer.post("/tanks/1/packagings", run.finish()))
-
+  with_packaged_beer(crew => {
     sale = json.object()
       .put("reference", "S1")
       .put("customer", "Pub")
@@ -53,27 +41,8 @@ fn january_totals(crew: Crew) -> Text { totals(draft(crew, "01-31")) }
 
 fn january_due(crew: Crew) -> Text { draft(crew, "01-31").json_at("due") }
 
-fn come_back(crew: Crew, keg: Str, liters: Liters, day: Str) -> Reply {
-  created(return_keg(crew, keg, liters, "2026-{day}"))
-}
-
-fn fill(crew: Crew, keg: Str, day: Str) -> Reply {
-  run = json.object().put("liters", 50).put("kegs", [KegFill { keg, liters: 50 }])
-  crew.brewer.post("/tanks/1/packagings", run.put("day", "2026-{day}").finish())
-}
-
-// All that a refusal has to leave alone.
-fn books(crew: Crew) -> List<Text> {
-  ["/lots", "/removals", "/duty-entries", "/duty-returns/draft"].map(
-    path => crew.accountant.get(path).body
-  )
-}
-
 fn refusal_to_undo(crew: Crew, removal_id: Int) -> Text {
-  before = books(crew)
-  code = refusal(undo_return(crew, removal_id))
-  expect books(crew) == before
-  code
+  refusal_to(crew, () => undo_return(crew, removal_id))
 }
 
 // K1 has to be back with 40 liters on January 20.
