@@ -293,8 +293,8 @@ const mistyped_keg_return: Sql = """
     (4, 'unproved_export', '2026-01-19', 50, 20, 'liter_of_alcohol', 50)
   """
 
-test "a keg return that an earlier build took can be undone" {
+test "a keg return that an earlier build took can be undone, back to the day that the keg left" {
   test_db.run(main.main, Migrations.steps[..each(30, 50)], inserts: [mistyped_keg_return], () => {
-    undone_returns.put_k1_right(hire_crew())
+    undone_returns.put_k1_right(hire_crew(), since: "2026-01-05")
   })
 }

@@ -45,8 +45,8 @@ fn refusal_to_undo(crew: Crew, removal_id: Int) -> Text {
   refusal_to(crew, () => undo_return(crew, removal_id))
 }
 
-// K1 has to be back with 40 liters on January 20.
-pub fn put_k1_right(crew: Crew) {
+// K1 has to be back with 40 liters on January 20. `since` is what its lot shows once that's undone.
+pub fn put_k1_right(crew: Crew, since: Str) {
   expect january_due(crew) == "116.00"
   expect undo_return(crew, k1).status() == 204
 
@@ -55,7 +55,7 @@ pub fn put_k1_right(crew: Crew) {
   expect not removal.contains("returned_on") and not removal.contains("credit")
   lot = crew.accountant.get("/lots?keg=K1")
   expect lot.json_at("items.0.on_site") == "0.000" and lot.json_at("items.0.is_out") == "true"
-  expect lot.text_at("items.0.since") == "2026-01-05"
+  expect lot.text_at("items.0.since") == since
   expect january_due(crew) == "156.00"
   expect not crew.accountant.get("/duty-entries").contains("credit")
 
@@ -66,7 +66,7 @@ pub fn put_k1_right(crew: Crew) {
 test "a mistyped keg return is undone, and entered again on an earlier day" {
   with_kegs_out(crew => {
     _ = come_back(crew, "K1", 40, "01-20")
-    put_k1_right(crew)
+    put_k1_right(crew, since: "2026-01-02")
   })
 }
 
@@ -119,6 +119,34 @@ test "a shipment can be canceled once its keg's return is undone" {
     expect cancel(crew, s1, none).status() == 204
     expect crew.accountant.get("/lots?keg=K1").json_at("items.0.on_site") == "50.000"
     expect january_due(crew) == "50.00"
+  })
+}
+
+test "a sale that's canceled after an undo can be moved to an earlier day, and gets its rate" {
+  with_packaged_beer(crew => {
+    expect put_table(crew, "01-10", 25, none).status() == 204
+    sale = created(sell(crew, "S1", :keg("K1"), "01-15", none)).int_at("id")
+    expect undo_return(crew, come_back(crew, "K1", 0, "01-20").int_at("id")).status() == 204
+    expect crew.accountant.get("/lots?keg=K1").text_at("items.0.since") == "2026-01-02"
+
+    expect cancel(crew, sale, none).status() == 204
+    moved = created(sell(crew, "S1", :keg("K1"), "01-05", none))
+    expect moved.json_at("removals.0.charge.amount") == "50.00"
+  })
+}
+
+test "a sale still can't be moved to before its keg was back from the trip before" {
+  with_packaged_beer(crew => {
+    expect put_table(crew, "01-10", 25, none).status() == 204
+    _ = created(sell(crew, "S1", :keg("K2"), "01-05", none))
+    _ = come_back(crew, "K2", 20, "01-08")
+    sale = created(sell(crew, "S2", :keg("K2"), "01-15", none)).int_at("id")
+    expect undo_return(crew, come_back(crew, "K2", 0, "01-20").int_at("id")).status() == 204
+    expect cancel(crew, sale, none).status() == 204
+
+    expect refusal(sell(crew, "S2", :keg("K2"), "01-07", none)) == "out_of_order"
+    moved = created(sell(crew, "S2", :keg("K2"), "01-08", none))
+    expect moved.json_at("removals.0.charge.amount") == "20.00"
   })
 }
 
