@@ -41,6 +41,12 @@ pub data Loss is Json {
   explanation: Text? = none,
 }
 
+// Something that happened to a lot, with the id of its loss or its removal.
+pub type Event = fill | write_off(Int) | departure(Int) | arrival(Int)
+
+// `lot` is a position in the cellar's lots.
+data Record { lot: Int, event: Event, day: Int }
+
 pub type Cellar {
   tanks: List<Tank>,
   batches: Map<Int, Batch> = Map(),
@@ -49,6 +55,7 @@ pub type Cellar {
   packaging_allowance: Int = 3,
   pub lots: List<Lot> = [],
   pub readonly losses: List<Loss> = [],
+  records: List<Record> = [],  // those that stand, in the order that they were entered
 }
 
 pub fn Cellar.new(crew: Crew) -> Cellar {
@@ -58,6 +65,26 @@ pub fn Cellar.new(crew: Crew) -> Cellar {
   })
 
   Cellar { tanks }
+}
+
+pub fn Cellar.note(edit self, lot: Int, event: Event, day: Int) {
+  @records.push(Record { lot, event, day })
+  @work_out_since(lot)
+}
+
+// A record that's undone or canceled is as if it had never been entered.
+pub fn Cellar.strike(edit self, lot: Int, event: Event) {
+  @records.retain(record => record.event != event)
+  @work_out_since(lot)
+}
+
+fn Cellar.work_out_since(edit self, lot: Int) {
+  is_keg = @lots[lot].keg is not none
+  days = @records
+    .filter(record => record.lot == lot and record.event is not :departure(_))
+    .filter(record => is_keg or record.event is :fill)
+    .map(record => record.day)
+  @lots[lot].since = date(days.max() else panic("every lot was filled"))
 }
 
 // These lie on both sides of the bands' edges.
@@ -206,6 +233,7 @@ fn Cellar.package(edit self, crew: Crew, edit diary: Diary, at: Int) {
     on_site: 19.4,
   })
 
+  for added in @lots.size - 2..@lots.size { @note(added, :fill, day) }
   _ = @tanks[at].draw(liters, day)
   if lost > 0 {
     @lose(reply.int_at("loss.id"), day, tank.batch_id, "packaging", liters, lost)
@@ -226,7 +254,8 @@ fn Cellar.write_off_tank(edit self, crew: Crew, edit diary: Diary, at: Int) {
 
 fn Cellar.write_off_lot(edit self, crew: Crew, edit diary: Diary) {
   if @lots.is_empty() { return }
-  edit lot = @lots[diary.dice.below(@lots.size)]
+  at = diary.dice.below(@lots.size)
+  edit lot = @lots[at]
   (day, liters) = (diary.pick_day(), diary.pick<Volume>([0.25, max(lot.on_site, 0.001)]))
   reply = crew.brewer.post("/lots/{lot.id}/write-offs", dated(day).put("liters", liters).finish())
   objections = diary.against_day(day)
@@ -235,8 +264,8 @@ fn Cellar.write_off_lot(edit self, crew: Crew, edit diary: Diary) {
 
   lot.on_site -= liters
   lot.written_off += liters
-  if lot.keg is not none { lot.since = date(day) }
   @lose(reply.int_at("id"), day, lot.batch_id, "write_off", liters, liters)
+  @note(at, :write_off(reply.int_at("id")), day)
 }
 
 fn Cellar.lose(

@@ -231,6 +231,7 @@ fn Brewery.ship(edit self, crew: Crew) {
     edit lot = @cellar.lots[trip.lot]
     lot.on_site -= trip.liters
     lot.is_out = lot.keg is not none
+    @cellar.note(trip.lot, :departure(trip.id), day)
   }
 
   deadline: Int? = if is_export { day + @proof_days } else { none }
@@ -262,7 +263,7 @@ fn Brewery.take_back(edit self, crew: Crew) {
   trip.back = liters
   lot.on_site = liters
   lot.is_out = false
-  lot.since = date(day)
+  @cellar.note(trip.lot, :arrival(trip.id), day)
 }
 
 // Picks any trip, but usually one of the last whose kegs are back.
@@ -293,12 +294,8 @@ fn Brewery.undo_keg_return(edit self, crew: Crew) {
   if not @diary.is_accepted("undone keg return", undo_return(crew, trip.id), objections) { return }
 
   @shipments[at].trips[line] = Trip { ..trip, back_on: none, back: 0 }
-  @cellar.lots[trip.lot] = Lot {
-    ..lot,
-    on_site: lot.on_site - trip.back,
-    is_out: true,
-    since: date(@shipments[at].day),
-  }
+  @cellar.lots[trip.lot] = Lot { ..lot, on_site: lot.on_site - trip.back, is_out: true }
+  @cellar.strike(trip.lot, :arrival(trip.id))
 }
 
 // It's usually a recent one.
@@ -347,6 +344,7 @@ fn Brewery.cancel(edit self, crew: Crew) {
   for trip in shipment.trips {
     @cellar.lots[trip.lot].on_site += trip.liters
     @cellar.lots[trip.lot].is_out = false
+    @cellar.strike(trip.lot, :departure(trip.id))
   }
 
   if attempt.meets_filed_day { @canceled.extend(shipment.trips) }

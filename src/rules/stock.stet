@@ -167,8 +167,24 @@ pub fn Stock.undo_return(
   self = Stock { ..self, on_site: 0, is_out: true, since: removal.shipped_on }
 }
 
-// Whatever was mistyped, a return that's undone and entered again leaves the keg and its duty as if
-// it had been right the first time.
+// Whatever was mistyped, undoing a return leaves the keg and its duty just as they were before it.
+pub fn an_undone_return_leaves_no_trace(
+  stock: Stock,
+  removal: Removal,
+  liters: Liters,
+  day: Date,
+) -> Bool {
+  require stock.on_site == 0, stock.is_out, removal.returned_on is none
+  require liters <= removal.liters, day >= removal.shipped_on
+  claim succeeds and result
+
+  var mended_stock = copy stock, mended = copy removal
+  mended_stock.take_back(edit mended, liters, day)
+  mended_stock.undo_return(edit mended, is_last_trip: true, filed_through: none)
+  mended_stock == stock and mended == removal
+}
+
+// So a return that's undone and entered again leaves them as if it had been right the first time.
 pub fn a_mistake_leaves_no_trace(
   stock: Stock,
   removal: Removal,
