@@ -1,7 +1,7 @@
 # Notes
 
 ## Open questions
-- **Can a keg return be undone once the keg has been used again?** No. It gets 409 `keg_used_since` if the keg has since been refilled or has left in a shipment that stands, or if any of the beer that came back was written off. The same beer would otherwise be out twice, or both out and lost, or one keg would hold two lots, against rules 1 and 6. A later shipment can be canceled first. A refill or a write-off can't be taken back, so the keg return before it stays, with its credit.
+None.
 
 ## Rules that must always hold
 1. No liter is taxed twice, even if it's returned and shipped again.
@@ -35,7 +35,7 @@
 - A keg leaves with all that's in it, and has to be back and empty to be filled again. Its name is matched exactly.
 - Any beer that comes back in a keg earns its credit, however late, and needn't be destroyed.
 - Returned beer can be shipped again, at that day's rate, or written off, but not put back in a tank. Cases can't be returned.
-- A keg return can be undone until its day is filed, and that's never a correction. The keg is then out again, and its lot's `since` is the day it left. That stays if the shipment is then canceled, so the keg can't be shipped on an earlier day.
+- A keg return can be undone until its day is filed, and that's never a correction. The keg is then out again.
 - No record is kept of a keg return that was undone, or of who undid it.
 - Only U+0020, U+00A0, tab, carriage return and line feed are ignored around a reference. Rarer spaces and line ends, such as U+202F and U+2028, make another reference.
 - If older books have several shipments on one delivery note, each stands until it's canceled, and the reference is taken until all of them are.

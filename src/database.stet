@@ -487,5 +487,6 @@ pub Migrations is db.Schema {
     db_rules.drop("lot_adds_up"),
     db_rules.drop("only_beer_that_stays_out_is_taxed"),
     db_rules.drop("credit_is_within_its_charge"),
+    db.step("add_since_before_keg_return", "alter table removal add since_before date"),
   ]
 }

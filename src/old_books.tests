@@ -1,5 +1,5 @@
 // Opens books from earlier builds. The first kept no statements and compared references exactly,
-// the second had no corrections, and the third couldn't undo a keg return. Each return here is just
+// the second had no corrections, and the third couldn't undo anything. Each return here is just
 // what its build replied with.
 import keys
 import sql
@@ -9,7 +9,10 @@ import server/test_db
 import ./database { Migrations }
 import ./january as corrected
 import ./main
-import ./scenes { Crew, created, file_through, hire_crew, refusal, ship_note, test_keys }
+import ./packaged { come_back }
+import ./scenes {
+  Crew, created, file_through, hire_crew, refusal, ship_note, test_keys, undo_return,
+}
 import ./undone_returns
 
 with scenarios
@@ -296,5 +299,13 @@ const mistyped_keg_return: Sql = """
 test "a keg return that an earlier build took can be undone, back to the day that the keg left" {
   test_db.run(main.main, Migrations.steps[..each(30, 50)], inserts: [mistyped_keg_return], () => {
     undone_returns.put_k1_right(hire_crew(), since: "2026-01-05")
+  })
+}
+
+test "a keg that left under an earlier build gets its `since` back if it's returned under this one" {
+  test_db.run(main.main, Migrations.steps[..50], inserts: [mistyped_keg_return], () => {
+    crew = hire_crew()
+    expect undo_return(crew, come_back(crew, "K2", 0, "01-20").int_at("id")).status() == 204
+    expect crew.accountant.get("/lots?keg=K2").text_at("items.0.since") == "2026-01-02"
   })
 }

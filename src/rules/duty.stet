@@ -23,14 +23,20 @@ pub data Removal {
   proved_on: Date? = none,
   returned_on: Date? = none,
   returned: Liters = 0,
-  is_canceled: Bool = false,  // A correction says that it never left.
+  since_before: Date? = none,  // Its lot's `since` until it came back. Older returns have none.
+  is_canceled: Bool = false,   // A correction says that it never left.
 }
   where returned <= liters
     and (proof_due else shipped_on) >= shipped_on
     and (returned_on else shipped_on) >= shipped_on
     and (returned == 0 or returned_on is not none)
 
-pub Removal is Json { skip is_canceled }  // Its status shows that.
+// Its status shows if it's canceled.
+pub Removal is Json {
+  skip since_before
+  skip is_canceled
+}
+
 pub Removal is Row
 
 pub type EntryKind = sale | unproved_export | credit
@@ -184,7 +190,7 @@ spec fn if_filed(entry: Entry?, filed_through: Date?) -> Entry? {
 pub fn Removal.undo_return(edit self, filed_through: Date?) {
   claim succeeds == (old @returned_on is some(day) and not is_filed(day, filed_through))
   claim if succeeds {
-    self == Removal { ..old self, returned_on: none, returned: 0 }
+    self == Removal { ..old self, returned_on: none, returned: 0, since_before: none }
   }
 
   claim if succeeds { @credit() is none }
@@ -199,7 +205,7 @@ pub fn Removal.undo_return(edit self, filed_through: Date?) {
   day = @returned_on
     else fail error.conflict("That removal has no keg return.", code: "not_returned")
   days.check_unfiled(day, filed_through)
-  self = Removal { ..self, returned_on: none, returned: 0 }
+  self = Removal { ..self, returned_on: none, returned: 0, since_before: none }
 }
 
 // `bands` is the corrected table for the day that it left.

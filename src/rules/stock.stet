@@ -123,9 +123,12 @@ pub fn Stock.take_back(edit self, edit removal: Removal, liters: Liters, day: Da
   }
 
   claim if succeeds { removal.returned == liters and removal.returned_on == day }
-  claim if succeeds { not @is_out and @since == day }
+  claim if succeeds {
+    not @is_out and @since == day and removal.since_before == old @since
+  }
 
   removal.come_back(liters, day)
+  removal.since_before = @since
   self = Stock { ..self, on_site: @on_site + liters, is_out: false, since: day }
 }
 
@@ -143,10 +146,13 @@ pub fn Stock.undo_return(
       and old @on_site == (old removal).returned)
 
   claim if succeeds {
-    removal == Removal { ..old removal, returned_on: none, returned: 0 }
+    removal == Removal { ..old removal, returned_on: none, returned: 0, since_before: none }
   }
 
-  claim if succeeds { @is_out and @on_site == 0 and @since == removal.shipped_on }
+  claim if succeeds { @is_out and @on_site == 0 }
+  claim if succeeds {
+    @since == ((old removal).since_before else removal.shipped_on)
+  }
 
   // No beer goes missing, or is in two places. What the lot has out grows by just what the removal
   // does.
@@ -156,6 +162,7 @@ pub fn Stock.undo_return(
   }
 
   is_untouched = is_last_trip and @on_site == removal.returned
+  since = removal.since_before else removal.shipped_on
   removal.undo_return(filed_through)
   if not is_untouched {
     fail error.conflict(
@@ -164,7 +171,7 @@ pub fn Stock.undo_return(
     )
   }
 
-  self = Stock { ..self, on_site: 0, is_out: true, since: removal.shipped_on }
+  self = Stock { ..self, on_site: 0, is_out: true, since }
 }
 
 // Whatever was mistyped, undoing a return leaves the keg and its duty just as they were before it.
@@ -174,7 +181,8 @@ pub fn an_undone_return_leaves_no_trace(
   liters: Liters,
   day: Date,
 ) -> Bool {
-  require stock.on_site == 0, stock.is_out, removal.returned_on is none
+  require stock.on_site == 0, stock.is_out
+  require removal.returned_on is none, removal.since_before is none
   require liters <= removal.liters, day >= removal.shipped_on
   claim succeeds and result
 
