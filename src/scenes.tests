@@ -137,6 +137,8 @@ pub fn undo_return(crew: Crew, removal_id: Int) -> Reply {
   crew.dispatcher.delete("/removals/{removal_id}/keg-return")
 }
 
+pub fn undo_write_off(crew: Crew, loss_id: Int) -> Reply { crew.brewer.delete("/losses/{loss_id}") }
+
 pub fn file_through(crew: Crew, last_day: Str) -> Reply {
   crew.accountant.post("/duty-returns", json.object().put("last_day", last_day).finish())
 }

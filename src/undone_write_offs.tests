@@ -1,0 +1,108 @@
+// Undoing a lot's write-off. Days are in 2026, and the duty comes to 1.00 a liter.
+import json
+import keys
+import server/scenarios { Reply }
+import ./january { cancel, draft, sell, totals }
+import ./packaged { come_back, fill, refusal_to, with_packaged_beer }
+import ./rules/units { Liters }
+import ./scenes {
+  CaseLine, Crew, admin, created, file_through, test_keys, undo_return, undo_write_off,
+}
+
+with scenarios
+with Keys, keys.KeyChecks = test_keys()
+
+// The ids of the lots.
+const k1 = 1
+const k2 = 2
+const cases = 4
+
+// Returns the loss's id.
+fn write_off(crew: Crew, lot_id: Int, liters: Liters, day: Str) -> Int {
+  body = json.object().put("liters", liters).put("day", "2026-{day}").finish()
+  created(crew.brewer.post("/lots/{lot_id}/write-offs", body)).int_at("id")
+}
+
+fn explain(crew: Crew, loss_id: Int) -> Reply {
+  crew.brewer.put("/losses/{loss_id}/explanation", `{"text":"It leaked."}`)
+}
+
+// A lot's on_site, written_off and since.
+fn stock(crew: Crew, lot_id: Int) -> Text {
+  lots = crew.brewer.get("/lots")
+  item = "items.{lot_id - 1}"
+  figures = ["on_site", "written_off"].map(name => lots.json_at("{item}.{name}"))
+  "{figures.join(" ")} {lots.text_at("{item}.since")}"
+}
+
+fn refusal_to_undo(crew: Crew, loss_id: Int) -> Text {
+  refusal_to(crew, () => undo_write_off(crew, loss_id))
+}
+
+test "a mistyped write-off is undone, and the keg's sale is charged for what was really in it" {
+  with_packaged_beer(crew => {
+    mistyped = write_off(crew, k1, 40, "01-03")
+    expect explain(crew, mistyped).status() == 204
+    sale = created(sell(crew, "S1", :keg("K1"), "01-05", none)).int_at("id")
+    expect draft(crew).json_at("due") == "10.00"
+    expect refusal_to_undo(crew, mistyped) == "keg_used_since"
+
+    expect cancel(crew, sale, none).status() == 204
+    expect undo_write_off(crew, mistyped).status() == 204
+    expect stock(crew, k1) == "50.000 0.000 2026-01-02"
+    expect crew.brewer.get("/losses").json_at("items") == "[]"
+    expect undo_write_off(crew, mistyped).status() == 404
+
+    _ = write_off(crew, k1, 4, "01-03")
+    _ = created(sell(crew, "S1", :keg("K1"), "01-05", none))
+    statement = draft(crew)
+    expect statement.json_at("due") == "46.00" and statement.int_at("excessive_losses.size") == 1
+    expect statement.json_at("excessive_losses.0.lost") == "4.000"
+    expect not statement.contains("explanation")
+  })
+}
+
+test "a mistyped keg return can be undone once the write-off after it is" {
+  with_packaged_beer(crew => {
+    _ = created(sell(crew, "S1", :keg("K1"), "01-05", none))
+    removal = come_back(crew, "K1", 40, "01-20").int_at("id")
+    expect undo_write_off(crew, write_off(crew, k1, 4, "01-21")).status() == 204
+    expect stock(crew, k1) == "40.000 0.000 2026-01-20"
+    expect undo_return(crew, removal).status() == 204
+
+    _ = come_back(crew, "K1", 4, "01-20")
+    dregs = write_off(crew, k1, 4, "01-21")
+    _ = created(fill(crew, "K1", "01-22"))
+    expect totals(draft(crew)) == "50.00 4.00 0.00 46.00"
+    expect refusal_to_undo(crew, dregs) == "keg_used_since"
+  })
+}
+
+test "a brewer undoes write-offs of cases in any order, and a keg's from the last, until they're filed" {
+  with_packaged_beer(crew => {
+    (six, twelve) = (write_off(crew, cases, 6, "01-10"), write_off(crew, cases, 12, "01-11"))
+    sale = json.object().put("reference", "S1").put("customer", "Pub").put("day", "2026-01-12")
+    one_case = [CaseLine { lot_id: cases, count: 1 }]
+    _ = created(crew.dispatcher.post("/sales", sale.put("cases", one_case).finish()))
+    for other in [crew.dispatcher, crew.accountant, admin()] {
+      expect other.delete("/losses/{six}").status() == 403
+    }
+
+    expect undo_write_off(crew, six).status() == 204
+    expect stock(crew, cases) == "42.000 12.000 2026-01-02"
+
+    (one, two) = (write_off(crew, k2, 1, "01-10"), write_off(crew, k2, 2, "01-11"))
+    expect refusal_to_undo(crew, one) == "keg_used_since"
+    for id in [two, one] { expect undo_write_off(crew, id).status() == 204 }
+    expect stock(crew, k2) == "50.000 0.000 2026-01-02"
+
+    dumped = created(crew.brewer.post("/tanks/1/write-offs", `{"liters":1,"day":"2026-01-12"}`))
+      .int_at("loss.id")
+    expect refusal_to_undo(crew, dumped) == "not_undoable"
+
+    for id in [twelve, dumped] { expect explain(crew, id).status() == 204 }
+    _ = created(file_through(crew, "2026-01-31"))
+    expect refusal_to_undo(crew, twelve) == "period_filed"
+    expect refusal_to_undo(crew, dumped) == "not_undoable"
+  })
+}
