@@ -6,7 +6,7 @@ import ./january { cancel, draft, sell, totals }
 import ./packaged { come_back, fill, refusal_to, with_packaged_beer }
 import ./rules/units { Liters }
 import ./scenes {
-  CaseLine, Crew, admin, created, file_through, test_keys, undo_return, undo_write_off,
+  CaseLine, Crew, admin, created, file_through, refusal, test_keys, undo_return, undo_write_off,
 }
 
 with scenarios
@@ -104,5 +104,71 @@ test "a brewer undoes write-offs of cases in any order, and a keg's from the las
     _ = created(file_through(crew, "2026-01-31"))
     expect refusal_to_undo(crew, twelve) == "period_filed"
     expect refusal_to_undo(crew, dumped) == "not_undoable"
+  })
+}
+
+// What can happen to K1 next. A keg that comes back is `full` if it has all that it left with.
+type Step = write_off(is_all: Bool) | ship | come_back(is_full: Bool) | refill | undo_last
+type Steps = List<Step> where it.size <= 12
+
+// A record that stands, with the id that undoes it, and the lots and losses from before it.
+data Entered { step: Step, id: Int, before: List<Text> }
+
+fn lots_and_losses(crew: Crew) -> List<Text> {
+  ["/lots", "/losses"].map(path => crew.brewer.get(path).body)
+}
+
+// Returns none if the keg can't take that step now. It's all on one day, so only the order that
+// records were entered in tells them apart.
+fn Step.enter(self, crew: Crew) -> Int? {
+  lots = crew.brewer.get("/lots?keg=K1")
+  item = "items.{lots.int_at("items.size") - 1}"
+  on_site = json.decode<Liters>(lots.json_at("{item}.on_site"))
+  is_out = lots.json_at("{item}.is_out") == "true"
+  lot_id = lots.int_at("{item}.id")
+  match self {
+    :write_off(is_all) if on_site > 0 => {
+      write_off(crew, lot_id, if is_all { on_site } else { 1 }, "01-10")
+    }
+    :ship if on_site > 0 => {
+      reference = "S{crew.brewer.get("/shipments").int_at("items.size")}"
+      created(sell(crew, reference, :keg("K1"), "01-10", none)).int_at("id")
+    }
+    :come_back(is_full) if is_out => {
+      trips = crew.brewer.get("/removals?lot_id={lot_id}")
+      left = json.decode<Liters>(trips.json_at("items.{trips.int_at("items.size") - 1}.liters"))
+      come_back(crew, "K1", if is_full { left } else { left - 1 }, "01-10").int_at("id")
+    }
+    :refill if on_site == 0 and not is_out => created(fill(crew, "K1", "01-10")).int_at("lots.0.id")
+    else => none
+  }
+}
+
+fn Entered.undo(self, crew: Crew) -> Reply? {
+  match @step {
+    :write_off(_) => undo_write_off(crew, @id)
+    :ship => cancel(crew, @id, none)
+    :come_back(_) => undo_return(crew, @id)
+    :refill | :undo_last => none
+  }
+}
+
+test "a keg's write-off is undone without a trace just when it's the last record" (steps: Steps) {
+  set_time_limit(5m)
+  with_packaged_beer(crew => {
+    var entered = List<Entered>()
+    for step in [Step.write_off(false)] + steps + [Step.undo_last] {
+      before = lots_and_losses(crew)
+      if step.enter(crew) is some(id) { entered.push(Entered { step, id, before }) }
+      if step is :undo_last and entered.last()?.undo(crew) is some(reply) {
+        expect reply.status() == 204 and lots_and_losses(crew) == entered.pop()?.before
+      }
+
+      for earlier in entered.first_items(max(entered.size - 1, 0)) {
+        if earlier.step is :write_off(_) {
+          expect refusal(undo_write_off(crew, earlier.id)) == "keg_used_since"
+        }
+      }
+    }
   })
 }

@@ -6,7 +6,7 @@ import random
 import sim
 import server/scenarios
 import ../rules/units { Percentage, Volume }
-import ../scenes { CaseRun, Crew, KegFill, created, test_keys, with_crew }
+import ../scenes { CaseRun, Crew, KegFill, created, test_keys, undo_write_off, with_crew }
 import ./diary { Diary, Objection, date, list }
 
 with scenarios
@@ -268,6 +268,39 @@ fn Cellar.write_off_lot(edit self, crew: Crew, edit diary: Diary) {
   @note(at, :write_off(reply.int_at("id")), day)
 }
 
+// Picks any loss, but usually one of the last write-offs from a lot.
+fn Cellar.undo_loss(edit self, crew: Crew, edit diary: Diary) {
+  is_careless = diary.one_in(6)
+  choices = @losses.filter(loss => {
+    is_careless or @records.any(record => record.event == :write_off(loss.id))
+  })
+
+  if choices.is_empty() { return }
+  reach = diary.pick([1, 3, choices.size])
+  loss = diary.pick(choices.last_items(reach))
+  reply = undo_write_off(crew, loss.id)
+  at = @records.find_where(record => record.event == :write_off(loss.id)) else {
+    _ = diary.is_accepted("undone loss", reply, [(true, "not_undoable")])
+    return
+  }
+
+  Record { lot, event, day } = @records[at]
+  keg = copy @lots[lot].keg
+  is_used = keg is not none and @records[at + 1..].any(later => @lots[later.lot].keg == keg)
+  is_filed = day <= diary.filed_through
+  objections: List<Objection> = [
+    (is_filed, "period_filed"),
+    (is_used and not is_filed, "keg_used_since"),
+  ]
+  what = if keg is none { "undone write-off of cases" } else { "undone write-off of a keg" }
+  if not diary.is_accepted(what, reply, objections) { return }
+
+  @lots[lot].on_site += loss.lost
+  @lots[lot].written_off -= loss.lost
+  @losses.retain(other => other.id != loss.id)
+  @strike(lot, event)
+}
+
 fn Cellar.lose(
   edit self,
   id: Int,
@@ -310,14 +343,15 @@ pub fn Cellar.explain(edit self, crew: Crew, edit diary: Diary, at: Int) {
 pub fn Cellar.work(edit self, crew: Crew, edit diary: Diary) {
   at = diary.dice.below(3)
   if @tanks[at].liters == 0 and not diary.one_in(4) { return @brew(crew, edit diary, at) }
-  match diary.dice.below(16) {
+  match diary.dice.below(19) {
     0 => @brew(crew, edit diary, at)
     1 | 2 => @test_strength(crew, edit diary, at)
     3..=5 => @transfer(crew, edit diary, at)
     6 => @write_off_tank(crew, edit diary, at)
-    7 | 8 => @write_off_lot(crew, edit diary)
-    9 => @set_allowances(crew, edit diary)
-    10 => if not @losses.is_empty() { @explain(crew, edit diary, diary.dice.below(@losses.size)) }
+    7..=9 => @write_off_lot(crew, edit diary)
+    10 | 11 => @undo_loss(crew, edit diary)
+    12 => @set_allowances(crew, edit diary)
+    13 => if not @losses.is_empty() { @explain(crew, edit diary, diary.dice.below(@losses.size)) }
     else => @package(crew, edit diary, at)
   }
 }

@@ -612,6 +612,7 @@ test "the model's months reach every kind of record and refusal" {
     "corrected credit",
   ])
   missing.extend(["undone keg return", "not_returned", "keg_used_since"])
+  missing.extend(["undone write-off of a keg", "undone write-off of cases", "not_undoable"])
   missing.extend(["free sale", "free unproved_export", "free credit"])
   for seed in 0..20 {
     if missing.is_empty() { break }
