@@ -10,12 +10,13 @@ None.
 4. Every sale that stands is taxed, at the rate for its strength on the day it left.
 5. A filed return reads as it did when it was filed, whatever changes in the books or the program afterward. No correction changes it, or the entries listed behind it.
 6. No beer goes missing from the books. Blending makes and loses no alcohol, and a loss over the allowance is always listed. Every liter lost in a period is on its return exactly once, in a listed loss or in `lost_within_allowance`, unless that return was filed before there was such a figure.
-7. Only brewers record cellar work, only dispatchers record removals or undo keg returns, only the accountant sets rates and files returns, and only an admin lists accounts. That list never shows a token or its hash.
+7. Only brewers record cellar work or undo write-offs, only dispatchers record removals or undo keg returns, only the accountant sets rates and files returns, and only an admin lists accounts. That list never shows a token or its hash.
 8. A delivery note is never charged again because of its capitals or the spaces around it, even if two dispatchers enter it at once.
 9. Each correction is on exactly one return, even if it races with a filing. So the `due` of all filed returns and of today's draft add up, to the cent, to what the corrected removals owe so far.
 10. However often a removal is corrected, none of its beer is taxed twice, and no more is given back for it than was charged.
 11. A keg return that's undone earns no credit. Once it's entered again, the duty is as if it had been right the first time.
 12. A replaced token changes nothing, however early its request began.
+13. Undoing a write-off makes and loses no beer, and changes no filed return.
 
 ## Other rules
 - Replacing a token waits for that account's writes that have reached the database, which may include a long one. Those are taken.
@@ -36,7 +37,7 @@ None.
 - Any beer that comes back in a keg earns its credit, however late, and needn't be destroyed.
 - Returned beer can be shipped again, at that day's rate, or written off, but not put back in a tank. Cases can't be returned.
 - A keg return can be undone until its day is filed, and that's never a correction. The keg is then out again.
-- No record is kept of a keg return that was undone, or of who undid it.
+- No record is kept of a keg return or a write-off that was undone, or of who undid it.
 - Only U+0020, U+00A0, tab, carriage return and line feed are ignored around a reference. Rarer spaces and line ends, such as U+202F and U+2028, make another reference.
 - If older books have several shipments on one delivery note, each stands until it's canceled, and the reference is taken until all of them are.
 - A shipment can be canceled unless one of its kegs is back. That restores the stock and frees its reference. On an open day its removals are deleted. On a filed day it needs a `correction`, and they're kept as `canceled`. `GET /removals?status=canceled` gets 400.
@@ -46,4 +47,4 @@ None.
 - A `correction` is checked even where it isn't needed, and is then not kept.
 - A correction's line is the net change for its kind and rate. It's listed even if that comes to nothing, as when two bands swap prices. A removal whose rate stays the same is in no line.
 - Where a correction replaces an entry, the one that's taken off is listed first. A `correction_id` that doesn't exist lists nothing. `first_day` and `last_day` narrow a correction's entries, by each entry's own day.
-- In the open period, a mistake can be put right only in a shipment, a keg return, a rate table, an explanation, or the strength of beer that's still in its tank.
+- In the open period, a mistake can be put right only in a shipment, a keg return, a lot's write-off, a rate table, an explanation, or the strength of beer that's still in its tank.

@@ -17,6 +17,7 @@ fn writes_of(role: Role) -> List<Str> {
       "POST /tanks/1/write-offs",
       "POST /lots/1/write-offs",
       "PUT /losses/1/explanation",
+      "DELETE /losses/1",
     ]
     :dispatcher => [
       "POST /sales",
@@ -71,7 +72,7 @@ fn set_up_roles(name: Str) -> Customer {
   Customer {
     people: [crew.brewer, crew.dispatcher, crew.accountant, admin()],
     refused: [
-      (crew.brewer, writes_except("/tanks/* /lots/:id/write-offs /losses/:id/explanation")),
+      (crew.brewer, writes_except("/tanks/* /lots/:id/write-offs /losses/*")),
       (
         crew.dispatcher,
         writes_except("/sales /exports /shipments/* /keg-returns /removals/:id/keg-return"),

@@ -488,5 +488,14 @@ pub Migrations is db.Schema {
     db_rules.drop("only_beer_that_stays_out_is_taxed"),
     db_rules.drop("credit_is_within_its_charge"),
     db.step("add_since_before_keg_return", "alter table removal add since_before date"),
+    db.step(
+      "add_lot_to_write_off",
+      """
+        alter table loss add lot_id bigint references lot, add since_before date,
+          add written_off_before numeric(10, 3),
+          add constraint lot_loss_is_undoable check (lot_id is null
+            or stage = 'write_off' and since_before is not null and written_off_before is not null)
+        """,
+    ),
   ]
 }

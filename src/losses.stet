@@ -9,12 +9,13 @@ import server/http { SignedIn }
 import server/row
 import server/row_ids { Id }
 import server/verbs { Verbs }
-import ./access { Batches, Bearer, Brewer, Losses }
+import ./access { Batches, Bearer, Brewer, Losses, Lots }
 import ./calendar
 import ./inputs { Paging, Reason }
 import ./policy
 import ./rules/days { Period }
 import ./rules/loss { Loss, Stage }
+import ./rules/stock { WriteOff }
 import ./rules/units { Liters, Volume }
 
 pub fn add_routes(edit router: http.Router<Bearer>) {
@@ -33,6 +34,9 @@ pub data RecordedLoss {
 pub RecordedLoss is Json
 pub RecordedLoss is Row
 
+// Only this kind of loss can be undone. Earlier builds didn't keep a write-off's lot.
+pub data FromLot is Row { lot_id: Id<Lots>, write_off: WriteOff }
+
 // Returns none, and saves nothing, if no beer was lost.
 pub fn record(
   edit tx: Tx,
@@ -42,16 +46,33 @@ pub fn record(
   handled: Liters,
   lost: Liters,
   day: Date,
+  from_lot: FromLot? = none,
 ) -> RecordedLoss? {
   if lost == 0 { return none }
   judged = policy.allowances(edit tx).judge(stage, handled, lost)
   tx.execute_one<RecordedLoss>("""
     insert into {access.losses_for(brewer)}
-      (day, batch_id, stage, handled, lost, allowance, is_excessive, recorded_by)
+      (day, batch_id, stage, handled, lost, allowance, is_excessive, recorded_by, lot_id,
+        since_before, written_off_before)
     values ({day}, {batch_id}, {judged.stage}, {judged.handled}, {judged.lost}, {judged.allowance},
-      {judged.is_excessive}, {brewer.id})
+      {judged.is_excessive}, {brewer.id}, {from_lot?.lot_id}, {from_lot?.write_off.since_before},
+      {from_lot?.write_off.written_off_before})
     returning *
     """)
+}
+
+fn find(edit tx: Tx, id: Id<Losses>) -> RecordedLoss {
+  error.found(tx.find<RecordedLoss>(access.losses(), id))
+}
+
+pub fn find_undoable(edit tx: Tx, id: Id<Losses>) -> FromLot {
+  _ = find(edit tx, id)
+  tx.one<FromLot>("select * from {access.losses()} where id = {id} and lot_id is not null")
+    else fail error.conflict("That loss can't be undone.", code: "not_undoable")
+}
+
+pub fn delete(edit tx: Tx, brewer: Brewer, id: Id<Losses>) {
+  tx.must_change("delete from {access.losses_for(brewer)} where id = {id}")
 }
 
 fn losses_in(period: Period) -> sql.Rows<Losses> {
@@ -85,7 +106,7 @@ fn list_losses(_: SignedIn<Bearer>, filter: Filter, paging: Paging) -> Page<Reco
 data Explanation is Json { text: Reason }
 
 fn explain(brewer: Brewer, edit tx: Tx, id: Id<Losses>, explanation: Explanation) {
-  found = error.found(tx.find<RecordedLoss>(access.losses(), id))
+  found = find(edit tx, id)
   days.check_unfiled(found.day, calendar.filed_through(edit tx))
   tx.must_change("""
     update {access.losses_for(brewer)}

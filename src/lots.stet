@@ -9,16 +9,18 @@ import server/http { Created, SignedIn }
 import server/row
 import server/row_ids { Id }
 import server/verbs { Verbs }
-import ./access { Batches, Bearer, Brewer, Lots }
+import ./access { Batches, Bearer, Brewer, Losses, Lots }
 import ./calendar
 import ./inputs { Paging }
-import ./losses { RecordedLoss }
+import ./losses { FromLot, RecordedLoss }
+import ./removals
 import ./rules/stock { Stock }
 import ./rules/units { Percent, PositiveLiters }
 
 pub fn add_routes(edit router: http.Router<Bearer>) {
   router.read("GET /lots", list_lots)
   router.change("POST /lots/:id/write-offs", write_off)
+  router.change("DELETE /losses/:id", undo_write_off)
 }
 
 pub data Lot { id: Id<Lots>, batch_id: Id<Batches>, abv: Percent, keg: Text?, stock: Flat<Stock> }
@@ -64,7 +66,23 @@ data WriteOff is Json { liters: PositiveLiters, day: Date? }
 fn write_off(brewer: Brewer, edit tx: Tx, id: Id<Lots>, new: WriteOff) -> Created<RecordedLoss> {
   day = calendar.open_day(edit tx, new.day)
   lot = find(edit tx, id)
-  update(edit tx, access.lots_for(brewer), lot, stock => stock.write_off(new.liters, day))
-  loss = losses.record(edit tx, brewer, lot.batch_id, :write_off, new.liters, new.liters, day)
+  made = update(edit tx, access.lots_for(brewer), lot, stock => stock.write_off(new.liters, day))
+  from_lot = FromLot { lot_id: lot.id, write_off: made }
+  loss =
+    losses.record(edit tx, brewer, lot.batch_id, :write_off, new.liters, new.liters, day, from_lot)
   Created(row.required(loss))
+}
+
+// For a write-off that was entered by mistake.
+fn undo_write_off(brewer: Brewer, edit tx: Tx, id: Id<Losses>) {
+  found = losses.find_undoable(edit tx, id)
+  lot = find(edit tx, found.lot_id)
+  last_trip = removals.latest_of(edit tx, found.lot_id)?.removal
+  is_refilled = lot.keg is some(keg) and latest_in_keg(edit tx, keg)?.id != found.lot_id
+  filed_through = calendar.filed_through(edit tx)
+  update(edit tx, access.lots_for(brewer), lot, stock => {
+    stock.undo_write_off(found.write_off, last_trip, is_refilled, filed_through)
+  })
+
+  losses.delete(edit tx, brewer, id)
 }

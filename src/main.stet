@@ -38,7 +38,7 @@ claim before tanks.record(_, _, _, _, _, day) inside db.change {
   any calendar.open_day(_, _) returned open { open == day }
 }
 
-claim before losses.record(_, _, _, _, _, _, day) inside db.change {
+claim before losses.record(_, _, _, _, _, _, day, _) inside db.change {
   any calendar.open_day(_, _) returned open { open == day }
 }
 
@@ -70,6 +70,19 @@ claim before Stock.undo_return(_, removal, is_last_trip, _) inside db.change {
         }
     }
   }
+}
+
+// A loss is only deleted once its lot has taken the beer back, and only if its day was found to be
+// open in the same transaction.
+claim before losses.delete(_, _, id) inside db.change {
+  any losses.find_undoable(_, asked) returned found {
+    asked == id
+      and any Stock.undo_write_off(_, undone, _, _, _) returned _ { undone == found.write_off }
+  }
+}
+
+claim before Stock.undo_write_off(_, _, _, _, filed_through) inside db.change {
+  any calendar.filed_through(_) returned filed { filed == filed_through }
 }
 
 // Beer never leaves in the future. It leaves on a filed day only as a correction that has a reason,

@@ -12,6 +12,7 @@ import ./main
 import ./packaged { come_back }
 import ./scenes {
   Crew, created, file_through, hire_crew, refusal, ship_note, test_keys, undo_return,
+  undo_write_off,
 }
 import ./undone_returns
 
@@ -307,5 +308,26 @@ test "a keg that left under an earlier build gets its `since` back if it's retur
     crew = hire_crew()
     expect undo_return(crew, come_back(crew, "K2", 0, "01-20").int_at("id")).status() == 204
     expect crew.accountant.get("/lots?keg=K2").text_at("items.0.since") == "2026-01-02"
+  })
+}
+
+// Of the cases in `mistyped_keg_return`, 6 liters were written off.
+const old_write_off: Sql = """
+  with lots as (
+    update lot set on_site = 48, written_off = 6 where id = 4
+  )
+  insert into loss (day, batch_id, stage, handled, lost, allowance, is_excessive, recorded_by)
+  values ('2026-01-10', 1, 'write_off', 6, 6, 0, true, 1)
+  """
+
+test "a lot's write-off that an earlier build took can't be undone, and its next one can" {
+  rows: List<Sql> = [mistyped_keg_return, old_write_off]
+  test_db.run(main.main, Migrations.steps[..50], inserts: rows, () => {
+    crew = hire_crew()
+    before = crew.brewer.get("/lots").body
+    expect refusal(undo_write_off(crew, 1)) == "not_undoable"
+    next = created(crew.brewer.post("/lots/4/write-offs", `{"liters":6}`)).int_at("id")
+    expect undo_write_off(crew, next).status() == 204
+    expect crew.brewer.get("/lots").body == before
   })
 }

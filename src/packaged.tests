@@ -4,9 +4,7 @@ import json
 import server/scenarios { Reply }
 import ./january { put_table }
 import ./rules/units { Liters }
-import ./scenes {
-  CaseRun, Crew, KegFill, created, refusal, return_keg, set_proof_days, with_crew,
-}
+import ./scenes { CaseRun, Crew, KegFill, created, refusal, return_keg, set_proof_days, with_crew }
 
 // Lots 1 to 3 are kegs K1 to K3, of 50 liters, and lot 4 is ten 6-liter cases. All were filled on
 // January 2. An export has 10 days for its proof.

@@ -172,6 +172,8 @@ pub fn use_every_write(crew: Crew, name: Str) {
     .put("kegs", kegs)
     .put("cases", [CaseRun { liters_each: 1, count: 4 }])
   cases = created(crew.brewer.post("/tanks/{to}/packagings", run.finish())).int_at("lots.5.id")
+  slip = created(crew.brewer.post("/lots/{cases}/write-offs", `{"liters":2}`)).int_at("id")
+  expect undo_write_off(crew, slip).status() == 204
   loss = created(crew.brewer.post("/lots/{cases}/write-offs", `{"liters":1}`)).int_at("id")
   expect crew.brewer.put("/losses/{loss}/explanation", `{"text":"It broke."}`).status() == 204
 

@@ -33,7 +33,17 @@ fn not_in_stock() -> error.Error {
   error.conflict("That much beer isn't in stock.", code: "not_in_stock")
 }
 
-pub fn Stock.write_off(edit self, liters: PositiveLiters, day: Date) {
+// A write-off from a lot, with what it takes to undo it.
+pub data WriteOff {
+  lost: PositiveLiters,
+  day: Date,
+  since_before: Date,
+  written_off_before: Liters,
+}
+
+pub WriteOff is Row
+
+pub fn Stock.write_off(edit self, liters: PositiveLiters, day: Date) -> WriteOff {
   claim succeeds == (liters <= old @on_site and day >= old @since)
   claim if succeeds {
     @on_site == old @on_site - liters and @written_off == old @written_off + liters
@@ -43,11 +53,114 @@ pub fn Stock.write_off(edit self, liters: PositiveLiters, day: Date) {
     @since == if @case_liters is none { day } else { old @since }
   }
 
+  claim if succeeds { result.lost == liters and result.day == day }
+
+  made = WriteOff { lost: liters, day, since_before: @since, written_off_before: @written_off }
   @withdraw(liters, day)
   @written_off += liters
 
   // Cases never come back, so their records may be entered in any order.
   if @is_keg() { @since = day }
+  made
+}
+
+// Days can't say what came after a write-off, since they may all be the same. But a keg that's out,
+// or that has all that it came back with, has had nothing written off since its last trip.
+fn Stock.is_used_since(self, write_off: WriteOff, last_trip: Removal?) -> Bool {
+  @written_off - write_off.lost != write_off.written_off_before or last_trip?.returned == @on_site
+}
+
+// `last_trip` is the lot's latest removal that stands. `is_refilled` says that its keg has a later
+// lot.
+pub fn Stock.undo_write_off(
+  edit self,
+  write_off: WriteOff,
+  last_trip: Removal?,
+  is_refilled: Bool,
+  filed_through: Date?,
+) {
+  require write_off.lost <= @written_off
+
+  claim if is_filed(write_off.day, filed_through) { fails }
+  claim if @case_liters is none and is_refilled { fails }
+  claim if @case_liters is not none and not is_filed(write_off.day, filed_through) { succeeds }
+  claim if fails { self == old self }
+
+  // No beer is made or lost. Just what was written off is back in stock.
+  claim if succeeds {
+    @on_site == old @on_site + write_off.lost and @out() == (old self).out()
+  }
+
+  claim if succeeds { @filled == old @filled and @is_out == old @is_out }
+
+  days.check_unfiled(write_off.day, filed_through)
+  if @is_keg() and (is_refilled or @is_used_since(write_off, last_trip)) { fail keg_used_since() }
+  self = Stock {
+    ..self,
+    on_site: @on_site + write_off.lost,
+    written_off: @written_off - write_off.lost,
+    since: write_off.since_before,
+  }
+}
+
+fn keg_used_since() -> error.Error {
+  error.conflict(
+    "Since then, that keg has been shipped or filled, or had beer written off.",
+    code: "keg_used_since",
+  )
+}
+
+// Whatever was mistyped, undoing a write-off leaves the lot just as it was before it.
+pub fn an_undone_write_off_leaves_no_trace(
+  stock: Stock,
+  last_trip: Removal?,
+  liters: PositiveLiters,
+  day: Date,
+) -> Bool {
+  require liters <= stock.on_site, day >= stock.since
+  require if stock.is_keg() and last_trip is some(trip) { stock.on_site <= trip.returned }
+  claim succeeds and result
+
+  var mended = copy stock
+  write_off = mended.write_off(liters, day)
+  mended.undo_write_off(write_off, last_trip, is_refilled: false, filed_through: none)
+  mended == stock
+}
+
+// Beer is never put back in a keg that has left since, whether it's still out or is back with any
+// amount.
+pub fn a_trip_keeps_a_write_off(
+  stock: Stock,
+  liters: PositiveLiters,
+  terms: Terms,
+  back: Liters?,
+) -> Bool {
+  require stock.is_keg()
+  claim if succeeds { result }
+
+  var keg = copy stock
+  write_off = keg.write_off(liters, terms.day)
+  var trip = keg.ship(none, 5, terms)
+  if back is some(left) { keg.take_back(edit trip, left, terms.day) }
+  keg.undo_write_off(write_off, trip, is_refilled: false, filed_through: none) catch _ { return true }
+  false
+}
+
+// Nor is a keg's `since` put back past a later write-off.
+pub fn a_later_write_off_keeps_an_earlier(
+  stock: Stock,
+  last_trip: Removal?,
+  first: (PositiveLiters, Date),
+  second: (PositiveLiters, Date),
+) -> Bool {
+  require stock.is_keg()
+  claim if succeeds { result }
+
+  var keg = copy stock
+  write_off = keg.write_off(first.0, first.1)
+  _ = keg.write_off(second.0, second.1)
+  keg.undo_write_off(write_off, last_trip, is_refilled: false, filed_through: none) catch _ { return true }
+  false
 }
 
 pub spec fn Stock.is_free_on(self, day: Date) -> Bool {
@@ -164,13 +277,7 @@ pub fn Stock.undo_return(
   is_untouched = is_last_trip and @on_site == removal.returned
   since = removal.since_before else removal.shipped_on
   removal.undo_return(filed_through)
-  if not is_untouched {
-    fail error.conflict(
-      "Since it came back, that keg has been shipped or filled, or had beer written off.",
-      code: "keg_used_since",
-    )
-  }
-
+  if not is_untouched { fail keg_used_since() }
   self = Stock { ..self, on_site: 0, is_out: true, since }
 }
 
