@@ -6,7 +6,8 @@ import ./january { cancel, draft, sell, totals }
 import ./packaged { come_back, fill, refusal_to, with_packaged_beer }
 import ./rules/units { Liters }
 import ./scenes {
-  CaseLine, Crew, admin, created, file_through, refusal, test_keys, undo_return, undo_write_off,
+  CaseLine, Crew, admin, created, file_through, race, refusal, test_keys, undo_return,
+  undo_write_off,
 }
 
 with scenarios
@@ -170,5 +171,92 @@ test "a keg's write-off is undone without a trace just when it's the last record
         }
       }
     }
+  })
+}
+
+test "a write-off stays if its keg has been out and back on the same day with all its beer" {
+  with_packaged_beer(crew => {
+    loss = write_off(crew, k1, 10, "01-10")
+    sale = created(sell(crew, "S1", :keg("K1"), "01-10", none)).int_at("id")
+    removal = come_back(crew, "K1", 40, "01-10").int_at("id")
+    expect refusal_to_undo(crew, loss) == "keg_used_since"
+
+    // That trip is no obstacle to a write-off that follows it.
+    expect undo_write_off(crew, write_off(crew, k1, 40, "01-10")).status() == 204
+    expect undo_return(crew, removal).status() == 204
+    expect cancel(crew, sale, none).status() == 204
+    expect undo_write_off(crew, loss).status() == 204
+    expect stock(crew, k1) == "50.000 0.000 2026-01-02"
+  })
+}
+
+test "a filed write-off stays, whatever the body says and even if its keg has been used since" {
+  with_packaged_beer(crew => {
+    (filed, open) = (write_off(crew, k1, 1, "01-20"), write_off(crew, k2, 1, "01-21"))
+    expect explain(crew, filed).status() == 204
+    _ = created(file_through(crew, "2026-01-20"))
+    before = january.as_filed(crew)
+    with_reason = crew.brewer.call("DELETE", "/losses/{filed}", `{"correction":"Why"}`)
+    expect refusal(with_reason) == "period_filed"
+    _ = created(sell(crew, "S1", :keg("K1"), "02-01", none))
+    expect refusal_to_undo(crew, filed) == "period_filed"
+
+    expect undo_write_off(crew, open).status() == 204
+    expect january.as_filed(crew) == before and draft(crew).json_at("corrections") == "[]"
+  })
+}
+
+test "an undoing that races a filing takes the loss off that return, or is refused" {
+  set_time_limit(5m)
+  with_packaged_beer(crew => {
+    loss = write_off(crew, k1, 40, "01-03")
+    expect explain(crew, loss).status() == 204
+    replies = race(() => undo_write_off(crew, loss), () => file_through(crew, "2026-01-31"))
+    listed = created(replies[1]).int_at("excessive_losses.size")
+    if replies[0].status() == 204 {
+      expect listed == 0 and stock(crew, k1) == "50.000 0.000 2026-01-02"
+    } else {
+      expect refusal(replies[0]) == "period_filed"
+      expect listed == 1 and stock(crew, k1) == "10.000 40.000 2026-01-03"
+    }
+  })
+}
+
+test "a keg that's sold as its write-off is undone is charged for the beer that it leaves with" {
+  set_time_limit(5m)
+  with_packaged_beer(crew => {
+    loss = write_off(crew, k1, 40, "01-03")
+    replies =
+      race(() => undo_write_off(crew, loss), () => sell(crew, "S1", :keg("K1"), "01-05", none))
+    charged = created(replies[1]).json_at("removals.0.charge.amount")
+    if replies[0].status() == 204 {
+      expect charged == "50.00" and stock(crew, k1) == "0.000 0.000 2026-01-02"
+    } else {
+      expect refusal(replies[0]) == "keg_used_since"
+      expect charged == "10.00" and stock(crew, k1) == "0.000 40.000 2026-01-03"
+    }
+  })
+}
+
+test "a keg that's refilled as its write-off is undone holds one lot" {
+  set_time_limit(5m)
+  with_packaged_beer(crew => {
+    loss = write_off(crew, k1, 50, "01-03")
+    replies = race(() => undo_write_off(crew, loss), () => fill(crew, "K1", "01-04"))
+    if replies[0].status() == 204 {
+      expect refusal(replies[1]) == "keg_in_use"
+    } else {
+      expect refusal(replies[0]) == "keg_used_since" and replies[1].status() == 201
+    }
+  })
+}
+
+test "a write-off that two brewers undo at once is undone once" {
+  set_time_limit(5m)
+  with_packaged_beer(crew => {
+    (loss, _) = (write_off(crew, cases, 6, "01-10"), write_off(crew, cases, 12, "01-11"))
+    replies = race(() => undo_write_off(crew, loss), () => undo_write_off(crew, loss))
+    expect replies.map(reply => reply.status()).sorted() == [204, 404]
+    expect stock(crew, cases) == "48.000 12.000 2026-01-02"
   })
 }
