@@ -1,7 +1,7 @@
 // The books that the tests of corrections start from, and the writes that they make. Days are in
 // 2026, and are written as "01-28".
 import json { Json }
-import server/scenarios { Reply }
+import server/scenarios { Reply, TestClient }
 import ./model/diary
 import ./rules/rates { Band, FinePrice, Price }
 import ./rules/units { Money, Volume }
@@ -68,6 +68,16 @@ pub fn export(
 pub fn show_proof(crew: Crew, id: Int, day: Str, correction: Str? = reason) -> Reply {
   body = json.object().put("document", "MRN 26GB1").put("day", "2026-{day}")
   crew.dispatcher.post("/shipments/{id}/proof", with_reason(body, correction))
+}
+
+// With no reason, it has no body.
+fn delete(client: TestClient, path: Str, correction: Str?) -> Reply {
+  if correction is none { return client.delete(path) }
+  client.call("DELETE", path, with_reason(json.object(), correction))
+}
+
+pub fn withdraw_proof(crew: Crew, id: Int, correction: Str? = reason) -> Reply {
+  delete(crew.dispatcher, "/shipments/{id}/proof", correction)
 }
 
 pub fn cancel(crew: Crew, id: Int, correction: Str? = reason) -> Reply {
