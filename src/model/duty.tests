@@ -143,6 +143,11 @@ fn Attempt.finish(self, take body: json.Writer) -> Text {
   if @reason is some(text) { body.put("correction", text).finish() } else { body.finish() }
 }
 
+// For a route whose body is optional.
+fn Attempt.body(self) -> Text {
+  if @reason is none { "" } else { @finish(json.object()) }
+}
+
 // Call this once the model has taken the write.
 fn Brewery.settle(
   edit self,
@@ -303,14 +308,17 @@ fn Brewery.pick_shipment(edit self) -> Int? {
   Size.of(@shipments.size - 1 - @diary.dice.below(@diary.pick([4, 4, 12])))
 }
 
+fn Brewery.owes_on_a_filed_day(self, shipment: Shipment) -> Bool {
+  shipment.trips
+    .flat_map(trip => @entries_of(shipment, trip))
+    .any(entry => entry.day < date(@diary.filed_through + 1))
+}
+
 fn Brewery.prove_export(edit self, crew: Crew) {
   at = @pick_shipment() else return
   shipment = copy @shipments[at]
   day = if @diary.one_in(4) { shipment.day } else { @diary.pick_day() }
-  is_on_a_return = shipment.trips
-    .flat_map(trip => @entries_of(shipment, trip))
-    .any(entry => entry.day < date(@diary.filed_through + 1))
-  attempt = @attempt(is_on_a_return)
+  attempt = @attempt(@owes_on_a_filed_day(shipment))
   objections: List<Objection> = [
     (shipment.trips.is_empty(), "shipment_canceled"),
     (shipment.deadline is none, "not_an_export"),
@@ -328,6 +336,29 @@ fn Brewery.prove_export(edit self, crew: Crew) {
   }
 }
 
+// Picks any shipment, but usually one that has proof.
+fn Brewery.withdraw_proof(edit self, crew: Crew) {
+  is_careless = @diary.one_in(4)
+  choices =
+    List.filled_by(@shipments.size, at => at).filter(at => is_careless or @shipments[at].is_proved)
+  if choices.is_empty() { return }
+  at = @diary.pick(choices)
+  shipment = copy @shipments[at]
+  unproved = Shipment { ..copy shipment, is_proved: false }
+  attempt = @attempt(shipment.is_proved and @owes_on_a_filed_day(unproved))
+  objections: List<Objection> = if shipment.trips.is_empty() {
+    [(true, "shipment_canceled")]
+  } else {
+    [(not shipment.is_proved, "not_proved"), attempt.objection()]
+  }
+
+  reply = crew.dispatcher.call("DELETE", "/shipments/{shipment.id}/proof", attempt.body())
+  if @diary.is_accepted("withdrawal", reply, objections) {
+    @shipments[at] = unproved
+    @settle(attempt, "withdrawal", shipment.id)
+  }
+}
+
 fn Brewery.cancel(edit self, crew: Crew) {
   at = @pick_shipment() else return
   shipment = copy @shipments[at]
@@ -337,8 +368,7 @@ fn Brewery.cancel(edit self, crew: Crew) {
     attempt.objection(),
     (shipment.trips.any(trip => trip.back_on is not none), "keg_returned"),
   ]
-  body = if attempt.reason is none { "" } else { attempt.finish(json.object()) }
-  reply = crew.dispatcher.post("/shipments/{shipment.id}/cancellation", body)
+  reply = crew.dispatcher.post("/shipments/{shipment.id}/cancellation", attempt.body())
   if not @diary.is_accepted("cancellation", reply, objections) { return }
 
   for trip in shipment.trips {
@@ -547,7 +577,7 @@ fn Brewery.compare(self, crew: Crew) {
 }
 
 fn Brewery.work(edit self, crew: Crew) {
-  match @diary.dice.below(26) {
+  match @diary.dice.below(27) {
     0..=4 => @ship(crew)
     5..=7 => @take_back(crew)
     8..=10 => @prove_export(crew)
@@ -564,6 +594,7 @@ fn Brewery.work(edit self, crew: Crew) {
     }
     15 => @file(crew, max(@diary.now - 1 - @diary.dice.below(4), 0))
     16 | 17 => @undo_keg_return(crew)
+    18 => @withdraw_proof(crew)
     else => @cellar.work(crew, edit @diary)
   }
 }
@@ -613,6 +644,7 @@ test "the model's months reach every kind of record and refusal" {
   ])
   missing.extend(["undone keg return", "not_returned", "keg_used_since"])
   missing.extend(["undone write-off of a keg", "undone write-off of cases", "not_undoable"])
+  missing.extend(["withdrawal", "withdrawal correction", "not_proved"])
   missing.extend(["free sale", "free unproved_export", "free credit"])
   for seed in 0..20 {
     if missing.is_empty() { break }
