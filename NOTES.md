@@ -6,23 +6,25 @@ None.
 ## Rules that must always hold
 1. No liter is taxed twice, even if it's returned and shipped again.
 2. A credit uses the rate originally paid, and never exceeds that payment. Once a correction has repriced a removal, the corrected rate is the one paid.
-3. An export without proof by its deadline becomes taxable in exactly one period. One that's proved in time is never taxed.
+3. An export without proof by its deadline becomes taxable in exactly one period. One that's proved in time is never taxed while that proof stands.
 4. Every sale that stands is taxed, at the rate for its strength on the day it left.
 5. A filed return reads as it did when it was filed, whatever changes in the books or the program afterward. No correction changes it, or the entries listed behind it.
 6. No beer goes missing from the books. Blending makes and loses no alcohol, and a loss over the allowance is always listed. Every liter lost in a period is on its return exactly once, in a listed loss or in `lost_within_allowance`, unless that return was filed before there was such a figure.
-7. Only brewers record cellar work or undo write-offs, only dispatchers record removals or undo keg returns, only the accountant sets rates and files returns, and only an admin lists accounts. That list never shows a token or its hash.
+7. Only brewers record cellar work or undo write-offs, only dispatchers record removals, undo keg returns or withdraw proofs, only the accountant sets rates and files returns, and only an admin lists accounts. That list never shows a token or its hash.
 8. A delivery note is never charged again because of its capitals or the spaces around it, even if two dispatchers enter it at once.
 9. Each correction is on exactly one return, even if it races with a filing. So the `due` of all filed returns and of today's draft add up, to the cent, to what the corrected removals owe so far.
 10. However often a removal is corrected, none of its beer is taxed twice, and no more is given back for it than was charged.
 11. A keg return that's undone earns no credit. Once it's entered again, the duty is as if it had been right the first time.
 12. A replaced token changes nothing, however early its request began.
 13. Undoing a write-off makes and loses no beer, and changes no filed return.
+14. An export whose proof is withdrawn owes just what it would have without it, and is charged once.
 
 ## Other rules
 - Replacing a token waits for that account's writes that have reached the database, which may include a long one. Those are taken.
 - A record can be dated back, but not before its tank's last work, or before its lot was filled or its keg came back. Only a shipment with a `correction` can be dated into a filed period. None can be dated in the future.
 - Every day that's entered is taken on trust, including the day that proof arrived.
 - Proof counts by the day it arrived, and is refused if that's after the deadline. It covers the whole shipment, and needs a `correction` once the day of the export's charge is filed.
+- A withdrawn proof's document isn't kept. Who withdrew it is only kept if that was a correction.
 - An unproved export gets the rate of the day it left, in the period that holds the day after its deadline. If that day was filed before the export was entered, the charge is in its correction.
 - Exported beer that's back by the deadline is never charged. If all of it is, the removal shows as exempt.
 - Duty is rounded down to the cent, for each keg and each line of cases.
@@ -41,10 +43,10 @@ None.
 - Only U+0020, U+00A0, tab, carriage return and line feed are ignored around a reference. Rarer spaces and line ends, such as U+202F and U+2028, make another reference.
 - If older books have several shipments on one delivery note, each stands until it's canceled, and the reference is taken until all of them are.
 - A shipment can be canceled unless one of its kegs is back. That restores the stock and frees its reference. On an open day its removals are deleted. On a filed day it needs a `correction`, and they're kept as `canceled`. `GET /removals?status=canceled` gets 400.
-- A cancellation's body is only read if it begins as a JSON object does, and any field but `correction` is ignored.
+- The body of a cancellation or a withdrawal is only read if it begins as a JSON object does, and any field but `correction` is ignored.
 - A period can be filed from the day after it ends. If its credits exceed its charges, `due` is negative, and isn't carried forward.
 - A filed return is never amended. A mistake in a shipment, a proof or a rate table is put right by a correction on the next return. A forgotten keg return or piece of cellar work has to be dated in the open period.
 - A `correction` is checked even where it isn't needed, and is then not kept.
 - A correction's line is the net change for its kind and rate. It's listed even if that comes to nothing, as when two bands swap prices. A removal whose rate stays the same is in no line.
 - Where a correction replaces an entry, the one that's taken off is listed first. A `correction_id` that doesn't exist lists nothing. `first_day` and `last_day` narrow a correction's entries, by each entry's own day.
-- In the open period, a mistake can be put right only in a shipment, a keg return, a lot's write-off, a rate table, an explanation, or the strength of beer that's still in its tank.
+- In the open period, a mistake can be put right only in a shipment, a proof, a keg return, a lot's write-off, a rate table, an explanation, or the strength of beer that's still in its tank.

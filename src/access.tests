@@ -23,6 +23,7 @@ fn writes_of(role: Role) -> List<Str> {
       "POST /sales",
       "POST /exports",
       "POST /shipments/1/proof",
+      "DELETE /shipments/1/proof",
       "POST /shipments/1/cancellation",
       "POST /keg-returns",
       "DELETE /removals/1/keg-return",

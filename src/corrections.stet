@@ -11,7 +11,7 @@ import ./access { Corrections, Ledger, Shipments }
 import ./rules/correction { Grounds }
 import ./rules/days { Period }
 
-pub type Kind = shipment | cancellation | proof | rate_table
+pub type Kind = shipment | cancellation | proof | rate_table | withdrawal
 pub Kind is Json
 pub Kind is Row
 

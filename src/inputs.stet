@@ -1,4 +1,6 @@
 // Inputs that many routes share.
+import json { Json }
+import server/http
 import server/owned
 
 pub type Name = Text where not it.is_blank() and it.char_count() <= 100
@@ -6,6 +8,16 @@ pub type Name = Text where not it.is_blank() and it.char_count() <= 100
 // A loss's explanation, or the reason for a correction. The database refuses a NUL too, but it
 // never sees a reason that wasn't needed.
 pub type Reason = Text where not it.is_blank() and it.char_count() <= 2000 and not it.has(0)
+
+// The body of a write that needs none unless it's a correction. Some of those once read no body, so
+// all but a `correction` in a JSON object is ignored. Their routes need `lenient` for that.
+pub data OptionalBody is Json { correction: Reason? }
+
+pub const lenient = http.Options { ignores_unknown_names: true }
+
+pub fn reason_in(body: http.Body, parsed: http.Later<OptionalBody>) -> Reason? {
+  if body.bytes.trim_start().starts_with("\{") { parsed.read().correction } else { none }
+}
 
 // The kegs, or the lots of cases, in one request.
 pub type Lines<T> = List<T> where it.size <= 1000

@@ -190,5 +190,7 @@ pub fn use_every_write(crew: Crew, name: Str) {
   _ = created(return_keg(crew, kegs[0].keg, 5, "2027-03-01"))
   export = created(ship_kegs(crew, "/exports", [kegs[2].keg, kegs[3].keg], "2027-03-01"))
   _ = created(send_proof(crew, export.int_at("id"), "2027-03-01"))
+  expect crew.dispatcher.delete("/shipments/{export.int_at("id")}/proof").status() == 204
+  _ = created(send_proof(crew, export.int_at("id"), "2027-03-01"))
   _ = created(ship_keg(crew, "/exports", kegs[4].keg, "2027-03-01"))
 }

@@ -12,13 +12,14 @@ import ./access { Bearer, Dispatcher, Lots, Shipments }
 import ./calendar
 import ./corrections { Correction, Subject }
 import ./database { reference_key }
-import ./inputs { Lines, Name, Paging, Reason }
+import ./inputs { Lines, Name, OptionalBody, Paging, Reason }
 import ./lots { Lot }
 import ./policy
 import ./rate_tables
 import ./removals { RemovalView }
 import ./rules/correction { Grounds, grounds_for }
 import ./rules/days
+import ./rules/duty { Removal }
 import ./rules/stock { Terms }
 import ./rules/units { CaseCount }
 
@@ -28,9 +29,8 @@ pub fn add_routes(edit router: http.Router<Bearer>) {
   router.change("POST /shipments/:id/proof", add_proof)
   router.read("GET /shipments", list_shipments)
   router.query("GET /shipments/:id", show_shipment)
-
-  // This once read no body, so all but a `correction` is still ignored.
-  router.with(http.Options { ignores_unknown_names: true }, group => {
+  router.with(inputs.lenient, group => {
+    group.change("DELETE /shipments/:id/proof", withdraw_proof)
     group.change("POST /shipments/:id/cancellation", cancel)
   })
 }
@@ -166,24 +166,17 @@ fn add_proof(
 ) -> Created<ShipmentView> {
   _ = find_uncanceled(edit tx, id)
 
-  // Proof that arrived during a filed period still counts. It's a correction only if the charge
-  // itself is filed.
+  // Proof that arrived during a filed period still counts.
   day = calendar.day_so_far(new.day)
-  filed_through = calendar.filed_through(edit tx)
-  ledger = access.ledger_for(dispatcher)
-  var correction: Correction? = none
-  for stored in removals.in_shipment(edit tx, id) {
-    var proved = copy stored.removal
-    proved.accept_proof(day)
-    if correction is none and stored.removal.charge() is some(charge) {
-      grounds = grounds_for(charge.day, filed_through, new.correction)
-      subject = Subject { kind: :proof, shipment_id: id }
-      correction = corrections.record(edit tx, ledger, dispatcher.id, subject, grounds)
-    }
-
-    removals.save(edit tx, ledger, stored, proved, correction)
-  }
-
+  subject = Subject { kind: :proof, shipment_id: id }
+  change_proof(
+    edit tx,
+    dispatcher,
+    id,
+    subject,
+    new.correction,
+    removal => removal.accept_proof(day),
+  )
   tx.must_change("""
     update {access.shipments_for(dispatcher)}
     set proof = {new.document}, proof_recorded_by = {dispatcher.id}, proof_recorded_at = now()
@@ -192,7 +185,48 @@ fn add_proof(
   Created(view(edit tx, id))
 }
 
-data Cancellation is Json { correction: Reason? }
+// For proof that was entered by mistake.
+fn withdraw_proof(
+  dispatcher: Dispatcher,
+  edit tx: Tx,
+  id: Id<Shipments>,
+  body: http.Body,
+  parsed: http.Later<OptionalBody>,
+) {
+  reason = inputs.reason_in(body, parsed)
+  _ = find_uncanceled(edit tx, id)
+  subject = Subject { kind: :withdrawal, shipment_id: id }
+  change_proof(edit tx, dispatcher, id, subject, reason, removal => removal.withdraw_proof())
+  tx.must_change("""
+    update {access.shipments_for(dispatcher)}
+    set proof = null, proof_recorded_by = null, proof_recorded_at = null where id = {id}
+    """)
+}
+
+// Gives each of a shipment's removals its proof, or takes that away. It's a correction only if a
+// charge that goes or comes back is on a filed day.
+fn change_proof(
+  edit tx: Tx,
+  dispatcher: Dispatcher,
+  id: Id<Shipments>,
+  subject: Subject,
+  reason: Text?,
+  change: fn(edit Removal) fails error.Error,
+) {
+  filed_through = calendar.filed_through(edit tx)
+  ledger = access.ledger_for(dispatcher)
+  var correction: Correction? = none
+  for stored in removals.in_shipment(edit tx, id) {
+    var changed = copy stored.removal
+    change(edit changed)
+    if correction is none and (stored.removal.charge() else changed.charge()) is some(charge) {
+      grounds = grounds_for(charge.day, filed_through, reason)
+      correction = corrections.record(edit tx, ledger, dispatcher.id, subject, grounds)
+    }
+
+    removals.save(edit tx, ledger, stored, changed, correction)
+  }
+}
 
 // For a shipment that was entered by mistake. Its own row stays, to show who canceled it. So do its
 // removals if it's a correction, since filed entries may refer to them.
@@ -201,10 +235,9 @@ fn cancel(
   edit tx: Tx,
   id: Id<Shipments>,
   body: http.Body,
-  new: http.Later<Cancellation>,
+  parsed: http.Later<OptionalBody>,
 ) {
-  is_object = body.bytes.trim_start().starts_with("\{")
-  reason: Reason? = if is_object { new.read().correction } else { none }
+  reason = inputs.reason_in(body, parsed)
   shipment = find_uncanceled(edit tx, id)
   grounds = calendar.grounds_for(edit tx, shipment.day, reason)
   ledger = access.ledger_for(dispatcher)

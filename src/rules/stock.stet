@@ -142,7 +142,10 @@ pub fn a_trip_keeps_a_write_off(
   write_off = keg.write_off(liters, terms.day)
   var trip = keg.ship(none, 5, terms)
   if back is some(left) { keg.take_back(edit trip, left, terms.day) }
-  keg.undo_write_off(write_off, trip, is_refilled: false, filed_through: none) catch _ { return true }
+  keg.undo_write_off(write_off, trip, is_refilled: false, filed_through: none) catch _ {
+    return true
+  }
+
   false
 }
 
@@ -159,7 +162,10 @@ pub fn a_later_write_off_keeps_an_earlier(
   var keg = copy stock
   write_off = keg.write_off(first.0, first.1)
   _ = keg.write_off(second.0, second.1)
-  keg.undo_write_off(write_off, last_trip, is_refilled: false, filed_through: none) catch _ { return true }
+  keg.undo_write_off(write_off, last_trip, is_refilled: false, filed_through: none) catch _ {
+    return true
+  }
+
   false
 }
 
