@@ -331,3 +331,24 @@ test "a lot's write-off that an earlier build took can't be undone, and its next
     expect crew.brewer.get("/lots").body == before
   })
 }
+
+// The export in `mistyped_keg_return` was given proof.
+const old_proof: Sql = """
+  with shipments as (
+    update shipment set proof = 'MRN 26GB1', proof_recorded_by = 1, proof_recorded_at = now()
+    where id = 2
+  ), removals as (
+    update removal set proved_on = '2026-01-10' where id = 4
+  )
+  delete from duty_entry where removal_id = 4
+  """
+
+test "proof that an earlier build took can be withdrawn" {
+  rows: List<Sql> = [mistyped_keg_return, old_proof]
+  test_db.run(main.main, Migrations.steps[..each(30, 50)], inserts: rows, () => {
+    crew = hire_crew()
+    expect corrected.draft(crew).json_at("due") == "66.00"
+    expect corrected.withdraw_proof(crew, 2, none).status() == 204
+    expect corrected.draft(crew).json_at("due") == "116.00"
+  })
+}

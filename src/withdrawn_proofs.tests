@@ -1,9 +1,17 @@
 // Withdrawing an export's proof. Days are in 2026, and the duty comes to 1.00 a liter.
 import keys
 import server/scenarios
-import ./january { draft, entries, export, lines, sell, show_proof, totals, withdraw_proof }
+import server/test_db
+import ./january {
+  cancel, draft, entries, export, lines, put_table, sell, show_proof, total_due, totals,
+  withdraw_proof,
+}
 import ./packaged { come_back, fill, refusal_to, with_packaged_beer }
-import ./scenes { Crew, admin, created, file_through, ship_kegs, test_keys }
+import ./rules/rates { Price }
+import ./rules/units { Money, Volume }
+import ./scenes {
+  Crew, admin, created, file_through, race, refusal, set_proof_days, ship_kegs, test_keys,
+}
 
 with scenarios
 with Keys, keys.KeyChecks = test_keys()
@@ -64,5 +72,108 @@ test "a charge that comes back on a filed day is a correction, and one on an ope
     expect lines(statement) == ["unproved_export 20 50 2.5 50.00"]
     expect entries(crew, "correction_id=1") == ["01-16 #1 unproved_export 50 50.00"]
     expect january.as_filed(crew) == filed
+  })
+}
+
+// Exports K1 as shipment 1, whose charge would be on January 16, and gives it proof.
+fn prove_k1(crew: Crew) {
+  _ = created(export(crew, "E1", :keg("K1"), "01-05", none))
+  _ = created(show_proof(crew, 1, "01-08", none))
+}
+
+fn stored_rows() -> List<List<Text?>> {
+  test_db.rows(
+    "select shipment::text, removal::text, duty_entry::text from shipment, removal, duty_entry"
+  )
+}
+
+test "a withdrawal leaves the export's rows as they were, whatever the days for proof are now" {
+  with_packaged_beer(crew => {
+    _ = created(export(crew, "E1", :keg("K1"), "01-05", none))
+    before = stored_rows()
+    _ = created(show_proof(crew, 1, "01-08", none))
+    set_proof_days(crew, 90)
+    expect withdraw_proof(crew, 1, none).status() == 204
+    expect stored_rows() == before
+    expect refusal(show_proof(crew, 1, "01-16", none)) == "proof_too_late"
+  })
+}
+
+test "an unknown or a canceled shipment has no proof to withdraw, even on a filed day" {
+  with_packaged_beer(crew => {
+    prove_k1(crew)
+    unproved = created(export(crew, "E2", :keg("K2"), "01-05", none)).int_at("id")
+    _ = created(file_through(crew, "2026-01-31"))
+    expect cancel(crew, 1).status() == 204
+    reason: Str? = each(none, january.reason)
+    expect withdraw_proof(crew, 999, reason).status() == 404
+    expect refusal_to_withdraw(crew, 1, reason) == "shipment_canceled"
+    expect refusal_to_withdraw(crew, unproved, reason) == "not_proved"
+  })
+}
+
+test "only the day of a charge that comes back makes a withdrawal a correction" {
+  with_packaged_beer(crew => {
+    prove_k1(crew)
+    (last_day, back, is_correction) = each(("15", 20, false), ("16", 20, true), ("31", 50, false))
+    _ = come_back(crew, "K1", Volume(back), "01-15")
+    _ = created(file_through(crew, "2026-01-{last_day}"))
+    expect withdraw_proof(crew, 1).status() == 204
+    expect draft(crew).int_at("corrections.size") == if is_correction { 1 } else { 0 }
+    expect total_due(crew) == Money(50 - back)
+  })
+}
+
+test "a withdrawal's body is read as a cancellation's is" {
+  with_packaged_beer(crew => {
+    prove_k1(crew)
+    _ = created(file_through(crew, "2026-01-31"))
+    for body in ["", "null", "x=1", `{}`, `{"correction":null}`, `{"by":"Dan"}`] {
+      expect refusal(crew.dispatcher.call("DELETE", "/shipments/1/proof", body)) == "period_filed"
+    }
+
+    expect withdraw_proof(crew, 1, " ").status() == 400
+    body = ` {"correction":"Why","by":"Dan"}`
+    expect crew.dispatcher.call("DELETE", "/shipments/1/proof", body).status() == 204
+  })
+}
+
+test "proof that's given and withdrawn again and again leaves one charge, at the corrected rate" {
+  with_packaged_beer(crew => {
+    id = created(ship_kegs(crew, "/exports", ["K1", "K2"], "2026-01-05")).int_at("id")
+    _ = come_back(crew, "K1", 50, "01-15")  // It's in time, so it has no charge.
+    _ = come_back(crew, "K2", 20, "01-20")
+    expect created(file_through(crew, "2026-01-31")).json_at("due") == "30.00"
+    prices: List<Price> = [20, 40]
+    for price in prices {
+      _ = created(show_proof(crew, id, "01-08"))
+      expect total_due(crew) == 0 and put_table(crew, "01-01", price).status() == 204
+      expect withdraw_proof(crew, id).status() == 204
+    }
+
+    expect lines(draft(crew), 5) == ["unproved_export 40 50 2.5 100.00", "credit 40 20 1 40.00"]
+    expect total_due(crew) == 60
+  })
+}
+
+test "a withdrawal that races the filing of its charge's day is charged once" {
+  set_time_limit(5m)
+  with_packaged_beer(crew => {
+    prove_k1(crew)
+    replies = race(() => withdraw_proof(crew, 1), () => file_through(crew, "2026-01-31"))
+    expect replies[0].status() == 204
+    outcome = (created(replies[1]).json_at("charged"), draft(crew).json_at("adjusted"))
+    expect outcome is ("50.00", "0.00") | ("0.00", "50.00")
+  })
+}
+
+test "proof that two dispatchers withdraw at once is withdrawn once" {
+  set_time_limit(5m)
+  with_packaged_beer(crew => {
+    prove_k1(crew)
+    _ = created(file_through(crew, "2026-01-31"))
+    replies = race(() => withdraw_proof(crew, 1), () => withdraw_proof(crew, 1))
+    expect replies.filter(reply => reply.status() != 204).map(refusal) == ["not_proved"]
+    expect draft(crew).int_at("corrections.size") == 1 and total_due(crew) == 50
   })
 }
