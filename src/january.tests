@@ -23,6 +23,12 @@ fn with_reason(take body: json.Writer, correction: Str?) -> Text {
   if correction is some(text) { body.put("correction", text).finish() } else { body.finish() }
 }
 
+// With no reason, it has no body.
+fn delete(client: TestClient, path: Str, correction: Str?) -> Reply {
+  if correction is none { return client.delete(path) }
+  client.call("DELETE", path, with_reason(json.object(), correction))
+}
+
 // A table of one band.
 pub fn table_body(price: Price, correction: Str? = reason) -> Text {
   bands: List<Band> = [Band { from_abv: 0, price, per: :liter_of_alcohol }]
@@ -31,6 +37,10 @@ pub fn table_body(price: Price, correction: Str? = reason) -> Text {
 
 pub fn put_table(crew: Crew, day: Str, price: Price, correction: Str? = reason) -> Reply {
   crew.accountant.put("/rate-tables/2026-{day}", table_body(price, correction))
+}
+
+pub fn delete_table(crew: Crew, day: Str, correction: Str? = reason) -> Reply {
+  delete(crew.accountant, "/rate-tables/2026-{day}", correction)
 }
 
 pub type Goods = keg(Text) | cases(Int)
@@ -68,12 +78,6 @@ pub fn export(
 pub fn show_proof(crew: Crew, id: Int, day: Str, correction: Str? = reason) -> Reply {
   body = json.object().put("document", "MRN 26GB1").put("day", "2026-{day}")
   crew.dispatcher.post("/shipments/{id}/proof", with_reason(body, correction))
-}
-
-// With no reason, it has no body.
-fn delete(client: TestClient, path: Str, correction: Str?) -> Reply {
-  if correction is none { return client.delete(path) }
-  client.call("DELETE", path, with_reason(json.object(), correction))
 }
 
 pub fn withdraw_proof(crew: Crew, id: Int, correction: Str? = reason) -> Reply {
