@@ -406,12 +406,21 @@ fn Brewery.set_table(edit self, crew: Crew, start: Int) {
   }
 }
 
-// The first table is left alone.
+// Beer that has left needs a table on its day, and a canceled shipment doesn't.
 fn Brewery.delete_table(edit self, crew: Crew) {
-  start = @tables.keys().filter(day => day > 0).last() else return
-  reply = crew.accountant.delete("/rate-tables/{date(start)}")
-  if @diary.is_accepted("deleted table", reply, [(start <= @diary.filed_through, "period_filed")]) {
+  if @tables.is_empty() { return }
+  start = @diary.pick(@tables.keys())
+  attempt = @attempt(start <= @diary.filed_through)
+  others = @tables.keys().filter(day => day != start)
+  is_needed = @shipments.any(shipment => {
+    not shipment.trips.is_empty() and others.all(day => day > shipment.day)
+  })
+
+  reply = crew.accountant.call("DELETE", "/rate-tables/{date(start)}", attempt.body())
+  what = if attempt.meets_filed_day { "deleted filed table" } else { "deleted table" }
+  if @diary.is_accepted(what, reply, [attempt.objection(), (is_needed, "no_rate_table")]) {
     @tables.retain((day, _) => day != start)
+    @settle(attempt, "rate_table", starts_on: date(start))
   }
 }
 
@@ -645,6 +654,7 @@ test "the model's months reach every kind of record and refusal" {
   missing.extend(["undone keg return", "not_returned", "keg_used_since"])
   missing.extend(["undone write-off of a keg", "undone write-off of cases", "not_undoable"])
   missing.extend(["withdrawal", "withdrawal correction", "not_proved"])
+  missing.extend(["deleted filed table", "no_rate_table"])
   missing.extend(["free sale", "free unproved_export", "free credit"])
   for seed in 0..20 {
     if missing.is_empty() { break }
