@@ -29,7 +29,7 @@ None.
 - Exported beer that's back by the deadline is never charged. If all of it is, the removal shows as exempt.
 - Duty is rounded down to the cent, for each keg and each line of cases.
 - A sale in a band whose price is 0 is taxable, and is on the return at 0.
-- Changing a rate table reprices the removals that it covers, and their credits. On a filed day, a table can be added or changed only with a `correction`, and can't be deleted. Beer can't leave on a day with no table.
+- Changing a rate table reprices the removals that it covers, and their credits. On a filed day, a table can be added, changed or deleted only with a `correction`. Beer can't leave on a day with no table, so one that a standing removal needs can't be deleted. A canceled removal that's left with no table keeps its last rate.
 - Changing the allowances or the days for proof affects only what's recorded afterward, which includes an export that's entered late.
 - Each loss is judged alone, so small ones never add up to an excessive one. A return can't be filed until its excessive losses are explained, and the others need no explanation. No duty is charged on a loss.
 - A write-off has no allowance, so each one needs an explanation.
@@ -43,7 +43,7 @@ None.
 - Only U+0020, U+00A0, tab, carriage return and line feed are ignored around a reference. Rarer spaces and line ends, such as U+202F and U+2028, make another reference.
 - If older books have several shipments on one delivery note, each stands until it's canceled, and the reference is taken until all of them are.
 - A shipment can be canceled unless one of its kegs is back. That restores the stock and frees its reference. On an open day its removals are deleted. On a filed day it needs a `correction`, and they're kept as `canceled`. `GET /removals?status=canceled` gets 400.
-- The body of a cancellation or a withdrawal is only read if it begins as a JSON object does, and any field but `correction` is ignored.
+- The body of a cancellation, a withdrawal or a table's deletion is only read if it begins as a JSON object does, and any field but `correction` is ignored.
 - A period can be filed from the day after it ends. If its credits exceed its charges, `due` is negative, and isn't carried forward.
 - A filed return is never amended. A mistake in a shipment, a proof or a rate table is put right by a correction on the next return. A forgotten keg return or piece of cellar work has to be dated in the open period.
 - A `correction` is checked even where it isn't needed, and is then not kept.

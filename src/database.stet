@@ -497,5 +497,18 @@ pub Migrations is db.Schema {
             or stage = 'write_off' and since_before is not null and written_off_before is not null)
         """,
     ),
+
+    // This is `removal_has_its_days_rate`, but a canceled removal may be on a day with no table.
+    db_rules.always(
+      "removal_has_its_days_rate_or_is_canceled",
+      "removal",
+      """
+        coalesce((price, per) = (
+          select price, per from rate_band
+          where starts_on <= removal.shipped_on and from_abv <= removal.abv + 0
+          order by starts_on desc, from_abv desc limit 1), is_canceled)
+        """,
+    ),
+    db_rules.drop("removal_has_its_days_rate"),
   ]
 }

@@ -1,9 +1,9 @@
 // Deleting a rate table on a filed day. Days are in 2026, and a keg's duty is 2.5 times the price.
 import keys
 import server/scenarios
-import ./january { cancel, delete_table, draft, lines, put_table, sell, total_due }
-import ./packaged { refusal_to, with_packaged_beer }
-import ./scenes { created, file_through, test_keys }
+import ./january { cancel, delete_table, draft, lines, put_table, sell, total_due, totals }
+import ./packaged { come_back, refusal_to, with_packaged_beer }
+import ./scenes { created, file_through, race, refusal, test_keys }
 
 with scenarios
 with Keys, keys.KeyChecks = test_keys()
@@ -44,5 +44,66 @@ test "a canceled sale keeps no table from being deleted, whether or not its day 
 
     expect put_table(crew, "01-02", 30).status() == 204
     expect total_due(crew) == 0
+  })
+}
+
+test "what a deleted table covered in the open period is repriced in place" {
+  with_packaged_beer(crew => {
+    for day in ["01-15", "02-10"] { expect put_table(crew, day, 30, none).status() == 204 }
+    for (keg, day) in [("K1", "01-20"), ("K2", "02-09"), ("K3", "02-10")] {
+      _ = created(sell(crew, keg, :keg(keg), day, none))
+    }
+
+    _ = come_back(crew, "K1", 20, "02-03")
+    _ = created(file_through(crew, "2026-01-31"))
+    expect delete_table(crew, "01-15").status() == 204
+    expect totals(draft(crew)) == "125.00 20.00 -25.00 80.00"
+
+    // This one's day is open, so its reason isn't kept.
+    expect delete_table(crew, "02-10").status() == 204
+    expect totals(draft(crew)) == "100.00 20.00 -25.00 55.00"
+    expect draft(crew).int_at("corrections.size") == 1
+  })
+}
+
+test "a deletion's body is read as a cancellation's is, and a day with no table records nothing" {
+  with_packaged_beer(crew => {
+    _ = created(file_through(crew, "2026-01-31"))
+    path = "/rate-tables/2026-01-01"
+    for body in ["", "null", "x=1", `{}`, `{"correction":null}`, `{"by":"Ada"}`] {
+      expect refusal(crew.accountant.call("DELETE", path, body)) == "period_filed"
+    }
+
+    expect delete_table(crew, "01-01", " ").status() == 400
+    expect delete_table(crew, "01-02").status() == 404
+    expect draft(crew).json_at("corrections") == "[]"
+
+    // A new table still can't have an unknown field.
+    unknown = january.table_body(21).replace("\"correction\"", `"by":"Ada","correction"`)
+    expect crew.accountant.put(path, unknown).status() == 400
+    expect crew.accountant.call("DELETE", path, ` {"correction":"Why","by":"Ada"}`).status() == 204
+  })
+}
+
+test "a deletion that races a filing or a late sale leaves every sale at the rate that's left" {
+  set_time_limit(5m)
+  with_packaged_beer(crew => {
+    expect put_table(crew, "01-15", 30, none).status() == 204
+    _ = created(sell(crew, "S1", :keg("K1"), "01-20", none))
+    _ = created(file_through(crew, "2026-01-31"))
+    is_sale = each(false, true)
+    replies = race(
+      () => delete_table(crew, "01-15"),
+      () => {
+        if is_sale {
+          sell(crew, "S2", :keg("K2"), "01-20")
+        } else {
+          file_through(crew, "2026-02-28")
+        }
+      },
+    )
+
+    expect replies.map(reply => reply.status()) == [204, 201]
+    expect total_due(crew) == if is_sale { 100 } else { 50 }
   })
 }

@@ -6,12 +6,11 @@ import time { Date }
 import server/db { Page, Tx }
 import server/http { SignedIn }
 import server/verbs { Verbs }
-import ./access { Accountant, Bearer, Ledger }
+import ./access { Accountant, Bearer }
 import ./calendar
 import ./corrections { Correction, Subject }
-import ./inputs { Paging, Reason }
+import ./inputs { OptionalBody, Paging, Reason }
 import ./removals
-import ./rules/days
 import ./rules/rates { Band, Bands }
 
 pub fn add_routes(edit router: http.Router<Bearer>) {
@@ -21,7 +20,7 @@ pub fn add_routes(edit router: http.Router<Bearer>) {
   // These may have a whole period's removals to price again.
   router.with(http.Options { time_limit: 10m }, group => {
     group.change("PUT /rate-tables/:day", set_table)
-    group.change("DELETE /rate-tables/:day", delete_table)
+    group.with(inputs.lenient, inner => inner.change("DELETE /rate-tables/:day", delete_table))
   })
 }
 
@@ -39,9 +38,12 @@ fn find_in_force(edit tx: Tx, day: Date) -> RateTable? {
 }
 
 pub fn in_force(edit tx: Tx, day: Date) -> Bands {
-  found = find_in_force(edit tx, day)
-    else fail error.conflict("Beer can't leave on a day with no rate table.", code: "no_rate_table")
+  found = find_in_force(edit tx, day) else fail no_rate_table()
   found.bands
+}
+
+fn no_rate_table() -> error.Error {
+  error.conflict("Beer can't leave on a day with no rate table.", code: "no_rate_table")
 }
 
 data Start is Json, Row { starts_on: Date }
@@ -58,32 +60,46 @@ fn show_table(_: SignedIn<Bearer>, edit tx: Tx, day: Date) -> RateTable {
 data NewTable is Json { bands: Bands, correction: Reason? }
 
 fn set_table(accountant: Accountant, edit tx: Tx, day: Date, new: NewTable) {
-  grounds = calendar.grounds_for(edit tx, day, new.correction)
-  ledger = access.ledger_to_reprice(accountant)
-  subject = Subject { kind: :rate_table, starts_on: day }
-  correction = corrections.record(edit tx, ledger, accountant.id, subject, grounds)
-
+  correction = record_correction(edit tx, accountant, day, new.correction)
   bands = access.rate_bands_for(accountant)
   tx.execute("delete from {bands} where starts_on = {day}")
   _ = tx.insert_all(bands, new.bands.map(band => DatedBand { starts_on: day, band }))
-  reprice_from(edit tx, ledger, day, correction)
+  reprice_from(edit tx, accountant, day, correction)
 }
 
-fn delete_table(accountant: Accountant, edit tx: Tx, day: Date) {
-  days.check_unfiled(day, calendar.filed_through(edit tx))
+fn delete_table(
+  accountant: Accountant,
+  edit tx: Tx,
+  day: Date,
+  body: http.Body,
+  parsed: http.Later<OptionalBody>,
+) {
+  correction = record_correction(edit tx, accountant, day, inputs.reason_in(body, parsed))
   tx.must_change("delete from {access.rate_bands_for(accountant)} where starts_on = {day}")
-  reprice_from(edit tx, access.ledger_to_reprice(accountant), day, none)
+  reprice_from(edit tx, accountant, day, correction)
+}
+
+// Fails if the table's day is filed and there's no reason. For an open day it's none.
+fn record_correction(edit tx: Tx, accountant: Accountant, day: Date, reason: Text?) -> Correction? {
+  grounds = calendar.grounds_for(edit tx, day, reason)
+  subject = Subject { kind: :rate_table, starts_on: day }
+  corrections.record(edit tx, access.ledger_to_reprice(accountant), accountant.id, subject, grounds)
 }
 
 // Stops at the next table, since an old one may have years of removals after it.
-fn reprice_from(edit tx: Tx, ledger: Ledger, first_day: Date, correction: Correction?) {
+fn reprice_from(edit tx: Tx, accountant: Accountant, first_day: Date, correction: Correction?) {
+  ledger = access.ledger_to_reprice(accountant)
   next_start = tx.one<Date>(
     "select starts_on from {access.rate_bands()} where starts_on > {first_day} order by 1 limit 1"
   )
   for day in removals.days_from(edit tx, first_day, next_start) {
-    bands = in_force(edit tx, day)
+    found = find_in_force(edit tx, day)
     for stored in removals.shipped_on(edit tx, day) {
-      removals.save(edit tx, ledger, stored, stored.removal.repriced(bands), correction)
+      if found is some(RateTable { bands, .. }) {
+        removals.save(edit tx, ledger, stored, stored.removal.repriced(bands), correction)
+      } else if not stored.removal.is_canceled {
+        fail no_rate_table()
+      }
     }
   }
 }
