@@ -88,3 +88,16 @@ test "every long write gets its turn while a dispatcher keeps selling" {
     expect reply.status() == if write is :shipment | :packaging { 201 } else { 204 }
   })
 }
+
+test "a long withdrawal gets its turn while a dispatcher keeps selling" {
+  set_time_limit(120s)
+  with_crew(crew => {
+    set_up(crew)
+    body = json.object().put("reference", "E").put("customer", "Bar").put("day", "2027-03-01")
+    cases = List.filled(60, CaseLine { lot_id: 2, count: 1 })
+    id = created(crew.dispatcher.post("/exports", body.put("cases", cases).finish())).int_at("id")
+    _ = created(scenes.send_proof(crew, id, "2027-03-01"))
+    expect while_selling(crew, () => crew.dispatcher.delete("/shipments/{id}/proof")).status()
+      == 204
+  })
+}

@@ -47,9 +47,9 @@ def hire(role):
     return call(ADMIN, "POST", f"/accounts/{account['id']}/token")["token"]
 
 
-def set_rate(accountant, price, **rest):
+def set_rate(accountant, price, starts_on="2020-01-01", **rest):
     bands = [{"from_abv": n / 100, "price": price, "per": "liter_of_beer"} for n in range(1000)]
-    call(accountant, "PUT", "/rate-tables/2020-01-01", bands=bands, **rest)
+    call(accountant, "PUT", f"/rate-tables/{starts_on}", bands=bands, **rest)
 
 
 def sum_entries(token, query):
@@ -91,7 +91,10 @@ def run():
         call(dispatcher, "DELETE", f"/removals/{mistyped['id']}/keg-return")
         call(dispatcher, "POST", "/keg-returns", keg=KEGS[n], liters=10, day="2020-01-04")
         # The database adds up this batch's lots, while other threads are changing them.
-        call(brewer, "POST", f"/lots/{lots[n]['id']}/write-offs", liters=10, day="2020-02-01")
+        write_offs = f"/lots/{lots[n]['id']}/write-offs"
+        mistyped = call(brewer, "POST", write_offs, liters=1, day="2020-02-02")
+        call(brewer, "DELETE", f"/losses/{mistyped['id']}")
+        call(brewer, "POST", write_offs, liters=10, day="2020-02-01")
 
     with ThreadPoolExecutor(8) as pool:
         list(pool.map(sell_and_take_back, range(200)))
@@ -134,6 +137,17 @@ def run():
     assert sum(statement["due"] for statement in returns) == 49_200 * 3
     assert sum_entries(accountant, f"correction_id={made[1]['id']}") == 50_200
     assert returns[0] == filed and sum_entries(accountant, "") == filed["due"]
+
+    # A table on the wrong day reprices every removal, and is deleted. Then the proof of 1,000 lines
+    # is withdrawn, and they're charged on a filed day.
+    slip = ship("/exports", "slip", cases=cases, correction=REASON)
+    proof = f"/shipments/{slip['id']}/proof"
+    call(dispatcher, "POST", proof, document="P", day="2020-01-03", correction=REASON)
+    set_rate(accountant, 5, starts_on="2020-01-02", correction=REASON)
+    call(accountant, "DELETE", "/rate-tables/2020-01-02", correction=REASON)
+    call(dispatcher, "DELETE", proof, correction=REASON)
+    made = call(accountant, "GET", "/duty-returns/draft")["corrections"][-3:]
+    assert [correction["amount"] for correction in made] == [49_200 * 2, -49_200 * 2, 3000], made
 
 
 server = subprocess.Popen([os.environ["PROGRAM"]], env={**os.environ, "ADMIN_TOKEN": ADMIN})
