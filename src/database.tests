@@ -50,6 +50,8 @@ fn bad_writes() -> List<(Str, Sql)> {
     ("batch_adds_up", "delete from lot where keg = 'K2'"),
     ("batch_adds_up", "delete from tank_log where work = 'brew'"),
     ("batch_adds_up", "update loss set lost = 2 where stage = 'transfer'"),
+    ("batch_adds_up", "delete from loss where stage = 'transfer'"),
+    ("a value is invalid", "update loss set lot_id = 1 where stage = 'transfer'"),
     ("batch_adds_up", "update blend_part set liters = 100 where batch_id = 1"),
     ("a value is invalid", "update loss set allowance = 100, is_excessive = false"),
     ("what_left_is_not_changed", "update removal set abv = 6 where id = 1"),

@@ -64,10 +64,12 @@ pub fn Stock.write_off(edit self, liters: PositiveLiters, day: Date) -> WriteOff
   made
 }
 
-// Days can't say what came after a write-off, since they may all be the same. But a keg that's out,
-// or that has all that it came back with, has had nothing written off since its last trip.
+// Days can't say what came after a keg's write-off, since they may all be the same, so the liters
+// do. A keg has less than it came back with just when its last write-off follows its last trip.
 fn Stock.is_used_since(self, write_off: WriteOff, last_trip: Removal?) -> Bool {
-  @written_off - write_off.lost != write_off.written_off_before or last_trip?.returned == @on_site
+  is_last_write_off = @written_off - write_off.lost == write_off.written_off_before
+  has_left_since = last_trip is some(trip) and trip.returned == @on_site
+  not is_last_write_off or has_left_since
 }
 
 // `last_trip` is the lot's latest removal that stands. `is_refilled` says that its keg has a later
@@ -94,20 +96,19 @@ pub fn Stock.undo_write_off(
   claim if succeeds { @filled == old @filled and @is_out == old @is_out }
 
   days.check_unfiled(write_off.day, filed_through)
-  if @is_keg() and (is_refilled or @is_used_since(write_off, last_trip)) { fail keg_used_since() }
+  if @is_keg() and (is_refilled or @is_used_since(write_off, last_trip)) {
+    fail error.conflict(
+      "Since that write-off, the keg has been shipped or filled, or had more written off.",
+      code: "keg_used_since",
+    )
+  }
+
   self = Stock {
     ..self,
     on_site: @on_site + write_off.lost,
     written_off: @written_off - write_off.lost,
     since: write_off.since_before,
   }
-}
-
-fn keg_used_since() -> error.Error {
-  error.conflict(
-    "Since then, that keg has been shipped or filled, or had beer written off.",
-    code: "keg_used_since",
-  )
 }
 
 // Whatever was mistyped, undoing a write-off leaves the lot just as it was before it.
@@ -283,7 +284,13 @@ pub fn Stock.undo_return(
   is_untouched = is_last_trip and @on_site == removal.returned
   since = removal.since_before else removal.shipped_on
   removal.undo_return(filed_through)
-  if not is_untouched { fail keg_used_since() }
+  if not is_untouched {
+    fail error.conflict(
+      "Since it came back, that keg has been shipped or filled, or had beer written off.",
+      code: "keg_used_since",
+    )
+  }
+
   self = Stock { ..self, on_site: 0, is_out: true, since }
 }
 
