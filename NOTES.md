@@ -20,7 +20,6 @@ None.
 14. An export whose proof is withdrawn owes just what it would have without it, and is charged once.
 
 ## Other rules
-- Replacing a token waits for that account's writes that have reached the database, which may include a long one. Those are taken.
 - A record can be dated back, but not before its tank's last work, or before its lot was filled or its keg came back. Only a shipment with a `correction` can be dated into a filed period. None can be dated in the future.
 - Every day that's entered is taken on trust, including the day that proof arrived.
 - Proof counts by the day it arrived, and is refused if that's after the deadline. It covers the whole shipment, and needs a `correction` once the day of the export's charge is filed.
