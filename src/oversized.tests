@@ -1,10 +1,15 @@
 // Requests whose body is over the limit.
 import json
 import keys
-import server/scenarios { Reply, TestClient, anonymous }
+import tasks
+import server/scenarios { Reply, TestClient, anonymous, wait }
+import server/test_db
+import ./access { Role }
 import ./january { draft, export, note, show_proof, table_body }
 import ./packaged { with_packaged_beer }
-import ./scenes { Crew, admin, created, hire, test_keys }
+import ./scenes {
+  Crew, KegFill, admin, created, fill_tank, hire, test_keys, use_every_write, with_crew,
+}
 
 with scenarios
 with Keys, keys.KeyChecks = test_keys()
@@ -129,5 +134,125 @@ test "an admin's oversized request for a new token leaves her own working" {
     eve = hire("admin")
     expect_too_large(eve.post("/accounts/{eve_id}/token", oversized(`{}`)))
     expect eve.get("/accounts").status() == 200
+  })
+}
+
+table Sending      | is_chunked: Bool | has_key: Bool {
+  whole            | false            | false
+  whole_with_key   | false            | true
+  chunked          | true             | false
+  chunked_with_key | true             | true
+}
+
+fn Sending.call(self, client: TestClient, method: Str, path: Str, body: Str) -> Reply {
+  sender = if @has_key {
+    client.with_header("idempotency-key", "{method}{path}")
+  } else {
+    copy client
+  }
+
+  if @is_chunked {
+    call_in_chunks(sender, method, path, body)
+  } else {
+    sender.call(method, path, body)
+  }
+}
+
+// This asks the server for its routes, so it covers any that's added later.
+fn every_write() -> List<(Text, Text)> {
+  scenarios.served_routes().filter(((method, _)) => method is not "GET" | "HEAD")
+}
+
+fn path_to(pattern: Str, id: Int) -> Text {
+  pattern.replace(":id", "{id}").replace(":day", "2027-03-01")
+}
+
+// Every row of every table, including the library's.
+fn all_rows() -> List<List<Text?>> {
+  test_db.rows("""
+    select query_to_xml(format('select * from %I row order by row::text', tablename), false, true, '')
+    from pg_tables where schemaname = current_schema() order by tablename
+    """)
+}
+
+test "every oversized write gets 401, 403 or 413, and changes nothing" {
+  set_time_limit(5m)
+  with_crew(crew => {
+    replaced = hire("dispatcher")
+    replace_eves_token()
+    callers = [crew.brewer, crew.dispatcher, crew.accountant, hire("admin"), admin()]
+
+    // Only the size should make a difference, so a small request shows who may make each write.
+    var answers = List<(TestClient, Text, Text, Int)>()
+    for (method, pattern) in every_write() {
+      for client in [anonymous(), copy replaced] { answers.push((client, method, pattern, 401)) }
+      for client in callers {
+        is_refused = client.call(method, path_to(pattern, 999), `{}`).status() == 403
+        answers.push((client, method, pattern, if is_refused { 403 } else { 413 }))
+      }
+    }
+
+    use_every_write(crew, "Ann")
+    before = all_rows()
+    (sending, body) = (each(Sending.all), oversized(`{}`))
+    for (client, method, pattern, status) in answers {
+      reply = sending.call(client, method, path_to(pattern, 1), body)
+      expect (client.name, method, pattern, reply.status())
+        == (client.name, method, pattern, status)
+      if status == 413 { expect_too_large(reply) }
+    }
+
+    expect all_rows() == before
+  })
+}
+
+test "every write at the limit gets the answer that a small one does" {
+  set_time_limit(5m)
+  with_crew(_ => {
+    (client, sending) = (hire(each(Role.all).name), each(Sending.whole, Sending.chunked))
+    for (method, pattern) in every_write() {
+      path = path_to(pattern, 999)
+      small = client.call(method, path, `{}`)
+      full = sending.call(client, method, path, padded(`{}`, limit))
+      expect (method, pattern, full.status(), full.body)
+        == (method, pattern, small.status(), small.body)
+    }
+  })
+}
+
+// A body in chunks isn't known to be too large until most of it has come.
+test "an oversized write gets 401 if its token is replaced while it's being sent" {
+  with_packaged_beer(crew => {
+    client = hire(each("dispatcher", "brewer")).with_slow_body(each(1s, 10s))
+    (_, reply) = tasks.all(
+      () => {
+        wait(100ms)
+        replace_eves_token()
+      },
+      () => call_in_chunks(client, "POST", "/sales", oversized(sale())),
+    )
+
+    expect reply.status() == 401 and due(crew) == "0.00"
+  })
+}
+
+test "an oversized write isn't held up by a replacement that's waiting for a long write" {
+  with_crew(crew => {
+    path = "/tanks/{fill_tank(crew, "Pale", 30, 5)}/packagings"
+    kegs = List.filled_by(30, n => KegFill { keg: "K{n}", liters: 1 })
+    run = json.object().put("liters", 30).put("kegs", kegs).finish()
+    brewer = hire("brewer")
+    scenarios.set_peer("sql", :slow(50ms))
+    _ = tasks.map_index(3, at => {
+      wait(1s * at)
+      match at {
+        0 => { _ = created(brewer.post(path, run)) }
+        1 => replace_eves_token()
+        else => {
+          expect_too_large(brewer.post(path, oversized(run)))
+          expect brewer.get("/tanks").status() == 200  // The token hasn't been replaced yet.
+        }
+      }
+    })
   })
 }
