@@ -18,6 +18,7 @@ None.
 12. A replaced token changes nothing, however early its request began.
 13. Undoing a write-off makes and loses no beer, and changes no filed return.
 14. An export whose proof is withdrawn owes just what it would have without it, and is charged once.
+15. A request that's too large never gets 500, and changes nothing.
 
 ## Other rules
 - A record can be dated back, but not before its tank's last work, or before its lot was filled or its keg came back. Only a shipment with a `correction` can be dated into a filed period. None can be dated in the future.
@@ -43,6 +44,7 @@ None.
 - If older books have several shipments on one delivery note, each stands until it's canceled, and the reference is taken until all of them are.
 - A shipment can be canceled unless one of its kegs is back. That restores the stock and frees its reference. On an open day its removals are deleted. On a filed day it needs a `correction`, and they're kept as `canceled`. `GET /removals?status=canceled` gets 400.
 - The body of a cancellation, a withdrawal or a table's deletion is only read if it begins as a JSON object does, and any field but `correction` is ignored.
+- If a request's `Content-Length` is over the limit, it's refused as soon as its headers arrive. So replacing its token while the body is still being sent doesn't make that a 401.
 - A period can be filed from the day after it ends. If its credits exceed its charges, `due` is negative, and isn't carried forward.
 - A filed return is never amended. A mistake in a shipment, a proof or a rate table is put right by a correction on the next return. A forgotten keg return or piece of cellar work has to be dated in the open period.
 - A `correction` is checked even where it isn't needed, and is then not kept.

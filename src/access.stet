@@ -55,16 +55,25 @@ const token_locks: Sql = "current_schema() || ' token'"
 
 // `sign_in` only saw the request's headers. This fails if the token has since been replaced, and
 // otherwise makes a replacement wait for the commit.
+//
+// Before the library refuses a body that's too large, it admits the caller in a read-only
+// transaction. Postgres won't lock a row there, and nothing can be saved, so no lock is taken.
 fn hold_token(edit tx: Tx, caller: SignedIn<Bearer>) {
   hash = caller.id.token_hash else return
-  id = caller.id.account_id
-  _ = tx.one<Text>("select pg_advisory_xact_lock_shared(hashtextextended({token_locks}, {id}))")
+  lock = tx.one<Text>("""
+    select pg_advisory_xact_lock_shared(hashtextextended({token_locks}, {caller.id.account_id}))
+    where current_setting('transaction_read_only') = 'off'
+    """)
 
   // The snapshot is from before that wait, so a plain read would miss a replacement during it.
   own_row = Accounts.writable(caller.owner())
-  if tx.one<Int>("select id from {own_row} where token_hash = {hash} for share") is none {
-    fail error.new(401, "That token has been replaced.")
+  found = if lock is not none {
+    tx.one<Int>("select id from {own_row} where token_hash = {hash} for share")
+  } else {
+    tx.one<Int>("select id from {own_row} where token_hash = {hash}")
   }
+
+  if found is none { fail error.new(401, "That token has been replaced.") }
 }
 
 // Waits for the account's writes that are under way, and holds up new ones until the commit.
