@@ -1,6 +1,6 @@
 #!/usr/bin/env python3
-"""Sends the built server its largest requests, has dispatchers and brewers work at once, and then
-makes the largest corrections."""
+"""Sends the built server its largest requests, has dispatchers and brewers work at once, makes
+the largest corrections, and then sends bodies that are too large."""
 import json
 import os
 import subprocess
@@ -12,6 +12,7 @@ from decimal import Decimal
 
 ADMIN = "the-admin-token-for-this-script"
 KEGS = [f"K{n}" for n in range(1000)]
+MAX_BODY = 262_144
 REASON = "\N{BEER MUG}" * 2000
 
 
@@ -59,6 +60,29 @@ def sum_entries(token, query):
         total += sum(e["amount"] * (-1 if e["kind"] == "credit" else 1) for e in page["items"])
         after = page.get("next")
     return total
+
+
+def check_body_limit(brewer, dispatcher):
+    def status(token, size, is_chunked):
+        body = json.dumps({"name": f"Padded {size} {is_chunked}"}).encode().ljust(size)
+        request = urllib.request.Request(
+            os.environ["URL"] + "/tanks",
+            data=iter([body]) if is_chunked else body,
+            headers={"Authorization": f"Bearer {token}", "Content-Type": "application/json"},
+        )
+        try:
+            with urllib.request.urlopen(request, timeout=120) as reply:
+                return reply.status
+        except urllib.error.HTTPError as error:
+            return error.code
+
+    before = call(brewer, "GET", "/tanks")["items"]
+    for is_chunked in False, True:
+        for size in MAX_BODY + 1, 100 * MAX_BODY:
+            statuses = [status(token, size, is_chunked) for token in (brewer, dispatcher, "x" * 43)]
+            assert statuses == [413, 403, 401], (size, is_chunked, statuses)
+        assert status(brewer, MAX_BODY, is_chunked) == 201
+    assert len(call(brewer, "GET", "/tanks")["items"]) == len(before) + 2
 
 
 def run():
@@ -148,6 +172,8 @@ def run():
     call(dispatcher, "DELETE", proof, correction=REASON)
     made = call(accountant, "GET", "/duty-returns/draft")["corrections"][-3:]
     assert [correction["amount"] for correction in made] == [49_200 * 2, -49_200 * 2, 3000], made
+
+    check_body_limit(brewer, dispatcher)
 
 
 server = subprocess.Popen([os.environ["PROGRAM"]], env={**os.environ, "ADMIN_TOKEN": ADMIN})
