@@ -4,21 +4,17 @@
 None.
 
 ## Rules that must always hold
-1. No liter is taxed twice, even if it's returned and shipped again.
-2. A credit uses the rate originally paid, and never exceeds that payment. Once a correction has repriced a removal, the corrected rate is the one paid.
-3. An export without proof by its deadline becomes taxable in exactly one period. One that's proved in time is never taxed while that proof stands.
-4. Every sale that stands is taxed, at the rate for its strength on the day it left.
-5. A filed return reads as it did when it was filed, whatever changes in the books or the program afterward. No correction changes it, or the entries listed behind it.
-6. No beer goes missing from the books. Blending makes and loses no alcohol, and a loss over the allowance is always listed. Every liter lost in a period is on its return exactly once, in a listed loss or in `lost_within_allowance`, unless that return was filed before there was such a figure.
-7. Only brewers record cellar work or undo write-offs, only dispatchers record removals, undo keg returns or withdraw proofs, only the accountant sets rates and files returns, and only an admin lists accounts. That list never shows a token or its hash.
-8. A delivery note is never charged again because of its capitals or the spaces around it, even if two dispatchers enter it at once.
-9. Each correction is on exactly one return, even if it races with a filing. So the `due` of all filed returns and of today's draft add up, to the cent, to what the corrected removals owe so far.
-10. However often a removal is corrected, none of its beer is taxed twice, and no more is given back for it than was charged.
-11. A keg return that's undone earns no credit. Once it's entered again, the duty is as if it had been right the first time.
-12. A replaced token changes nothing, however early its request began.
-13. Undoing a write-off makes and loses no beer, and changes no filed return.
-14. An export whose proof is withdrawn owes just what it would have without it, and is charged once.
-15. A request that's too large never gets 500, and changes nothing.
+1. No liter is taxed twice, however often it's returned, shipped again or corrected, and no more is given back for a removal than was charged. A credit uses the rate originally paid, or the corrected rate once a correction has repriced the removal.
+2. Every sale that stands is taxed, at the rate for its strength on the day it left.
+3. An export without proof by its deadline becomes taxable in exactly one period. One that's proved in time is never taxed while that proof stands, and if the proof is withdrawn, it owes just what it would have without it.
+4. A keg return that's undone earns no credit. Once it's entered again, the duty is as if it had been right the first time.
+5. A delivery note is never charged again because of its capitals or the spaces around it, even if two dispatchers enter it at once.
+6. A filed return reads as it did when it was filed, whatever changes in the books or the program afterward. No correction or undo changes it, or the entries listed behind it.
+7. Each correction is on exactly one return, even if it races with a filing. So the `due` of all filed returns and of today's draft add up, to the cent, to what the corrected removals owe so far.
+8. No beer goes missing from the books. Blending makes and loses no alcohol, and undoing a write-off makes and loses no beer. A loss over the allowance is always listed. Every liter lost in a period is on its return exactly once, in a listed loss or in `lost_within_allowance`, unless that return was filed before there was such a figure.
+9. Only brewers record cellar work or undo write-offs, only dispatchers record removals, undo keg returns or withdraw proofs, only the accountant sets rates and files returns, and only an admin lists accounts. That list never shows a token or its hash.
+10. A replaced token changes nothing, however early its request began.
+11. A request that's too large never gets 500, and changes nothing.
 
 ## Other rules
 - A record can be dated back, but not before its tank's last work, or before its lot was filled or its keg came back. Only a shipment with a `correction` can be dated into a filed period. None can be dated in the future.
