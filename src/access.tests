@@ -1,7 +1,8 @@
 import server/access_test { Customer }
 import server/request_search
 import server/scenarios { anonymous }
-import ./scenes { admin, hire_crew, test_keys, use_every_write, with_crew, with_server }
+import ./testing/every_write { use_every_write }
+import ./testing/scenes { admin, hire_crew, test_keys, with_crew, with_server }
 
 with scenarios
 with Keys, KeyChecks = test_keys()

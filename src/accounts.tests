@@ -2,8 +2,8 @@ import json { Json }
 import keys
 import server/scenarios { TestClient, anonymous }
 import ./access { Role }
-import ./model/diary { list }
-import ./scenes { admin, created, test_keys, with_crew, with_server, with_token }
+import ./testing/reports { list }
+import ./testing/scenes { admin, created, test_keys, with_crew, with_server, with_token }
 
 with scenarios
 with Keys, keys.KeyChecks = test_keys()

@@ -1,9 +1,8 @@
 import keys
 import server/scenarios { Reply }
-import ./scenes {
-  Crew, created, file_through, fill_tank, refusal, return_keg, send_proof, ship_keg, stock_up,
-  test_keys, with_crew,
-}
+import ./testing/books { stock_up }
+import ./testing/requests { file_through, fill_tank, return_keg, send_proof, ship_keg }
+import ./testing/scenes { Crew, created, refusal, test_keys, with_crew }
 
 with scenarios
 with Keys, keys.KeyChecks = test_keys()

@@ -2,7 +2,8 @@ import json
 import keys
 import tasks
 import server/scenarios { Reply }
-import ./scenes { Crew, created, fill_tank, refusal, test_keys, with_crew }
+import ./testing/requests { fill_tank }
+import ./testing/scenes { Crew, created, refusal, test_keys, with_crew }
 
 with scenarios
 with Keys, keys.KeyChecks = test_keys()

@@ -1,12 +1,14 @@
 import keys
 import server/scenarios { Reply }
-import ./january {
-  cancel, case_lot, correct_the_table_twice, draft, e1, e2, entries, export, lines, put_table, note,
-  reason, s1, s2, sell, table_body, total_due, show_proof, totals, with_january,
-}
 import ./rules/rates { Price }
 import ./rules/units { Money }
-import ./scenes { Crew, created, file_through, race, refusal, return_keg, test_keys }
+import ./testing/january { correct_the_table_twice, e1, e2, s1, s2, with_january }
+import ./testing/reports { draft, entries, lines, total_due, totals }
+import ./testing/requests {
+  cancel, case_lot, export, file_through, note, put_table, return_keg, sell, set_proof_days,
+  show_proof, table_body,
+}
+import ./testing/scenes { Crew, created, race, refusal, test_keys }
 
 with scenarios
 with Keys, keys.KeyChecks = test_keys()
@@ -57,7 +59,7 @@ test "a late export's charge is in its correction only if that day is filed too"
 
 test "a late export's deadline is the present number of days after it left" {
   with_january(crew => {
-    scenes.set_proof_days(crew, 3)
+    set_proof_days(crew, 3)
     expect export(crew, "E3", :keg("K4"), "01-10").text_at("removals.0.proof_due") == "2026-01-13"
   })
 }

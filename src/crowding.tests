@@ -4,7 +4,8 @@ import json
 import keys
 import tasks
 import server/scenarios { Reply }
-import ./scenes { CaseLine, Crew, KegFill, created, fill_tank, set_rate, test_keys, with_crew }
+import ./testing/requests { CaseLine, KegFill, file_through, fill_tank, send_proof, set_rate }
+import ./testing/scenes { Crew, created, test_keys, with_crew }
 
 with scenarios
 with Keys, keys.KeyChecks = test_keys()
@@ -53,7 +54,7 @@ test "a filed table can be corrected while a dispatcher keeps selling" {
   set_time_limit(120s)
   with_crew(crew => {
     set_up(crew)
-    _ = created(scenes.file_through(crew, "2027-02-28"))
+    _ = created(file_through(crew, "2027-02-28"))
     body = `{"bands":[{"from_abv":0,"price":40,"per":"liter_of_alcohol"}],"correction":"Mistyped"}`
     expect while_selling(crew, () => crew.accountant.put("/rate-tables/2027-01-01", body)).status()
       == 204
@@ -96,7 +97,7 @@ test "a long withdrawal gets its turn while a dispatcher keeps selling" {
     body = json.object().put("reference", "E").put("customer", "Bar").put("day", "2027-03-01")
     cases = List.filled(60, CaseLine { lot_id: 2, count: 1 })
     id = created(crew.dispatcher.post("/exports", body.put("cases", cases).finish())).int_at("id")
-    _ = created(scenes.send_proof(crew, id, "2027-03-01"))
+    _ = created(send_proof(crew, id, "2027-03-01"))
     expect while_selling(crew, () => crew.dispatcher.delete("/shipments/{id}/proof")).status()
       == 204
   })

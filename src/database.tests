@@ -3,9 +3,9 @@ import sql
 import server/scenarios
 import server/test_db
 import ./main
-import ./scenes {
-  admin, created, file_through, fill_tank, return_keg, ship_keg, stock_up, test_keys, with_crew,
-}
+import ./testing/books { stock_up }
+import ./testing/requests { file_through, fill_tank, return_keg, ship_keg }
+import ./testing/scenes { admin, created, test_keys, with_crew }
 
 with scenarios
 with Keys, keys.KeyChecks = test_keys()

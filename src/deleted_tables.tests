@@ -1,9 +1,12 @@
 // Deleting a rate table on a filed day. Days are in 2026, and a keg's duty is 2.5 times the price.
 import keys
 import server/scenarios
-import ./january { cancel, delete_table, draft, lines, put_table, sell, total_due, totals }
-import ./packaged { come_back, refusal_to, with_packaged_beer }
-import ./scenes { created, file_through, race, refusal, test_keys }
+import ./testing/books { with_packaged_beer }
+import ./testing/reports { as_filed, draft, lines, refusal_to, total_due, totals }
+import ./testing/requests {
+  cancel, come_back, delete_table, file_through, put_table, sell, table_body,
+}
+import ./testing/scenes { created, race, refusal, test_keys }
 
 with scenarios
 with Keys, keys.KeyChecks = test_keys()
@@ -13,7 +16,7 @@ test "a table on the wrong day is deleted as a correction, and the one before it
     expect put_table(crew, "01-15", 30, none).status() == 204
     _ = created(sell(crew, "S1", :keg("K1"), "01-20", none))
     expect created(file_through(crew, "2026-01-31")).json_at("due") == "75.00"
-    filed = january.as_filed(crew)
+    filed = as_filed(crew)
 
     expect refusal_to(crew, () => delete_table(crew, "01-15", none)) == "period_filed"
     expect delete_table(crew, "01-15").status() == 204
@@ -30,7 +33,7 @@ test "a table on the wrong day is deleted as a correction, and the one before it
 
     expect refusal_to(crew, () => delete_table(crew, "01-01")) == "no_rate_table"
     expect draft(crew).int_at("corrections.size") == 2
-    expect january.as_filed(crew) == filed
+    expect as_filed(crew) == filed
   })
 }
 
@@ -79,7 +82,7 @@ test "a deletion's body is read as a cancellation's is, and a day with no table 
     expect draft(crew).json_at("corrections") == "[]"
 
     // A new table still can't have an unknown field.
-    unknown = january.table_body(21).replace("\"correction\"", `"by":"Ada","correction"`)
+    unknown = table_body(21).replace("\"correction\"", `"by":"Ada","correction"`)
     expect crew.accountant.put(path, unknown).status() == 400
     expect crew.accountant.call("DELETE", path, ` {"correction":"Why","by":"Ada"}`).status() == 204
   })

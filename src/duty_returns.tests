@@ -5,10 +5,11 @@ import server/db
 import server/scenarios { Reply }
 import server/test_db
 import ./rules/units { Liters, Percent }
-import ./scenes {
-  Crew, KegFill, created, file_through, fill_tank, refusal, return_keg, send_proof, set_proof_days,
-  set_rate, ship_keg, stock_up, test_keys, with_crew,
+import ./testing/books { stock_up }
+import ./testing/requests {
+  KegFill, file_through, fill_tank, return_keg, send_proof, set_proof_days, set_rate, ship_keg,
 }
+import ./testing/scenes { Crew, created, refusal, test_keys, with_crew }
 
 with scenarios
 with Keys, keys.KeyChecks = test_keys()

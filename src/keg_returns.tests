@@ -1,9 +1,9 @@
 import keys
 import tasks
 import server/scenarios
-import ./scenes {
-  created, refusal, return_keg, send_proof, set_rate, ship_keg, stock_up, test_keys, with_crew,
-}
+import ./testing/books { stock_up }
+import ./testing/requests { return_keg, send_proof, set_rate, ship_keg }
+import ./testing/scenes { created, refusal, test_keys, with_crew }
 
 with scenarios
 with Keys, keys.KeyChecks = test_keys()

@@ -1,6 +1,8 @@
 import keys
 import server/scenarios
-import ./scenes { created, file_through, fill_tank, refusal, stock_up, test_keys, with_crew }
+import ./testing/books { stock_up }
+import ./testing/requests { file_through, fill_tank }
+import ./testing/scenes { created, refusal, test_keys, with_crew }
 
 with scenarios
 with Keys, keys.KeyChecks = test_keys()

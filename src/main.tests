@@ -4,10 +4,9 @@ import json
 import server/scenarios
 import ./rules/rates { FinePrice }
 import ./rules/units { Money, Volume }
-import ./scenes {
-  Crew, created, file_through, return_keg, send_proof, set_proof_days, set_rate, stock_up,
-  test_keys, with_crew,
-}
+import ./testing/books { stock_up }
+import ./testing/requests { file_through, return_keg, send_proof, set_proof_days, set_rate }
+import ./testing/scenes { Crew, created, test_keys, with_crew }
 
 with scenarios
 with Keys, KeyChecks = test_keys()

@@ -7,13 +7,13 @@ import server/db { Schema }
 import server/scenarios { kill, start }
 import server/test_db
 import ./database { Migrations }
-import ./january as corrected
 import ./main
-import ./packaged { come_back }
-import ./scenes {
-  Crew, created, file_through, hire_crew, refusal, ship_note, test_keys, undo_return,
-  undo_write_off,
+import ./testing/january { correct_the_table_twice }
+import ./testing/reports { as_filed, draft, entries, totals }
+import ./testing/requests {
+  cancel, come_back, file_through, ship_note, undo_return, undo_write_off, withdraw_proof,
 }
+import ./testing/scenes { Crew, created, hire_crew, refusal, test_keys }
 import ./undone_returns
 
 with scenarios
@@ -30,7 +30,7 @@ const rate_table: Sql = """
 
 // Kegs of 0.5% and 5% were sold. A third batch lost 2% in each of three transfers, and then 10
 // liters were written off. The rules are checked after each statement, so this is one.
-const january: Sql = """
+const january_rows: Sql = """
   with batches as (
     insert into batch (name, day)
     values ('Weak', '2026-01-01'), ('Strong', '2026-01-01'), ('Mild', '2026-01-01')
@@ -121,7 +121,7 @@ const february_to_april_as_read: [Str] = [
 ]
 
 test "an old return reads as it did, beside a new one and after a restart" {
-  with_old_books([rate_table, january, file_january], crew => {
+  with_old_books([rate_table, january_rows, file_january], crew => {
     expect crew.accountant.get("/duty-returns/1").body == january_as_read.join("")
 
     transfer = `{"to_tank_id":1,"liters":900,"lost":9,"day":"2026-02-01"}`
@@ -137,7 +137,7 @@ test "an old return reads as it did, beside a new one and after a restart" {
 }
 
 test "each old return keeps its own period, even one with only a credit or with nothing" {
-  rows: List<Sql> = [rate_table, january, february_and_march, file_january, file_through_april]
+  rows: List<Sql> = [rate_table, january_rows, february_and_march, file_january, file_through_april]
   with_old_books(rows, crew => {
     returns = List.filled_by(4, at => crew.accountant.get("/duty-returns/{at + 1}").body)
     expect returns.join("") == january_as_read.join("") + february_to_april_as_read.join("")
@@ -186,8 +186,8 @@ test "a note that was charged twice stays taken until both shipments are cancele
 
 test "a note that was charged twice and filed can be given back once" {
   with_old_books([rate_table, note_charged_twice, file_january], crew => {
-    expect corrected.cancel(crew, 2).status() == 204
-    expect corrected.totals(corrected.draft(crew)) == "0.00 0.00 -60.00 -60.00"
+    expect cancel(crew, 2).status() == 204
+    expect totals(draft(crew)) == "0.00 0.00 -60.00 -60.00"
     expect refusal(ship_note(crew, "/sales", "d1")) == "reference_taken"
   })
 }
@@ -250,16 +250,16 @@ test "books from before corrections can be corrected, with or without restarts" 
     filed = crew.accountant.get("/duty-returns/1")
     expect filed.json_at("due") == "140.00"
     expect not filed.contains("corrections") and not filed.contains("adjusted")
-    expect corrected.entries(crew, "last_day=2026-01-31").size == 4
-    before = corrected.as_filed(crew)
+    expect entries(crew, "last_day=2026-01-31").size == 4
+    before = as_filed(crew)
 
     restarts = each(false, true)
-    corrected.correct_the_table_twice(crew, () => if restarts {
+    correct_the_table_twice(crew, () => if restarts {
       kill()
       start([])
     })
 
-    expect corrected.as_filed(crew) == before
+    expect as_filed(crew) == before
   })
 }
 
@@ -347,8 +347,8 @@ test "proof that an earlier build took can be withdrawn" {
   rows: List<Sql> = [mistyped_keg_return, old_proof]
   test_db.run(main.main, Migrations.steps[..each(30, 50)], inserts: rows, () => {
     crew = hire_crew()
-    expect corrected.draft(crew).json_at("due") == "66.00"
-    expect corrected.withdraw_proof(crew, 2, none).status() == 204
-    expect corrected.draft(crew).json_at("due") == "116.00"
+    expect draft(crew).json_at("due") == "66.00"
+    expect withdraw_proof(crew, 2, none).status() == 204
+    expect draft(crew).json_at("due") == "116.00"
   })
 }

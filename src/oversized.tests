@@ -5,11 +5,11 @@ import tasks
 import server/scenarios { Reply, TestClient, anonymous, wait }
 import server/test_db
 import ./access { Role }
-import ./january { draft, export, note, show_proof, table_body }
-import ./packaged { with_packaged_beer }
-import ./scenes {
-  Crew, KegFill, admin, created, fill_tank, hire, test_keys, use_every_write, with_crew,
-}
+import ./testing/books { with_packaged_beer }
+import ./testing/every_write { use_every_write }
+import ./testing/reports { draft }
+import ./testing/requests { KegFill, export, fill_tank, note, show_proof, table_body }
+import ./testing/scenes { Crew, admin, created, hire, test_keys, with_crew }
 
 with scenarios
 with Keys, keys.KeyChecks = test_keys()

@@ -1,6 +1,7 @@
 import keys
 import server/scenarios
-import ./scenes { created, fill_tank, refusal, test_keys, with_crew }
+import ./testing/requests { fill_tank }
+import ./testing/scenes { created, refusal, test_keys, with_crew }
 
 with scenarios
 with Keys, keys.KeyChecks = test_keys()

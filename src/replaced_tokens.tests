@@ -5,9 +5,9 @@ import tasks
 import server/scenarios { Reply, TestClient, wait }
 import server/test_db
 import ./access { Role }
-import ./scenes {
-  KegFill, admin, created, fill_tank, hire, stock_up, test_keys, with_crew, with_token,
-}
+import ./testing/books { stock_up }
+import ./testing/requests { KegFill, fill_tank }
+import ./testing/scenes { admin, created, hire, test_keys, with_crew, with_token }
 
 with scenarios
 with Keys, keys.KeyChecks = test_keys()

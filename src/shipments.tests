@@ -2,10 +2,11 @@ import keys
 import tasks
 import server/scenarios
 import server/test_db
-import ./scenes {
-  Crew, created, fill_tank, file_through, package_cases, refusal, return_keg, send_proof,
-  set_proof_days, set_rate, ship_keg, ship_note, stock_up, test_keys, with_crew,
+import ./testing/books { package_cases, stock_up }
+import ./testing/requests {
+  file_through, fill_tank, return_keg, send_proof, set_proof_days, set_rate, ship_keg, ship_note,
 }
+import ./testing/scenes { Crew, created, refusal, test_keys, with_crew }
 
 with scenarios
 with Keys, keys.KeyChecks = test_keys()

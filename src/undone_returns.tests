@@ -3,12 +3,13 @@ import json
 import keys
 import server/scenarios { Reply }
 import server/test_db
-import ./january { cancel, draft, entries, export, put_table, sell, totals }
-import ./packaged { come_back, fill, refusal_to, with_packaged_beer }
 import ./rules/units { Liters }
-import ./scenes {
-  CaseLine, Crew, admin, created, file_through, race, refusal, test_keys, undo_return,
+import ./testing/books { fill, with_packaged_beer }
+import ./testing/reports { as_filed, draft, entries, refusal_to, total_due, totals }
+import ./testing/requests {
+  CaseLine, cancel, come_back, export, file_through, put_table, sell, show_proof, undo_return,
 }
+import ./testing/scenes { Crew, admin, created, race, refusal, test_keys }
 
 with scenarios
 with Keys, keys.KeyChecks = test_keys()
@@ -154,7 +155,7 @@ test "a filed return of a keg stays, and undoing an open one is no correction" {
   with_kegs_out(crew => {
     _ = come_back(crew, "K1", 20, "01-20")
     expect created(file_through(crew, "2026-01-31")).json_at("due") == "136.00"
-    filed = january.as_filed(crew)
+    filed = as_filed(crew)
     expect refusal_to_undo(crew, k1) == "period_filed"
 
     _ = come_back(crew, "K2", 10, "02-03")
@@ -164,7 +165,7 @@ test "a filed return of a keg stays, and undoing an open one is no correction" {
     expect undo_return(crew, k2).status() == 204
     expect totals(draft(crew)) == "0.00 0.00 6.80 6.80"
     expect draft(crew).json_at("corrections") == before.json_at("corrections")
-    expect january.as_filed(crew) == filed
+    expect as_filed(crew) == filed
   })
 }
 
@@ -252,7 +253,7 @@ test "an export's filed charge stays when its keg's late return is undone" {
 test "an export that was proved while its keg was back stays exempt" {
   with_kegs_out(crew => {
     id = come_back(crew, "K3", each(20, 50), "01-15").int_at("shipment_id")
-    _ = created(january.show_proof(crew, id, "01-16", none))
+    _ = created(show_proof(crew, id, "01-16", none))
     expect undo_return(crew, k3).status() == 204
     expect crew.accountant.get("/removals/{k3}").text_at("status") == "exempt"
     expect january_due(crew) == "106.00"
@@ -290,10 +291,10 @@ test "an undoing that races a filing takes the credit off that return, or is ref
     replies = race(() => undo_return(crew, k1), () => file_through(crew, "2026-01-31"))
     filed = created(replies[1])
     if replies[0].status() == 204 {
-      expect filed.json_at("due") == "156.00" and january.total_due(crew) == 156
+      expect filed.json_at("due") == "156.00" and total_due(crew) == 156
     } else {
       expect refusal(replies[0]) == "period_filed"
-      expect filed.json_at("due") == "136.00" and january.total_due(crew) == 136
+      expect filed.json_at("due") == "136.00" and total_due(crew) == 136
     }
   })
 }

@@ -2,13 +2,13 @@
 import json
 import keys
 import server/scenarios { Reply }
-import ./january { cancel, draft, sell, totals }
-import ./packaged { come_back, fill, refusal_to, with_packaged_beer }
 import ./rules/units { Liters }
-import ./scenes {
-  CaseLine, Crew, admin, created, file_through, race, refusal, test_keys, undo_return,
-  undo_write_off,
+import ./testing/books { fill, with_packaged_beer }
+import ./testing/reports { as_filed, draft, refusal_to, totals }
+import ./testing/requests {
+  CaseLine, cancel, come_back, file_through, sell, undo_return, undo_write_off,
 }
+import ./testing/scenes { Crew, admin, created, race, refusal, test_keys }
 
 with scenarios
 with Keys, keys.KeyChecks = test_keys()
@@ -195,14 +195,14 @@ test "a filed write-off stays, whatever the body says and even if its keg has be
     (filed, open) = (write_off(crew, k1, 1, "01-20"), write_off(crew, k2, 1, "01-21"))
     expect explain(crew, filed).status() == 204
     _ = created(file_through(crew, "2026-01-20"))
-    before = january.as_filed(crew)
+    before = as_filed(crew)
     with_reason = crew.brewer.call("DELETE", "/losses/{filed}", `{"correction":"Why"}`)
     expect refusal(with_reason) == "period_filed"
     _ = created(sell(crew, "S1", :keg("K1"), "02-01", none))
     expect refusal_to_undo(crew, filed) == "period_filed"
 
     expect undo_write_off(crew, open).status() == 204
-    expect january.as_filed(crew) == before and draft(crew).json_at("corrections") == "[]"
+    expect as_filed(crew) == before and draft(crew).json_at("corrections") == "[]"
   })
 }
 

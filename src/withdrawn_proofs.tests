@@ -2,16 +2,15 @@
 import keys
 import server/scenarios
 import server/test_db
-import ./january {
-  cancel, draft, entries, export, lines, put_table, sell, show_proof, total_due, totals,
-  withdraw_proof,
-}
-import ./packaged { come_back, fill, refusal_to, with_packaged_beer }
 import ./rules/rates { Price }
 import ./rules/units { Money, Volume }
-import ./scenes {
-  Crew, admin, created, file_through, race, refusal, set_proof_days, ship_kegs, test_keys,
+import ./testing/books { fill, with_packaged_beer }
+import ./testing/reports { as_filed, draft, entries, lines, refusal_to, total_due, totals }
+import ./testing/requests {
+  cancel, come_back, export, file_through, put_table, reason, sell, set_proof_days, ship_kegs,
+  show_proof, withdraw_proof,
 }
+import ./testing/scenes { Crew, admin, created, race, refusal, test_keys }
 
 with scenarios
 with Keys, keys.KeyChecks = test_keys()
@@ -57,7 +56,7 @@ test "a charge that comes back on a filed day is a correction, and one on an ope
     e2 = created(export(crew, "E2", :keg("K2"), "01-25", none)).int_at("id")
     _ = created(show_proof(crew, e2, "01-28", none))
     expect created(file_through(crew, "2026-01-31")).json_at("due") == "0.00"
-    filed = january.as_filed(crew)
+    filed = as_filed(crew)
     _ = come_back(crew, "K1", 20, "02-03")
 
     expect refusal_to_withdraw(crew, e1) == "period_filed"
@@ -71,7 +70,7 @@ test "a charge that comes back on a filed day is a correction, and one on an ope
     expect statement.int_at("corrections.0.shipment_id") == e1
     expect lines(statement) == ["unproved_export 20 50 2.5 50.00"]
     expect entries(crew, "correction_id=1") == ["01-16 #1 unproved_export 50 50.00"]
-    expect january.as_filed(crew) == filed
+    expect as_filed(crew) == filed
   })
 }
 
@@ -105,10 +104,10 @@ test "an unknown or a canceled shipment has no proof to withdraw, even on a file
     unproved = created(export(crew, "E2", :keg("K2"), "01-05", none)).int_at("id")
     _ = created(file_through(crew, "2026-01-31"))
     expect cancel(crew, 1).status() == 204
-    reason: Str? = each(none, january.reason)
-    expect withdraw_proof(crew, 999, reason).status() == 404
-    expect refusal_to_withdraw(crew, 1, reason) == "shipment_canceled"
-    expect refusal_to_withdraw(crew, unproved, reason) == "not_proved"
+    given: Str? = each(none, reason)
+    expect withdraw_proof(crew, 999, given).status() == 404
+    expect refusal_to_withdraw(crew, 1, given) == "shipment_canceled"
+    expect refusal_to_withdraw(crew, unproved, given) == "not_proved"
   })
 }
 

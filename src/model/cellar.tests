@@ -6,8 +6,10 @@ import random
 import sim
 import server/scenarios
 import ../rules/units { Percentage, Volume }
-import ../scenes { CaseRun, Crew, KegFill, created, test_keys, undo_write_off, with_crew }
-import ./diary { Diary, Objection, date, list }
+import ../testing/reports { list }
+import ../testing/requests { CaseRun, KegFill, undo_write_off }
+import ../testing/scenes { Crew, created, test_keys, with_crew }
+import ./diary { Diary, Objection, date }
 
 with scenarios
 with Keys, keys.KeyChecks = test_keys()

@@ -1,8 +1,7 @@
 // What both halves of the model share: the dice, the days, and how a reply is judged. The model is
 // written from NOTES.md, and uses none of the server's rules.
-import json { Json }
 import random
-import server/scenarios { Reply, TestClient }
+import server/scenarios { Reply }
 
 // Days count from 2027-02-01, and the server's clock stays on this one.
 pub const today = 28
@@ -52,14 +51,4 @@ pub fn Diary.is_accepted(edit self, what: Str, reply: Reply, objections: [Object
   }
 
   codes.is_empty()
-}
-
-// All the pages of a list.
-pub fn list<T: Json + Owned>(client: TestClient, path: Str) -> List<T> {
-  var items = List<T>(), after = ""
-  loop {
-    page = json.parse(client.get("{path}{if path.has('?') { "&" } else { "?" }}after={after}").body)
-    items.append(page.at("items").decode<List<T>>())
-    after = page.at("next").opt_text() else return items
-  }
 }

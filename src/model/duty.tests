@@ -7,11 +7,11 @@ import random
 import sim
 import server/scenarios
 import ../rules/units { Money, Percentage, Volume }
-import ../scenes {
-  CaseLine, Crew, file_through, return_keg, set_proof_days, test_keys, undo_return, with_crew,
-}
+import ../testing/reports { list }
+import ../testing/requests { CaseLine, file_through, return_keg, set_proof_days, undo_return }
+import ../testing/scenes { Crew, test_keys, with_crew }
 import ./cellar { Cellar, Loss, Lot }
-import ./diary { Diary, Objection, date, list, today }
+import ./diary { Diary, Objection, date, today }
 
 with scenarios
 with Keys, keys.KeyChecks = test_keys()

@@ -6,8 +6,11 @@ import random
 import sim
 import tasks
 import server/scenarios
-import ../scenes { package_cases, refusal, ship_note, test_keys, with_crew }
-import ./diary { Diary, list }
+import ../testing/books { package_cases }
+import ../testing/reports { list }
+import ../testing/requests { ship_note }
+import ../testing/scenes { refusal, test_keys, with_crew }
+import ./diary { Diary }
 
 with scenarios
 with Keys, keys.KeyChecks = test_keys()

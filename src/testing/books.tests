@@ -1,10 +1,25 @@
-// The books that the tests of undoing start from, with beer packaged and nothing shipped. Days are
-// in 2026, and the duty comes to 1.00 a liter.
+// Books for tests to start from, with beer packaged and nothing shipped.
 import json
 import server/scenarios { Reply }
-import ./january { put_table }
-import ./rules/units { Liters }
-import ./scenes { CaseRun, Crew, KegFill, created, refusal, return_keg, set_proof_days, with_crew }
+import ./requests { CaseRun, KegFill, fill_tank, put_table, set_proof_days, set_rate }
+import ./scenes { Crew, created, with_crew }
+
+// Packages 5% beer on January 2: kegs K1 and K2 of 50 liters, and lot 3, of ten 10-liter cases.
+// The duty on it comes to 1.00 a liter.
+pub fn stock_up(crew: Crew) {
+  expect set_rate(crew, "2027-01-01", 20).status() == 204
+  kegs = `"kegs":[{"keg":"K1","liters":50},{"keg":"K2","liters":50}]`
+  cases = `"cases":[{"liters_each":10,"count":10}]`
+  run = `{"day":"2027-01-02","liters":200,` + "{kegs},{cases}}"
+  _ = created(crew.brewer.post("/tanks/{fill_tank(crew, "Pale", 1000, 5)}/packagings", run))
+}
+
+// Packages lot 1, of 100 6-liter cases whose duty is 6.00 each.
+pub fn package_cases(crew: Crew) {
+  expect set_rate(crew, "2027-01-01", 20).status() == 204
+  run = `{"liters":600,"cases":[{"liters_each":6,"count":100}]}`
+  _ = created(crew.brewer.post("/tanks/{fill_tank(crew, "Pale", 600, 5)}/packagings", run))
+}
 
 // Lots 1 to 3 are kegs K1 to K3, of 50 liters, and lot 4 is ten 6-liter cases. All were filled on
 // January 2. An export has 10 days for its proof.
@@ -25,27 +40,7 @@ pub fn with_packaged_beer(scene: fn(Crew)) {
   })
 }
 
-pub fn come_back(crew: Crew, keg: Str, liters: Liters, day: Str) -> Reply {
-  created(return_keg(crew, keg, liters, "2026-{day}"))
-}
-
 pub fn fill(crew: Crew, keg: Str, day: Str) -> Reply {
   run = json.object().put("liters", 50).put("kegs", [KegFill { keg, liters: 50 }])
   crew.brewer.post("/tanks/1/packagings", run.put("day", "2026-{day}").finish())
-}
-
-fn books(crew: Crew) -> List<Text> {
-  paths = [
-    "/lots", "/losses", "/shipments", "/removals", "/rate-tables", "/duty-entries",
-    "/duty-returns/draft",
-  ]
-  paths.map(path => crew.accountant.get(path).body)
-}
-
-// The code of a write that has to be refused, and to change nothing.
-pub fn refusal_to(crew: Crew, write: fn() -> Reply) -> Text {
-  before = books(crew)
-  code = refusal(write())
-  expect books(crew) == before
-  code
 }

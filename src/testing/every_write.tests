@@ -1,0 +1,60 @@
+// For the tests that try all of the server's writes.
+import json
+import server/access_test
+import ./requests {
+  CaseLine, CaseRun, KegFill, file_through, fill_tank, return_keg, send_proof, set_proof_days,
+  set_rate, ship_keg, ship_kegs, undo_return, undo_write_off,
+}
+import ./scenes { Crew, created }
+
+// Sends each write a request that works, for the searches to copy. It can run twice on one server,
+// with two names.
+pub fn use_every_write(crew: Crew, name: Str) {
+  expect set_rate(crew, "2027-03-01", 20).status() == 204
+  expect set_rate(crew, "2027-04-01", 30).status() == 204
+  expect crew.accountant.delete("/rate-tables/2027-04-01").status() == 204
+  allowances = `{"transfer_allowance":2,"packaging_allowance":3}`
+  expect crew.accountant.put("/policy/losses", allowances).status() == 204
+  set_proof_days(crew, 1)
+  _ = created(
+    file_through(crew, if name == access_test.names[0] { "2026-11-30" } else { "2026-12-31" })
+  )
+
+  table =
+    `{"bands":[{"from_abv":0,"price":1,"per":"liter_of_beer"}],"correction":"It was left out."}`
+  expect crew.accountant.put("/rate-tables/2026-01-01", table).status() == 204
+
+  (from, to) = (fill_tank(crew, "{name} pale", 100, 4), fill_tank(crew, "{name} stout", 100, 8))
+  _ = created(crew.brewer.post("/tanks/{from}/tests", `{"abv":5}`))
+  _ = created(crew.brewer.post("/tanks/{from}/write-offs", `{"liters":1}`))
+  transfer = json.object().put("to_tank_id", to).put("liters", 10).put("lost", 1)
+  _ = created(crew.brewer.post("/tanks/{from}/transfers", transfer.finish()))
+
+  kegs = List.filled_by(5, n => KegFill { keg: "{name} {n}", liters: 10 })
+  run = json.object()
+    .put("liters", 55)
+    .put("kegs", kegs)
+    .put("cases", [CaseRun { liters_each: 1, count: 4 }])
+  cases = created(crew.brewer.post("/tanks/{to}/packagings", run.finish())).int_at("lots.5.id")
+  slip = created(crew.brewer.post("/lots/{cases}/write-offs", `{"liters":2}`)).int_at("id")
+  expect undo_write_off(crew, slip).status() == 204
+  loss = created(crew.brewer.post("/lots/{cases}/write-offs", `{"liters":1}`)).int_at("id")
+  expect crew.brewer.put("/losses/{loss}/explanation", `{"text":"It broke."}`).status() == 204
+
+  mistake = json.object()
+    .put("reference", "D1")
+    .put("customer", "Shop")
+    .put("cases", [CaseLine { lot_id: cases, count: 1 }])
+  sale = created(crew.dispatcher.post("/sales", mistake.finish())).int_at("id")
+  expect crew.dispatcher.post("/shipments/{sale}/cancellation", `{"correction":"A slip."}`).status()
+    == 204
+  _ = created(ship_kegs(crew, "/sales", [kegs[0].keg, kegs[1].keg], "2027-03-01"))
+  mistyped = created(return_keg(crew, kegs[0].keg, 9, "2027-03-01")).int_at("id")
+  expect undo_return(crew, mistyped).status() == 204
+  _ = created(return_keg(crew, kegs[0].keg, 5, "2027-03-01"))
+  export = created(ship_kegs(crew, "/exports", [kegs[2].keg, kegs[3].keg], "2027-03-01"))
+  _ = created(send_proof(crew, export.int_at("id"), "2027-03-01"))
+  expect crew.dispatcher.delete("/shipments/{export.int_at("id")}/proof").status() == 204
+  _ = created(send_proof(crew, export.int_at("id"), "2027-03-01"))
+  _ = created(ship_keg(crew, "/exports", kegs[4].keg, "2027-03-01"))
+}

@@ -1,0 +1,92 @@
+// The books that the tests of corrections start from, in which January 2026 is filed.
+import json
+import ./reports { as_filed, draft, entries, lines, total_due, totals }
+import ./requests {
+  CaseRun, KegFill, export, file_through, put_table, return_keg, sell, set_proof_days,
+}
+import ./scenes { Crew, created, with_crew }
+
+// The ids of the shipments, each of which has one removal with the same id.
+pub const s1 = 1
+pub const s2 = 2
+pub const e1 = 3
+pub const e2 = 4
+
+// Changes January's table to 21, files February, and changes it to 19. `pause` follows each write.
+pub fn correct_the_table_twice(crew: Crew, pause: fn()) {
+  expect put_table(crew, "01-01", 21).status() == 204
+  pause()
+  statement = draft(crew)
+  expect statement.text_at("corrections.0.kind") == "rate_table"
+  expect statement.text_at("corrections.0.starts_on") == "2026-01-01"
+  expect not statement.contains("shipment_id")
+  expect statement.json_at("corrections.0.amount") == "7.00"
+  expect lines(statement) == [
+    "sale 20 -110 -5.5 -110.00",
+    "sale 21 110 5.5 115.50",
+    "unproved_export 20 -50 -2.5 -50.00",
+    "unproved_export 21 50 2.5 52.50",
+    "credit 20 -20 -1 -20.00",
+    "credit 21 20 1 21.00",
+  ]
+  for limit in [100, 3, 1] {
+    expect entries(crew, "correction_id=1&limit={limit}") == [
+      "01-05 #1 sale -50 -50.00",
+      "01-05 #1 sale 50 52.50",
+      "01-06 #2 sale -60 -60.00",
+      "01-06 #2 sale 60 63.00",
+      "01-19 #3 unproved_export -50 -50.00",
+      "01-19 #3 unproved_export 50 52.50",
+      "01-20 #1 credit -20 -20.00",
+      "01-20 #1 credit 20 21.00",
+    ]
+  }
+
+  february = created(file_through(crew, "2026-02-28"))
+  pause()
+  expect totals(february) == "52.50 0.00 7.00 59.50"
+
+  expect put_table(crew, "01-01", 19).status() == 204
+  pause()
+  march = draft(crew, "03-31")
+  expect march.int_at("corrections.size") == 1 and march.int_at("corrections.0.id") == 2
+  expect totals(march) == "0.00 0.00 -19.00 -19.00"
+  expect crew.accountant.get("/duty-returns/2").body == february.body
+  expect total_due(crew) == 180.50
+}
+
+fn set_up(crew: Crew) {
+  expect put_table(crew, "01-01", 20, none).status() == 204
+  expect put_table(crew, "02-01", 22, none).status() == 204
+  set_proof_days(crew, 10)
+  _ = created(crew.brewer.post("/tanks", `{"name":"FV1"}`))
+  brew = `{"batch":"Pale","liters":800,"abv":5,"day":"2026-01-01"}`
+  _ = created(crew.brewer.post("/tanks/1/brews", brew))
+  run = json.object()
+    .put("liters", 800)
+    .put("day", "2026-01-02")
+    .put("kegs", List.filled_by(4, at => KegFill { keg: "K{at + 1}", liters: 50 }))
+    .put("cases", [CaseRun { liters_each: 6, count: 100 }])
+  _ = created(crew.brewer.post("/tanks/1/packagings", run.finish()))
+
+  _ = created(sell(crew, "S1", :keg("K1"), "01-05", none))
+  _ = created(return_keg(crew, "K1", 20, "2026-01-20"))
+  _ = created(sell(crew, "S2", :cases(10), "01-06", none))
+  _ = created(export(crew, "E1", :keg("K2"), "01-08", none))
+  _ = created(export(crew, "E2", :keg("K3"), "01-25", none))
+  expect totals(created(file_through(crew, "2026-01-31"))) == "160.00 20.00 0.00 140.00"
+}
+
+// Whatever the scene does, January's return and its four entries have to read as they did.
+pub fn with_january(scene: fn(Crew)) {
+  with_crew(crew => {
+    set_up(crew)
+    expect totals(draft(crew)) == "50.00 0.00 0.00 50.00"
+    expect draft(crew).json_at("corrections") == "[]"
+    expect crew.accountant.get("/duty-entries?last_day=2026-01-31").int_at("items.size") == 4
+
+    before = as_filed(crew)
+    scene(crew)
+    expect as_filed(crew) == before
+  })
+}

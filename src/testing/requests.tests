@@ -1,0 +1,146 @@
+// The writes that tests send.
+import json { Json }
+import server/scenarios { Reply, TestClient }
+import ../rules/rates { Band, Price }
+import ../rules/units { Liters, Percent }
+import ./scenes { Crew, created }
+
+// The lines of a packaging and of a shipment, as a client sends them.
+pub data KegFill is Json { keg: Text, liters: Liters }
+pub data CaseRun is Json { liters_each: Liters, count: Int }
+pub data CaseLine is Json { lot_id: Int, count: Int }
+
+pub const case_lot = 5
+
+pub const reason: Str = "Note found in the van"
+
+fn with_reason(take body: json.Writer, correction: Str?) -> Text {
+  if correction is some(text) { body.put("correction", text).finish() } else { body.finish() }
+}
+
+// With no reason, it has no body.
+fn delete(client: TestClient, path: Str, correction: Str?) -> Reply {
+  if correction is none { return client.delete(path) }
+  client.call("DELETE", path, with_reason(json.object(), correction))
+}
+
+// Adds a tank with a batch of the same name, brewed on January 1, and returns the tank's id.
+pub fn fill_tank(crew: Crew, name: Str, liters: Liters, abv: Percent) -> Int {
+  id = crew.brewer.post("/tanks", json.object().put("name", name).finish()).int_at("id")
+  brew = json.object().put("batch", name).put("liters", liters).put("abv", abv)
+  _ = created(crew.brewer.post("/tanks/{id}/brews", brew.put("day", "2027-01-01").finish()))
+  id
+}
+
+pub fn undo_write_off(crew: Crew, loss_id: Int) -> Reply { crew.brewer.delete("/losses/{loss_id}") }
+
+// `path` is /sales or /exports.
+pub fn ship_kegs(crew: Crew, path: Str, kegs: List<Text>, day: Str) -> Reply {
+  body = json.object().put("reference", "{kegs.join(", ")} on {day}").put("customer", "The Crown")
+  crew.dispatcher.post(path, body.put("kegs", kegs).put("day", day).finish())
+}
+
+pub fn ship_keg(crew: Crew, path: Str, keg: Str, day: Str) -> Reply {
+  ship_kegs(crew, path, [keg], day)
+}
+
+// Ships ten cases of lot 1 on that delivery note.
+pub fn ship_note(crew: Crew, path: Str, reference: Str) -> Reply {
+  body = json.object().put("reference", reference).put("customer", "Shop")
+  crew.dispatcher.post(path, body.put("cases", [CaseLine { lot_id: 1, count: 10 }]).finish())
+}
+
+pub type Goods = keg(Text) | cases(Int)
+
+pub fn note(reference: Str, goods: Goods, day: Str, correction: Str? = reason) -> Text {
+  head = json.object().put("reference", reference).put("customer", "Pub").put("day", "2026-{day}")
+  body = match goods {
+    :keg(name) => head.put("kegs", [name])
+    :cases(count) => head.put("cases", [CaseLine { lot_id: case_lot, count }])
+  }
+
+  with_reason(body, correction)
+}
+
+pub fn sell(
+  crew: Crew,
+  reference: Str,
+  goods: Goods,
+  day: Str,
+  correction: Str? = reason,
+) -> Reply {
+  crew.dispatcher.post("/sales", note(reference, goods, day, correction))
+}
+
+pub fn export(
+  crew: Crew,
+  reference: Str,
+  goods: Goods,
+  day: Str,
+  correction: Str? = reason,
+) -> Reply {
+  crew.dispatcher.post("/exports", note(reference, goods, day, correction))
+}
+
+pub fn send_proof(crew: Crew, shipment_id: Int, day: Str) -> Reply {
+  body = json.object().put("document", "MRN 27GB1").put("day", day)
+  crew.dispatcher.post("/shipments/{shipment_id}/proof", body.finish())
+}
+
+pub fn show_proof(crew: Crew, id: Int, day: Str, correction: Str? = reason) -> Reply {
+  body = json.object().put("document", "MRN 26GB1").put("day", "2026-{day}")
+  crew.dispatcher.post("/shipments/{id}/proof", with_reason(body, correction))
+}
+
+pub fn withdraw_proof(crew: Crew, id: Int, correction: Str? = reason) -> Reply {
+  delete(crew.dispatcher, "/shipments/{id}/proof", correction)
+}
+
+pub fn cancel(crew: Crew, id: Int, correction: Str? = reason) -> Reply {
+  crew.dispatcher.post("/shipments/{id}/cancellation", with_reason(json.object(), correction))
+}
+
+pub fn return_keg(crew: Crew, keg: Str, liters: Liters, day: Str) -> Reply {
+  body = json.object().put("keg", keg).put("liters", liters).put("day", day)
+  crew.dispatcher.post("/keg-returns", body.finish())
+}
+
+pub fn come_back(crew: Crew, keg: Str, liters: Liters, day: Str) -> Reply {
+  created(return_keg(crew, keg, liters, "2026-{day}"))
+}
+
+pub fn undo_return(crew: Crew, removal_id: Int) -> Reply {
+  crew.dispatcher.delete("/removals/{removal_id}/keg-return")
+}
+
+// Enters a table in which beer up to 1.2% is free, and the rest costs `price` a liter of alcohol.
+pub fn set_rate(crew: Crew, starts_on: Str, price: Price) -> Reply {
+  bands: List<Band> = [
+    Band { from_abv: 0, price: 0, per: :liter_of_beer },
+    Band { from_abv: 1.21, price, per: :liter_of_alcohol },
+  ]
+  crew.accountant.put("/rate-tables/{starts_on}", json.object().put("bands", bands).finish())
+}
+
+// A table of one band.
+pub fn table_body(price: Price, correction: Str? = reason) -> Text {
+  bands: List<Band> = [Band { from_abv: 0, price, per: :liter_of_alcohol }]
+  with_reason(json.object().put("bands", bands), correction)
+}
+
+pub fn put_table(crew: Crew, day: Str, price: Price, correction: Str? = reason) -> Reply {
+  crew.accountant.put("/rate-tables/2026-{day}", table_body(price, correction))
+}
+
+pub fn delete_table(crew: Crew, day: Str, correction: Str? = reason) -> Reply {
+  delete(crew.accountant, "/rate-tables/2026-{day}", correction)
+}
+
+pub fn set_proof_days(crew: Crew, days: Int) {
+  body = json.object().put("proof_days", days).finish()
+  expect crew.accountant.put("/policy/exports", body).status() == 204
+}
+
+pub fn file_through(crew: Crew, last_day: Str) -> Reply {
+  crew.accountant.post("/duty-returns", json.object().put("last_day", last_day).finish())
+}
