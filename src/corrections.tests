@@ -5,7 +5,7 @@ import ./rules/units { Money }
 import ./testing/january { correct_the_table_twice, e1, e2, s1, s2, with_january }
 import ./testing/reports { draft, entries, lines, total_due, totals }
 import ./testing/requests {
-  cancel, case_lot, export, file_through, note, put_table, return_keg, sell, set_proof_days,
+  cancel, case_lot, export, file_through, note, put_table, reason, return_keg, sell, set_proof_days,
   show_proof, table_body,
 }
 import ./testing/scenes { Crew, created, race, refusal, test_keys }
@@ -15,9 +15,9 @@ with Keys, keys.KeyChecks = test_keys()
 
 test "a sale that's found late gets its own day's rate, and is on the next return alone" {
   with_january(crew => {
-    expect refusal(sell(crew, "S3", :keg("K4"), "01-28", none)) == "period_filed"
-    expect sell(crew, "S3", :keg("K4"), "01-28", " ").status() == 400
-    sale = created(sell(crew, "S3", :keg("K4"), "01-28"))
+    expect refusal(sell(crew, "S3", :keg("K4"), "2026-01-28")) == "period_filed"
+    expect sell(crew, "S3", :keg("K4"), "2026-01-28", correction: " ").status() == 400
+    sale = created(sell(crew, "S3", :keg("K4"), "2026-01-28", reason))
     expect sale.json_at("removals.0.charge.amount") == "50.00"
     expect sale.json_at("removals.0.charge.rate.price") == "20.000000"
     expect sale.text_at("removals.0.charge.day") == "2026-01-28"
@@ -29,22 +29,22 @@ test "a sale that's found late gets its own day's rate, and is on the next retur
     ]
     expect draft(crew).json_at("corrections") == listed.join("")
     expect totals(draft(crew)) == "50.00 0.00 50.00 100.00"
-    expect totals(draft(crew, "02-01")) == "0.00 0.00 50.00 50.00"
+    expect totals(draft(crew, "2026-02-01")) == "0.00 0.00 50.00 50.00"
 
     _ = created(return_keg(crew, "K4", 10, "2026-02-10"))
     february = created(file_through(crew, "2026-02-28"))
     expect totals(february) == "50.00 10.00 50.00 90.00"
     expect february.json_at("corrections") == listed.join("")
     expect crew.accountant.get("/duty-returns/2").body == february.body
-    expect draft(crew, "03-31").json_at("corrections") == "[]"
-    expect totals(draft(crew, "03-31")) == "0.00 0.00 0.00 0.00"
+    expect draft(crew, "2026-03-31").json_at("corrections") == "[]"
+    expect totals(draft(crew, "2026-03-31")) == "0.00 0.00 0.00 0.00"
   })
 }
 
 test "a late export's charge is in its correction only if that day is filed too" {
   with_january(crew => {
-    early = created(export(crew, "E3", :keg("K4"), "01-10"))
-    late = created(export(crew, "E4", :cases(5), "01-30"))
+    early = created(export(crew, "E3", :keg("K4"), "2026-01-10", reason))
+    late = created(export(crew, "E4", :cases(5), "2026-01-30", reason))
     expect early.text_at("removals.0.charge.day") == "2026-01-21"
     expect late.text_at("removals.0.charge.day") == "2026-02-10"
     expect late.json_at("removals.0.charge.amount") == "30.00"
@@ -60,32 +60,33 @@ test "a late export's charge is in its correction only if that day is filed too"
 test "a late export's deadline is the present number of days after it left" {
   with_january(crew => {
     set_proof_days(crew, 3)
-    expect export(crew, "E3", :keg("K4"), "01-10").text_at("removals.0.proof_due") == "2026-01-13"
+    expect export(crew, "E3", :keg("K4"), "2026-01-10", reason).text_at("removals.0.proof_due")
+      == "2026-01-13"
   })
 }
 
 test "a reason is checked as an explanation is, whether or not it's needed" {
   with_january(crew => {
-    day = each("01-31", "02-01")
+    day = each("2026-01-31", "2026-02-01")
     for bad in ["", "\t\n", "é".repeat(2001), "a\u{0}"] {
-      expect sell(crew, "S3", :cases(1), day, bad).status() == 400
+      expect sell(crew, "S3", :cases(1), day, correction: bad).status() == 400
     }
 
-    _ = created(sell(crew, "S3", :cases(1), day, "é".repeat(2000)))
-    expect draft(crew).int_at("corrections.size") == if day == "01-31" { 1 } else { 0 }
+    _ = created(sell(crew, "S3", :cases(1), day, correction: "é".repeat(2000)))
+    expect draft(crew).int_at("corrections.size") == if day == "2026-01-31" { 1 } else { 0 }
   })
 }
 
 test "a correction's entries are listed apart from the returns' own" {
   with_january(crew => {
-    _ = created(sell(crew, "S3", :keg("K4"), "01-28"))
-    _ = created(export(crew, "E3", :cases(1), "01-10"))
-    _ = created(export(crew, "E4", :cases(2), "01-30"))
-    expect entries(crew, "correction_id=1") == ["01-28 #5 sale 50 50.00"]
-    expect entries(crew, "correction_id=2") == ["01-21 #6 unproved_export 6 6.00"]
+    _ = created(sell(crew, "S3", :keg("K4"), "2026-01-28", reason))
+    _ = created(export(crew, "E3", :cases(1), "2026-01-10", reason))
+    _ = created(export(crew, "E4", :cases(2), "2026-01-30", reason))
+    expect entries(crew, "correction_id=1") == ["2026-01-28 #5 sale 50 50.00"]
+    expect entries(crew, "correction_id=2") == ["2026-01-21 #6 unproved_export 6 6.00"]
     expect entries(crew, "correction_id=3") == [] and entries(crew, "correction_id=4") == []
     expect entries(crew, "first_day=2026-01-21")
-      == ["02-05 #4 unproved_export 50 50.00", "02-10 #7 unproved_export 12 12.00"]
+      == ["2026-02-05 #4 unproved_export 50 50.00", "2026-02-10 #7 unproved_export 12 12.00"]
 
     expect entries(crew, "correction_id=1&first_day=2026-01-28&last_day=2026-01-28").size == 1
     expect entries(crew, "correction_id=1&first_day=2026-01-29") == []
@@ -97,10 +98,11 @@ test "proof that came in time takes a filed charge off, and its credit with it" 
   with_january(crew => {
     _ = created(return_keg(crew, "K2", 10, "2026-02-03"))
     expect totals(draft(crew)) == "50.00 10.00 0.00 40.00"
-    expect refusal(show_proof(crew, e1, "01-19")) == "proof_too_late"
-    expect refusal(show_proof(crew, e1, "01-18", none)) == "period_filed"
-    expect created(show_proof(crew, e1, "01-18")).text_at("removals.0.status") == "exempt"
-    expect refusal(show_proof(crew, e1, "01-18")) == "already_proved"
+    expect refusal(show_proof(crew, e1, "2026-01-19", reason)) == "proof_too_late"
+    expect refusal(show_proof(crew, e1, "2026-01-18")) == "period_filed"
+    expect created(show_proof(crew, e1, "2026-01-18", reason)).text_at("removals.0.status")
+      == "exempt"
+    expect refusal(show_proof(crew, e1, "2026-01-18", reason)) == "already_proved"
     expect crew.accountant.get("/removals?status=exempt").int_at("items.0.id") == e1
     expect crew.accountant.get("/removals?status=taxable").int_at("items.size") == 3
 
@@ -111,7 +113,7 @@ test "proof that came in time takes a filed charge off, and its credit with it" 
     expect totals(statement) == "50.00 0.00 -50.00 0.00"
 
     // This one's charge is in the open period.
-    _ = created(show_proof(crew, e2, "01-30"))
+    _ = created(show_proof(crew, e2, "2026-01-30", reason))
     expect draft(crew).int_at("corrections.size") == 1
     expect totals(draft(crew)) == "0.00 0.00 -50.00 -50.00"
   })
@@ -125,8 +127,8 @@ test "proof of several kegs is one correction, which takes back a filed credit t
     _ = created(return_keg(crew, "K1", 5, "2026-02-12"))
     _ = created(file_through(crew, "2026-02-28"))
 
-    _ = created(show_proof(crew, id, "02-11"))
-    march = draft(crew, "03-31")
+    _ = created(show_proof(crew, id, "2026-02-11", reason))
+    march = draft(crew, "2026-03-31")
     expect march.int_at("corrections.size") == 1 and totals(march) == "0.00 0.00 -23.10 -23.10"
     expect lines(march) == ["unproved_export 22 -26 -1.3 -28.60", "credit 22 -5 -0.25 -5.50"]
   })
@@ -134,7 +136,7 @@ test "proof of several kegs is one correction, which takes back a filed credit t
 
 test "a filed table can be corrected again and again, and the returns add up to its last price" {
   with_january(crew => {
-    expect refusal(put_table(crew, "01-01", 21, none)) == "period_filed"
+    expect refusal(put_table(crew, "2026-01-01", 21)) == "period_filed"
     correct_the_table_twice(crew, () => {})
   })
 }
@@ -142,8 +144,11 @@ test "a filed table can be corrected again and again, and the returns add up to 
 test "a table that changes no duty is still a correction, and one that undoes another is too" {
   with_january(crew => {
     prices: List<Price> = [20, 30, 20]
-    for price in prices { expect put_table(crew, "01-01", price).status() == 204 }
-    expect put_table(crew, "02-01", 23).status() == 204
+    for price in prices {
+      expect put_table(crew, "2026-01-01", price, reason).status() == 204
+    }
+
+    expect put_table(crew, "2026-02-01", 23, reason).status() == 204
 
     statement = draft(crew)
     expect statement.int_at("corrections.size") == 3 and lines(statement, 0) == []
@@ -155,8 +160,8 @@ test "a table that changes no duty is still a correction, and one that undoes an
 
 test "a keg that's back after its table was corrected is credited at the corrected rate" {
   with_january(crew => {
-    _ = created(sell(crew, "S3", :cases(1), "02-01", none))
-    expect put_table(crew, "01-01", 10).status() == 204
+    _ = created(sell(crew, "S3", :cases(1), "2026-02-01"))
+    expect put_table(crew, "2026-01-01", 10, reason).status() == 204
     expect return_keg(crew, "K2", 50, "2026-02-03").json_at("credit.amount") == "25.00"
     expect totals(draft(crew)) == "31.60 25.00 -70.00 -63.40"
   })
@@ -169,17 +174,17 @@ fn listed_ids(crew: Crew, query: Str) -> List<Int> {
 
 test "a sale that never happened is taken off, can still be traced, and can be entered again" {
   with_january(crew => {
-    expect refusal(cancel(crew, s2, none)) == "period_filed"
-    expect cancel(crew, s2, " ").status() == 400
-    expect cancel(crew, s2).status() == 204
-    expect refusal(cancel(crew, s2)) == "shipment_canceled"
+    expect refusal(cancel(crew, s2)) == "period_filed"
+    expect cancel(crew, s2, correction: " ").status() == 400
+    expect cancel(crew, s2, reason).status() == 204
+    expect refusal(cancel(crew, s2, reason)) == "shipment_canceled"
     expect crew.brewer.get("/lots").json_at("items.{case_lot - 1}.on_site") == "600.000"
 
     expect draft(crew).text_at("corrections.0.kind") == "cancellation"
     expect draft(crew).int_at("corrections.0.shipment_id") == s2
     expect lines(draft(crew)) == ["sale 20 -60 -3 -60.00"]
     expect totals(draft(crew)) == "50.00 0.00 -60.00 -10.00"
-    expect entries(crew, "correction_id=1") == ["01-06 #2 sale -60 -60.00"]
+    expect entries(crew, "correction_id=1") == ["2026-01-06 #2 sale -60 -60.00"]
 
     expect listed_ids(crew, "") == [s1, e1, e2]
       and listed_ids(crew, "status=taxable") == [s1, e1, e2]
@@ -190,7 +195,7 @@ test "a sale that never happened is taken off, can still be traced, and can be e
     expect traced.text_at("status") == "canceled" and traced.text_at("batch.name") == "Pale"
     expect not traced.contains("charge") and not traced.contains("is_canceled")
 
-    _ = created(sell(crew, "S2", :cases(8), "01-06"))
+    _ = created(sell(crew, "S2", :cases(8), "2026-01-06", reason))
     expect draft(crew).json_at("corrections.0.amount") == "-60.00"
     expect draft(crew).json_at("corrections.1.amount") == "48.00"
     expect totals(draft(crew)) == "50.00 0.00 -12.00 38.00"
@@ -200,19 +205,19 @@ test "a sale that never happened is taken off, can still be traced, and can be e
 test "a table that's added on a filed day reprices from there, and a cancellation gives that back" {
   with_january(crew => {
     first_sale = crew.accountant.get("/removals/{s1}").body
-    expect put_table(crew, "01-06", 20.333).status() == 204
+    expect put_table(crew, "2026-01-06", 20.333, reason).status() == 204
     expect crew.accountant.get("/removals/{s1}").body == first_sale
     expect [s2, e1, e2].map(id => crew.accountant.get("/removals/{id}").json_at("charge.amount"))
       == ["60.99", "50.83", "50.83"]
     expect totals(draft(crew)) == "50.83 0.00 1.82 52.65"
     expect refusal(crew.accountant.delete("/rate-tables/2026-01-06")) == "period_filed"
 
-    expect cancel(crew, s2).status() == 204
+    expect cancel(crew, s2, reason).status() == 204
     expect lines(draft(crew), 1) == ["sale 20.333 -60 -3 -60.99"]
     expect totals(draft(crew)) == "50.83 0.00 -59.17 -8.34"
 
     // Nothing more is given back for the canceled sale.
-    expect put_table(crew, "01-06", 10).status() == 204
+    expect put_table(crew, "2026-01-06", 10, reason).status() == 204
     expect lines(draft(crew), 2)
       == ["unproved_export 10 50 2.5 25.00", "unproved_export 20.333 -50 -2.5 -50.83"]
   })
@@ -220,13 +225,13 @@ test "a table that's added on a filed day reprices from there, and a cancellatio
 
 test "a canceled export loses its open charge in place, and its keg can't come back from it" {
   with_january(crew => {
-    expect cancel(crew, e2).status() == 204
+    expect cancel(crew, e2, reason).status() == 204
     expect lines(draft(crew)) == [] and totals(draft(crew)) == "0.00 0.00 0.00 0.00"
     expect crew.accountant.get("/removals/{e2}").text_at("status") == "canceled"
     expect refusal(return_keg(crew, "K3", 0, "2026-02-01")) == "keg_not_out"
-    expect refusal(show_proof(crew, e2, "01-30")) == "shipment_canceled"
+    expect refusal(show_proof(crew, e2, "2026-01-30", reason)) == "shipment_canceled"
 
-    _ = created(sell(crew, "E2", :keg("K3"), "01-24"))
+    _ = created(sell(crew, "E2", :keg("K3"), "2026-01-24", reason))
     expect return_keg(crew, "K3", 5, "2026-02-01").json_at("credit.amount") == "5.00"
   })
 }
@@ -242,7 +247,7 @@ test "a cancellation in the open period is an ordinary one, whatever its body" {
       `{"correction":"Why"}`,
       `{"by":"Dan"}`,
     ] {
-      sale = created(sell(crew, "S3", :keg("K4"), "02-01", none))
+      sale = created(sell(crew, "S3", :keg("K4"), "2026-02-01"))
       expect crew.dispatcher.post("/shipments/{sale.int_at("id")}/cancellation", body).status()
         == 204
       expect crew.accountant.get("/removals/{sale.int_at("removals.0.id")}").status() == 404
@@ -254,19 +259,20 @@ test "a cancellation in the open period is an ordinary one, whatever its body" {
 
 test "a reason lifts no other refusal, and a refused write records nothing" {
   with_january(crew => {
-    expect crew.accountant.post("/sales", note("S3", :cases(1), "01-28")).status() == 403
-    expect crew.dispatcher.put("/rate-tables/2026-01-01", table_body(21)).status() == 403
-    expect refusal(sell(crew, "s1", :cases(1), "01-28")) == "reference_taken"
-    expect refusal(sell(crew, "S3", :cases(91), "01-28")) == "not_in_stock"
-    expect refusal(sell(crew, "S3", :cases(1), "01-01")) == "out_of_order"
-    expect refusal(cancel(crew, s1)) == "keg_returned"
-    expect refusal(show_proof(crew, s2, "01-10")) == "not_an_export"
+    expect crew.accountant.post("/sales", note("S3", :cases(1), "2026-01-28", reason)).status()
+      == 403
+    expect crew.dispatcher.put("/rate-tables/2026-01-01", table_body(21, reason)).status() == 403
+    expect refusal(sell(crew, "s1", :cases(1), "2026-01-28", reason)) == "reference_taken"
+    expect refusal(sell(crew, "S3", :cases(91), "2026-01-28", reason)) == "not_in_stock"
+    expect refusal(sell(crew, "S3", :cases(1), "2026-01-01", reason)) == "out_of_order"
+    expect refusal(cancel(crew, s1, reason)) == "keg_returned"
+    expect refusal(show_proof(crew, s2, "2026-01-10", reason)) == "not_an_export"
     for (year, code) in [("2025", "no_rate_table"), ("2028", "day_in_future")] {
-      body = note("S3", :cases(1), "01-28").replace("2026", year)
+      body = note("S3", :cases(1), "2026-01-28", reason).replace("2026", year)
       expect refusal(crew.dispatcher.post(each("/sales", "/exports"), body)) == code
     }
 
-    _ = created(sell(crew, "S3", :cases(1), "02-02"))
+    _ = created(sell(crew, "S3", :cases(1), "2026-02-02", reason))
     expect draft(crew).json_at("corrections") == "[]"
     expect totals(draft(crew)) == "56.60 0.00 0.00 56.60"
   })
@@ -290,10 +296,10 @@ table Write    | change: Money {
 
 fn Write.send(self, crew: Crew) -> Reply {
   match self {
-    :late_sale => sell(crew, "S3", :keg("K4"), "01-28")
-    :cancellation => cancel(crew, s2)
-    :proof => show_proof(crew, e1, "01-18")
-    :table_at_40 => put_table(crew, "01-01", 40)
+    :late_sale => sell(crew, "S3", :keg("K4"), "2026-01-28", reason)
+    :cancellation => cancel(crew, s2, reason)
+    :proof => show_proof(crew, e1, "2026-01-18", reason)
+    :table_at_40 => put_table(crew, "2026-01-01", 40, reason)
   }
 }
 
@@ -305,7 +311,8 @@ test "a correction that races a filing is on just one return" {
     expect replies[0].status() is 201 | 204
 
     february = created(replies[1])
-    expect february.int_at("corrections.size") + draft(crew, "03-31").int_at("corrections.size")
+    expect february.int_at("corrections.size")
+        + draft(crew, "2026-03-31").int_at("corrections.size")
       == 1
     expect crew.accountant.get("/duty-returns/{february.int_at("id")}").body == february.body
     expect total_due(crew) == 190 + write.change
@@ -315,10 +322,12 @@ test "a correction that races a filing is on just one return" {
 test "a sale with a reason that races its own day's filing is on that return, or is a correction" {
   set_time_limit(5m)
   with_january(crew => {
-    replies =
-      race(() => sell(crew, "S3", :keg("K4"), "02-28"), () => file_through(crew, "2026-02-28"))
+    replies = race(
+      () => sell(crew, "S3", :keg("K4"), "2026-02-28", reason),
+      () => file_through(crew, "2026-02-28"),
+    )
     expect replies.all(reply => reply.status() == 201)
-    expect (replies[1].json_at("charged"), draft(crew, "03-31").json_at("adjusted")) is (
+    expect (replies[1].json_at("charged"), draft(crew, "2026-03-31").json_at("adjusted")) is (
       "105.00",
       "0.00",
     ) | ("50.00", "55.00")
@@ -350,7 +359,7 @@ test "a correction that two dispatchers make at once is made once" {
 test "a keg that comes back as its export is canceled is credited or canceled, and not both" {
   set_time_limit(5m)
   with_january(crew => {
-    replies = race(() => cancel(crew, e1), () => return_keg(crew, "K2", 10, "2026-02-03"))
+    replies = race(() => cancel(crew, e1, reason), () => return_keg(crew, "K2", 10, "2026-02-03"))
     if replies[0].status() == 204 {
       expect refusal(replies[1]) == "keg_not_out" and total_due(crew) == 140
     } else {

@@ -1,10 +1,10 @@
-// Deleting a rate table on a filed day. Days are in 2026, and a keg's duty is 2.5 times the price.
+// Deleting a rate table on a filed day. A keg's duty is 2.5 times the price.
 import keys
 import server/scenarios
 import ./testing/books { with_packaged_beer }
 import ./testing/reports { as_filed, draft, lines, refusal_to, total_due, totals }
 import ./testing/requests {
-  cancel, come_back, delete_table, file_through, put_table, sell, table_body,
+  cancel, come_back, delete_table, file_through, put_table, reason, sell, table_body,
 }
 import ./testing/scenes { created, race, refusal, test_keys }
 
@@ -13,13 +13,13 @@ with Keys, keys.KeyChecks = test_keys()
 
 test "a table on the wrong day is deleted as a correction, and the one before it covers its days" {
   with_packaged_beer(crew => {
-    expect put_table(crew, "01-15", 30, none).status() == 204
-    _ = created(sell(crew, "S1", :keg("K1"), "01-20", none))
+    expect put_table(crew, "2026-01-15", 30).status() == 204
+    _ = created(sell(crew, "S1", :keg("K1"), "2026-01-20"))
     expect created(file_through(crew, "2026-01-31")).json_at("due") == "75.00"
     filed = as_filed(crew)
 
-    expect refusal_to(crew, () => delete_table(crew, "01-15", none)) == "period_filed"
-    expect delete_table(crew, "01-15").status() == 204
+    expect refusal_to(crew, () => delete_table(crew, "2026-01-15")) == "period_filed"
+    expect delete_table(crew, "2026-01-15", reason).status() == 204
     statement = draft(crew)
     expect statement.int_at("corrections.size") == 1
     expect statement.text_at("corrections.0.kind") == "rate_table"
@@ -27,11 +27,11 @@ test "a table on the wrong day is deleted as a correction, and the one before it
     expect statement.json_at("corrections.0.amount") == "-25.00"
     expect lines(statement) == ["sale 20 50 2.5 50.00", "sale 30 -50 -2.5 -75.00"]
 
-    expect put_table(crew, "01-01", 21).status() == 204
+    expect put_table(crew, "2026-01-01", 21, reason).status() == 204
     expect crew.accountant.get("/removals/1").json_at("charge.amount") == "52.50"
     expect draft(crew).json_at("due") == "-22.50"
 
-    expect refusal_to(crew, () => delete_table(crew, "01-01")) == "no_rate_table"
+    expect refusal_to(crew, () => delete_table(crew, "2026-01-01", reason)) == "no_rate_table"
     expect draft(crew).int_at("corrections.size") == 2
     expect as_filed(crew) == filed
   })
@@ -39,31 +39,31 @@ test "a table on the wrong day is deleted as a correction, and the one before it
 
 test "a canceled sale keeps no table from being deleted, whether or not its day is filed" {
   with_packaged_beer(crew => {
-    sale = created(sell(crew, "S1", :keg("K1"), "01-05", none)).int_at("id")
+    sale = created(sell(crew, "S1", :keg("K1"), "2026-01-05")).int_at("id")
     if each(false, true) { _ = created(file_through(crew, "2026-01-31")) }
-    expect cancel(crew, sale).status() == 204
-    expect delete_table(crew, "01-01").status() == 204
+    expect cancel(crew, sale, reason).status() == 204
+    expect delete_table(crew, "2026-01-01", reason).status() == 204
     expect crew.accountant.get("/rate-tables").json_at("items") == "[]"
 
-    expect put_table(crew, "01-02", 30).status() == 204
+    expect put_table(crew, "2026-01-02", 30, reason).status() == 204
     expect total_due(crew) == 0
   })
 }
 
 test "what a deleted table covered in the open period is repriced in place" {
   with_packaged_beer(crew => {
-    for day in ["01-15", "02-10"] { expect put_table(crew, day, 30, none).status() == 204 }
-    for (keg, day) in [("K1", "01-20"), ("K2", "02-09"), ("K3", "02-10")] {
-      _ = created(sell(crew, keg, :keg(keg), day, none))
+    for day in ["2026-01-15", "2026-02-10"] { expect put_table(crew, day, 30).status() == 204 }
+    for (keg, day) in [("K1", "2026-01-20"), ("K2", "2026-02-09"), ("K3", "2026-02-10")] {
+      _ = created(sell(crew, keg, :keg(keg), day))
     }
 
-    _ = come_back(crew, "K1", 20, "02-03")
+    _ = come_back(crew, "K1", 20, "2026-02-03")
     _ = created(file_through(crew, "2026-01-31"))
-    expect delete_table(crew, "01-15").status() == 204
+    expect delete_table(crew, "2026-01-15", reason).status() == 204
     expect totals(draft(crew)) == "125.00 20.00 -25.00 80.00"
 
     // This one's day is open, so its reason isn't kept.
-    expect delete_table(crew, "02-10").status() == 204
+    expect delete_table(crew, "2026-02-10", reason).status() == 204
     expect totals(draft(crew)) == "100.00 20.00 -25.00 55.00"
     expect draft(crew).int_at("corrections.size") == 1
   })
@@ -77,12 +77,12 @@ test "a deletion's body is read as a cancellation's is, and a day with no table 
       expect refusal(crew.accountant.call("DELETE", path, body)) == "period_filed"
     }
 
-    expect delete_table(crew, "01-01", " ").status() == 400
-    expect delete_table(crew, "01-02").status() == 404
+    expect delete_table(crew, "2026-01-01", correction: " ").status() == 400
+    expect delete_table(crew, "2026-01-02", reason).status() == 404
     expect draft(crew).json_at("corrections") == "[]"
 
     // A new table still can't have an unknown field.
-    unknown = table_body(21).replace("\"correction\"", `"by":"Ada","correction"`)
+    unknown = table_body(21, reason).replace("\"correction\"", `"by":"Ada","correction"`)
     expect crew.accountant.put(path, unknown).status() == 400
     expect crew.accountant.call("DELETE", path, ` {"correction":"Why","by":"Ada"}`).status() == 204
   })
@@ -91,15 +91,15 @@ test "a deletion's body is read as a cancellation's is, and a day with no table 
 test "a deletion that races a filing or a late sale leaves every sale at the rate that's left" {
   set_time_limit(5m)
   with_packaged_beer(crew => {
-    expect put_table(crew, "01-15", 30, none).status() == 204
-    _ = created(sell(crew, "S1", :keg("K1"), "01-20", none))
+    expect put_table(crew, "2026-01-15", 30).status() == 204
+    _ = created(sell(crew, "S1", :keg("K1"), "2026-01-20"))
     _ = created(file_through(crew, "2026-01-31"))
     is_sale = each(false, true)
     replies = race(
-      () => delete_table(crew, "01-15"),
+      () => delete_table(crew, "2026-01-15", reason),
       () => {
         if is_sale {
-          sell(crew, "S2", :keg("K2"), "01-20")
+          sell(crew, "S2", :keg("K2"), "2026-01-20", reason)
         } else {
           file_through(crew, "2026-02-28")
         }

@@ -11,7 +11,7 @@ import ./main
 import ./testing/january { correct_the_table_twice }
 import ./testing/reports { as_filed, draft, entries, totals }
 import ./testing/requests {
-  cancel, come_back, file_through, ship_note, undo_return, undo_write_off, withdraw_proof,
+  cancel, come_back, file_through, reason, ship_note, undo_return, undo_write_off, withdraw_proof,
 }
 import ./testing/scenes { Crew, created, hire_crew, refusal, test_keys }
 import ./undone_returns
@@ -186,7 +186,7 @@ test "a note that was charged twice stays taken until both shipments are cancele
 
 test "a note that was charged twice and filed can be given back once" {
   with_old_books([rate_table, note_charged_twice, file_january], crew => {
-    expect cancel(crew, 2).status() == 204
+    expect cancel(crew, 2, reason).status() == 204
     expect totals(draft(crew)) == "0.00 0.00 -60.00 -60.00"
     expect refusal(ship_note(crew, "/sales", "d1")) == "reference_taken"
   })
@@ -306,7 +306,7 @@ test "a keg return that an earlier build took can be undone, back to the day tha
 test "a keg that left under an earlier build gets its `since` back if it's returned under this one" {
   test_db.run(main.main, Migrations.steps[..50], inserts: [mistyped_keg_return], () => {
     crew = hire_crew()
-    expect undo_return(crew, come_back(crew, "K2", 0, "01-20").int_at("id")).status() == 204
+    expect undo_return(crew, come_back(crew, "K2", 0, "2026-01-20").int_at("id")).status() == 204
     expect crew.accountant.get("/lots?keg=K2").text_at("items.0.since") == "2026-01-02"
   })
 }
@@ -348,7 +348,7 @@ test "proof that an earlier build took can be withdrawn" {
   test_db.run(main.main, Migrations.steps[..each(30, 50)], inserts: rows, () => {
     crew = hire_crew()
     expect draft(crew).json_at("due") == "66.00"
-    expect withdraw_proof(crew, 2, none).status() == 204
+    expect withdraw_proof(crew, 2).status() == 204
     expect draft(crew).json_at("due") == "116.00"
   })
 }

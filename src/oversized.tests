@@ -43,18 +43,18 @@ fn expect_too_large(reply: Reply) {
 
 fn due(crew: Crew) -> Text { draft(crew).json_at("due") }
 
-fn sale() -> Text { note("S1", :keg("K2"), "01-05", none) }
+fn sale() -> Text { note("S1", :keg("K2"), "2026-01-05") }
 
 test "a proof with a scan pasted into it gets 413, and can be sent again without it" {
   with_packaged_beer(crew => {
-    _ = created(export(crew, "E1", :keg("K1"), "01-05", none))
+    _ = created(export(crew, "E1", :keg("K1"), "2026-01-05"))
     unproved = crew.dispatcher.get("/shipments/1").body
     scan = json.object().put("document", "a".repeat(300_000)).put("day", "2026-01-08")
     expect_too_large(crew.dispatcher.post("/shipments/1/proof", scan.finish()))
     expect crew.dispatcher.get("/shipments/1").body == unproved
     expect due(crew) == "50.00"
 
-    _ = created(show_proof(crew, 1, "01-08", none))
+    _ = created(show_proof(crew, 1, "2026-01-08"))
     expect due(crew) == "0.00"
   })
 }
@@ -93,9 +93,7 @@ test "an oversized tank, rate table or account isn't added" {
     before = lists.map(path => eve.get(path).body)
     account = oversized(`{"name":"Mal","role":"admin"}`)
     expect_too_large(crew.brewer.post("/tanks", oversized(`{"name":"FV2"}`)))
-    expect_too_large(
-      crew.accountant.put("/rate-tables/2026-02-01", oversized(table_body(30, none)))
-    )
+    expect_too_large(crew.accountant.put("/rate-tables/2026-02-01", oversized(table_body(30))))
     expect_too_large(eve.post("/accounts", account))
     expect_too_large(admin().post("/accounts", account))
     expect lists.map(path => eve.get(path).body) == before
@@ -104,8 +102,8 @@ test "an oversized tank, rate table or account isn't added" {
 
 test "an oversized withdrawal or cancellation leaves an export exempt" {
   with_packaged_beer(crew => {
-    _ = created(export(crew, "E1", :keg("K1"), "01-05", none))
-    _ = created(show_proof(crew, 1, "01-08", none))
+    _ = created(export(crew, "E1", :keg("K1"), "2026-01-05"))
+    _ = created(show_proof(crew, 1, "2026-01-08"))
     proved = crew.dispatcher.get("/shipments/1").body
     expect_too_large(crew.dispatcher.call("DELETE", "/shipments/1/proof", oversized(`{}`)))
     expect_too_large(crew.dispatcher.post("/shipments/1/cancellation", oversized(`{}`)))

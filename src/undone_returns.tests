@@ -1,4 +1,4 @@
-// Undoing a keg return. Days are in 2026, and the duty comes to 1.00 a liter.
+// Undoing a keg return. The duty comes to 1.00 a liter.
 import json
 import keys
 import server/scenarios { Reply }
@@ -7,7 +7,8 @@ import ./rules/units { Liters }
 import ./testing/books { fill, with_packaged_beer }
 import ./testing/reports { as_filed, draft, entries, refusal_to, total_due, totals }
 import ./testing/requests {
-  CaseLine, cancel, come_back, export, file_through, put_table, sell, show_proof, undo_return,
+  CaseLine, cancel, come_back, export, file_through, put_table, reason, sell, show_proof,
+  undo_return,
 }
 import ./testing/scenes { Crew, admin, created, race, refusal, test_keys }
 
@@ -32,15 +33,15 @@ fn with_kegs_out(scene: fn(Crew)) {
       .put("kegs", ["K1", "K2"])
       .put("cases", [CaseLine { lot_id: 4, count: 1 }])
     _ = created(crew.dispatcher.post("/sales", sale.finish()))
-    _ = created(export(crew, "E1", :keg("K3"), "01-08", none))
+    _ = created(export(crew, "E1", :keg("K3"), "2026-01-08"))
     expect january_totals(crew) == "156.00 0.00 0.00 156.00"
     scene(crew)
   })
 }
 
-fn january_totals(crew: Crew) -> Text { totals(draft(crew, "01-31")) }
+fn january_totals(crew: Crew) -> Text { totals(draft(crew, "2026-01-31")) }
 
-fn january_due(crew: Crew) -> Text { draft(crew, "01-31").json_at("due") }
+fn january_due(crew: Crew) -> Text { draft(crew, "2026-01-31").json_at("due") }
 
 fn refusal_to_undo(crew: Crew, removal_id: Int) -> Text {
   refusal_to(crew, () => undo_return(crew, removal_id))
@@ -60,13 +61,13 @@ pub fn put_k1_right(crew: Crew, since: Str) {
   expect january_due(crew) == "156.00"
   expect not crew.accountant.get("/duty-entries").contains("credit")
 
-  _ = come_back(crew, "K1", 4, "01-18")
+  _ = come_back(crew, "K1", 4, "2026-01-18")
   expect january_totals(crew) == "156.00 4.00 0.00 152.00"
 }
 
 test "a mistyped keg return is undone, and entered again on an earlier day" {
   with_kegs_out(crew => {
-    _ = come_back(crew, "K1", 40, "01-20")
+    _ = come_back(crew, "K1", 40, "2026-01-20")
     put_k1_right(crew, since: "2026-01-02")
   })
 }
@@ -74,7 +75,7 @@ test "a mistyped keg return is undone, and entered again on an earlier day" {
 test "an undone return leaves the removal's row as it was" {
   with_kegs_out(crew => {
     before = test_db.rows("select removal::text from removal order by id")
-    _ = come_back(crew, "K1", 40, "01-20")
+    _ = come_back(crew, "K1", 40, "2026-01-20")
     expect undo_return(crew, k1).status() == 204
     expect test_db.rows("select removal::text from removal order by id") == before
   })
@@ -82,22 +83,22 @@ test "an undone return leaves the removal's row as it was" {
 
 test "the wrong empty is out again, so it can't be filled or sold" {
   with_kegs_out(crew => {
-    _ = come_back(crew, "K1", 0, "01-20")
+    _ = come_back(crew, "K1", 0, "2026-01-20")
     expect january_due(crew) == "156.00"
     expect undo_return(crew, k1).status() == 204
     expect january_due(crew) == "156.00"
-    expect refusal(fill(crew, "K1", "01-21")) == "keg_in_use"
-    expect refusal(sell(crew, "S2", :keg("K1"), "01-21", none)) == "not_in_stock"
+    expect refusal(fill(crew, "K1", "2026-01-21")) == "keg_in_use"
+    expect refusal(sell(crew, "S2", :keg("K1"), "2026-01-21")) == "not_in_stock"
 
-    _ = come_back(crew, "K2", 0, "01-20")
-    _ = created(fill(crew, "K2", "01-21"))
+    _ = come_back(crew, "K2", 0, "2026-01-20")
+    _ = created(fill(crew, "K2", "2026-01-21"))
     expect january_due(crew) == "156.00"
   })
 }
 
 test "an export whose return is undone is charged as if its keg had stayed out" {
   with_kegs_out(crew => {
-    expect come_back(crew, "K3", 50, "01-15").text_at("status") == "exempt"
+    expect come_back(crew, "K3", 50, "2026-01-15").text_at("status") == "exempt"
     expect january_due(crew) == "106.00"
     expect undo_return(crew, k3).status() == 204
 
@@ -106,7 +107,7 @@ test "an export whose return is undone is charged as if its keg had stayed out" 
     expect removal.text_at("charge.day") == "2026-01-19"
     expect january_due(crew) == "156.00"
 
-    again = come_back(crew, "K3", 20, "01-15")
+    again = come_back(crew, "K3", 20, "2026-01-15")
     expect again.json_at("charge.amount") == "30.00" and not again.contains("credit")
     expect january_due(crew) == "136.00"
   })
@@ -114,10 +115,10 @@ test "an export whose return is undone is charged as if its keg had stayed out" 
 
 test "a shipment can be canceled once its keg's return is undone" {
   with_kegs_out(crew => {
-    _ = come_back(crew, "K1", 20, "01-20")
-    expect refusal(cancel(crew, s1, none)) == "keg_returned"
+    _ = come_back(crew, "K1", 20, "2026-01-20")
+    expect refusal(cancel(crew, s1)) == "keg_returned"
     expect undo_return(crew, k1).status() == 204
-    expect cancel(crew, s1, none).status() == 204
+    expect cancel(crew, s1).status() == 204
     expect crew.accountant.get("/lots?keg=K1").json_at("items.0.on_site") == "50.000"
     expect january_due(crew) == "50.00"
   })
@@ -125,41 +126,41 @@ test "a shipment can be canceled once its keg's return is undone" {
 
 test "a sale that's canceled after an undo can be moved to an earlier day, and gets its rate" {
   with_packaged_beer(crew => {
-    expect put_table(crew, "01-10", 25, none).status() == 204
-    sale = created(sell(crew, "S1", :keg("K1"), "01-15", none)).int_at("id")
-    expect undo_return(crew, come_back(crew, "K1", 0, "01-20").int_at("id")).status() == 204
+    expect put_table(crew, "2026-01-10", 25).status() == 204
+    sale = created(sell(crew, "S1", :keg("K1"), "2026-01-15")).int_at("id")
+    expect undo_return(crew, come_back(crew, "K1", 0, "2026-01-20").int_at("id")).status() == 204
     expect crew.accountant.get("/lots?keg=K1").text_at("items.0.since") == "2026-01-02"
 
-    expect cancel(crew, sale, none).status() == 204
-    moved = created(sell(crew, "S1", :keg("K1"), "01-05", none))
+    expect cancel(crew, sale).status() == 204
+    moved = created(sell(crew, "S1", :keg("K1"), "2026-01-05"))
     expect moved.json_at("removals.0.charge.amount") == "50.00"
   })
 }
 
 test "a sale still can't be moved to before its keg was back from the trip before" {
   with_packaged_beer(crew => {
-    expect put_table(crew, "01-10", 25, none).status() == 204
-    _ = created(sell(crew, "S1", :keg("K2"), "01-05", none))
-    _ = come_back(crew, "K2", 20, "01-08")
-    sale = created(sell(crew, "S2", :keg("K2"), "01-15", none)).int_at("id")
-    expect undo_return(crew, come_back(crew, "K2", 0, "01-20").int_at("id")).status() == 204
-    expect cancel(crew, sale, none).status() == 204
+    expect put_table(crew, "2026-01-10", 25).status() == 204
+    _ = created(sell(crew, "S1", :keg("K2"), "2026-01-05"))
+    _ = come_back(crew, "K2", 20, "2026-01-08")
+    sale = created(sell(crew, "S2", :keg("K2"), "2026-01-15")).int_at("id")
+    expect undo_return(crew, come_back(crew, "K2", 0, "2026-01-20").int_at("id")).status() == 204
+    expect cancel(crew, sale).status() == 204
 
-    expect refusal(sell(crew, "S2", :keg("K2"), "01-07", none)) == "out_of_order"
-    moved = created(sell(crew, "S2", :keg("K2"), "01-08", none))
+    expect refusal(sell(crew, "S2", :keg("K2"), "2026-01-07")) == "out_of_order"
+    moved = created(sell(crew, "S2", :keg("K2"), "2026-01-08"))
     expect moved.json_at("removals.0.charge.amount") == "20.00"
   })
 }
 
 test "a filed return of a keg stays, and undoing an open one is no correction" {
   with_kegs_out(crew => {
-    _ = come_back(crew, "K1", 20, "01-20")
+    _ = come_back(crew, "K1", 20, "2026-01-20")
     expect created(file_through(crew, "2026-01-31")).json_at("due") == "136.00"
     filed = as_filed(crew)
     expect refusal_to_undo(crew, k1) == "period_filed"
 
-    _ = come_back(crew, "K2", 10, "02-03")
-    expect put_table(crew, "01-01", 21).status() == 204
+    _ = come_back(crew, "K2", 10, "2026-02-03")
+    expect put_table(crew, "2026-01-01", 21, reason).status() == 204
     before = draft(crew)
     expect totals(before) == "0.00 10.50 6.80 -3.70" and before.int_at("corrections.size") == 1
     expect undo_return(crew, k2).status() == 204
@@ -171,7 +172,7 @@ test "a filed return of a keg stays, and undoing an open one is no correction" {
 
 test "only a dispatcher undoes a return, and only one that's there" {
   with_kegs_out(crew => {
-    _ = come_back(crew, "K1", 20, "01-20")
+    _ = come_back(crew, "K1", 20, "2026-01-20")
     for other in [crew.brewer, crew.accountant, admin()] {
       expect other.delete("/removals/{k1}/keg-return").status() == 403
     }
@@ -186,15 +187,15 @@ test "only a dispatcher undoes a return, and only one that's there" {
 
 test "a return stays while its beer has left again, even if all of it is back" {
   with_kegs_out(crew => {
-    _ = come_back(crew, "K1", 20, "01-20")
-    s2 = created(sell(crew, "S2", :keg("K1"), "01-20", none)).int_at("id")
+    _ = come_back(crew, "K1", 20, "2026-01-20")
+    s2 = created(sell(crew, "S2", :keg("K1"), "2026-01-20")).int_at("id")
     expect refusal_to_undo(crew, k1) == "keg_used_since"
-    second_trip = come_back(crew, "K1", 20, "01-20").int_at("id")
+    second_trip = come_back(crew, "K1", 20, "2026-01-20").int_at("id")
     expect refusal_to_undo(crew, k1) == "keg_used_since"
 
     // The mistakes can be taken back from the last to the first.
     expect undo_return(crew, second_trip).status() == 204
-    expect cancel(crew, s2, none).status() == 204
+    expect cancel(crew, s2).status() == 204
     expect undo_return(crew, k1).status() == 204
     expect january_totals(crew) == "156.00 0.00 0.00 156.00"
   })
@@ -202,7 +203,7 @@ test "a return stays while its beer has left again, even if all of it is back" {
 
 test "a return stays once any of its beer is written off" {
   with_kegs_out(crew => {
-    _ = come_back(crew, "K1", 20, "01-20")
+    _ = come_back(crew, "K1", 20, "2026-01-20")
     write_off = `{"liters":?,"day":"2026-01-20"}`.replace("?", each("0.001", "20"))
     _ = created(crew.brewer.post("/lots/1/write-offs", write_off))
     expect refusal_to_undo(crew, k1) == "keg_used_since"
@@ -211,12 +212,12 @@ test "a return stays once any of its beer is written off" {
 
 test "a return stays once its keg is refilled, even if that's back and empty too" {
   with_kegs_out(crew => {
-    _ = come_back(crew, "K1", 0, "01-20")
-    _ = created(fill(crew, "K1", "01-20"))
+    _ = come_back(crew, "K1", 0, "2026-01-20")
+    _ = created(fill(crew, "K1", "2026-01-20"))
     expect refusal_to_undo(crew, k1) == "keg_used_since"
-    _ = created(sell(crew, "S2", :keg("K1"), "01-20", none))
+    _ = created(sell(crew, "S2", :keg("K1"), "2026-01-20"))
     expect refusal_to_undo(crew, k1) == "keg_used_since"
-    second_trip = come_back(crew, "K1", 0, "01-20").int_at("id")
+    second_trip = come_back(crew, "K1", 0, "2026-01-20").int_at("id")
     expect refusal_to_undo(crew, k1) == "keg_used_since"
     expect undo_return(crew, second_trip).status() == 204
   })
@@ -224,8 +225,8 @@ test "a return stays once its keg is refilled, even if that's back and empty too
 
 test "a return of a keg is filed with its own day, even if it earned nothing" {
   with_kegs_out(crew => {
-    _ = come_back(crew, "K1", 0, "01-20")
-    _ = come_back(crew, "K2", 0, "01-21")
+    _ = come_back(crew, "K1", 0, "2026-01-20")
+    _ = come_back(crew, "K2", 0, "2026-01-21")
     _ = created(file_through(crew, "2026-01-20"))
     expect refusal_to_undo(crew, k1) == "period_filed"
     with_reason =
@@ -234,7 +235,7 @@ test "a return of a keg is filed with its own day, even if it earned nothing" {
     expect undo_return(crew, k2).status() == 204
 
     // That's the reason given even if the keg has been used since.
-    _ = created(fill(crew, "K1", "01-21"))
+    _ = created(fill(crew, "K1", "2026-01-21"))
     expect refusal_to_undo(crew, k1) == "period_filed"
   })
 }
@@ -242,18 +243,18 @@ test "a return of a keg is filed with its own day, even if it earned nothing" {
 test "an export's filed charge stays when its keg's late return is undone" {
   with_kegs_out(crew => {
     _ = created(file_through(crew, "2026-01-19"))
-    _ = come_back(crew, "K3", 50, "01-20")
+    _ = come_back(crew, "K3", 50, "2026-01-20")
     expect january_totals(crew) == "0.00 50.00 0.00 -50.00"
     expect undo_return(crew, k3).status() == 204
     expect january_totals(crew) == "0.00 0.00 0.00 0.00"
-    expect entries(crew, "first_day=2026-01-08") == ["01-19 #4 unproved_export 50 50.00"]
+    expect entries(crew, "first_day=2026-01-08") == ["2026-01-19 #4 unproved_export 50 50.00"]
   })
 }
 
 test "an export that was proved while its keg was back stays exempt" {
   with_kegs_out(crew => {
-    id = come_back(crew, "K3", each(20, 50), "01-15").int_at("shipment_id")
-    _ = created(show_proof(crew, id, "01-16", none))
+    id = come_back(crew, "K3", each(20, 50), "2026-01-15").int_at("shipment_id")
+    _ = created(show_proof(crew, id, "2026-01-16"))
     expect undo_return(crew, k3).status() == 204
     expect crew.accountant.get("/removals/{k3}").text_at("status") == "exempt"
     expect january_due(crew) == "106.00"
@@ -262,24 +263,24 @@ test "an export that was proved while its keg was back stays exempt" {
 
 test "a write-off from before the keg left is no obstacle" {
   with_kegs_out(crew => {
-    _ = come_back(crew, "K1", 20, "01-20")
+    _ = come_back(crew, "K1", 20, "2026-01-20")
     _ = created(crew.brewer.post("/lots/1/write-offs", `{"liters":5,"day":"2026-01-20"}`))
-    _ = created(sell(crew, "S2", :keg("K1"), "01-20", none))
-    expect undo_return(crew, come_back(crew, "K1", 10, "01-20").int_at("id")).status() == 204
+    _ = created(sell(crew, "S2", :keg("K1"), "2026-01-20"))
+    expect undo_return(crew, come_back(crew, "K1", 10, "2026-01-20").int_at("id")).status() == 204
     expect january_totals(crew) == "171.00 20.00 0.00 151.00"
   })
 }
 
 test "a late shipment's keg return is undone like any other, and its correction stays" {
   with_kegs_out(crew => {
-    _ = created(fill(crew, "K4", "01-10"))
+    _ = created(fill(crew, "K4", "2026-01-10"))
     _ = created(file_through(crew, "2026-01-31"))
-    sale = created(sell(crew, "S2", :keg("K4"), "01-28"))
-    id = come_back(crew, "K4", 10, "02-03").int_at("id")
+    sale = created(sell(crew, "S2", :keg("K4"), "2026-01-28", reason))
+    id = come_back(crew, "K4", 10, "2026-02-03").int_at("id")
     expect undo_return(crew, id).status() == 204
     expect totals(draft(crew)) == "0.00 0.00 50.00 50.00"
 
-    expect cancel(crew, sale.int_at("id")).status() == 204
+    expect cancel(crew, sale.int_at("id"), reason).status() == 204
     expect refusal_to_undo(crew, id) == "not_returned"
   })
 }
@@ -287,7 +288,7 @@ test "a late shipment's keg return is undone like any other, and its correction 
 test "an undoing that races a filing takes the credit off that return, or is refused" {
   set_time_limit(5m)
   with_kegs_out(crew => {
-    _ = come_back(crew, "K1", 20, "01-20")
+    _ = come_back(crew, "K1", 20, "2026-01-20")
     replies = race(() => undo_return(crew, k1), () => file_through(crew, "2026-01-31"))
     filed = created(replies[1])
     if replies[0].status() == 204 {
@@ -309,9 +310,9 @@ table Use   | liters: Liters | refused: Str   | due: Str {
 
 fn Use.send(self, crew: Crew) -> Reply {
   match self {
-    :sale => sell(crew, "S2", :keg("K1"), "01-21", none)
+    :sale => sell(crew, "S2", :keg("K1"), "2026-01-21")
     :write_off => crew.brewer.post("/lots/1/write-offs", `{"liters":1,"day":"2026-01-21"}`)
-    :refill => fill(crew, "K1", "01-21")
+    :refill => fill(crew, "K1", "2026-01-21")
   }
 }
 
@@ -319,7 +320,7 @@ test "a keg that's used as its return is undone is used or out, and not both" {
   set_time_limit(5m)
   with_kegs_out(crew => {
     use = each(Use.all)
-    _ = come_back(crew, "K1", use.liters, "01-20")
+    _ = come_back(crew, "K1", use.liters, "2026-01-20")
     replies = race(() => undo_return(crew, k1), () => use.send(crew))
     if replies[0].status() == 204 {
       expect refusal(replies[1]) == use.refused and january_due(crew) == "156.00"
@@ -333,8 +334,8 @@ test "a keg that's used as its return is undone is used or out, and not both" {
 test "a return that's undone as its table changes leaves no credit at either rate" {
   set_time_limit(5m)
   with_kegs_out(crew => {
-    _ = come_back(crew, "K1", 20, "01-20")
-    replies = race(() => undo_return(crew, k1), () => put_table(crew, "01-01", 40, none))
+    _ = come_back(crew, "K1", 20, "2026-01-20")
+    replies = race(() => undo_return(crew, k1), () => put_table(crew, "2026-01-01", 40))
     expect replies.all(reply => reply.status() == 204)
     expect january_totals(crew) == "312.00 0.00 0.00 312.00"
   })
@@ -343,7 +344,7 @@ test "a return that's undone as its table changes leaves no credit at either rat
 test "a return that two dispatchers undo at once is undone once" {
   set_time_limit(5m)
   with_kegs_out(crew => {
-    _ = come_back(crew, "K1", 20, "01-20")
+    _ = come_back(crew, "K1", 20, "2026-01-20")
     replies = race(() => undo_return(crew, k1), () => undo_return(crew, k1))
     expect replies.filter(reply => reply.status() != 204).map(refusal) == ["not_returned"]
     expect january_due(crew) == "156.00"
@@ -353,9 +354,9 @@ test "a return that two dispatchers undo at once is undone once" {
 test "an undoing that's sent again with its key leaves the right return alone" {
   with_kegs_out(crew => {
     keyed = Crew { ..copy crew, dispatcher: crew.dispatcher.with_header("idempotency-key", "k") }
-    _ = come_back(crew, "K1", 40, "01-20")
+    _ = come_back(crew, "K1", 40, "2026-01-20")
     expect undo_return(keyed, k1).status() == 204
-    _ = come_back(crew, "K1", 4, "01-20")
+    _ = come_back(crew, "K1", 4, "2026-01-20")
     expect undo_return(keyed, k1).status() == 204
     expect january_due(crew) == "152.00"
   })

@@ -1,4 +1,4 @@
-// Undoing a lot's write-off. Days are in 2026, and the duty comes to 1.00 a liter.
+// Undoing a lot's write-off. The duty comes to 1.00 a liter.
 import json
 import keys
 import server/scenarios { Reply }
@@ -20,7 +20,7 @@ const cases = 4
 
 // Returns the loss's id.
 fn write_off(crew: Crew, lot_id: Int, liters: Liters, day: Str) -> Int {
-  body = json.object().put("liters", liters).put("day", "2026-{day}").finish()
+  body = json.object().put("liters", liters).put("day", day).finish()
   created(crew.brewer.post("/lots/{lot_id}/write-offs", body)).int_at("id")
 }
 
@@ -42,20 +42,20 @@ fn refusal_to_undo(crew: Crew, loss_id: Int) -> Text {
 
 test "a mistyped write-off is undone, and the keg's sale is charged for what was really in it" {
   with_packaged_beer(crew => {
-    mistyped = write_off(crew, k1, 40, "01-03")
+    mistyped = write_off(crew, k1, 40, "2026-01-03")
     expect explain(crew, mistyped).status() == 204
-    sale = created(sell(crew, "S1", :keg("K1"), "01-05", none)).int_at("id")
+    sale = created(sell(crew, "S1", :keg("K1"), "2026-01-05")).int_at("id")
     expect draft(crew).json_at("due") == "10.00"
     expect refusal_to_undo(crew, mistyped) == "keg_used_since"
 
-    expect cancel(crew, sale, none).status() == 204
+    expect cancel(crew, sale).status() == 204
     expect undo_write_off(crew, mistyped).status() == 204
     expect stock(crew, k1) == "50.000 0.000 2026-01-02"
     expect crew.brewer.get("/losses").json_at("items") == "[]"
     expect undo_write_off(crew, mistyped).status() == 404
 
-    _ = write_off(crew, k1, 4, "01-03")
-    _ = created(sell(crew, "S1", :keg("K1"), "01-05", none))
+    _ = write_off(crew, k1, 4, "2026-01-03")
+    _ = created(sell(crew, "S1", :keg("K1"), "2026-01-05"))
     statement = draft(crew)
     expect statement.json_at("due") == "46.00" and statement.int_at("excessive_losses.size") == 1
     expect statement.json_at("excessive_losses.0.lost") == "4.000"
@@ -65,15 +65,15 @@ test "a mistyped write-off is undone, and the keg's sale is charged for what was
 
 test "a mistyped keg return can be undone once the write-off after it is" {
   with_packaged_beer(crew => {
-    _ = created(sell(crew, "S1", :keg("K1"), "01-05", none))
-    removal = come_back(crew, "K1", 40, "01-20").int_at("id")
-    expect undo_write_off(crew, write_off(crew, k1, 4, "01-21")).status() == 204
+    _ = created(sell(crew, "S1", :keg("K1"), "2026-01-05"))
+    removal = come_back(crew, "K1", 40, "2026-01-20").int_at("id")
+    expect undo_write_off(crew, write_off(crew, k1, 4, "2026-01-21")).status() == 204
     expect stock(crew, k1) == "40.000 0.000 2026-01-20"
     expect undo_return(crew, removal).status() == 204
 
-    _ = come_back(crew, "K1", 4, "01-20")
-    dregs = write_off(crew, k1, 4, "01-21")
-    _ = created(fill(crew, "K1", "01-22"))
+    _ = come_back(crew, "K1", 4, "2026-01-20")
+    dregs = write_off(crew, k1, 4, "2026-01-21")
+    _ = created(fill(crew, "K1", "2026-01-22"))
     expect totals(draft(crew)) == "50.00 4.00 0.00 46.00"
     expect refusal_to_undo(crew, dregs) == "keg_used_since"
   })
@@ -81,7 +81,8 @@ test "a mistyped keg return can be undone once the write-off after it is" {
 
 test "a brewer undoes write-offs of cases in any order, and a keg's from the last, until they're filed" {
   with_packaged_beer(crew => {
-    (six, twelve) = (write_off(crew, cases, 6, "01-10"), write_off(crew, cases, 12, "01-11"))
+    (six, twelve) =
+      (write_off(crew, cases, 6, "2026-01-10"), write_off(crew, cases, 12, "2026-01-11"))
     sale = json.object().put("reference", "S1").put("customer", "Pub").put("day", "2026-01-12")
     one_case = [CaseLine { lot_id: cases, count: 1 }]
     _ = created(crew.dispatcher.post("/sales", sale.put("cases", one_case).finish()))
@@ -92,7 +93,7 @@ test "a brewer undoes write-offs of cases in any order, and a keg's from the las
     expect undo_write_off(crew, six).status() == 204
     expect stock(crew, cases) == "42.000 12.000 2026-01-02"
 
-    (one, two) = (write_off(crew, k2, 1, "01-10"), write_off(crew, k2, 2, "01-11"))
+    (one, two) = (write_off(crew, k2, 1, "2026-01-10"), write_off(crew, k2, 2, "2026-01-11"))
     expect refusal_to_undo(crew, one) == "keg_used_since"
     for id in [two, one] { expect undo_write_off(crew, id).status() == 204 }
     expect stock(crew, k2) == "50.000 0.000 2026-01-02"
@@ -129,18 +130,19 @@ fn Step.enter(self, crew: Crew) -> Int? {
   lot_id = lots.int_at("{item}.id")
   match self {
     :write_off(is_all) if on_site > 0 => {
-      write_off(crew, lot_id, if is_all { on_site } else { 1 }, "01-10")
+      write_off(crew, lot_id, if is_all { on_site } else { 1 }, "2026-01-10")
     }
     :ship if on_site > 0 => {
       reference = "S{crew.brewer.get("/shipments").int_at("items.size")}"
-      created(sell(crew, reference, :keg("K1"), "01-10", none)).int_at("id")
+      created(sell(crew, reference, :keg("K1"), "2026-01-10")).int_at("id")
     }
     :come_back(is_full) if is_out => {
       trips = crew.brewer.get("/removals?lot_id={lot_id}")
       left = json.decode<Liters>(trips.json_at("items.{trips.int_at("items.size") - 1}.liters"))
-      come_back(crew, "K1", if is_full { left } else { left - 1 }, "01-10").int_at("id")
+      come_back(crew, "K1", if is_full { left } else { left - 1 }, "2026-01-10").int_at("id")
     }
-    :refill if on_site == 0 and not is_out => created(fill(crew, "K1", "01-10")).int_at("lots.0.id")
+    :refill if on_site == 0 and not is_out =>
+      created(fill(crew, "K1", "2026-01-10")).int_at("lots.0.id")
     else => none
   }
 }
@@ -148,7 +150,7 @@ fn Step.enter(self, crew: Crew) -> Int? {
 fn Entered.undo(self, crew: Crew) -> Reply? {
   match @step {
     :write_off(_) => undo_write_off(crew, @id)
-    :ship => cancel(crew, @id, none)
+    :ship => cancel(crew, @id)
     :come_back(_) => undo_return(crew, @id)
     :refill | :undo_last => none
   }
@@ -176,15 +178,15 @@ test "a keg's write-off is undone without a trace just when it's the last record
 
 test "a write-off stays if its keg has been out and back on the same day with all its beer" {
   with_packaged_beer(crew => {
-    loss = write_off(crew, k1, 10, "01-10")
-    sale = created(sell(crew, "S1", :keg("K1"), "01-10", none)).int_at("id")
-    removal = come_back(crew, "K1", 40, "01-10").int_at("id")
+    loss = write_off(crew, k1, 10, "2026-01-10")
+    sale = created(sell(crew, "S1", :keg("K1"), "2026-01-10")).int_at("id")
+    removal = come_back(crew, "K1", 40, "2026-01-10").int_at("id")
     expect refusal_to_undo(crew, loss) == "keg_used_since"
 
     // That trip is no obstacle to a write-off that follows it.
-    expect undo_write_off(crew, write_off(crew, k1, 40, "01-10")).status() == 204
+    expect undo_write_off(crew, write_off(crew, k1, 40, "2026-01-10")).status() == 204
     expect undo_return(crew, removal).status() == 204
-    expect cancel(crew, sale, none).status() == 204
+    expect cancel(crew, sale).status() == 204
     expect undo_write_off(crew, loss).status() == 204
     expect stock(crew, k1) == "50.000 0.000 2026-01-02"
   })
@@ -192,13 +194,13 @@ test "a write-off stays if its keg has been out and back on the same day with al
 
 test "a filed write-off stays, whatever the body says and even if its keg has been used since" {
   with_packaged_beer(crew => {
-    (filed, open) = (write_off(crew, k1, 1, "01-20"), write_off(crew, k2, 1, "01-21"))
+    (filed, open) = (write_off(crew, k1, 1, "2026-01-20"), write_off(crew, k2, 1, "2026-01-21"))
     expect explain(crew, filed).status() == 204
     _ = created(file_through(crew, "2026-01-20"))
     before = as_filed(crew)
     with_reason = crew.brewer.call("DELETE", "/losses/{filed}", `{"correction":"Why"}`)
     expect refusal(with_reason) == "period_filed"
-    _ = created(sell(crew, "S1", :keg("K1"), "02-01", none))
+    _ = created(sell(crew, "S1", :keg("K1"), "2026-02-01"))
     expect refusal_to_undo(crew, filed) == "period_filed"
 
     expect undo_write_off(crew, open).status() == 204
@@ -209,7 +211,7 @@ test "a filed write-off stays, whatever the body says and even if its keg has be
 test "an undoing that races a filing takes the loss off that return, or is refused" {
   set_time_limit(5m)
   with_packaged_beer(crew => {
-    loss = write_off(crew, k1, 40, "01-03")
+    loss = write_off(crew, k1, 40, "2026-01-03")
     expect explain(crew, loss).status() == 204
     replies = race(() => undo_write_off(crew, loss), () => file_through(crew, "2026-01-31"))
     listed = created(replies[1]).int_at("excessive_losses.size")
@@ -225,9 +227,9 @@ test "an undoing that races a filing takes the loss off that return, or is refus
 test "a keg that's sold as its write-off is undone is charged for the beer that it leaves with" {
   set_time_limit(5m)
   with_packaged_beer(crew => {
-    loss = write_off(crew, k1, 40, "01-03")
+    loss = write_off(crew, k1, 40, "2026-01-03")
     replies =
-      race(() => undo_write_off(crew, loss), () => sell(crew, "S1", :keg("K1"), "01-05", none))
+      race(() => undo_write_off(crew, loss), () => sell(crew, "S1", :keg("K1"), "2026-01-05"))
     charged = created(replies[1]).json_at("removals.0.charge.amount")
     if replies[0].status() == 204 {
       expect charged == "50.00" and stock(crew, k1) == "0.000 0.000 2026-01-02"
@@ -241,8 +243,8 @@ test "a keg that's sold as its write-off is undone is charged for the beer that 
 test "a keg that's refilled as its write-off is undone holds one lot" {
   set_time_limit(5m)
   with_packaged_beer(crew => {
-    loss = write_off(crew, k1, 50, "01-03")
-    replies = race(() => undo_write_off(crew, loss), () => fill(crew, "K1", "01-04"))
+    loss = write_off(crew, k1, 50, "2026-01-03")
+    replies = race(() => undo_write_off(crew, loss), () => fill(crew, "K1", "2026-01-04"))
     if replies[0].status() == 204 {
       expect refusal(replies[1]) == "keg_in_use"
     } else {
@@ -254,7 +256,7 @@ test "a keg that's refilled as its write-off is undone holds one lot" {
 test "a write-off that two brewers undo at once is undone once" {
   set_time_limit(5m)
   with_packaged_beer(crew => {
-    (loss, _) = (write_off(crew, cases, 6, "01-10"), write_off(crew, cases, 12, "01-11"))
+    (loss, _) = (write_off(crew, cases, 6, "2026-01-10"), write_off(crew, cases, 12, "2026-01-11"))
     replies = race(() => undo_write_off(crew, loss), () => undo_write_off(crew, loss))
     expect replies.map(reply => reply.status()).sorted() == [204, 404]
     expect stock(crew, cases) == "48.000 12.000 2026-01-02"

@@ -22,10 +22,10 @@ pub fn package_cases(crew: Crew) {
 }
 
 // Lots 1 to 3 are kegs K1 to K3, of 50 liters, and lot 4 is ten 6-liter cases. All were filled on
-// January 2. An export has 10 days for its proof.
+// January 2, 2026. An export has 10 days for its proof.
 pub fn with_packaged_beer(scene: fn(Crew)) {
   with_crew(crew => {
-    expect put_table(crew, "01-01", 20, none).status() == 204
+    expect put_table(crew, "2026-01-01", 20).status() == 204
     set_proof_days(crew, 10)
     _ = created(crew.brewer.post("/tanks", `{"name":"FV1"}`))
     brew = `{"batch":"Pale","liters":1000,"abv":5,"day":"2026-01-02"}`
@@ -42,5 +42,5 @@ pub fn with_packaged_beer(scene: fn(Crew)) {
 
 pub fn fill(crew: Crew, keg: Str, day: Str) -> Reply {
   run = json.object().put("liters", 50).put("kegs", [KegFill { keg, liters: 50 }])
-  crew.brewer.post("/tanks/1/packagings", run.put("day", "2026-{day}").finish())
+  crew.brewer.post("/tanks/1/packagings", run.put("day", day).finish())
 }

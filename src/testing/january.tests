@@ -2,7 +2,7 @@
 import json
 import ./reports { as_filed, draft, entries, lines, total_due, totals }
 import ./requests {
-  CaseRun, KegFill, export, file_through, put_table, return_keg, sell, set_proof_days,
+  CaseRun, KegFill, export, file_through, put_table, reason, return_keg, sell, set_proof_days,
 }
 import ./scenes { Crew, created, with_crew }
 
@@ -14,7 +14,7 @@ pub const e2 = 4
 
 // Changes January's table to 21, files February, and changes it to 19. `pause` follows each write.
 pub fn correct_the_table_twice(crew: Crew, pause: fn()) {
-  expect put_table(crew, "01-01", 21).status() == 204
+  expect put_table(crew, "2026-01-01", 21, reason).status() == 204
   pause()
   statement = draft(crew)
   expect statement.text_at("corrections.0.kind") == "rate_table"
@@ -31,14 +31,14 @@ pub fn correct_the_table_twice(crew: Crew, pause: fn()) {
   ]
   for limit in [100, 3, 1] {
     expect entries(crew, "correction_id=1&limit={limit}") == [
-      "01-05 #1 sale -50 -50.00",
-      "01-05 #1 sale 50 52.50",
-      "01-06 #2 sale -60 -60.00",
-      "01-06 #2 sale 60 63.00",
-      "01-19 #3 unproved_export -50 -50.00",
-      "01-19 #3 unproved_export 50 52.50",
-      "01-20 #1 credit -20 -20.00",
-      "01-20 #1 credit 20 21.00",
+      "2026-01-05 #1 sale -50 -50.00",
+      "2026-01-05 #1 sale 50 52.50",
+      "2026-01-06 #2 sale -60 -60.00",
+      "2026-01-06 #2 sale 60 63.00",
+      "2026-01-19 #3 unproved_export -50 -50.00",
+      "2026-01-19 #3 unproved_export 50 52.50",
+      "2026-01-20 #1 credit -20 -20.00",
+      "2026-01-20 #1 credit 20 21.00",
     ]
   }
 
@@ -46,9 +46,9 @@ pub fn correct_the_table_twice(crew: Crew, pause: fn()) {
   pause()
   expect totals(february) == "52.50 0.00 7.00 59.50"
 
-  expect put_table(crew, "01-01", 19).status() == 204
+  expect put_table(crew, "2026-01-01", 19, reason).status() == 204
   pause()
-  march = draft(crew, "03-31")
+  march = draft(crew, "2026-03-31")
   expect march.int_at("corrections.size") == 1 and march.int_at("corrections.0.id") == 2
   expect totals(march) == "0.00 0.00 -19.00 -19.00"
   expect crew.accountant.get("/duty-returns/2").body == february.body
@@ -56,8 +56,8 @@ pub fn correct_the_table_twice(crew: Crew, pause: fn()) {
 }
 
 fn set_up(crew: Crew) {
-  expect put_table(crew, "01-01", 20, none).status() == 204
-  expect put_table(crew, "02-01", 22, none).status() == 204
+  expect put_table(crew, "2026-01-01", 20).status() == 204
+  expect put_table(crew, "2026-02-01", 22).status() == 204
   set_proof_days(crew, 10)
   _ = created(crew.brewer.post("/tanks", `{"name":"FV1"}`))
   brew = `{"batch":"Pale","liters":800,"abv":5,"day":"2026-01-01"}`
@@ -69,11 +69,11 @@ fn set_up(crew: Crew) {
     .put("cases", [CaseRun { liters_each: 6, count: 100 }])
   _ = created(crew.brewer.post("/tanks/1/packagings", run.finish()))
 
-  _ = created(sell(crew, "S1", :keg("K1"), "01-05", none))
+  _ = created(sell(crew, "S1", :keg("K1"), "2026-01-05"))
   _ = created(return_keg(crew, "K1", 20, "2026-01-20"))
-  _ = created(sell(crew, "S2", :cases(10), "01-06", none))
-  _ = created(export(crew, "E1", :keg("K2"), "01-08", none))
-  _ = created(export(crew, "E2", :keg("K3"), "01-25", none))
+  _ = created(sell(crew, "S2", :cases(10), "2026-01-06"))
+  _ = created(export(crew, "E1", :keg("K2"), "2026-01-08"))
+  _ = created(export(crew, "E2", :keg("K3"), "2026-01-25"))
   expect totals(created(file_through(crew, "2026-01-31"))) == "160.00 20.00 0.00 140.00"
 }
 

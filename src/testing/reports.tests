@@ -15,8 +15,8 @@ pub fn list<T: Json + Owned>(client: TestClient, path: Str) -> List<T> {
   }
 }
 
-pub fn draft(crew: Crew, last_day: Str = "02-28") -> Reply {
-  crew.accountant.get("/duty-returns/draft?last_day=2026-{last_day}")
+pub fn draft(crew: Crew, last_day: Str = "2026-02-28") -> Reply {
+  crew.accountant.get("/duty-returns/draft?last_day={last_day}")
 }
 
 // A statement's charged, credited, adjusted and due.
@@ -51,7 +51,7 @@ data Entry is Json { removal_id: Int, kind: Text, day: Text, liters: Volume, amo
 pub fn entries(crew: Crew, query: Str) -> List<Text> {
   list<Entry>(crew.accountant, "/duty-entries?{query}").map(entry => {
     liters = entry.liters.text().without_trailing_zeros()
-    "{entry.day.trim_prefix("2026-")} #{entry.removal_id} {entry.kind} {liters} {entry.amount}"
+    "{entry.day} #{entry.removal_id} {entry.kind} {liters} {entry.amount}"
   })
 }
 

@@ -52,8 +52,8 @@ pub fn ship_note(crew: Crew, path: Str, reference: Str) -> Reply {
 
 pub type Goods = keg(Text) | cases(Int)
 
-pub fn note(reference: Str, goods: Goods, day: Str, correction: Str? = reason) -> Text {
-  head = json.object().put("reference", reference).put("customer", "Pub").put("day", "2026-{day}")
+pub fn note(reference: Str, goods: Goods, day: Str, correction: Str? = none) -> Text {
+  head = json.object().put("reference", reference).put("customer", "Pub").put("day", day)
   body = match goods {
     :keg(name) => head.put("kegs", [name])
     :cases(count) => head.put("cases", [CaseLine { lot_id: case_lot, count }])
@@ -62,13 +62,7 @@ pub fn note(reference: Str, goods: Goods, day: Str, correction: Str? = reason) -
   with_reason(body, correction)
 }
 
-pub fn sell(
-  crew: Crew,
-  reference: Str,
-  goods: Goods,
-  day: Str,
-  correction: Str? = reason,
-) -> Reply {
+pub fn sell(crew: Crew, reference: Str, goods: Goods, day: Str, correction: Str? = none) -> Reply {
   crew.dispatcher.post("/sales", note(reference, goods, day, correction))
 }
 
@@ -77,7 +71,7 @@ pub fn export(
   reference: Str,
   goods: Goods,
   day: Str,
-  correction: Str? = reason,
+  correction: Str? = none,
 ) -> Reply {
   crew.dispatcher.post("/exports", note(reference, goods, day, correction))
 }
@@ -87,16 +81,16 @@ pub fn send_proof(crew: Crew, shipment_id: Int, day: Str) -> Reply {
   crew.dispatcher.post("/shipments/{shipment_id}/proof", body.finish())
 }
 
-pub fn show_proof(crew: Crew, id: Int, day: Str, correction: Str? = reason) -> Reply {
-  body = json.object().put("document", "MRN 26GB1").put("day", "2026-{day}")
+pub fn show_proof(crew: Crew, id: Int, day: Str, correction: Str? = none) -> Reply {
+  body = json.object().put("document", "MRN 26GB1").put("day", day)
   crew.dispatcher.post("/shipments/{id}/proof", with_reason(body, correction))
 }
 
-pub fn withdraw_proof(crew: Crew, id: Int, correction: Str? = reason) -> Reply {
+pub fn withdraw_proof(crew: Crew, id: Int, correction: Str? = none) -> Reply {
   delete(crew.dispatcher, "/shipments/{id}/proof", correction)
 }
 
-pub fn cancel(crew: Crew, id: Int, correction: Str? = reason) -> Reply {
+pub fn cancel(crew: Crew, id: Int, correction: Str? = none) -> Reply {
   crew.dispatcher.post("/shipments/{id}/cancellation", with_reason(json.object(), correction))
 }
 
@@ -106,7 +100,7 @@ pub fn return_keg(crew: Crew, keg: Str, liters: Liters, day: Str) -> Reply {
 }
 
 pub fn come_back(crew: Crew, keg: Str, liters: Liters, day: Str) -> Reply {
-  created(return_keg(crew, keg, liters, "2026-{day}"))
+  created(return_keg(crew, keg, liters, day))
 }
 
 pub fn undo_return(crew: Crew, removal_id: Int) -> Reply {
@@ -123,17 +117,17 @@ pub fn set_rate(crew: Crew, starts_on: Str, price: Price) -> Reply {
 }
 
 // A table of one band.
-pub fn table_body(price: Price, correction: Str? = reason) -> Text {
+pub fn table_body(price: Price, correction: Str? = none) -> Text {
   bands: List<Band> = [Band { from_abv: 0, price, per: :liter_of_alcohol }]
   with_reason(json.object().put("bands", bands), correction)
 }
 
-pub fn put_table(crew: Crew, day: Str, price: Price, correction: Str? = reason) -> Reply {
-  crew.accountant.put("/rate-tables/2026-{day}", table_body(price, correction))
+pub fn put_table(crew: Crew, day: Str, price: Price, correction: Str? = none) -> Reply {
+  crew.accountant.put("/rate-tables/{day}", table_body(price, correction))
 }
 
-pub fn delete_table(crew: Crew, day: Str, correction: Str? = reason) -> Reply {
-  delete(crew.accountant, "/rate-tables/2026-{day}", correction)
+pub fn delete_table(crew: Crew, day: Str, correction: Str? = none) -> Reply {
+  delete(crew.accountant, "/rate-tables/{day}", correction)
 }
 
 pub fn set_proof_days(crew: Crew, days: Int) {
