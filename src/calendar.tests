@@ -1,7 +1,7 @@
 import keys
 import server/scenarios { Reply }
 import ./testing/books { stock_up }
-import ./testing/requests { file_through, fill_tank, return_keg, send_proof, ship_keg }
+import ./testing/requests { file_through, fill_tank, return_keg, send_proof, ship }
 import ./testing/scenes { Crew, created, refusal, test_keys, with_crew }
 
 with scenarios
@@ -25,7 +25,7 @@ fn set_up(crew: Crew) {
   stock_up(crew)
   _ = fill_tank(crew, "Stout", 100, 8)
   _ = created(crew.brewer.post("/tanks", `{"name":"Spare"}`))
-  _ = created(ship_keg(crew, "/exports", "K1", "2027-01-10"))
+  _ = created(ship(crew, :export, "E1", [:keg("K1")], "2027-01-10"))
 }
 
 fn Record.send(self, crew: Crew, day: Str) -> Reply {

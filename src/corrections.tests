@@ -2,11 +2,11 @@ import keys
 import server/scenarios { Reply }
 import ./rules/rates { Price }
 import ./rules/units { Money }
-import ./testing/january { correct_the_table_twice, e1, e2, s1, s2, with_january }
+import ./testing/january { case_lot, correct_the_table_twice, e1, e2, s1, s2, with_january }
 import ./testing/reports { draft, entries, lines, total_due, totals }
 import ./testing/requests {
-  cancel, case_lot, export, file_through, note, put_table, reason, return_keg, sell, set_proof_days,
-  show_proof, table_body,
+  Item, ShipmentKind, cancel, file_through, note, put_table, reason, return_keg, set_proof_days,
+  ship, show_proof, table_body,
 }
 import ./testing/scenes { Crew, created, race, refusal, test_keys }
 
@@ -15,9 +15,9 @@ with Keys, keys.KeyChecks = test_keys()
 
 test "a sale that's found late gets its own day's rate, and is on the next return alone" {
   with_january(crew => {
-    expect refusal(sell(crew, "S3", :keg("K4"), "2026-01-28")) == "period_filed"
-    expect sell(crew, "S3", :keg("K4"), "2026-01-28", correction: " ").status() == 400
-    sale = created(sell(crew, "S3", :keg("K4"), "2026-01-28", reason))
+    expect refusal(ship(crew, :sale, "S3", [:keg("K4")], "2026-01-28")) == "period_filed"
+    expect ship(crew, :sale, "S3", [:keg("K4")], "2026-01-28", correction: " ").status() == 400
+    sale = created(ship(crew, :sale, "S3", [:keg("K4")], "2026-01-28", reason))
     expect sale.json_at("removals.0.charge.amount") == "50.00"
     expect sale.json_at("removals.0.charge.rate.price") == "20.000000"
     expect sale.text_at("removals.0.charge.day") == "2026-01-28"
@@ -43,8 +43,8 @@ test "a sale that's found late gets its own day's rate, and is on the next retur
 
 test "a late export's charge is in its correction only if that day is filed too" {
   with_january(crew => {
-    early = created(export(crew, "E3", :keg("K4"), "2026-01-10", reason))
-    late = created(export(crew, "E4", :cases(5), "2026-01-30", reason))
+    early = created(ship(crew, :export, "E3", [:keg("K4")], "2026-01-10", reason))
+    late = created(ship(crew, :export, "E4", [:cases(case_lot, 5)], "2026-01-30", reason))
     expect early.text_at("removals.0.charge.day") == "2026-01-21"
     expect late.text_at("removals.0.charge.day") == "2026-02-10"
     expect late.json_at("removals.0.charge.amount") == "30.00"
@@ -60,7 +60,8 @@ test "a late export's charge is in its correction only if that day is filed too"
 test "a late export's deadline is the present number of days after it left" {
   with_january(crew => {
     set_proof_days(crew, 3)
-    expect export(crew, "E3", :keg("K4"), "2026-01-10", reason).text_at("removals.0.proof_due")
+    expect ship(crew, :export, "E3", [:keg("K4")], "2026-01-10", reason)
+        .text_at("removals.0.proof_due")
       == "2026-01-13"
   })
 }
@@ -69,19 +70,19 @@ test "a reason is checked as an explanation is, whether or not it's needed" {
   with_january(crew => {
     day = each("2026-01-31", "2026-02-01")
     for bad in ["", "\t\n", "é".repeat(2001), "a\u{0}"] {
-      expect sell(crew, "S3", :cases(1), day, correction: bad).status() == 400
+      expect ship(crew, :sale, "S3", [:cases(case_lot, 1)], day, correction: bad).status() == 400
     }
 
-    _ = created(sell(crew, "S3", :cases(1), day, correction: "é".repeat(2000)))
+    _ = created(ship(crew, :sale, "S3", [:cases(case_lot, 1)], day, correction: "é".repeat(2000)))
     expect draft(crew).int_at("corrections.size") == if day == "2026-01-31" { 1 } else { 0 }
   })
 }
 
 test "a correction's entries are listed apart from the returns' own" {
   with_january(crew => {
-    _ = created(sell(crew, "S3", :keg("K4"), "2026-01-28", reason))
-    _ = created(export(crew, "E3", :cases(1), "2026-01-10", reason))
-    _ = created(export(crew, "E4", :cases(2), "2026-01-30", reason))
+    _ = created(ship(crew, :sale, "S3", [:keg("K4")], "2026-01-28", reason))
+    _ = created(ship(crew, :export, "E3", [:cases(case_lot, 1)], "2026-01-10", reason))
+    _ = created(ship(crew, :export, "E4", [:cases(case_lot, 2)], "2026-01-30", reason))
     expect entries(crew, "correction_id=1") == ["2026-01-28 #5 sale 50 50.00"]
     expect entries(crew, "correction_id=2") == ["2026-01-21 #6 unproved_export 6 6.00"]
     expect entries(crew, "correction_id=3") == [] and entries(crew, "correction_id=4") == []
@@ -121,8 +122,8 @@ test "proof that came in time takes a filed charge off, and its credit with it" 
 
 test "proof of several kegs is one correction, which takes back a filed credit too" {
   with_january(crew => {
-    note = `{"reference":"E3","customer":"Bar","kegs":["K4","K1"],"cases":[{"lot_id":5,"count":1}],`
-    id = created(crew.dispatcher.post("/exports", note + `"day":"2026-02-01"}`)).int_at("id")
+    items: List<Item> = [:keg("K4"), :keg("K1"), :cases(case_lot, 1)]
+    id = created(ship(crew, :export, "E3", items, "2026-02-01")).int_at("id")
     _ = created(return_keg(crew, "K4", 50, "2026-02-11"))  // It's in time, so it has no charge.
     _ = created(return_keg(crew, "K1", 5, "2026-02-12"))
     _ = created(file_through(crew, "2026-02-28"))
@@ -160,7 +161,7 @@ test "a table that changes no duty is still a correction, and one that undoes an
 
 test "a keg that's back after its table was corrected is credited at the corrected rate" {
   with_january(crew => {
-    _ = created(sell(crew, "S3", :cases(1), "2026-02-01"))
+    _ = created(ship(crew, :sale, "S3", [:cases(case_lot, 1)], "2026-02-01"))
     expect put_table(crew, "2026-01-01", 10, reason).status() == 204
     expect return_keg(crew, "K2", 50, "2026-02-03").json_at("credit.amount") == "25.00"
     expect totals(draft(crew)) == "31.60 25.00 -70.00 -63.40"
@@ -195,7 +196,7 @@ test "a sale that never happened is taken off, can still be traced, and can be e
     expect traced.text_at("status") == "canceled" and traced.text_at("batch.name") == "Pale"
     expect not traced.contains("charge") and not traced.contains("is_canceled")
 
-    _ = created(sell(crew, "S2", :cases(8), "2026-01-06", reason))
+    _ = created(ship(crew, :sale, "S2", [:cases(case_lot, 8)], "2026-01-06", reason))
     expect draft(crew).json_at("corrections.0.amount") == "-60.00"
     expect draft(crew).json_at("corrections.1.amount") == "48.00"
     expect totals(draft(crew)) == "50.00 0.00 -12.00 38.00"
@@ -231,7 +232,7 @@ test "a canceled export loses its open charge in place, and its keg can't come b
     expect refusal(return_keg(crew, "K3", 0, "2026-02-01")) == "keg_not_out"
     expect refusal(show_proof(crew, e2, "2026-01-30", reason)) == "shipment_canceled"
 
-    _ = created(sell(crew, "E2", :keg("K3"), "2026-01-24", reason))
+    _ = created(ship(crew, :sale, "E2", [:keg("K3")], "2026-01-24", reason))
     expect return_keg(crew, "K3", 5, "2026-02-01").json_at("credit.amount") == "5.00"
   })
 }
@@ -247,7 +248,7 @@ test "a cancellation in the open period is an ordinary one, whatever its body" {
       `{"correction":"Why"}`,
       `{"by":"Dan"}`,
     ] {
-      sale = created(sell(crew, "S3", :keg("K4"), "2026-02-01"))
+      sale = created(ship(crew, :sale, "S3", [:keg("K4")], "2026-02-01"))
       expect crew.dispatcher.post("/shipments/{sale.int_at("id")}/cancellation", body).status()
         == 204
       expect crew.accountant.get("/removals/{sale.int_at("removals.0.id")}").status() == 404
@@ -259,20 +260,24 @@ test "a cancellation in the open period is an ordinary one, whatever its body" {
 
 test "a reason lifts no other refusal, and a refused write records nothing" {
   with_january(crew => {
-    expect crew.accountant.post("/sales", note("S3", :cases(1), "2026-01-28", reason)).status()
+    expect crew.accountant.post("/sales", note("S3", [:cases(case_lot, 1)], "2026-01-28", reason))
+        .status()
       == 403
     expect crew.dispatcher.put("/rate-tables/2026-01-01", table_body(21, reason)).status() == 403
-    expect refusal(sell(crew, "s1", :cases(1), "2026-01-28", reason)) == "reference_taken"
-    expect refusal(sell(crew, "S3", :cases(91), "2026-01-28", reason)) == "not_in_stock"
-    expect refusal(sell(crew, "S3", :cases(1), "2026-01-01", reason)) == "out_of_order"
+    expect refusal(ship(crew, :sale, "s1", [:cases(case_lot, 1)], "2026-01-28", reason))
+      == "reference_taken"
+    expect refusal(ship(crew, :sale, "S3", [:cases(case_lot, 91)], "2026-01-28", reason))
+      == "not_in_stock"
+    expect refusal(ship(crew, :sale, "S3", [:cases(case_lot, 1)], "2026-01-01", reason))
+      == "out_of_order"
     expect refusal(cancel(crew, s1, reason)) == "keg_returned"
     expect refusal(show_proof(crew, s2, "2026-01-10", reason)) == "not_an_export"
     for (year, code) in [("2025", "no_rate_table"), ("2028", "day_in_future")] {
-      body = note("S3", :cases(1), "2026-01-28", reason).replace("2026", year)
-      expect refusal(crew.dispatcher.post(each("/sales", "/exports"), body)) == code
+      kind = each(ShipmentKind.all)
+      expect refusal(ship(crew, kind, "S3", [:cases(case_lot, 1)], "{year}-01-28", reason)) == code
     }
 
-    _ = created(sell(crew, "S3", :cases(1), "2026-02-02", reason))
+    _ = created(ship(crew, :sale, "S3", [:cases(case_lot, 1)], "2026-02-02", reason))
     expect draft(crew).json_at("corrections") == "[]"
     expect totals(draft(crew)) == "56.60 0.00 0.00 56.60"
   })
@@ -296,7 +301,7 @@ table Write    | change: Money {
 
 fn Write.send(self, crew: Crew) -> Reply {
   match self {
-    :late_sale => sell(crew, "S3", :keg("K4"), "2026-01-28", reason)
+    :late_sale => ship(crew, :sale, "S3", [:keg("K4")], "2026-01-28", reason)
     :cancellation => cancel(crew, s2, reason)
     :proof => show_proof(crew, e1, "2026-01-18", reason)
     :table_at_40 => put_table(crew, "2026-01-01", 40, reason)
@@ -323,7 +328,7 @@ test "a sale with a reason that races its own day's filing is on that return, or
   set_time_limit(5m)
   with_january(crew => {
     replies = race(
-      () => sell(crew, "S3", :keg("K4"), "2026-02-28", reason),
+      () => ship(crew, :sale, "S3", [:keg("K4")], "2026-02-28", reason),
       () => file_through(crew, "2026-02-28"),
     )
     expect replies.all(reply => reply.status() == 201)

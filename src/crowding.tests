@@ -4,17 +4,11 @@ import json
 import keys
 import tasks
 import server/scenarios { Reply }
-import ./testing/requests { CaseLine, KegFill, file_through, fill_tank, send_proof, set_rate }
+import ./testing/requests { Item, KegFill, file_through, fill_tank, send_proof, set_rate, ship }
 import ./testing/scenes { Crew, created, test_keys, with_crew }
 
 with scenarios
 with Keys, keys.KeyChecks = test_keys()
-
-fn sell_cases(crew: Crew, reference: Str, day: Str, lot_id: Int = 1, lines: Size = 1) -> Reply {
-  body = json.object().put("reference", reference).put("customer", "Shop").put("day", day)
-  cases = List.filled(lines, CaseLine { lot_id, count: 1 })
-  crew.dispatcher.post("/sales", body.put("cases", cases).finish())
-}
 
 // Fills lots 1 and 2 with cases whose duty is 1.00 each, and sells one on each day of February.
 fn set_up(crew: Crew) {
@@ -23,9 +17,12 @@ fn set_up(crew: Crew) {
   run = `{"day":"2027-01-02","liters":500,"cases":[{"liters_each":1,"count":500}]}`
   for _ in 0..2 { _ = created(crew.brewer.post(path, run)) }
   for day in 1..=28 {
-    _ = created(sell_cases(crew, "F{day}", "2027-02-{day.zero_pad(2)}"))
+    _ = created(ship(crew, :sale, "F{day}", [:cases(1, 1)], "2027-02-{day.zero_pad(2)}"))
   }
 }
+
+// That many lines, each of one case from lot 2.
+fn single_cases(count: Size) -> List<Item> { List.filled(count, Item.cases(2, 1)) }
 
 // Sells 20 cases, a second apart, while `write` runs. The database is slow, so that dozens of rows
 // take as long as thousands would.
@@ -33,7 +30,7 @@ fn while_selling(crew: Crew, write: fn() -> Reply) -> Reply {
   scenarios.set_peer("sql", :slow(50ms))
   (reply, _) = tasks.all(write, () => {
     for sale in 0..20 {
-      _ = created(sell_cases(crew, "M{sale}", "2027-03-01"))
+      _ = created(ship(crew, :sale, "M{sale}", [:cases(1, 1)], "2027-03-01"))
       scenarios.wait(1s)
     }
   })
@@ -71,14 +68,14 @@ test "every long write gets its turn while a dispatcher keeps selling" {
   with_crew(crew => {
     set_up(crew)
     _ = set_rate(crew, "2027-02-01", 30)
-    mistake = created(sell_cases(crew, "Mistake", "2027-03-01", lot_id: 2, lines: 60)).int_at("id")
+    mistake = created(ship(crew, :sale, "Mistake", single_cases(60), "2027-03-01")).int_at("id")
     kegs = List.filled_by(30, n => KegFill { keg: "K{n}", liters: 1 })
 
     write = each(LongWrite.all)
     reply = while_selling(crew, () => match write {
       :new_table => set_rate(crew, "2027-02-02", 40)
       :deleted_table => crew.accountant.delete("/rate-tables/2027-02-01")
-      :shipment => sell_cases(crew, "Large", "2027-03-01", lot_id: 2, lines: 30)
+      :shipment => ship(crew, :sale, "Large", single_cases(30), "2027-03-01")
       :cancellation => crew.dispatcher.post("/shipments/{mistake}/cancellation", "")
       :packaging => crew.brewer.post(
         "/tanks/1/packagings",
@@ -94,9 +91,7 @@ test "a long withdrawal gets its turn while a dispatcher keeps selling" {
   set_time_limit(120s)
   with_crew(crew => {
     set_up(crew)
-    body = json.object().put("reference", "E").put("customer", "Bar").put("day", "2027-03-01")
-    cases = List.filled(60, CaseLine { lot_id: 2, count: 1 })
-    id = created(crew.dispatcher.post("/exports", body.put("cases", cases).finish())).int_at("id")
+    id = created(ship(crew, :export, "E", single_cases(60), "2027-03-01")).int_at("id")
     _ = created(send_proof(crew, id, "2027-03-01"))
     expect while_selling(crew, () => crew.dispatcher.delete("/shipments/{id}/proof")).status()
       == 204

@@ -4,7 +4,7 @@ import server/scenarios
 import server/test_db
 import ./main
 import ./testing/books { stock_up }
-import ./testing/requests { file_through, fill_tank, return_keg, ship_keg }
+import ./testing/requests { file_through, fill_tank, return_keg, ship }
 import ./testing/scenes { admin, created, test_keys, with_crew }
 
 with scenarios
@@ -68,9 +68,8 @@ test "the database refuses each write that would break a rule" {
     stout = fill_tank(crew, "Stout", 100, 8)
     _ = created(crew.brewer.post("/tanks/1/write-offs", `{"liters":1,"day":"2027-01-05"}`))
     _ = crew.brewer.put("/losses/1/explanation", `{"text":"A sample."}`)
-    _ = created(ship_keg(crew, "/sales", "K1", "2027-01-10"))
-    export = `{"reference":"E","customer":"Bar","cases":[{"lot_id":3,"count":1}]}`
-    _ = created(crew.dispatcher.post("/exports", export))
+    _ = created(ship(crew, :sale, "S1", [:keg("K1")], "2027-01-10"))
+    _ = created(ship(crew, :export, "E", [:cases(3, 1)]))
     _ = created(file_through(crew, "2027-01-31"))
     _ = created(return_keg(crew, "K1", 20, "2027-02-01"))
     transfer = "\{\"to_tank_id\":{stout},\"liters\":100,\"lost\":1}"
@@ -157,7 +156,10 @@ fn bad_corrections() -> List<(Str, Sql)> {
 test "the database refuses each correction that would break a rule" {
   with_crew(crew => {
     stock_up(crew)
-    for keg in ["K1", "K2"] { _ = created(ship_keg(crew, "/sales", keg, "2027-01-10")) }
+    for keg in ["K1", "K2"] {
+      _ = created(ship(crew, :sale, keg, [:keg(keg)], "2027-01-10"))
+    }
+
     for last_day in ["2026-12-31", "2027-01-31"] { _ = created(file_through(crew, last_day)) }
     expect refusal_of(cancel_k2) == ""
     for (words, statement) in bad_corrections() { expect refusal_of(statement).contains(words) }

@@ -4,7 +4,7 @@ import server/scenarios
 import ./testing/books { with_packaged_beer }
 import ./testing/reports { as_filed, draft, lines, refusal_to, total_due, totals }
 import ./testing/requests {
-  cancel, come_back, delete_table, file_through, put_table, reason, sell, table_body,
+  cancel, come_back, delete_table, file_through, put_table, reason, ship, table_body,
 }
 import ./testing/scenes { created, race, refusal, test_keys }
 
@@ -14,7 +14,7 @@ with Keys, keys.KeyChecks = test_keys()
 test "a table on the wrong day is deleted as a correction, and the one before it covers its days" {
   with_packaged_beer(crew => {
     expect put_table(crew, "2026-01-15", 30).status() == 204
-    _ = created(sell(crew, "S1", :keg("K1"), "2026-01-20"))
+    _ = created(ship(crew, :sale, "S1", [:keg("K1")], "2026-01-20"))
     expect created(file_through(crew, "2026-01-31")).json_at("due") == "75.00"
     filed = as_filed(crew)
 
@@ -39,7 +39,7 @@ test "a table on the wrong day is deleted as a correction, and the one before it
 
 test "a canceled sale keeps no table from being deleted, whether or not its day is filed" {
   with_packaged_beer(crew => {
-    sale = created(sell(crew, "S1", :keg("K1"), "2026-01-05")).int_at("id")
+    sale = created(ship(crew, :sale, "S1", [:keg("K1")], "2026-01-05")).int_at("id")
     if each(false, true) { _ = created(file_through(crew, "2026-01-31")) }
     expect cancel(crew, sale, reason).status() == 204
     expect delete_table(crew, "2026-01-01", reason).status() == 204
@@ -54,7 +54,7 @@ test "what a deleted table covered in the open period is repriced in place" {
   with_packaged_beer(crew => {
     for day in ["2026-01-15", "2026-02-10"] { expect put_table(crew, day, 30).status() == 204 }
     for (keg, day) in [("K1", "2026-01-20"), ("K2", "2026-02-09"), ("K3", "2026-02-10")] {
-      _ = created(sell(crew, keg, :keg(keg), day))
+      _ = created(ship(crew, :sale, keg, [:keg(keg)], day))
     }
 
     _ = come_back(crew, "K1", 20, "2026-02-03")
@@ -92,14 +92,14 @@ test "a deletion that races a filing or a late sale leaves every sale at the rat
   set_time_limit(5m)
   with_packaged_beer(crew => {
     expect put_table(crew, "2026-01-15", 30).status() == 204
-    _ = created(sell(crew, "S1", :keg("K1"), "2026-01-20"))
+    _ = created(ship(crew, :sale, "S1", [:keg("K1")], "2026-01-20"))
     _ = created(file_through(crew, "2026-01-31"))
     is_sale = each(false, true)
     replies = race(
       () => delete_table(crew, "2026-01-15", reason),
       () => {
         if is_sale {
-          sell(crew, "S2", :keg("K2"), "2026-01-20", reason)
+          ship(crew, :sale, "S2", [:keg("K2")], "2026-01-20", reason)
         } else {
           file_through(crew, "2026-02-28")
         }

@@ -7,7 +7,7 @@ import server/test_db
 import ./rules/units { Liters, Percent }
 import ./testing/books { stock_up }
 import ./testing/requests {
-  KegFill, file_through, fill_tank, return_keg, send_proof, set_proof_days, set_rate, ship_keg,
+  KegFill, file_through, fill_tank, return_keg, send_proof, set_proof_days, set_rate, ship,
 }
 import ./testing/scenes { Crew, created, refusal, test_keys, with_crew }
 
@@ -17,8 +17,8 @@ with Keys, keys.KeyChecks = test_keys()
 test "a return totals its own period, and a later credit goes on the next" {
   with_crew(crew => {
     stock_up(crew)
-    _ = created(ship_keg(crew, "/sales", "K1", "2027-01-31"))
-    _ = created(ship_keg(crew, "/sales", "K2", "2027-01-31"))
+    _ = created(ship(crew, :sale, "S1", [:keg("K1")], "2027-01-31"))
+    _ = created(ship(crew, :sale, "S2", [:keg("K2")], "2027-01-31"))
     january = created(file_through(crew, "2027-01-31"))
     expect january.json_at("due") == "100.00" and january.int_at("lines.size") == 1
     expect january.json_at("lines.0.liters_of_alcohol") == "5.0000000"
@@ -39,7 +39,7 @@ fn sell_weak_and_strong(crew: Crew) {
     fill = json.object().put("liters", 50).put("kegs", [KegFill { keg, liters: 50 }])
     path = "/tanks/{fill_tank(crew, keg, 50, abv)}/packagings"
     _ = created(crew.brewer.post(path, fill.put("day", "2027-01-02").finish()))
-    _ = created(ship_keg(crew, "/sales", keg, "2027-01-10"))
+    _ = created(ship(crew, :sale, keg, [:keg(keg)], "2027-01-10"))
   }
 }
 
@@ -100,11 +100,11 @@ test "a filed return reads the same, whatever is recorded later" {
   with_crew(crew => {
     stock_up(crew)
     set_proof_days(crew, 5)
-    _ = created(ship_keg(crew, "/sales", "K1", "2027-01-10"))
+    _ = created(ship(crew, :sale, "S1", [:keg("K1")], "2027-01-10"))
     _ = created(return_keg(crew, "K1", 20.555, "2027-01-11"))
     _ = set_rate(crew, "2027-01-12", 21.78)
-    _ = created(ship_keg(crew, "/sales", "K1", "2027-01-12"))
-    _ = created(ship_keg(crew, "/exports", "K2", "2027-01-12"))
+    _ = created(ship(crew, :sale, "S2", [:keg("K1")], "2027-01-12"))
+    _ = created(ship(crew, :export, "E1", [:keg("K2")], "2027-01-12"))
     _ = created(crew.brewer.post("/tanks/1/write-offs", `{"liters":1,"day":"2027-01-05"}`))
     _ = crew.brewer.put("/losses/1/explanation", `{"text":"A sample."}`)
     filed = created(file_through(crew, "2027-01-31"))
@@ -157,7 +157,7 @@ test "an unproved export is on exactly one return" {
   with_crew(crew => {
     stock_up(crew)
     set_proof_days(crew, 21)
-    id = ship_keg(crew, "/exports", "K1", "2027-01-10").int_at("id")
+    id = ship(crew, :export, "E1", [:keg("K1")], "2027-01-10").int_at("id")
     expect file_through(crew, "2027-01-31").json_at("due") == "0.00"
     expect file_through(crew, "2027-02-01").json_at("due") == "50.00"
     expect refusal(send_proof(crew, id, "2027-01-31")) == "period_filed"
@@ -169,7 +169,7 @@ test "proof that came in time can be entered until the charge is filed" {
   with_crew(crew => {
     stock_up(crew)
     set_proof_days(crew, 21)
-    id = ship_keg(crew, "/exports", "K1", "2027-01-10").int_at("id")
+    id = ship(crew, :export, "E1", [:keg("K1")], "2027-01-10").int_at("id")
     _ = created(file_through(crew, "2027-01-31"))
     _ = created(send_proof(crew, id, "2027-01-31"))
     expect file_through(crew, "2027-02-28").json_at("due") == "0.00"
@@ -179,7 +179,7 @@ test "proof that came in time can be entered until the charge is filed" {
 test "a period is filed once it's over, and then takes no more records" {
   with_crew(crew => {
     stock_up(crew)
-    _ = created(ship_keg(crew, "/sales", "K1", "2027-01-10"))
+    _ = created(ship(crew, :sale, "S1", [:keg("K1")], "2027-01-10"))
     expect refusal(file_through(crew, "2027-03-01")) == "period_not_over"
     expect refusal(crew.accountant.get("/duty-returns/draft?last_day=9999-12-31"))
       == "day_in_future"
@@ -188,7 +188,7 @@ test "a period is filed once it's over, and then takes no more records" {
     write_off = `{"liters":1,"day":"2027-01-31"}`
     expect refusal(crew.brewer.post("/tanks/1/write-offs", write_off)) == "period_filed"
     expect refusal(file_through(crew, "2027-01-31")) == "period_filed"
-    expect refusal(ship_keg(crew, "/sales", "K2", "2027-01-31")) == "period_filed"
+    expect refusal(ship(crew, :sale, "S2", [:keg("K2")], "2027-01-31")) == "period_filed"
     expect refusal(return_keg(crew, "K1", 1, "2027-01-31")) == "period_filed"
     expect refusal(set_rate(crew, "2027-01-31", 5)) == "period_filed"
   })
@@ -275,7 +275,7 @@ test "a sale that races a filing is on the return, or is refused" {
   set_time_limit(120s)
   with_crew(crew => {
     stock_up(crew)
-    (sale, filed) = race_filing(crew, () => ship_keg(crew, "/sales", "K1", "2027-01-31"))
+    (sale, filed) = race_filing(crew, () => ship(crew, :sale, "S1", [:keg("K1")], "2027-01-31"))
     if sale.status() != 201 { expect refusal(sale) == "period_filed" }
     expect filed.json_at("due") == if sale.status() == 201 { "50.00" } else { "0.00" }
     expect crew.accountant.get("/duty-returns/{filed.int_at("id")}").body == filed.body

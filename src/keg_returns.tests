@@ -2,7 +2,7 @@ import keys
 import tasks
 import server/scenarios
 import ./testing/books { stock_up }
-import ./testing/requests { return_keg, send_proof, set_rate, ship_keg }
+import ./testing/requests { return_keg, send_proof, set_rate, ship }
 import ./testing/scenes { created, refusal, test_keys, with_crew }
 
 with scenarios
@@ -12,11 +12,11 @@ test "a credit is at the rate paid, and the beer is charged anew when it leaves 
   with_crew(crew => {
     stock_up(crew)
     _ = set_rate(crew, "2027-02-01", 30)
-    _ = created(ship_keg(crew, "/sales", "K1", "2027-01-10"))
+    _ = created(ship(crew, :sale, "S1", [:keg("K1")], "2027-01-10"))
     expect return_keg(crew, "K1", 20, "2027-02-10").json_at("credit.amount") == "20.00"
 
-    expect refusal(ship_keg(crew, "/sales", "K1", "2027-02-09")) == "out_of_order"
-    again = ship_keg(crew, "/sales", "K1", "2027-02-10")
+    expect refusal(ship(crew, :sale, "S2", [:keg("K1")], "2027-02-09")) == "out_of_order"
+    again = ship(crew, :sale, "S3", [:keg("K1")], "2027-02-10")
     expect again.json_at("removals.0.liters") == "20.000"
     expect again.json_at("removals.0.charge.amount") == "30.00"
 
@@ -28,10 +28,10 @@ test "a credit is at the rate paid, and the beer is charged anew when it leaves 
 test "an exempt export earns no credit, and is taxed if it's then sold" {
   with_crew(crew => {
     stock_up(crew)
-    id = ship_keg(crew, "/exports", "K1", "2027-01-10").int_at("id")
+    id = ship(crew, :export, "E1", [:keg("K1")], "2027-01-10").int_at("id")
     _ = created(send_proof(crew, id, "2027-01-11"))
     expect not created(return_keg(crew, "K1", 50, "2027-01-12")).contains("credit")
-    expect ship_keg(crew, "/sales", "K1", "2027-01-13").json_at("removals.0.charge.amount")
+    expect ship(crew, :sale, "S1", [:keg("K1")], "2027-01-13").json_at("removals.0.charge.amount")
       == "50.00"
   })
 }
@@ -40,7 +40,7 @@ test "a keg has to be out to come back, and back to be filled" {
   with_crew(crew => {
     stock_up(crew)
     expect refusal(return_keg(crew, "K1", 0, "2027-01-10")) == "keg_not_out"
-    _ = created(ship_keg(crew, "/sales", "K1", "2027-01-10"))
+    _ = created(ship(crew, :sale, "S1", [:keg("K1")], "2027-01-10"))
 
     refill = `{"liters":30,"kegs":[{"keg":"K1","liters":30}]}`
     expect refusal(crew.brewer.post("/tanks/1/packagings", refill)) == "keg_in_use"
@@ -53,7 +53,7 @@ test "a keg has to be out to come back, and back to be filled" {
 test "when several dispatchers return one keg at once, it's credited once" {
   with_crew(crew => {
     stock_up(crew)
-    _ = created(ship_keg(crew, "/sales", "K1", "2027-01-10"))
+    _ = created(ship(crew, :sale, "S1", [:keg("K1")], "2027-01-10"))
     statuses = tasks.map_index(3, _ => return_keg(crew, "K1", 10, "2027-01-20").status())
     expect statuses.sorted() == [201, 409, 409]
     expect crew.brewer.get("/lots?keg=K1").json_at("items.0.on_site") == "10.000"

@@ -1,11 +1,12 @@
 // Compares the server with a plain model, written from SPEC.md. The server derives duty from each
 // removal's history. The model lives through the days instead, and keeps one running total.
-import json
 import server/scenarios
 import ./rules/rates { FinePrice }
 import ./rules/units { Money, Volume }
 import ./testing/books { stock_up }
-import ./testing/requests { file_through, return_keg, send_proof, set_proof_days, set_rate }
+import ./testing/requests {
+  ShipmentKind, file_through, return_keg, send_proof, set_proof_days, set_rate, ship,
+}
 import ./testing/scenes { Crew, created, test_keys, with_crew }
 
 with scenarios
@@ -49,10 +50,10 @@ fn Model.end_day(edit self) {
 }
 
 fn Model.ship(edit self, crew: Crew, move: Move) {
-  body = json.object().put("customer", "Pub").put("kegs", ["K{move.keg + 1}"]).put("day", @date())
+  day = @date()
   edit keg = @kegs[move.keg]
-  note = body.put("reference", "{move.keg}/{keg.trips.size}").finish()
-  reply = crew.dispatcher.post(if move.is_export { "/exports" } else { "/sales" }, note)
+  kind: ShipmentKind = if move.is_export { :export } else { :sale }
+  reply = ship(crew, kind, "{move.keg}/{keg.trips.size}", [:keg("K{move.keg + 1}")], day)
   expect reply.status() == if keg.liters > 0 { 201 } else { 409 }
   if keg.liters == 0 { return }
 

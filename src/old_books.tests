@@ -8,10 +8,11 @@ import server/scenarios { kill, start }
 import server/test_db
 import ./database { Migrations }
 import ./main
+import ./testing/books { ten_cases }
 import ./testing/january { correct_the_table_twice }
 import ./testing/reports { as_filed, draft, entries, totals }
 import ./testing/requests {
-  cancel, come_back, file_through, reason, ship_note, undo_return, undo_write_off, withdraw_proof,
+  cancel, come_back, file_through, reason, ship, undo_return, undo_write_off, withdraw_proof,
 }
 import ./testing/scenes { Crew, created, hire_crew, refusal, test_keys }
 import ./undone_returns
@@ -173,14 +174,14 @@ test "a note that was charged twice stays taken until both shipments are cancele
     expect crew.dispatcher.get("/shipments?reference=D1").int_at("items.size") == 2
     for id in each([1, 2], [2, 1]) {
       for reference in ["D1 ", "D1", "d1"] {
-        expect refusal(ship_note(crew, "/sales", reference)) == "reference_taken"
+        expect refusal(ship(crew, :sale, reference, ten_cases)) == "reference_taken"
       }
 
       expect crew.dispatcher.post("/shipments/{id}/cancellation", "").status() == 204
     }
 
-    _ = created(ship_note(crew, "/sales", "D1 "))
-    expect refusal(ship_note(crew, "/sales", "d1")) == "reference_taken"
+    _ = created(ship(crew, :sale, "D1 ", ten_cases))
+    expect refusal(ship(crew, :sale, "d1", ten_cases)) == "reference_taken"
   })
 }
 
@@ -188,7 +189,7 @@ test "a note that was charged twice and filed can be given back once" {
   with_old_books([rate_table, note_charged_twice, file_january], crew => {
     expect cancel(crew, 2, reason).status() == 204
     expect totals(draft(crew)) == "0.00 0.00 -60.00 -60.00"
-    expect refusal(ship_note(crew, "/sales", "d1")) == "reference_taken"
+    expect refusal(ship(crew, :sale, "d1", ten_cases)) == "reference_taken"
   })
 }
 

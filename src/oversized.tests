@@ -8,7 +8,7 @@ import ./access { Role }
 import ./testing/books { with_packaged_beer }
 import ./testing/every_write { use_every_write }
 import ./testing/reports { draft }
-import ./testing/requests { KegFill, export, fill_tank, note, show_proof, table_body }
+import ./testing/requests { KegFill, fill_tank, note, ship, show_proof, table_body }
 import ./testing/scenes { Crew, admin, created, hire, test_keys, with_crew }
 
 with scenarios
@@ -43,11 +43,11 @@ fn expect_too_large(reply: Reply) {
 
 fn due(crew: Crew) -> Text { draft(crew).json_at("due") }
 
-fn sale() -> Text { note("S1", :keg("K2"), "2026-01-05") }
+fn sale() -> Text { note("S1", [:keg("K2")], "2026-01-05") }
 
 test "a proof with a scan pasted into it gets 413, and can be sent again without it" {
   with_packaged_beer(crew => {
-    _ = created(export(crew, "E1", :keg("K1"), "2026-01-05"))
+    _ = created(ship(crew, :export, "E1", [:keg("K1")], "2026-01-05"))
     unproved = crew.dispatcher.get("/shipments/1").body
     scan = json.object().put("document", "a".repeat(300_000)).put("day", "2026-01-08")
     expect_too_large(crew.dispatcher.post("/shipments/1/proof", scan.finish()))
@@ -102,7 +102,7 @@ test "an oversized tank, rate table or account isn't added" {
 
 test "an oversized withdrawal or cancellation leaves an export exempt" {
   with_packaged_beer(crew => {
-    _ = created(export(crew, "E1", :keg("K1"), "2026-01-05"))
+    _ = created(ship(crew, :export, "E1", [:keg("K1")], "2026-01-05"))
     _ = created(show_proof(crew, 1, "2026-01-08"))
     proved = crew.dispatcher.get("/shipments/1").body
     expect_too_large(crew.dispatcher.call("DELETE", "/shipments/1/proof", oversized(`{}`)))

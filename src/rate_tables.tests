@@ -4,7 +4,7 @@ import tasks
 import server/scenarios
 import ./rules/units { Percent }
 import ./testing/books { stock_up }
-import ./testing/requests { file_through, fill_tank, return_keg, set_rate, ship_keg }
+import ./testing/requests { ShipmentKind, file_through, fill_tank, return_keg, set_rate, ship }
 import ./testing/scenes { Crew, created, refusal, test_keys, with_crew }
 
 with scenarios
@@ -32,9 +32,9 @@ test "a table with no bands is refused" {
 test "a corrected table reprices the open period, but not the credit for a filed sale" {
   with_crew(crew => {
     stock_up(crew)
-    _ = created(ship_keg(crew, "/sales", "K1", "2027-01-31"))
+    _ = created(ship(crew, :sale, "S1", [:keg("K1")], "2027-01-31"))
     _ = created(file_through(crew, "2027-01-31"))
-    _ = created(ship_keg(crew, "/sales", "K2", "2027-02-01"))
+    _ = created(ship(crew, :sale, "S2", [:keg("K2")], "2027-02-01"))
     for keg in ["K1", "K2"] { _ = created(return_keg(crew, keg, 10, "2027-02-02")) }
 
     expect set_rate(crew, "2027-02-01", 40).status() == 204
@@ -51,7 +51,7 @@ test "a corrected table reprices the open period, but not the credit for a filed
 test "a removal can't be left with no table" {
   with_crew(crew => {
     stock_up(crew)
-    _ = created(ship_keg(crew, "/sales", "K1", "2027-01-31"))
+    _ = created(ship(crew, :sale, "S1", [:keg("K1")], "2027-01-31"))
     expect refusal(crew.accountant.delete("/rate-tables/2027-01-01")) == "no_rate_table"
   })
 }
@@ -70,7 +70,7 @@ test "a corrected table gives each removal the band for its own strength" {
       keg = "K{abv}"
       run = `{"liters":10,"kegs":[{"keg":"K","liters":10}]}`.replace("K", keg)
       _ = created(crew.brewer.post("/tanks/{fill_tank(crew, keg, 10, abv)}/packagings", run))
-      _ = created(ship_keg(crew, "/sales", keg, "2027-03-01"))
+      _ = created(ship(crew, :sale, keg, [:keg(keg)], "2027-03-01"))
     }
 
     bands: List<Band> = [
@@ -88,9 +88,9 @@ test "a corrected table covers its own days, and not a later table's" {
   with_crew(crew => {
     stock_up(crew)
     _ = set_rate(crew, "2027-02-01", 30)
-    path = each("/sales", "/exports")
-    _ = created(ship_keg(crew, path, "K1", "2027-01-31"))
-    _ = created(ship_keg(crew, path, "K2", "2027-02-01"))
+    kind = each(ShipmentKind.all)
+    _ = created(ship(crew, kind, "S1", [:keg("K1")], "2027-01-31"))
+    _ = created(ship(crew, kind, "S2", [:keg("K2")], "2027-02-01"))
     expect charges(crew) == ["50.00", "75.00"]
 
     expect set_rate(crew, "2027-01-01", 10).status() == 204
@@ -111,7 +111,7 @@ test "a sale that races a corrected table ends up at the corrected rate" {
     statuses = tasks.map_index(2, i => {
       if i == 1 { scenarios.wait(delay) }
       if i == seller {
-        ship_keg(crew, "/sales", "K1", "2027-01-31").status()
+        ship(crew, :sale, "S1", [:keg("K1")], "2027-01-31").status()
       } else {
         set_rate(crew, "2027-01-01", 40).status()
       }

@@ -129,17 +129,25 @@ fn add_shipment(
   correction =
     corrections.record(edit tx, access.ledger_for(dispatcher), dispatcher.id, subject, grounds)
   for keg in new.kegs {
-    ship(edit tx, dispatcher, id, lots.in_known_keg(edit tx, keg), none, terms, correction)
+    add_removal(edit tx, dispatcher, id, lots.in_known_keg(edit tx, keg), none, terms, correction)
   }
 
   for line in new.cases {
-    ship(edit tx, dispatcher, id, lots.find(edit tx, line.lot_id), line.count, terms, correction)
+    add_removal(
+      edit tx,
+      dispatcher,
+      id,
+      lots.find(edit tx, line.lot_id),
+      line.count,
+      terms,
+      correction,
+    )
   }
 
   view(edit tx, id)
 }
 
-fn ship(
+fn add_removal(
   edit tx: Tx,
   dispatcher: Dispatcher,
   id: Id<Shipments>,

@@ -2,9 +2,9 @@ import keys
 import tasks
 import server/scenarios
 import server/test_db
-import ./testing/books { package_cases, stock_up }
+import ./testing/books { package_cases, stock_up, ten_cases }
 import ./testing/requests {
-  file_through, fill_tank, return_keg, send_proof, set_proof_days, set_rate, ship_keg, ship_note,
+  ShipmentKind, file_through, fill_tank, return_keg, send_proof, set_proof_days, set_rate, ship,
 }
 import ./testing/scenes { Crew, created, refusal, test_keys, with_crew }
 
@@ -17,10 +17,10 @@ test "a sale is taxed at its day's rate, and traces to its batch" {
   with_crew(crew => {
     stock_up(crew)
     _ = set_rate(crew, "2027-02-01", 30)
-    expect ship_keg(crew, "/sales", "K1", "2027-01-31").json_at("removals.0.charge.amount")
+    expect ship(crew, :sale, "S1", [:keg("K1")], "2027-01-31").json_at("removals.0.charge.amount")
       == "50.00"
 
-    id = ship_keg(crew, "/sales", "K2", "2027-02-01").int_at("removals.0.id")
+    id = ship(crew, :sale, "S2", [:keg("K2")], "2027-02-01").int_at("removals.0.id")
     removal = crew.accountant.get("/removals/{id}")
     expect removal.text_at("status") == "taxable" and removal.json_at("charge.amount") == "75.00"
     expect removal.text_at("keg") == "K2" and removal.text_at("batch.brews.0.name") == "Pale"
@@ -36,7 +36,8 @@ test "a blend at a band's edge is taxed by its strength to the nearest hundredth
     _ = created(crew.brewer.post("/tanks/{strong}/transfers", transfer))
     one_keg = `{"liters":50,"kegs":[{"keg":"K1","liters":50}]}`
     _ = created(crew.brewer.post("/tanks/{weak}/packagings", one_keg))
-    expect ship_keg(crew, "/sales", "K1", "2027-03-01").json_at("removals.0.charge.amount") == duty
+    expect ship(crew, :sale, "S1", [:keg("K1")], "2027-03-01").json_at("removals.0.charge.amount")
+      == duty
   })
 }
 
@@ -52,17 +53,17 @@ test "a blend at a band's edge is still in that band after a transfer" {
     _ = created(crew.brewer.post("/tanks/{weak}/transfers", part))
     one_keg = `{"liters":50,"kegs":[{"keg":"K1","liters":50}]}`
     _ = created(crew.brewer.post("/tanks/{each(weak, bright)}/packagings", one_keg))
-    expect ship_keg(crew, "/sales", "K1", "2027-03-01").json_at("removals.0.charge.amount")
+    expect ship(crew, :sale, "S1", [:keg("K1")], "2027-03-01").json_at("removals.0.charge.amount")
       == "12.10"
   })
 }
 
 test "nothing leaves without a rate, or before it's packaged" {
   with_crew(crew => {
-    expect refusal(ship_keg(crew, "/sales", "K1", "2027-01-05")) == "no_rate_table"
+    expect refusal(ship(crew, :sale, "S1", [:keg("K1")], "2027-01-05")) == "no_rate_table"
     stock_up(crew)
-    expect refusal(ship_keg(crew, "/sales", "K1", "2027-01-01")) == "out_of_order"
-    expect ship_keg(crew, "/sales", "K9", "2027-01-05").status() == 404
+    expect refusal(ship(crew, :sale, "S2", [:keg("K1")], "2027-01-01")) == "out_of_order"
+    expect ship(crew, :sale, "S3", [:keg("K9")], "2027-01-05").status() == 404
   })
 }
 
@@ -81,28 +82,28 @@ test "cases are sold by count, and a delivery note only once" {
 test "a delivery note isn't charged again for its capitals or the spaces around it" {
   with_crew(crew => {
     package_cases(crew)
-    _ = created(ship_note(crew, "/sales", "D1"))
+    _ = created(ship(crew, :sale, "D1", ten_cases))
     for reference in ["d1", "D1 ", "\tD1\n", "D1\u{a0}"] {
-      for path in ["/sales", "/exports"] {
-        expect refusal(ship_note(crew, path, reference)) == "reference_taken"
+      for kind in ShipmentKind.all {
+        expect refusal(ship(crew, kind, reference, ten_cases)) == "reference_taken"
       }
     }
 
     expect crew.dispatcher.get("/lots").json_at("items.0.on_site") == "540.000"
     expect crew.accountant.get("/duty-returns/draft").json_at("charged") == "60.00"
-    for reference in ["D 1", "D01"] { _ = created(ship_note(crew, "/sales", reference)) }
+    for reference in ["D 1", "D01"] { _ = created(ship(crew, :sale, reference, ten_cases)) }
   })
 }
 
 test "a delivery note is found by any spelling, and is shown as it was typed" {
   with_crew(crew => {
     package_cases(crew)
-    for reference in ["D1", "D 1", "D01"] { _ = created(ship_note(crew, "/sales", reference)) }
+    for reference in ["D1", "D 1", "D01"] { _ = created(ship(crew, :sale, reference, ten_cases)) }
     found = crew.dispatcher.get("/shipments?reference=%20d1")
     expect found.int_at("items.size") == 1 and found.text_at("items.0.reference") == "D1"
 
     expect crew.dispatcher.post("/shipments/1/cancellation", "").status() == 204
-    expect created(ship_note(crew, "/sales", "d1 ")).text_at("reference") == "d1 "
+    expect created(ship(crew, :sale, "d1 ", ten_cases)).text_at("reference") == "d1 "
     both = crew.dispatcher.get("/shipments?reference=D1")
     expect both.int_at("items.size") == 2 and both.int_at("items.0.canceled_by") == 3
     expect both.text_at("items.0.reference") == "D1" and both.text_at("items.1.reference") == "d1 "
@@ -113,7 +114,7 @@ test "a keg's name is matched exactly" {
   with_crew(crew => {
     stock_up(crew)
     for keg in ["k1", "K1 "] {
-      expect ship_keg(crew, "/sales", keg, "2027-01-05").status() == 404
+      expect ship(crew, :sale, keg, [:keg(keg)], "2027-01-05").status() == 404
     }
   })
 }
@@ -121,8 +122,7 @@ test "a keg's name is matched exactly" {
 test "a shipment with one bad line saves nothing" {
   with_crew(crew => {
     stock_up(crew)
-    twice = `{"reference":"D1","customer":"Pub","kegs":["K1","K1"]}`
-    expect refusal(crew.dispatcher.post("/sales", twice)) == "not_in_stock"
+    expect refusal(ship(crew, :sale, "D1", [:keg("K1"), :keg("K1")])) == "not_in_stock"
     expect crew.dispatcher.get("/shipments").int_at("items.size") == 0
     expect crew.dispatcher.get("/lots?keg=K1").json_at("items.0.on_site") == "50.000"
   })
@@ -131,7 +131,8 @@ test "a shipment with one bad line saves nothing" {
 test "when several sales of one keg arrive at once, only one is taxed" {
   with_crew(crew => {
     stock_up(crew)
-    statuses = tasks.map_index(3, i => ship_keg(crew, "/sales", "K1", "2027-01-1{i}").status())
+    statuses =
+      tasks.map_index(3, i => ship(crew, :sale, "S{i}", [:keg("K1")], "2027-01-1{i}").status())
     expect statuses.sorted() == [201, 409, 409]
   })
 }
@@ -155,7 +156,7 @@ test "proof is taken through the deadline, and makes an export exempt" {
   with_crew(crew => {
     stock_up(crew)
     set_proof_days(crew, 10)
-    id = ship_keg(crew, "/exports", "K1", "2027-01-10").int_at("id")
+    id = ship(crew, :export, "E1", [:keg("K1")], "2027-01-10").int_at("id")
     set_proof_days(crew, 100)
 
     expect refusal(send_proof(crew, id, "2027-01-09")) == "out_of_order"
@@ -164,7 +165,7 @@ test "proof is taken through the deadline, and makes an export exempt" {
     expect refusal(send_proof(crew, id, "2027-01-20")) == "already_proved"
     expect count_with(crew, "exempt") == 1 and count_with(crew, "taxable") == 0
 
-    sale = ship_keg(crew, "/sales", "K2", "2027-01-10").int_at("id")
+    sale = ship(crew, :sale, "S1", [:keg("K2")], "2027-01-10").int_at("id")
     expect refusal(send_proof(crew, sale, "2027-01-11")) == "not_an_export"
     expect send_proof(crew, 99, "2027-01-11").status() == 404
   })
@@ -174,7 +175,7 @@ test "an export turns taxable when its deadline passes, with nobody's help" {
   with_crew(crew => {
     stock_up(crew)
     set_proof_days(crew, 1)
-    export = ship_keg(crew, "/exports", "K1", "2027-02-28")
+    export = ship(crew, :export, "E1", [:keg("K1")], "2027-02-28")
     expect export.text_at("removals.0.status") == "awaiting_proof"
     expect count_with(crew, "awaiting_proof") == 1 and count_with(crew, "taxable") == 0
 
@@ -187,13 +188,12 @@ test "an export turns taxable when its deadline passes, with nobody's help" {
 test "a canceled shipment owes nothing, and can be entered again" {
   with_crew(crew => {
     stock_up(crew)
-    note = `{"reference":"D1","customer":"Pub","kegs":["K1"],"day":"2027-01-20"}`
-    id = crew.dispatcher.post(each("/sales", "/exports"), note).int_at("id")
+    id = ship(crew, each(ShipmentKind.all), "D1", [:keg("K1")], "2027-01-20").int_at("id")
     expect crew.dispatcher.post("/shipments/{id}/cancellation", "").status() == 204
     expect refusal(crew.dispatcher.post("/shipments/{id}/cancellation", "")) == "shipment_canceled"
     expect refusal(send_proof(crew, id, "2027-01-20")) == "shipment_canceled"
 
-    _ = created(crew.dispatcher.post("/sales", note.replace("01-20", "01-19")))
+    _ = created(ship(crew, :sale, "D1", [:keg("K1")], "2027-01-19"))
     expect file_through(crew, "2027-01-31").json_at("due") == "50.00"
   })
 }
@@ -201,8 +201,8 @@ test "a canceled shipment owes nothing, and can be entered again" {
 test "a shipment can't be canceled once it's filed, or a keg of it is back" {
   with_crew(crew => {
     stock_up(crew)
-    _ = created(ship_keg(crew, "/sales", "K1", "2027-01-31"))
-    _ = created(ship_keg(crew, "/sales", "K2", "2027-02-01"))
+    _ = created(ship(crew, :sale, "S1", [:keg("K1")], "2027-01-31"))
+    _ = created(ship(crew, :sale, "S2", [:keg("K2")], "2027-02-01"))
     _ = created(file_through(crew, "2027-01-31"))
     _ = created(return_keg(crew, "K2", 0, "2027-02-02"))
     expect refusal(crew.dispatcher.post("/shipments/1/cancellation", "")) == "period_filed"

@@ -1,5 +1,4 @@
 // Undoing a keg return. The duty comes to 1.00 a liter.
-import json
 import keys
 import server/scenarios { Reply }
 import server/test_db
@@ -7,8 +6,7 @@ import ./rules/units { Liters }
 import ./testing/books { fill, with_packaged_beer }
 import ./testing/reports { as_filed, draft, entries, refusal_to, total_due, totals }
 import ./testing/requests {
-  CaseLine, cancel, come_back, export, file_through, put_table, reason, sell, show_proof,
-  undo_return,
+  cancel, come_back, file_through, put_table, reason, ship, show_proof, undo_return,
 }
 import ./testing/scenes { Crew, admin, created, race, refusal, test_keys }
 
@@ -26,14 +24,8 @@ const k3 = 4
 
 fn with_kegs_out(scene: fn(Crew)) {
   with_packaged_beer(crew => {
-    sale = json.object()
-      .put("reference", "S1")
-      .put("customer", "Pub")
-      .put("day", "2026-01-05")
-      .put("kegs", ["K1", "K2"])
-      .put("cases", [CaseLine { lot_id: 4, count: 1 }])
-    _ = created(crew.dispatcher.post("/sales", sale.finish()))
-    _ = created(export(crew, "E1", :keg("K3"), "2026-01-08"))
+    _ = created(ship(crew, :sale, "S1", [:keg("K1"), :keg("K2"), :cases(4, 1)], "2026-01-05"))
+    _ = created(ship(crew, :export, "E1", [:keg("K3")], "2026-01-08"))
     expect january_totals(crew) == "156.00 0.00 0.00 156.00"
     scene(crew)
   })
@@ -88,7 +80,7 @@ test "the wrong empty is out again, so it can't be filled or sold" {
     expect undo_return(crew, k1).status() == 204
     expect january_due(crew) == "156.00"
     expect refusal(fill(crew, "K1", "2026-01-21")) == "keg_in_use"
-    expect refusal(sell(crew, "S2", :keg("K1"), "2026-01-21")) == "not_in_stock"
+    expect refusal(ship(crew, :sale, "S2", [:keg("K1")], "2026-01-21")) == "not_in_stock"
 
     _ = come_back(crew, "K2", 0, "2026-01-20")
     _ = created(fill(crew, "K2", "2026-01-21"))
@@ -127,12 +119,12 @@ test "a shipment can be canceled once its keg's return is undone" {
 test "a sale that's canceled after an undo can be moved to an earlier day, and gets its rate" {
   with_packaged_beer(crew => {
     expect put_table(crew, "2026-01-10", 25).status() == 204
-    sale = created(sell(crew, "S1", :keg("K1"), "2026-01-15")).int_at("id")
+    sale = created(ship(crew, :sale, "S1", [:keg("K1")], "2026-01-15")).int_at("id")
     expect undo_return(crew, come_back(crew, "K1", 0, "2026-01-20").int_at("id")).status() == 204
     expect crew.accountant.get("/lots?keg=K1").text_at("items.0.since") == "2026-01-02"
 
     expect cancel(crew, sale).status() == 204
-    moved = created(sell(crew, "S1", :keg("K1"), "2026-01-05"))
+    moved = created(ship(crew, :sale, "S1", [:keg("K1")], "2026-01-05"))
     expect moved.json_at("removals.0.charge.amount") == "50.00"
   })
 }
@@ -140,14 +132,14 @@ test "a sale that's canceled after an undo can be moved to an earlier day, and g
 test "a sale still can't be moved to before its keg was back from the trip before" {
   with_packaged_beer(crew => {
     expect put_table(crew, "2026-01-10", 25).status() == 204
-    _ = created(sell(crew, "S1", :keg("K2"), "2026-01-05"))
+    _ = created(ship(crew, :sale, "S1", [:keg("K2")], "2026-01-05"))
     _ = come_back(crew, "K2", 20, "2026-01-08")
-    sale = created(sell(crew, "S2", :keg("K2"), "2026-01-15")).int_at("id")
+    sale = created(ship(crew, :sale, "S2", [:keg("K2")], "2026-01-15")).int_at("id")
     expect undo_return(crew, come_back(crew, "K2", 0, "2026-01-20").int_at("id")).status() == 204
     expect cancel(crew, sale).status() == 204
 
-    expect refusal(sell(crew, "S2", :keg("K2"), "2026-01-07")) == "out_of_order"
-    moved = created(sell(crew, "S2", :keg("K2"), "2026-01-08"))
+    expect refusal(ship(crew, :sale, "S2", [:keg("K2")], "2026-01-07")) == "out_of_order"
+    moved = created(ship(crew, :sale, "S2", [:keg("K2")], "2026-01-08"))
     expect moved.json_at("removals.0.charge.amount") == "20.00"
   })
 }
@@ -188,7 +180,7 @@ test "only a dispatcher undoes a return, and only one that's there" {
 test "a return stays while its beer has left again, even if all of it is back" {
   with_kegs_out(crew => {
     _ = come_back(crew, "K1", 20, "2026-01-20")
-    s2 = created(sell(crew, "S2", :keg("K1"), "2026-01-20")).int_at("id")
+    s2 = created(ship(crew, :sale, "S2", [:keg("K1")], "2026-01-20")).int_at("id")
     expect refusal_to_undo(crew, k1) == "keg_used_since"
     second_trip = come_back(crew, "K1", 20, "2026-01-20").int_at("id")
     expect refusal_to_undo(crew, k1) == "keg_used_since"
@@ -215,7 +207,7 @@ test "a return stays once its keg is refilled, even if that's back and empty too
     _ = come_back(crew, "K1", 0, "2026-01-20")
     _ = created(fill(crew, "K1", "2026-01-20"))
     expect refusal_to_undo(crew, k1) == "keg_used_since"
-    _ = created(sell(crew, "S2", :keg("K1"), "2026-01-20"))
+    _ = created(ship(crew, :sale, "S2", [:keg("K1")], "2026-01-20"))
     expect refusal_to_undo(crew, k1) == "keg_used_since"
     second_trip = come_back(crew, "K1", 0, "2026-01-20").int_at("id")
     expect refusal_to_undo(crew, k1) == "keg_used_since"
@@ -265,7 +257,7 @@ test "a write-off from before the keg left is no obstacle" {
   with_kegs_out(crew => {
     _ = come_back(crew, "K1", 20, "2026-01-20")
     _ = created(crew.brewer.post("/lots/1/write-offs", `{"liters":5,"day":"2026-01-20"}`))
-    _ = created(sell(crew, "S2", :keg("K1"), "2026-01-20"))
+    _ = created(ship(crew, :sale, "S2", [:keg("K1")], "2026-01-20"))
     expect undo_return(crew, come_back(crew, "K1", 10, "2026-01-20").int_at("id")).status() == 204
     expect january_totals(crew) == "171.00 20.00 0.00 151.00"
   })
@@ -275,7 +267,7 @@ test "a late shipment's keg return is undone like any other, and its correction 
   with_kegs_out(crew => {
     _ = created(fill(crew, "K4", "2026-01-10"))
     _ = created(file_through(crew, "2026-01-31"))
-    sale = created(sell(crew, "S2", :keg("K4"), "2026-01-28", reason))
+    sale = created(ship(crew, :sale, "S2", [:keg("K4")], "2026-01-28", reason))
     id = come_back(crew, "K4", 10, "2026-02-03").int_at("id")
     expect undo_return(crew, id).status() == 204
     expect totals(draft(crew)) == "0.00 0.00 50.00 50.00"
@@ -310,7 +302,7 @@ table Use   | liters: Liters | refused: Str   | due: Str {
 
 fn Use.send(self, crew: Crew) -> Reply {
   match self {
-    :sale => sell(crew, "S2", :keg("K1"), "2026-01-21")
+    :sale => ship(crew, :sale, "S2", [:keg("K1")], "2026-01-21")
     :write_off => crew.brewer.post("/lots/1/write-offs", `{"liters":1,"day":"2026-01-21"}`)
     :refill => fill(crew, "K1", "2026-01-21")
   }

@@ -5,9 +5,7 @@ import server/scenarios { Reply }
 import ./rules/units { Liters }
 import ./testing/books { fill, with_packaged_beer }
 import ./testing/reports { as_filed, draft, refusal_to, totals }
-import ./testing/requests {
-  CaseLine, cancel, come_back, file_through, sell, undo_return, undo_write_off,
-}
+import ./testing/requests { cancel, come_back, file_through, ship, undo_return, undo_write_off }
 import ./testing/scenes { Crew, admin, created, race, refusal, test_keys }
 
 with scenarios
@@ -44,7 +42,7 @@ test "a mistyped write-off is undone, and the keg's sale is charged for what was
   with_packaged_beer(crew => {
     mistyped = write_off(crew, k1, 40, "2026-01-03")
     expect explain(crew, mistyped).status() == 204
-    sale = created(sell(crew, "S1", :keg("K1"), "2026-01-05")).int_at("id")
+    sale = created(ship(crew, :sale, "S1", [:keg("K1")], "2026-01-05")).int_at("id")
     expect draft(crew).json_at("due") == "10.00"
     expect refusal_to_undo(crew, mistyped) == "keg_used_since"
 
@@ -55,7 +53,7 @@ test "a mistyped write-off is undone, and the keg's sale is charged for what was
     expect undo_write_off(crew, mistyped).status() == 404
 
     _ = write_off(crew, k1, 4, "2026-01-03")
-    _ = created(sell(crew, "S1", :keg("K1"), "2026-01-05"))
+    _ = created(ship(crew, :sale, "S1", [:keg("K1")], "2026-01-05"))
     statement = draft(crew)
     expect statement.json_at("due") == "46.00" and statement.int_at("excessive_losses.size") == 1
     expect statement.json_at("excessive_losses.0.lost") == "4.000"
@@ -65,7 +63,7 @@ test "a mistyped write-off is undone, and the keg's sale is charged for what was
 
 test "a mistyped keg return can be undone once the write-off after it is" {
   with_packaged_beer(crew => {
-    _ = created(sell(crew, "S1", :keg("K1"), "2026-01-05"))
+    _ = created(ship(crew, :sale, "S1", [:keg("K1")], "2026-01-05"))
     removal = come_back(crew, "K1", 40, "2026-01-20").int_at("id")
     expect undo_write_off(crew, write_off(crew, k1, 4, "2026-01-21")).status() == 204
     expect stock(crew, k1) == "40.000 0.000 2026-01-20"
@@ -83,9 +81,7 @@ test "a brewer undoes write-offs of cases in any order, and a keg's from the las
   with_packaged_beer(crew => {
     (six, twelve) =
       (write_off(crew, cases, 6, "2026-01-10"), write_off(crew, cases, 12, "2026-01-11"))
-    sale = json.object().put("reference", "S1").put("customer", "Pub").put("day", "2026-01-12")
-    one_case = [CaseLine { lot_id: cases, count: 1 }]
-    _ = created(crew.dispatcher.post("/sales", sale.put("cases", one_case).finish()))
+    _ = created(ship(crew, :sale, "S1", [:cases(cases, 1)], "2026-01-12"))
     for other in [crew.dispatcher, crew.accountant, admin()] {
       expect other.delete("/losses/{six}").status() == 403
     }
@@ -134,7 +130,7 @@ fn Step.enter(self, crew: Crew) -> Int? {
     }
     :ship if on_site > 0 => {
       reference = "S{crew.brewer.get("/shipments").int_at("items.size")}"
-      created(sell(crew, reference, :keg("K1"), "2026-01-10")).int_at("id")
+      created(ship(crew, :sale, reference, [:keg("K1")], "2026-01-10")).int_at("id")
     }
     :come_back(is_full) if is_out => {
       trips = crew.brewer.get("/removals?lot_id={lot_id}")
@@ -179,7 +175,7 @@ test "a keg's write-off is undone without a trace just when it's the last record
 test "a write-off stays if its keg has been out and back on the same day with all its beer" {
   with_packaged_beer(crew => {
     loss = write_off(crew, k1, 10, "2026-01-10")
-    sale = created(sell(crew, "S1", :keg("K1"), "2026-01-10")).int_at("id")
+    sale = created(ship(crew, :sale, "S1", [:keg("K1")], "2026-01-10")).int_at("id")
     removal = come_back(crew, "K1", 40, "2026-01-10").int_at("id")
     expect refusal_to_undo(crew, loss) == "keg_used_since"
 
@@ -200,7 +196,7 @@ test "a filed write-off stays, whatever the body says and even if its keg has be
     before = as_filed(crew)
     with_reason = crew.brewer.call("DELETE", "/losses/{filed}", `{"correction":"Why"}`)
     expect refusal(with_reason) == "period_filed"
-    _ = created(sell(crew, "S1", :keg("K1"), "2026-02-01"))
+    _ = created(ship(crew, :sale, "S1", [:keg("K1")], "2026-02-01"))
     expect refusal_to_undo(crew, filed) == "period_filed"
 
     expect undo_write_off(crew, open).status() == 204
@@ -228,8 +224,10 @@ test "a keg that's sold as its write-off is undone is charged for the beer that 
   set_time_limit(5m)
   with_packaged_beer(crew => {
     loss = write_off(crew, k1, 40, "2026-01-03")
-    replies =
-      race(() => undo_write_off(crew, loss), () => sell(crew, "S1", :keg("K1"), "2026-01-05"))
+    replies = race(
+      () => undo_write_off(crew, loss),
+      () => ship(crew, :sale, "S1", [:keg("K1")], "2026-01-05"),
+    )
     charged = created(replies[1]).json_at("removals.0.charge.amount")
     if replies[0].status() == 204 {
       expect charged == "50.00" and stock(crew, k1) == "0.000 0.000 2026-01-02"

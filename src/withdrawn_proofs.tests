@@ -7,8 +7,8 @@ import ./rules/units { Money, Volume }
 import ./testing/books { fill, with_packaged_beer }
 import ./testing/reports { as_filed, draft, entries, lines, refusal_to, total_due, totals }
 import ./testing/requests {
-  cancel, come_back, export, file_through, put_table, reason, sell, set_proof_days, ship_kegs,
-  show_proof, withdraw_proof,
+  cancel, come_back, file_through, put_table, reason, set_proof_days, ship, show_proof,
+  withdraw_proof,
 }
 import ./testing/scenes { Crew, admin, created, race, refusal, test_keys }
 
@@ -21,7 +21,7 @@ fn refusal_to_withdraw(crew: Crew, id: Int, correction: Str? = none) -> Text {
 
 test "the wrong proof is withdrawn, even once a keg is refilled, and the right one is then taken" {
   with_packaged_beer(crew => {
-    e1 = created(ship_kegs(crew, "/exports", ["K1", "K2"], "2026-01-05")).int_at("id")
+    e1 = created(ship(crew, :export, "E1", [:keg("K1"), :keg("K2")], "2026-01-05")).int_at("id")
     _ = created(show_proof(crew, e1, "2026-01-08"))
     _ = come_back(crew, "K1", 20, "2026-01-12")
     _ = come_back(crew, "K2", 0, "2026-01-20")
@@ -44,16 +44,16 @@ test "the wrong proof is withdrawn, even once a keg is refilled, and the right o
 
     _ = created(show_proof(crew, e1, "2026-01-14"))
     expect totals(draft(crew)) == "0.00 0.00 0.00 0.00"
-    sale = created(sell(crew, "S1", :keg("K3"), "2026-01-05")).int_at("id")
+    sale = created(ship(crew, :sale, "S1", [:keg("K3")], "2026-01-05")).int_at("id")
     expect refusal_to_withdraw(crew, sale) == "not_proved"
   })
 }
 
 test "a charge that comes back on a filed day is a correction, and one on an open day isn't" {
   with_packaged_beer(crew => {
-    e1 = created(export(crew, "E1", :keg("K1"), "2026-01-05")).int_at("id")
+    e1 = created(ship(crew, :export, "E1", [:keg("K1")], "2026-01-05")).int_at("id")
     _ = created(show_proof(crew, e1, "2026-01-08"))
-    e2 = created(export(crew, "E2", :keg("K2"), "2026-01-25")).int_at("id")
+    e2 = created(ship(crew, :export, "E2", [:keg("K2")], "2026-01-25")).int_at("id")
     _ = created(show_proof(crew, e2, "2026-01-28"))
     expect created(file_through(crew, "2026-01-31")).json_at("due") == "0.00"
     filed = as_filed(crew)
@@ -76,7 +76,7 @@ test "a charge that comes back on a filed day is a correction, and one on an ope
 
 // Exports K1 as shipment 1, whose charge would be on January 16, and gives it proof.
 fn prove_k1(crew: Crew) {
-  _ = created(export(crew, "E1", :keg("K1"), "2026-01-05"))
+  _ = created(ship(crew, :export, "E1", [:keg("K1")], "2026-01-05"))
   _ = created(show_proof(crew, 1, "2026-01-08"))
 }
 
@@ -88,7 +88,7 @@ fn stored_rows() -> List<List<Text?>> {
 
 test "a withdrawal leaves the export's rows as they were, whatever the days for proof are now" {
   with_packaged_beer(crew => {
-    _ = created(export(crew, "E1", :keg("K1"), "2026-01-05"))
+    _ = created(ship(crew, :export, "E1", [:keg("K1")], "2026-01-05"))
     before = stored_rows()
     _ = created(show_proof(crew, 1, "2026-01-08"))
     set_proof_days(crew, 90)
@@ -101,7 +101,7 @@ test "a withdrawal leaves the export's rows as they were, whatever the days for 
 test "an unknown or a canceled shipment has no proof to withdraw, even on a filed day" {
   with_packaged_beer(crew => {
     prove_k1(crew)
-    unproved = created(export(crew, "E2", :keg("K2"), "2026-01-05")).int_at("id")
+    unproved = created(ship(crew, :export, "E2", [:keg("K2")], "2026-01-05")).int_at("id")
     _ = created(file_through(crew, "2026-01-31"))
     expect cancel(crew, 1, reason).status() == 204
     given: Str? = each(none, reason)
@@ -139,7 +139,7 @@ test "a withdrawal's body is read as a cancellation's is" {
 
 test "proof that's given and withdrawn again and again leaves one charge, at the corrected rate" {
   with_packaged_beer(crew => {
-    id = created(ship_kegs(crew, "/exports", ["K1", "K2"], "2026-01-05")).int_at("id")
+    id = created(ship(crew, :export, "E1", [:keg("K1"), :keg("K2")], "2026-01-05")).int_at("id")
     _ = come_back(crew, "K1", 50, "2026-01-15")  // It's in time, so it has no charge.
     _ = come_back(crew, "K2", 20, "2026-01-20")
     expect created(file_through(crew, "2026-01-31")).json_at("due") == "30.00"

@@ -6,9 +6,9 @@ import random
 import sim
 import tasks
 import server/scenarios
-import ../testing/books { package_cases }
+import ../testing/books { package_cases, ten_cases }
 import ../testing/reports { list }
-import ../testing/requests { ship_note }
+import ../testing/requests { ShipmentKind, ship }
 import ../testing/scenes { refusal, test_keys, with_crew }
 import ./diary { Diary }
 
@@ -61,7 +61,7 @@ test "a delivery note stands on one shipment at a time, however it's spelled" (s
       }
 
       reference = spell(edit diary, note)
-      reply = ship_note(crew, diary.pick<Text>(["/sales", "/exports"]), reference)
+      reply = ship(crew, diary.pick(ShipmentKind.all), reference, ten_cases)
       is_taken = shipments.any(made => made.canceled_by is none)
       if diary.is_accepted("shipment", reply, [(is_taken, "reference_taken")]) {
         shipments.push(Shipment { id: reply.int_at("id"), reference })
@@ -83,7 +83,7 @@ test "of dispatchers who enter one note at once, just one gets it" (seed: sim.Se
       delay = diary.pick([0ms, 0ms, 1ms])
       replies = tasks.map_index(4, at => {
         scenarios.wait(delay * at)
-        ship_note(crew, if at % 2 == 0 { "/sales" } else { "/exports" }, references[at])
+        ship(crew, if at % 2 == 0 { :sale } else { :export }, references[at], ten_cases)
       })
 
       refused = replies.filter(reply => reply.status() != 201)

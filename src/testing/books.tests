@@ -1,7 +1,7 @@
 // Books for tests to start from, with beer packaged and nothing shipped.
 import json
 import server/scenarios { Reply }
-import ./requests { CaseRun, KegFill, fill_tank, put_table, set_proof_days, set_rate }
+import ./requests { CaseRun, Item, KegFill, fill_tank, put_table, set_proof_days, set_rate }
 import ./scenes { Crew, created, with_crew }
 
 // Packages 5% beer on January 2: kegs K1 and K2 of 50 liters, and lot 3, of ten 10-liter cases.
@@ -20,6 +20,9 @@ pub fn package_cases(crew: Crew) {
   run = `{"liters":600,"cases":[{"liters_each":6,"count":100}]}`
   _ = created(crew.brewer.post("/tanks/{fill_tank(crew, "Pale", 600, 5)}/packagings", run))
 }
+
+// What each delivery note has in the tests that start from `package_cases`.
+pub const ten_cases: List<Item> = [:cases(1, 10)]
 
 // Lots 1 to 3 are kegs K1 to K3, of 50 liters, and lot 4 is ten 6-liter cases. All were filled on
 // January 2, 2026. An export has 10 days for its proof.

@@ -2,8 +2,8 @@
 import json
 import server/access_test
 import ./requests {
-  CaseLine, CaseRun, KegFill, file_through, fill_tank, return_keg, send_proof, set_proof_days,
-  set_rate, ship_keg, ship_kegs, undo_return, undo_write_off,
+  CaseRun, KegFill, file_through, fill_tank, return_keg, send_proof, set_proof_days, set_rate, ship,
+  undo_return, undo_write_off,
 }
 import ./scenes { Crew, created }
 
@@ -41,20 +41,17 @@ pub fn use_every_write(crew: Crew, name: Str) {
   loss = created(crew.brewer.post("/lots/{cases}/write-offs", `{"liters":1}`)).int_at("id")
   expect crew.brewer.put("/losses/{loss}/explanation", `{"text":"It broke."}`).status() == 204
 
-  mistake = json.object()
-    .put("reference", "D1")
-    .put("customer", "Shop")
-    .put("cases", [CaseLine { lot_id: cases, count: 1 }])
-  sale = created(crew.dispatcher.post("/sales", mistake.finish())).int_at("id")
+  sale = created(ship(crew, :sale, "D1", [:cases(cases, 1)])).int_at("id")
   expect crew.dispatcher.post("/shipments/{sale}/cancellation", `{"correction":"A slip."}`).status()
     == 204
-  _ = created(ship_kegs(crew, "/sales", [kegs[0].keg, kegs[1].keg], "2027-03-01"))
+  _ = created(ship(crew, :sale, "{name} S1", [:keg(kegs[0].keg), :keg(kegs[1].keg)], "2027-03-01"))
   mistyped = created(return_keg(crew, kegs[0].keg, 9, "2027-03-01")).int_at("id")
   expect undo_return(crew, mistyped).status() == 204
   _ = created(return_keg(crew, kegs[0].keg, 5, "2027-03-01"))
-  export = created(ship_kegs(crew, "/exports", [kegs[2].keg, kegs[3].keg], "2027-03-01"))
+  export =
+    created(ship(crew, :export, "{name} E1", [:keg(kegs[2].keg), :keg(kegs[3].keg)], "2027-03-01"))
   _ = created(send_proof(crew, export.int_at("id"), "2027-03-01"))
   expect crew.dispatcher.delete("/shipments/{export.int_at("id")}/proof").status() == 204
   _ = created(send_proof(crew, export.int_at("id"), "2027-03-01"))
-  _ = created(ship_keg(crew, "/exports", kegs[4].keg, "2027-03-01"))
+  _ = created(ship(crew, :export, "{name} E2", [:keg(kegs[4].keg)], "2027-03-01"))
 }

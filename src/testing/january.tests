@@ -2,7 +2,7 @@
 import json
 import ./reports { as_filed, draft, entries, lines, total_due, totals }
 import ./requests {
-  CaseRun, KegFill, export, file_through, put_table, reason, return_keg, sell, set_proof_days,
+  CaseRun, KegFill, file_through, put_table, reason, return_keg, set_proof_days, ship,
 }
 import ./scenes { Crew, created, with_crew }
 
@@ -11,6 +11,8 @@ pub const s1 = 1
 pub const s2 = 2
 pub const e1 = 3
 pub const e2 = 4
+
+pub const case_lot = 5
 
 // Changes January's table to 21, files February, and changes it to 19. `pause` follows each write.
 pub fn correct_the_table_twice(crew: Crew, pause: fn()) {
@@ -69,11 +71,11 @@ fn set_up(crew: Crew) {
     .put("cases", [CaseRun { liters_each: 6, count: 100 }])
   _ = created(crew.brewer.post("/tanks/1/packagings", run.finish()))
 
-  _ = created(sell(crew, "S1", :keg("K1"), "2026-01-05"))
+  _ = created(ship(crew, :sale, "S1", [:keg("K1")], "2026-01-05"))
   _ = created(return_keg(crew, "K1", 20, "2026-01-20"))
-  _ = created(sell(crew, "S2", :cases(10), "2026-01-06"))
-  _ = created(export(crew, "E1", :keg("K2"), "2026-01-08"))
-  _ = created(export(crew, "E2", :keg("K3"), "2026-01-25"))
+  _ = created(ship(crew, :sale, "S2", [:cases(case_lot, 10)], "2026-01-06"))
+  _ = created(ship(crew, :export, "E1", [:keg("K2")], "2026-01-08"))
+  _ = created(ship(crew, :export, "E2", [:keg("K3")], "2026-01-25"))
   expect totals(created(file_through(crew, "2026-01-31"))) == "160.00 20.00 0.00 140.00"
 }
 

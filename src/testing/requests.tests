@@ -10,9 +10,12 @@ pub data KegFill is Json { keg: Text, liters: Liters }
 pub data CaseRun is Json { liters_each: Liters, count: Int }
 pub data CaseLine is Json { lot_id: Int, count: Int }
 
-pub const case_lot = 5
-
 pub const reason: Str = "Note found in the van"
+
+// With no day, the record is today's.
+fn dated(day: Str?) -> json.Writer {
+  if day is some(given) { json.object().put("day", given) } else { json.object() }
+}
 
 fn with_reason(take body: json.Writer, correction: Str?) -> Text {
   if correction is some(text) { body.put("correction", text).finish() } else { body.finish() }
@@ -34,46 +37,38 @@ pub fn fill_tank(crew: Crew, name: Str, liters: Liters, abv: Percent) -> Int {
 
 pub fn undo_write_off(crew: Crew, loss_id: Int) -> Reply { crew.brewer.delete("/losses/{loss_id}") }
 
-// `path` is /sales or /exports.
-pub fn ship_kegs(crew: Crew, path: Str, kegs: List<Text>, day: Str) -> Reply {
-  body = json.object().put("reference", "{kegs.join(", ")} on {day}").put("customer", "The Crown")
-  crew.dispatcher.post(path, body.put("kegs", kegs).put("day", day).finish())
+pub table ShipmentKind | path: Str {
+  sale                 | "/sales"
+  export               | "/exports"
 }
 
-pub fn ship_keg(crew: Crew, path: Str, keg: Str, day: Str) -> Reply {
-  ship_kegs(crew, path, [keg], day)
-}
+pub type Item = keg(Text) | cases(lot_id: Int, count: Int)
 
-// Ships ten cases of lot 1 on that delivery note.
-pub fn ship_note(crew: Crew, path: Str, reference: Str) -> Reply {
-  body = json.object().put("reference", reference).put("customer", "Shop")
-  crew.dispatcher.post(path, body.put("cases", [CaseLine { lot_id: 1, count: 10 }]).finish())
-}
-
-pub type Goods = keg(Text) | cases(Int)
-
-pub fn note(reference: Str, goods: Goods, day: Str, correction: Str? = none) -> Text {
-  head = json.object().put("reference", reference).put("customer", "Pub").put("day", day)
-  body = match goods {
-    :keg(name) => head.put("kegs", [name])
-    :cases(count) => head.put("cases", [CaseLine { lot_id: case_lot, count }])
+// A shipment's body. It leaves out the kegs or the cases if there are none.
+pub fn note(reference: Str, items: [Item], day: Str? = none, correction: Str? = none) -> Text {
+  var kegs = List<Text>(), cases = List<CaseLine>()
+  for item in items {
+    match item {
+      :keg(name) => kegs.push(name)
+      :cases(lot_id, count) => cases.push(CaseLine { lot_id, count })
+    }
   }
 
+  var body = dated(day).put("reference", reference).put("customer", "Pub")
+  if not kegs.is_empty() { body = body.put("kegs", kegs) }
+  if not cases.is_empty() { body = body.put("cases", cases) }
   with_reason(body, correction)
 }
 
-pub fn sell(crew: Crew, reference: Str, goods: Goods, day: Str, correction: Str? = none) -> Reply {
-  crew.dispatcher.post("/sales", note(reference, goods, day, correction))
-}
-
-pub fn export(
+pub fn ship(
   crew: Crew,
+  kind: ShipmentKind,
   reference: Str,
-  goods: Goods,
-  day: Str,
+  items: [Item],
+  day: Str? = none,
   correction: Str? = none,
 ) -> Reply {
-  crew.dispatcher.post("/exports", note(reference, goods, day, correction))
+  crew.dispatcher.post(kind.path, note(reference, items, day, correction))
 }
 
 pub fn send_proof(crew: Crew, shipment_id: Int, day: Str) -> Reply {
