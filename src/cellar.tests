@@ -1,9 +1,8 @@
-import json
 import keys
 import tasks
 import server/scenarios { Reply }
 import ./testing/requests { fill_tank }
-import ./testing/scenes { Crew, created, refusal, test_keys, with_crew }
+import ./testing/scenes { created, refusal, test_keys, with_crew }
 
 with scenarios
 with Keys, keys.KeyChecks = test_keys()
@@ -51,18 +50,13 @@ test "today is the day in the brewery's time zone" {
   })
 }
 
-fn pump(crew: Crew, from: Int, to: Int, liters: Liters, lost: Liters = 0) -> Reply {
-  body = json.object().put("to_tank_id", to).put("liters", liters).put("lost", lost)
-  crew.brewer.post("/tanks/{from}/transfers", body.finish())
-}
-
 test "mixing two batches makes a blend that traces to every brew in it" {
   with_crew(crew => {
     pale = fill_tank(crew, "Pale", 300, 4)
     stout = fill_tank(crew, "Stout", 500, 8)
     sour = fill_tank(crew, "Sour", 100, 3)
 
-    blend = created(pump(crew, stout, pale, 102, lost: 2))
+    blend = created(requests.transfer(crew, stout, pale, 102, lost: 2))
     expect blend.json_at("from.liters") == "398.000"
     expect blend.json_at("to") == `{"id":1,"name":"Pale","batch_id":4,"liters":400.000,"abv":5.00}`
 
@@ -70,7 +64,9 @@ test "mixing two batches makes a blend that traces to every brew in it" {
     expect crew.accountant.get("/batches/4").json_at("parts")
       == `[{"batch_id":1,"liters":300.000},{"batch_id":2,"liters":100.000}]`
 
-    batch = crew.accountant.get("/batches/{pump(crew, pale, sour, 50).int_at("to.batch_id")}")
+    batch = crew.accountant.get(
+      "/batches/{requests.transfer(crew, pale, sour, 50).int_at("to.batch_id")}"
+    )
     expect batch.json_at("parts")
       == `[{"batch_id":3,"liters":100.000},{"batch_id":4,"liters":50.000}]`
     expect batch.int_at("brews.size") == 3 and batch.text_at("brews.1.name") == "Stout"
@@ -81,20 +77,21 @@ test "a batch that's split and joined again is the same batch" {
   with_crew(crew => {
     full = fill_tank(crew, "FV1", 100, 5)
     spare = crew.brewer.post("/tanks", `{"name":"BT1"}`).int_at("id")
-    expect pump(crew, full, spare, 40).int_at("to.batch_id") == 1
-    expect pump(crew, full, spare, 60).int_at("to.batch_id") == 1
-    expect refusal(pump(crew, full, spare, 1)) == "tank_empty"
-    expect pump(crew, spare, spare, 1).status() == 400
-    expect pump(crew, spare, full, 1, lost: 1).status() == 400
-    expect pump(crew, spare, 99, 1).status() == 404
+    expect requests.transfer(crew, full, spare, 40).int_at("to.batch_id") == 1
+    expect requests.transfer(crew, full, spare, 60).int_at("to.batch_id") == 1
+    expect refusal(requests.transfer(crew, full, spare, 1)) == "tank_empty"
+    expect requests.transfer(crew, spare, spare, 1).status() == 400
+    expect requests.transfer(crew, spare, full, 1, lost: 1).status() == 400
+    expect requests.transfer(crew, spare, 99, 1).status() == 404
   })
 }
 
 test "a transfer's loss is excessive only above the allowance" {
   with_crew(crew => {
     (from, to) = (fill_tank(crew, "FV1", 500, 5), fill_tank(crew, "FV2", 1, 5))
-    expect pump(crew, from, to, 100, lost: 2).json_at("loss.is_excessive") == "false"
-    expect pump(crew, from, to, 100, lost: 2.001).json_at("loss.is_excessive") == "true"
+    expect requests.transfer(crew, from, to, 100, lost: 2).json_at("loss.is_excessive") == "false"
+    expect requests.transfer(crew, from, to, 100, lost: 2.001).json_at("loss.is_excessive")
+      == "true"
     expect crew.brewer.get("/losses?is_excessive=true").int_at("items.size") == 1
   })
 }
@@ -103,7 +100,7 @@ test "two transfers at once can't take the same beer" {
   with_crew(crew => {
     from = fill_tank(crew, "FV1", 100, 5)
     targets = [fill_tank(crew, "FV2", 1, 5), fill_tank(crew, "FV3", 1, 5)]
-    statuses = tasks.map_index(2, i => pump(crew, from, targets[i], 60).status())
+    statuses = tasks.map_index(2, i => requests.transfer(crew, from, targets[i], 60).status())
     expect statuses.sorted() == [201, 409]
     expect crew.brewer.get("/tanks/{from}").json_at("liters") == "40.000"
   })

@@ -5,8 +5,8 @@ import ./rules/units { Money }
 import ./testing/january { case_lot, correct_the_table_twice, e1, e2, s1, s2, with_january }
 import ./testing/reports { draft, entries, lines, total_due, totals }
 import ./testing/requests {
-  Item, ShipmentKind, cancel, file_through, note, put_table, reason, return_keg, set_proof_days,
-  ship, show_proof, table_body,
+  Item, ShipmentKind, cancel, delete_table, file_through, note, one_band, put_table, reason,
+  return_keg, send_proof, set_proof_days, ship, table_body,
 }
 import ./testing/scenes { Crew, created, race, refusal, test_keys }
 
@@ -99,11 +99,11 @@ test "proof that came in time takes a filed charge off, and its credit with it" 
   with_january(crew => {
     _ = created(return_keg(crew, "K2", 10, "2026-02-03"))
     expect totals(draft(crew)) == "50.00 10.00 0.00 40.00"
-    expect refusal(show_proof(crew, e1, "2026-01-19", reason)) == "proof_too_late"
-    expect refusal(show_proof(crew, e1, "2026-01-18")) == "period_filed"
-    expect created(show_proof(crew, e1, "2026-01-18", reason)).text_at("removals.0.status")
+    expect refusal(send_proof(crew, e1, "2026-01-19", reason)) == "proof_too_late"
+    expect refusal(send_proof(crew, e1, "2026-01-18")) == "period_filed"
+    expect created(send_proof(crew, e1, "2026-01-18", reason)).text_at("removals.0.status")
       == "exempt"
-    expect refusal(show_proof(crew, e1, "2026-01-18", reason)) == "already_proved"
+    expect refusal(send_proof(crew, e1, "2026-01-18", reason)) == "already_proved"
     expect crew.accountant.get("/removals?status=exempt").int_at("items.0.id") == e1
     expect crew.accountant.get("/removals?status=taxable").int_at("items.size") == 3
 
@@ -114,7 +114,7 @@ test "proof that came in time takes a filed charge off, and its credit with it" 
     expect totals(statement) == "50.00 0.00 -50.00 0.00"
 
     // This one's charge is in the open period.
-    _ = created(show_proof(crew, e2, "2026-01-30", reason))
+    _ = created(send_proof(crew, e2, "2026-01-30", reason))
     expect draft(crew).int_at("corrections.size") == 1
     expect totals(draft(crew)) == "0.00 0.00 -50.00 -50.00"
   })
@@ -128,7 +128,7 @@ test "proof of several kegs is one correction, which takes back a filed credit t
     _ = created(return_keg(crew, "K1", 5, "2026-02-12"))
     _ = created(file_through(crew, "2026-02-28"))
 
-    _ = created(show_proof(crew, id, "2026-02-11", reason))
+    _ = created(send_proof(crew, id, "2026-02-11", reason))
     march = draft(crew, "2026-03-31")
     expect march.int_at("corrections.size") == 1 and totals(march) == "0.00 0.00 -23.10 -23.10"
     expect lines(march) == ["unproved_export 22 -26 -1.3 -28.60", "credit 22 -5 -0.25 -5.50"]
@@ -137,7 +137,7 @@ test "proof of several kegs is one correction, which takes back a filed credit t
 
 test "a filed table can be corrected again and again, and the returns add up to its last price" {
   with_january(crew => {
-    expect refusal(put_table(crew, "2026-01-01", 21)) == "period_filed"
+    expect refusal(put_table(crew, "2026-01-01", one_band(21))) == "period_filed"
     correct_the_table_twice(crew, () => {})
   })
 }
@@ -146,10 +146,10 @@ test "a table that changes no duty is still a correction, and one that undoes an
   with_january(crew => {
     prices: List<Price> = [20, 30, 20]
     for price in prices {
-      expect put_table(crew, "2026-01-01", price, reason).status() == 204
+      expect put_table(crew, "2026-01-01", one_band(price), reason).status() == 204
     }
 
-    expect put_table(crew, "2026-02-01", 23, reason).status() == 204
+    expect put_table(crew, "2026-02-01", one_band(23), reason).status() == 204
 
     statement = draft(crew)
     expect statement.int_at("corrections.size") == 3 and lines(statement, 0) == []
@@ -162,7 +162,7 @@ test "a table that changes no duty is still a correction, and one that undoes an
 test "a keg that's back after its table was corrected is credited at the corrected rate" {
   with_january(crew => {
     _ = created(ship(crew, :sale, "S3", [:cases(case_lot, 1)], "2026-02-01"))
-    expect put_table(crew, "2026-01-01", 10, reason).status() == 204
+    expect put_table(crew, "2026-01-01", one_band(10), reason).status() == 204
     expect return_keg(crew, "K2", 50, "2026-02-03").json_at("credit.amount") == "25.00"
     expect totals(draft(crew)) == "31.60 25.00 -70.00 -63.40"
   })
@@ -206,19 +206,19 @@ test "a sale that never happened is taken off, can still be traced, and can be e
 test "a table that's added on a filed day reprices from there, and a cancellation gives that back" {
   with_january(crew => {
     first_sale = crew.accountant.get("/removals/{s1}").body
-    expect put_table(crew, "2026-01-06", 20.333, reason).status() == 204
+    expect put_table(crew, "2026-01-06", one_band(20.333), reason).status() == 204
     expect crew.accountant.get("/removals/{s1}").body == first_sale
     expect [s2, e1, e2].map(id => crew.accountant.get("/removals/{id}").json_at("charge.amount"))
       == ["60.99", "50.83", "50.83"]
     expect totals(draft(crew)) == "50.83 0.00 1.82 52.65"
-    expect refusal(crew.accountant.delete("/rate-tables/2026-01-06")) == "period_filed"
+    expect refusal(delete_table(crew, "2026-01-06")) == "period_filed"
 
     expect cancel(crew, s2, reason).status() == 204
     expect lines(draft(crew), 1) == ["sale 20.333 -60 -3 -60.99"]
     expect totals(draft(crew)) == "50.83 0.00 -59.17 -8.34"
 
     // Nothing more is given back for the canceled sale.
-    expect put_table(crew, "2026-01-06", 10, reason).status() == 204
+    expect put_table(crew, "2026-01-06", one_band(10), reason).status() == 204
     expect lines(draft(crew), 2)
       == ["unproved_export 10 50 2.5 25.00", "unproved_export 20.333 -50 -2.5 -50.83"]
   })
@@ -230,7 +230,7 @@ test "a canceled export loses its open charge in place, and its keg can't come b
     expect lines(draft(crew)) == [] and totals(draft(crew)) == "0.00 0.00 0.00 0.00"
     expect crew.accountant.get("/removals/{e2}").text_at("status") == "canceled"
     expect refusal(return_keg(crew, "K3", 0, "2026-02-01")) == "keg_not_out"
-    expect refusal(show_proof(crew, e2, "2026-01-30", reason)) == "shipment_canceled"
+    expect refusal(send_proof(crew, e2, "2026-01-30", reason)) == "shipment_canceled"
 
     _ = created(ship(crew, :sale, "E2", [:keg("K3")], "2026-01-24", reason))
     expect return_keg(crew, "K3", 5, "2026-02-01").json_at("credit.amount") == "5.00"
@@ -263,7 +263,8 @@ test "a reason lifts no other refusal, and a refused write records nothing" {
     expect crew.accountant.post("/sales", note("S3", [:cases(case_lot, 1)], "2026-01-28", reason))
         .status()
       == 403
-    expect crew.dispatcher.put("/rate-tables/2026-01-01", table_body(21, reason)).status() == 403
+    expect crew.dispatcher.put("/rate-tables/2026-01-01", table_body(one_band(21), reason)).status()
+      == 403
     expect refusal(ship(crew, :sale, "s1", [:cases(case_lot, 1)], "2026-01-28", reason))
       == "reference_taken"
     expect refusal(ship(crew, :sale, "S3", [:cases(case_lot, 91)], "2026-01-28", reason))
@@ -271,7 +272,7 @@ test "a reason lifts no other refusal, and a refused write records nothing" {
     expect refusal(ship(crew, :sale, "S3", [:cases(case_lot, 1)], "2026-01-01", reason))
       == "out_of_order"
     expect refusal(cancel(crew, s1, reason)) == "keg_returned"
-    expect refusal(show_proof(crew, s2, "2026-01-10", reason)) == "not_an_export"
+    expect refusal(send_proof(crew, s2, "2026-01-10", reason)) == "not_an_export"
     for (year, code) in [("2025", "no_rate_table"), ("2028", "day_in_future")] {
       kind = each(ShipmentKind.all)
       expect refusal(ship(crew, kind, "S3", [:cases(case_lot, 1)], "{year}-01-28", reason)) == code
@@ -303,8 +304,8 @@ fn Write.send(self, crew: Crew) -> Reply {
   match self {
     :late_sale => ship(crew, :sale, "S3", [:keg("K4")], "2026-01-28", reason)
     :cancellation => cancel(crew, s2, reason)
-    :proof => show_proof(crew, e1, "2026-01-18", reason)
-    :table_at_40 => put_table(crew, "2026-01-01", 40, reason)
+    :proof => send_proof(crew, e1, "2026-01-18", reason)
+    :table_at_40 => put_table(crew, "2026-01-01", one_band(40), reason)
   }
 }
 

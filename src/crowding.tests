@@ -4,7 +4,10 @@ import json
 import keys
 import tasks
 import server/scenarios { Reply }
-import ./testing/requests { Item, KegFill, file_through, fill_tank, send_proof, set_rate, ship }
+import ./testing/requests {
+  Item, KegFill, cancel, delete_table, file_through, fill_tank, one_band, put_table, reason,
+  send_proof, ship, two_bands, withdraw_proof,
+}
 import ./testing/scenes { Crew, created, test_keys, with_crew }
 
 with scenarios
@@ -12,7 +15,7 @@ with Keys, keys.KeyChecks = test_keys()
 
 // Fills lots 1 and 2 with cases whose duty is 1.00 each, and sells one on each day of February.
 fn set_up(crew: Crew) {
-  _ = set_rate(crew, "2027-01-01", 20)
+  _ = put_table(crew, "2027-01-01", two_bands(20))
   path = "/tanks/{fill_tank(crew, "Pale", 2000, 5)}/packagings"
   run = `{"day":"2027-01-02","liters":500,"cases":[{"liters_each":1,"count":500}]}`
   for _ in 0..2 { _ = created(crew.brewer.post(path, run)) }
@@ -42,7 +45,7 @@ test "a table can be corrected while a dispatcher keeps selling" {
   set_time_limit(120s)
   with_crew(crew => {
     set_up(crew)
-    expect while_selling(crew, () => set_rate(crew, "2027-01-01", 40)).status() == 204
+    expect while_selling(crew, () => put_table(crew, "2027-01-01", two_bands(40))).status() == 204
     expect crew.accountant.get("/duty-returns/draft").json_at("due") == "96.00"
   })
 }
@@ -52,8 +55,7 @@ test "a filed table can be corrected while a dispatcher keeps selling" {
   with_crew(crew => {
     set_up(crew)
     _ = created(file_through(crew, "2027-02-28"))
-    body = `{"bands":[{"from_abv":0,"price":40,"per":"liter_of_alcohol"}],"correction":"Mistyped"}`
-    expect while_selling(crew, () => crew.accountant.put("/rate-tables/2027-01-01", body)).status()
+    expect while_selling(crew, () => put_table(crew, "2027-01-01", one_band(40), reason)).status()
       == 204
     draft = crew.accountant.get("/duty-returns/draft")
     expect draft.json_at("adjusted") == "28.00" and draft.json_at("due") == "68.00"
@@ -67,16 +69,16 @@ test "every long write gets its turn while a dispatcher keeps selling" {
   set_time_limit(120s)
   with_crew(crew => {
     set_up(crew)
-    _ = set_rate(crew, "2027-02-01", 30)
+    _ = put_table(crew, "2027-02-01", two_bands(30))
     mistake = created(ship(crew, :sale, "Mistake", single_cases(60), "2027-03-01")).int_at("id")
     kegs = List.filled_by(30, n => KegFill { keg: "K{n}", liters: 1 })
 
     write = each(LongWrite.all)
     reply = while_selling(crew, () => match write {
-      :new_table => set_rate(crew, "2027-02-02", 40)
-      :deleted_table => crew.accountant.delete("/rate-tables/2027-02-01")
+      :new_table => put_table(crew, "2027-02-02", two_bands(40))
+      :deleted_table => delete_table(crew, "2027-02-01")
       :shipment => ship(crew, :sale, "Large", single_cases(30), "2027-03-01")
-      :cancellation => crew.dispatcher.post("/shipments/{mistake}/cancellation", "")
+      :cancellation => cancel(crew, mistake)
       :packaging => crew.brewer.post(
         "/tanks/1/packagings",
         json.object().put("liters", 30).put("kegs", kegs).finish(),
@@ -93,7 +95,6 @@ test "a long withdrawal gets its turn while a dispatcher keeps selling" {
     set_up(crew)
     id = created(ship(crew, :export, "E", single_cases(60), "2027-03-01")).int_at("id")
     _ = created(send_proof(crew, id, "2027-03-01"))
-    expect while_selling(crew, () => crew.dispatcher.delete("/shipments/{id}/proof")).status()
-      == 204
+    expect while_selling(crew, () => withdraw_proof(crew, id)).status() == 204
   })
 }

@@ -4,7 +4,7 @@ import server/scenarios
 import server/test_db
 import ./main
 import ./testing/books { stock_up }
-import ./testing/requests { file_through, fill_tank, return_keg, ship }
+import ./testing/requests { file_through, fill_tank, return_keg, ship, transfer }
 import ./testing/scenes { admin, created, test_keys, with_crew }
 
 with scenarios
@@ -72,8 +72,7 @@ test "the database refuses each write that would break a rule" {
     _ = created(ship(crew, :export, "E", [:cases(3, 1)]))
     _ = created(file_through(crew, "2027-01-31"))
     _ = created(return_keg(crew, "K1", 20, "2027-02-01"))
-    transfer = "\{\"to_tank_id\":{stout},\"liters\":100,\"lost\":1}"
-    _ = created(crew.brewer.post("/tanks/1/transfers", transfer))
+    _ = created(transfer(crew, 1, stout, 100, lost: 1))
 
     for (words, statement) in bad_writes() { expect refusal_of(statement).contains(words) }
   })

@@ -4,7 +4,7 @@ import server/scenarios
 import ./testing/books { with_packaged_beer }
 import ./testing/reports { as_filed, draft, lines, refusal_to, total_due, totals }
 import ./testing/requests {
-  cancel, come_back, delete_table, file_through, put_table, reason, ship, table_body,
+  cancel, delete_table, file_through, one_band, put_table, reason, return_keg, ship, table_body,
 }
 import ./testing/scenes { created, race, refusal, test_keys }
 
@@ -13,7 +13,7 @@ with Keys, keys.KeyChecks = test_keys()
 
 test "a table on the wrong day is deleted as a correction, and the one before it covers its days" {
   with_packaged_beer(crew => {
-    expect put_table(crew, "2026-01-15", 30).status() == 204
+    expect put_table(crew, "2026-01-15", one_band(30)).status() == 204
     _ = created(ship(crew, :sale, "S1", [:keg("K1")], "2026-01-20"))
     expect created(file_through(crew, "2026-01-31")).json_at("due") == "75.00"
     filed = as_filed(crew)
@@ -27,7 +27,7 @@ test "a table on the wrong day is deleted as a correction, and the one before it
     expect statement.json_at("corrections.0.amount") == "-25.00"
     expect lines(statement) == ["sale 20 50 2.5 50.00", "sale 30 -50 -2.5 -75.00"]
 
-    expect put_table(crew, "2026-01-01", 21, reason).status() == 204
+    expect put_table(crew, "2026-01-01", one_band(21), reason).status() == 204
     expect crew.accountant.get("/removals/1").json_at("charge.amount") == "52.50"
     expect draft(crew).json_at("due") == "-22.50"
 
@@ -45,19 +45,22 @@ test "a canceled sale keeps no table from being deleted, whether or not its day 
     expect delete_table(crew, "2026-01-01", reason).status() == 204
     expect crew.accountant.get("/rate-tables").json_at("items") == "[]"
 
-    expect put_table(crew, "2026-01-02", 30, reason).status() == 204
+    expect put_table(crew, "2026-01-02", one_band(30), reason).status() == 204
     expect total_due(crew) == 0
   })
 }
 
 test "what a deleted table covered in the open period is repriced in place" {
   with_packaged_beer(crew => {
-    for day in ["2026-01-15", "2026-02-10"] { expect put_table(crew, day, 30).status() == 204 }
+    for day in ["2026-01-15", "2026-02-10"] {
+      expect put_table(crew, day, one_band(30)).status() == 204
+    }
+
     for (keg, day) in [("K1", "2026-01-20"), ("K2", "2026-02-09"), ("K3", "2026-02-10")] {
       _ = created(ship(crew, :sale, keg, [:keg(keg)], day))
     }
 
-    _ = come_back(crew, "K1", 20, "2026-02-03")
+    _ = created(return_keg(crew, "K1", 20, "2026-02-03"))
     _ = created(file_through(crew, "2026-01-31"))
     expect delete_table(crew, "2026-01-15", reason).status() == 204
     expect totals(draft(crew)) == "125.00 20.00 -25.00 80.00"
@@ -82,7 +85,7 @@ test "a deletion's body is read as a cancellation's is, and a day with no table 
     expect draft(crew).json_at("corrections") == "[]"
 
     // A new table still can't have an unknown field.
-    unknown = table_body(21, reason).replace("\"correction\"", `"by":"Ada","correction"`)
+    unknown = table_body(one_band(21), reason).replace("\"correction\"", `"by":"Ada","correction"`)
     expect crew.accountant.put(path, unknown).status() == 400
     expect crew.accountant.call("DELETE", path, ` {"correction":"Why","by":"Ada"}`).status() == 204
   })
@@ -91,7 +94,7 @@ test "a deletion's body is read as a cancellation's is, and a day with no table 
 test "a deletion that races a filing or a late sale leaves every sale at the rate that's left" {
   set_time_limit(5m)
   with_packaged_beer(crew => {
-    expect put_table(crew, "2026-01-15", 30).status() == 204
+    expect put_table(crew, "2026-01-15", one_band(30)).status() == 204
     _ = created(ship(crew, :sale, "S1", [:keg("K1")], "2026-01-20"))
     _ = created(file_through(crew, "2026-01-31"))
     is_sale = each(false, true)

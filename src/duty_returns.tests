@@ -7,7 +7,8 @@ import server/test_db
 import ./rules/units { Liters, Percent }
 import ./testing/books { stock_up }
 import ./testing/requests {
-  KegFill, file_through, fill_tank, return_keg, send_proof, set_proof_days, set_rate, ship,
+  KegFill, file_through, fill_tank, put_table, return_keg, send_proof, set_proof_days, ship,
+  transfer, two_bands,
 }
 import ./testing/scenes { Crew, created, refusal, test_keys, with_crew }
 
@@ -33,7 +34,7 @@ test "a return totals its own period, and a later credit goes on the next" {
 
 // Sells a keg of 50 liters at 0.5%, whose price is 0, and one at 5%.
 fn sell_weak_and_strong(crew: Crew) {
-  expect set_rate(crew, "2027-01-01", 20).status() == 204
+  expect put_table(crew, "2027-01-01", two_bands(20)).status() == 204
   kegs: List<(Text, Percent)> = [("Weak", 0.5), ("Strong", 5)]
   for (keg, abv) in kegs {
     fill = json.object().put("liters", 50).put("kegs", [KegFill { keg, liters: 50 }])
@@ -62,18 +63,13 @@ test "a sale at a price of 0 is on the return" {
   })
 }
 
-fn transfer(crew: Crew, from: Int, to: Int, liters: Liters, lost: Liters, day: Str) {
-  body = json.object().put("to_tank_id", to).put("liters", liters).put("lost", lost).put("day", day)
-  _ = created(crew.brewer.post("/tanks/{from}/transfers", body.finish()))
-}
-
 // Moves 1,000 liters three times in January, losing 2% each time, and then writes off 10.
 fn lose_in_transfers(crew: Crew) {
   first = fill_tank(crew, "Mild", 1000, 3)
   second = crew.brewer.post("/tanks", `{"name":"Spare"}`).int_at("id")
-  transfer(crew, first, second, 1000, lost: 20, day: "2027-01-02")
-  transfer(crew, second, first, 980, lost: 19.6, day: "2027-01-03")
-  transfer(crew, first, second, 960.4, lost: 19.208, day: "2027-01-31")
+  _ = created(transfer(crew, first, second, 1000, lost: 20, day: "2027-01-02"))
+  _ = created(transfer(crew, second, first, 980, lost: 19.6, day: "2027-01-03"))
+  _ = created(transfer(crew, first, second, 960.4, lost: 19.208, day: "2027-01-31"))
 
   write_off = crew.brewer.post("/tanks/{second}/write-offs", `{"liters":10,"day":"2027-01-31"}`)
   path = "/losses/{write_off.int_at("loss.id")}/explanation"
@@ -102,7 +98,7 @@ test "a filed return reads the same, whatever is recorded later" {
     set_proof_days(crew, 5)
     _ = created(ship(crew, :sale, "S1", [:keg("K1")], "2027-01-10"))
     _ = created(return_keg(crew, "K1", 20.555, "2027-01-11"))
-    _ = set_rate(crew, "2027-01-12", 21.78)
+    _ = put_table(crew, "2027-01-12", two_bands(21.78))
     _ = created(ship(crew, :sale, "S2", [:keg("K1")], "2027-01-12"))
     _ = created(ship(crew, :export, "E1", [:keg("K2")], "2027-01-12"))
     _ = created(crew.brewer.post("/tanks/1/write-offs", `{"liters":1,"day":"2027-01-05"}`))
@@ -113,7 +109,7 @@ test "a filed return reads the same, whatever is recorded later" {
     _ = created(crew.brewer.post("/tanks/1/tests", `{"abv":9}`))
     for keg in ["K1", "K2"] { _ = created(return_keg(crew, keg, 10, "2027-02-01")) }
     _ = created(crew.brewer.post("/lots/1/write-offs", `{"liters":10}`))
-    expect set_rate(crew, "2027-02-01", 99).status() == 204
+    expect put_table(crew, "2027-02-01", two_bands(99)).status() == 204
     allowances = `{"transfer_allowance":100,"packaging_allowance":100}`
     expect crew.accountant.put("/policy/losses", allowances).status() == 204
     set_proof_days(crew, 100)
@@ -190,7 +186,7 @@ test "a period is filed once it's over, and then takes no more records" {
     expect refusal(file_through(crew, "2027-01-31")) == "period_filed"
     expect refusal(ship(crew, :sale, "S2", [:keg("K2")], "2027-01-31")) == "period_filed"
     expect refusal(return_keg(crew, "K1", 1, "2027-01-31")) == "period_filed"
-    expect refusal(set_rate(crew, "2027-01-31", 5)) == "period_filed"
+    expect refusal(put_table(crew, "2027-01-31", two_bands(5))) == "period_filed"
   })
 }
 
@@ -216,7 +212,7 @@ test "a return lists its excessive losses, and waits for their explanations" {
 test "a return gives the total of its period's losses that are within the allowance" {
   with_crew(crew => {
     lose_in_transfers(crew)
-    transfer(crew, 2, 1, 900, lost: 9, day: "2027-02-01")
+    _ = created(transfer(crew, 2, 1, 900, lost: 9, day: "2027-02-01"))
 
     draft = crew.accountant.get("/duty-returns/draft?last_day=2027-01-31")
     filed = created(file_through(crew, "2027-01-31"))
@@ -240,7 +236,7 @@ test "the losses within the allowance can come to more than any tank holds" {
     spare = fill_tank(crew, "Spare", 1, 5)
     for name in ["A", "B"] {
       from = fill_tank(crew, name, 1_000_000, 5)
-      transfer(crew, from, spare, 1_000_000, lost: 999_999, day: "2027-01-31")
+      _ = created(transfer(crew, from, spare, 1_000_000, lost: 999_999, day: "2027-01-31"))
     }
 
     expect file_through(crew, "2027-01-31").json_at("lost_within_allowance") == "1999998.000"

@@ -2,7 +2,7 @@ import keys
 import tasks
 import server/scenarios
 import ./testing/books { stock_up }
-import ./testing/requests { return_keg, send_proof, set_rate, ship }
+import ./testing/requests { put_table, return_keg, send_proof, ship, two_bands }
 import ./testing/scenes { created, refusal, test_keys, with_crew }
 
 with scenarios
@@ -11,7 +11,7 @@ with Keys, keys.KeyChecks = test_keys()
 test "a credit is at the rate paid, and the beer is charged anew when it leaves again" {
   with_crew(crew => {
     stock_up(crew)
-    _ = set_rate(crew, "2027-02-01", 30)
+    _ = put_table(crew, "2027-02-01", two_bands(30))
     _ = created(ship(crew, :sale, "S1", [:keg("K1")], "2027-01-10"))
     expect return_keg(crew, "K1", 20, "2027-02-10").json_at("credit.amount") == "20.00"
 

@@ -5,7 +5,7 @@ import ./rules/rates { FinePrice }
 import ./rules/units { Money, Volume }
 import ./testing/books { stock_up }
 import ./testing/requests {
-  ShipmentKind, file_through, return_keg, send_proof, set_proof_days, set_rate, ship,
+  ShipmentKind, file_through, put_table, return_keg, send_proof, set_proof_days, ship, two_bands,
 }
 import ./testing/scenes { Crew, created, test_keys, with_crew }
 
@@ -93,7 +93,8 @@ fn Model.act(edit self, crew: Crew, action: Action) {
     :new_rate(cents) => {
       @end_day()
       @price_cents = cents
-      expect set_rate(crew, @date(), FinePrice.units(@price_cents * 10_000)).status() == 204
+      expect put_table(crew, @date(), two_bands(FinePrice.units(@price_cents * 10_000))).status()
+        == 204
     }
     :file => {
       expect file_through(crew, today).json_at("due") == "{Money.units(@due_cents)}"

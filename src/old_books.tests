@@ -12,7 +12,8 @@ import ./testing/books { ten_cases }
 import ./testing/january { correct_the_table_twice }
 import ./testing/reports { as_filed, draft, entries, totals }
 import ./testing/requests {
-  cancel, come_back, file_through, reason, ship, undo_return, undo_write_off, withdraw_proof,
+  cancel, file_through, reason, return_keg, ship, transfer, undo_return, undo_write_off,
+  withdraw_proof,
 }
 import ./testing/scenes { Crew, created, hire_crew, refusal, test_keys }
 import ./undone_returns
@@ -125,8 +126,7 @@ test "an old return reads as it did, beside a new one and after a restart" {
   with_old_books([rate_table, january_rows, file_january], crew => {
     expect crew.accountant.get("/duty-returns/1").body == january_as_read.join("")
 
-    transfer = `{"to_tank_id":1,"liters":900,"lost":9,"day":"2026-02-01"}`
-    _ = created(crew.brewer.post("/tanks/2/transfers", transfer))
+    _ = created(transfer(crew, 2, 1, 900, lost: 9, day: "2026-02-01"))
     february = created(file_through(crew, "2026-02-28"))
     expect february.json_at("lost_within_allowance") == "9.000"
 
@@ -177,7 +177,7 @@ test "a note that was charged twice stays taken until both shipments are cancele
         expect refusal(ship(crew, :sale, reference, ten_cases)) == "reference_taken"
       }
 
-      expect crew.dispatcher.post("/shipments/{id}/cancellation", "").status() == 204
+      expect cancel(crew, id).status() == 204
     }
 
     _ = created(ship(crew, :sale, "D1 ", ten_cases))
@@ -307,7 +307,8 @@ test "a keg return that an earlier build took can be undone, back to the day tha
 test "a keg that left under an earlier build gets its `since` back if it's returned under this one" {
   test_db.run(main.main, Migrations.steps[..50], inserts: [mistyped_keg_return], () => {
     crew = hire_crew()
-    expect undo_return(crew, come_back(crew, "K2", 0, "2026-01-20").int_at("id")).status() == 204
+    expect undo_return(crew, created(return_keg(crew, "K2", 0, "2026-01-20")).int_at("id")).status()
+      == 204
     expect crew.accountant.get("/lots?keg=K2").text_at("items.0.since") == "2026-01-02"
   })
 }

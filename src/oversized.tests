@@ -8,7 +8,7 @@ import ./access { Role }
 import ./testing/books { with_packaged_beer }
 import ./testing/every_write { use_every_write }
 import ./testing/reports { draft }
-import ./testing/requests { KegFill, fill_tank, note, ship, show_proof, table_body }
+import ./testing/requests { KegFill, fill_tank, note, one_band, send_proof, ship, table_body }
 import ./testing/scenes { Crew, admin, created, hire, test_keys, with_crew }
 
 with scenarios
@@ -54,7 +54,7 @@ test "a proof with a scan pasted into it gets 413, and can be sent again without
     expect crew.dispatcher.get("/shipments/1").body == unproved
     expect due(crew) == "50.00"
 
-    _ = created(show_proof(crew, 1, "2026-01-08"))
+    _ = created(send_proof(crew, 1, "2026-01-08"))
     expect due(crew) == "0.00"
   })
 }
@@ -93,7 +93,9 @@ test "an oversized tank, rate table or account isn't added" {
     before = lists.map(path => eve.get(path).body)
     account = oversized(`{"name":"Mal","role":"admin"}`)
     expect_too_large(crew.brewer.post("/tanks", oversized(`{"name":"FV2"}`)))
-    expect_too_large(crew.accountant.put("/rate-tables/2026-02-01", oversized(table_body(30))))
+    expect_too_large(
+      crew.accountant.put("/rate-tables/2026-02-01", oversized(table_body(one_band(30))))
+    )
     expect_too_large(eve.post("/accounts", account))
     expect_too_large(admin().post("/accounts", account))
     expect lists.map(path => eve.get(path).body) == before
@@ -103,7 +105,7 @@ test "an oversized tank, rate table or account isn't added" {
 test "an oversized withdrawal or cancellation leaves an export exempt" {
   with_packaged_beer(crew => {
     _ = created(ship(crew, :export, "E1", [:keg("K1")], "2026-01-05"))
-    _ = created(show_proof(crew, 1, "2026-01-08"))
+    _ = created(send_proof(crew, 1, "2026-01-08"))
     proved = crew.dispatcher.get("/shipments/1").body
     expect_too_large(crew.dispatcher.call("DELETE", "/shipments/1/proof", oversized(`{}`)))
     expect_too_large(crew.dispatcher.post("/shipments/1/cancellation", oversized(`{}`)))

@@ -1,10 +1,11 @@
-import json
 import keys
 import tasks
 import server/scenarios
 import ./rules/units { Percent }
 import ./testing/books { stock_up }
-import ./testing/requests { ShipmentKind, file_through, fill_tank, return_keg, set_rate, ship }
+import ./testing/requests {
+  ShipmentKind, file_through, fill_tank, put_table, return_keg, ship, two_bands,
+}
 import ./testing/scenes { Crew, created, refusal, test_keys, with_crew }
 
 with scenarios
@@ -12,9 +13,9 @@ with Keys, keys.KeyChecks = test_keys()
 
 test "a table is in force from its first day until the next one's" {
   with_crew(crew => {
-    expect set_rate(crew, "2027-04-01", 30).status() == 204
-    expect set_rate(crew, "2027-01-01", 200).status() == 204
-    expect set_rate(crew, "2027-01-01", 20).status() == 204
+    expect put_table(crew, "2027-04-01", two_bands(30)).status() == 204
+    expect put_table(crew, "2027-01-01", two_bands(200)).status() == 204
+    expect put_table(crew, "2027-01-01", two_bands(20)).status() == 204
 
     expect crew.brewer.get("/rate-tables").int_at("items.size") == 2
     expect crew.brewer.get("/rate-tables/2026-12-31").status() == 404
@@ -37,7 +38,7 @@ test "a corrected table reprices the open period, but not the credit for a filed
     _ = created(ship(crew, :sale, "S2", [:keg("K2")], "2027-02-01"))
     for keg in ["K1", "K2"] { _ = created(return_keg(crew, keg, 10, "2027-02-02")) }
 
-    expect set_rate(crew, "2027-02-01", 40).status() == 204
+    expect put_table(crew, "2027-02-01", two_bands(40)).status() == 204
     draft = crew.accountant.get("/duty-returns/draft")
     expect draft.json_at("charged") == "100.00" and draft.json_at("credited") == "30.00"
 
@@ -64,7 +65,7 @@ fn charges(crew: Crew) -> List<Text> {
 
 test "a corrected table gives each removal the band for its own strength" {
   with_crew(crew => {
-    _ = set_rate(crew, "2027-01-01", 20)
+    _ = put_table(crew, "2027-01-01", two_bands(20))
     strengths: List<Percent> = [3.49, 3.5, 8.49, 8.5]
     for abv in strengths {
       keg = "K{abv}"
@@ -78,8 +79,7 @@ test "a corrected table gives each removal the band for its own strength" {
       Band { from_abv: 3.5, price: 2, per: :liter_of_beer },
       Band { from_abv: 8.5, price: 100, per: :liter_of_alcohol },
     ]
-    corrected = json.object().put("bands", bands).finish()
-    expect crew.accountant.put("/rate-tables/2027-01-01", corrected).status() == 204
+    expect put_table(crew, "2027-01-01", bands).status() == 204
     expect charges(crew) == ["10.00", "20.00", "20.00", "85.00"]
   })
 }
@@ -87,15 +87,15 @@ test "a corrected table gives each removal the band for its own strength" {
 test "a corrected table covers its own days, and not a later table's" {
   with_crew(crew => {
     stock_up(crew)
-    _ = set_rate(crew, "2027-02-01", 30)
+    _ = put_table(crew, "2027-02-01", two_bands(30))
     kind = each(ShipmentKind.all)
     _ = created(ship(crew, kind, "S1", [:keg("K1")], "2027-01-31"))
     _ = created(ship(crew, kind, "S2", [:keg("K2")], "2027-02-01"))
     expect charges(crew) == ["50.00", "75.00"]
 
-    expect set_rate(crew, "2027-01-01", 10).status() == 204
+    expect put_table(crew, "2027-01-01", two_bands(10)).status() == 204
     expect charges(crew) == ["25.00", "75.00"]
-    expect set_rate(crew, "2027-01-31", 40).status() == 204
+    expect put_table(crew, "2027-01-31", two_bands(40)).status() == 204
     expect charges(crew) == ["100.00", "75.00"]
     expect crew.accountant.delete("/rate-tables/2027-01-31").status() == 204
     expect charges(crew) == ["25.00", "75.00"]
@@ -113,7 +113,7 @@ test "a sale that races a corrected table ends up at the corrected rate" {
       if i == seller {
         ship(crew, :sale, "S1", [:keg("K1")], "2027-01-31").status()
       } else {
-        set_rate(crew, "2027-01-01", 40).status()
+        put_table(crew, "2027-01-01", two_bands(40)).status()
       }
     })
 

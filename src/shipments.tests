@@ -4,7 +4,8 @@ import server/scenarios
 import server/test_db
 import ./testing/books { package_cases, stock_up, ten_cases }
 import ./testing/requests {
-  ShipmentKind, file_through, fill_tank, return_keg, send_proof, set_proof_days, set_rate, ship,
+  ShipmentKind, file_through, fill_tank, put_table, return_keg, send_proof, set_proof_days, ship,
+  two_bands,
 }
 import ./testing/scenes { Crew, created, refusal, test_keys, with_crew }
 
@@ -16,7 +17,7 @@ const six_cases: Str = `{"reference":"D9","customer":"Shop","cases":[{"lot_id":3
 test "a sale is taxed at its day's rate, and traces to its batch" {
   with_crew(crew => {
     stock_up(crew)
-    _ = set_rate(crew, "2027-02-01", 30)
+    _ = put_table(crew, "2027-02-01", two_bands(30))
     expect ship(crew, :sale, "S1", [:keg("K1")], "2027-01-31").json_at("removals.0.charge.amount")
       == "50.00"
 
@@ -29,7 +30,7 @@ test "a sale is taxed at its day's rate, and traces to its batch" {
 
 test "a blend at a band's edge is taxed by its strength to the nearest hundredth" {
   with_crew(crew => {
-    _ = set_rate(crew, "2027-01-01", 20)
+    _ = put_table(crew, "2027-01-01", two_bands(20))
     (added, duty) = each(("49.999", "0.00"), ("50", "12.10"))
     (weak, strong) = (fill_tank(crew, "Weak", 50, 1.2), fill_tank(crew, "Strong", 50, 1.21))
     transfer = "\{\"to_tank_id\":{weak},\"liters\":{added}}"
@@ -43,7 +44,7 @@ test "a blend at a band's edge is taxed by its strength to the nearest hundredth
 
 test "a blend at a band's edge is still in that band after a transfer" {
   with_crew(crew => {
-    _ = set_rate(crew, "2027-01-01", 20)
+    _ = put_table(crew, "2027-01-01", two_bands(20))
     (weak, strong) = (fill_tank(crew, "Weak", 500, 1.16), fill_tank(crew, "Strong", 500, 1.25))
     bright = crew.brewer.post("/tanks", `{"name":"Bright"}`).int_at("id")
     blend = "\{\"to_tank_id\":{weak},\"liters\":500}"

@@ -5,7 +5,7 @@ import server/scenarios { Reply }
 import ./rules/units { Liters }
 import ./testing/books { fill, with_packaged_beer }
 import ./testing/reports { as_filed, draft, refusal_to, totals }
-import ./testing/requests { cancel, come_back, file_through, ship, undo_return, undo_write_off }
+import ./testing/requests { cancel, file_through, return_keg, ship, undo_return, undo_write_off }
 import ./testing/scenes { Crew, admin, created, race, refusal, test_keys }
 
 with scenarios
@@ -64,12 +64,12 @@ test "a mistyped write-off is undone, and the keg's sale is charged for what was
 test "a mistyped keg return can be undone once the write-off after it is" {
   with_packaged_beer(crew => {
     _ = created(ship(crew, :sale, "S1", [:keg("K1")], "2026-01-05"))
-    removal = come_back(crew, "K1", 40, "2026-01-20").int_at("id")
+    removal = created(return_keg(crew, "K1", 40, "2026-01-20")).int_at("id")
     expect undo_write_off(crew, write_off(crew, k1, 4, "2026-01-21")).status() == 204
     expect stock(crew, k1) == "40.000 0.000 2026-01-20"
     expect undo_return(crew, removal).status() == 204
 
-    _ = come_back(crew, "K1", 4, "2026-01-20")
+    _ = created(return_keg(crew, "K1", 4, "2026-01-20"))
     dregs = write_off(crew, k1, 4, "2026-01-21")
     _ = created(fill(crew, "K1", "2026-01-22"))
     expect totals(draft(crew)) == "50.00 4.00 0.00 46.00"
@@ -135,7 +135,8 @@ fn Step.enter(self, crew: Crew) -> Int? {
     :come_back(is_full) if is_out => {
       trips = crew.brewer.get("/removals?lot_id={lot_id}")
       left = json.decode<Liters>(trips.json_at("items.{trips.int_at("items.size") - 1}.liters"))
-      come_back(crew, "K1", if is_full { left } else { left - 1 }, "2026-01-10").int_at("id")
+      created(return_keg(crew, "K1", if is_full { left } else { left - 1 }, "2026-01-10"))
+        .int_at("id")
     }
     :refill if on_site == 0 and not is_out =>
       created(fill(crew, "K1", "2026-01-10")).int_at("lots.0.id")
@@ -176,7 +177,7 @@ test "a write-off stays if its keg has been out and back on the same day with al
   with_packaged_beer(crew => {
     loss = write_off(crew, k1, 10, "2026-01-10")
     sale = created(ship(crew, :sale, "S1", [:keg("K1")], "2026-01-10")).int_at("id")
-    removal = come_back(crew, "K1", 40, "2026-01-10").int_at("id")
+    removal = created(return_keg(crew, "K1", 40, "2026-01-10")).int_at("id")
     expect refusal_to_undo(crew, loss) == "keg_used_since"
 
     // That trip is no obstacle to a write-off that follows it.

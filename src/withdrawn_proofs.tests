@@ -7,7 +7,7 @@ import ./rules/units { Money, Volume }
 import ./testing/books { fill, with_packaged_beer }
 import ./testing/reports { as_filed, draft, entries, lines, refusal_to, total_due, totals }
 import ./testing/requests {
-  cancel, come_back, file_through, put_table, reason, set_proof_days, ship, show_proof,
+  cancel, file_through, one_band, put_table, reason, return_keg, send_proof, set_proof_days, ship,
   withdraw_proof,
 }
 import ./testing/scenes { Crew, admin, created, race, refusal, test_keys }
@@ -22,9 +22,9 @@ fn refusal_to_withdraw(crew: Crew, id: Int, correction: Str? = none) -> Text {
 test "the wrong proof is withdrawn, even once a keg is refilled, and the right one is then taken" {
   with_packaged_beer(crew => {
     e1 = created(ship(crew, :export, "E1", [:keg("K1"), :keg("K2")], "2026-01-05")).int_at("id")
-    _ = created(show_proof(crew, e1, "2026-01-08"))
-    _ = come_back(crew, "K1", 20, "2026-01-12")
-    _ = come_back(crew, "K2", 0, "2026-01-20")
+    _ = created(send_proof(crew, e1, "2026-01-08"))
+    _ = created(return_keg(crew, "K1", 20, "2026-01-12"))
+    _ = created(return_keg(crew, "K2", 0, "2026-01-20"))
     _ = created(fill(crew, "K2", "2026-01-21"))
     for other in [crew.brewer, crew.accountant, admin()] {
       expect other.delete("/shipments/{e1}/proof").status() == 403
@@ -42,7 +42,7 @@ test "the wrong proof is withdrawn, even once a keg is refilled, and the right o
     expect draft(crew).json_at("due") == "80.00"
     expect refusal_to_withdraw(crew, e1) == "not_proved"
 
-    _ = created(show_proof(crew, e1, "2026-01-14"))
+    _ = created(send_proof(crew, e1, "2026-01-14"))
     expect totals(draft(crew)) == "0.00 0.00 0.00 0.00"
     sale = created(ship(crew, :sale, "S1", [:keg("K3")], "2026-01-05")).int_at("id")
     expect refusal_to_withdraw(crew, sale) == "not_proved"
@@ -52,12 +52,12 @@ test "the wrong proof is withdrawn, even once a keg is refilled, and the right o
 test "a charge that comes back on a filed day is a correction, and one on an open day isn't" {
   with_packaged_beer(crew => {
     e1 = created(ship(crew, :export, "E1", [:keg("K1")], "2026-01-05")).int_at("id")
-    _ = created(show_proof(crew, e1, "2026-01-08"))
+    _ = created(send_proof(crew, e1, "2026-01-08"))
     e2 = created(ship(crew, :export, "E2", [:keg("K2")], "2026-01-25")).int_at("id")
-    _ = created(show_proof(crew, e2, "2026-01-28"))
+    _ = created(send_proof(crew, e2, "2026-01-28"))
     expect created(file_through(crew, "2026-01-31")).json_at("due") == "0.00"
     filed = as_filed(crew)
-    _ = come_back(crew, "K1", 20, "2026-02-03")
+    _ = created(return_keg(crew, "K1", 20, "2026-02-03"))
 
     expect refusal_to_withdraw(crew, e1) == "period_filed"
     expect withdraw_proof(crew, e1, reason).status() == 204
@@ -77,7 +77,7 @@ test "a charge that comes back on a filed day is a correction, and one on an ope
 // Exports K1 as shipment 1, whose charge would be on January 16, and gives it proof.
 fn prove_k1(crew: Crew) {
   _ = created(ship(crew, :export, "E1", [:keg("K1")], "2026-01-05"))
-  _ = created(show_proof(crew, 1, "2026-01-08"))
+  _ = created(send_proof(crew, 1, "2026-01-08"))
 }
 
 fn stored_rows() -> List<List<Text?>> {
@@ -90,11 +90,11 @@ test "a withdrawal leaves the export's rows as they were, whatever the days for 
   with_packaged_beer(crew => {
     _ = created(ship(crew, :export, "E1", [:keg("K1")], "2026-01-05"))
     before = stored_rows()
-    _ = created(show_proof(crew, 1, "2026-01-08"))
+    _ = created(send_proof(crew, 1, "2026-01-08"))
     set_proof_days(crew, 90)
     expect withdraw_proof(crew, 1).status() == 204
     expect stored_rows() == before
-    expect refusal(show_proof(crew, 1, "2026-01-16")) == "proof_too_late"
+    expect refusal(send_proof(crew, 1, "2026-01-16")) == "proof_too_late"
   })
 }
 
@@ -115,7 +115,7 @@ test "only the day of a charge that comes back makes a withdrawal a correction" 
   with_packaged_beer(crew => {
     prove_k1(crew)
     (last_day, back, is_correction) = each(("15", 20, false), ("16", 20, true), ("31", 50, false))
-    _ = come_back(crew, "K1", Volume(back), "2026-01-15")
+    _ = created(return_keg(crew, "K1", Volume(back), "2026-01-15"))
     _ = created(file_through(crew, "2026-01-{last_day}"))
     expect withdraw_proof(crew, 1, reason).status() == 204
     expect draft(crew).int_at("corrections.size") == if is_correction { 1 } else { 0 }
@@ -140,13 +140,14 @@ test "a withdrawal's body is read as a cancellation's is" {
 test "proof that's given and withdrawn again and again leaves one charge, at the corrected rate" {
   with_packaged_beer(crew => {
     id = created(ship(crew, :export, "E1", [:keg("K1"), :keg("K2")], "2026-01-05")).int_at("id")
-    _ = come_back(crew, "K1", 50, "2026-01-15")  // It's in time, so it has no charge.
-    _ = come_back(crew, "K2", 20, "2026-01-20")
+    _ = created(return_keg(crew, "K1", 50, "2026-01-15"))  // It's in time, so it has no charge.
+    _ = created(return_keg(crew, "K2", 20, "2026-01-20"))
     expect created(file_through(crew, "2026-01-31")).json_at("due") == "30.00"
     prices: List<Price> = [20, 40]
     for price in prices {
-      _ = created(show_proof(crew, id, "2026-01-08", reason))
-      expect total_due(crew) == 0 and put_table(crew, "2026-01-01", price, reason).status() == 204
+      _ = created(send_proof(crew, id, "2026-01-08", reason))
+      expect total_due(crew) == 0
+        and put_table(crew, "2026-01-01", one_band(price), reason).status() == 204
       expect withdraw_proof(crew, id, reason).status() == 204
     }
 

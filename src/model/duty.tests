@@ -8,7 +8,10 @@ import sim
 import server/scenarios
 import ../rules/units { Money, Percentage, Volume }
 import ../testing/reports { list }
-import ../testing/requests { CaseLine, file_through, return_keg, set_proof_days, undo_return }
+import ../testing/requests {
+  CaseLine, cancel, delete_table, file_through, return_keg, send_proof, set_proof_days, undo_return,
+  with_reason, withdraw_proof,
+}
 import ../testing/scenes { Crew, test_keys, with_crew }
 import ./cellar { Cellar, Loss, Lot }
 import ./diary { Diary, Objection, date, today }
@@ -139,15 +142,6 @@ fn Brewery.attempt(edit self, meets_filed_day: Bool) -> Attempt {
 
 fn Attempt.objection(self) -> Objection { (@meets_filed_day and @reason is none, "period_filed") }
 
-fn Attempt.finish(self, take body: json.Writer) -> Text {
-  if @reason is some(text) { body.put("correction", text).finish() } else { body.finish() }
-}
-
-// For a route whose body is optional.
-fn Attempt.body(self) -> Text {
-  if @reason is none { "" } else { @finish(json.object()) }
-}
-
 // Call this once the model has taken the write.
 fn Brewery.settle(
   edit self,
@@ -228,7 +222,10 @@ fn Brewery.ship(edit self, crew: Crew) {
     .put("customer", "Pub")
     .put("day", date(day))
   path = if is_export { "/exports" } else { "/sales" }
-  reply = crew.dispatcher.post(path, attempt.finish(body.put("kegs", kegs).put("cases", cases)))
+  reply = crew.dispatcher.post(
+    path,
+    with_reason(body.put("kegs", kegs).put("cases", cases), attempt.reason),
+  )
   if not @diary.is_accepted("shipment", reply, objections) { return }
 
   for line, edit trip in trips {
@@ -328,8 +325,7 @@ fn Brewery.prove_export(edit self, crew: Crew) {
     (day > (shipment.deadline else day), "proof_too_late"),
     attempt.objection(),
   ]
-  body = attempt.finish(json.object().put("document", "MRN 27GB1").put("day", date(day)))
-  reply = crew.dispatcher.post("/shipments/{shipment.id}/proof", body)
+  reply = send_proof(crew, shipment.id, date(day), attempt.reason)
   if @diary.is_accepted("proof", reply, objections) {
     @shipments[at].is_proved = true
     @settle(attempt, "proof", shipment.id)
@@ -352,7 +348,7 @@ fn Brewery.withdraw_proof(edit self, crew: Crew) {
     [(not shipment.is_proved, "not_proved"), attempt.objection()]
   }
 
-  reply = crew.dispatcher.call("DELETE", "/shipments/{shipment.id}/proof", attempt.body())
+  reply = withdraw_proof(crew, shipment.id, attempt.reason)
   if @diary.is_accepted("withdrawal", reply, objections) {
     @shipments[at] = unproved
     @settle(attempt, "withdrawal", shipment.id)
@@ -368,7 +364,7 @@ fn Brewery.cancel(edit self, crew: Crew) {
     attempt.objection(),
     (shipment.trips.any(trip => trip.back_on is not none), "keg_returned"),
   ]
-  reply = crew.dispatcher.post("/shipments/{shipment.id}/cancellation", attempt.body())
+  reply = cancel(crew, shipment.id, attempt.reason)
   if not @diary.is_accepted("cancellation", reply, objections) { return }
 
   for trip in shipment.trips {
@@ -397,7 +393,7 @@ fn Brewery.set_table(edit self, crew: Crew, start: Int) {
   }
 
   attempt = @attempt(start <= @diary.filed_through)
-  body = attempt.finish(json.object().put("bands", bands))
+  body = with_reason(json.object().put("bands", bands), attempt.reason)
   reply = crew.accountant.put("/rate-tables/{date(start)}", body)
   what = if @tables.has(start) { "corrected table" } else { "new table" }
   if @diary.is_accepted(what, reply, [attempt.objection()]) {
@@ -416,7 +412,7 @@ fn Brewery.delete_table(edit self, crew: Crew) {
     not shipment.trips.is_empty() and others.all(day => day > shipment.day)
   })
 
-  reply = crew.accountant.call("DELETE", "/rate-tables/{date(start)}", attempt.body())
+  reply = delete_table(crew, date(start), attempt.reason)
   what = if attempt.meets_filed_day { "deleted filed table" } else { "deleted table" }
   if @diary.is_accepted(what, reply, [attempt.objection(), (is_needed, "no_rate_table")]) {
     @tables.retain((day, _) => day != start)

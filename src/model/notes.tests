@@ -8,7 +8,7 @@ import tasks
 import server/scenarios
 import ../testing/books { package_cases, ten_cases }
 import ../testing/reports { list }
-import ../testing/requests { ShipmentKind, ship }
+import ../testing/requests { ShipmentKind, cancel, ship }
 import ../testing/scenes { refusal, test_keys, with_crew }
 import ./diary { Diary }
 
@@ -56,7 +56,7 @@ test "a delivery note stands on one shipment at a time, however it's spelled" (s
       edit shipments = entered.get_or_insert(note, [])
       if diary.one_in(4)
           and edit shipments.last_where(made => made.canceled_by is none) is some(last) {
-        expect crew.dispatcher.post("/shipments/{last.id}/cancellation", "").status() == 204
+        expect cancel(crew, last.id).status() == 204
         last.canceled_by = 3
       }
 

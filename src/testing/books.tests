@@ -1,13 +1,15 @@
 // Books for tests to start from, with beer packaged and nothing shipped.
 import json
 import server/scenarios { Reply }
-import ./requests { CaseRun, Item, KegFill, fill_tank, put_table, set_proof_days, set_rate }
+import ./requests {
+  CaseRun, Item, KegFill, fill_tank, one_band, put_table, set_proof_days, two_bands,
+}
 import ./scenes { Crew, created, with_crew }
 
 // Packages 5% beer on January 2: kegs K1 and K2 of 50 liters, and lot 3, of ten 10-liter cases.
 // The duty on it comes to 1.00 a liter.
 pub fn stock_up(crew: Crew) {
-  expect set_rate(crew, "2027-01-01", 20).status() == 204
+  expect put_table(crew, "2027-01-01", two_bands(20)).status() == 204
   kegs = `"kegs":[{"keg":"K1","liters":50},{"keg":"K2","liters":50}]`
   cases = `"cases":[{"liters_each":10,"count":10}]`
   run = `{"day":"2027-01-02","liters":200,` + "{kegs},{cases}}"
@@ -16,7 +18,7 @@ pub fn stock_up(crew: Crew) {
 
 // Packages lot 1, of 100 6-liter cases whose duty is 6.00 each.
 pub fn package_cases(crew: Crew) {
-  expect set_rate(crew, "2027-01-01", 20).status() == 204
+  expect put_table(crew, "2027-01-01", two_bands(20)).status() == 204
   run = `{"liters":600,"cases":[{"liters_each":6,"count":100}]}`
   _ = created(crew.brewer.post("/tanks/{fill_tank(crew, "Pale", 600, 5)}/packagings", run))
 }
@@ -28,7 +30,7 @@ pub const ten_cases: List<Item> = [:cases(1, 10)]
 // January 2, 2026. An export has 10 days for its proof.
 pub fn with_packaged_beer(scene: fn(Crew)) {
   with_crew(crew => {
-    expect put_table(crew, "2026-01-01", 20).status() == 204
+    expect put_table(crew, "2026-01-01", one_band(20)).status() == 204
     set_proof_days(crew, 10)
     _ = created(crew.brewer.post("/tanks", `{"name":"FV1"}`))
     brew = `{"batch":"Pale","liters":1000,"abv":5,"day":"2026-01-02"}`

@@ -2,17 +2,18 @@
 import json
 import server/access_test
 import ./requests {
-  CaseRun, KegFill, file_through, fill_tank, return_keg, send_proof, set_proof_days, set_rate, ship,
-  undo_return, undo_write_off,
+  CaseRun, KegFill, cancel, delete_table, file_through, fill_tank, put_table, reason, return_keg,
+  send_proof, set_proof_days, ship, transfer, two_bands, undo_return, undo_write_off,
+  withdraw_proof,
 }
 import ./scenes { Crew, created }
 
 // Sends each write a request that works, for the searches to copy. It can run twice on one server,
 // with two names.
 pub fn use_every_write(crew: Crew, name: Str) {
-  expect set_rate(crew, "2027-03-01", 20).status() == 204
-  expect set_rate(crew, "2027-04-01", 30).status() == 204
-  expect crew.accountant.delete("/rate-tables/2027-04-01").status() == 204
+  expect put_table(crew, "2027-03-01", two_bands(20)).status() == 204
+  expect put_table(crew, "2027-04-01", two_bands(30)).status() == 204
+  expect delete_table(crew, "2027-04-01").status() == 204
   allowances = `{"transfer_allowance":2,"packaging_allowance":3}`
   expect crew.accountant.put("/policy/losses", allowances).status() == 204
   set_proof_days(crew, 1)
@@ -27,8 +28,7 @@ pub fn use_every_write(crew: Crew, name: Str) {
   (from, to) = (fill_tank(crew, "{name} pale", 100, 4), fill_tank(crew, "{name} stout", 100, 8))
   _ = created(crew.brewer.post("/tanks/{from}/tests", `{"abv":5}`))
   _ = created(crew.brewer.post("/tanks/{from}/write-offs", `{"liters":1}`))
-  transfer = json.object().put("to_tank_id", to).put("liters", 10).put("lost", 1)
-  _ = created(crew.brewer.post("/tanks/{from}/transfers", transfer.finish()))
+  _ = created(transfer(crew, from, to, 10, lost: 1))
 
   kegs = List.filled_by(5, n => KegFill { keg: "{name} {n}", liters: 10 })
   run = json.object()
@@ -42,8 +42,7 @@ pub fn use_every_write(crew: Crew, name: Str) {
   expect crew.brewer.put("/losses/{loss}/explanation", `{"text":"It broke."}`).status() == 204
 
   sale = created(ship(crew, :sale, "D1", [:cases(cases, 1)])).int_at("id")
-  expect crew.dispatcher.post("/shipments/{sale}/cancellation", `{"correction":"A slip."}`).status()
-    == 204
+  expect cancel(crew, sale, reason).status() == 204
   _ = created(ship(crew, :sale, "{name} S1", [:keg(kegs[0].keg), :keg(kegs[1].keg)], "2027-03-01"))
   mistyped = created(return_keg(crew, kegs[0].keg, 9, "2027-03-01")).int_at("id")
   expect undo_return(crew, mistyped).status() == 204
@@ -51,7 +50,7 @@ pub fn use_every_write(crew: Crew, name: Str) {
   export =
     created(ship(crew, :export, "{name} E1", [:keg(kegs[2].keg), :keg(kegs[3].keg)], "2027-03-01"))
   _ = created(send_proof(crew, export.int_at("id"), "2027-03-01"))
-  expect crew.dispatcher.delete("/shipments/{export.int_at("id")}/proof").status() == 204
+  expect withdraw_proof(crew, export.int_at("id")).status() == 204
   _ = created(send_proof(crew, export.int_at("id"), "2027-03-01"))
   _ = created(ship(crew, :export, "{name} E2", [:keg(kegs[4].keg)], "2027-03-01"))
 }

@@ -2,7 +2,7 @@
 import json
 import ./reports { as_filed, draft, entries, lines, total_due, totals }
 import ./requests {
-  CaseRun, KegFill, file_through, put_table, reason, return_keg, set_proof_days, ship,
+  CaseRun, KegFill, file_through, one_band, put_table, reason, return_keg, set_proof_days, ship,
 }
 import ./scenes { Crew, created, with_crew }
 
@@ -16,7 +16,7 @@ pub const case_lot = 5
 
 // Changes January's table to 21, files February, and changes it to 19. `pause` follows each write.
 pub fn correct_the_table_twice(crew: Crew, pause: fn()) {
-  expect put_table(crew, "2026-01-01", 21, reason).status() == 204
+  expect put_table(crew, "2026-01-01", one_band(21), reason).status() == 204
   pause()
   statement = draft(crew)
   expect statement.text_at("corrections.0.kind") == "rate_table"
@@ -48,7 +48,7 @@ pub fn correct_the_table_twice(crew: Crew, pause: fn()) {
   pause()
   expect totals(february) == "52.50 0.00 7.00 59.50"
 
-  expect put_table(crew, "2026-01-01", 19, reason).status() == 204
+  expect put_table(crew, "2026-01-01", one_band(19), reason).status() == 204
   pause()
   march = draft(crew, "2026-03-31")
   expect march.int_at("corrections.size") == 1 and march.int_at("corrections.0.id") == 2
@@ -58,8 +58,8 @@ pub fn correct_the_table_twice(crew: Crew, pause: fn()) {
 }
 
 fn set_up(crew: Crew) {
-  expect put_table(crew, "2026-01-01", 20).status() == 204
-  expect put_table(crew, "2026-02-01", 22).status() == 204
+  expect put_table(crew, "2026-01-01", one_band(20)).status() == 204
+  expect put_table(crew, "2026-02-01", one_band(22)).status() == 204
   set_proof_days(crew, 10)
   _ = created(crew.brewer.post("/tanks", `{"name":"FV1"}`))
   brew = `{"batch":"Pale","liters":800,"abv":5,"day":"2026-01-01"}`

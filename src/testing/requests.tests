@@ -1,4 +1,5 @@
-// The writes that tests send.
+// The writes that tests send, with one helper for each. A day is written whole, as "2026-01-28",
+// and a write is only sent a `correction` if it's given one.
 import json { Json }
 import server/scenarios { Reply, TestClient }
 import ../rules/rates { Band, Price }
@@ -17,17 +18,19 @@ fn dated(day: Str?) -> json.Writer {
   if day is some(given) { json.object().put("day", given) } else { json.object() }
 }
 
-fn with_reason(take body: json.Writer, correction: Str?) -> Text {
+pub fn with_reason(take body: json.Writer, correction: Str?) -> Text {
   if correction is some(text) { body.put("correction", text).finish() } else { body.finish() }
 }
 
-// With no reason, it has no body.
-fn delete(client: TestClient, path: Str, correction: Str?) -> Reply {
-  if correction is none { return client.delete(path) }
-  client.call("DELETE", path, with_reason(json.object(), correction))
+// For a write that needs no body unless it's a correction.
+fn call_with_reason(client: TestClient, method: Str, path: Str, correction: Str?) -> Reply {
+  body = if correction is none { "" } else { with_reason(json.object(), correction) }
+  client.call(method, path, body)
 }
 
-// Adds a tank with a batch of the same name, brewed on January 1, and returns the tank's id.
+// ## Brewers
+
+// Adds a tank with a batch of the same name, brewed on 2027-01-01, and returns the tank's id.
 pub fn fill_tank(crew: Crew, name: Str, liters: Liters, abv: Percent) -> Int {
   id = crew.brewer.post("/tanks", json.object().put("name", name).finish()).int_at("id")
   brew = json.object().put("batch", name).put("liters", liters).put("abv", abv)
@@ -35,7 +38,21 @@ pub fn fill_tank(crew: Crew, name: Str, liters: Liters, abv: Percent) -> Int {
   id
 }
 
+pub fn transfer(
+  crew: Crew,
+  from: Int,
+  to: Int,
+  liters: Liters,
+  lost: Liters = 0,
+  day: Str? = none,
+) -> Reply {
+  body = dated(day).put("to_tank_id", to).put("liters", liters).put("lost", lost)
+  crew.brewer.post("/tanks/{from}/transfers", body.finish())
+}
+
 pub fn undo_write_off(crew: Crew, loss_id: Int) -> Reply { crew.brewer.delete("/losses/{loss_id}") }
+
+// ## Dispatchers
 
 pub table ShipmentKind | path: Str {
   sale                 | "/sales"
@@ -71,58 +88,53 @@ pub fn ship(
   crew.dispatcher.post(kind.path, note(reference, items, day, correction))
 }
 
-pub fn send_proof(crew: Crew, shipment_id: Int, day: Str) -> Reply {
-  body = json.object().put("document", "MRN 27GB1").put("day", day)
-  crew.dispatcher.post("/shipments/{shipment_id}/proof", body.finish())
-}
-
-pub fn show_proof(crew: Crew, id: Int, day: Str, correction: Str? = none) -> Reply {
-  body = json.object().put("document", "MRN 26GB1").put("day", day)
+pub fn send_proof(crew: Crew, id: Int, day: Str, correction: Str? = none) -> Reply {
+  body = dated(day).put("document", "MRN 26GB1")
   crew.dispatcher.post("/shipments/{id}/proof", with_reason(body, correction))
 }
 
 pub fn withdraw_proof(crew: Crew, id: Int, correction: Str? = none) -> Reply {
-  delete(crew.dispatcher, "/shipments/{id}/proof", correction)
+  call_with_reason(crew.dispatcher, "DELETE", "/shipments/{id}/proof", correction)
 }
 
 pub fn cancel(crew: Crew, id: Int, correction: Str? = none) -> Reply {
-  crew.dispatcher.post("/shipments/{id}/cancellation", with_reason(json.object(), correction))
+  call_with_reason(crew.dispatcher, "POST", "/shipments/{id}/cancellation", correction)
 }
 
 pub fn return_keg(crew: Crew, keg: Str, liters: Liters, day: Str) -> Reply {
-  body = json.object().put("keg", keg).put("liters", liters).put("day", day)
+  body = dated(day).put("keg", keg).put("liters", liters)
   crew.dispatcher.post("/keg-returns", body.finish())
-}
-
-pub fn come_back(crew: Crew, keg: Str, liters: Liters, day: Str) -> Reply {
-  created(return_keg(crew, keg, liters, day))
 }
 
 pub fn undo_return(crew: Crew, removal_id: Int) -> Reply {
   crew.dispatcher.delete("/removals/{removal_id}/keg-return")
 }
 
-// Enters a table in which beer up to 1.2% is free, and the rest costs `price` a liter of alcohol.
-pub fn set_rate(crew: Crew, starts_on: Str, price: Price) -> Reply {
-  bands: List<Band> = [
+// ## The accountant
+
+// All beer costs `price` a liter of alcohol.
+pub fn one_band(price: Price) -> List<Band> {
+  [Band { from_abv: 0, price, per: :liter_of_alcohol }]
+}
+
+// Beer up to 1.2% is free, and the rest costs `price` a liter of alcohol.
+pub fn two_bands(price: Price) -> List<Band> {
+  [
     Band { from_abv: 0, price: 0, per: :liter_of_beer },
     Band { from_abv: 1.21, price, per: :liter_of_alcohol },
   ]
-  crew.accountant.put("/rate-tables/{starts_on}", json.object().put("bands", bands).finish())
 }
 
-// A table of one band.
-pub fn table_body(price: Price, correction: Str? = none) -> Text {
-  bands: List<Band> = [Band { from_abv: 0, price, per: :liter_of_alcohol }]
+pub fn table_body(bands: List<Band>, correction: Str? = none) -> Text {
   with_reason(json.object().put("bands", bands), correction)
 }
 
-pub fn put_table(crew: Crew, day: Str, price: Price, correction: Str? = none) -> Reply {
-  crew.accountant.put("/rate-tables/{day}", table_body(price, correction))
+pub fn put_table(crew: Crew, day: Str, bands: List<Band>, correction: Str? = none) -> Reply {
+  crew.accountant.put("/rate-tables/{day}", table_body(bands, correction))
 }
 
 pub fn delete_table(crew: Crew, day: Str, correction: Str? = none) -> Reply {
-  delete(crew.accountant, "/rate-tables/{day}", correction)
+  call_with_reason(crew.accountant, "DELETE", "/rate-tables/{day}", correction)
 }
 
 pub fn set_proof_days(crew: Crew, days: Int) {
