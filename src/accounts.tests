@@ -3,7 +3,7 @@ import keys
 import server/scenarios { TestClient, anonymous }
 import ./access { Role }
 import ./testing/reports { list }
-import ./testing/scenes { admin, created, test_keys, with_crew, with_server, with_token }
+import ./testing/scenes { admin, created, issue_token, test_keys, with_crew, with_server }
 
 with scenarios
 with Keys, keys.KeyChecks = test_keys()
@@ -47,10 +47,6 @@ test "only an admin lists the accounts" {
 }
 
 data Listed is Json { id: Int, role: Role, has_token: Bool }
-
-fn issue_token(by: TestClient, id: Int) -> TestClient {
-  with_token("account {id}", created(by.post("/accounts/{id}/token", "")).text_at("token"))
-}
 
 // Each is a role, and whether the intruder issues the account's token.
 type Planted = List<(Role, Bool)> where it.size <= 6

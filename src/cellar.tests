@@ -64,9 +64,8 @@ test "mixing two batches makes a blend that traces to every brew in it" {
     expect crew.accountant.get("/batches/4").json_at("parts")
       == `[{"batch_id":1,"liters":300.000},{"batch_id":2,"liters":100.000}]`
 
-    batch = crew.accountant.get(
-      "/batches/{requests.transfer(crew, pale, sour, 50).int_at("to.batch_id")}"
-    )
+    batch_id = requests.transfer(crew, pale, sour, 50).int_at("to.batch_id")
+    batch = crew.accountant.get("/batches/{batch_id}")
     expect batch.json_at("parts")
       == `[{"batch_id":3,"liters":100.000},{"batch_id":4,"liters":50.000}]`
     expect batch.int_at("brews.size") == 3 and batch.text_at("brews.1.name") == "Stout"

@@ -1,11 +1,10 @@
 // A long write conflicts with every sale that's made while it runs. It has to get its turn, and so
 // do they.
-import json
 import keys
 import tasks
 import server/scenarios { Reply }
 import ./testing/requests {
-  Item, KegFill, cancel, delete_table, file_through, fill_tank, one_band, put_table, reason,
+  Item, cancel, delete_table, file_through, fill_tank, long_packaging, one_band, put_table, reason,
   send_proof, ship, two_bands, withdraw_proof,
 }
 import ./testing/scenes { Crew, created, test_keys, with_crew }
@@ -71,7 +70,6 @@ test "every long write gets its turn while a dispatcher keeps selling" {
     set_up(crew)
     _ = put_table(crew, "2027-02-01", two_bands(30))
     mistake = created(ship(crew, :sale, "Mistake", single_cases(60), "2027-03-01")).int_at("id")
-    kegs = List.filled_by(30, n => KegFill { keg: "K{n}", liters: 1 })
 
     write = each(LongWrite.all)
     reply = while_selling(crew, () => match write {
@@ -79,10 +77,7 @@ test "every long write gets its turn while a dispatcher keeps selling" {
       :deleted_table => delete_table(crew, "2027-02-01")
       :shipment => ship(crew, :sale, "Large", single_cases(30), "2027-03-01")
       :cancellation => cancel(crew, mistake)
-      :packaging => crew.brewer.post(
-        "/tanks/1/packagings",
-        json.object().put("liters", 30).put("kegs", kegs).finish(),
-      )
+      :packaging => crew.brewer.post("/tanks/1/packagings", long_packaging())
     })
 
     expect reply.status() == if write is :shipment | :packaging { 201 } else { 204 }

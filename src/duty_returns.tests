@@ -10,7 +10,7 @@ import ./testing/requests {
   KegFill, file_through, fill_tank, put_table, return_keg, send_proof, set_proof_days, ship,
   transfer, two_bands,
 }
-import ./testing/scenes { Crew, created, refusal, test_keys, with_crew }
+import ./testing/scenes { Crew, created, race, refusal, test_keys, with_crew }
 
 with scenarios
 with Keys, keys.KeyChecks = test_keys()
@@ -243,24 +243,16 @@ test "the losses within the allowance can come to more than any tank holds" {
   })
 }
 
-// Returns the replies to `write` and to January's filing, with each of them a little ahead.
-fn race_filing(crew: Crew, write: concurrent fn() -> Reply) -> (Reply, Reply) {
-  delay = each(0ms, 1ms, 5ms)
-  writer = each(0, 1)
-  replies = tasks.map_index(2, i => {
-    if i == 1 { scenarios.wait(delay) }
-    if i == writer { write() } else { file_through(crew, "2027-01-31") }
-  })
-
-  (replies[writer], replies[1 - writer])
-}
-
 test "a small loss that races a filing is on the return, or is refused" {
   set_time_limit(120s)
   with_crew(crew => {
     stock_up(crew)
     small = `{"day":"2027-01-31","liters":51,"kegs":[{"keg":"K3","liters":50}]}`
-    (run, filed) = race_filing(crew, () => crew.brewer.post("/tanks/1/packagings", small))
+    replies = race(
+      () => crew.brewer.post("/tanks/1/packagings", small),
+      () => file_through(crew, "2027-01-31"),
+    )
+    (run, filed) = (replies[0], replies[1])
     if run.status() != 201 { expect refusal(run) == "period_filed" }
     expect filed.json_at("lost_within_allowance")
       == if run.status() == 201 { "1.000" } else { "0.000" }
@@ -271,7 +263,11 @@ test "a sale that races a filing is on the return, or is refused" {
   set_time_limit(120s)
   with_crew(crew => {
     stock_up(crew)
-    (sale, filed) = race_filing(crew, () => ship(crew, :sale, "S1", [:keg("K1")], "2027-01-31"))
+    replies = race(
+      () => ship(crew, :sale, "S1", [:keg("K1")], "2027-01-31"),
+      () => file_through(crew, "2027-01-31"),
+    )
+    (sale, filed) = (replies[0], replies[1])
     if sale.status() != 201 { expect refusal(sale) == "period_filed" }
     expect filed.json_at("due") == if sale.status() == 201 { "50.00" } else { "0.00" }
     expect crew.accountant.get("/duty-returns/{filed.int_at("id")}").body == filed.body

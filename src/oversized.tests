@@ -6,9 +6,10 @@ import server/scenarios { Reply, TestClient, anonymous, wait }
 import server/test_db
 import ./access { Role }
 import ./testing/books { with_packaged_beer }
-import ./testing/every_write { use_every_write }
+import ./testing/eve { eve_id, replace_eves_token, while_a_replacement_waits }
+import ./testing/every_write { every_write, path_to, use_every_write }
 import ./testing/reports { draft }
-import ./testing/requests { KegFill, fill_tank, note, one_band, send_proof, ship, table_body }
+import ./testing/requests { long_packaging, note, one_band, send_proof, ship, table_body }
 import ./testing/scenes { Crew, admin, created, hire, test_keys, with_crew }
 
 with scenarios
@@ -88,17 +89,17 @@ test "an oversized sale doesn't use up its idempotency key" {
 
 test "an oversized tank, rate table or account isn't added" {
   with_packaged_beer(crew => {
-    eve = hire("admin")
+    client = hire("admin")
     lists = ["/tanks", "/rate-tables", "/accounts"]
-    before = lists.map(path => eve.get(path).body)
+    before = lists.map(path => client.get(path).body)
     account = oversized(`{"name":"Mal","role":"admin"}`)
     expect_too_large(crew.brewer.post("/tanks", oversized(`{"name":"FV2"}`)))
     expect_too_large(
       crew.accountant.put("/rate-tables/2026-02-01", oversized(table_body(one_band(30))))
     )
-    expect_too_large(eve.post("/accounts", account))
+    expect_too_large(client.post("/accounts", account))
     expect_too_large(admin().post("/accounts", account))
-    expect lists.map(path => eve.get(path).body) == before
+    expect lists.map(path => client.get(path).body) == before
   })
 }
 
@@ -114,15 +115,10 @@ test "an oversized withdrawal or cancellation leaves an export exempt" {
   })
 }
 
-// The account that's hired after the crew.
-const eve_id = 5
-
-fn replace_eves_token() { _ = created(admin().post("/accounts/{eve_id}/token", "")) }
-
 test "an oversized sale gets 403 from another role, and 401 with no working token" {
   with_packaged_beer(crew => {
     replaced = hire("dispatcher")
-    replace_eves_token()
+    _ = replace_eves_token()
     clients = [crew.brewer, crew.accountant, hire("admin"), anonymous(), replaced]
     statuses = clients.map(client => client.post("/sales", oversized(sale())).status())
     expect statuses == [403, 403, 403, 401, 401]
@@ -131,9 +127,9 @@ test "an oversized sale gets 403 from another role, and 401 with no working toke
 
 test "an admin's oversized request for a new token leaves her own working" {
   with_packaged_beer(_ => {
-    eve = hire("admin")
-    expect_too_large(eve.post("/accounts/{eve_id}/token", oversized(`{}`)))
-    expect eve.get("/accounts").status() == 200
+    client = hire("admin")
+    expect_too_large(client.post("/accounts/{eve_id}/token", oversized(`{}`)))
+    expect client.get("/accounts").status() == 200
   })
 }
 
@@ -158,15 +154,6 @@ fn Sending.call(self, client: TestClient, method: Str, path: Str, body: Str) -> 
   }
 }
 
-// This asks the server for its routes, so it covers any that's added later.
-fn every_write() -> List<(Text, Text)> {
-  scenarios.served_routes().filter(((method, _)) => method is not "GET" | "HEAD")
-}
-
-fn path_to(pattern: Str, id: Int) -> Text {
-  pattern.replace(":id", "{id}").replace(":day", "2027-03-01")
-}
-
 // Every row of every table, including the library's.
 fn all_rows() -> List<List<Text?>> {
   test_db.rows("""
@@ -179,7 +166,7 @@ test "every oversized write gets 401, 403 or 413, and changes nothing" {
   set_time_limit(5m)
   with_crew(crew => {
     replaced = hire("dispatcher")
-    replace_eves_token()
+    _ = replace_eves_token()
     callers = [crew.brewer, crew.dispatcher, crew.accountant, hire("admin"), admin()]
 
     // Only the size should make a difference, so a small request shows who may make each write.
@@ -227,7 +214,7 @@ test "an oversized write gets 401 if its token is replaced while it's being sent
     (_, reply) = tasks.all(
       () => {
         wait(100ms)
-        replace_eves_token()
+        _ = replace_eves_token()
       },
       () => call_in_chunks(client, "POST", "/sales", oversized(sale())),
     )
@@ -238,21 +225,9 @@ test "an oversized write gets 401 if its token is replaced while it's being sent
 
 test "an oversized write isn't held up by a replacement that's waiting for a long write" {
   with_crew(crew => {
-    path = "/tanks/{fill_tank(crew, "Pale", 30, 5)}/packagings"
-    kegs = List.filled_by(30, n => KegFill { keg: "K{n}", liters: 1 })
-    run = json.object().put("liters", 30).put("kegs", kegs).finish()
-    brewer = hire("brewer")
-    scenarios.set_peer("sql", :slow(50ms))
-    _ = tasks.map_index(3, at => {
-      wait(1s * at)
-      match at {
-        0 => { _ = created(brewer.post(path, run)) }
-        1 => replace_eves_token()
-        else => {
-          expect_too_large(brewer.post(path, oversized(run)))
-          expect brewer.get("/tanks").status() == 200  // The token hasn't been replaced yet.
-        }
-      }
+    while_a_replacement_waits(crew, brewer => {
+      expect_too_large(brewer.post("/tanks/1/packagings", oversized(long_packaging())))
+      expect brewer.get("/tanks").status() == 200  // The token hasn't been replaced yet.
     })
   })
 }

@@ -6,7 +6,7 @@ import ./testing/books { stock_up }
 import ./testing/requests {
   ShipmentKind, file_through, fill_tank, put_table, return_keg, ship, two_bands,
 }
-import ./testing/scenes { Crew, created, refusal, test_keys, with_crew }
+import ./testing/scenes { Crew, created, race, refusal, test_keys, with_crew }
 
 with scenarios
 with Keys, keys.KeyChecks = test_keys()
@@ -106,18 +106,11 @@ test "a sale that races a corrected table ends up at the corrected rate" {
   set_time_limit(120s)
   with_crew(crew => {
     stock_up(crew)
-    delay = each(0ms, 1ms, 5ms)
-    seller = each(0, 1)
-    statuses = tasks.map_index(2, i => {
-      if i == 1 { scenarios.wait(delay) }
-      if i == seller {
-        ship(crew, :sale, "S1", [:keg("K1")], "2027-01-31").status()
-      } else {
-        put_table(crew, "2027-01-01", two_bands(40)).status()
-      }
-    })
-
-    expect statuses[seller] == 201 and statuses[1 - seller] == 204
+    replies = race(
+      () => ship(crew, :sale, "S1", [:keg("K1")], "2027-01-31"),
+      () => put_table(crew, "2027-01-01", two_bands(40)),
+    )
+    expect replies.map(reply => reply.status()) == [201, 204]
     expect charges(crew) == ["100.00"]
   })
 }

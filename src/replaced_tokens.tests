@@ -1,23 +1,16 @@
 // Writes that are under way when their token is replaced.
-import json
 import keys
 import tasks
 import server/scenarios { Reply, TestClient, wait }
 import server/test_db
 import ./access { Role }
 import ./testing/books { stock_up }
-import ./testing/requests { KegFill, fill_tank }
+import ./testing/eve { eve_id, replace_eves_token, while_a_replacement_waits }
+import ./testing/every_write { every_write, path_to }
 import ./testing/scenes { admin, created, hire, test_keys, with_crew, with_token }
 
 with scenarios
 with Keys, keys.KeyChecks = test_keys()
-
-// The account that's hired after the crew.
-const eve = 5
-
-fn replace_eves_token() -> TestClient {
-  with_token("Eve", created(admin().post("/accounts/{eve}/token", "")).text_at("token"))
-}
 
 // Sends the request's headers, calls `meanwhile`, and ends the body a second after that.
 fn hold(client: TestClient, method: Str, path: Str, body: Str, meanwhile: fn()) -> Reply {
@@ -35,7 +28,7 @@ fn hold(client: TestClient, method: Str, path: Str, body: Str, meanwhile: fn()) 
 test "a replaced token can't get itself a new one" {
   with_crew(_ => {
     var rightful = admin()
-    reply = hold(hire("admin"), "POST", "/accounts/{eve}/token", `{}`, () => {
+    reply = hold(hire("admin"), "POST", "/accounts/{eve_id}/token", `{}`, () => {
       rightful = replace_eves_token()
     })
 
@@ -79,7 +72,8 @@ test "a held write gets 401 if its token is replaced, and is taken if it isn't" 
 test "an admin can replace her own token" {
   with_crew(_ => {
     first = hire("admin")
-    token = created(hold(first, "POST", "/accounts/{eve}/token", `{}`, () => {})).text_at("token")
+    token =
+      created(hold(first, "POST", "/accounts/{eve_id}/token", `{}`, () => {})).text_at("token")
     expect first.get("/accounts").status() == 401
     expect with_token("Eve", token).get("/accounts").status() == 200
   })
@@ -93,15 +87,13 @@ test "ADMIN_TOKEN isn't ended by replacing its account's own token" {
   })
 }
 
-// This asks the server for its routes, so it covers any that's added later.
 test "every write gets 401 if its token is replaced before its body ends" {
   set_time_limit(120s)
   with_crew(_ => {
     role = each(Role.all)
     var client = hire(role.name), tried = 0
-    for (method, pattern) in scenarios.served_routes() {
-      if method is "GET" | "HEAD" { continue }
-      path = pattern.replace(":id", "999").replace(":day", "2027-01-01")
+    for (method, pattern) in every_write() {
+      path = path_to(pattern, 999)
       if client.call(method, path, `{}`).status() == 403 { continue }
 
       reply = hold(copy client, method, path, `{}`, () => client = replace_eves_token())
@@ -176,20 +168,6 @@ test "a token that's always in use can still be replaced" {
 
 test "a replacement waits for a long write, and a write that waits for it in turn gets 401" {
   with_crew(crew => {
-    path = "/tanks/{fill_tank(crew, "Pale", 30, 5)}/packagings"
-    kegs = List.filled_by(30, n => KegFill { keg: "K{n}", liters: 1 })
-    run = json.object().put("liters", 30).put("kegs", kegs).finish()
-    brewer = hire("brewer")
-    scenarios.set_peer("sql", :slow(50ms))
-    statuses = tasks.map_index(3, at => {
-      wait(1s * at)
-      match at {
-        0 => brewer.post(path, run).status()
-        1 => admin().post("/accounts/{eve}/token", "").status()
-        else => Write.tank.send(brewer).status()
-      }
-    })
-
-    expect statuses == [201, 201, 401]
+    while_a_replacement_waits(crew, brewer => { expect Write.tank.send(brewer).status() == 401 })
   })
 }

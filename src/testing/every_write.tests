@@ -1,12 +1,23 @@
 // For the tests that try all of the server's writes.
 import json
 import server/access_test
+import server/scenarios
 import ./requests {
   CaseRun, KegFill, cancel, delete_table, file_through, fill_tank, put_table, reason, return_keg,
   send_proof, set_proof_days, ship, transfer, two_bands, undo_return, undo_write_off,
   withdraw_proof,
 }
 import ./scenes { Crew, created }
+
+// The method and the pattern of each. This asks the server for its routes, so it covers any that's
+// added later.
+pub fn every_write() -> List<(Text, Text)> {
+  scenarios.served_routes().filter(((method, _)) => method is not "GET" | "HEAD")
+}
+
+pub fn path_to(pattern: Str, id: Int) -> Text {
+  pattern.replace(":id", "{id}").replace(":day", "2027-03-01")
+}
 
 // Sends each write a request that works, for the searches to copy. It can run twice on one server,
 // with two names.

@@ -50,6 +50,12 @@ pub fn transfer(
   crew.brewer.post("/tanks/{from}/transfers", body.finish())
 }
 
+// A packaging of 30 liters, in so many kegs that it's a long write on a slow database.
+pub fn long_packaging() -> Text {
+  kegs = List.filled_by(30, n => KegFill { keg: "K{n}", liters: 1 })
+  json.object().put("liters", 30).put("kegs", kegs).finish()
+}
+
 pub fn undo_write_off(crew: Crew, loss_id: Int) -> Reply { crew.brewer.delete("/losses/{loss_id}") }
 
 // ## Dispatchers

@@ -19,6 +19,11 @@ pub fn with_token(name: Str, token: Str) -> TestClient {
 
 pub fn admin() -> TestClient { with_token("admin", admin_token) }
 
+// Returns a client with the account's new token.
+pub fn issue_token(by: TestClient, id: Int) -> TestClient {
+  with_token("account {id}", created(by.post("/accounts/{id}/token", "")).text_at("token"))
+}
+
 pub fn hire(role: Str) -> TestClient {
   body = json.object().text("name", role).text("role", role).finish()
   id = admin().post("/accounts", body).int_at("id")
@@ -53,7 +58,7 @@ pub fn refusal(reply: Reply) -> Text {
 
 // Returns both replies, with each request a little ahead.
 pub fn race(first: concurrent fn() -> Reply, second: concurrent fn() -> Reply) -> List<Reply> {
-  (delay, delayed) = each((0ms, 0), (1ms, 0), (1ms, 1), (5ms, 0), (5ms, 1), (20ms, 0), (20ms, 1))
+  (delay, delayed) = (each(0ms, 1ms, 5ms, 20ms), each(0, 1))
   tasks.map_index(2, i => {
     if i == delayed { scenarios.wait(delay) }
     if i == 0 { first() } else { second() }
