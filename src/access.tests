@@ -1,6 +1,7 @@
 import server/access_test { Customer }
 import server/request_search
 import server/scenarios { anonymous }
+import ./testing/books { with_packaged_beer }
 import ./testing/every_write { use_every_write }
 import ./testing/scenes { admin, hire_crew, test_keys, with_crew, with_server }
 
@@ -105,4 +106,8 @@ test "the books are closed to strangers" {
       expect anonymous().get(path).status() == 401 and crew.brewer.get(path).status() == 200
     }
   })
+}
+
+test "the health check needs no token" {
+  with_packaged_beer(_ => { expect anonymous().get("/healthz").status() == 200 })
 }

@@ -1,8 +1,9 @@
 import keys
 import tasks
 import server/scenarios { Reply }
-import ./testing/requests { fill_tank }
-import ./testing/scenes { created, refusal, test_keys, with_crew }
+import ./testing/books { with_packaged_beer }
+import ./testing/requests { add_tank, brew_into, fill_tank }
+import ./testing/scenes { Crew, created, refusal, test_keys, with_crew }
 
 with scenarios
 with Keys, keys.KeyChecks = test_keys()
@@ -21,6 +22,15 @@ test "a brew fills an empty tank, and a test sets its strength" {
     expect tank == `{"id":1,"name":"FV1","batch_id":1,"liters":900.500,"abv":4.25}`
     log = crew.accountant.get("/tanks/{id}/log")
     expect log.int_at("items.size") == 2 and log.text_at("items.1.work") == "strength_test"
+  })
+}
+
+test "a batch's name is taken only if it's spelled exactly the same" {
+  with_packaged_beer(crew => {
+    fv2 = add_tank(crew, "FV2")
+    expect refusal(brew_into(crew, fv2, "Pale", 100, 5, "2026-01-03")) == "name_taken"
+    expect crew.brewer.get("/tanks/{fv2}").body == `{"id":2,"name":"FV2","liters":0.000}`
+    _ = created(brew_into(crew, fv2, "pale", 100, 5, "2026-01-03"))
   })
 }
 
@@ -82,6 +92,35 @@ test "a batch that's split and joined again is the same batch" {
     expect requests.transfer(crew, spare, spare, 1).status() == 400
     expect requests.transfer(crew, spare, full, 1, lost: 1).status() == 400
     expect requests.transfer(crew, spare, 99, 1).status() == 404
+  })
+}
+
+// The last work in a tank's log: its kind, liters, strength and batch.
+fn last_work(crew: Crew, tank: Int) -> Text {
+  log = crew.brewer.get("/tanks/{tank}/log")
+  item = "items.{log.int_at("items.size") - 1}"
+  figures = ["liters", "abv", "batch_id"].map(name => log.json_at("{item}.{name}"))
+  "{log.text_at("{item}.work")} {figures.join(" ")}"
+}
+
+test "a transfer can fill a tank to a million liters and no more, and is in both tanks' logs" {
+  with_packaged_beer(crew => {
+    fv2 = add_tank(crew, "FV2")
+    _ = created(brew_into(crew, fv2, "Stout", 999_900, 8, "2026-01-03"))
+    before = crew.brewer.get("/tanks").body
+    too_much = requests.transfer(crew, 1, fv2, 102.001, lost: 2, day: "2026-01-04")
+    expect refusal(too_much) == "tank_full"
+    expect crew.brewer.get("/tanks").body == before
+
+    _ = created(requests.transfer(crew, 1, fv2, 102, lost: 2, day: "2026-01-04"))
+    after = crew.brewer.get("/tanks")
+    expect after.json_at("items.0.liters") == "688.000"
+    expect after.json_at("items.1.liters") == "1000000.000"
+
+    blend = after.int_at("items.1.batch_id")
+    expect crew.brewer.get("/batches/{blend}").int_at("parts.size") == 2
+    expect last_work(crew, 1) == "transfer_out 102.000 5.00 1"
+    expect last_work(crew, fv2) == "transfer_in 100.000 5.00 {blend}"
   })
 }
 

@@ -6,7 +6,7 @@ import ./testing/reports { as_filed, draft, lines, refusal_to, total_due, totals
 import ./testing/requests {
   cancel, delete_table, file_through, one_band, put_table, reason, return_keg, ship, table_body,
 }
-import ./testing/scenes { created, race, refusal, test_keys }
+import ./testing/scenes { Crew, created, race, refusal, test_keys }
 
 with scenarios
 with Keys, keys.KeyChecks = test_keys()
@@ -47,6 +47,29 @@ test "a canceled sale keeps no table from being deleted, whether or not its day 
 
     expect put_table(crew, "2026-01-02", one_band(30), reason).status() == 204
     expect total_due(crew) == 0
+  })
+}
+
+// The first removal's status, and the price that it shows.
+fn status_and_price(crew: Crew) -> Text {
+  removal = crew.accountant.get("/removals/1")
+  "{removal.text_at("status")} {removal.json_at("rate.price")}"
+}
+
+test "a canceled removal follows its table, and keeps its last rate once that's deleted" {
+  with_packaged_beer(crew => {
+    sale = created(ship(crew, :sale, "S1", [:keg("K1")], "2026-01-05")).int_at("id")
+    _ = created(file_through(crew, "2026-01-31"))
+    expect cancel(crew, sale, reason).status() == 204
+    expect status_and_price(crew) == "canceled 20.000000"
+    expect put_table(crew, "2026-01-01", one_band(21), reason).status() == 204
+    expect status_and_price(crew) == "canceled 21.000000"
+    expect delete_table(crew, "2026-01-01", reason).status() == 204
+    expect status_and_price(crew) == "canceled 21.000000"
+
+    statement = draft(crew)
+    expect statement.int_at("corrections.size") == 3 and statement.json_at("due") == "-50.00"
+    expect lines(statement, 1) == [] and lines(statement, 2) == []
   })
 }
 

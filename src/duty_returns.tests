@@ -5,7 +5,8 @@ import server/db
 import server/scenarios { Reply }
 import server/test_db
 import ./rules/units { Liters, Percent }
-import ./testing/books { stock_up }
+import ./testing/books { stock_up, with_packaged_beer }
+import ./testing/reports { entries }
 import ./testing/requests {
   KegFill, file_through, fill_tank, put_table, return_keg, send_proof, set_proof_days, ship,
   transfer, two_bands,
@@ -29,6 +30,15 @@ test "a return totals its own period, and a later credit goes on the next" {
     expect draft.text_at("first_day") == "2027-02-01" and draft.json_at("due") == "-20.00"
     expect crew.accountant.get("/duty-returns/1").body == january.body
     expect crew.accountant.get("/duty-entries?first_day=2027-02-01").int_at("items.size") == 1
+  })
+}
+
+test "entries are listed for a single day, and not for days that run backward" {
+  with_packaged_beer(crew => {
+    _ = created(ship(crew, :sale, "S1", [:keg("K1")], "2026-01-05"))
+    expect entries(crew, "first_day=2026-01-05&last_day=2026-01-05")
+      == ["2026-01-05 #1 sale 50 50.00"]
+    expect entries(crew, "first_day=2026-01-06&last_day=2026-01-04") == []
   })
 }
 

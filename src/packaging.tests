@@ -1,7 +1,9 @@
 import keys
 import server/scenarios
-import ./testing/requests { fill_tank }
-import ./testing/scenes { created, refusal, test_keys, with_crew }
+import ./testing/books { with_packaged_beer }
+import ./testing/reports { list }
+import ./testing/requests { add_tank, brew_into, fill_tank }
+import ./testing/scenes { Crew, created, refusal, test_keys, with_crew }
 
 with scenarios
 with Keys, keys.KeyChecks = test_keys()
@@ -49,5 +51,24 @@ test "a keg is filled again only once it's empty" {
     expect crew.brewer.post(write_offs, `{"liters":50}`).json_at("is_excessive") == "true"
     expect crew.brewer.post(path, one_keg).json_at("tank.liters") == "400.000"
     expect crew.brewer.get("/lots?in_stock=true").int_at("items.size") == 1
+  })
+}
+
+data Listed is Json { keg: Text? }
+
+fn kegs_of(crew: Crew, batch_id: Int) -> List<Text> {
+  list<Listed>(crew.brewer, "/lots?batch_id={batch_id}").map(lot => lot.keg else "cases")
+}
+
+test "lots are listed by their batch" {
+  with_packaged_beer(crew => {
+    fv2 = add_tank(crew, "FV2")
+    stout = created(brew_into(crew, fv2, "Stout", 100, 8, "2026-01-03")).int_at("batch_id")
+    run = `{"liters":50,"kegs":[{"keg":"K4","liters":50}],"day":"2026-01-03"}`
+    _ = created(crew.brewer.post("/tanks/{fv2}/packagings", run))
+
+    expect kegs_of(crew, 1) == ["K1", "K2", "K3", "cases"]
+    expect kegs_of(crew, stout) == ["K4"]
+    expect kegs_of(crew, 999) == []
   })
 }

@@ -2,10 +2,11 @@ import keys
 import tasks
 import server/scenarios
 import server/test_db
-import ./testing/books { package_cases, stock_up, ten_cases }
+import ./testing/books { package_cases, stock_up, ten_cases, with_packaged_beer }
+import ./testing/reports { draft }
 import ./testing/requests {
-  ShipmentKind, file_through, fill_tank, put_table, return_keg, send_proof, set_proof_days, ship,
-  two_bands,
+  Item, ShipmentKind, file_through, fill_tank, put_table, return_keg, send_proof, set_proof_days,
+  ship, two_bands,
 }
 import ./testing/scenes { Crew, created, refusal, test_keys, with_crew }
 
@@ -126,6 +127,23 @@ test "a shipment with one bad line saves nothing" {
     expect refusal(ship(crew, :sale, "D1", [:keg("K1"), :keg("K1")])) == "not_in_stock"
     expect crew.dispatcher.get("/shipments").int_at("items.size") == 0
     expect crew.dispatcher.get("/lots?keg=K1").json_at("items.0.on_site") == "50.000"
+  })
+}
+
+test "a sale needs something in it, and at most 1,000 kegs that have all been filled" {
+  with_packaged_beer(crew => {
+    expect ship(crew, :sale, "S1", [], "2026-01-05").status() == 400
+    too_many = List.filled_by(1001, at => Item.keg("K{at + 1}"))
+    expect ship(crew, :sale, "S1", too_many, "2026-01-05").status() == 400
+
+    sale = ship(crew, :sale, "S1", [:keg("K1"), :keg("K9")], "2026-01-05")
+    for reply in [sale, return_keg(crew, "K9", 0, "2026-01-05")] {
+      expect reply.status() == 404 and reply.text_at("code") == "unknown_keg"
+    }
+
+    expect crew.dispatcher.get("/shipments").json_at("items") == "[]"
+    expect crew.dispatcher.get("/lots?keg=K1").json_at("items.0.on_site") == "50.000"
+    expect draft(crew).json_at("due") == "0.00"
   })
 }
 

@@ -2,7 +2,8 @@
 import json
 import server/scenarios { Reply }
 import ./requests {
-  CaseRun, Item, KegFill, fill_tank, one_band, put_table, set_proof_days, two_bands,
+  CaseRun, Item, KegFill, add_tank, brew_into, fill_tank, one_band, put_table, set_proof_days,
+  two_bands,
 }
 import ./scenes { Crew, created, with_crew }
 
@@ -26,15 +27,14 @@ pub fn package_cases(crew: Crew) {
 // What each delivery note has in the tests that start from `package_cases`.
 pub const ten_cases: List<Item> = [:cases(1, 10)]
 
+// Tank 1 has 790 liters of Pale, which is batch 1 and is 5%. The duty comes to 1.00 a liter.
 // Lots 1 to 3 are kegs K1 to K3, of 50 liters, and lot 4 is ten 6-liter cases. All were filled on
 // January 2, 2026. An export has 10 days for its proof.
 pub fn with_packaged_beer(scene: fn(Crew)) {
   with_crew(crew => {
     expect put_table(crew, "2026-01-01", one_band(20)).status() == 204
     set_proof_days(crew, 10)
-    _ = created(crew.brewer.post("/tanks", `{"name":"FV1"}`))
-    brew = `{"batch":"Pale","liters":1000,"abv":5,"day":"2026-01-02"}`
-    _ = created(crew.brewer.post("/tanks/1/brews", brew))
+    _ = created(brew_into(crew, add_tank(crew, "FV1"), "Pale", 1000, 5, "2026-01-02"))
     run = json.object()
       .put("liters", 210)
       .put("day", "2026-01-02")
@@ -45,6 +45,7 @@ pub fn with_packaged_beer(scene: fn(Crew)) {
   })
 }
 
+// Fills a keg with 50 liters from tank 1.
 pub fn fill(crew: Crew, keg: Str, day: Str) -> Reply {
   run = json.object().put("liters", 50).put("kegs", [KegFill { keg, liters: 50 }])
   crew.brewer.post("/tanks/1/packagings", run.put("day", day).finish())

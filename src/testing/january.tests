@@ -2,7 +2,8 @@
 import json
 import ./reports { as_filed, draft, entries, lines, total_due, totals }
 import ./requests {
-  CaseRun, KegFill, file_through, one_band, put_table, reason, return_keg, set_proof_days, ship,
+  CaseRun, KegFill, add_tank, brew_into, file_through, one_band, put_table, reason, return_keg,
+  set_proof_days, ship,
 }
 import ./scenes { Crew, created, with_crew }
 
@@ -61,9 +62,7 @@ fn set_up(crew: Crew) {
   expect put_table(crew, "2026-01-01", one_band(20)).status() == 204
   expect put_table(crew, "2026-02-01", one_band(22)).status() == 204
   set_proof_days(crew, 10)
-  _ = created(crew.brewer.post("/tanks", `{"name":"FV1"}`))
-  brew = `{"batch":"Pale","liters":800,"abv":5,"day":"2026-01-01"}`
-  _ = created(crew.brewer.post("/tanks/1/brews", brew))
+  _ = created(brew_into(crew, add_tank(crew, "FV1"), "Pale", 800, 5, "2026-01-01"))
   run = json.object()
     .put("liters", 800)
     .put("day", "2026-01-02")

@@ -30,11 +30,27 @@ fn call_with_reason(client: TestClient, method: Str, path: Str, correction: Str?
 
 // ## Brewers
 
+// Returns the tank's id.
+pub fn add_tank(crew: Crew, name: Str) -> Int {
+  created(crew.brewer.post("/tanks", json.object().put("name", name).finish())).int_at("id")
+}
+
+pub fn brew_into(
+  crew: Crew,
+  tank: Int,
+  batch: Str,
+  liters: Liters,
+  abv: Percent,
+  day: Str,
+) -> Reply {
+  body = dated(day).put("batch", batch).put("liters", liters).put("abv", abv)
+  crew.brewer.post("/tanks/{tank}/brews", body.finish())
+}
+
 // Adds a tank with a batch of the same name, brewed on 2027-01-01, and returns the tank's id.
 pub fn fill_tank(crew: Crew, name: Str, liters: Liters, abv: Percent) -> Int {
-  id = crew.brewer.post("/tanks", json.object().put("name", name).finish()).int_at("id")
-  brew = json.object().put("batch", name).put("liters", liters).put("abv", abv)
-  _ = created(crew.brewer.post("/tanks/{id}/brews", brew.put("day", "2027-01-01").finish()))
+  id = add_tank(crew, name)
+  _ = created(brew_into(crew, id, name, liters, abv, "2027-01-01"))
   id
 }
 
