@@ -254,16 +254,19 @@ CorrectionEntries is tables.Shared { name = "correction_entry" }
 
 pub fn correction_entries() -> sql.Rows<CorrectionEntries> { CorrectionEntries.rows().read_only() }
 
-// A removal, its entries and any correction to them change together.
+// A removal, its entries and any correction to them change together. `account_id` is who is
+// changing them.
 pub data Ledger {
+  account_id: Int,
   removals: Writable<Removals>,
   entries: Writable<Entries>,
   corrections: Writable<Corrections>,
   correction_entries: Writable<CorrectionEntries>,
 }
 
-fn ledger() -> Ledger {
+fn ledger(account_id: Int) -> Ledger {
   Ledger {
+    account_id,
     removals: Removals.rows(),
     entries: Entries.rows(),
     corrections: Corrections.rows(),
@@ -271,8 +274,8 @@ fn ledger() -> Ledger {
   }
 }
 
-pub fn ledger_for(_: Dispatcher) -> Ledger { ledger() }
-pub fn ledger_to_reprice(_: Accountant) -> Ledger { ledger() }
+pub fn ledger_for(dispatcher: Dispatcher) -> Ledger { ledger(dispatcher.id) }
+pub fn ledger_to_reprice(accountant: Accountant) -> Ledger { ledger(accountant.id) }
 
 pub type DutyReturns {}
 DutyReturns is tables.Shared { name = "duty_return" }

@@ -4,7 +4,6 @@ import time { Date }
 import zone { Zone }
 import server/db { Tx }
 import ./access
-import ./rules/correction { Grounds }
 import ./rules/days
 
 pub fn today() -> Date { settings.Given<Zone>.get().to_local(Clock.now()).date }
@@ -41,15 +40,4 @@ pub fn open_day(edit tx: Tx, wanted: Date?) -> Date {
   day = day_so_far(wanted)
   days.check_unfiled(day, filed_through(edit tx))
   day
-}
-
-// Fails if `day` is filed, unless there's a reason to correct it. For an open day it's none.
-pub fn grounds_for(edit tx: Tx, day: Date, reason: Text?) -> Grounds? {
-  claim if succeeds {
-    any filed_through(_) returned filed {
-      result?.filed_through == if correction.is_filed(day, filed) { filed } else { none }
-    }
-  }
-
-  correction.grounds_for(day, filed_through(edit tx), reason)
 }

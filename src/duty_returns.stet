@@ -12,7 +12,7 @@ import server/row_ids { Id }
 import server/verbs { Verbs }
 import ./access { Accountant, Bearer, Corrections, DutyReturns, Entries }
 import ./calendar
-import ./corrections
+import ./corrections { Correction, Subject }
 import ./inputs { Paging }
 import ./losses { RecordedLoss }
 import ./removals { PostedEntry }
@@ -54,10 +54,18 @@ fn credited_in(lines: [Line]) -> Money {
   lines.filter(line => line.kind == :credit).sum(line => line.amount)
 }
 
-data Adjustment is Json { correction: Flat<corrections.Recorded>, lines: List<Line>, amount: Money }
+data CorrectionView is Json {
+  id: Id<Corrections>,
+  subject: Flat<Subject>,
+  reason: Text,
+  recorded_by: Int,
+  lines: List<Line>,
+  amount: Money,
+}
+
 data CorrectionLine is Row { correction_id: Id<Corrections>, line: Line }
 
-fn adjustments_for(edit tx: Tx, period: Period) -> List<Adjustment> {
+fn corrections_in(edit tx: Tx, period: Period) -> List<CorrectionView> {
   rows = corrections.for_period(period)
   lines_by_id = tx.all<CorrectionLine>("""
     select {line_columns}, correction_id
@@ -67,10 +75,13 @@ fn adjustments_for(edit tx: Tx, period: Period) -> List<Adjustment> {
     """)
     .group_by(found => found.correction_id)
 
-  tx.all<corrections.Recorded>("select * from {rows} order by id").map(correction => {
+  tx.all<Correction>("select * from {rows} order by id").map(correction => {
     lines = (lines_by_id.get(correction.id) else []).map(found => found.line)
-    Adjustment {
-      correction: Flat(correction),
+    CorrectionView {
+      id: correction.id,
+      subject: Flat(correction.subject),
+      reason: correction.reason,
+      recorded_by: correction.recorded_by,
       lines,
       amount: charged_in(lines) - credited_in(lines),
     }
@@ -84,7 +95,7 @@ data Statement is Json {
   adjusted: Money,
   due: Money,
   lines: List<Line>,
-  corrections: List<Adjustment>,
+  corrections: List<CorrectionView>,
   excessive_losses: List<RecordedLoss>,
   lost_within_allowance: Volume,
 }
@@ -101,15 +112,15 @@ fn prepare(edit tx: Tx, period: Period) -> Statement {
     group by 1, 2, 3 order by kind = 'credit', 1, 2, 3
     """)
   (charged, credited) = (charged_in(lines), credited_in(lines))
-  adjustments = adjustments_for(edit tx, period)
-  adjusted = adjustments.sum(adjustment => adjustment.amount)
+  made = corrections_in(edit tx, period)
+  adjusted = made.sum(correction => correction.amount)
   Statement {
     charged,
     credited,
     adjusted,
     due: charged - credited + adjusted,
     lines,
-    corrections: adjustments,
+    corrections: made,
     excessive_losses: losses.excessive_in(edit tx, period),
     lost_within_allowance: losses.within_allowance_in(edit tx, period),
   }

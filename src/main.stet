@@ -26,7 +26,7 @@ import ./packaging
 import ./policy
 import ./rate_tables
 import ./removals
-import ./rules/correction { is_filed }
+import ./rules/days { is_filed }
 import ./rules/duty { Removal }
 import ./rules/rates
 import ./rules/stock { Stock }
@@ -85,11 +85,16 @@ claim before Stock.undo_write_off(_, _, _, _, filed_through) inside db.change {
   any calendar.filed_through(_) returned filed { filed == filed_through }
 }
 
+// Whether a write is a correction goes by the last filed day that was read in its own transaction.
+claim before days.grounds_for(_, filed_through, _) inside db.change {
+  any calendar.filed_through(_) returned filed { filed == filed_through }
+}
+
 // Beer never leaves in the future. It leaves on a filed day only as a correction that has a reason,
 // and that follows the latest return.
 claim before Stock.ship(_, _, _, terms) inside db.change {
   (any calendar.today() returned today { terms.day <= today })
-    and any calendar.grounds_for(_, day, _) returned _ { day == terms.day }
+    and any days.grounds_for(day, _, _) returned _ { day == terms.day }
 }
 
 claim before removals.add(_, _, _, _, new, correction) inside db.change {

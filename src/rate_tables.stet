@@ -6,11 +6,12 @@ import time { Date }
 import server/db { Page, Tx }
 import server/http { SignedIn }
 import server/verbs { Verbs }
-import ./access { Accountant, Bearer }
+import ./access { Accountant, Bearer, Ledger }
 import ./calendar
 import ./corrections { Correction, Subject }
 import ./inputs { OptionalBody, Paging, Reason }
 import ./removals
+import ./rules/days
 import ./rules/rates { Band, Bands }
 
 pub fn add_routes(edit router: http.Router<Bearer>) {
@@ -57,14 +58,11 @@ fn show_table(_: SignedIn<Bearer>, edit tx: Tx, day: Date) -> RateTable {
   error.found(find_in_force(edit tx, day))
 }
 
-data NewTable is Json { bands: Bands, correction: Reason? }
+data NewTable { bands: Bands, reason: Reason? }
+NewTable is Json { reason as "correction" }
 
 fn set_table(accountant: Accountant, edit tx: Tx, day: Date, new: NewTable) {
-  correction = record_correction(edit tx, accountant, day, new.correction)
-  bands = access.rate_bands_for(accountant)
-  tx.execute("delete from {bands} where starts_on = {day}")
-  _ = tx.insert_all(bands, new.bands.map(band => DatedBand { starts_on: day, band }))
-  reprice_from(edit tx, accountant, day, correction)
+  change_table(edit tx, accountant, day, new.bands, new.reason)
 }
 
 fn delete_table(
@@ -74,21 +72,29 @@ fn delete_table(
   body: http.Body,
   parsed: http.Later<OptionalBody>,
 ) {
-  correction = record_correction(edit tx, accountant, day, inputs.reason_in(body, parsed))
-  tx.must_change("delete from {access.rate_bands_for(accountant)} where starts_on = {day}")
-  reprice_from(edit tx, accountant, day, correction)
+  change_table(edit tx, accountant, day, none, inputs.reason_in(body, parsed))
 }
 
-// Fails if the table's day is filed and there's no reason. For an open day it's none.
-fn record_correction(edit tx: Tx, accountant: Accountant, day: Date, reason: Text?) -> Correction? {
-  grounds = calendar.grounds_for(edit tx, day, reason)
+// Replaces the table that starts on `day`, or with no bands, deletes it.
+fn change_table(edit tx: Tx, accountant: Accountant, day: Date, bands: Bands?, reason: Text?) {
+  ledger = access.ledger_to_reprice(accountant)
+  grounds = days.grounds_for(day, calendar.filed_through(edit tx), reason)
   subject = Subject { kind: :rate_table, starts_on: day }
-  corrections.record(edit tx, access.ledger_to_reprice(accountant), accountant.id, subject, grounds)
+  correction = corrections.record(edit tx, ledger, subject, grounds)
+
+  rows = access.rate_bands_for(accountant)
+  if bands is some(new) {
+    tx.execute("delete from {rows} where starts_on = {day}")
+    _ = tx.insert_all(rows, new.map(band => DatedBand { starts_on: day, band }))
+  } else {
+    tx.must_change("delete from {rows} where starts_on = {day}")
+  }
+
+  reprice_from(edit tx, ledger, day, correction)
 }
 
 // Stops at the next table, since an old one may have years of removals after it.
-fn reprice_from(edit tx: Tx, accountant: Accountant, first_day: Date, correction: Correction?) {
-  ledger = access.ledger_to_reprice(accountant)
+fn reprice_from(edit tx: Tx, ledger: Ledger, first_day: Date, correction: Correction?) {
   next_start = tx.one<Date>(
     "select starts_on from {access.rate_bands()} where starts_on > {first_day} order by 1 limit 1"
   )

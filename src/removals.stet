@@ -17,8 +17,8 @@ import ./calendar
 import ./corrections { Correction }
 import ./inputs { Paging }
 import ./lots
-import ./rules/correction { postings }
 import ./rules/duty { Entry, Removal, Status }
+import ./rules/posting { postings }
 
 pub fn add_routes(edit router: http.Router<Bearer>) {
   router.read("GET /removals", list_removals)

@@ -17,8 +17,7 @@ import ./lots { Lot }
 import ./policy
 import ./rate_tables
 import ./removals { RemovalView }
-import ./rules/correction { Grounds, grounds_for }
-import ./rules/days
+import ./rules/days { Grounds }
 import ./rules/duty { Removal }
 import ./rules/stock { Terms }
 import ./rules/units { CaseCount }
@@ -79,25 +78,27 @@ fn view(edit tx: Tx, id: Id<Shipments>) -> ShipmentView {
 data CaseLine { lot_id: Id<Lots>, count: CaseCount }
 
 // The reference is unique, so a delivery note that's entered twice isn't taxed twice.
-data NewShipment is Json {
+data NewShipment {
   reference: Name,
   customer: Name,
   kegs: Lines<Name> = [],
   cases: Lines<CaseLine> = [],
   day: Date?,
-  correction: Reason?,
+  reason: Reason?,
 }
+
+NewShipment is Json { reason as "correction" }
 
 fn add_sale(dispatcher: Dispatcher, edit tx: Tx, new: NewShipment) -> Created<ShipmentView> {
   day = calendar.day_so_far(new.day)
-  grounds = calendar.grounds_for(edit tx, day, new.correction)
+  grounds = days.grounds_for(day, calendar.filed_through(edit tx), new.reason)
   terms = Terms { day, bands: rate_tables.in_force(edit tx, day), proof_due: none }
   Created(add_shipment(edit tx, dispatcher, new, terms, grounds))
 }
 
 fn add_export(dispatcher: Dispatcher, edit tx: Tx, new: NewShipment) -> Created<ShipmentView> {
   day = calendar.day_so_far(new.day)
-  grounds = calendar.grounds_for(edit tx, day, new.correction)
+  grounds = days.grounds_for(day, calendar.filed_through(edit tx), new.reason)
   proof_due = days.after(day, policy.proof_days(edit tx))
   terms = Terms { day, bands: rate_tables.in_force(edit tx, day), proof_due }
   Created(add_shipment(edit tx, dispatcher, new, terms, grounds))
@@ -126,8 +127,7 @@ fn add_shipment(
     else fail error.conflict("Another shipment has that reference.", code: "reference_taken")
 
   subject = Subject { kind: :shipment, shipment_id: id }
-  correction =
-    corrections.record(edit tx, access.ledger_for(dispatcher), dispatcher.id, subject, grounds)
+  correction = corrections.record(edit tx, access.ledger_for(dispatcher), subject, grounds)
   for keg in new.kegs {
     add_removal(edit tx, dispatcher, id, lots.in_known_keg(edit tx, keg), none, terms, correction)
   }
@@ -164,7 +164,8 @@ fn add_removal(
 }
 
 // `document` names the evidence, such as a customs declaration, and `day` is when it arrived.
-data Proof is Json { document: Name, day: Date?, correction: Reason? }
+data Proof { document: Name, day: Date?, reason: Reason? }
+Proof is Json { reason as "correction" }
 
 fn add_proof(
   dispatcher: Dispatcher,
@@ -177,14 +178,7 @@ fn add_proof(
   // Proof that arrived during a filed period still counts.
   day = calendar.day_so_far(new.day)
   subject = Subject { kind: :proof, shipment_id: id }
-  change_proof(
-    edit tx,
-    dispatcher,
-    id,
-    subject,
-    new.correction,
-    removal => removal.accept_proof(day),
-  )
+  change_proof(edit tx, dispatcher, id, subject, new.reason, removal => removal.accept_proof(day))
   tx.must_change("""
     update {access.shipments_for(dispatcher)}
     set proof = {new.document}, proof_recorded_by = {dispatcher.id}, proof_recorded_at = now()
@@ -228,8 +222,8 @@ fn change_proof(
     var changed = copy stored.removal
     change(edit changed)
     if correction is none and (stored.removal.charge() else changed.charge()) is some(charge) {
-      grounds = grounds_for(charge.day, filed_through, reason)
-      correction = corrections.record(edit tx, ledger, dispatcher.id, subject, grounds)
+      grounds = days.grounds_for(charge.day, filed_through, reason)
+      correction = corrections.record(edit tx, ledger, subject, grounds)
     }
 
     removals.save(edit tx, ledger, stored, changed, correction)
@@ -247,10 +241,10 @@ fn cancel(
 ) {
   reason = inputs.reason_in(body, parsed)
   shipment = find_uncanceled(edit tx, id)
-  grounds = calendar.grounds_for(edit tx, shipment.day, reason)
+  grounds = days.grounds_for(shipment.day, calendar.filed_through(edit tx), reason)
   ledger = access.ledger_for(dispatcher)
   subject = Subject { kind: :cancellation, shipment_id: id }
-  correction = corrections.record(edit tx, ledger, dispatcher.id, subject, grounds)
+  correction = corrections.record(edit tx, ledger, subject, grounds)
   for stored in removals.in_shipment(edit tx, id) {
     var canceled = copy stored.removal
     lot = lots.find(edit tx, stored.lot_id)

@@ -47,7 +47,7 @@ data Entry is Json {
 }
 
 // `entries` are what it took off the filed days, and put on them.
-data Correction { shown: Adjustment, entries: List<Entry>, is_filed: Bool = false }
+data Correction { shown: ShownCorrection, entries: List<Entry>, is_filed: Bool = false }
 
 type Brewery {
   diary: Diary,
@@ -162,7 +162,7 @@ fn Brewery.settle(
   entries = (taken_off + after.filter(entry => not attempt.before.has(entry))).sorted_by(
     entry => (entry.day[..], entry.removal_id, entry.kind[..])
   )
-  shown = Adjustment {
+  shown = ShownCorrection {
     kind,
     shipment_id,
     starts_on,
@@ -447,7 +447,7 @@ fn Brewery.lines_of(self, entries: [Entry]) -> List<Line> {
   })
 }
 
-data Adjustment is Json {
+data ShownCorrection is Json {
   kind: Text,
   shipment_id: Int?,
   starts_on: Text?,
@@ -463,7 +463,7 @@ data Statement is Json {
   adjusted: Money,
   due: Money,
   lines: List<Line>,
-  corrections: List<Adjustment>,
+  corrections: List<ShownCorrection>,
   excessive_losses: List<Loss>,
   lost_within_allowance: Volume,
 }

@@ -37,6 +37,30 @@ pub fn check_unfiled(day: Date, filed_through: Date?) {
   }
 }
 
+pub spec fn is_filed(day: Date, filed_through: Date?) -> Bool {
+  filed_through is some(last) and day <= last
+}
+
+// Why a write may change the days up to `filed_through`.
+pub data Grounds { reason: Text, filed_through: Date }
+
+// For a write that reaches back to `day`, and may be a correction. It fails if that's filed and
+// there's no reason. It's none if that's open, so the write is an ordinary one.
+pub fn grounds_for(day: Date, filed_through: Date?, reason: Text?) -> Grounds? {
+  claim fails == (is_filed(day, filed_through) and reason is none)
+  claim if succeeds { (result is not none) == is_filed(day, filed_through) }
+  claim if succeeds and result is some(grounds) {
+    grounds.reason == reason and grounds.filed_through == filed_through
+  }
+
+  if reason is some(given) and filed_through is some(last) and day <= last {
+    return Grounds { reason: given, filed_through: last }
+  }
+
+  check_unfiled(day, filed_through)
+  none
+}
+
 // The first period has no `first_day`, and holds everything up to its last.
 pub data Period { first_day: Date?, last_day: Date }
 pub Period is Json

@@ -5,8 +5,7 @@ import error
 import json { Json }
 import sql { Row }
 import time { Date }
-import ./correction { is_filed }
-import ./days
+import ./days { is_filed }
 import ./rates { Bands, Rate }
 import ./units { Liters, Money, Percent, PositiveLiters, Volume }
 

@@ -3,8 +3,7 @@ import error
 import json { Json }
 import sql { Row }
 import time { Date }
-import ./correction { is_filed }
-import ./days
+import ./days { is_filed }
 import ./duty { Deadline, Removal }
 import ./rates { Bands }
 import ./units { CaseCount, Liters, Percent, PositiveLiters }

@@ -1,32 +1,8 @@
-// Putting a filed day right. Its entries stay as they were filed, and a correction carries the
-// difference to the next return.
+// Where a change to a charge or a credit is written. A filed day's entries stay as they were filed,
+// and a correction carries the difference to the next return.
 import time { Date }
-import ./days
+import ./days { is_filed }
 import ./duty { Entry, cents, milliliters }
-
-// Why a write may change the days up to `filed_through`.
-pub data Grounds { reason: Text, filed_through: Date }
-
-pub spec fn is_filed(day: Date, filed_through: Date?) -> Bool {
-  filed_through is some(last) and day <= last
-}
-
-// For a write that reaches back to `day`. It's none if that's open, so the write is an ordinary
-// one.
-pub fn grounds_for(day: Date, filed_through: Date?, reason: Text?) -> Grounds? {
-  claim fails == (is_filed(day, filed_through) and reason is none)
-  claim if succeeds { (result is not none) == is_filed(day, filed_through) }
-  claim if succeeds and result is some(grounds) {
-    grounds.reason == reason and grounds.filed_through == filed_through
-  }
-
-  if reason is some(given) and filed_through is some(last) and day <= last {
-    return Grounds { reason: given, filed_through: last }
-  }
-
-  days.check_unfiled(day, filed_through)
-  none
-}
 
 // The open period's entries are deleted and added in place. A correction's are only ever added.
 pub type Posting = delete(Entry) | add(Entry) | correct(Entry)
