@@ -16,9 +16,11 @@ import ./access { Bearer, Role }
 import ./accounts
 import ./batches
 import ./calendar
+import ./cancellations
 import ./cellar
 import ./database
 import ./duty_returns
+import ./export_proofs
 import ./keg_returns
 import ./losses
 import ./lots
@@ -143,6 +145,8 @@ fn add_routes(edit router: http.Router<Bearer>) {
   lots.add_routes(edit router)
   rate_tables.add_routes(edit router)
   shipments.add_routes(edit router)
+  export_proofs.add_routes(edit router)
+  cancellations.add_routes(edit router)
   removals.add_routes(edit router)
   keg_returns.add_routes(edit router)
   duty_returns.add_routes(edit router)

@@ -5,8 +5,8 @@ import server/test_db
 import ./testing/books { package_cases, stock_up, ten_cases, with_packaged_beer }
 import ./testing/reports { draft }
 import ./testing/requests {
-  Item, ShipmentKind, file_through, fill_tank, put_table, return_keg, send_proof, set_proof_days,
-  ship, two_bands,
+  Item, ShipmentKind, cancel, file_through, fill_tank, put_table, return_keg, send_proof,
+  set_proof_days, ship, two_bands,
 }
 import ./testing/scenes { Crew, created, refusal, test_keys, with_crew }
 
@@ -104,7 +104,7 @@ test "a delivery note is found by any spelling, and is shown as it was typed" {
     found = crew.dispatcher.get("/shipments?reference=%20d1")
     expect found.int_at("items.size") == 1 and found.text_at("items.0.reference") == "D1"
 
-    expect crew.dispatcher.post("/shipments/1/cancellation", "").status() == 204
+    expect cancel(crew, 1).status() == 204
     expect created(ship(crew, :sale, "d1 ", ten_cases)).text_at("reference") == "d1 "
     both = crew.dispatcher.get("/shipments?reference=D1")
     expect both.int_at("items.size") == 2 and both.int_at("items.0.canceled_by") == 3
@@ -208,8 +208,8 @@ test "a canceled shipment owes nothing, and can be entered again" {
   with_crew(crew => {
     stock_up(crew)
     id = ship(crew, each(ShipmentKind.all), "D1", [:keg("K1")], "2027-01-20").int_at("id")
-    expect crew.dispatcher.post("/shipments/{id}/cancellation", "").status() == 204
-    expect refusal(crew.dispatcher.post("/shipments/{id}/cancellation", "")) == "shipment_canceled"
+    expect cancel(crew, id).status() == 204
+    expect refusal(cancel(crew, id)) == "shipment_canceled"
     expect refusal(send_proof(crew, id, "2027-01-20")) == "shipment_canceled"
 
     _ = created(ship(crew, :sale, "D1", [:keg("K1")], "2027-01-19"))
@@ -224,7 +224,7 @@ test "a shipment can't be canceled once it's filed, or a keg of it is back" {
     _ = created(ship(crew, :sale, "S2", [:keg("K2")], "2027-02-01"))
     _ = created(file_through(crew, "2027-01-31"))
     _ = created(return_keg(crew, "K2", 0, "2027-02-02"))
-    expect refusal(crew.dispatcher.post("/shipments/1/cancellation", "")) == "period_filed"
-    expect refusal(crew.dispatcher.post("/shipments/2/cancellation", "")) == "keg_returned"
+    expect refusal(cancel(crew, 1)) == "period_filed"
+    expect refusal(cancel(crew, 2)) == "keg_returned"
   })
 }
