@@ -6,26 +6,20 @@ import server/verbs { Verbs }
 import ./access { Bearer, Dispatcher, Shipments }
 import ./calendar
 import ./corrections { Subject }
-import ./inputs { OptionalBody }
+import ./inputs
 import ./lots
 import ./removals
 import ./rules/days
 import ./shipments
 
 pub fn add_routes(edit router: http.Router<Bearer>) {
-  router.with(inputs.lenient, group => group.change("POST /shipments/:id/cancellation", cancel))
+  router.change("POST /shipments/:id/cancellation", cancel)
 }
 
 // The shipment's own row stays, to show who canceled it. So do its removals if it's a correction,
 // since filed entries may refer to them.
-fn cancel(
-  dispatcher: Dispatcher,
-  edit tx: Tx,
-  id: Id<Shipments>,
-  body: http.Body,
-  parsed: http.Later<OptionalBody>,
-) {
-  reason = inputs.reason_in(body, parsed)
+fn cancel(dispatcher: Dispatcher, edit tx: Tx, id: Id<Shipments>, body: http.Body) {
+  reason = inputs.reason_in(body)
   shipment = shipments.find_uncanceled(edit tx, id)
   grounds = days.grounds_for(shipment.day, calendar.filed_through(edit tx), reason)
   ledger = access.ledger_for(dispatcher)

@@ -9,7 +9,7 @@ import server/verbs { Verbs }
 import ./access { Bearer, Dispatcher, Shipments }
 import ./calendar
 import ./corrections { Correction, Subject }
-import ./inputs { Name, OptionalBody, Reason }
+import ./inputs { Name, Reason }
 import ./removals { Stored }
 import ./rules/days
 import ./rules/duty { Removal }
@@ -17,7 +17,7 @@ import ./shipments { ShipmentView }
 
 pub fn add_routes(edit router: http.Router<Bearer>) {
   router.change("POST /shipments/:id/proof", add_proof)
-  router.with(inputs.lenient, group => group.change("DELETE /shipments/:id/proof", withdraw))
+  router.change("DELETE /shipments/:id/proof", withdraw)
 }
 
 // `document` names the evidence, such as a customs declaration, and `day` is when it arrived.
@@ -45,14 +45,8 @@ fn add_proof(
 }
 
 // For proof that was entered by mistake.
-fn withdraw(
-  dispatcher: Dispatcher,
-  edit tx: Tx,
-  id: Id<Shipments>,
-  body: http.Body,
-  parsed: http.Later<OptionalBody>,
-) {
-  reason = inputs.reason_in(body, parsed)
+fn withdraw(dispatcher: Dispatcher, edit tx: Tx, id: Id<Shipments>, body: http.Body) {
+  reason = inputs.reason_in(body)
   _ = shipments.find_uncanceled(edit tx, id)
   changes = changes_to(edit tx, id, removal => removal.withdraw_proof())
   save(edit tx, dispatcher, changes, Subject { kind: :withdrawal, shipment_id: id }, reason)

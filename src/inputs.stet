@@ -1,4 +1,5 @@
 // Inputs that many routes share.
+import error
 import json { Json }
 import server/http
 import server/owned
@@ -9,15 +10,19 @@ pub type Name = Text where not it.is_blank() and it.char_count() <= 100
 // database refuses a NUL too, but it never sees a reason that wasn't needed.
 pub type Reason = Text where not it.is_blank() and it.char_count() <= 2000 and not it.has(0)
 
-// The body of a write that needs none unless it's a correction. Some of those once read no body, so
-// all but a `correction` in a JSON object is ignored. Their routes need `lenient` for that.
-pub data OptionalBody { reason: Reason? }
-pub OptionalBody is Json { reason as "correction" }
+data OptionalBody { reason: Reason? }
+OptionalBody is Json { reason as "correction" }
 
-pub const lenient = http.Options { ignores_unknown_names: true }
+// For a write that needs no body unless it's a correction. Some of those once read no body, so all
+// but a `correction` in a JSON object is ignored, where a route that took a record would refuse it.
+pub fn reason_in(body: http.Body) -> Reason? {
+  if not body.bytes.trim_start().starts_with("\{") { return none }
+  text = body.bytes.utf8() else fail error.bad_request("the body isn't valid UTF-8")
+  parsed = json.decode<OptionalBody>(text) catch e {
+    fail http.json_failure(json.Error { ..e, from_request: true })
+  }
 
-pub fn reason_in(body: http.Body, parsed: http.Later<OptionalBody>) -> Reason? {
-  if body.bytes.trim_start().starts_with("\{") { parsed.read().reason } else { none }
+  parsed.reason
 }
 
 // The kegs, or the lots of cases, in one request.

@@ -9,7 +9,7 @@ import server/verbs { Verbs }
 import ./access { Accountant, Bearer, Ledger }
 import ./calendar
 import ./corrections { Correction, Subject }
-import ./inputs { OptionalBody, Paging, Reason }
+import ./inputs { Paging, Reason }
 import ./removals
 import ./rules/days
 import ./rules/rates { Band, Bands }
@@ -21,7 +21,7 @@ pub fn add_routes(edit router: http.Router<Bearer>) {
   // These may have a whole period's removals to price again.
   router.with(http.Options { time_limit: 10m }, group => {
     group.change("PUT /rate-tables/:day", set_table)
-    group.with(inputs.lenient, inner => inner.change("DELETE /rate-tables/:day", delete_table))
+    group.change("DELETE /rate-tables/:day", delete_table)
   })
 }
 
@@ -65,14 +65,8 @@ fn set_table(accountant: Accountant, edit tx: Tx, day: Date, new: NewTable) {
   change_table(edit tx, accountant, day, new.bands, new.reason)
 }
 
-fn delete_table(
-  accountant: Accountant,
-  edit tx: Tx,
-  day: Date,
-  body: http.Body,
-  parsed: http.Later<OptionalBody>,
-) {
-  change_table(edit tx, accountant, day, none, inputs.reason_in(body, parsed))
+fn delete_table(accountant: Accountant, edit tx: Tx, day: Date, body: http.Body) {
+  change_table(edit tx, accountant, day, none, inputs.reason_in(body))
 }
 
 // Replaces the table that starts on `day`, or with no bands, deletes it.

@@ -24,7 +24,7 @@ pub fn path_to(pattern: Str, id: Int) -> Text {
 pub fn use_every_write(crew: Crew, name: Str) {
   expect put_table(crew, "2027-03-01", two_bands(20)).status() == 204
   expect put_table(crew, "2027-04-01", two_bands(30)).status() == 204
-  expect delete_table(crew, "2027-04-01").status() == 204
+  expect delete_table(crew, "2027-04-01", reason).status() == 204
   allowances = `{"transfer_allowance":2,"packaging_allowance":3}`
   expect crew.accountant.put("/policy/losses", allowances).status() == 204
   set_proof_days(crew, 1)
@@ -61,7 +61,7 @@ pub fn use_every_write(crew: Crew, name: Str) {
   export =
     created(ship(crew, :export, "{name} E1", [:keg(kegs[2].keg), :keg(kegs[3].keg)], "2027-03-01"))
   _ = created(send_proof(crew, export.int_at("id"), "2027-03-01"))
-  expect withdraw_proof(crew, export.int_at("id")).status() == 204
+  expect withdraw_proof(crew, export.int_at("id"), reason).status() == 204
   _ = created(send_proof(crew, export.int_at("id"), "2027-03-01"))
   _ = created(ship(crew, :export, "{name} E2", [:keg(kegs[4].keg)], "2027-03-01"))
 }
