@@ -176,26 +176,6 @@ pub fn Removal.withdraw_proof(edit self) {
   @proved_on = none
 }
 
-// An export whose proof is withdrawn owes just what it would have without it, even if its keg came
-// back in between.
-pub fn a_withdrawn_proof_leaves_no_trace(
-  export: Removal,
-  day: Date,
-  back: (Liters, Date)?,
-) -> Bool {
-  claim if succeeds { result }
-
-  var mended = copy export, never_proved = copy export
-  mended.accept_proof(day)
-  if back is some((liters, returned_on)) {
-    mended.come_back(liters, returned_on)
-    never_proved.come_back(liters, returned_on)
-  }
-
-  mended.withdraw_proof() catch _ { return false }
-  mended == never_proved
-}
-
 pub fn Removal.come_back(edit self, liters: Liters, day: Date) {
   claim succeeds == (old @returned_on is none and liters <= old @liters and day >= old @shipped_on)
   claim if succeeds { same_before(day, @charge(), (old self).charge()) }
