@@ -42,16 +42,13 @@ fn take_back(dispatcher: Dispatcher, edit tx: Tx, new: KegReturn) -> Created<Rem
 // For a keg return that was entered by mistake.
 fn undo(dispatcher: Dispatcher, edit tx: Tx, id: Id<Removals>) {
   stored = removals.find(edit tx, id)
-  lot = lots.find(edit tx, stored.lot_id)
-  is_last_trip = lot.keg is some(keg)
-    and lots.latest_in_keg(edit tx, keg)?.id == stored.lot_id
-    and removals.latest_of(edit tx, stored.lot_id)?.id == stored.id
+  (lot, last_use) = lots.find_with_last_use(edit tx, stored.lot_id)
   filed_through = calendar.filed_through(edit tx)
 
   var removal = copy stored.removal
   rows = access.lots_to_dispatch(dispatcher)
   lots.update(edit tx, rows, lot, stock => {
-    stock.undo_return(edit removal, is_last_trip, filed_through)
+    stock.undo_return(edit removal, stored.id.value, last_use, filed_through)
   })
 
   ledger = access.ledger_for(dispatcher)

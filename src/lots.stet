@@ -14,7 +14,7 @@ import ./calendar
 import ./inputs { Paging }
 import ./losses { FromLot, RecordedLoss }
 import ./removals
-import ./rules/stock { Stock }
+import ./rules/stock { LastUse, Stock }
 import ./rules/units { Percent, PositiveLiters }
 
 pub fn add_routes(edit router: http.Router<Bearer>) {
@@ -36,6 +36,15 @@ pub fn latest_in_keg(edit tx: Tx, keg: Str) -> Lot? {
 pub fn in_known_keg(edit tx: Tx, keg: Str) -> Lot {
   latest_in_keg(edit tx, keg)
     else fail error.new(404, "That keg has never been filled.", code: "unknown_keg")
+}
+
+// The lot, with the last use of its keg. Cases are never used in that way.
+pub fn find_with_last_use(edit tx: Tx, id: Id<Lots>) -> (Lot, LastUse) {
+  lot = find(edit tx, id)
+  keg = lot.keg else return (lot, :filling)
+  if latest_in_keg(edit tx, keg)?.id != id { return (lot, :refill) }
+  latest = removals.latest_of(edit tx, id) else return (lot, :filling)
+  (lot, :trip(latest.id.value, latest.removal))
 }
 
 // Saves what `change` does to the lot's stock, and returns its result.
@@ -76,12 +85,10 @@ fn write_off(brewer: Brewer, edit tx: Tx, id: Id<Lots>, new: WriteOff) -> Create
 // For a write-off that was entered by mistake.
 fn undo_write_off(brewer: Brewer, edit tx: Tx, id: Id<Losses>) {
   found = losses.find_undoable(edit tx, id)
-  lot = find(edit tx, found.lot_id)
-  last_trip = removals.latest_of(edit tx, found.lot_id)?.removal
-  is_refilled = lot.keg is some(keg) and latest_in_keg(edit tx, keg)?.id != found.lot_id
+  (lot, last_use) = find_with_last_use(edit tx, found.lot_id)
   filed_through = calendar.filed_through(edit tx)
   update(edit tx, access.lots_for(brewer), lot, stock => {
-    stock.undo_write_off(found.write_off, last_trip, is_refilled, filed_through)
+    stock.undo_write_off(found.write_off, last_use, filed_through)
   })
 
   losses.delete(edit tx, brewer, id)

@@ -57,13 +57,13 @@ claim before Stock.take_back(_, _, _, day) inside db.change {
 }
 
 // A keg return is only undone if its day was found to be open in the same transaction.
-claim before Stock.undo_return(_, _, _, filed_through) inside db.change {
+claim before Stock.undo_return(_, _, _, _, filed_through) inside db.change {
   any calendar.filed_through(_) returned filed { filed == filed_through }
 }
 
 // It also has to be from the latest removal of its keg's latest lot.
-claim before Stock.undo_return(_, removal, is_last_trip, _) inside db.change {
-  if is_last_trip {
+claim before Stock.undo_return(_, removal, id, last_use, _) inside db.change {
+  if last_use is :trip(last_id, _) and last_id == id {
     any removals.find(_, _) returned stored {
       stored.removal == removal
         and (any lots.latest_in_keg(_, _) returned lot { lot?.id == stored.lot_id })
@@ -79,11 +79,11 @@ claim before Stock.undo_return(_, removal, is_last_trip, _) inside db.change {
 claim before losses.delete(_, _, id) inside db.change {
   any losses.find_undoable(_, asked) returned found {
     asked == id
-      and any Stock.undo_write_off(_, undone, _, _, _) returned _ { undone == found.write_off }
+      and any Stock.undo_write_off(_, undone, _, _) returned _ { undone == found.write_off }
   }
 }
 
-claim before Stock.undo_write_off(_, _, _, _, filed_through) inside db.change {
+claim before Stock.undo_write_off(_, _, _, filed_through) inside db.change {
   any calendar.filed_through(_) returned filed { filed == filed_through }
 }
 

@@ -201,7 +201,7 @@ spec fn if_filed(entry: Entry?, filed_through: Date?) -> Entry? {
 pub fn Removal.undo_return(edit self, filed_through: Date?) {
   claim succeeds == (old @returned_on is some(day) and not is_filed(day, filed_through))
   claim if succeeds {
-    self == Removal { ..old self, returned_on: none, returned: 0, since_before: none }
+    self == Removal { ..old self, returned_on: none, returned: 0 }
   }
 
   claim if succeeds { @credit() is none }
@@ -216,7 +216,7 @@ pub fn Removal.undo_return(edit self, filed_through: Date?) {
   day = @returned_on
     else fail error.conflict("That removal has no keg return.", code: "not_returned")
   days.check_unfiled(day, filed_through)
-  self = Removal { ..self, returned_on: none, returned: 0, since_before: none }
+  self = Removal { ..self, returned_on: none, returned: 0 }
 }
 
 // `bands` is the corrected table for the day that it left.

@@ -63,53 +63,6 @@ pub fn Stock.write_off(edit self, liters: PositiveLiters, day: Date) -> WriteOff
   made
 }
 
-// Days can't say what came after a keg's write-off, since they may all be the same, so the liters
-// do. A keg has less than it came back with just when its last write-off follows its last trip.
-fn Stock.is_used_since(self, write_off: WriteOff, last_trip: Removal?) -> Bool {
-  is_last_write_off = @written_off - write_off.lost == write_off.written_off_before
-  has_left_since = last_trip is some(trip) and trip.returned == @on_site
-  not is_last_write_off or has_left_since
-}
-
-// `last_trip` is the lot's latest removal that stands. `is_refilled` says that its keg has a later
-// lot.
-pub fn Stock.undo_write_off(
-  edit self,
-  write_off: WriteOff,
-  last_trip: Removal?,
-  is_refilled: Bool,
-  filed_through: Date?,
-) {
-  require write_off.lost <= @written_off
-
-  claim if is_filed(write_off.day, filed_through) { fails }
-  claim if @case_liters is none and is_refilled { fails }
-  claim if @case_liters is not none and not is_filed(write_off.day, filed_through) { succeeds }
-  claim if fails { self == old self }
-
-  // No beer is made or lost. Just what was written off is back in stock.
-  claim if succeeds {
-    @on_site == old @on_site + write_off.lost and @out() == (old self).out()
-  }
-
-  claim if succeeds { @filled == old @filled and @is_out == old @is_out }
-
-  days.check_unfiled(write_off.day, filed_through)
-  if @is_keg() and (is_refilled or @is_used_since(write_off, last_trip)) {
-    fail error.conflict(
-      "Since that write-off, the keg has been shipped or filled, or had more written off.",
-      code: "keg_used_since",
-    )
-  }
-
-  self = Stock {
-    ..self,
-    on_site: @on_site + write_off.lost,
-    written_off: @written_off - write_off.lost,
-    since: write_off.since_before,
-  }
-}
-
 pub spec fn Stock.is_free_on(self, day: Date) -> Bool {
   not @is_out and @on_site == 0 and day >= @since
 }
@@ -168,7 +121,7 @@ fn Stock.volume_of(self, cases: CaseCount?) -> units.Volume {
   size * count
 }
 
-// `removal` is the one that the keg last left in.
+// `removal` is the one that the keg last left in. It keeps the `since` for `undo_return`.
 pub fn Stock.take_back(edit self, edit removal: Removal, liters: Liters, day: Date) {
   claim succeeds
     == ((old removal).returned_on is none
@@ -192,48 +145,6 @@ pub fn Stock.take_back(edit self, edit removal: Removal, liters: Liters, day: Da
   self = Stock { ..self, on_site: @on_site + liters, is_out: false, since: day }
 }
 
-// `is_last_trip` says that the keg hasn't been shipped or filled since it came back from `removal`.
-pub fn Stock.undo_return(
-  edit self,
-  edit removal: Removal,
-  is_last_trip: Bool,
-  filed_through: Date?,
-) {
-  claim succeeds
-    == ((old removal).returned_on is some(day)
-      and not is_filed(day, filed_through)
-      and is_last_trip
-      and old @on_site == (old removal).returned)
-
-  claim if succeeds {
-    removal == Removal { ..old removal, returned_on: none, returned: 0, since_before: none }
-  }
-
-  claim if succeeds { @is_out and @on_site == 0 }
-  claim if succeeds {
-    @since == ((old removal).since_before else removal.shipped_on)
-  }
-
-  // No beer goes missing, or is in two places. What the lot has out grows by just what the removal
-  // does.
-  claim if succeeds {
-    @out() - (old self).out() == (old removal).returned.units - removal.returned.units
-      and @written_off == old @written_off
-  }
-
-  is_untouched = is_last_trip and @on_site == removal.returned
-  since = removal.since_before else removal.shipped_on
-  removal.undo_return(filed_through)
-  if not is_untouched {
-    fail error.conflict(
-      "Since it came back, that keg has been shipped or filled, or had beer written off.",
-      code: "keg_used_since",
-    )
-  }
-
-  self = Stock { ..self, on_site: 0, is_out: true, since }
-}
-
 // Undoes a removal that was entered by mistake.
 pub fn Stock.cancel(edit self, edit removal: Removal) {
   claim succeeds == ((old removal).returned_on is none)
@@ -253,6 +164,115 @@ pub fn Stock.cancel(edit self, edit removal: Removal) {
   self = Stock { ..self, on_site: @on_site + removal.liters, is_out: false }
   removal.is_canceled = true
 }
+
+// ## Undoing
+
+// The last thing that a lot's keg did, leaving aside write-offs and canceled shipments. A record
+// can only be undone if the keg hasn't been used since, and this is how both undos find that out.
+pub type LastUse =
+  | filling                                  // It hasn't left since this lot was filled.
+  | trip(removal_id: Int, removal: Removal)  // It may be out, or back.
+  | refill                                   // It has had a later lot.
+
+// Days can't say what came after a keg's write-off, since they may all be the same, so the liters
+// do. A keg has less than it came back with just when its last write-off follows its last trip.
+fn Stock.is_used_since_write_off(self, write_off: WriteOff, last_use: LastUse) -> Bool {
+  has_lost_more = @written_off - write_off.lost != write_off.written_off_before
+  match last_use {
+    :filling => has_lost_more
+    :trip(_, trip) => has_lost_more or trip.returned == @on_site
+    :refill => true
+  }
+}
+
+fn Stock.is_used_since_return(self, removal: Removal, removal_id: Int, last_use: LastUse) -> Bool {
+  match last_use {
+    :trip(last_id, _) => last_id != removal_id or @on_site != removal.returned
+    :filling | :refill => true
+  }
+}
+
+pub fn Stock.undo_write_off(
+  edit self,
+  write_off: WriteOff,
+  last_use: LastUse,
+  filed_through: Date?,
+) {
+  require write_off.lost <= @written_off
+
+  claim if is_filed(write_off.day, filed_through) { fails }
+  claim if @case_liters is none and last_use is :refill { fails }
+  claim if @case_liters is not none and not is_filed(write_off.day, filed_through) { succeeds }
+  claim if fails { self == old self }
+
+  // No beer is made or lost. Just what was written off is back in stock.
+  claim if succeeds {
+    @on_site == old @on_site + write_off.lost and @out() == (old self).out()
+  }
+
+  claim if succeeds { @filled == old @filled and @is_out == old @is_out }
+
+  days.check_unfiled(write_off.day, filed_through)
+  if @is_keg() and @is_used_since_write_off(write_off, last_use) {
+    fail error.conflict(
+      "Since that write-off, the keg has been shipped or filled, or had more written off.",
+      code: "keg_used_since",
+    )
+  }
+
+  self = Stock {
+    ..self,
+    on_site: @on_site + write_off.lost,
+    written_off: @written_off - write_off.lost,
+    since: write_off.since_before,
+  }
+}
+
+pub fn Stock.undo_return(
+  edit self,
+  edit removal: Removal,
+  removal_id: Int,
+  last_use: LastUse,
+  filed_through: Date?,
+) {
+  claim succeeds
+    == ((old removal).returned_on is some(day)
+      and not is_filed(day, filed_through)
+      and last_use is :trip(last_id, _)
+      and last_id == removal_id
+      and old @on_site == (old removal).returned)
+
+  claim if succeeds {
+    removal == Removal { ..old removal, returned_on: none, returned: 0, since_before: none }
+  }
+
+  claim if succeeds { @is_out and @on_site == 0 }
+  claim if succeeds {
+    @since == ((old removal).since_before else removal.shipped_on)
+  }
+
+  // No beer goes missing, or is in two places. What the lot has out grows by just what the removal
+  // does.
+  claim if succeeds {
+    @out() - (old self).out() == (old removal).returned.units - removal.returned.units
+      and @written_off == old @written_off
+  }
+
+  is_used = @is_used_since_return(removal, removal_id, last_use)
+  since = removal.since_before else removal.shipped_on
+  removal.undo_return(filed_through)
+  if is_used {
+    fail error.conflict(
+      "Since it came back, that keg has been shipped or filled, or had beer written off.",
+      code: "keg_used_since",
+    )
+  }
+
+  removal.since_before = none
+  self = Stock { ..self, on_site: 0, is_out: true, since }
+}
+
+// ## What's out
 
 // However often its beer goes out and comes back, duty never rests on more than a lot was filled
 // with, or on any that's still here. The database checks this `require` at every commit.

@@ -2,7 +2,7 @@
 // undoes it, and claims that it returns true for every input.
 import time { Date }
 import ./duty { Removal }
-import ./stock { Stock, Terms }
+import ./stock { LastUse, Stock, Terms }
 import ./units { Liters, PositiveLiters }
 
 // ## Keg returns
@@ -11,6 +11,7 @@ import ./units { Liters, PositiveLiters }
 pub fn an_undone_return_leaves_no_trace(
   stock: Stock,
   removal: Removal,
+  id: Int,
   liters: Liters,
   day: Date,
 ) -> Bool {
@@ -21,7 +22,7 @@ pub fn an_undone_return_leaves_no_trace(
 
   var mended_stock = copy stock, mended = copy removal
   mended_stock.take_back(edit mended, liters, day)
-  mended_stock.undo_return(edit mended, is_last_trip: true, filed_through: none)
+  mended_stock.undo_return(edit mended, id, :trip(id, copy mended), filed_through: none)
   mended_stock == stock and mended == removal
 }
 
@@ -29,6 +30,7 @@ pub fn an_undone_return_leaves_no_trace(
 pub fn a_mistyped_return_can_be_put_right(
   stock: Stock,
   removal: Removal,
+  id: Int,
   wrong: (Liters, Date),
   right: (Liters, Date),
 ) -> Bool {
@@ -39,7 +41,7 @@ pub fn a_mistyped_return_can_be_put_right(
 
   var mended_stock = copy stock, mended = copy removal
   mended_stock.take_back(edit mended, wrong.0, wrong.1)
-  mended_stock.undo_return(edit mended, is_last_trip: true, filed_through: none)
+  mended_stock.undo_return(edit mended, id, :trip(id, copy mended), filed_through: none)
   mended_stock.take_back(edit mended, right.0, right.1)
 
   var direct_stock = copy stock, direct = copy removal
@@ -52,17 +54,18 @@ pub fn a_mistyped_return_can_be_put_right(
 // Whatever was mistyped, undoing a write-off leaves the lot just as it was before it.
 pub fn an_undone_write_off_leaves_no_trace(
   stock: Stock,
-  last_trip: Removal?,
+  last_use: LastUse,
   liters: PositiveLiters,
   day: Date,
 ) -> Bool {
   require liters <= stock.on_site, day >= stock.since
-  require if stock.is_keg() and last_trip is some(trip) { stock.on_site <= trip.returned }
+  require last_use is not :refill
+  require if stock.is_keg() and last_use is :trip(_, trip) { stock.on_site <= trip.returned }
   claim succeeds and result
 
   var mended = copy stock
   write_off = mended.write_off(liters, day)
-  mended.undo_write_off(write_off, last_trip, is_refilled: false, filed_through: none)
+  mended.undo_write_off(write_off, last_use, filed_through: none)
   mended == stock
 }
 
@@ -73,6 +76,7 @@ pub fn a_trip_keeps_a_write_off(
   liters: PositiveLiters,
   terms: Terms,
   back: Liters?,
+  id: Int,
 ) -> Bool {
   require stock.is_keg()
   claim if succeeds { result }
@@ -81,9 +85,7 @@ pub fn a_trip_keeps_a_write_off(
   write_off = keg.write_off(liters, terms.day)
   var trip = keg.ship(none, 5, terms)
   if back is some(left) { keg.take_back(edit trip, left, terms.day) }
-  keg.undo_write_off(write_off, trip, is_refilled: false, filed_through: none) catch _ {
-    return true
-  }
+  keg.undo_write_off(write_off, :trip(id, trip), filed_through: none) catch _ { return true }
 
   false
 }
@@ -91,7 +93,7 @@ pub fn a_trip_keeps_a_write_off(
 // Nor is a keg's `since` put back past a later write-off.
 pub fn a_later_write_off_keeps_an_earlier(
   stock: Stock,
-  last_trip: Removal?,
+  last_use: LastUse,
   first: (PositiveLiters, Date),
   second: (PositiveLiters, Date),
 ) -> Bool {
@@ -101,9 +103,7 @@ pub fn a_later_write_off_keeps_an_earlier(
   var keg = copy stock
   write_off = keg.write_off(first.0, first.1)
   _ = keg.write_off(second.0, second.1)
-  keg.undo_write_off(write_off, last_trip, is_refilled: false, filed_through: none) catch _ {
-    return true
-  }
+  keg.undo_write_off(write_off, last_use, filed_through: none) catch _ { return true }
 
   false
 }
