@@ -18,7 +18,6 @@ import ./tanks { TankView }
 pub fn add_routes(edit router: http.Router<Bearer>) {
   router.change("POST /tanks/:id/brews", brew)
   router.change("POST /tanks/:id/tests", record_test)
-  router.change("POST /tanks/:id/write-offs", write_off)
   router.change("POST /tanks/:id/transfers", transfer)
 }
 
@@ -48,20 +47,6 @@ fn record_test(brewer: Brewer, edit tx: Tx, id: Id<Tanks>, new: StrengthTest) ->
   tank.beer = beer.of_strength(tank.beer.liters, new.abv)
   tanks.record(edit tx, brewer, tank, :strength_test, tank.beer, day)
   Created(tank.view())
-}
-
-data WriteOff is Json { liters: PositiveLiters, day: Date? }
-data WrittenOff is Json { tank: TankView, loss: RecordedLoss? }
-
-fn write_off(brewer: Brewer, edit tx: Tx, id: Id<Tanks>, new: WriteOff) -> Created<WrittenOff> {
-  day = calendar.open_day(edit tx, new.day)
-  var tank = tanks.find(edit tx, id)
-  batch_id = tank.required_batch()
-
-  dumped = tank.beer.draw(new.liters)
-  tanks.record(edit tx, brewer, tank, :write_off, dumped, day)
-  loss = losses.record(edit tx, brewer, batch_id, :write_off, new.liters, new.liters, day)
-  Created(WrittenOff { tank: tank.view(), loss })
 }
 
 // `liters` leave the first tank, and all but `lost` of them reach the second.

@@ -1,6 +1,6 @@
 import keys
 import tasks
-import server/scenarios { Reply }
+import server/scenarios
 import ./testing/books { with_packaged_beer }
 import ./testing/requests { add_tank, brew_into, fill_tank }
 import ./testing/scenes { Crew, created, refusal, test_keys, with_crew }

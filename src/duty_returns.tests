@@ -2,9 +2,9 @@ import json
 import keys
 import tasks
 import server/db
-import server/scenarios { Reply }
+import server/scenarios
 import server/test_db
-import ./rules/units { Liters, Percent }
+import ./rules/units { Percent }
 import ./testing/books { stock_up, with_packaged_beer }
 import ./testing/reports { entries }
 import ./testing/requests {

@@ -3,25 +3,17 @@ import error
 import format { Flat }
 import json { Json }
 import sql { Row }
-import time { Date }
 import server/db { Page, Tx }
-import server/http { Created, SignedIn }
-import server/row
+import server/http { SignedIn }
 import server/row_ids { Id }
 import server/verbs { Verbs }
-import ./access { Batches, Bearer, Brewer, Losses, Lots }
-import ./calendar
+import ./access { Batches, Bearer, Lots }
 import ./inputs { Paging }
-import ./losses { FromLot, RecordedLoss }
 import ./removals
 import ./rules/stock { LastUse, Stock }
-import ./rules/units { Percent, PositiveLiters }
+import ./rules/units { Percent }
 
-pub fn add_routes(edit router: http.Router<Bearer>) {
-  router.read("GET /lots", list_lots)
-  router.change("POST /lots/:id/write-offs", write_off)
-  router.change("DELETE /losses/:id", undo_write_off)
-}
+pub fn add_routes(edit router: http.Router<Bearer>) { router.read("GET /lots", list_lots) }
 
 pub data Lot { id: Id<Lots>, batch_id: Id<Batches>, abv: Percent, keg: Text?, stock: Flat<Stock> }
 pub Lot is Json
@@ -68,28 +60,4 @@ fn list_lots(_: SignedIn<Bearer>, filter: Filter, paging: Paging) -> Page<Lot> {
   if filter.batch_id is some(id) { rows = rows.where("batch_id = {id}") }
   if filter.in_stock is some(wanted) { rows = rows.where("(on_site > 0) = {wanted}") }
   db.page<Lot>(rows, "id", paging.page())
-}
-
-data WriteOff is Json { liters: PositiveLiters, day: Date? }
-
-fn write_off(brewer: Brewer, edit tx: Tx, id: Id<Lots>, new: WriteOff) -> Created<RecordedLoss> {
-  day = calendar.open_day(edit tx, new.day)
-  lot = find(edit tx, id)
-  made = update(edit tx, access.lots_for(brewer), lot, stock => stock.write_off(new.liters, day))
-  from_lot = FromLot { lot_id: lot.id, write_off: made }
-  loss =
-    losses.record(edit tx, brewer, lot.batch_id, :write_off, new.liters, new.liters, day, from_lot)
-  Created(row.required(loss))
-}
-
-// For a write-off that was entered by mistake.
-fn undo_write_off(brewer: Brewer, edit tx: Tx, id: Id<Losses>) {
-  found = losses.find_undoable(edit tx, id)
-  (lot, last_use) = find_with_last_use(edit tx, found.lot_id)
-  filed_through = calendar.filed_through(edit tx)
-  update(edit tx, access.lots_for(brewer), lot, stock => {
-    stock.undo_write_off(found.write_off, last_use, filed_through)
-  })
-
-  losses.delete(edit tx, brewer, id)
 }

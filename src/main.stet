@@ -10,7 +10,7 @@ import system
 import tzdata
 import zone { Zone }
 import server/config
-import server/db { Db, Tx }
+import server/db { Db }
 import server/http
 import ./access { Bearer, Role }
 import ./accounts
@@ -34,6 +34,7 @@ import ./rules/rates
 import ./rules/stock { Stock }
 import ./shipments
 import ./tanks
+import ./write_offs
 
 // Whichever route makes a record, its day was found to be open in the same transaction.
 claim before tanks.record(_, _, _, _, _, day) inside db.change {
@@ -143,6 +144,7 @@ fn add_routes(edit router: http.Router<Bearer>) {
   batches.add_routes(edit router)
   packaging.add_routes(edit router)
   lots.add_routes(edit router)
+  write_offs.add_routes(edit router)
   rate_tables.add_routes(edit router)
   shipments.add_routes(edit router)
   export_proofs.add_routes(edit router)
