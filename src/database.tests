@@ -10,18 +10,11 @@ import ./testing/scenes { admin, created, test_keys, with_crew }
 with scenarios
 with Keys, keys.KeyChecks = test_keys()
 
-// Writes that no route makes, each after some words from the database's refusal.
-fn bad_writes() -> List<(Str, Sql)> {
+// No route makes these writes. Each comes after some words from the database's refusal.
+fn writes_against_constraints() -> List<(Str, Sql)> {
   [
     ("already exists", "insert into duty_entry values (1, 'unproved_export', now(), 1, 1, '', 1)"),
     ("already exists", "update shipment set reference = ' e' where id = 1"),
-    ("only_beer_that_stays_out", "update duty_entry set liters = 21 where kind = 'credit'"),
-    ("credit_is_within", "update duty_entry set amount = 50.01 where kind = 'credit'"),
-    ("credit_is_within", "update duty_entry set price = 21 where kind = 'credit'"),
-    ("lot_adds_up", "update lot set on_site = 21 where keg = 'K1'"),
-    ("filed_entry_not_changed", "update duty_entry set amount = 49 where kind = 'sale'"),
-    ("filed_entry_not_changed", "update duty_entry set day = '2027-01-31' where kind = 'credit'"),
-    ("filed_loss_not_deleted", "delete from loss where stage = 'write_off'"),
     (
       "a link",
       "insert into duty_return values (2, '2027-01-31', '2027-02-28', default, 1, now(), '0')",
@@ -34,16 +27,43 @@ fn bad_writes() -> List<(Str, Sql)> {
       "already exists",
       "insert into duty_return values (2, null, '2027-02-28', default, 1, now(), '0')",
     ),
-    ("removal_has_its_days_rate", "update rate_band set price = 21 where from_abv > 0"),
+    ("a value is invalid", "update loss set lot_id = 1 where stage = 'transfer'"),
+    ("a value is invalid", "update loss set allowance = 100, is_excessive = false"),
+  ]
+}
+
+// Nor these. Each comes after the name of the rule that it breaks.
+fn writes_against_rules() -> List<(Str, Sql)> {
+  [
     (
-      "removal_has_its_days_rate",
+      "only_beer_that_stays_out_owes_duty",
+      "update duty_entry set liters = 21 where kind = 'credit'",
+    ),
+    (
+      "credit_is_within_its_corrected_charge",
+      "update duty_entry set amount = 50.01 where kind = 'credit'",
+    ),
+    (
+      "credit_is_within_its_corrected_charge",
+      "update duty_entry set price = 21 where kind = 'credit'",
+    ),
+    ("lot_adds_up_as_corrected", "update lot set on_site = 21 where keg = 'K1'"),
+    ("filed_entry_not_changed", "update duty_entry set amount = 49 where kind = 'sale'"),
+    ("filed_entry_not_changed", "update duty_entry set day = '2027-01-31' where kind = 'credit'"),
+    ("filed_loss_not_deleted", "delete from loss where stage = 'write_off'"),
+    (
+      "removal_has_its_days_rate_or_is_canceled",
+      "update rate_band set price = 21 where from_abv > 0",
+    ),
+    (
+      "removal_has_its_days_rate_or_is_canceled",
       "insert into rate_band values ('2027-01-01', 5, 21, 'liter_of_alcohol')",
     ),
     (
-      "removal_has_its_days_rate",
+      "removal_has_its_days_rate_or_is_canceled",
       "insert into rate_band values ('2027-01-10', 0, 20, 'liter_of_beer')",
     ),
-    ("removal_has_its_days_rate", "delete from rate_band"),
+    ("removal_has_its_days_rate_or_is_canceled", "delete from rate_band"),
     ("batch_adds_up", "update tank set liters = liters - 0.001"),
     ("batch_adds_up", "update tank set liters = liters + 0.001"),
     ("batch_adds_up", "update lot set on_site = 49, written_off = 1 where keg = 'K2'"),
@@ -51,9 +71,7 @@ fn bad_writes() -> List<(Str, Sql)> {
     ("batch_adds_up", "delete from tank_log where work = 'brew'"),
     ("batch_adds_up", "update loss set lost = 2 where stage = 'transfer'"),
     ("batch_adds_up", "delete from loss where stage = 'transfer'"),
-    ("a value is invalid", "update loss set lot_id = 1 where stage = 'transfer'"),
     ("batch_adds_up", "update blend_part set liters = 100 where batch_id = 1"),
-    ("a value is invalid", "update loss set allowance = 100, is_excessive = false"),
     ("what_left_is_not_changed", "update removal set abv = 6 where id = 1"),
     ("what_left_is_not_changed", "update removal set proof_due = proof_due + 1"),
     ("filing_is_final", "update duty_return set last_day = '2027-01-01'"),
@@ -74,7 +92,11 @@ test "the database refuses each write that would break a rule" {
     _ = created(return_keg(crew, "K1", 20, "2027-02-01"))
     _ = created(transfer(crew, 1, stout, 100, lost: 1))
 
-    for (words, statement) in bad_writes() { expect refusal_of(statement).contains(words) }
+    for (words, statement) in writes_against_constraints() {
+      expect refusal_of(statement).contains(words)
+    }
+
+    expect_each_to_break(writes_against_rules())
   })
 }
 
@@ -85,6 +107,11 @@ fn refusal_of(statement: Sql) -> Text {
   }
 
   ""
+}
+
+// The whole name has to match, since a dropped rule's may be the start of it.
+fn expect_each_to_break(writes: [(Str, Sql)]) {
+  for (rule, statement) in writes { expect refusal_of(statement) == "it broke the rule {rule}" }
 }
 
 // Takes the sale of K2 off the books, as correction 1.
@@ -119,15 +146,15 @@ fn bad_corrections() -> List<(Str, Sql)> {
       "filing_lists_its_corrections",
       "insert into duty_return values (3, '2027-02-01', '2027-02-28', default, 1, now(), '0')",
     ),
-    ("lot_adds_up", "update lot set on_site = 0 where keg = 'K2'"),
+    ("lot_adds_up_as_corrected", "update lot set on_site = 0 where keg = 'K2'"),
 
     // K1 is charged again, and then it's given back more than it was charged.
     (
-      "only_beer_that_stays_out",
+      "only_beer_that_stays_out_owes_duty",
       "insert into correction_entry values (1, 1, 'sale', '2027-01-10', 1, 20, 'liter_of_alcohol', 1)",
     ),
     (
-      "credit_is_within",
+      "credit_is_within_its_corrected_charge",
       """
         insert into correction_entry values (1, 1, 'sale', '2027-01-10', -50, 20, 'liter_of_alcohol', -51),
           (1, 1, 'sale', '2027-01-10', 50, 20, 'liter_of_alcohol', 0)
@@ -136,14 +163,14 @@ fn bad_corrections() -> List<(Str, Sql)> {
 
     // K1 is charged at a rate that it doesn't have, and K2 for no beer.
     (
-      "credit_is_within",
+      "credit_is_within_its_corrected_charge",
       """
         insert into correction_entry values (1, 1, 'sale', '2027-01-10', -50, 20, 'liter_of_alcohol', -50),
           (1, 1, 'sale', '2027-01-10', 50, 21, 'liter_of_alcohol', 52.5)
         """,
     ),
     (
-      "credit_is_within",
+      "credit_is_within_its_corrected_charge",
       """
         insert into correction_entry values (1, 2, 'sale', '2027-01-10', -1, 20, 'liter_of_alcohol', 0),
           (1, 2, 'sale', '2027-01-10', 1, 20, 'liter_of_alcohol', 1)
@@ -161,7 +188,7 @@ test "the database refuses each correction that would break a rule" {
 
     for last_day in ["2026-12-31", "2027-01-31"] { _ = created(file_through(crew, last_day)) }
     expect refusal_of(cancel_k2) == ""
-    for (words, statement) in bad_corrections() { expect refusal_of(statement).contains(words) }
+    expect_each_to_break(bad_corrections())
   })
 }
 
