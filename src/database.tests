@@ -2,10 +2,9 @@ import keys
 import sql
 import server/scenarios
 import server/test_db
-import ./main
 import ./testing/books { stock_up }
 import ./testing/requests { file_through, fill_tank, return_keg, ship, transfer }
-import ./testing/scenes { admin, created, test_keys, with_crew }
+import ./testing/scenes { created, test_keys, with_crew }
 
 with scenarios
 with Keys, keys.KeyChecks = test_keys()
@@ -189,20 +188,6 @@ test "the database refuses each correction that would break a rule" {
     for last_day in ["2026-12-31", "2027-01-31"] { _ = created(file_through(crew, last_day)) }
     expect refusal_of(cancel_k2) == ""
     expect_each_to_break(bad_corrections())
-  })
-}
-
-test "a tank keeps its strength when its alcohol gains a decimal place" {
-  old_rows: List<Sql> = [
-    """
-      with pale as (insert into batch values (1, 'Pale', '2027-01-01')),
-        fv1 as (insert into tank values (1, 'FV1', 1, 1000, 349500000, '2027-01-01'))
-      insert into tank_log values (1, 1, 1, 'brew', 1000, 3.5, '2027-01-01', 1)
-      """,
-  ]
-  test_db.run(main.main, Migrations.steps[..29], inserts: old_rows, () => {
-    expect admin().get("/tanks/1").json_at("abv") == "3.50"
-    expect test_db.rows("select alcohol from tank") == [["349500000.0"]]
   })
 }
 

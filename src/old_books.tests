@@ -1,28 +1,53 @@
-// Opens books from earlier builds. The first kept no statements and compared references exactly,
-// the second had no corrections, and the third couldn't undo anything. Each return here is just
-// what its build replied with.
+// Opens books that earlier builds wrote. Each return here is just what its build replied with.
 import keys
 import sql
-import server/db { Schema }
+import server/db
 import server/scenarios { kill, start }
 import server/test_db
-import ./database { Migrations }
+import ./database
 import ./main
 import ./testing/books { ten_cases }
 import ./testing/january { correct_the_table_twice }
+import ./testing/kegs_out { put_k1_right }
 import ./testing/reports { as_filed, draft, entries, totals }
 import ./testing/requests {
   cancel, file_through, reason, return_keg, ship, transfer, undo_return, undo_write_off,
   withdraw_proof,
 }
-import ./testing/scenes { Crew, created, hire_crew, refusal, test_keys }
-import ./undone_returns
+import ./testing/scenes { Crew, admin, created, hire_crew, refusal, test_keys }
 
 with scenarios
 with Keys, keys.KeyChecks = test_keys()
 
-fn with_old_books(rows: [Sql], scene: fn(Crew)) {
-  test_db.run(main.main, Migrations.steps[..30], inserts: rows, () => scene(hire_crew()))
+// An earlier build, named for the first group of migrations that it lacked.
+type Build = before_finer_alcohol | before_statements | before_corrections | before_undoing
+
+fn Build.steps(self) -> List<db.Step> {
+  match self {
+    :before_finer_alcohol => database.first_tables
+    :before_statements => Build.before_finer_alcohol.steps() + database.finer_alcohol
+    :before_corrections => Build.before_statements.steps() + database.statements_and_references
+    :before_undoing => Build.before_corrections.steps() + database.corrections
+  }
+}
+
+// Starts today's server on that build's tables, with `rows` in them.
+fn with_old_books(build: Build, rows: [Sql], scene: fn(Crew)) {
+  test_db.run(main.main, build.steps(), inserts: rows, () => scene(hire_crew()))
+}
+
+test "a tank keeps its strength when its alcohol gains a decimal place" {
+  old_rows: List<Sql> = [
+    """
+      with pale as (insert into batch values (1, 'Pale', '2027-01-01')),
+        fv1 as (insert into tank values (1, 'FV1', 1, 1000, 349500000, '2027-01-01'))
+      insert into tank_log values (1, 1, 1, 'brew', 1000, 3.5, '2027-01-01', 1)
+      """,
+  ]
+  with_old_books(:before_finer_alcohol, old_rows, _ => {
+    expect admin().get("/tanks/1").json_at("abv") == "3.50"
+    expect test_db.rows("select alcohol from tank") == [["349500000.0"]]
+  })
 }
 
 const rate_table: Sql = """
@@ -123,7 +148,7 @@ const february_to_april_as_read: [Str] = [
 ]
 
 test "an old return reads as it did, beside a new one and after a restart" {
-  with_old_books([rate_table, january_rows, file_january], crew => {
+  with_old_books(:before_statements, [rate_table, january_rows, file_january], crew => {
     expect crew.accountant.get("/duty-returns/1").body == january_as_read.join("")
 
     _ = created(transfer(crew, 2, 1, 900, lost: 9, day: "2026-02-01"))
@@ -139,7 +164,7 @@ test "an old return reads as it did, beside a new one and after a restart" {
 
 test "each old return keeps its own period, even one with only a credit or with nothing" {
   rows: List<Sql> = [rate_table, january_rows, february_and_march, file_january, file_through_april]
-  with_old_books(rows, crew => {
+  with_old_books(:before_statements, rows, crew => {
     returns = List.filled_by(4, at => crew.accountant.get("/duty-returns/{at + 1}").body)
     expect returns.join("") == january_as_read.join("") + february_to_april_as_read.join("")
   })
@@ -169,7 +194,7 @@ const note_charged_twice: Sql = """
   """
 
 test "a note that was charged twice stays taken until both shipments are canceled" {
-  with_old_books([rate_table, note_charged_twice], crew => {
+  with_old_books(:before_statements, [rate_table, note_charged_twice], crew => {
     expect crew.accountant.get("/duty-returns/draft").json_at("charged") == "120.00"
     expect crew.dispatcher.get("/shipments?reference=D1").int_at("items.size") == 2
     for id in each([1, 2], [2, 1]) {
@@ -186,14 +211,14 @@ test "a note that was charged twice stays taken until both shipments are cancele
 }
 
 test "a note that was charged twice and filed can be given back once" {
-  with_old_books([rate_table, note_charged_twice, file_january], crew => {
+  with_old_books(:before_statements, [rate_table, note_charged_twice, file_january], crew => {
     expect cancel(crew, 2, reason).status() == 204
     expect totals(draft(crew)) == "0.00 0.00 -60.00 -60.00"
     expect refusal(ship(crew, :sale, "d1", ten_cases)) == "reference_taken"
   })
 }
 
-// The books in january.tests, as the build before corrections wrote them.
+// The books in testing/january.tests, as the build before corrections wrote them.
 const january_before_corrections: Sql = """
   with tables as (
     insert into rate_band
@@ -246,8 +271,7 @@ const file_january_before_corrections: Sql = """
 
 test "books from before corrections can be corrected, with or without restarts" {
   rows: List<Sql> = [january_before_corrections, file_january_before_corrections]
-  test_db.run(main.main, Migrations.steps[..35], inserts: rows, () => {
-    crew = hire_crew()
+  with_old_books(:before_corrections, rows, crew => {
     filed = crew.accountant.get("/duty-returns/1")
     expect filed.json_at("due") == "140.00"
     expect not filed.contains("corrections") and not filed.contains("adjusted")
@@ -264,7 +288,7 @@ test "books from before corrections can be corrected, with or without restarts" 
   })
 }
 
-// The books in undone_returns.tests, with K1 back with 40 liters.
+// The books in testing/kegs_out.tests, with K1 back with 40 liters.
 const mistyped_keg_return: Sql = """
   with tables as (
     insert into rate_band values ('2026-01-01', 0, 20, 'liter_of_alcohol')
@@ -299,14 +323,13 @@ const mistyped_keg_return: Sql = """
   """
 
 test "a keg return that an earlier build took can be undone, back to the day that the keg left" {
-  test_db.run(main.main, Migrations.steps[..each(30, 50)], inserts: [mistyped_keg_return], () => {
-    undone_returns.put_k1_right(hire_crew(), since: "2026-01-05")
+  with_old_books(each(Build.before_statements, :before_undoing), [mistyped_keg_return], crew => {
+    put_k1_right(crew, since: "2026-01-05")
   })
 }
 
 test "a keg that left under an earlier build gets its `since` back if it's returned under this one" {
-  test_db.run(main.main, Migrations.steps[..50], inserts: [mistyped_keg_return], () => {
-    crew = hire_crew()
+  with_old_books(:before_undoing, [mistyped_keg_return], crew => {
     expect undo_return(crew, created(return_keg(crew, "K2", 0, "2026-01-20")).int_at("id")).status()
       == 204
     expect crew.accountant.get("/lots?keg=K2").text_at("items.0.since") == "2026-01-02"
@@ -324,8 +347,7 @@ const old_write_off: Sql = """
 
 test "a lot's write-off that an earlier build took can't be undone, and its next one can" {
   rows: List<Sql> = [mistyped_keg_return, old_write_off]
-  test_db.run(main.main, Migrations.steps[..50], inserts: rows, () => {
-    crew = hire_crew()
+  with_old_books(:before_undoing, rows, crew => {
     before = crew.brewer.get("/lots").body
     expect refusal(undo_write_off(crew, 1)) == "not_undoable"
     next = created(crew.brewer.post("/lots/4/write-offs", `{"liters":6}`)).int_at("id")
@@ -347,8 +369,7 @@ const old_proof: Sql = """
 
 test "proof that an earlier build took can be withdrawn" {
   rows: List<Sql> = [mistyped_keg_return, old_proof]
-  test_db.run(main.main, Migrations.steps[..each(30, 50)], inserts: rows, () => {
-    crew = hire_crew()
+  with_old_books(each(Build.before_statements, :before_undoing), rows, crew => {
     expect draft(crew).json_at("due") == "66.00"
     expect withdraw_proof(crew, 2).status() == 204
     expect draft(crew).json_at("due") == "116.00"

@@ -4,6 +4,9 @@ import server/scenarios { Reply }
 import server/test_db
 import ./rules/units { Liters }
 import ./testing/books { fill, with_packaged_beer }
+import ./testing/kegs_out {
+  january_due, january_totals, k1, k2, k3, one_case, put_k1_right, s1, with_kegs_out,
+}
 import ./testing/reports { as_filed, draft, entries, refusal_to, total_due, totals }
 import ./testing/requests {
   cancel, file_through, one_band, put_table, reason, return_keg, send_proof, ship, undo_return,
@@ -13,48 +16,8 @@ import ./testing/scenes { Crew, admin, created, race, refusal, test_keys }
 with scenarios
 with Keys, keys.KeyChecks = test_keys()
 
-// The shipment that sells K1, K2 and a case. K3 is exported, with no proof by January 18.
-const s1 = 1
-
-// The ids of the removals.
-const k1 = 1
-const k2 = 2
-const one_case = 3
-const k3 = 4
-
-fn with_kegs_out(scene: fn(Crew)) {
-  with_packaged_beer(crew => {
-    _ = created(ship(crew, :sale, "S1", [:keg("K1"), :keg("K2"), :cases(4, 1)], "2026-01-05"))
-    _ = created(ship(crew, :export, "E1", [:keg("K3")], "2026-01-08"))
-    expect january_totals(crew) == "156.00 0.00 0.00 156.00"
-    scene(crew)
-  })
-}
-
-fn january_totals(crew: Crew) -> Text { totals(draft(crew, "2026-01-31")) }
-
-fn january_due(crew: Crew) -> Text { draft(crew, "2026-01-31").json_at("due") }
-
 fn refusal_to_undo(crew: Crew, removal_id: Int) -> Text {
   refusal_to(crew, () => undo_return(crew, removal_id))
-}
-
-// K1 has to be back with 40 liters on January 20. `since` is what its lot shows once that's undone.
-pub fn put_k1_right(crew: Crew, since: Str) {
-  expect january_due(crew) == "116.00"
-  expect undo_return(crew, k1).status() == 204
-
-  removal = crew.accountant.get("/removals/{k1}")
-  expect removal.json_at("returned") == "0.000"
-  expect not removal.contains("returned_on") and not removal.contains("credit")
-  lot = crew.accountant.get("/lots?keg=K1")
-  expect lot.json_at("items.0.on_site") == "0.000" and lot.json_at("items.0.is_out") == "true"
-  expect lot.text_at("items.0.since") == since
-  expect january_due(crew) == "156.00"
-  expect not crew.accountant.get("/duty-entries").contains("credit")
-
-  _ = created(return_keg(crew, "K1", 4, "2026-01-18"))
-  expect january_totals(crew) == "156.00 4.00 0.00 152.00"
 }
 
 test "a mistyped keg return is undone, and entered again on an earlier day" {
