@@ -7,6 +7,7 @@ limits src/main.stet
 
   // One file says which rows a statement can reach.
   only src/access may use server/tables
+  only src/tokens may use src/access.own_account, src/access.owner_of_token
   nobody may use db.unchecked
 
   // Every route but the health check needs a token.

@@ -1,133 +1,11 @@
-// Who is calling, and which tables they may change. Everyone who is signed in may read the books.
-// A statement takes each table from a function here, and one that writes has to show a caller of
-// the right role.
-
-import error
-import json { Json }
-import keys
-import sql { Row }
-import server/auth
-import server/db { Tx }
+// Which tables a statement can reach. It takes each from a function here. Everyone who is signed in
+// may read the books, and a statement that writes has to show a caller of the right role.
+import sql
 import server/http { SignedIn, Staff }
 import server/row_ids
 import server/tables
-import server/verbs
-
-// ## Callers
-
-// The library knows a role by its number, and only the last one counts as `Staff`.
-pub type Role = brewer | dispatcher | accountant | admin
-pub Role is Json
-pub Role is Row
-
-// The first migration adds this account.
-const admin_id = 1
-
-// Who sent a request, and with which token. ADMIN_TOKEN isn't stored, so it has no hash.
-pub type Bearer { account_id: Int, token_hash: [u8; 32]? }
-
-// The library keeps idempotency keys under this.
-fn Bearer.name(self) -> Text { "{@account_id}" }
-
-data TokenOwner is Row { id: Int, role: Role }
-
-// The admin's token is a setting. Every other is stored, as its hash.
-pub fn sign_in(request: http.SignInRequest, admin_token: keys.Key) -> auth.SignIn<Bearer> {
-  proof = auth.verify_key("ADMIN_TOKEN", request.bearer(), admin_token) catch e {
-    return auth.key_unavailable(e)
-  }
-
-  if proof is not none {
-    admin = Bearer { account_id: admin_id, token_hash: none }
-    return auth.by_proof_lookup_with_id(proof, _ => :found(admin, Int(Role.admin)), Bearer.name)
-  }
-
-  auth.by_hash_with_id(request.bearer(), hash => {
-    owner = Accounts.whole().find_by_token<TokenOwner>("token_hash", hash) else return :unknown
-    :found(Bearer { account_id: owner.id, token_hash: hash }, Int(owner.role))
-  }, Bearer.name)
-}
-
-// Each account has one of these advisory locks. Its writes share that, and a replacement of its
-// token takes it alone. Its row's lock isn't enough, since Postgres lets new sharers of a row pass
-// a waiting update for as long as they keep coming.
-const token_locks: Sql = "current_schema() || ' token'"
-
-// `sign_in` only saw the request's headers. This fails if the token has since been replaced, and
-// otherwise makes a replacement wait for the commit.
-//
-// Before the library refuses a body that's too large, it admits the caller in a read-only
-// transaction. Postgres won't lock a row there, and nothing can be saved, so no lock is taken.
-fn hold_token(edit tx: Tx, caller: SignedIn<Bearer>) {
-  hash = caller.id.token_hash else return
-  lock = tx.one<Text>("""
-    select pg_advisory_xact_lock_shared(hashtextextended({token_locks}, {caller.id.account_id}))
-    where current_setting('transaction_read_only') = 'off'
-    """)
-
-  // The snapshot is from before that wait, so a plain read would miss a replacement during it.
-  own_row = Accounts.writable(caller.owner())
-  found = if lock is not none {
-    tx.one<Int>("select id from {own_row} where token_hash = {hash} for share")
-  } else {
-    tx.one<Int>("select id from {own_row} where token_hash = {hash}")
-  }
-
-  if found is none { fail error.new(401, "That token has been replaced.") }
-}
-
-// Waits for the account's writes that are under way, and holds up new ones until the commit.
-pub fn pause_writes(edit tx: Tx, id: Int) {
-  tx.execute("select pg_advisory_xact_lock(hashtextextended({token_locks}, {id}))")
-}
-
-// Roles aren't ranks, so nobody does another's job, not even the admin.
-fn account_with(edit tx: Tx, role: Role, caller: SignedIn<Bearer>) -> Int {
-  claim if succeeds { caller.role == Int(role) }
-
-  hold_token(edit tx, caller)
-  if caller.role != Int(role) { fail error.forbidden("Only the {role} role may do that.") }
-  caller.id.account_id
-}
-
-pub check Brewer { pub id: Int }
-
-pub Brewer is verbs.Caller<Bearer> {
-  checks = ["brewer"]
-  fn admit(take by: SignedIn<Bearer>, _: (), edit tx: Tx) -> Brewer {
-    Brewer { id: account_with(edit tx, :brewer, by) }
-  }
-}
-
-pub check Dispatcher { pub id: Int }
-
-pub Dispatcher is verbs.Caller<Bearer> {
-  checks = ["dispatcher"]
-  fn admit(take by: SignedIn<Bearer>, _: (), edit tx: Tx) -> Dispatcher {
-    Dispatcher { id: account_with(edit tx, :dispatcher, by) }
-  }
-}
-
-pub check Accountant { pub id: Int }
-
-pub Accountant is verbs.Caller<Bearer> {
-  checks = ["accountant"]
-  fn admit(take by: SignedIn<Bearer>, _: (), edit tx: Tx) -> Accountant {
-    Accountant { id: account_with(edit tx, :accountant, by) }
-  }
-}
-
-pub check Admin { staff: Staff<Bearer> }
-
-pub Admin is verbs.Caller<Bearer> {
-  checks = ["admin"]
-  fn admit(take by: Staff<Bearer>, _: (), edit tx: Tx) -> Admin {
-    _ = account_with(edit tx, :admin, http.caller_of_staff(by))
-    Admin { staff: by }
-  }
-}
-
-// ## Tables
+import ./roles { Accountant, Admin, Brewer, Dispatcher }
+import ./tokens { Bearer, TokenOwner }
 
 pub type Writable<T> = sql.Writable<T, sql.Everyone>
 
@@ -136,6 +14,15 @@ pub type Accounts {}
 Accounts is tables.OfMember {
   name = "account"
   member_column = "id"
+}
+
+pub fn owner_of_token(hash: [u8; 32]) -> TokenOwner? {
+  Accounts.whole().find_by_token<TokenOwner>("token_hash", hash)
+}
+
+// It's writable only so that it can be locked.
+pub fn own_account(caller: SignedIn<Bearer>) -> sql.Writable<Accounts> {
+  Accounts.writable(caller.owner())
 }
 
 pub fn accounts(staff: Staff<Bearer>) -> sql.Rows<Accounts> {
@@ -205,13 +92,13 @@ pub Lots is row_ids.Table {
 
 pub fn lots() -> sql.Rows<Lots> { Lots.rows().read_only() }
 pub fn lots_for(_: Brewer) -> Writable<Lots> { Lots.rows() }
+pub fn lots_to_dispatch(_: Dispatcher) -> Writable<Lots> { Lots.rows() }
 
 pub type RateBands {}
 RateBands is tables.Shared { name = "rate_band" }
 
 pub fn rate_bands() -> sql.Rows<RateBands> { RateBands.rows().read_only() }
 pub fn rate_bands_for(_: Accountant) -> Writable<RateBands> { RateBands.rows() }
-pub fn lots_to_dispatch(_: Dispatcher) -> Writable<Lots> { Lots.rows() }
 
 pub type Shipments {}
 Shipments is tables.Shared { name = "shipment" }

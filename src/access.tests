@@ -1,12 +1,14 @@
+import keys
 import server/access_test { Customer }
 import server/request_search
 import server/scenarios { anonymous }
+import ./roles { Role }
 import ./testing/books { with_packaged_beer }
 import ./testing/every_write { use_every_write }
 import ./testing/scenes { admin, hire_crew, test_keys, with_crew, with_server }
 
 with scenarios
-with Keys, KeyChecks = test_keys()
+with Keys, keys.KeyChecks = test_keys()
 
 fn writes_of(role: Role) -> List<Str> {
   match role {

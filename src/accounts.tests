@@ -1,7 +1,7 @@
 import json { Json }
 import keys
 import server/scenarios { TestClient, anonymous }
-import ./access { Role }
+import ./roles { Role }
 import ./testing/reports { list }
 import ./testing/scenes { admin, created, issue_token, test_keys, with_crew, with_server }
 

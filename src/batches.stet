@@ -9,8 +9,10 @@ import server/http { SignedIn }
 import server/row
 import server/row_ids { Id }
 import server/verbs { Verbs }
-import ./access { Batches, Bearer, Brewer }
+import ./access { Batches }
+import ./roles { Brewer }
 import ./rules/units { Liters }
+import ./tokens { Bearer }
 
 pub fn add_routes(edit router: http.Router<Bearer>) { router.query("GET /batches/:id", show_batch) }
 

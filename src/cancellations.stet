@@ -3,14 +3,16 @@ import server/db { Tx }
 import server/http
 import server/row_ids { Id }
 import server/verbs { Verbs }
-import ./access { Bearer, Dispatcher, Shipments }
+import ./access { Shipments }
 import ./calendar
 import ./corrections { Subject }
 import ./inputs
 import ./lots
 import ./removals
+import ./roles { Dispatcher }
 import ./rules/days
 import ./shipments
+import ./tokens { Bearer }
 
 pub fn add_routes(edit router: http.Router<Bearer>) {
   router.change("POST /shipments/:id/cancellation", cancel)

@@ -6,14 +6,16 @@ import server/db { Tx }
 import server/http { Created }
 import server/row_ids { Id }
 import server/verbs { Verbs }
-import ./access { Bearer, Brewer, Tanks }
+import ./access { Tanks }
 import ./batches { Part }
 import ./calendar
 import ./inputs { Name }
 import ./losses { RecordedLoss }
+import ./roles { Brewer }
 import ./rules/beer
 import ./rules/units { Liters, Percent, PositiveLiters }
 import ./tanks { TankView }
+import ./tokens { Bearer }
 
 pub fn add_routes(edit router: http.Router<Bearer>) {
   router.change("POST /tanks/:id/brews", brew)

@@ -10,16 +10,18 @@ import server/http { Created, SignedIn }
 import server/row
 import server/row_ids { Id }
 import server/verbs { Verbs }
-import ./access { Accountant, Bearer, Corrections, DutyReturns, Entries }
+import ./access { Corrections, DutyReturns, Entries }
 import ./calendar
 import ./corrections { Correction, Subject }
 import ./inputs { Paging }
 import ./losses { RecordedLoss }
 import ./removals { PostedEntry }
+import ./roles { Accountant }
 import ./rules/days { Period }
 import ./rules/duty { EntryKind }
 import ./rules/rates { Rate }
 import ./rules/units { Money, Volume }
+import ./tokens { Bearer }
 
 pub fn add_routes(edit router: http.Router<Bearer>) {
   router.query("GET /duty-returns/draft", show_draft)

@@ -6,14 +6,16 @@ import server/db { Tx }
 import server/http { Created }
 import server/row_ids { Id }
 import server/verbs { Verbs }
-import ./access { Bearer, Dispatcher, Shipments }
+import ./access { Shipments }
 import ./calendar
 import ./corrections { Correction, Subject }
 import ./inputs { Name, Reason }
 import ./removals { Stored }
+import ./roles { Dispatcher }
 import ./rules/days
 import ./rules/duty { Removal }
 import ./shipments { ShipmentView }
+import ./tokens { Bearer }
 
 pub fn add_routes(edit router: http.Router<Bearer>) {
   router.change("POST /shipments/:id/proof", add_proof)

@@ -5,13 +5,15 @@ import server/db { Tx }
 import server/http { Created }
 import server/row_ids { Id }
 import server/verbs { Verbs }
-import ./access { Bearer, Dispatcher, Removals }
+import ./access { Removals }
 import ./calendar
 import ./inputs { Name }
 import ./lots
 import ./removals { RemovalView, Stored }
+import ./roles { Dispatcher }
 import ./rules/duty
 import ./rules/units { Liters }
+import ./tokens { Bearer }
 
 pub fn add_routes(edit router: http.Router<Bearer>) {
   router.change("POST /keg-returns", take_back)

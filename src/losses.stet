@@ -9,14 +9,16 @@ import server/http { SignedIn }
 import server/row
 import server/row_ids { Id }
 import server/verbs { Verbs }
-import ./access { Batches, Bearer, Brewer, Losses, Lots }
+import ./access { Batches, Losses, Lots }
 import ./calendar
 import ./inputs { Paging, Reason }
 import ./policy
+import ./roles { Brewer }
 import ./rules/days { Period }
 import ./rules/loss { Loss, Stage }
 import ./rules/stock { WriteOff }
 import ./rules/units { Liters, Volume }
+import ./tokens { Bearer }
 
 pub fn add_routes(edit router: http.Router<Bearer>) {
   router.read("GET /losses", list_losses)

@@ -7,11 +7,12 @@ import server/db { Page, Tx }
 import server/http { SignedIn }
 import server/row_ids { Id }
 import server/verbs { Verbs }
-import ./access { Batches, Bearer, Lots }
+import ./access { Batches, Lots }
 import ./inputs { Paging }
 import ./removals
 import ./rules/stock { LastUse, Stock }
 import ./rules/units { Percent }
+import ./tokens { Bearer }
 
 pub fn add_routes(edit router: http.Router<Bearer>) { router.read("GET /lots", list_lots) }
 

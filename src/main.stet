@@ -12,7 +12,6 @@ import zone { Zone }
 import server/config
 import server/db { Db }
 import server/http
-import ./access { Bearer, Role }
 import ./accounts
 import ./batches
 import ./calendar
@@ -28,12 +27,14 @@ import ./packaging
 import ./policy
 import ./rate_tables
 import ./removals
+import ./roles { Role }
 import ./rules/days { is_filed }
 import ./rules/duty { Removal }
 import ./rules/rates
 import ./rules/stock { Stock }
 import ./shipments
 import ./tanks
+import ./tokens { Bearer }
 import ./write_offs
 
 // Whichever route makes a record, its day was found to be open in the same transaction.
@@ -193,7 +194,7 @@ pub fn main() {
         host,
         port,
         http_config,
-        request => access.sign_in(request, admin_token),
+        request => tokens.sign_in(request, admin_token),
         show_error,
         add_routes,
       )

@@ -7,13 +7,15 @@ import server/http { Created }
 import server/row
 import server/row_ids { Id }
 import server/verbs { Verbs }
-import ./access { Batches, Bearer, Brewer, Tanks }
+import ./access { Batches, Tanks }
 import ./calendar
 import ./inputs { Lines, Name }
 import ./losses { RecordedLoss }
 import ./lots { Lot }
+import ./roles { Brewer }
 import ./rules/units { CaseCount, Percent, PositiveLiters }
 import ./tanks { TankView }
+import ./tokens { Bearer }
 
 pub fn add_routes(edit router: http.Router<Bearer>) {
   router.change("POST /tanks/:id/packagings", package)

@@ -4,9 +4,11 @@ import server/db { Tx }
 import server/http { SignedIn }
 import server/row
 import server/verbs { Verbs }
-import ./access { Accountant, Bearer }
+import ./access
+import ./roles { Accountant }
 import ./rules/days { DayCount }
 import ./rules/loss { Allowances }
+import ./tokens { Bearer }
 
 pub fn add_routes(edit router: http.Router<Bearer>) {
   router.query("GET /policy/losses", show_allowances)

@@ -6,13 +6,15 @@ import time { Date }
 import server/db { Page, Tx }
 import server/http { SignedIn }
 import server/verbs { Verbs }
-import ./access { Accountant, Bearer, Ledger }
+import ./access { Ledger }
 import ./calendar
 import ./corrections { Correction, Subject }
 import ./inputs { Paging, Reason }
 import ./removals
+import ./roles { Accountant }
 import ./rules/days
 import ./rules/rates { Band, Bands }
+import ./tokens { Bearer }
 
 pub fn add_routes(edit router: http.Router<Bearer>) {
   router.read("GET /rate-tables", list_tables)

@@ -11,7 +11,7 @@ import server/http { SignedIn }
 import server/row
 import server/row_ids { Id }
 import server/verbs { Verbs }
-import ./access { Bearer, Corrections, Ledger, Lots, Removals, Shipments }
+import ./access { Corrections, Ledger, Lots, Removals, Shipments }
 import ./batches { Lineage }
 import ./calendar
 import ./corrections { Correction }
@@ -19,6 +19,7 @@ import ./inputs { Paging }
 import ./lots
 import ./rules/duty { Entry, Removal, Status }
 import ./rules/posting { postings }
+import ./tokens { Bearer }
 
 pub fn add_routes(edit router: http.Router<Bearer>) {
   router.read("GET /removals", list_removals)

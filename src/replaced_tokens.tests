@@ -3,7 +3,7 @@ import keys
 import tasks
 import server/scenarios { Reply, TestClient, wait }
 import server/test_db
-import ./access { Role }
+import ./roles { Role }
 import ./testing/books { stock_up }
 import ./testing/eve { eve_id, replace_eves_token, while_a_replacement_waits }
 import ./testing/every_write { every_write, path_to }

@@ -8,7 +8,7 @@ import server/db { Page, Tx }
 import server/http { Created, SignedIn }
 import server/row_ids { Id }
 import server/verbs { Verbs }
-import ./access { Bearer, Dispatcher, Lots, Shipments }
+import ./access { Lots, Shipments }
 import ./calendar
 import ./corrections { Correction, Subject }
 import ./database { reference_key }
@@ -17,10 +17,12 @@ import ./lots { Lot }
 import ./policy
 import ./rate_tables
 import ./removals { RemovalView }
+import ./roles { Dispatcher }
 import ./rules/days
 import ./rules/duty { Deadline }
 import ./rules/stock { Terms }
 import ./rules/units { CaseCount }
+import ./tokens { Bearer }
 
 pub fn add_routes(edit router: http.Router<Bearer>) {
   router.change("POST /sales", add_sale)

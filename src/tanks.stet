@@ -7,11 +7,13 @@ import server/db { Page, Tx }
 import server/http { Created, SignedIn }
 import server/row_ids { Id }
 import server/verbs { Verbs }
-import ./access { Batches, Bearer, Brewer, Tanks }
+import ./access { Batches, Tanks }
 import ./inputs { Name, Paging }
+import ./roles { Brewer }
 import ./rules/beer { Beer }
 import ./rules/days
 import ./rules/units { Liters, Percent }
+import ./tokens { Bearer }
 
 pub fn add_routes(edit router: http.Router<Bearer>) {
   router.change("POST /tanks", add_tank)

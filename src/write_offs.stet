@@ -6,12 +6,14 @@ import server/http { Created }
 import server/row
 import server/row_ids { Id }
 import server/verbs { Verbs }
-import ./access { Bearer, Brewer, Losses, Lots, Tanks }
+import ./access { Losses, Lots, Tanks }
 import ./calendar
 import ./losses { FromLot, RecordedLoss }
 import ./lots
+import ./roles { Brewer }
 import ./rules/units { PositiveLiters }
 import ./tanks { TankView }
+import ./tokens { Bearer }
 
 pub fn add_routes(edit router: http.Router<Bearer>) {
   router.change("POST /tanks/:id/write-offs", write_off_tank)
