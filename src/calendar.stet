@@ -1,10 +1,11 @@
 // The brewery's own days, in the time zone that main provides, and which of them are still open.
 import settings
+import sql
 import time { Date }
 import zone { Zone }
 import server/db { Tx }
 import ./access
-import ./rules/days
+import ./rules/days { Period }
 
 pub fn today() -> Date { settings.Given<Zone>.get().to_local(Clock.now()).date }
 
@@ -40,4 +41,10 @@ pub fn open_day(edit tx: Tx, wanted: Date?) -> Date {
   day = day_so_far(wanted)
   days.check_unfiled(day, filed_through(edit tx))
   day
+}
+
+// The rows whose `day` is in the period.
+pub fn within<T: sql.Named>(rows: sql.Rows<T>, period: Period) -> sql.Rows<T> {
+  so_far = rows.where("day <= {period.last_day}")
+  if period.first_day is some(first) { so_far.where("day >= {first}") } else { so_far }
 }

@@ -10,7 +10,7 @@ import server/http { Created, SignedIn }
 import server/row
 import server/row_ids { Id }
 import server/verbs { Verbs }
-import ./access { Corrections, DutyReturns, Entries }
+import ./access { Corrections, DutyReturns }
 import ./calendar
 import ./corrections { Correction, Subject }
 import ./inputs { Paging }
@@ -102,15 +102,11 @@ data Statement is Json {
   lost_within_allowance: Volume,
 }
 
-fn entries_in(period: Period) -> sql.Rows<Entries> {
-  rows = access.entries().where("day <= {period.last_day}")
-  if period.first_day is some(first) { rows.where("day >= {first}") } else { rows }
-}
-
 fn prepare(edit tx: Tx, period: Period) -> Statement {
+  entries = calendar.within(access.entries(), period)
   lines = tx.all<Line>("""
     select {line_columns}
-    from {entries_in(period)} entry join {access.removals()} on removal.id = removal_id
+    from {entries} entry join {access.removals()} on removal.id = removal_id
     group by 1, 2, 3 order by kind = 'credit', 1, 2, 3
     """)
   (charged, credited) = (charged_in(lines), credited_in(lines))
@@ -191,11 +187,12 @@ data Filter is http.Query { first_day: Date?, last_day: Date?, correction_id: In
 
 fn list_entries(_: SignedIn<Bearer>, filter: Filter, paging: Paging) -> Page<PostedEntry> {
   period = Period { first_day: filter.first_day, last_day: calendar.day_so_far(filter.last_day) }
-  id = filter.correction_id
-    else return db.page<PostedEntry>(entries_in(period), "day, removal_id, kind", paging.page())
+  id = filter.correction_id else {
+    entries = calendar.within(access.entries(), period)
+    return db.page<PostedEntry>(entries, "day, removal_id, kind", paging.page())
+  }
 
   // A correction may take an entry off and put another on, which only their signs tell apart.
-  var rows = access.correction_entries().where("correction_id = {id} and day <= {period.last_day}")
-  if period.first_day is some(first) { rows = rows.where("day >= {first}") }
+  rows = calendar.within(access.correction_entries().where("correction_id = {id}"), period)
   db.page<PostedEntry>(rows, "day, removal_id, kind, liters", paging.page())
 }

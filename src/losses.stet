@@ -77,20 +77,15 @@ pub fn delete(edit tx: Tx, brewer: Brewer, id: Id<Losses>) {
   tx.must_change("delete from {access.losses_for(brewer)} where id = {id}")
 }
 
-fn losses_in(period: Period) -> sql.Rows<Losses> {
-  rows = access.losses().where("day <= {period.last_day}")
-  if period.first_day is some(first) { rows.where("day >= {first}") } else { rows }
-}
-
 pub fn excessive_in(edit tx: Tx, period: Period) -> List<RecordedLoss> {
-  tx.all<RecordedLoss>("select * from {losses_in(period)} where is_excessive order by day, id")
+  rows = calendar.within(access.losses(), period)
+  tx.all<RecordedLoss>("select * from {rows} where is_excessive order by day, id")
 }
 
 // The total of the losses that `excessive_in` leaves out.
 pub fn within_allowance_in(edit tx: Tx, period: Period) -> Volume {
-  row.required(
-    tx.one<Volume>("select coalesce(sum(lost), 0) from {losses_in(period)} where not is_excessive")
-  )
+  rows = calendar.within(access.losses(), period)
+  row.required(tx.one<Volume>("select coalesce(sum(lost), 0) from {rows} where not is_excessive"))
 }
 
 data Filter is http.Query { is_excessive: Bool?, is_explained: Bool? }
