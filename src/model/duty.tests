@@ -628,30 +628,64 @@ test "a month's books and returns agree with a plain model" (seed: sim.Seed) {
   with_crew(crew => { _ = run_month(crew, seed) })
 }
 
+// The ways that a request can end, and the kinds of entry, that the model has to meet.
+const cellar_work: List<Text> = [
+  "brew",
+  "test",
+  "transfer",
+  "blend",
+  "fill",
+  "refill",
+  "tank write-off",
+  "lot write-off",
+  "undone write-off of a keg",
+  "undone write-off of cases",
+  "explanation",
+]
+
+const dispatches: List<Text> = [
+  "shipment", "cancellation", "proof", "withdrawal", "keg return", "undone keg return",
+]
+
+const accounting: List<Text> = [
+  "new table",
+  "corrected table",
+  "deleted table",
+  "deleted filed table",
+  "filing",
+]
+
+const correction_kinds: List<Text> = [
+  "shipment correction",
+  "cancellation correction",
+  "proof correction",
+  "withdrawal correction",
+  "rate_table correction",
+]
+
+const entry_kinds: List<Text> = [
+  "sale",
+  "unproved_export",
+  "credit",
+  "free sale",
+  "free unproved_export",
+  "free credit",
+  "corrected sale",
+  "corrected unproved_export",
+  "corrected credit",
+]
+
+const refusals: List<Text> = [
+  "already_proved", "day_in_future", "keg_in_use", "keg_returned", "keg_used_since",
+  "more_than_shipped", "no_rate_table", "not_an_export", "not_enough_beer", "not_in_stock",
+  "not_proved", "not_returned", "not_undoable", "out_of_order", "period_filed", "proof_too_late",
+  "shipment_canceled", "tank_empty", "tank_in_use", "unexplained_loss", "untested",
+]
+
 test "the model's months reach every kind of record and refusal" {
   set_time_limit(5m)
-  var missing = Set.of<Text>([
-    "brew", "test", "transfer", "blend", "fill", "refill", "tank write-off", "lot write-off",
-    "explanation", "shipment", "keg return", "proof", "cancellation", "new table",
-    "corrected table", "deleted table", "filing", "sale", "unproved_export", "credit",
-    "day_in_future", "period_filed", "out_of_order", "tank_in_use", "tank_empty", "not_enough_beer",
-    "untested", "keg_in_use", "not_in_stock", "more_than_shipped", "shipment_canceled",
-    "not_an_export", "already_proved", "proof_too_late", "keg_returned", "unexplained_loss",
-  ])
-  missing.extend([
-    "shipment correction",
-    "cancellation correction",
-    "proof correction",
-    "rate_table correction",
-    "corrected sale",
-    "corrected unproved_export",
-    "corrected credit",
-  ])
-  missing.extend(["undone keg return", "not_returned", "keg_used_since"])
-  missing.extend(["undone write-off of a keg", "undone write-off of cases", "not_undoable"])
-  missing.extend(["withdrawal", "withdrawal correction", "not_proved"])
-  missing.extend(["deleted filed table", "no_rate_table"])
-  missing.extend(["free sale", "free unproved_export", "free credit"])
+  var missing =
+    Set.of(cellar_work + dispatches + accounting + correction_kinds + entry_kinds + refusals)
   for seed in 0..20 {
     if missing.is_empty() { break }
     with_crew(crew => { missing = missing.difference(run_month(crew, seed)) })

@@ -1,16 +1,19 @@
-// Compares the server with a plain model, written from SPEC.md. The server derives duty from each
-// removal's history. The model lives through the days instead, and keeps one running total.
+// A small model of two kegs, written from SPEC.md alone. duty.tests covers far more, but it works
+// out each removal's entries, as the server does. This keeps only one running total of what's due,
+// so it doesn't share a mistake in how entries are made. Its kegs go out and come back again and
+// again, across rates and deadlines, and a history that fails is shrunk to a few actions.
+import keys
 import server/scenarios
-import ./rules/rates { FinePrice }
-import ./rules/units { Money, Volume }
-import ./testing/books { stock_up }
-import ./testing/requests {
+import ../rules/rates { FinePrice }
+import ../rules/units { Money, Volume }
+import ../testing/books { stock_up }
+import ../testing/requests {
   ShipmentKind, file_through, put_table, return_keg, send_proof, set_proof_days, ship, two_bands,
 }
-import ./testing/scenes { Crew, created, test_keys, with_crew }
+import ../testing/scenes { Crew, created, test_keys, with_crew }
 
 with scenarios
-with Keys, KeyChecks = test_keys()
+with Keys, keys.KeyChecks = test_keys()
 
 // In whole liters. An export's `deadline` counts days from the start.
 data Trip { shipment_id: Int, liters: Int, price_cents: Int, is_taxed: Bool, deadline: Int? }
