@@ -17,33 +17,36 @@ None.
 11. A request that's too large never gets 500, and changes nothing.
 
 ## Other rules
-- A record can be dated back, but not before its tank's last work, or before its lot was filled or its keg came back. Only a shipment with a `correction` can be dated into a filed period. None can be dated in the future.
-- Every day that's entered is taken on trust, including the day that proof arrived.
-- Proof counts by the day it arrived, and is refused if that's after the deadline. It covers the whole shipment, and needs a `correction` once the day of the export's charge is filed.
-- A withdrawn proof's document isn't kept. Who withdrew it is only kept if that was a correction.
-- An unproved export gets the rate of the day it left, in the period that holds the day after its deadline. If that day was filed before the export was entered, the charge is in its correction.
-- Exported beer that's back by the deadline is never charged. If all of it is, the removal shows as exempt.
-- Duty is rounded down to the cent, for each keg and each line of cases.
-- A sale in a band whose price is 0 is taxable, and is on the return at 0.
-- Changing a rate table reprices the removals that it covers, and their credits. On a filed day, a table can be added, changed or deleted only with a `correction`. Beer can't leave on a day with no table, so one that a standing removal needs can't be deleted. A canceled removal that's left with no table keeps its last rate.
-- Changing the allowances or the days for proof affects only what's recorded afterward, which includes an export that's entered late.
-- Each loss is judged alone, so small ones never add up to an excessive one. A return can't be filed until its excessive losses are explained, and the others need no explanation. No duty is charged on a loss.
-- A write-off has no allowance, so each one needs an explanation.
+Days:
+- A record can be dated back, but not before its tank's last work, or before its lot was filled or its keg came back. None can be dated in the future.
+- A period can be filed from the day after it ends. If its credits exceed its charges, `due` is negative, and isn't carried forward.
+
+The cellar:
 - A brew needs an empty tank. A transfer onto another batch makes a new batch, whose strength is the average by volume until it's tested. That's rounded to the nearest 0.01%, with half going up, and the rounded strength picks the band.
 - Beer can't be packaged while any of it is untested. A later test doesn't change what's already packaged.
-- A keg leaves with all that's in it, and has to be back and empty to be filled again. Its name is matched exactly.
-- Any beer that comes back in a keg earns its credit, however late, and needn't be destroyed.
-- Returned beer can be shipped again, at that day's rate, or written off, but not put back in a tank. Cases can't be returned.
-- A keg return can be undone until its day is filed, and that's never a correction. The keg is then out again.
-- No record is kept of a keg return or a write-off that was undone, or of who undid it.
-- Only U+0020, U+00A0, tab, carriage return and line feed are ignored around a reference. Rarer spaces and line ends, such as U+202F and U+2028, make another reference.
+- Each loss is judged alone, so small ones never add up to an excessive one. A write-off has no allowance, so each one is excessive. No duty is charged on a loss.
+
+Shipments and kegs:
+- A keg leaves with all that's in it. Its name is matched exactly.
+- Rarer spaces and line ends around a reference, such as U+202F and U+2028, make another reference.
 - If older books have several shipments on one delivery note, each stands until it's canceled, and the reference is taken until all of them are.
-- A shipment can be canceled unless one of its kegs is back. That restores the stock and frees its reference. On an open day its removals are deleted. On a filed day it needs a `correction`, and they're kept as `canceled`. `GET /removals?status=canceled` gets 400.
-- The body of a cancellation, a withdrawal or a table's deletion is only read if it begins as a JSON object does, and any field but `correction` is ignored.
-- If a request's `Content-Length` is over the limit, it's refused as soon as its headers arrive. So replacing its token while the body is still being sent doesn't make that a 401.
-- A period can be filed from the day after it ends. If its credits exceed its charges, `due` is negative, and isn't carried forward.
-- A filed return is never amended. A mistake in a shipment, a proof or a rate table is put right by a correction on the next return. A forgotten keg return or piece of cellar work has to be dated in the open period.
+- Proof covers the whole shipment.
+- Any beer that comes back in a keg earns its credit, however late, and needn't be destroyed. It can be shipped again, at that day's rate, or written off, but not put back in a tank. Cases can't be returned.
+- No record is kept of a keg return or a write-off that was undone, or of who undid it. A withdrawn proof's document isn't kept, and who withdrew it is only kept if that was a correction.
+
+Duty:
+- Duty is rounded down for each keg and each line of cases.
+- A sale in a band whose price is 0 is taxable, and is on the return at 0.
+- An unproved export gets the rate of the day it left, and not of the day that it's charged. If all of its beer is back by the deadline, it shows as exempt.
+- Beer can't leave on a day with no rate table, so one that a standing removal needs can't be deleted. A canceled removal that's left with no table keeps its last rate.
+- Changing the allowances or the days for proof affects only what's recorded afterward, which includes an export that's entered late.
+
+Corrections:
 - A `correction` is checked even where it isn't needed, and is then not kept.
+- A late export's charge is in its correction only if the day of that charge is filed too.
 - A correction's line is the net change for its kind and rate. It's listed even if that comes to nothing, as when two bands swap prices. A removal whose rate stays the same is in no line.
 - Where a correction replaces an entry, the one that's taken off is listed first. A `correction_id` that doesn't exist lists nothing. `first_day` and `last_day` narrow a correction's entries, by each entry's own day.
-- In the open period, a mistake can be put right only in a shipment, a proof, a keg return, a lot's write-off, a rate table, an explanation, or the strength of beer that's still in its tank.
+
+Requests:
+- The body of a cancellation, a withdrawal or a table's deletion is only read if it begins as a JSON object does, and any field but `correction` is ignored.
+- If a request's `Content-Length` is over the limit, it's refused as soon as its headers arrive. So replacing its token while the body is still being sent doesn't make that a 401.
