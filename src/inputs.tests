@@ -1,16 +1,20 @@
 import keys
 import server/scenarios { Reply }
-import ./testing/scenes { Crew, test_keys, with_crew }
+import ./testing/books { with_packaged_beer }
+import ./testing/reports { draft, snapshot, totals }
+import ./testing/requests { file_through, note, one_band, put_table, send_proof, ship }
+import ./testing/scenes { Crew, created, test_keys, with_crew }
 
 with scenarios
 with Keys, keys.KeyChecks = test_keys()
 
-// The replies of the routes that use `reason_in`. Each is 404 if it has nothing against the body.
+// The replies of the routes that use `reason_in`. On empty books, each is 404 if it has nothing
+// against the body.
 fn send_to_each(crew: Crew, body: [u8]) -> List<Reply> {
   [
     crew.dispatcher.call_with_bytes("POST", "/shipments/1/cancellation", body),
-    crew.dispatcher.call_with_bytes("DELETE", "/shipments/1/proof", body),
-    crew.accountant.call_with_bytes("DELETE", "/rate-tables/2027-01-01", body),
+    crew.dispatcher.call_with_bytes("DELETE", "/shipments/2/proof", body),
+    crew.accountant.call_with_bytes("DELETE", "/rate-tables/2026-01-03", body),
   ]
 }
 
@@ -22,6 +26,10 @@ test "an optional body that can't be read is refused in the same words as a sale
       `{"correction":5}`,
       `{"correction":" "}`,
       `{"correction":"a","correction":"b"}`,
+      `{"correction":"\ud83c"}`,
+      `{"correction":"\udf7a\ud83c"}`,
+      `{"correction":"\ud83c\ud83c\udf7a"}`,
+      `{"\u0063orrection":"\uD83C"}`,
     ]
     not_utf8 = concat([`{"correction":"`, [u8(0xff)], `"}`])
     for body in texts.map(text => copy text.bytes) + [not_utf8] {
@@ -39,5 +47,63 @@ test "an optional body is judged by its correction alone" (text: Text, other: js
     body = json.object().put("reason", other.tree()).put("correction", text).finish()
     status = if Reason.of(text) is none { 400 } else { 404 }
     for reply in send_to_each(crew, body) { expect reply.status() == status }
+  })
+}
+
+test "a field that's ignored may have half of a surrogate pair, even in its name" {
+  with_crew(crew => {
+    for body in [
+      `{"note":"\ud83c","correction":"Why"}`,
+      `{"correction":"Why","\udf7a":1}`,
+      `{"note":[{"correction":"\ud83c"}]}`,
+    ] {
+      for reply in send_to_each(crew, body) { expect reply.status() == 404 }
+    }
+  })
+}
+
+// January is filed. It has shipment 1, a sale, and shipment 2, a proved export, which both follow
+// the table of January 3. Shipment 3 is a sale in February.
+fn with_filed_shipments(scene: fn(Crew)) {
+  with_packaged_beer(crew => {
+    expect put_table(crew, "2026-01-03", one_band(22)).status() == 204
+    _ = created(ship(crew, :sale, "S1", [:keg("K1")], "2026-01-05"))
+    _ = created(ship(crew, :export, "E1", [:keg("K2")], "2026-01-05"))
+    _ = created(send_proof(crew, 2, "2026-01-06"))
+    expect created(file_through(crew, "2026-01-31")).json_at("due") == "55.00"
+    _ = created(ship(crew, :sale, "S2", [:keg("K3")], "2026-02-05"))
+    expect totals(draft(crew)) == "55.00 0.00 0.00 55.00"
+    scene(crew)
+  })
+}
+
+const half_a_pair: Str = `{"error":"correction: has half of a surrogate pair","field":"correction"}`
+
+test "a reason that's cut inside a character is refused, even where none is needed" {
+  with_filed_shipments(crew => {
+    before = snapshot(crew)
+    late_sale = note("S3", [:cases(4, 1)], "2026-01-06", "Never left ?").replace("?", `\ud83c`)
+    refused = send_to_each(crew, `{"correction":"Never left \ud83c"}`) + [
+      crew.dispatcher.post("/shipments/3/cancellation", `{"correction":"\udf7a"}`),
+      crew.dispatcher.post("/sales", late_sale),
+    ]
+    for reply in refused { expect (reply.status(), reply.body) == (400, half_a_pair) }
+    expect snapshot(crew) == before and draft(crew).json_at("corrections") == "[]"
+
+    for reply in send_to_each(crew, `{"correction":"Never left \ud83c\udf7a"}`) {
+      expect reply.status() == 204
+    }
+
+    statement = draft(crew)
+    expect statement.int_at("corrections.size") == 3
+    for at, amount in ["-55.00", "55.00", "-5.00"] {
+      expect statement.json_at("corrections.{at}.amount") == amount
+      expect statement.text_at("corrections.{at}.reason") == "Never left \u{1f37a}"
+    }
+
+    expect totals(statement) == "50.00 0.00 -5.00 45.00"
+
+    expect crew.dispatcher.post("/shipments/3/cancellation", `{"note":"\ud83c"}`).status() == 204
+    expect totals(draft(crew)) == "0.00 0.00 -5.00 -5.00"
   })
 }

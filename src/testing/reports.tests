@@ -72,7 +72,8 @@ pub fn as_filed(crew: Crew) -> List<Text> {
   )
 }
 
-fn books(crew: Crew) -> List<Text> {
+// What a refused write has to leave as it was.
+pub fn snapshot(crew: Crew) -> List<Text> {
   paths = [
     "/lots", "/losses", "/shipments", "/removals", "/rate-tables", "/duty-entries",
     "/duty-returns/draft",
@@ -82,8 +83,8 @@ fn books(crew: Crew) -> List<Text> {
 
 // The code of a write that has to be refused, and to change nothing.
 pub fn refusal_to(crew: Crew, write: fn() -> Reply) -> Text {
-  before = books(crew)
+  before = snapshot(crew)
   code = refusal(write())
-  expect books(crew) == before
+  expect snapshot(crew) == before
   code
 }
