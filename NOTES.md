@@ -15,6 +15,8 @@ None.
 9. Only brewers record cellar work or undo write-offs, only dispatchers record removals, undo keg returns or withdraw proofs, only the accountant sets rates and files returns, and only an admin lists accounts. That list never shows a token or its hash.
 10. A replaced token changes nothing, however early its request began.
 11. A request that's too large never gets 500, and changes nothing.
+12. A `correction` that one write refuses as unreadable is refused by every write that takes one, and changes nothing.
+13. A correction's reason is exactly the text that was sent.
 
 ## Other rules
 Days:
@@ -48,5 +50,5 @@ Corrections:
 - Where a correction replaces an entry, the one that's taken off is listed first. A `correction_id` that doesn't exist lists nothing. `first_day` and `last_day` narrow a correction's entries, by each entry's own day.
 
 Requests:
-- The body of a cancellation, a withdrawal or a table's deletion is only read if it begins as a JSON object does, and any field but `correction` is ignored.
+- The body of a cancellation, a withdrawal or a table's deletion is only read if it begins as a JSON object does, and any field but `correction` is ignored, even if it has half of a surrogate pair.
 - If a request's `Content-Length` is over the limit, it's refused as soon as its headers arrive. So replacing its token while the body is still being sent doesn't make that a 401.

@@ -18,7 +18,9 @@ OptionalBody is Json { reason as "correction" }
 pub fn reason_in(body: http.Body) -> Reason? {
   if not body.bytes.trim_start().starts_with("\{") { return none }
   text = body.bytes.utf8() else fail error.bad_request("the body isn't valid UTF-8")
-  parsed = json.decode<OptionalBody>(text) catch e {
+
+  // As strict as a route's record. `json.decode` would take half of a surrogate pair as U+FFFD.
+  parsed = json.decode_strict<OptionalBody>(text, ignores_unknown_names: true) catch e {
     fail http.json_failure(json.Error { ..e, from_request: true })
   }
 
