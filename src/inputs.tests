@@ -2,7 +2,7 @@ import keys
 import server/scenarios { Reply }
 import ./testing/books { with_packaged_beer }
 import ./testing/reports { draft, snapshot, totals }
-import ./testing/requests { file_through, note, one_band, put_table, send_proof, ship }
+import ./testing/requests { file_through, note, one_band, put_table, send_proof, ship, table_body }
 import ./testing/scenes { Crew, created, test_keys, with_crew }
 
 with scenarios
@@ -106,4 +106,98 @@ test "a reason that's cut inside a character is refused, even where none is need
     expect crew.dispatcher.post("/shipments/3/cancellation", `{"note":"\ud83c"}`).status() == 204
     expect totals(draft(crew)) == "0.00 0.00 -5.00 -5.00"
   })
+}
+
+// Has each write that takes a `correction` correct the books of `with_filed_shipments`. `quoted` is
+// the reason as it's written in JSON, since a Text can't hold all that a client may send.
+fn correct_with_every_write(crew: Crew, quoted: Str) -> List<Reply> {
+  (dispatcher, accountant) = (crew.dispatcher, crew.accountant)
+  writes = [
+    (dispatcher, "POST", "/sales", note("S3", [:cases(4, 1)], "2026-01-06", "?")),
+    (dispatcher, "POST", "/exports", note("E2", [:cases(4, 1)], "2026-01-06", "?")),
+    (dispatcher, "POST", "/shipments/1/cancellation", `{"correction":"?"}`),
+    (dispatcher, "DELETE", "/shipments/2/proof", `{"correction":"?"}`),
+    (
+      dispatcher,
+      "POST",
+      "/shipments/2/proof",
+      `{"document":"P","day":"2026-01-06","correction":"?"}`,
+    ),
+    (accountant, "PUT", "/rate-tables/2026-01-03", table_body(one_band(21), "?")),
+    (accountant, "DELETE", "/rate-tables/2026-01-03", `{"correction":"?"}`),
+  ]
+  writes.map(
+    ((client, method, path, body)) => client.call(method, path, body.replace(`"?"`, quoted))
+  )
+}
+
+fn expect_kept_by_every_write(quoted: Str, reason: Str) {
+  with_filed_shipments(crew => {
+    replies = correct_with_every_write(crew, quoted)
+    statement = draft(crew)
+    expect statement.int_at("corrections.size") == replies.size
+    for at, reply in replies {
+      expect reply.status() is 201 | 204
+      expect statement.text_at("corrections.{at}.reason") == reason
+    }
+  })
+}
+
+fn expect_refused_by_every_write(quoted: Str, message: Str) {
+  with_filed_shipments(crew => {
+    before = snapshot(crew)
+    for reply in correct_with_every_write(crew, quoted) {
+      expect (reply.status(), reply.body) == (400, message)
+    }
+
+    expect snapshot(crew) == before
+  })
+}
+
+// A character of a reason, and whether the client writes it with `\u` escapes.
+data Letter { char: Char, is_escaped: Bool }
+type Letters = List<Letter> where it.size <= 20
+
+fn escape(unit: Int) -> Text { `\u` + unit.hex(4) }
+
+fn Letter.written(self) -> Text {
+  if not @is_escaped {
+    quoted = json.quote("{@char}")
+    return quoted[1..quoted.size - 1]
+  }
+
+  beyond = Int(@char) - 0x10000
+  if beyond < 0 { return escape(Int(@char)) }
+  escape(0xd800 + beyond / 0x400) + escape(0xdc00 + beyond % 0x400)
+}
+
+fn written(letters: Letters) -> Text { letters.map(letter => letter.written()).join("") }
+
+test "every write keeps just the reason that was sent, however it was written" (letters: Letters) {
+  set_time_limit(120s)
+  (quoted, text) = ("\"{written(letters)}\"", letters.map(letter => "{letter.char}").join(""))
+  if Reason.of(text) is none {
+    expect_refused_by_every_write(
+      quoted,
+      `{"error":"correction: isn't valid","field":"correction"}`,
+    )
+  } else {
+    expect_kept_by_every_write(quoted, text)
+  }
+}
+
+test "every write keeps a whole pair, a U+FFFD that was sent, and what only looks like an escape" {
+  quoted = `" \ud83c\udf7a \ufffd \\ud83c ` + "\u{1f37a} \u{fffd} \""
+  expect_kept_by_every_write(quoted, " \u{1f37a} \u{fffd} \\ud83c \u{1f37a} \u{fffd} ")
+}
+
+type Half = Int where 0xd800 <= it <= 0xdfff
+
+test "every write refuses half of a pair, wherever it is" (
+  before: Letters,
+  half: Half,
+  after: Letters,
+) {
+  set_time_limit(120s)
+  expect_refused_by_every_write("\"{written(before)}{escape(half)}{written(after)}\"", half_a_pair)
 }
